@@ -1,0 +1,152 @@
+// A tree, as the shoots that it's made of, and what the shears do to it.
+import json { Json }
+
+// The id of the lowest piece of the trunk, which stands in the soil.
+pub const base = 0
+
+pub type Percent = Int where 0 <= it <= 100
+
+// The area of a cross-section, in hundredths of a square millimeter.
+pub type Wood = Int where 0 <= it
+
+// Where a branch was cut off. `turn` and `wood` are those of the branch that's gone.
+pub data Scar { season: Size, turn: Int, wood: Wood }
+Scar is Json
+
+// One length of wood, from the end of its parent to the joint where the next ones start.
+pub data Shoot {
+  parent: Int,
+  // All of a shoot's quirks come from its gene, so it grows alike in every future that has it.
+  gene: u32,
+  born: Size = 0,
+  // Degrees clockwise from its parent's direction.
+  turn: Int = 0,
+  // Millimeters.
+  length: Size,
+  wood: Wood = 100,
+  vigor: Percent = 100,
+  // A side shoot grew from its parent's bud, and any other carries on from its parent's tip.
+  is_side: Bool = false,
+  has_tip: Bool = false,
+  // Whether a bud is asleep at its far end.
+  has_bud: Bool = true,
+  scars: List<Scar> = [],
+}
+
+Shoot is Json
+
+// `season` counts from the tree's first spring. An id is never used twice.
+pub type Tree {
+  pub readonly shoots: Map<Int, Shoot>,
+  pub readonly next_id: Int,
+  pub season: Size = 0,
+}
+  // Every shoot is joined to the base, through shoots that are older than it.
+  claim @shoots.has(base)
+  claim every id, shoot in @shoots {
+    id == base or (shoot.parent < id and @shoots.has(shoot.parent))
+  }
+  claim every id, _ in @shoots { base <= id < @next_id }
+
+Tree is Json
+
+// A tree of just one shoot.
+pub fn Tree.new(take trunk: Shoot) -> Tree {
+  var shoots = Map<Int, Shoot>()
+  shoots[base] = trunk
+  Tree { shoots, next_id: base + 1 }
+}
+
+pub fn Tree.shoot(self, id: Int) -> read Shoot {
+  require @shoots.has(id)
+
+  @shoots.get(id) else panic("the tree has no such shoot")
+}
+
+// Every id, with each parent before its children.
+pub fn Tree.ids(self) -> List<Int> { @shoots.keys().sorted() }
+
+pub fn Tree.children(self, parent: Int) -> List<Int> {
+  @ids().filter(id => id != base and @shoot(id).parent == parent)
+}
+
+// Joins a shoot to its parent, and returns its id.
+pub fn Tree.attach(edit self, take shoot: Shoot) -> ignorable Int {
+  require @shoots.has(shoot.parent)
+
+  @shoots[@next_id] = shoot
+  @next_id += 1
+  @next_id - 1
+}
+
+// Changes a shoot, which has to stay on the same parent.
+pub fn Tree.put(edit self, id: Int, take shoot: Shoot) {
+  require @shoots.has(id) and @shoot(id).parent == shoot.parent
+
+  @shoots[id] = shoot
+}
+
+// Whether `id` is `branch` itself, or its child, or its child's child, and so on.
+pub spec fn descends(tree: Tree, id: Int, branch: Int) -> Bool {
+  decreases max(id, 0)
+
+  shoot = tree.shoots.get(id) else return false
+  id == branch or (id != base and descends(tree, shoot.parent, branch))
+}
+
+pub fn Tree.is_within(self, id: Int, branch: Int) -> Bool {
+  claim result == descends(self, id, branch)
+
+  var at = id
+  loop {
+    invariant descends(self, at, branch) == descends(self, id, branch)
+
+    shoot = @shoots.get(at) else return false
+    if at == branch { return true }
+    if at == base { return false }
+    at = shoot.parent
+  }
+}
+
+// The base can't be cut or bent, so there's always a tree in the pot.
+pub fn Tree.is_branch(self, id: Int) -> Bool { id != base and @shoots.has(id) }
+
+// Takes off a branch, and leaves a scar where it was. If there's no such branch, nothing happens.
+pub fn Tree.cut(edit self, branch: Int) {
+  spec before = old self
+  spec is_cut = branch != base and before.shoots.has(branch)
+  claim if not is_cut { identical(self, before) }
+
+  // Exactly the branch and its descendants go.
+  claim if is_cut {
+    every id: Int {
+      @shoots.has(id) == (before.shoots.has(id) and not descends(before, id, branch))
+    }
+  }
+
+  // What's left is untouched, apart from the shoot that bore the branch, which gains one scar.
+  claim if is_cut {
+    every id, shoot in @shoots {
+      was = before.shoot(id)
+      if id == before.shoot(branch).parent {
+        shoot == Shoot { ..was, scars: shoot.scars, has_bud: shoot.has_bud }
+          and shoot.scars.size == was.scars.size + 1
+      } else {
+        shoot == was
+      }
+    }
+  }
+
+  claim @season == before.season and @next_id == before.next_id
+
+  if not @is_branch(branch) { return }
+  gone = copy @shoot(branch)
+  whole = copy self
+  @shoots.retain((id, _) => not whole.is_within(id, branch))
+  if edit @shoots.get(gone.parent) is some(stump) {
+    stump.scars.push(Scar { season: whole.season, turn: gone.turn, wood: gone.wood })
+
+    // A new bud forms at the collar of a side branch.
+    if gone.is_side { stump.has_bud = true }
+  }
+}
