@@ -70,6 +70,9 @@ pub fn Tree.children(self, parent: Int) -> List<Int> {
   @ids().filter(id => id != base and @shoot(id).parent == parent)
 }
 
+// Leaves grow at the tips, and on wood that's under two years old.
+pub fn Tree.is_leafy(self, shoot: Shoot) -> Bool { shoot.has_tip or @season - shoot.born < 8 }
+
 // Joins a shoot to its parent, and returns its id.
 pub fn Tree.attach(edit self, take shoot: Shoot) -> ignorable Int {
   require @shoots.has(shoot.parent)
