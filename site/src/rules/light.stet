@@ -2,13 +2,18 @@
 import ./care { Sun }
 import ./layout { Bounds, Layout }
 import ./point { Point }
-import ./tree { Percent, Tree }
+import ./tree { Percent, Shoot, Tree }
 
 // Light is worked out on a grid of squares that are this many millimeters wide.
 pub const cell_width = 14.0
 
-// The share of the light that gets past one shoot's leaves.
+// The share of the light that gets past one shoot's leaves, and past a bare one.
 const leaf_clarity = 0.8
+const wood_clarity = 0.95
+
+fn clarity_of(tree: Tree, shoot: Shoot) -> F64 {
+  if tree.is_leafy(shoot) { leaf_clarity } else { wood_clarity }
+}
 
 // Light falls along five lines, which come from this many cells to the right for each cell up.
 const slopes = [-2, -1, 0, 1, 2]
@@ -43,7 +48,7 @@ pub fn Light.new(tree: Tree, layout: Layout, sun: Sun) -> Light {
   grid = Grid(layout.bounds)
   var clarity = List.filled(grid.columns * grid.rows, 1.0)
   for id, shoot in tree.shoots {
-    if tree.is_leafy(shoot) { clarity[grid.cell_at(layout.pose(id).to)] *= leaf_clarity }
+    clarity[grid.cell_at(layout.pose(id).to)] *= clarity_of(tree, shoot)
   }
 
   var brightness = List.filled(clarity.size, 0.0)
@@ -53,8 +58,8 @@ pub fn Light.new(tree: Tree, layout: Layout, sun: Sun) -> Light {
   for id, shoot in tree.shoots {
     cell = grid.cell_at(layout.pose(id).to)
 
-    // About half of the other leaves in a shoot's own cell are above it.
-    neighbors = if tree.is_leafy(shoot) { clarity[cell] / leaf_clarity } else { clarity[cell] }
+    // About half of the other shoots in a shoot's own cell are above it.
+    neighbors = clarity[cell] / clarity_of(tree, shoot)
     levels[id] = (brightness[cell] * neighbors.sqrt()).round().to_int_clamped(0, 100)
   }
 

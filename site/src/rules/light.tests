@@ -1,5 +1,4 @@
 import ./samples { any_tree, tree_of }
-import ./tree { Shoot }
 
 fn light_on(tree: Tree, sun: Sun = :overhead) -> Light { Light(tree, Layout(tree), sun) }
 
@@ -18,10 +17,10 @@ test "a shadow falls away from the sun" {
   expect light_on(tree, :right).at(0) == 98
 }
 
-test "old wood has no leaves, and casts no shade" {
+test "old wood has no leaves, and casts little shade" {
   var tree = tree_of([0, 1])
   tree.season = 40
-  expect light_on(tree).at(0) == 95
+  expect light_on(tree).at(0) == 94
 }
 
 test "a cut never leaves a shoot darker" (picks: List<u8>, pick: u8, sun: Sun) {

@@ -114,7 +114,8 @@ pub fn Tree.is_within(self, id: Int, branch: Int) -> Bool {
 // The base can't be cut or bent, so there's always a tree in the pot.
 pub fn Tree.is_branch(self, id: Int) -> Bool { id != base and @shoots.has(id) }
 
-// Takes off a branch, and leaves a scar where it was. If there's no such branch, nothing happens.
+// Takes off a branch, and leaves a scar where it was, with a new bud at its rim. If there's no such
+// branch, nothing happens.
 pub fn Tree.cut(edit self, branch: Int) {
   spec before = old self
   spec is_cut = branch != base and before.shoots.has(branch)
@@ -127,12 +128,13 @@ pub fn Tree.cut(edit self, branch: Int) {
     }
   }
 
-  // What's left is untouched, apart from the shoot that bore the branch, which gains one scar.
+  // What's left is untouched, apart from the shoot that bore the branch, which gains a scar and a
+  // bud.
   claim if is_cut {
     every id, shoot in @shoots {
       was = before.shoot(id)
       if id == before.shoot(branch).parent {
-        shoot == Shoot { ..was, scars: shoot.scars, has_bud: shoot.has_bud }
+        shoot == Shoot { ..was, scars: shoot.scars, has_bud: true }
           and shoot.scars.size == was.scars.size + 1
       } else {
         shoot == was
@@ -148,8 +150,15 @@ pub fn Tree.cut(edit self, branch: Int) {
   @shoots.retain((id, _) => not whole.is_within(id, branch))
   if edit @shoots.get(gone.parent) is some(stump) {
     stump.scars.push(Scar { season: whole.season, turn: gone.turn, wood: gone.wood })
-
-    // A new bud forms at the collar of a side branch.
-    if gone.is_side { stump.has_bud = true }
+    stump.has_bud = true
   }
+}
+
+// Lets a dead twig fall, which leaves no scar. Nothing may be growing from it.
+pub fn Tree.drop_twig(edit self, twig: Int) {
+  require @is_branch(twig)
+  require @shoots.all((id, shoot) => id == base or shoot.parent != twig)
+
+  gone = @shoots.swap_remove(twig) else return
+  if edit @shoots.get(gone.parent) is some(stump) and gone.is_side { stump.has_bud = true }
 }

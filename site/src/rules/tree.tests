@@ -13,7 +13,7 @@ test "cutting the trunk above a fork spares the side branch" {
   var tree = forked()
   tree.cut(2)
   expect tree.ids() == [0, 1, 4, 5]
-  expect not tree.shoot(1).has_bud and not tree.shoot(1).has_tip
+  expect tree.shoot(1).has_bud and not tree.shoot(1).has_tip
 }
 
 test "the base, and a branch that's already gone, can't be cut" {

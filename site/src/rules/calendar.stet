@@ -1,0 +1,21 @@
+// A tree's calendar is a count of seasons, which starts in spring.
+
+pub const seasons_a_year = 4
+
+pub table Season | label: Str {
+  spring         | "Spring"
+  summer         | "Summer"
+  autumn         | "Autumn"
+  winter         | "Winter"
+}
+
+pub fn season_of(count: Size) -> Season { Season.all[count % seasons_a_year] }
+
+pub fn Season.is_growing(self) -> Bool { self is :spring | :summer }
+
+// Such as "Summer, year 7".
+pub fn date_of(count: Size) -> Text {
+  "{season_of(count).label}, year {count / seasons_a_year + 1}"
+}
+
+expect date_of(0) == "Spring, year 1" and date_of(7) == "Winter, year 2"

@@ -1,0 +1,70 @@
+import ./care { Sun }
+import ./nursery { young_tree }
+import ./samples { forked, tree_of }
+
+fn in_season(take tree: Tree, season: Size) -> Tree {
+  tree.season = season
+  tree
+}
+
+fn after_years(take tree: Tree, years: Int, care: Care) -> Tree {
+  for _ in 0..4 * years { tree = grown(tree, care) }
+  tree
+}
+
+test "in a growing season each tip lengthens, and each bud that wakes becomes a side shoot" {
+  next = grown(in_season(tree_of([0, 1]), each(0, 3)), Care {})
+  expect next.ids() == [0, 1, 2, 3, 4]
+  expect next.shoot(3).parent == 2 and not next.shoot(3).is_side
+  expect next.shoot(4).parent == 0 and next.shoot(4).is_side
+  expect next.ids().filter(id => next.shoot(id).has_tip) == [3, 4]
+  expect next.ids().filter(id => not next.shoot(id).has_bud) == [0]
+}
+
+test "nothing sprouts in autumn or winter" {
+  expect grown(in_season(forked(), each(1, 2)), Care {}).ids() == forked().ids()
+}
+
+test "in autumn wood thickens by the leaves that it feeds, and bare wood doesn't" {
+  // This late, only the two tips have leaves. A leaf adds 300.
+  var tree = in_season(forked(), 41)
+  next = grown(tree, Care {})
+  expect next.ids().map(id => next.shoot(id).wood) == [700, 700, 400, 400, 400, 400]
+  expect grown(tree, Care { feed: :rich }).shoot(0).wood == 940
+  tree.cut(5)
+  expect grown(tree, Care {}).shoot(4).wood == 100
+}
+
+test "a twig in the shade weakens, and falls in winter once it's spent" {
+  var tree = Tree(Shoot { parent: 0, gene: 0, length: 28, has_bud: false })
+  twig = tree.attach(Shoot { parent: 0, gene: 1, length: 28, vigor: 20, is_side: true })
+  for turn in -40..=40 by 2 {
+    tree.attach(Shoot { parent: 0, gene: 2, length: 46, turn, has_tip: true })
+  }
+
+  expect grown(in_season(tree, 1), Care {}).shoot(twig).vigor < 20
+  next = grown(in_season(tree, 2), Care {})
+  expect not next.shoots.has(twig)
+  expect next.shoot(0).has_bud and next.shoot(0).scars.is_empty()
+}
+
+test "a tree cut down to its base grows back" {
+  var tree = young_tree(u32(each(0..8)))
+  tree.cut(1)
+  expect after_years(tree, 3, Care {}).shoots.size > 5
+}
+
+test "growth leans toward the sun" {
+  middle = Sun.all.map(sun => {
+    tree = after_years(young_tree(2), 5, Care { sun })
+    layout = Layout(tree)
+    tree.ids().sum(id => layout.pose(id).to.x.to_int_clamped()) / tree.shoots.size
+  })
+
+  expect middle[0] < middle[1] < middle[2]
+}
+
+test "a tree that's left for a century stays small enough to draw and to save" {
+  tree = after_years(young_tree(2), 100, Care { sun: each(Sun.all), feed: each(Feed.all) })
+  expect 100 < tree.shoots.size < 1200
+}
