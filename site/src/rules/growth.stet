@@ -68,8 +68,7 @@ fn open_buds(edit tree: Tree, waking: [Int], layout: Layout, care: Care) {
 fn wood_gained(wood: Wood, leaves: Size, feed: Feed) -> Wood {
   claim if leaves == 0 { result == 0 }
 
-  if leaves == 0 { return 0 }
-  3 * feed.growth * leaves * leaves / (leaves + wood / 300)
+  2 * feed.growth * leaves * leaves / (leaves + 24 + wood / 500)
 }
 
 fn thicken(edit tree: Tree, feed: Feed) {

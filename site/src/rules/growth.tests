@@ -26,11 +26,11 @@ test "nothing sprouts in autumn or winter" {
 }
 
 test "in autumn wood thickens by the leaves that it feeds, and bare wood doesn't" {
-  // This late, only the two tips have leaves. A leaf adds 300.
+  // This late, only the two tips have leaves. One adds 200 / 25, and two add 800 / 26.
   var tree = in_season(forked(), 41)
   next = grown(tree, Care {})
-  expect next.ids().map(id => next.shoot(id).wood) == [700, 700, 400, 400, 400, 400]
-  expect grown(tree, Care { feed: :rich }).shoot(0).wood == 940
+  expect next.ids().map(id => next.shoot(id).wood) == [130, 130, 108, 108, 108, 108]
+  expect grown(tree, Care { feed: :rich }).shoot(0).wood == 143
   tree.cut(5)
   expect grown(tree, Care {}).shoot(4).wood == 100
 }

@@ -1,0 +1,86 @@
+// A tree as the shapes that are drawn for it.
+import ../rules/calendar { Season, season_of }
+import ../rules/care { Sun }
+import ../rules/layout { Bounds, Layout, radius }
+import ../rules/light { Light }
+import ../rules/point { Point, normalized, toward }
+import ../rules/tree { Shoot, Tree, base }
+
+// A shoot's wood, as a curve that tapers. It's rounded so as to flow into its neighbors.
+pub data Piece {
+  id: Int,
+  shoot: Shoot,
+  from: Point,
+  to: Point,
+  heading: F64,
+  from_heading: F64,
+  to_heading: F64,
+  from_radius: F64,
+  to_radius: F64,
+  // From 0 to 1.
+  light: F64,
+  is_leafy: Bool,
+}
+
+// The point that's `share` of the way along the curve.
+pub fn Piece.at(self, share: F64) -> Point {
+  handle = F64(@shoot.length) / 3.0
+  first = @from + toward(@from_heading) * handle
+  second = @to - toward(@to_heading) * handle
+  middle = first.part_way(second, share)
+  early = @from.part_way(first, share).part_way(middle, share)
+  early.part_way(middle.part_way(second.part_way(@to, share), share), share)
+}
+
+pub fn Piece.heading_at(self, share: F64) -> F64 {
+  @from_heading + normalized(@to_heading - @from_heading) * share
+}
+
+pub fn Piece.radius_at(self, share: F64) -> F64 {
+  @from_radius + (@to_radius - @from_radius) * share
+}
+
+// Each piece comes after the one that it grows from.
+pub data Figure { pieces: List<Piece>, bounds: Bounds, season: Season, sun: Sun, now: Size }
+
+pub fn Figure.new(tree: Tree, sun: Sun) -> Figure {
+  layout = Layout(tree)
+  light = Light(tree, layout, sun)
+  heirs = heirs_of(tree)
+  pieces = tree.ids().map(id => piece_of(tree, id, layout, heirs, F64(light.at(id)) / 100.0))
+  Figure { pieces, bounds: layout.bounds, season: season_of(tree.season), sun, now: tree.season }
+}
+
+// The thickest child of each shoot, which the eye takes to be the same branch going on.
+fn heirs_of(tree: Tree) -> Map<Int, Int> {
+  var heirs = Map<Int, Int>()
+  for id in tree.ids() {
+    shoot = tree.shoot(id)
+    rival_wood = heirs.get(shoot.parent).map(rival => tree.shoot(rival).wood) else -1
+    if id != base and shoot.wood > rival_wood { heirs[shoot.parent] = id }
+  }
+
+  heirs
+}
+
+fn piece_of(tree: Tree, id: Int, layout: Layout, heirs: Map<Int, Int>, light: F64) -> Piece {
+  shoot = tree.shoot(id)
+  pose = layout.pose(id)
+  is_heir = heirs.get(shoot.parent) == id
+  onward_turn = heirs.get(id).map(heir => tree.shoot(heir).turn) else 0
+  own_radius = radius(shoot.wood)
+  collar = if id == base { own_radius * 1.1 } else { radius(tree.shoot(shoot.parent).wood) }
+  Piece {
+    id,
+    shoot,
+    from: pose.from,
+    to: pose.to,
+    heading: pose.heading,
+    from_heading: pose.heading - F64(shoot.turn) * if is_heir { 0.5 } else { 0.2 },
+    to_heading: pose.heading + F64(onward_turn) * 0.5,
+    from_radius: min(collar, own_radius * 1.5 + 0.3),
+    to_radius: own_radius,
+    light,
+    is_leafy: tree.is_leafy(shoot),
+  }
+}
