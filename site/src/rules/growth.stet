@@ -7,6 +7,7 @@ import ./light { Light }
 import ./sap { Flow }
 import ./sprout { has_room, sprout }
 import ./tree { Percent, Shoot, Tree, Wood, base, descends }
+import ./wiring { unwind_set_wires }
 
 // A shoot with less light than this is in the shade.
 pub const shade_line = 30
@@ -30,6 +31,7 @@ pub fn grown(tree: Tree, care: Care) -> Tree {
     :winter => shed_dead_twigs(edit next)
   }
 
+  unwind_set_wires(edit next)
   next
 }
 

@@ -13,6 +13,10 @@ pub type Wood = Int where 0 <= it
 pub data Scar { season: Size, turn: Int, wood: Wood }
 Scar is Json
 
+// When a wire was put on, and how thick the wood was then.
+pub data Wire { since: Size, wood: Wood }
+Wire is Json
+
 // One length of wood, from the end of its parent to the joint where the next ones start.
 pub data Shoot {
   parent: Int,
@@ -31,6 +35,8 @@ pub data Shoot {
   // Whether a bud is asleep at its far end.
   has_bud: Bool = true,
   scars: List<Scar> = [],
+  wire: Wire? = none,
+  has_wire_marks: Bool = false,
 }
 
 Shoot is Json

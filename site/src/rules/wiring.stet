@@ -1,0 +1,60 @@
+// Wire bends a branch, and holds it for a year while the wood sets.
+import ./calendar { seasons_a_year }
+import ./layout { radius }
+import ./tree { Shoot, Tree, Wire }
+
+// One wire covers this many shoots, and they share the bend.
+const wire_span = 4
+
+// A wire leaves its mark on wood whose radius grows by this many millimeters under it.
+const biting_growth = 0.5
+
+// The shoots that a wire would be wound round, following the thickest at each fork.
+fn wired_run(tree: Tree, branch: Int) -> List<Int> {
+  var run: List<Int> = [branch]
+  while run.size < wire_span {
+    next = tree.children(run[run.size - 1]).max_by(id => tree.shoot(id).wood) else break
+    if tree.shoot(next).wire is not none { break }
+    run.push(next)
+  }
+
+  run
+}
+
+// How many degrees a branch can be bent either way. Thick wood is stiff, and a branch that already
+// has a wire has to set first.
+pub fn most_bend(tree: Tree, branch: Int) -> Size {
+  if not tree.is_branch(branch) or tree.shoot(branch).wire is not none { return 0 }
+  (90.0 - 4.0 * radius(tree.shoot(branch).wood)).to_int_clamped(10, 80)
+}
+
+// Bends a branch clockwise by `degrees`, or as far as it will go.
+pub fn bend(edit tree: Tree, branch: Int, degrees: Int) {
+  // Wiring neither adds a shoot nor takes one away.
+  claim every id: Int { tree.shoots.has(id) == (old tree).shoots.has(id) }
+
+  limit = most_bend(tree, branch)
+  var left = degrees.clamp(-limit, limit)
+  if left == 0 { return }
+  run = wired_run(tree, branch)
+  for i, id in run {
+    invariant every other: Int { tree.shoots.has(other) == (old tree).shoots.has(other) }
+
+    shoot = tree.shoot(id)
+    turn = left / (run.size - i)
+    left -= turn
+    wire = Wire { since: tree.season, wood: shoot.wood }
+    tree.put(id, Shoot { ..shoot, turn: shoot.turn + turn, wire })
+  }
+}
+
+// Takes off each wire that has been on for a year. The bend stays.
+pub fn unwind_set_wires(edit tree: Tree) {
+  for id in tree.ids() {
+    shoot = tree.shoot(id)
+    wire = shoot.wire else continue
+    if tree.season - wire.since < seasons_a_year { continue }
+    has_bitten = radius(shoot.wood) - radius(wire.wood) >= biting_growth
+    tree.put(id, Shoot { ..shoot, wire: none, has_wire_marks: shoot.has_wire_marks or has_bitten })
+  }
+}
