@@ -19,4 +19,4 @@ pub table Feed | label: Str | phrase: Str    | growth: Size {
 Feed is Json
 
 pub data Care { sun: Sun = :overhead, feed: Feed = :lean }
-Care is Json
+pub Care is Json

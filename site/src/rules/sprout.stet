@@ -4,7 +4,7 @@ import ./care { Care }
 import ./genes { mixed, quirk, share }
 import ./layout { Pose }
 import ./point { normalized, toward }
-import ./tree { Shoot, Tree }
+import ./tree { Length, Shoot, Tree }
 
 // A shoot's length in millimeters, when nothing holds it back.
 const stride = 20.0
@@ -56,7 +56,7 @@ fn settled(heading: F64, pose: Pose, care: Care) -> F64 {
   heading + 0.22 * normalized(goal - heading)
 }
 
-fn length_of(gene: u32, room: Int, vigor: Int, care: Care) -> Size {
+fn length_of(gene: u32, room: Int, vigor: Int, care: Care) -> Length {
   slowing = (F64(room) / 130.0).clamp(0.65, 1.0)
   strength = (0.5 + F64(vigor) / 200.0) * F64(care.feed.growth) / 100.0
   (stride * slowing * strength * (1.0 + 0.25 * quirk(gene, 4))).round().to_int_clamped(4, 60)

@@ -9,8 +9,14 @@ pub type Percent = Int where 0 <= it <= 100
 // The area of a cross-section, in hundredths of a square millimeter.
 pub type Wood = Int where 0 <= it
 
+// Degrees clockwise from the direction of a shoot's parent.
+pub type Turn = Int where -180 <= it <= 180
+
+// In millimeters. Nothing grows nearly this long, so this only turns away a damaged save.
+pub type Length = Int where 0 <= it <= 200
+
 // Where a branch was cut off. `turn` and `wood` are those of the branch that's gone.
-pub data Scar { season: Size, turn: Int, wood: Wood }
+pub data Scar { season: Size, turn: Turn, wood: Wood }
 Scar is Json
 
 // When a wire was put on, and how thick the wood was then.
@@ -23,10 +29,8 @@ pub data Shoot {
   // All of a shoot's quirks come from its gene, so it grows alike in every future that has it.
   gene: u32,
   born: Size = 0,
-  // Degrees clockwise from its parent's direction.
-  turn: Int = 0,
-  // Millimeters.
-  length: Size,
+  turn: Turn = 0,
+  length: Length,
   wood: Wood = 100,
   vigor: Percent = 100,
   // A side shoot grew from its parent's bud, and any other carries on from its parent's tip.
@@ -54,7 +58,7 @@ pub type Tree {
   }
   claim every id, _ in @shoots { base <= id < @next_id }
 
-Tree is Json
+pub Tree is Json
 
 // A tree of just one shoot.
 pub fn Tree.new(take trunk: Shoot) -> Tree {

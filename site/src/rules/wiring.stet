@@ -44,7 +44,7 @@ pub fn bend(edit tree: Tree, branch: Int, degrees: Int) {
     turn = left / (run.size - i)
     left -= turn
     wire = Wire { since: tree.season, wood: shoot.wood }
-    tree.put(id, Shoot { ..shoot, turn: shoot.turn + turn, wire })
+    tree.put(id, Shoot { ..shoot, turn: (shoot.turn + turn + 180).floor_mod(360) - 180, wire })
   }
 }
 
