@@ -9,6 +9,38 @@
 
 .workshop {
   display: grid;
-  height: 100dvh;
-  min-height: 34rem;
+  grid-template-columns: minmax(0, 1fr) clamp(23rem, 31vw, 32rem);
+  min-height: 100dvh;
+}
+
+.alcove {
+  display: grid;
+  grid-template-rows: minmax(0, 1fr) auto;
+}
+
+.desk {
+  display: flex;
+  flex-direction: column;
+  gap: 0.9rem;
+  padding: 1.25rem 1.4rem;
+  border-left: 1px solid var(--border);
+}
+
+h1 {
+  font-size: 1.45rem;
+  font-weight: 500;
+}
+
+@media (max-width: 820px) {
+  .workshop {
+    grid-template-columns: minmax(0, 1fr);
+    align-content: start;
+  }
+
+  .alcove { grid-template-rows: min(88vw, 60dvh) auto }
+
+  .desk {
+    padding: 1rem;
+    border-left: 0;
+  }
 }

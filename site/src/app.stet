@@ -1,9 +1,19 @@
-import ./paint/figure { Figure }
-import ./rules/nursery { young_tree }
+import ./bench
+import ./views/almanac { Almanac }
+import ./views/care_panel { CarePanel }
 import ./views/stage { Stage }
 
 view Page() {
-  <main class="workshop dark">
-    <Stage figure={Figure(young_tree(2), :overhead)}/>
-  </main>
+  <div class="dark">
+    <main class="workshop">
+      <div class="alcove">
+        <Stage figure={bench.today}/>
+        <Almanac/>
+      </div>
+      <aside class="desk">
+        <h1>"The Bonsai’s Possible Futures"</h1>
+        <CarePanel/>
+      </aside>
+    </main>
+  </div>
 }

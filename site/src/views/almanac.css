@@ -1,0 +1,23 @@
+.almanac {
+  display: flex;
+  align-items: center;
+  justify-content: space-between;
+  gap: 1rem;
+  padding: 0 1.75rem 1.1rem;
+  background: #120d0b;
+}
+
+.date {
+  font: 1.45rem var(--font-heading);
+}
+
+button {
+  flex: none;
+  min-width: 11rem;
+}
+
+@media (max-width: 820px) {
+  .almanac { padding: 0 1rem 0.75rem }
+  .date { font-size: 1.15rem }
+  button { min-width: 0 }
+}

@@ -1,0 +1,18 @@
+// The date, which lies along the front of the bench, and the button that moves it on.
+import icons { Icon }
+import ../bench
+import ../rules/calendar { date_of, season_of }
+
+pub view Almanac() {
+  live tree = bench.garden.tree
+  live next = season_of(@tree.season + 1)
+
+  <div class="almanac">
+    <div>
+      <p class="date" role="status">{date_of(@tree.season)}</p>
+    </div>
+    <button on.click={bench.wait_a_season()}>
+      <Icon name={icons.hourglass}/>"Wait for {@next.name}"
+    </button>
+  </div>
+}
