@@ -1,0 +1,79 @@
+// Two futures laid over today's tree, as ghosts.
+import browser
+import ../rules/point { Point }
+import ./brush { Pen, trace_circle }
+import ./color { Color, rgb }
+import ./figure { Figure, Piece }
+import ./foliage { draw_tuft, tuft_shapes }
+import ./wood { stroke_piece }
+
+// The same two colors are `--planned` and `--untouched` in style.css.
+pub const planned_color = rgb(0x6ff0dc)
+pub const untouched_color = rgb(0xffb45e)
+
+pub data Ghosts {
+  // Wood that's only there if the plan is carried out, and wood that's only there if it isn't.
+  planned: List<Piece>,
+  untouched: List<Piece>,
+  // New growth that comes either way.
+  common: List<Piece>,
+  // Where the buds are that only the plan wakes.
+  buds: List<Point>,
+}
+
+// Shoots in two futures count as the same if they have one gene, and are at most this far apart.
+const same_place = 6.0
+
+fn ends_by_gene(figure: Figure) -> Map<u32, Point> {
+  Map.of(figure.pieces, piece => (piece.shoot.gene, piece.to))
+}
+
+fn is_among(piece: Piece, ends: Map<u32, Point>) -> Bool {
+  ends.get(piece.shoot.gene) is some(end) and (end - piece.to).length() <= same_place
+}
+
+pub fn Ghosts.new(today: Figure, planned: Figure, untouched: Figure, woken: [Int]) -> Ghosts {
+  (in_today, in_planned) = (ends_by_gene(today), ends_by_gene(planned))
+  in_untouched = ends_by_gene(untouched)
+  Ghosts {
+    planned: planned.pieces.filter(it => not is_among(it, in_untouched)),
+    untouched: untouched.pieces.filter(it => not is_among(it, in_planned)),
+    common: planned.pieces.filter(it => is_among(it, in_untouched) and not is_among(it, in_today)),
+    buds: planned.pieces.filter(it => woken.has(it.id)).map(it => it.to),
+  }
+}
+
+// Draws what has grown by `season`, which can have a fraction, so that the ghosts can creep out.
+pub fn draw_ghosts(pen: Pen, ghosts: Ghosts, season: F64) {
+  draw_ghost(pen, ghosts.common, season, rgb(0xdfe6f0), 0.3)
+  draw_ghost(pen, ghosts.untouched, season, untouched_color, 0.62)
+  draw_ghost(pen, ghosts.planned, season, planned_color, 1.0)
+  pen.begin_path()
+  for bud in ghosts.buds { trace_circle(pen, bud, 3.2) }
+  for (color, width) in [(planned_color.css(0.3), 7.0), (planned_color.css(), 2.2)] {
+    pen.stroke_style = color
+    pen.line_width = width
+    pen.stroke()
+  }
+
+  pen.fill_style = "#fff"
+  pen.fill()
+}
+
+fn draw_ghost(pen: Pen, pieces: [Piece], season: F64, color: Color, opacity: F64) {
+  shapes = tuft_shapes()
+  pen.fill_style = color.css()
+  pen.stroke_style = color.css()
+  for piece in pieces {
+    growth = (season - F64(piece.shoot.born) + 1.0).clamp(0.0, 1.0)
+    if growth == 0.0 { continue }
+    pen.global_alpha = opacity * growth * 0.3
+    if piece.is_leafy { draw_tuft(pen, shapes, piece, :middle) }
+
+    // Thick wood is fainter, so that it looks like glass and doesn't glare.
+    pen.global_alpha = opacity * growth * (1.6 / piece.to_radius).clamp(0.16, 0.8)
+    stroke_piece(pen, piece)
+  }
+
+  pen.global_alpha = 1.0
+}

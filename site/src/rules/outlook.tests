@@ -1,0 +1,27 @@
+import ./care { Care }
+import ./future { forecast }
+import ./samples { forked, tree_of }
+
+test "an outlook has only the buds on today's wood, from the season when each wakes" {
+  // The tip holds every bud but the lowest, until it's cut off.
+  left = forecast(tree_of([0, 1]), :wait, Care {})
+  cut = forecast(tree_of([0, 1]), :cut(2), Care {})
+  expect Outlook(cut, 0).woken.is_empty()
+  expect Outlook(left, 1).woken.keys() == [0]
+  expect Outlook(cut, 12).woken.map((id, season) => (id, season)) == [(0, 1), (1, 1)]
+  expect Outlook(cut, 1).woken_only_here(Outlook(left, 1)) == [1]
+  expect Outlook(left, 1).woken_only_here(Outlook(cut, 1)) == []
+}
+
+test "a side branch that's already there isn't counted as waking" {
+  expect not Outlook(forecast(forked(), :wait, Care {}), 12).woken.has(1)
+}
+
+test "losses add up from season to season" {
+  var trees: List<Tree> = [forked(), forked(), forked()]
+  trees[1].drop_twig(5)
+  trees[2].drop_twig(5)
+  trees[2].drop_twig(4)
+  trees[2].drop_twig(3)
+  expect [0, 1, 2].map(n => Outlook(trees, n).lost) == [0, 1, 3]
+}
