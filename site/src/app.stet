@@ -1,17 +1,18 @@
-import ./bench
 import ./views/almanac { Almanac }
 import ./views/care_panel { CarePanel }
+import ./views/decision { Decision }
 import ./views/stage { Stage }
 
 view Page() {
   <div class="dark">
     <main class="workshop">
       <div class="alcove">
-        <Stage figure={bench.today}/>
+        <Stage/>
         <Almanac/>
       </div>
       <aside class="desk">
         <h1>"The Bonsai’s Possible Futures"</h1>
+        <Decision/>
         <CarePanel/>
       </aside>
     </main>

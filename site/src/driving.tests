@@ -6,6 +6,7 @@ import ./rules/garden { Garden }
 import ./rules/layout { Layout }
 import ./rules/nursery { young_tree }
 import ./rules/point { Point }
+import ./rules/tree { Tree }
 
 pub fn first_garden() -> Garden { Garden(young_tree(2)) }
 
@@ -17,10 +18,35 @@ pub fn saved_garden(tab: BrowserTab) -> Garden {
 // Where a point of the tree's world is on the stage.
 pub fn pixel_of(tab: BrowserTab, point: Point) -> Point {
   box = tab.bounding_box(css(".scene"))
-  Camera(Layout(saved_garden(tab).tree).bounds, box.width, box.height).to_pixel(point)
+  garden = saved_garden(tab)
+  bounds = Layout(garden.tree).bounds.joined(Layout(garden.preview(:wait)[12]).bounds)
+  Camera(bounds, box.width, box.height).to_pixel(point)
 }
 
 pub fn color_on(tab: BrowserTab, canvas: Str, point: Point) -> TestColor {
   pixel = pixel_of(tab, point)
   tab.color_at(css(canvas), pixel.x, pixel.y)
+}
+
+// In the first tree, the lowest branch starts with this shoot, and the one above it with the next.
+pub const low_branch = 14
+pub const second_branch = 18
+
+// A point on a shoot that's well clear of the wood that it forks from.
+pub fn spot_on(tree: Tree, id: Int) -> Point {
+  pose = Layout(tree).pose(id)
+  pose.from.part_way(pose.to, 0.8)
+}
+
+pub fn point_to(tab: BrowserTab, point: Point) {
+  pixel = pixel_of(tab, point)
+  tab.point_at(css(".stage"), pixel.x, pixel.y)
+}
+
+pub fn hover_over(tab: BrowserTab, id: Int) { point_to(tab, spot_on(saved_garden(tab).tree, id)) }
+
+pub fn click_on(tab: BrowserTab, id: Int) {
+  hover_over(tab, id)
+  tab.pointer_down()
+  tab.pointer_up()
 }

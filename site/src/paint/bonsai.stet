@@ -5,6 +5,7 @@ import ../rules/point { Point, toward }
 import ./brush { Pen, line }
 import ./figure { Figure, Piece }
 import ./foliage { draw_foliage }
+import ./marks { draw_marks }
 import ./palette { leaf_colors }
 import ./pot { draw_bench, draw_moss, draw_pot, roots_of }
 import ./wood { draw_wood }
@@ -14,6 +15,7 @@ pub fn draw_bonsai(pen: Pen, figure: Figure, view: Bounds) {
   draw_bench(pen, view)
   if colors is some(leaves) { draw_foliage(pen, figure.pieces, leaves, :behind) }
   draw_wood(pen, roots_of(figure.pieces[0]) + figure.pieces, figure.sun)
+  draw_marks(pen, figure)
   draw_moss(pen, figure.season)
   draw_pot(pen)
   if colors is some(leaves) {

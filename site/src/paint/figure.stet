@@ -17,16 +17,22 @@ pub data Piece {
   to_heading: F64,
   from_radius: F64,
   to_radius: F64,
+  // The share of its length that's hidden inside the wood that it forks from.
+  buried: F64,
   // From 0 to 1.
   light: F64,
   is_leafy: Bool,
 }
 
+// The control points of its Bézier curve.
+pub fn Piece.handles(self) -> (Point, Point) {
+  length = F64(@shoot.length) / 3.0
+  (@from + toward(@from_heading) * length, @to - toward(@to_heading) * length)
+}
+
 // The point that's `share` of the way along the curve.
 pub fn Piece.at(self, share: F64) -> Point {
-  handle = F64(@shoot.length) / 3.0
-  first = @from + toward(@from_heading) * handle
-  second = @to - toward(@to_heading) * handle
+  (first, second) = @handles()
   middle = first.part_way(second, share)
   early = @from.part_way(first, share).part_way(middle, share)
   early.part_way(middle.part_way(second.part_way(@to, share), share), share)
@@ -49,6 +55,17 @@ pub fn Figure.new(tree: Tree, sun: Sun) -> Figure {
   heirs = heirs_of(tree)
   pieces = tree.ids().map(id => piece_of(tree, id, layout, heirs, F64(light.at(id)) / 100.0))
   Figure { pieces, bounds: layout.bounds, season: season_of(tree.season), sun, now: tree.season }
+}
+
+// The branch whose wood is nearest to a point, if that's within `slack` of it.
+pub fn Figure.branch_near(self, point: Point, slack: F64) -> Int? {
+  var nearest: Int? = none, least_gap = slack
+  for piece in @pieces {
+    gap = point.distance_to_line(piece.from, piece.to) - piece.to_radius
+    if piece.id != base and gap < least_gap { (nearest, least_gap) = (some(piece.id), gap) }
+  }
+
+  nearest
 }
 
 // The thickest child of each shoot, which the eye takes to be the same branch going on.
@@ -80,6 +97,7 @@ fn piece_of(tree: Tree, id: Int, layout: Layout, heirs: Map<Int, Int>, light: F6
     to_heading: pose.heading + F64(onward_turn) * 0.5,
     from_radius: min(collar, own_radius * 1.5 + 0.3),
     to_radius: own_radius,
+    buried: if is_heir { 0.0 } else { min(collar / F64(max(shoot.length, 1)), 1.0) },
     light,
     is_leafy: tree.is_leafy(shoot),
   }

@@ -5,7 +5,6 @@ import ./brush { Pen, trace_circle }
 import ./color { Color, rgb }
 import ./figure { Figure, Piece }
 import ./foliage { draw_tuft, tuft_shapes }
-import ./wood { stroke_piece }
 
 // The same two colors are `--planned` and `--untouched` in style.css.
 pub const planned_color = rgb(0x6ff0dc)
@@ -45,9 +44,11 @@ pub fn Ghosts.new(today: Figure, planned: Figure, untouched: Figure, woken: [Int
 
 // Draws what has grown by `season`, which can have a fraction, so that the ghosts can creep out.
 pub fn draw_ghosts(pen: Pen, ghosts: Ghosts, season: F64) {
-  draw_ghost(pen, ghosts.common, season, rgb(0xdfe6f0), 0.3)
-  draw_ghost(pen, ghosts.untouched, season, untouched_color, 0.62)
+  pen.line_cap = :butt
+  draw_ghost(pen, ghosts.common, season, rgb(0xdfe6f0), 0.24)
+  draw_ghost(pen, ghosts.untouched, season, untouched_color, 0.8)
   draw_ghost(pen, ghosts.planned, season, planned_color, 1.0)
+  pen.line_cap = :round
   pen.begin_path()
   for bud in ghosts.buds { trace_circle(pen, bud, 3.2) }
   for (color, width) in [(planned_color.css(0.3), 7.0), (planned_color.css(), 2.2)] {
@@ -72,8 +73,18 @@ fn draw_ghost(pen: Pen, pieces: [Piece], season: F64, color: Color, opacity: F64
 
     // Thick wood is fainter, so that it looks like glass and doesn't glare.
     pen.global_alpha = opacity * growth * (1.6 / piece.to_radius).clamp(0.16, 0.8)
-    stroke_piece(pen, piece)
+    stroke_evenly(pen, piece)
   }
 
   pen.global_alpha = 1.0
+}
+
+// It's one stroke with square ends, since any overlap would show through.
+fn stroke_evenly(pen: Pen, piece: Piece) {
+  (first, second) = piece.handles()
+  pen.line_width = piece.from_radius + piece.to_radius + 0.2
+  pen.begin_path()
+  pen.move_to(piece.from.x, piece.from.y)
+  pen.bezier_curve_to(first.x, first.y, second.x, second.y, piece.to.x, piece.to.y)
+  pen.stroke()
 }

@@ -10,10 +10,10 @@ import ./tree { Percent, Shoot, Tree, Wood, base, descends }
 import ./wiring { unwind_set_wires }
 
 // A shoot with less light than this is in the shade.
-pub const shade_line = 30
+pub const shade_line = 44
 
 // A tip with less light than this keeps its leaves, but doesn't lengthen.
-const lengthening_line = 66
+const lengthening_line = 60
 
 // The tree one season later. The light and the holds that count are those that it has now.
 pub fn grown(tree: Tree, care: Care) -> Tree {

@@ -16,6 +16,12 @@ pub fn Bounds.include(edit self, point: Point) {
   @top = max(@top, point.y)
 }
 
+pub fn Bounds.joined(take self, other: Bounds) -> Bounds {
+  @include(Point { x: other.left, y: other.bottom })
+  @include(Point { x: other.right, y: other.top })
+  self
+}
+
 pub type Layout { poses: Map<Int, Pose>, pub readonly bounds: Bounds }
 
 pub fn Layout.new(tree: Tree) -> Layout {

@@ -70,7 +70,8 @@ fn add_limb(edit tree: Tree, limb: Limb, seed: u32) {
       parent,
       gene: mixed(seed, salt),
       turn: next_heading - heading,
-      length: 24,
+      // Much of the first length is inside the trunk.
+      length: if step == 0 { 40 } else { 23 },
       wood: 2200 * left_beyond,
       is_side: step == 0,
       has_tip: left_beyond == 1,

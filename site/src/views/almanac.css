@@ -4,7 +4,7 @@
   justify-content: space-between;
   gap: 1rem;
   padding: 0 1.75rem 1.1rem;
-  background: #120d0b;
+  background: #080605;
 }
 
 .date {

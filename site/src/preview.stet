@@ -1,0 +1,24 @@
+// The futures that are on show. They're all worked out from the bench, and never stored.
+import ./bench
+import ./paint/figure { Figure }
+import ./paint/ghost { Ghosts }
+import ./rules/future { horizon }
+import ./rules/outlook { Outlook }
+
+pub var seasons_ahead: Size = horizon
+
+pub fn look_ahead(seasons: Size) { @seasons_ahead = min(seasons, horizon) }
+
+pub live untouched_forecast = bench.garden.preview(:wait)
+pub live planned_forecast = bench.plan.map(plan => bench.garden.preview(plan))
+
+pub live untouched = Outlook(@untouched_forecast, @seasons_ahead)
+pub live planned = @planned_forecast.map(forecast => Outlook(forecast, @seasons_ahead))
+
+pub live untouched_figure = Figure(@untouched.tree, bench.garden.care.sun)
+pub live planned_figure = @planned.map(outlook => Figure(outlook.tree, bench.garden.care.sun))
+
+// The buds that wake only if the plan is carried out.
+pub live woken = @planned.map(outlook => outlook.woken_only_here(@untouched)) else []
+
+pub live ghosts = @planned_figure.map(it => Ghosts(bench.today, it, @untouched_figure, @woken))

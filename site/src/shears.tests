@@ -1,0 +1,95 @@
+import json
+import test_tabs { css, open_tab, wait }
+import ./driving {
+  click_on, color_on, first_garden, hover_over, low_branch, spot_on, point_to, saved_garden,
+  second_branch,
+}
+import ./rules/layout { Layout }
+import ./rules/point { Point }
+
+with test_tabs
+
+test "holding the shears to branches, and leaving them, never changes the tree" {
+  tab = open_tab("/")
+  tab.click("Wait for winter")
+  before = tab.stored(:local, "garden")
+  for id in [1, 7, low_branch, second_branch] { hover_over(tab, id) }
+  click_on(tab, low_branch)
+  wait(1s)
+  tab.click("Leave it")
+  expect tab.stored(:local, "garden") == before
+  expect tab.is_disabled("Cut it")
+}
+
+test "the branch that would go is amber, and a bud that only the cut wakes is lit" {
+  tab = open_tab("/")
+  garden = first_garden()
+  doomed = spot_on(garden.tree, second_branch + 1)
+  expect color_on(tab, ".ghosts", doomed).a == 0
+  hover_over(tab, second_branch)
+  wait(1s)
+  amber = color_on(tab, ".ghosts", doomed)
+  expect amber.a > 0 and amber.r > amber.b + 100
+  expect color_on(tab, ".ghosts", spot_on(garden.tree, low_branch)).a == 0
+
+  hover_over(tab, low_branch + 1)
+  wait(1s)
+  bud = color_on(tab, ".ghosts", Layout(garden.tree).pose(low_branch).to + Point { y: 2.0 })
+  expect bud.a == 255 and bud.g > 230
+
+  point_to(tab, Point { x: 250.0, y: 20.0 })
+  wait(1s)
+  expect color_on(tab, ".ghosts", doomed).a == 0
+}
+
+test "a cut takes the branch that was clicked, though the pointer has crossed others since" {
+  tab = open_tab("/")
+  hover_over(tab, low_branch)
+  expect tab.is_disabled("Cut it")
+  click_on(tab, low_branch)
+  hover_over(tab, second_branch)
+  tab.double_click("Cut it")
+  tree = saved_garden(tab).tree
+  expect tree == first_garden().preview(:cut(low_branch))[0]
+  expect not tree.shoots.has(low_branch + 3) and tree.shoots.has(second_branch)
+}
+
+test "three years after a cut, the tree is the one that was previewed" {
+  tab = open_tab("/")
+  tab.click("Right")
+  preview = saved_garden(tab).preview(:cut(second_branch))
+  click_on(tab, second_branch)
+  tab.click("Cut it")
+  for _ in 0..12 { tab.click(css(".almanac button")) }
+  expect saved_garden(tab).tree == preview[12]
+}
+
+test "a click on the wall lets the branch go" {
+  tab = open_tab("/")
+  click_on(tab, low_branch)
+  expect tab.is_enabled("Cut it")
+  point_to(tab, Point { x: 250.0, y: 20.0 })
+  tab.pointer_down()
+  tab.pointer_up()
+  expect tab.is_disabled("Cut it")
+}
+
+test "when two tabs hold shears to one tree, the first cut makes the other let go" {
+  (first, second) = (open_tab("/"), open_tab("/"))
+  click_on(first, low_branch)
+  click_on(second, second_branch)
+  first.click("Cut it")
+  expect second.is_disabled("Cut it")
+  expect saved_garden(second).tree == first_garden().preview(:cut(low_branch))[0]
+}
+
+test "a cut isn't made on a tree that changed behind this tab's back" {
+  tab = open_tab("/")
+  click_on(tab, low_branch)
+  var later = first_garden()
+  later.pass_seasons(3)
+  tab.store(:local, "garden", json.encode(later), is_heard: false)
+  tab.click("Cut it")
+  expect saved_garden(tab).tree == later.tree
+  expect tab.texts(css(".date")) == ["Summer, year 8"]
+}

@@ -1,0 +1,5 @@
+.decision {
+  display: grid;
+  grid-template-columns: 1fr 1fr;
+  gap: 0.75rem;
+}

@@ -1,0 +1,28 @@
+// What's laid over the tree while a tool is held to it.
+import browser
+import ../bench
+import ../paint/brush { fresh_pen }
+import ../paint/camera { Camera }
+import ../paint/ghost { draw_ghosts }
+import ../paint/tools { draw_shears }
+import ../preview
+import ./motion { progress }
+import ./surface { surface }
+
+pub view GhostLayer(camera: Camera, ...canvas) {
+  live layer = surface()
+  live creep = progress(bench.branch, 650.0)
+  live season = F64(bench.today.now) + F64(preview.seasons_ahead) * @creep.share
+  live held = bench.today.pieces.first_where(piece => piece.id == bench.branch)
+
+  task paint {
+    run while @layer.canvas is some(element)
+    restart on camera, preview.ghosts, @season, @held
+
+    pen = fresh_pen(element, camera) else return
+    if preview.ghosts is some(ghosts) { draw_ghosts(pen, ghosts, @season) }
+    if @held is some(piece) { draw_shears(pen, piece) }
+  }
+
+  <canvas aria-hidden="true" on.mount={@layer.attach(element)} ...></canvas>
+}
