@@ -5,12 +5,16 @@
 :root {
   --font-heading: "Iowan Old Style", "Palatino Linotype", Palatino, "Book Antiqua", Georgia, serif;
   --radius: 8px;
+
+  /* The colors of the two ghosts, as in src/paint/ghost.stet. */
+  --planned: #6ff0dc;
+  --untouched: #ffb45e;
 }
 
 .workshop {
   display: grid;
   grid-template-columns: minmax(0, 1fr) clamp(23rem, 31vw, 32rem);
-  min-height: 100dvh;
+  height: max(100dvh, 30rem);
 }
 
 .alcove {
@@ -23,6 +27,8 @@
   flex-direction: column;
   gap: 0.9rem;
   padding: 1.25rem 1.4rem;
+  overflow-y: auto;
+  scrollbar-gutter: stable;
   border-left: 1px solid var(--border);
 }
 
@@ -34,7 +40,7 @@ h1 {
 @media (max-width: 820px) {
   .workshop {
     grid-template-columns: minmax(0, 1fr);
-    align-content: start;
+    height: auto;
   }
 
   .alcove { grid-template-rows: min(88vw, 60dvh) auto }
@@ -42,5 +48,6 @@ h1 {
   .desk {
     padding: 1rem;
     border-left: 0;
+    overflow-y: visible;
   }
 }

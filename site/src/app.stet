@@ -1,6 +1,8 @@
 import ./views/almanac { Almanac }
 import ./views/care_panel { CarePanel }
 import ./views/decision { Decision }
+import ./views/futures { Futures }
+import ./views/lesson { Lesson }
 import ./views/stage { Stage }
 
 view Page() {
@@ -12,7 +14,9 @@ view Page() {
       </div>
       <aside class="desk">
         <h1>"The Bonsai’s Possible Futures"</h1>
+        <Futures/>
         <Decision/>
+        <Lesson/>
         <CarePanel/>
       </aside>
     </main>

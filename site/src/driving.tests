@@ -1,6 +1,6 @@
 // Helpers for the page's tests.
 import json
-import test_tabs { BrowserTab, TestColor, css }
+import test_tabs { BrowserTab, TestColor, css, open_blank_tab }
 import ./paint/camera { Camera }
 import ./rules/garden { Garden }
 import ./rules/layout { Layout }
@@ -49,4 +49,11 @@ pub fn click_on(tab: BrowserTab, id: Int) {
   hover_over(tab, id)
   tab.pointer_down()
   tab.pointer_up()
+}
+
+pub fn open_with(garden: Garden) -> BrowserTab {
+  tab = open_blank_tab()
+  tab.store(:local, "garden", json.encode(garden))
+  tab.visit("/")
+  tab
 }

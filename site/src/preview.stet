@@ -3,7 +3,7 @@ import ./bench
 import ./paint/figure { Figure }
 import ./paint/ghost { Ghosts }
 import ./rules/future { horizon }
-import ./rules/outlook { Outlook }
+import ./rules/outlook { Outlook, Stump }
 
 pub var seasons_ahead: Size = horizon
 
@@ -17,6 +17,16 @@ pub live planned = @planned_forecast.map(forecast => Outlook(forecast, @seasons_
 
 pub live untouched_figure = Figure(@untouched.tree, bench.garden.care.sun)
 pub live planned_figure = @planned.map(outlook => Figure(outlook.tree, bench.garden.care.sun))
+
+// The two futures are pictured at one scale.
+pub live shared_bounds =
+  @untouched_figure.bounds.joined(@planned_figure?.bounds else bench.today.bounds)
+
+pub live stump = match (bench.plan, @planned_forecast) {
+  (some(:cut(branch)), some(forecast)) =>
+    some(Stump(bench.garden.tree, branch, forecast, bench.garden.care.sun))
+  else => none
+}
 
 // The buds that wake only if the plan is carried out.
 pub live woken = @planned.map(outlook => outlook.woken_only_here(@untouched)) else []

@@ -18,4 +18,13 @@ pub fn date_of(count: Size) -> Text {
   "{season_of(count).label}, year {count / seasons_a_year + 1}"
 }
 
+// Such as "2 years and 1 season".
+pub fn span_of(seasons: Size) -> Text {
+  years = (seasons / seasons_a_year).with_noun("year", "years")
+  rest = (seasons % seasons_a_year).with_noun("season", "seasons")
+  if seasons < seasons_a_year { return rest }
+  if seasons % seasons_a_year == 0 { years } else { "{years} and {rest}" }
+}
+
+expect [3, 4, 9].map(n => span_of(n)) == ["3 seasons", "1 year", "2 years and 1 season"]
 expect date_of(0) == "Spring, year 1" and date_of(7) == "Winter, year 2"

@@ -1,5 +1,8 @@
 // What happens in a forecast, summed up as far as one of its seasons.
-import ./layout { radius }
+import ./buds { holds }
+import ./care { Sun }
+import ./layout { Layout, radius }
+import ./light { Light }
 import ./tree { Tree, base }
 
 pub data Outlook {
@@ -33,6 +36,26 @@ pub fn Outlook.woken_only_here(self, other: Outlook) -> List<Int> {
   }
 
   @woken.keys().filter(id => not other.woken.has(id))
+}
+
+// The two things that decide whether a joint's bud wakes.
+pub data Reading { light: Int, hold: Int }
+
+fn reading(tree: Tree, joint: Int, sun: Sun) -> Reading {
+  Reading { light: Light(tree, Layout(tree), sun).at(joint), hold: holds(tree).at(joint) }
+}
+
+// What a cut does at the joint where it's made.
+pub data Stump { shoots_removed: Int, before: Reading, after: Reading, wakes_in: Size? }
+
+pub fn Stump.new(tree: Tree, branch: Int, forecast: [Tree], sun: Sun) -> Stump {
+  joint = tree.shoot(branch).parent
+  Stump {
+    shoots_removed: tree.shoots.size - forecast[0].shoots.size,
+    before: reading(tree, joint, sun),
+    after: reading(forecast[0], joint, sun),
+    wakes_in: Outlook(forecast, forecast.size - 1).woken.get(joint),
+  }
 }
 
 // In millimeters, at the soil.

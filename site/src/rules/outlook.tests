@@ -25,3 +25,11 @@ test "losses add up from season to season" {
   trees[2].drop_twig(3)
   expect [0, 1, 2].map(n => Outlook(trees, n).lost) == [0, 1, 3]
 }
+
+test "a stump tells how the cut changes its light and its hold" {
+  tree = tree_of([0, 1])
+  stump = Stump(tree, 2, forecast(tree, :cut(2), Care {}), :overhead)
+  expect stump.before == Reading { light: 95, hold: 62 }
+  expect stump.after == Reading { light: 100, hold: 0 }
+  expect stump.shoots_removed == 1 and stump.wakes_in == 1
+}

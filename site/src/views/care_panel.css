@@ -2,7 +2,7 @@
   display: flex;
   flex-wrap: wrap;
   justify-content: space-between;
-  gap: 0.75rem;
+  gap: 0.45rem 0.75rem;
 }
 
 h3 {
@@ -11,4 +11,9 @@ h3 {
   letter-spacing: 0.08em;
   text-transform: uppercase;
   color: var(--muted-foreground);
+}
+
+.assumption {
+  width: 100%;
+  font-size: 0.8rem;
 }

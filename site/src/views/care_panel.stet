@@ -24,5 +24,8 @@ pub view CarePanel() {
         }
       </div>
     </div>
+    <p class="assumption muted">
+      "Previews assume {bench.garden.care.sun.phrase}, {bench.garden.care.feed.phrase} and no further work."
+    </p>
   </section>
 }

@@ -1,0 +1,76 @@
+import test_tabs { css, open_tab, role, wait }
+import ./driving { click_on, first_garden, hover_over, open_with, saved_garden, second_branch }
+import ./rules/garden { Garden }
+import ./rules/layout { radius }
+import ./rules/samples { tree_of }
+
+with test_tabs
+
+test "the figures for a cut on a plain stem are those worked out by hand" {
+  // Three shoots stand in a line, in the first spring, with a tip on the top one.
+  tab = open_with(Garden(tree_of([0, 1])))
+  hover_over(tab, 2)
+  tab.type("Seasons ahead", "1")
+  expect tab.texts(css(".futures header")) == ["In 1 season Summer, year 1"]
+
+  // Left alone, the tip grows on and the lowest bud wakes. Once it's cut, both buds wake.
+  expect tab.texts(css(".untouched dd")) == ["2", "0", "1.1 mm"]
+  expect tab.texts(css(".planned dd")) == ["2", "0", "1.1 mm"]
+  expect tab.texts(css(".summary"))
+    == ["This cut takes off 1 shoot, and by then it wakes 1 bud that would have slept."]
+  expect tab.texts(css(".change")) == ["95 → 100", "62 → 0"]
+  expect tab.has_text(css(".fate"), "The one at the cut wakes in summer, year 1.")
+
+  tab.type("Seasons ahead", "0")
+  expect tab.texts(css(".futures h2")) == ["Today"]
+  expect tab.texts(css(".untouched dd"))[0] == "1" and tab.texts(css(".planned dd"))[0] == "0"
+  expect tab.has_text(css(".summary"), "no extra buds")
+}
+
+test "each future's figures are those of the tree that then grows" {
+  var garden = first_garden()
+  garden.pass_seasons(12)
+  tab = open_with(garden)
+  click_on(tab, second_branch)
+  is_cut = each(false, true)
+  promised = tab.texts(css(if is_cut { ".planned dd" } else { ".untouched dd" }))
+  tab.click(if is_cut { "Cut it" } else { "Leave it" })
+  var tree = saved_garden(tab).tree, fallen = 0
+  for _ in 0..12 {
+    tab.click(css(".almanac button"))
+    next = saved_garden(tab).tree
+    fallen += tree.ids().count(id => not next.shoots.has(id))
+    tree = next
+  }
+
+  tips = tree.ids().count(id => tree.shoot(id).has_tip)
+  expect promised == ["{tips}", "{fallen}", "{(2.0 * radius(tree.shoot(0).wood)).to_fixed(1)} mm"]
+  expect fallen > 0
+}
+
+test "each future is pictured from its own tree" {
+  tab = open_tab("/")
+  expect tab.count(css(".planned")) == 0
+  hover_over(tab, 3)
+  wait(1s)
+  box = tab.bounding_box(role(:img, "If you cut it"))
+
+  // Cutting the trunk this low leaves no red crown at the top of the picture.
+  reds = ["If you leave it", "If you cut it"].map(label => {
+    [0.44, 0.47, 0.5, 0.53, 0.56].count(across => {
+      color = tab.color_at(role(:img, label), box.width * across, box.height * 0.2)
+      color.r > color.b + 30
+    })
+  })
+
+  expect reds[0] > 0 and reds[1] == 0
+}
+
+test "the page says what care its previews assume" {
+  tab = open_tab("/")
+  lean_trunk = tab.texts(css(".untouched dd"))[2]
+  tab.click("Left")
+  tab.click("Rich")
+  expect tab.is_visible("Previews assume sun from the left, rich feeding and no further work.")
+  expect tab.texts(css(".untouched dd"))[2] > lean_trunk
+}

@@ -1,0 +1,68 @@
+// The two futures side by side, with a slider to choose how far ahead they are.
+import icons { Icon }
+import ../paint/figure { Figure }
+import ../preview
+import ../rules/calendar { date_of, span_of }
+import ../rules/future { horizon }
+import ../rules/layout { Bounds }
+import ../rules/outlook { Outlook, trunk_width }
+import ./portrait { Portrait }
+
+pub view Futures() {
+  live date = date_of(preview.untouched.tree.season)
+  live when = if preview.seasons_ahead == 0 {
+    "Today"
+  } else {
+    "In {span_of(preview.seasons_ahead)}"
+  }
+
+  <section class="futures" aria-label="Futures">
+    <header>
+      <h2>{@when}</h2>
+      <span class="muted">{@date}</span>
+    </header>
+    <input
+      type="range"
+      aria-label="Seasons ahead"
+      aria-valuetext={@date}
+      min="0"
+      max={horizon}
+      value={preview.seasons_ahead}
+      on.input={preview.look_ahead(value)}
+    />
+    <div class="pair">
+      <Future
+        class="untouched"
+        title="If you leave it"
+        outlook={preview.untouched}
+        figure={preview.untouched_figure}
+        bounds={preview.shared_bounds}
+      />
+      if preview.planned is some(outlook) and preview.planned_figure is some(figure) {
+        <Future
+          class="planned"
+          title="If you cut it"
+          outlook={outlook}
+          figure={figure}
+          bounds={preview.shared_bounds}
+        />
+      } else {
+        <p class="blank">
+          <Icon name={icons.scissors}/>"Hold the shears over a branch to see another future."
+        </p>
+      }
+    </div>
+  </section>
+}
+
+view Future(title: Str, outlook: Outlook, figure: Figure, bounds: Bounds, ...article) {
+  <article ...>
+    <h3>{title}</h3>
+    <Portrait figure={figure} bounds={bounds} label={title}/>
+    <dl>
+      <div><dt>"Growing tips"</dt><dd>{outlook.tree.shoots.count((_, it) => it.has_tip)}</dd></div>
+      <div><dt>"Lost to shade"</dt><dd>{outlook.lost}</dd></div>
+      <div><dt>"Trunk"</dt><dd>"{trunk_width(outlook.tree).to_fixed(1)} mm"</dd></div>
+    </dl>
+  </article>
+}

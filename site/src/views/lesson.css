@@ -1,0 +1,58 @@
+/* Its height is kept, so that nothing below jumps as the pointer passes over the tree. */
+.lesson {
+  display: grid;
+  align-content: start;
+  gap: 0.45rem;
+  min-height: 9.6rem;
+  padding: 0.7rem 0.85rem;
+  border-radius: var(--radius);
+  background: color-mix(in srgb, var(--foreground) 5%, transparent);
+  font-size: 0.85rem;
+  line-height: 1.4;
+}
+
+ul {
+  display: grid;
+  gap: 0.45rem;
+  margin: 0;
+  padding: 0;
+  list-style: none;
+  color: var(--muted-foreground);
+}
+
+b {
+  font-weight: 600;
+  color: var(--foreground);
+}
+
+strong { color: var(--planned) }
+
+p, dd { margin: 0 }
+
+dl {
+  display: block;
+  margin: 0;
+
+  div {
+    display: grid;
+    grid-template-columns: 6.8rem 1fr 4.6rem;
+    align-items: center;
+    gap: 0.5rem;
+  }
+}
+
+.bars span {
+  display: block;
+  height: 3px;
+  margin-block: 2px;
+  border-radius: 2px;
+  background: var(--untouched);
+
+  &:last-child { background: var(--planned) }
+}
+
+.change {
+  text-align: right;
+  white-space: nowrap;
+  font-variant-numeric: tabular-nums;
+}

@@ -1,0 +1,7 @@
+canvas {
+  display: block;
+  width: 100%;
+  aspect-ratio: 5 / 4;
+  contain: size;
+  border-radius: var(--radius);
+}
