@@ -4,6 +4,7 @@ import ./views/decision { Decision }
 import ./views/futures { Futures }
 import ./views/lesson { Lesson }
 import ./views/stage { Stage }
+import ./views/toolbox { Toolbox }
 
 view Page() {
   <div class="dark">
@@ -14,6 +15,7 @@ view Page() {
       </div>
       <aside class="desk">
         <h1>"The Bonsai’s Possible Futures"</h1>
+        <Toolbox/>
         <Futures/>
         <Decision/>
         <Lesson/>

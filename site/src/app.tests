@@ -1,4 +1,4 @@
-import test_tabs { css, open_tab, role }
+import test_tabs { css, open_tab }
 import ./driving { color_on, first_garden, saved_garden }
 import ./rules/care { Care }
 import ./rules/growth { grown }

@@ -5,13 +5,28 @@ import ./rules/care { Feed, Sun }
 import ./rules/future { Plan }
 import ./rules/garden { Garden }
 import ./rules/nursery { young_tree }
+import ./rules/tree { base }
+import ./rules/wiring { most_bend }
 
 // Everyone starts with the same tree, which was chosen for its looks.
 const first_seed = 2
 
+// A bend is a multiple of this many degrees.
+pub const bend_step = 5
+
+pub table Tool | label: Str | verb: Str {
+  shears       | "Shears"   | "cut"
+  wire         | "Wire"     | "wire"
+}
+
+pub var tool = Tool.shears
+
 // The branch under the pointer, and the one that has been clicked, which stays until it's let go.
 var hovered: Int? = none
 pub var chosen: Int? = none
+
+// How far the chosen branch would be wired, in degrees clockwise.
+pub var bend = 0
 
 live saved = storage.slot("garden", Garden(young_tree(first_seed)), on.outside_change: let_go())
 
@@ -19,17 +34,33 @@ pub live garden = @saved.value
 pub live today = Figure(@garden.tree, @garden.care.sun)
 
 pub live branch = if @chosen is none { @hovered } else { @chosen }
+pub live held_piece = @today.pieces.first_where(piece => piece.id == @branch)
+pub live bend_limit = most_bend(@garden.tree, @chosen else base) / bend_step * bend_step
 
 // What would be done to that branch. It's only ever previewed, until `carry_out` is called.
-pub live plan: Plan? = @branch.map(id => Plan.cut(id))
+pub live plan: Plan? = match (@tool, @branch) {
+  (:shears, some(id)) => some(Plan.cut(id))
+  (:wire, some(id)) if @bend != 0 => some(Plan.wire(id, @bend))
+  else => none
+}
+
+pub live is_ready_to_decide = @chosen is not none and @plan is not none
+
+// The chosen branch stays chosen, so that it's easy to compare wiring it with cutting it.
+pub fn pick_up(new_tool: Tool) { @tool = new_tool }
 
 pub fn hover(id: Int?) { @hovered = id }
 
-pub fn choose(id: Int?) { @chosen = id }
+pub fn choose(id: Int?) {
+  if id != @chosen { @bend = 0 }
+  @chosen = id
+}
+
+pub fn set_bend(degrees: Int) { @bend = degrees.clamp(-@bend_limit, @bend_limit) }
 
 pub fn let_go() {
   @hovered = none
-  @chosen = none
+  choose(none)
 }
 
 // Changes the garden, unless another tab has done so since it was shown here. A plan that was
@@ -44,7 +75,7 @@ fn change_as_seen(plan: Plan) -> Bool {
 }
 
 pub fn carry_out() {
-  if @chosen is none { return }
+  if not @is_ready_to_decide { return }
   planned = @plan else return
   let_go()
   _ = change_as_seen(planned)

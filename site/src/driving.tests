@@ -1,7 +1,7 @@
 // Helpers for the page's tests.
 import json
 import test_tabs { BrowserTab, TestColor, css, open_blank_tab }
-import ./paint/camera { Camera }
+import ./paint/camera { Camera, stage_bounds }
 import ./rules/garden { Garden }
 import ./rules/layout { Layout }
 import ./rules/nursery { young_tree }
@@ -19,7 +19,7 @@ pub fn saved_garden(tab: BrowserTab) -> Garden {
 pub fn pixel_of(tab: BrowserTab, point: Point) -> Point {
   box = tab.bounding_box(css(".scene"))
   garden = saved_garden(tab)
-  bounds = Layout(garden.tree).bounds.joined(Layout(garden.preview(:wait)[12]).bounds)
+  bounds = stage_bounds(garden.tree, garden.preview(:wait)[12])
   Camera(bounds, box.width, box.height).to_pixel(point)
 }
 

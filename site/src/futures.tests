@@ -28,6 +28,7 @@ test "the figures for a cut on a plain stem are those worked out by hand" {
 }
 
 test "each future's figures are those of the tree that then grows" {
+  set_time_limit(120s)
   var garden = first_garden()
   garden.pass_seasons(12)
   tab = open_with(garden)

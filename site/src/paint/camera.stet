@@ -1,6 +1,7 @@
 // What part of the tree's world a canvas shows.
-import ../rules/layout { Bounds }
+import ../rules/layout { Bounds, Layout }
 import ../rules/point { Point }
+import ../rules/tree { Tree }
 
 // The top of the bench that the pot stands on, in the tree's world.
 pub const bench_level = -66.0
@@ -17,6 +18,11 @@ pub fn Camera.new(bounds: Bounds, width: F64, height: F64) -> Camera {
   spare = height - (above + below) * scale
   soil = Point { x: width / 2.0, y: above * scale + 0.7 * spare }
   Camera { width, height, soil, scale }
+}
+
+// The stage has room for what the tree will grow into, and doesn't close in after a hard cut.
+pub fn stage_bounds(today: Tree, later: Tree) -> Bounds {
+  Bounds { right: 290.0, top: 330.0 }.joined(Layout(today).bounds).joined(Layout(later).bounds)
 }
 
 // It's rounded up, so that the picture doesn't shift every time that the tree grows a little.

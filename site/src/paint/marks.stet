@@ -3,9 +3,12 @@ import browser
 import ../rules/layout { radius }
 import ../rules/point { Point, toward }
 import ../rules/tree { Scar }
-import ./brush { Pen, oval }
+import ./brush { Pen, oval, trace_line }
 import ./color { rgb }
 import ./figure { Figure, Piece }
+import ./wood { on_face }
+
+pub const copper = "#e8955a"
 
 // A fresh cut is pale. It weathers over this many seasons, while the bark rolls in round it.
 const healing_seasons = 20.0
@@ -13,6 +16,8 @@ const healing_seasons = 20.0
 pub fn draw_marks(pen: Pen, figure: Figure) {
   for piece in figure.pieces {
     for scar in piece.shoot.scars { draw_scar(pen, piece, scar, figure.now) }
+    if piece.shoot.has_wire_marks { draw_coil(pen, piece, 0.92, "rgb(18 10 6 / 0.75)", 1.0) }
+    if piece.shoot.wire is not none { draw_wire(pen, piece) }
   }
 }
 
@@ -39,4 +44,26 @@ fn draw_scar(pen: Pen, piece: Piece, scar: Scar, now: Int) {
     pen.fill_style = color.css()
     oval(pen, center, width * size, width * size * 0.72, turn: turn)
   }
+}
+
+pub fn draw_wire(pen: Pen, piece: Piece) {
+  overhang = 1.0 + 0.7 / piece.to_radius
+  draw_coil(pen, piece, overhang, "#3a1c0c", 2.4)
+  draw_coil(pen, piece, overhang, copper, 1.4)
+}
+
+// The turns of a spiral that are on the near side of the wood.
+fn draw_coil(pen: Pen, piece: Piece, across: F64, color: Str, width: F64) {
+  turns = (F64(piece.shoot.length) / (5.0 + piece.to_radius * 0.6)).to_int_clamped(1, 9)
+  pen.stroke_style = color
+  pen.line_width = width
+  pen.begin_path()
+  for turn in 0..turns {
+    (start, end) = (F64(turn) / F64(turns), (F64(turn) + 0.8) / F64(turns))
+    if start >= piece.buried {
+      trace_line(pen, on_face(piece, start, -across), on_face(piece, end, across))
+    }
+  }
+
+  pen.stroke()
 }

@@ -1,8 +1,9 @@
 // Draws the tool that's held to a branch.
 import browser
-import ../rules/point { Point }
+import ../rules/point { Point, toward }
 import ./brush { Pen, line, oval }
 import ./figure { Piece }
+import ./marks { copper, draw_wire }
 
 // Open shears, with the place where the cut would be between their blades.
 pub fn draw_shears(pen: Pen, piece: Piece) {
@@ -42,4 +43,22 @@ fn draw_blade(pen: Pen) {
   pen.bezier_curve_to(-5, -9, -19, -12, -15, -24)
   pen.bezier_curve_to(-12, -31, -2, -28, -3.5, -13)
   pen.stroke()
+}
+
+pub fn knob_of(piece: Piece, bend: Int) -> Point {
+  piece.from + toward(piece.heading + F64(bend)) * (F64(piece.shoot.length) + 45.0)
+}
+
+// A coil on the branch, and a handle that points the way that it would be bent.
+pub fn draw_wire_handle(pen: Pen, piece: Piece, bend: Int) {
+  draw_wire(pen, piece)
+  knob = knob_of(piece, bend)
+  pen.stroke_style = "#fff"
+  pen.set_line_dash([1.0, 4.0])
+  line(pen, piece.from, knob, 1.4)
+  pen.set_line_dash(List<F64>())
+  pen.fill_style = "#fff"
+  oval(pen, knob, 12.0, 12.0)
+  pen.fill_style = copper
+  oval(pen, knob, 8.5, 8.5)
 }

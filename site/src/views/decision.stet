@@ -1,12 +1,12 @@
 // The buttons that settle what becomes of the chosen branch.
-import icons { Icon }
 import ../bench
+import ./toolbox { ToolIcon }
 
 pub view Decision() {
   <div class="decision">
     <button disabled={bench.chosen is none} on.click={bench.let_go()}>"Leave it"</button>
-    <button class="primary" disabled={bench.chosen is none} on.click={bench.carry_out()}>
-      <Icon name={icons.scissors}/>"Cut it"
+    <button class="primary" disabled={not bench.is_ready_to_decide} on.click={bench.carry_out()}>
+      <ToolIcon tool={bench.tool}/>{if bench.tool == :shears { "Cut it" } else { "Wire it" }}
     </button>
   </div>
 }

@@ -1,5 +1,5 @@
 // The two futures side by side, with a slider to choose how far ahead they are.
-import icons { Icon }
+import ../bench
 import ../paint/figure { Figure }
 import ../preview
 import ../rules/calendar { date_of, span_of }
@@ -7,6 +7,7 @@ import ../rules/future { horizon }
 import ../rules/layout { Bounds }
 import ../rules/outlook { Outlook, trunk_width }
 import ./portrait { Portrait }
+import ./toolbox { ToolIcon }
 
 pub view Futures() {
   live date = date_of(preview.untouched.tree.season)
@@ -41,14 +42,18 @@ pub view Futures() {
       if preview.planned is some(outlook) and preview.planned_figure is some(figure) {
         <Future
           class="planned"
-          title="If you cut it"
+          title="If you {bench.tool.verb} it"
           outlook={outlook}
           figure={figure}
           bounds={preview.shared_bounds}
         />
       } else {
         <p class="blank">
-          <Icon name={icons.scissors}/>"Hold the shears over a branch to see another future."
+          <ToolIcon tool={bench.tool}/>
+          match bench.tool {
+            :shears => "Hold the shears over a branch to see another future."
+            :wire => "Bend a branch to see another future."
+          }
         </p>
       }
     </div>

@@ -4,24 +4,27 @@ import ../bench
 import ../paint/brush { fresh_pen }
 import ../paint/camera { Camera }
 import ../paint/ghost { draw_ghosts }
-import ../paint/tools { draw_shears }
+import ../paint/tools { draw_shears, draw_wire_handle }
 import ../preview
 import ./motion { progress }
 import ./surface { surface }
 
 pub view GhostLayer(camera: Camera, ...canvas) {
   live layer = surface()
-  live creep = progress(bench.branch, 650.0)
+  live creep = progress((bench.branch, bench.plan is none), 650.0)
   live season = F64(bench.today.now) + F64(preview.seasons_ahead) * @creep.share
-  live held = bench.today.pieces.first_where(piece => piece.id == bench.branch)
 
   task paint {
     run while @layer.canvas is some(element)
-    restart on camera, preview.ghosts, @season, @held
+    restart on camera, preview.ghosts, @season, bench.held_piece, bench.tool
 
     pen = fresh_pen(element, camera) else return
     if preview.ghosts is some(ghosts) { draw_ghosts(pen, ghosts, @season) }
-    if @held is some(piece) { draw_shears(pen, piece) }
+    piece = bench.held_piece else return
+    match bench.tool {
+      :shears => draw_shears(pen, piece)
+      :wire => draw_wire_handle(pen, piece, bench.bend)
+    }
   }
 
   <canvas aria-hidden="true" on.mount={@layer.attach(element)} ...></canvas>

@@ -56,3 +56,5 @@ dl {
   white-space: nowrap;
   font-variant-numeric: tabular-nums;
 }
+
+input { width: 100% }

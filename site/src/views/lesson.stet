@@ -1,7 +1,8 @@
 // Says what the plan would do, and why.
+import ../bench
 import ../preview
 import ../rules/buds { waking_margin }
-import ../rules/calendar { date_of }
+import ../rules/calendar { date_of, seasons_a_year }
 import ../rules/outlook { Stump }
 
 pub view Lesson() {
@@ -12,6 +13,8 @@ pub view Lesson() {
         <Wakening/>
       </p>
       <BudAtCut stump={stump}/>
+    } else if bench.tool == :wire and bench.chosen is not none {
+      <Bending/>
     } else {
       <ul>
         <li><b>"Tips hold back buds."</b>" Cut some off, and buds behind them wake."</li>
@@ -20,6 +23,33 @@ pub view Lesson() {
       </ul>
     }
   </section>
+}
+
+view Bending() {
+  if bench.held_piece?.shoot.wire is some(wire) {
+    <p class="summary">
+      "This branch is already wired, until {date_of(wire.since + seasons_a_year).lower_ascii()}."
+    </p>
+  } else {
+    <input
+      type="range"
+      aria-label="Bend"
+      min={-bench.bend_limit}
+      max={bench.bend_limit}
+      step={bench.bend_step}
+      value={bench.bend}
+      on.input={bench.set_bend(value)}
+    />
+    <p class="summary">
+      if bench.bend == 0 {
+        "Wood this thick bends up to {bench.bend_limit}° either way."
+      } else {
+        "This wire turns it {bench.bend.abs()}° {if bench.bend < 0 { "counter" } else { "" }}clockwise, and "
+        <Wakening/>
+      }
+    </p>
+    <p class="muted">"A wire comes off after a year. It marks any wood that swelled under it."</p>
+  }
 }
 
 view Wakening() {

@@ -12,10 +12,11 @@ canvas {
 
 .scene { transition: filter 0.35s }
 
-.previewing {
-  cursor: pointer;
+.previewing .scene { filter: brightness(0.55) saturate(0.55) }
 
-  .scene { filter: brightness(0.5) saturate(0.55) }
-}
+.over-branch { cursor: pointer }
+
+.wire { touch-action: none }
+.wire.over-branch { cursor: grab }
 
 .ghosts { pointer-events: none }

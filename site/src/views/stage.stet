@@ -3,20 +3,21 @@ import browser
 import ../bench
 import ../paint/bonsai { draw_bonsai }
 import ../paint/brush { fresh_pen }
-import ../paint/camera { Camera }
+import ../paint/camera { Camera, stage_bounds }
 import ../paint/room { draw_room }
+import ../paint/tools { knob_of }
 import ../preview
 import ../rules/future { horizon }
-import ../rules/layout { Layout }
 import ../rules/point { Point }
 import ./ghost_layer { GhostLayer }
 import ./surface { surface }
+import ./wire_drag { wire_drag }
 
-// The picture has room for the tree's next three years, so that it holds still under the pointer.
-live room_needed = bench.today.bounds.joined(Layout(preview.untouched_forecast[horizon]).bounds)
+live room_needed = stage_bounds(bench.garden.tree, preview.untouched_forecast[horizon])
 
 pub view Stage() {
   live scene = surface()
+  live drag = wire_drag()
   live camera = Camera(@room_needed, @scene.size.x, @scene.size.y)
 
   task paint {
@@ -28,20 +29,41 @@ pub view Stage() {
     draw_bonsai(pen, bench.today, @camera.view())
   }
 
+  fn point_of(event: PointerEvent) -> Point { @camera.to_world(Point { x: event.x, y: event.y }) }
+
   // A finger is given more slack than a mouse.
   fn branch_under(event: PointerEvent) -> Int? {
     slack = if event.touch { 28.0 } else { 18.0 }
-    point = @camera.to_world(Point { x: event.x, y: event.y })
-    bench.today.branch_near(point, slack / @camera.scale)
+    bench.today.branch_near(point_of(event), slack / @camera.scale)
+  }
+
+  // The wire takes hold at once, since it's dragged. The shears wait for a whole click, so that a
+  // finger can still scroll the page.
+  fn press(event: PointerEvent) {
+    if bench.tool != :wire or event.button != 0 or @drag.is_active { return }
+    is_on_knob = bench.chosen is not none
+      and bench.held_piece is some(piece)
+      and (point_of(event) - knob_of(piece, bench.bend)).length() * @camera.scale < 20.0
+    if not is_on_knob { bench.choose(branch_under(event)) }
+    if bench.chosen is not none { @drag.begin(event.id, point_of(event)) }
+  }
+
+  fn move(event: PointerEvent) {
+    @drag.follow(event.id, point_of(event))
+    if not event.touch { bench.hover(branch_under(event)) }
   }
 
   <div
-    class="stage"
-    role="presentation"
+    class="stage {bench.tool.name}"
     class.previewing={bench.plan is not none}
-    on.pointermove={if not event.touch { bench.hover(branch_under(event)) }}
+    class.over-branch={bench.branch is not none}
+    role="presentation"
+    on.pointerdown={press(event)}
+    on.pointermove={move(event)}
+    on.pointerup={@drag.finish(event.id)}
+    on.pointercancel={@drag.cancel(event.id)}
     on.pointerleave={bench.hover(none)}
-    on.click={bench.choose(branch_under(event))}
+    on.click={if bench.tool == :shears { bench.choose(branch_under(event)) }}
   >
     <canvas
       class="scene"

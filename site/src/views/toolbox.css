@@ -1,0 +1,13 @@
+.toolbox {
+  display: flex;
+  align-items: center;
+  gap: 0.75rem;
+  min-height: 2.6rem;
+}
+
+.segmented { flex: none }
+
+.hint {
+  font-size: 0.8rem;
+  line-height: 1.3;
+}

@@ -1,0 +1,82 @@
+import test_tabs { BrowserTab, css, open_tab }
+import ./driving {
+  click_on, color_on, first_garden, hover_over, low_branch, open_with, pixel_of, point_to,
+  saved_garden, second_branch, spot_on,
+}
+import ./rules/garden { Garden }
+import ./rules/point { Point }
+import ./rules/samples { tree_of }
+
+with test_tabs
+
+// A plain stem, whose top shoot runs straight up from 60 mm to 90.
+fn open_stem() -> BrowserTab {
+  tab = open_with(Garden(tree_of([0, 1])))
+  tab.click("Wire")
+  tab
+}
+
+test "a branch that's dragged turns toward the pointer, but only once it's wired" {
+  tab = open_stem()
+  hover_over(tab, 2)
+  tab.pointer_down()
+  point_to(tab, Point { x: -50.0, y: 110.0 })
+  tab.pointer_up()
+  point_to(tab, Point { x: 80.0, y: 110.0 })
+  expect tab.has_text(css(".summary"), "turns it 45° counterclockwise")
+  expect tab.is_visible("If you wire it") and saved_garden(tab).tree == tree_of([0, 1])
+  tab.click("Wire it")
+  expect saved_garden(tab).tree.shoot(2).turn == -45
+}
+
+test "a click alone doesn't bend a branch, and the slider stops at the wood's limit" {
+  tab = open_tab("/")
+  tab.click("Wire")
+  click_on(tab, 1)
+  expect tab.is_disabled("Wire it")
+  expect tab.is_visible("Wood this thick bends up to 10° either way.")
+  expect tab.attribute("Bend", "max") == "10"
+  tab.type("Bend", "10")
+  expect tab.has_text(css(".summary"), "turns it 10° clockwise") and tab.is_enabled("Wire it")
+}
+
+test "a bend isn't carried over to the next branch" {
+  tab = open_tab("/")
+  tab.click("Wire")
+  click_on(tab, low_branch)
+  tab.type("Bend", "-20")
+  click_on(tab, second_branch)
+  expect tab.value("Bend") == "0" and tab.is_disabled("Wire it")
+}
+
+test "a wired branch takes no second wire, and grows as it was previewed" {
+  tab = open_tab("/")
+  tab.click("Wire")
+  click_on(tab, second_branch)
+  tab.type("Bend", "25")
+  tab.click("Wire it")
+  click_on(tab, second_branch)
+  expect tab.is_visible("This branch is already wired, until autumn, year 8.")
+  expect tab.is_disabled("Wire it")
+  for _ in 0..5 { tab.click(css(".almanac button")) }
+  expect saved_garden(tab).tree == first_garden().preview(:wire(second_branch, 25))[5]
+}
+
+test "a touch that's interrupted leaves the bend as it was" {
+  tab = open_stem()
+  (from, to) = (pixel_of(tab, Point { y: 84.0 }), pixel_of(tab, Point { x: 50.0, y: 110.0 }))
+  tab.finger_down(css(".stage"), from.x, from.y)
+  tab.finger_move(css(".stage"), to.x, to.y)
+  expect tab.value("Bend") == "45"
+  tab.cancel_touch()
+  expect tab.value("Bend") == "0"
+}
+
+test "changing back to the shears cuts the chosen branch, and doesn't wire it" {
+  tab = open_stem()
+  click_on(tab, 2)
+  tab.type("Bend", "30")
+  tab.click("Shears")
+  tab.click("Cut it")
+  expect saved_garden(tab).tree.ids() == [0, 1]
+}
