@@ -1,7 +1,10 @@
+import widgets/toasts
 import ./views/almanac { Almanac }
 import ./views/care_panel { CarePanel }
 import ./views/decision { Decision }
+import ./views/desk_footer { DeskFooter }
 import ./views/futures { Futures }
+import ./views/gallery_wall { GalleryWall }
 import ./views/lesson { Lesson }
 import ./views/stage { Stage }
 import ./views/toolbox { Toolbox }
@@ -20,7 +23,10 @@ view Page() {
         <Decision/>
         <Lesson/>
         <CarePanel/>
+        <DeskFooter/>
       </aside>
     </main>
+    <GalleryWall/>
+    <toasts.ToastList/>
   </div>
 }

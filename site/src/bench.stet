@@ -1,5 +1,7 @@
 // The page's state: the saved garden, and what its keeper has in hand.
 import storage
+import widgets/toasts
+import ./gallery
 import ./paint/figure { Figure }
 import ./rules/care { Feed, Sun }
 import ./rules/future { Plan }
@@ -63,26 +65,34 @@ pub fn let_go() {
   choose(none)
 }
 
-// Changes the garden, unless another tab has done so since it was shown here. A plan that was
-// previewed on one tree is never carried out on another.
-fn change_as_seen(plan: Plan) -> Bool {
-  seen = copy @garden
-  @saved.change(it => {
-    is_as_seen = it == seen
-    if is_as_seen { it.carry_out(plan) }
-    is_as_seen
-  })
-}
-
 pub fn carry_out() {
   if not @is_ready_to_decide { return }
-  planned = @plan else return
+  planned = copy @plan else return
+  seen = copy @garden
   let_go()
-  _ = change_as_seen(planned)
+
+  // Another tab may have changed the tree since it was previewed here.
+  is_done = @saved.change(it => {
+    is_as_seen = it.tree == seen.tree and it.care == seen.care
+    if is_as_seen { it.carry_out(planned) }
+    is_as_seen
+  })
+
+  if is_done {
+    gallery.record(seen, planned, :wait)
+  } else {
+    toasts.show("The tree has changed in another tab, so nothing was done.", kind: :warning)
+  }
+}
+
+// Decides against the plan, if there is one.
+pub fn leave_it() {
+  if @is_ready_to_decide and @plan is some(planned) { gallery.record(@garden, :wait, planned) }
+  let_go()
 }
 
 pub fn wait_a_season() {
-  let_go()
+  leave_it()
   @saved.change(it => it.pass_seasons(1))
 }
 

@@ -92,4 +92,6 @@ test "a cut isn't made on a tree that changed behind this tab's back" {
   tab.click("Cut it")
   expect saved_garden(tab).tree == later.tree
   expect tab.texts(css(".date")) == ["Summer, year 8"]
+  expect tab.is_visible("The tree has changed in another tab, so nothing was done.")
+  expect tab.is_visible("Gallery (0)")
 }

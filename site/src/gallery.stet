@@ -1,0 +1,22 @@
+// The shapes that have been passed up, which are kept in the browser.
+import storage
+import ./rules/future { Plan }
+import ./rules/garden { Garden }
+import ./rules/keepsake { Keepsake, key_of }
+
+live kept = storage.records<Keepsake>("gallery")
+
+// The newest is first.
+pub live keys = @kept.all.map((key, it) => (-it.number, copy key)).sorted().map(it => it.1)
+
+pub fn get(key: Str) -> Keepsake? { @kept.all.get(key) }
+
+// Records a choice between two plans. The one that's taken may have been passed up before, by
+// someone who has since changed their mind.
+pub fn record(garden: Garden, taken: Plan, passed_up: Plan) {
+  number = 1 + (@kept.all.map((_, it) => it.number).max() else 0)
+  @kept.set(key_of(garden.tree, passed_up), Keepsake(garden, taken, passed_up, number))
+  @kept.remove(key_of(garden.tree, taken))
+}
+
+pub fn forget(key: Str) { @kept.remove(key) }

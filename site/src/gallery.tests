@@ -1,0 +1,94 @@
+import test_tabs { BrowserTab, css, open_tab, role }
+import ./driving { click_on, hover_over, low_branch, second_branch }
+
+with test_tabs
+
+fn titles(tab: BrowserTab) -> List<Text> { tab.texts(css(".frame b")) }
+
+test "every kind of choice hangs the other future in the gallery, with the newest first" {
+  set_time_limit(120s)
+  tab = open_tab("/")
+  expect tab.is_visible("Gallery (0)") and tab.has_text(css(".gallery"), "will hang here")
+  for choice in ["Leave it", "Wait for winter"] {
+    click_on(tab, if choice == "Leave it" { low_branch } else { 3 })
+    tab.click(choice)
+  }
+
+  click_on(tab, low_branch)
+  tab.click("Cut it")
+  tab.click("Wire")
+  for (bend, choice) in [("10", "Leave it"), ("-10", "Wire it")] {
+    click_on(tab, second_branch)
+    tab.type("Bend", bend)
+    tab.click(choice)
+  }
+
+  tab.reload()
+  expect tab.texts(css(".frame")) == [
+    "Had you not wired it Winter, year 7",
+    "Had you wired it Winter, year 7",
+    "Had you not cut it Winter, year 7",
+    "Had you cut it Autumn, year 7",
+    "Had you cut it Autumn, year 7",
+  ]
+  expect tab.is_visible("Gallery (5)")
+}
+
+test "only pointing at a branch, or waiting with none chosen, passes nothing up" {
+  tab = open_tab("/")
+  hover_over(tab, low_branch)
+  tab.click("Wait for winter")
+  expect titles(tab) == []
+}
+
+test "a cut that's passed up twice hangs once, and comes down if it's made after all" {
+  tab = open_tab("/")
+  for _ in 0..2 {
+    click_on(tab, low_branch)
+    tab.click("Leave it")
+  }
+
+  expect titles(tab) == ["Had you cut it"]
+  click_on(tab, low_branch)
+  tab.click("Cut it")
+  expect titles(tab) == ["Had you not cut it"]
+}
+
+// Whether a picture has red leaves near its top.
+fn has_crown(tab: BrowserTab, label: Str) -> Bool {
+  box = tab.bounding_box(role(:img, label))
+  [0.44, 0.47, 0.5, 0.53, 0.56].any(across => {
+    color = tab.color_at(role(:img, label), box.width * across, box.height * 0.2)
+    color.r > color.b + 30
+  })
+}
+
+test "a shape opens beside today's tree, and can be taken down" {
+  tab = open_tab("/")
+  click_on(tab, 3)
+  tab.click("Cut it")
+  tab.click(css(".frame"))
+  expect tab.texts(css("figcaption"))
+    == ["Passed up: autumn, year 10", "Your tree today: autumn, year 7"]
+  expect has_crown(tab, "The shape you passed up") and not has_crown(tab, "Your tree today")
+  tab.click("Close")
+  expect titles(tab).size == 1
+  tab.click(css(".frame"))
+  tab.click("Take it down")
+  tab.reload()
+  expect titles(tab) == []
+}
+
+test "a long gallery is shown a dozen at a time" {
+  set_time_limit(120s)
+  tab = open_tab("/")
+  tab.set_frame_rate(4)
+  for _ in 0..13 {
+    click_on(tab, 3)
+    tab.click(css(".almanac button"))
+  }
+
+  expect titles(tab).size == 12
+  tab.click("Show older shapes")
+  expect tab.texts(css(".frame small"))[12] == "Autumn, year 7"
+}

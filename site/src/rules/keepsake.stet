@@ -1,0 +1,46 @@
+// A shape that the tree might have had, as it's kept in the gallery.
+import json { Json }
+import ./care { Sun }
+import ./future { Plan, horizon }
+import ./garden { Garden }
+import ./genes { mixed }
+import ./tree { Tree }
+
+// What would have had to be different.
+pub table Road | title: Str {
+  uncut        | "Had you not cut it"
+  unwired      | "Had you not wired it"
+  cut          | "Had you cut it"
+  wired        | "Had you wired it"
+}
+
+Road is Json
+
+// `decided_in` is a season of the tree's. A later keepsake has a higher `number`.
+pub data Keepsake { tree: Tree, sun: Sun, road: Road, decided_in: Size, number: Size }
+pub Keepsake is Json
+
+// The future that's given up by doing `taken` in place of `passed_up`.
+pub fn Keepsake.new(garden: Garden, taken: Plan, passed_up: Plan, number: Size) -> Keepsake {
+  Keepsake {
+    tree: garden.preview(passed_up)[horizon],
+    sun: garden.care.sun,
+    road: road_not_taken(taken, passed_up),
+    decided_in: garden.tree.season,
+    number,
+  }
+}
+
+table road_not_taken(taken: Plan, passed_up: Plan) -> Road {
+  _           | :cut(_)     => :cut
+  _           | :wire(_, _) => :wired
+  :wire(_, _) | :wait       => :unwired
+  _           | :wait       => :uncut
+}
+
+// The same plan for the same tree always has the same key, so it's never in the gallery twice.
+pub fn key_of(tree: Tree, plan: Plan) -> Text {
+  var hash: u32 = 0
+  for byte in json.encode(tree).bytes { hash = mixed(hash, byte) }
+  "{tree.season} {hash} {json.encode(plan)}"
+}

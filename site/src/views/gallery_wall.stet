@@ -1,0 +1,78 @@
+// The gallery of shapes that were passed up.
+import icons { Icon }
+import widgets/dialog
+import ../bench
+import ../gallery
+import ../paint/figure { Figure }
+import ../rules/calendar { date_of }
+import ../rules/keepsake { Keepsake }
+import ./portrait { Portrait }
+
+// Each picture takes a moment to paint, so they're shown this many at a time.
+const batch_size = 12
+
+pub view GalleryWall() {
+  var shown = batch_size
+  var open_key: Text? = none
+
+  <section class="gallery" id="gallery" aria-labelledby="gallery-title" tabindex="-1">
+    <h2 id="gallery-title">"Shapes you passed up"</h2>
+    if gallery.keys.is_empty() {
+      <p class="muted">
+        "Each time you cut, wire or leave a branch, the future that you didn’t choose will hang here."
+      </p>
+    }
+    <ul>
+      for key in gallery.keys[..min(@shown, gallery.keys.size)] {
+        keepsake = gallery.get(key) else continue
+        <li><Frame keepsake={keepsake} on.open={@open_key = key}/></li>
+      }
+    </ul>
+    if gallery.keys.size > @shown {
+      <button on.click={@shown += batch_size}>"Show older shapes"</button>
+    }
+    if @open_key is some(key) and gallery.get(key) is some(keepsake) {
+      <Comparison
+        keepsake={keepsake}
+        on.close={@open_key = none}
+        on.forget={
+          gallery.forget(key)
+          @open_key = none
+        }
+      />
+    }
+  </section>
+}
+
+view Frame(keepsake: Keepsake, on.open) {
+  live figure = Figure(keepsake.tree, keepsake.sun)
+
+  <button class="plain frame" on.click={on.open()}>
+    <Portrait figure={@figure} bounds={@figure.bounds} label="A bonsai"/>
+    <b>{keepsake.road.title}</b>
+    <small class="muted">{date_of(keepsake.decided_in)}</small>
+  </button>
+}
+
+view Comparison(keepsake: Keepsake, on.close, on.forget) {
+  live figure = Figure(keepsake.tree, keepsake.sun)
+  live bounds = @figure.bounds.joined(bench.today.bounds)
+
+  <dialog.Dialog class="comparison" aria-label={keepsake.road.title} on.close={on.close()}>
+    <h2>"{keepsake.road.title} in {date_of(keepsake.decided_in).lower_ascii()}"</h2>
+    <div class="pair">
+      <figure>
+        <Portrait figure={@figure} bounds={@bounds} label="The shape you passed up"/>
+        <figcaption>"Passed up: {date_of(keepsake.tree.season).lower_ascii()}"</figcaption>
+      </figure>
+      <figure>
+        <Portrait figure={bench.today} bounds={@bounds} label="Your tree today"/>
+        <figcaption>"Your tree today: {date_of(bench.today.now).lower_ascii()}"</figcaption>
+      </figure>
+    </div>
+    <footer>
+      <button class="ghost" on.click={on.forget()}><Icon name={icons.trash}/>"Take it down"</button>
+      <button autofocus on.click={on.close()}>"Close"</button>
+    </footer>
+  </dialog.Dialog>
+}
