@@ -32,6 +32,8 @@
   border-left: 1px solid var(--border);
 }
 
+.toasts { --toasts-inset: 1rem auto auto 1rem }
+
 h1 {
   font-size: 1.45rem;
   font-weight: 500;

@@ -1,5 +1,7 @@
-import test_tabs { css, open_tab }
-import ./driving { color_on, first_garden, saved_garden }
+import test_tabs { css, open_tab, wait }
+import ./driving { click_on, color_on, first_garden, low_branch, saved_garden }
+import ./paint/figure { Figure }
+import ./paint/marks { scar_center }
 import ./rules/care { Care }
 import ./rules/growth { grown }
 import ./rules/point { Point }
@@ -40,4 +42,40 @@ test "a save that can't be read gives a fresh tree" {
   tab.store(:local, "garden", `{"tree":{"shoots":{},"next_id":0}}`)
   tab.reload()
   expect tab.texts(css(".date")) == ["Autumn, year 7"]
+}
+
+test "seasons pass while the tab is hidden, and the chosen branch is let go" {
+  tab = open_tab("/")
+  click_on(tab, low_branch)
+  tab.hide()
+  wait(5h)
+  tab.show()
+  expect tab.texts(css(".date")) == ["Autumn, year 7"] and tab.is_enabled("Cut it")
+  tab.hide()
+  wait(26h)
+  tab.show()
+  expect tab.is_visible("Welcome back. Your tree has grown for 1 year and 1 season.")
+  expect tab.texts(css(".date")) == ["Winter, year 8"] and tab.is_disabled("Cut it")
+}
+
+test "after months away, two tabs that open find the three years that were previewed" {
+  tab = open_tab("/")
+  click_on(tab, low_branch)
+  tab.click("Cut it")
+  tab.close()
+  wait(2000h)
+  (first, second) = (open_tab("/"), open_tab("/"))
+  expect saved_garden(first).tree == first_garden().preview(:cut(low_branch))[12]
+  expect second.texts(css(".date")) == ["Autumn, year 10"]
+}
+
+test "a cut leaves a pale scar on the trunk, which is counted" {
+  tab = open_tab("/")
+  expect tab.has_text(css(".facts"), "0 scars ·")
+  click_on(tab, low_branch)
+  tab.click("Cut it")
+  expect tab.has_text(css(".facts"), "1 scar ·")
+  stump = Figure(saved_garden(tab).tree, :overhead).pieces[2]
+  face = color_on(tab, ".scene", scar_center(stump, stump.shoot.scars[0]) + Point { y: 2.5 })
+  expect face.r > 220 and face.g > 200
 }

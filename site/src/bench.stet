@@ -3,6 +3,7 @@ import storage
 import widgets/toasts
 import ./gallery
 import ./paint/figure { Figure }
+import ./rules/calendar { span_of }
 import ./rules/care { Feed, Sun }
 import ./rules/future { Plan }
 import ./rules/garden { Garden }
@@ -94,6 +95,21 @@ pub fn leave_it() {
 pub fn wait_a_season() {
   leave_it()
   @saved.change(it => it.pass_seasons(1))
+}
+
+task welcome_back {
+  loop {
+    if Window.is_visible() { catch_up() }
+    await Window.wait_for(["visibilitychange", "focus"])
+  }
+}
+
+fn catch_up() {
+  now = Clock.now()
+  seasons = @saved.change(it => it.come_back(now))
+  if seasons == 0 { return }
+  let_go()
+  toasts.show("Welcome back. Your tree has grown for {span_of(seasons)}.", duration: 8s)
 }
 
 pub fn move_sun(sun: Sun) { @saved.change(it => it.care.sun = sun) }

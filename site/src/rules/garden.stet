@@ -5,7 +5,11 @@ import ./future { Plan, aged, forecast, horizon, worked }
 import ./growth { grown }
 import ./tree { Tree }
 
-pub type Garden { pub readonly tree: Tree, pub care: Care }
+// How much of the keeper's time makes one of the tree's seasons.
+pub const season_length = 6h
+
+// `counted_until` is how much of that time has been turned into seasons.
+pub type Garden { pub readonly tree: Tree, pub care: Care, counted_until: Moment? = none }
 pub Garden is Json
 
 pub fn Garden.new(take tree: Tree) -> Garden { Garden { tree, care: Care {} } }
@@ -35,4 +39,31 @@ pub fn Garden.pass_seasons(edit self, count: Size) {
 
     @tree = grown(@tree, @care)
   }
+}
+
+// Lets the seasons pass that are due since the last visit, and returns how many there were.
+pub fn Garden.come_back(edit self, now: Moment) -> Size {
+  claim identical(@tree, aged(old @tree, old @care, result)) and @care == old @care
+
+  claim if old @counted_until is some(since) and since.ms() <= now.ms() {
+    result == min((now.ms() - since.ms()) / season_length.ms(), horizon)
+  }
+
+  // However long the keeper is away, the tree grows no further than a preview could show.
+  claim result <= horizon
+
+  // No season passes on a first visit, or before its time, or because a clock was set back.
+  claim result == 0
+    or (old @counted_until is some(since) and now.ms() - since.ms() >= result * season_length.ms())
+
+  // Nothing is left owing, so coming back again at once changes nothing.
+  claim @counted_until is some(until) and 0 <= now.ms() - until.ms() < season_length.ms()
+
+  away_ms = max(now.ms() - (@counted_until else now).ms(), 0)
+  count = min(away_ms / season_length.ms(), horizon)
+  @pass_seasons(count)
+
+  // Hours that don't make a whole season are kept, so that frequent visits don't stop the clock.
+  @counted_until = now - Duration.from_ms(away_ms % season_length.ms())
+  count
 }

@@ -26,3 +26,24 @@ test "other care brings another future" {
   garden.pass_seasons(horizon)
   expect garden.tree != preview[horizon]
 }
+
+// How many seasons pass at each visit, if those are so many hours after some moment.
+fn seasons_at(hours: [Int]) -> List<Int> {
+  start = Clock.now()
+  var garden = Garden(young_tree(2)), counts = List<Int>()
+  for hour in hours { counts.push(garden.come_back(start + 1h * hour)) }
+  expect garden.tree.season == young_tree(2).season + counts.sum()
+  counts
+}
+
+test "a season passes every six hours, however often the keeper looks in" {
+  expect seasons_at([0, 5, 6, 6, 10, 14, 18, 42]) == [0, 0, 1, 0, 0, 1, 1, 4]
+}
+
+test "a long absence brings three years, and the rest isn't owed" {
+  expect seasons_at([0, 90000, 90001]) == [0, 12, 0]
+}
+
+test "a clock that was far ahead doesn't stop the seasons once it's put right" {
+  expect seasons_at([90000, 0, 6]) == [0, 0, 1]
+}

@@ -11,6 +11,8 @@
   font: 1.45rem var(--font-heading);
 }
 
+.facts { font-size: 0.8rem }
+
 button {
   flex: none;
   min-width: 11rem;

@@ -5,11 +5,15 @@ import ../rules/calendar { date_of, season_of }
 
 pub view Almanac() {
   live tree = bench.garden.tree
+  live scars = @tree.shoots.values().sum(shoot => shoot.scars.size)
   live next = season_of(@tree.season + 1)
 
   <div class="almanac">
     <div>
       <p class="date" role="status">{date_of(@tree.season)}</p>
+      <p class="facts muted">
+        "{@scars.with_noun("scar", "scars")} · Seasons pass as you return, one for every six hours"
+      </p>
     </div>
     <button on.click={bench.wait_a_season()}>
       <Icon name={icons.hourglass}/>"Wait for {@next.name}"
