@@ -8,7 +8,7 @@ import ./rules/care { Feed, Sun }
 import ./rules/future { Plan }
 import ./rules/garden { Garden }
 import ./rules/nursery { young_tree }
-import ./rules/tree { base }
+import ./rules/tree { Tree, base }
 import ./rules/wiring { most_bend }
 
 // Everyone starts with the same tree, which was chosen for its looks.
@@ -95,6 +95,18 @@ pub fn leave_it() {
 pub fn wait_a_season() {
   leave_it()
   @saved.change(it => it.pass_seasons(1))
+}
+
+pub fn plant(tree: Tree) {
+  let_go()
+  young = copy tree
+  previous = @saved.change(it => {
+    was = copy it
+    it.replant(young)
+    was
+  })
+
+  gallery.record_given_up(previous)
 }
 
 task welcome_back {

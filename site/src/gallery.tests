@@ -25,11 +25,11 @@ test "every kind of choice hangs the other future in the gallery, with the newes
 
   tab.reload()
   expect tab.texts(css(".frame")) == [
-    "Had you not wired it Winter, year 7",
-    "Had you wired it Winter, year 7",
-    "Had you not cut it Winter, year 7",
-    "Had you cut it Autumn, year 7",
-    "Had you cut it Autumn, year 7",
+    "Had you not wired it Japanese maple · Winter, year 7",
+    "Had you wired it Japanese maple · Winter, year 7",
+    "Had you not cut it Japanese maple · Winter, year 7",
+    "Had you cut it Japanese maple · Autumn, year 7",
+    "Had you cut it Japanese maple · Autumn, year 7",
   ]
   expect tab.is_visible("Gallery (5)")
 }
@@ -90,5 +90,5 @@ test "a long gallery is shown a dozen at a time" {
 
   expect titles(tab).size == 12
   tab.click("Show older shapes")
-  expect tab.texts(css(".frame small"))[12] == "Autumn, year 7"
+  expect tab.texts(css(".frame small"))[12] == "Japanese maple · Autumn, year 7"
 }

@@ -6,24 +6,18 @@ import ./brush { Pen, line }
 import ./figure { Figure, Piece }
 import ./foliage { draw_foliage }
 import ./marks { draw_marks }
-import ./palette { leaf_colors }
 import ./pot { draw_bench, draw_moss, draw_pot, roots_of }
 import ./wood { draw_wood }
 
 pub fn draw_bonsai(pen: Pen, figure: Figure, view: Bounds) {
-  colors = leaf_colors(figure.season)
   draw_bench(pen, view)
-  if colors is some(leaves) { draw_foliage(pen, figure.pieces, leaves, :behind) }
+  draw_foliage(pen, figure, [:behind])
   draw_wood(pen, roots_of(figure.pieces[0]) + figure.pieces, figure.sun)
   draw_marks(pen, figure)
   draw_moss(pen, figure.season)
   draw_pot(pen)
-  if colors is some(leaves) {
-    draw_foliage(pen, figure.pieces, leaves, :middle)
-    draw_foliage(pen, figure.pieces, leaves, :front)
-  }
-
   if figure.season == :winter { draw_snow(pen, figure.pieces) }
+  draw_foliage(pen, figure, [:middle, :front])
 }
 
 // Snow settles on wood that's nearly level and open to the sky.

@@ -4,6 +4,7 @@ import ../rules/care { Sun }
 import ../rules/layout { Bounds, Layout, radius }
 import ../rules/light { Light }
 import ../rules/point { Point, normalized, toward }
+import ../rules/species { Species }
 import ../rules/tree { Shoot, Tree, base }
 
 // A shoot's wood, as a curve that tapers. It's rounded so as to flow into its neighbors.
@@ -47,14 +48,28 @@ pub fn Piece.radius_at(self, share: F64) -> F64 {
 }
 
 // Each piece comes after the one that it grows from.
-pub data Figure { pieces: List<Piece>, bounds: Bounds, season: Season, sun: Sun, now: Size }
+pub data Figure {
+  pieces: List<Piece>,
+  bounds: Bounds,
+  season: Season,
+  sun: Sun,
+  now: Size,
+  species: Species,
+}
 
 pub fn Figure.new(tree: Tree, sun: Sun) -> Figure {
   layout = Layout(tree)
   light = Light(tree, layout, sun)
   heirs = heirs_of(tree)
   pieces = tree.ids().map(id => piece_of(tree, id, layout, heirs, F64(light.at(id)) / 100.0))
-  Figure { pieces, bounds: layout.bounds, season: season_of(tree.season), sun, now: tree.season }
+  Figure {
+    pieces,
+    bounds: layout.bounds,
+    season: season_of(tree.season),
+    sun,
+    now: tree.season,
+    species: tree.species,
+  }
 }
 
 // The branch whose wood is nearest to a point, if that's within `slack` of it.

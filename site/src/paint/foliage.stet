@@ -1,11 +1,11 @@
 // Draws the leaves, as a tuft on each leafy shoot.
 import browser
 import ../rules/genes { mixed, quirk, share }
-import ../rules/point { Point, toward }
 import ./brush { Pen }
 import ./color { Color, rgb }
-import ./figure { Piece }
-import ./palette { LeafColors }
+import ./figure { Figure, Piece }
+import ./palette { LeafColors, leaf_colors }
+import ./tufts { leaf_of, tuft_shapes }
 
 // The tufts behind the wood are dark, and those in front catch more of the light.
 pub table Layer | brightness: F64 | lift: F64 | size: F64 {
@@ -14,37 +14,17 @@ pub table Layer | brightness: F64 | lift: F64 | size: F64 {
   front         | 1.1             | 6.5       | 0.78
 }
 
-// A maple leaf's outline, as the heading and the distance of each corner from its stalk.
-const leaf_outline = [
-  (180.0, 0.15), (-105.0, 0.6), (-78.0, 0.3), (-52.0, 0.88), (-26.0, 0.38), (0.0, 1.0),
-  (26.0, 0.38), (52.0, 0.88), (78.0, 0.3), (105.0, 0.6),
-]
-
-// A few shapes of tuft are enough for a whole tree.
-pub fn tuft_shapes() -> List<Path2D> { List.filled_by(7, i => tuft_shape(u32(i))) }
-
-fn tuft_shape(gene: u32) -> Path2D {
-  path = Path2D()
-  for i in 0..6 {
-    stalk = Point { x: 12.0 * quirk(gene, 4 * i), y: 5.0 * quirk(gene, 4 * i + 1) }
-    heading = stalk.x * 7.0 + 70.0 * quirk(gene, 4 * i + 2)
-    size = 5.2 + 2.4 * share(gene, 4 * i + 3)
-    for corner, (turn, distance) in leaf_outline {
-      point = stalk + toward(heading + turn) * (distance * size)
-      if corner == 0 { path.move_to(point.x, point.y) } else { path.line_to(point.x, point.y) }
-    }
-  }
-
-  path
-}
-
-pub fn draw_foliage(pen: Pen, pieces: [Piece], colors: LeafColors, layer: Layer) {
-  shapes = tuft_shapes()
+pub fn draw_foliage(pen: Pen, figure: Figure, layers: [Layer]) {
+  colors = leaf_colors(figure.species, figure.season) else return
+  shapes = tuft_shapes(leaf_of(figure.species, figure.season))
 
   // The best lit leaves are on the outside of the crown, so they're drawn last.
-  for piece in pieces.filter(it => it.is_leafy).sorted_by(it => it.light.ordered_bits()) {
-    pen.fill_style = leaf_color(piece, colors, layer).css()
-    draw_tuft(pen, shapes, piece, layer)
+  leafy = figure.pieces.filter(it => it.is_leafy).sorted_by(it => it.light.ordered_bits())
+  for layer in layers {
+    for piece in leafy {
+      pen.fill_style = leaf_color(piece, colors, layer).css()
+      draw_tuft(pen, shapes, piece, layer)
+    }
   }
 }
 

@@ -4,7 +4,8 @@ import ../rules/point { Point }
 import ./brush { Pen, trace_circle }
 import ./color { Color, rgb }
 import ./figure { Figure, Piece }
-import ./foliage { draw_tuft, tuft_shapes }
+import ./foliage { draw_tuft }
+import ./tufts { Leaf, leaf_of, tuft_shapes }
 
 // The same two colors are `--planned` and `--untouched` in style.css.
 pub const planned_color = rgb(0x6ff0dc)
@@ -18,6 +19,7 @@ pub data Ghosts {
   common: List<Piece>,
   // Where the buds are that only the plan wakes.
   buds: List<Point>,
+  leaf: Leaf,
 }
 
 // Shoots in two futures count as the same if they have one gene, and are at most this far apart.
@@ -39,15 +41,17 @@ pub fn Ghosts.new(today: Figure, planned: Figure, untouched: Figure, woken: [Int
     untouched: untouched.pieces.filter(it => not is_among(it, in_planned)),
     common: planned.pieces.filter(it => is_among(it, in_untouched) and not is_among(it, in_today)),
     buds: planned.pieces.filter(it => woken.has(it.id)).map(it => it.to),
+    leaf: leaf_of(planned.species, planned.season),
   }
 }
 
 // Draws what has grown by `season`, which can have a fraction, so that the ghosts can creep out.
 pub fn draw_ghosts(pen: Pen, ghosts: Ghosts, season: F64) {
+  shapes = tuft_shapes(ghosts.leaf)
   pen.line_cap = :butt
-  draw_ghost(pen, ghosts.common, season, rgb(0xdfe6f0), 0.24)
-  draw_ghost(pen, ghosts.untouched, season, untouched_color, 0.8)
-  draw_ghost(pen, ghosts.planned, season, planned_color, 1.0)
+  draw_ghost(pen, shapes, ghosts.common, season, rgb(0xdfe6f0), 0.24)
+  draw_ghost(pen, shapes, ghosts.untouched, season, untouched_color, 0.8)
+  draw_ghost(pen, shapes, ghosts.planned, season, planned_color, 1.0)
   pen.line_cap = :round
   pen.begin_path()
   for bud in ghosts.buds { trace_circle(pen, bud, 3.2) }
@@ -61,8 +65,14 @@ pub fn draw_ghosts(pen: Pen, ghosts: Ghosts, season: F64) {
   pen.fill()
 }
 
-fn draw_ghost(pen: Pen, pieces: [Piece], season: F64, color: Color, opacity: F64) {
-  shapes = tuft_shapes()
+fn draw_ghost(
+  pen: Pen,
+  shapes: [Path2D],
+  pieces: [Piece],
+  season: F64,
+  color: Color,
+  opacity: F64,
+) {
   pen.fill_style = color.css()
   pen.stroke_style = color.css()
   for piece in pieces {

@@ -14,6 +14,8 @@ pub Garden is Json
 
 pub fn Garden.new(take tree: Tree) -> Garden { Garden { tree, care: Care {} } }
 
+pub fn Garden.replant(edit self, take tree: Tree) { @tree = tree }
+
 // The claims on the next three functions add up to a promise: carry out a plan and let n seasons
 // pass, and the tree is the one at n in the plan's preview.
 

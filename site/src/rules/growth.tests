@@ -1,6 +1,7 @@
 import ./care { Sun }
 import ./nursery { young_tree }
 import ./samples { forked, tree_of }
+import ./species { Species }
 
 fn in_season(take tree: Tree, season: Size) -> Tree {
   tree.season = season
@@ -65,6 +66,7 @@ test "growth leans toward the sun" {
 }
 
 test "a tree that's left for a century stays small enough to draw and to save" {
-  tree = after_years(young_tree(2), 100, Care { sun: each(Sun.all), feed: each(Feed.all) })
+  young = young_tree(2, species: each(Species.all))
+  tree = after_years(young, 100, Care { sun: each(Sun.all), feed: each(Feed.all) })
   expect 100 < tree.shoots.size < 1200
 }

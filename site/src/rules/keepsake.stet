@@ -12,6 +12,7 @@ pub table Road | title: Str {
   unwired      | "Had you not wired it"
   cut          | "Had you cut it"
   wired        | "Had you wired it"
+  given_up     | "The tree you gave up"
 }
 
 Road is Json

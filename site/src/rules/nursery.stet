@@ -3,6 +3,7 @@ import ./calendar { seasons_a_year }
 import ./care { Care }
 import ./genes { mixed, quirk }
 import ./growth { grown }
+import ./species { Species }
 import ./tree { Shoot, Tree, base }
 
 // The heading of each length of the trunk, from the soil up.
@@ -20,12 +21,11 @@ const limbs = [
 
 // The nursery shapes a tree until it's this old, and then lets it grow until it's sold.
 const shaped_at = 3 * seasons_a_year
-const sold_at = 6 * seasons_a_year + 2
 
-pub fn young_tree(seed: u32) -> Tree {
-  var tree = trunk(seed)
+pub fn young_tree(seed: u32, species: Species = :maple) -> Tree {
+  var tree = trunk(seed, species)
   for limb in limbs { add_limb(edit tree, limb, seed) }
-  while tree.season < sold_at { tree = grown(tree, Care {}) }
+  while tree.season < species.sold_at { tree = grown(tree, Care {}) }
   tree
 }
 
@@ -52,8 +52,8 @@ fn trunk_shoot(seed: u32, joint: Int) -> Shoot {
   }
 }
 
-fn trunk(seed: u32) -> Tree {
-  var tree = Tree(trunk_shoot(seed, base))
+fn trunk(seed: u32, species: Species) -> Tree {
+  var tree = Tree(trunk_shoot(seed, base), species: species)
   for joint in 1..trunk_headings.size { tree.attach(trunk_shoot(seed, joint)) }
   tree.season = shaped_at
   tree

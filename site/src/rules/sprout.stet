@@ -4,13 +4,8 @@ import ./care { Care }
 import ./genes { mixed, quirk, share }
 import ./layout { Pose }
 import ./point { normalized, toward }
+import ./species { Species }
 import ./tree { Length, Shoot, Tree }
-
-// A shoot's length in millimeters, when nothing holds it back.
-const stride = 20.0
-
-// The heading that branches settle at, to either side of straight up.
-const spread = 66.0
 
 // How far from the soil the roots can push a tip. It creeps up as the tree ages.
 fn reach_limit(tree: Tree) -> Int { 380 + 2 * min(tree.season / seasons_a_year, 30) }
@@ -29,14 +24,15 @@ pub fn sprout(tree: Tree, parent: Int, pose: Pose, care: Care, is_side: Bool) ->
 
   // The season counts, so that a branch that's cut off doesn't just grow back as it was.
   gene = mixed(from.gene, if is_side { tree.season } else { -1 })
-  heading = if is_side { side_heading(gene, pose) } else { pose.heading + 24.0 * quirk(gene, 1) }
-  turn = normalized(settled(heading, pose, care) - pose.heading)
+  onward = pose.heading + tree.species.zigzag * quirk(gene, 1)
+  heading = if is_side { side_heading(gene, pose) } else { onward }
+  turn = normalized(settled(heading, pose, tree.species, care) - pose.heading)
   Shoot {
     parent,
     gene,
     born: tree.season,
     turn: turn.round().to_int_clamped(-180, 180),
-    length: length_of(gene, reach_limit(tree) - pose.reach, from.vigor, care),
+    length: length_of(gene, reach_limit(tree) - pose.reach, from.vigor, tree.species, care),
     vigor: from.vigor,
     is_side,
     has_tip: true,
@@ -50,14 +46,15 @@ fn side_heading(gene: u32, pose: Pose) -> F64 {
 }
 
 // Growth bends a little toward the sun, and toward the slope that branches settle at.
-fn settled(heading: F64, pose: Pose, care: Care) -> F64 {
+fn settled(heading: F64, pose: Pose, species: Species, care: Care) -> F64 {
   outward = toward(heading).x + pose.to.x / 500.0
-  goal = spread.copysign(outward) + care.sun.lean
+  goal = species.spread.copysign(outward) + care.sun.lean
   heading + 0.22 * normalized(goal - heading)
 }
 
-fn length_of(gene: u32, room: Int, vigor: Int, care: Care) -> Length {
+fn length_of(gene: u32, room: Int, vigor: Int, species: Species, care: Care) -> Length {
   slowing = (F64(room) / 130.0).clamp(0.65, 1.0)
   strength = (0.5 + F64(vigor) / 200.0) * F64(care.feed.growth) / 100.0
-  (stride * slowing * strength * (1.0 + 0.25 * quirk(gene, 4))).round().to_int_clamped(4, 60)
+  length = species.stride * slowing * strength * (1.0 + 0.25 * quirk(gene, 4))
+  length.round().to_int_clamped(4, 60)
 }

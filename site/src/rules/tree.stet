@@ -1,5 +1,6 @@
 // A tree, as the shoots that it's made of, and what the shears do to it.
 import json { Json }
+import ./species { Species }
 
 // The id of the lowest piece of the trunk, which stands in the soil.
 pub const base = 0
@@ -50,6 +51,7 @@ pub type Tree {
   pub readonly shoots: Map<Int, Shoot>,
   pub readonly next_id: Int,
   pub season: Size = 0,
+  pub readonly species: Species = :maple,
 }
   // Every shoot is joined to the base, through shoots that are older than it.
   claim @shoots.has(base)
@@ -61,10 +63,10 @@ pub type Tree {
 pub Tree is Json
 
 // A tree of just one shoot.
-pub fn Tree.new(take trunk: Shoot) -> Tree {
+pub fn Tree.new(take trunk: Shoot, species: Species = :maple) -> Tree {
   var shoots = Map<Int, Shoot>()
   shoots[base] = trunk
-  Tree { shoots, next_id: base + 1 }
+  Tree { shoots, next_id: base + 1, species }
 }
 
 pub fn Tree.shoot(self, id: Int) -> read Shoot {

@@ -11,7 +11,10 @@
   font: 1.45rem var(--font-heading);
 }
 
-.facts { font-size: 0.8rem }
+.facts {
+  margin: 0.1rem 0 0;
+  font-size: 0.8rem;
+}
 
 button {
   flex: none;

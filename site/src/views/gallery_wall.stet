@@ -50,7 +50,7 @@ view Frame(keepsake: Keepsake, on.open) {
   <button class="plain frame" on.click={on.open()}>
     <Portrait figure={@figure} bounds={@figure.bounds} label="A bonsai"/>
     <b>{keepsake.road.title}</b>
-    <small class="muted">{date_of(keepsake.decided_in)}</small>
+    <small class="muted">"{keepsake.tree.species.label} · {date_of(keepsake.decided_in)}"</small>
   </button>
 }
 

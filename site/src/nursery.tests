@@ -1,0 +1,32 @@
+import test_tabs { css, open_tab }
+import ./driving { click_on, first_garden, low_branch, saved_garden }
+import ./rules/species { Species }
+
+with test_tabs
+
+test "a new tree takes the pot, and the old one goes to the gallery" {
+  tab = open_tab("/")
+  tab.click("Rich")
+  click_on(tab, low_branch)
+  tab.click("New tree")
+  expect tab.is_disabled("Plant it")
+  tab.click("Black pine")
+  tab.click("Plant it")
+  tab.reload()
+  garden = saved_garden(tab)
+  expect garden.tree.species == Species.pine and garden.care.feed == :rich
+  expect tab.has_text(css(".facts"), "Black pine") and tab.is_disabled("Cut it")
+  expect tab.texts(css(".date")) == ["Summer, year 8"]
+  expect tab.texts(css(".frame")) == ["The tree you gave up Japanese maple · Autumn, year 7"]
+}
+
+test "looking round the nursery changes nothing" {
+  tab = open_tab("/")
+  tab.click("New tree")
+  tab.click("Fuji cherry")
+  tab.click("Show others")
+  expect tab.is_disabled("Plant it")
+  tab.click("Fuji cherry")
+  tab.click("Keep my tree")
+  expect saved_garden(tab).tree == first_garden().tree and tab.is_visible("Gallery (0)")
+}

@@ -1,0 +1,55 @@
+// Choosing a young tree to start again with.
+import icons { Icon }
+import widgets/dialog
+import ../paint/figure { Figure }
+import ../rules/nursery { young_tree }
+import ../rules/species { Species }
+import ../rules/tree { Tree }
+import ./portrait { Portrait }
+
+fn fresh_stock() -> List<Tree> {
+  Species.all.map(species => young_tree(u32(Random.below(1_000_000)), species: species))
+}
+
+pub view NurseryDialog(on.plant: Tree, on.close) {
+  var stock = fresh_stock()
+  var picked: Int? = none
+
+  fn restock() {
+    @stock = fresh_stock()
+    @picked = none
+  }
+
+  <dialog.Dialog class="nursery" aria-label="The nursery" on.close={on.close()}>
+    <h2>"The nursery"</h2>
+    <p class="muted">
+      "There’s one pot. If you plant a new tree, your old one becomes a picture in the gallery, and you can’t tend it again."
+    </p>
+    <div class="stock">
+      for i, tree in @stock key i {
+        figure = Figure(tree, :overhead)
+        <button
+          class="plain"
+          aria-label={tree.species.label}
+          aria-pressed={@picked == i}
+          on.click={@picked = i}
+        >
+          <Portrait figure={figure} bounds={figure.bounds} label="A young tree"/>
+          <b>{tree.species.label}</b>
+          <small class="muted">{tree.species.habit}</small>
+        </button>
+      }
+    </div>
+    <footer>
+      <button class="ghost" on.click={restock()}><Icon name={icons.shuffle}/>"Show others"</button>
+      <button class="end" autofocus on.click={on.close()}>"Keep my tree"</button>
+      <button
+        class="primary"
+        disabled={@picked is none}
+        on.click={if @picked is some(i) { on.plant(@stock[i]) }}
+      >
+        "Plant it"
+      </button>
+    </footer>
+  </dialog.Dialog>
+}
