@@ -19,7 +19,7 @@
 
 .alcove {
   display: grid;
-  grid-template-rows: minmax(0, 1fr) auto;
+  grid-template: "stage" minmax(0, 1fr) "almanac" auto / minmax(0, 1fr);
 }
 
 .desk {

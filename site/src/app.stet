@@ -1,4 +1,6 @@
+import widgets/shortcuts
 import widgets/toasts
+import ./commands
 import ./views/almanac { Almanac }
 import ./views/care_panel { CarePanel }
 import ./views/decision { Decision }
@@ -6,14 +8,18 @@ import ./views/desk_footer { DeskFooter }
 import ./views/futures { Futures }
 import ./views/gallery_wall { GalleryWall }
 import ./views/lesson { Lesson }
+import ./views/nudges { Nudges }
 import ./views/stage { Stage }
 import ./views/toolbox { Toolbox }
 
 view Page() {
-  <div class="dark">
+  var keys = shortcuts.Listener()
+
+  <div class="dark" on.keydown={if @keys.press(event, commands.anywhere) is some(action) { commands.run(action) }}>
     <main class="workshop">
       <div class="alcove">
         <Stage/>
+        <Nudges/>
         <Almanac/>
       </div>
       <aside class="desk">

@@ -5,6 +5,7 @@ import ./gallery
 import ./paint/figure { Figure }
 import ./rules/calendar { span_of }
 import ./rules/care { Feed, Sun }
+import ./rules/climbing { Step, climb }
 import ./rules/future { Plan }
 import ./rules/garden { Garden }
 import ./rules/nursery { young_tree }
@@ -58,6 +59,8 @@ pub fn choose(id: Int?) {
   if id != @chosen { @bend = 0 }
   @chosen = id
 }
+
+pub fn take_step(step: Step) { choose(climb(@garden.tree, @chosen, step)) }
 
 pub fn set_bend(degrees: Int) { @bend = degrees.clamp(-@bend_limit, @bend_limit) }
 

@@ -1,8 +1,8 @@
 import json
-import test_tabs { css, open_tab, wait }
+import test_tabs { css, open_blank_tab, open_tab, wait }
 import ./driving {
-  click_on, color_on, first_garden, hover_over, low_branch, spot_on, point_to, saved_garden,
-  second_branch,
+  click_on, color_on, first_garden, hover_over, low_branch, spot_on, pixel_of, point_to,
+  saved_garden, second_branch,
 }
 import ./rules/layout { Layout }
 import ./rules/point { Point }
@@ -94,4 +94,33 @@ test "a cut isn't made on a tree that changed behind this tab's back" {
   expect tab.texts(css(".date")) == ["Summer, year 8"]
   expect tab.is_visible("The tree has changed in another tab, so nothing was done.")
   expect tab.is_visible("Gallery (0)")
+}
+
+test "changing the care lets go of a branch that another tab has cut off unheard" {
+  tab = open_tab("/")
+  click_on(tab, low_branch + 2)
+  var pruned = first_garden()
+  pruned.carry_out(:cut(low_branch))
+  tab.store(:local, "garden", json.encode(pruned), is_heard: false)
+  tab.click("Rich")
+  expect tab.is_disabled("Cut it") and tab.has_text(css(".facts"), "1 scar")
+}
+
+test "on a phone, a tap chooses a branch, and a swipe only scrolls" {
+  tab = open_blank_tab()
+  tab.add_touch_screen()
+  tab.resize(390, 800)
+  tab.visit("/")
+  expect not tab.overflows_horizontally(css("html"))
+  spot = pixel_of(tab, spot_on(first_garden().tree, low_branch + 1))
+  tab.finger_down(css(".stage"), spot.x, spot.y)
+  tab.finger_up()
+  tab.tap("Cut it")
+  expect saved_garden(tab).tree == first_garden().preview(:cut(low_branch + 1))[0]
+
+  trunk = pixel_of(tab, spot_on(first_garden().tree, 2))
+  tab.finger_down(css(".stage"), trunk.x, trunk.y)
+  tab.finger_move(css(".stage"), trunk.x, trunk.y - 80.0)
+  tab.finger_up()
+  expect tab.is_disabled("Cut it")
 }

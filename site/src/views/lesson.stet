@@ -6,7 +6,7 @@ import ../rules/calendar { date_of, seasons_a_year }
 import ../rules/outlook { Stump }
 
 pub view Lesson() {
-  <section class="lesson" aria-label="What it would do">
+  <section class="lesson" aria-label="What it would do" aria-live="polite">
     if preview.stump is some(stump) {
       <p class="summary">
         "This cut takes off {stump.shoots_removed.with_noun("shoot", "shoots")}, and "

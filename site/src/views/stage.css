@@ -1,6 +1,19 @@
 .stage {
   position: relative;
+  grid-area: stage;
   overflow: hidden;
+  outline: none;
+  user-select: none;
+  -webkit-tap-highlight-color: transparent;
+
+  /* An outline would be hidden by the canvases. */
+  &:focus-visible::after {
+    content: "";
+    position: absolute;
+    inset: 4px;
+    border: 2px solid var(--ring);
+    border-radius: var(--radius);
+  }
 }
 
 canvas {

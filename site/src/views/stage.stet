@@ -1,6 +1,8 @@
 // The large picture of the tree, where the tools are held to it.
 import browser
+import widgets/shortcuts
 import ../bench
+import ../commands
 import ../paint/bonsai { draw_bonsai }
 import ../paint/brush { fresh_pen }
 import ../paint/camera { Camera, stage_bounds }
@@ -16,6 +18,7 @@ import ./wire_drag { wire_drag }
 live room_needed = stage_bounds(bench.garden.tree, preview.untouched_forecast[horizon])
 
 pub view Stage() {
+  var keys = shortcuts.Listener()
   live scene = surface()
   live drag = wire_drag()
   live camera = Camera(@room_needed, @scene.size.x, @scene.size.y)
@@ -37,7 +40,7 @@ pub view Stage() {
     bench.today.branch_near(point_of(event), slack / @camera.scale)
   }
 
-  // The wire takes hold at once, since it's dragged. The shears wait for a whole click, so that a
+  // The wire takes hold at once, since it's dragged. The shears wait for the release, so that a
   // finger can still scroll the page.
   fn press(event: PointerEvent) {
     if bench.tool != :wire or event.button != 0 or @drag.is_active { return }
@@ -46,6 +49,11 @@ pub view Stage() {
       and (point_of(event) - knob_of(piece, bench.bend)).length() * @camera.scale < 20.0
     if not is_on_knob { bench.choose(branch_under(event)) }
     if bench.chosen is not none { @drag.begin(event.id, point_of(event)) }
+  }
+
+  fn release(event: PointerEvent) {
+    if bench.tool == :shears and event.button == 0 { bench.choose(branch_under(event)) }
+    @drag.finish(event.id)
   }
 
   fn move(event: PointerEvent) {
@@ -57,13 +65,15 @@ pub view Stage() {
     class="stage {bench.tool.name}"
     class.previewing={bench.plan is not none}
     class.over-branch={bench.branch is not none}
-    role="presentation"
+    role="application"
+    aria-label="Your bonsai. Use the arrow keys to choose a branch."
+    tabindex="0"
+    on.keydown={if @keys.press(event, commands.on_the_tree) is some(action) { commands.run(action) }}
     on.pointerdown={press(event)}
     on.pointermove={move(event)}
-    on.pointerup={@drag.finish(event.id)}
+    on.pointerup={release(event)}
     on.pointercancel={@drag.cancel(event.id)}
     on.pointerleave={bench.hover(none)}
-    on.click={if bench.tool == :shears { bench.choose(branch_under(event)) }}
   >
     <canvas
       class="scene"

@@ -1,0 +1,53 @@
+import test_tabs { css, open_tab, role }
+import ./driving { click_on, open_with, saved_garden }
+import ./rules/garden { Garden }
+import ./rules/samples { forked }
+
+with test_tabs
+
+test "a branch can be found, cut and waited on with the keys alone" {
+  tab = open_with(Garden(forked()))
+  tab.press("tab")
+  for key in ["enter", "up", "up", "right"] { tab.press(key) }
+  expect tab.has_text(css(".summary"), "takes off 2 shoots")
+  for key in ["enter", "enter"] { tab.press(key) }
+  expect saved_garden(tab).tree.ids() == [0, 1, 2, 3]
+  tab.press("n")
+  expect tab.texts(css(".date")) == ["Summer, year 1"]
+}
+
+test "a branch can be wired with the keys, and Escape passes nothing up" {
+  tab = open_with(Garden(forked()))
+  for key in ["tab", "up", "escape"] { tab.press(key) }
+  expect tab.is_disabled("Cut it") and tab.is_visible("Gallery (0)")
+  for key in ["w", ".", "up", "up", "up", ",", ",", ",", ".", "enter"] { tab.press(key) }
+  expect saved_garden(tab).tree.shoot(3).turn == -10
+}
+
+test "Enter on a button, and the arrows on the slider, leave the tree alone" {
+  tab = open_with(Garden(forked()))
+  click_on(tab, 5)
+  tab.press_in("Seasons ahead", "left")
+  tab.press_in("Rich", "enter")
+  expect tab.texts(css(".futures h2")) == ["In 2 years and 3 seasons"]
+  expect tab.has_text(css(".summary"), "takes off 1 shoot,") and saved_garden(tab).tree == forked()
+}
+
+test "the buttons under the tree move the shears along the branch" {
+  tab = open_with(Garden(forked()))
+  click_on(tab, 5)
+  tab.click("Toward the trunk")
+  tab.click("Toward the trunk")
+  expect tab.has_text(css(".summary"), "takes off 5 shoots")
+  tab.click("Further out")
+  expect tab.has_text(css(".summary"), "takes off 2 shoots")
+}
+
+test "the keys are listed, and do nothing behind the list" {
+  tab = open_tab("/")
+  tab.click("Keys")
+  expect tab.has_text(role(:dialog), "Wait for the next season")
+  tab.press("n")
+  tab.click("Close")
+  expect tab.texts(css(".date")) == ["Autumn, year 7"]
+}
