@@ -15,7 +15,10 @@ import ./views/toolbox { Toolbox }
 view Page() {
   var keys = shortcuts.Listener()
 
-  <div class="dark" on.keydown={if @keys.press(event, commands.anywhere) is some(action) { commands.run(action) }}>
+  <div
+    class="dark"
+    on.keydown={if @keys.press(event, commands.anywhere) is some(action) { commands.run(action) }}
+  >
     <main class="workshop">
       <div class="alcove">
         <Stage/>

@@ -32,6 +32,9 @@ pub var chosen: Int? = none
 // How far the chosen branch would be wired, in degrees clockwise.
 pub var bend = 0
 
+// The last branch that was cut off, so that it can be seen to fall.
+pub var cutting: Figure? = none
+
 live saved = storage.slot("garden", Garden(young_tree(first_seed)), on.outside_change: let_go())
 
 pub live garden = @saved.value
@@ -73,6 +76,7 @@ pub fn carry_out() {
   if not @is_ready_to_decide { return }
   planned = copy @plan else return
   seen = copy @garden
+  figure = copy @today
   let_go()
 
   // Another tab may have changed the tree since it was previewed here.
@@ -84,6 +88,12 @@ pub fn carry_out() {
 
   if is_done {
     gallery.record(seen, planned, :wait)
+    if planned is :cut(id) {
+      @cutting = Figure {
+        ..figure,
+        pieces: figure.pieces.filter(it => seen.tree.is_within(it.id, id)),
+      }
+    }
   } else {
     toasts.show("The tree has changed in another tab, so nothing was done.", kind: :warning)
   }

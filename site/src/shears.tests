@@ -124,3 +124,16 @@ test "on a phone, a tap chooses a branch, and a swipe only scrolls" {
   tab.finger_up()
   expect tab.is_disabled("Cut it")
 }
+
+test "a branch that's cut off falls and is gone, and doesn't fall at all if motion is unwelcome" {
+  tab = open_tab("/")
+  is_still = each(false, true)
+  tab.set_reduced_motion(is_still)
+  click_on(tab, low_branch)
+  tab.click("Cut it")
+  wait(50ms)
+  spot = spot_on(first_garden().tree, low_branch + 1)
+  expect (color_on(tab, ".cutting", spot).a == 0) == is_still
+  wait(1s)
+  expect color_on(tab, ".cutting", spot).a == 0
+}

@@ -24,7 +24,9 @@ pub view DeskFooter() {
     <button class="ghost small" on.click={@is_at_nursery = true}>
       <Icon name={icons.sprout}/>"New tree"
     </button>
-    <button class="ghost small" on.click={@shows_keys = true}><Icon name={icons.keyboard}/>"Keys"</button>
+    <button class="ghost small" on.click={@shows_keys = true}>
+      <Icon name={icons.keyboard}/>"Keys"
+    </button>
   </footer>
   if @shows_keys { <KeysDialog on.close={@shows_keys = false}/> }
   if @is_at_nursery {

@@ -9,8 +9,7 @@ pub helper progress<T: Equal + Copy + Owned>(subject: T, milliseconds: F64) {
   task run {
     restart on subject
 
-    if not is_motion_welcome() { return }
-    @share = 0.0
+    @share = if is_motion_welcome() { 0.0 } else { 1.0 }
     start = await Window.next_frame()
     while @share < 1.0 {
       now = await Window.next_frame()

@@ -21,15 +21,13 @@ canvas {
   inset: 0;
   width: 100%;
   height: 100%;
+  pointer-events: none;
 }
 
-.scene { transition: filter 0.35s }
-
-.previewing .scene { filter: brightness(0.55) saturate(0.55) }
+.weather { transition: opacity 0.35s }
+.previewing .weather { opacity: 0 }
 
 .over-branch { cursor: pointer }
 
 .wire { touch-action: none }
 .wire.over-branch { cursor: grab }
-
-.ghosts { pointer-events: none }

@@ -1,17 +1,15 @@
 // The large picture of the tree, where the tools are held to it.
-import browser
 import widgets/shortcuts
 import ../bench
 import ../commands
-import ../paint/bonsai { draw_bonsai }
-import ../paint/brush { fresh_pen }
 import ../paint/camera { Camera, stage_bounds }
-import ../paint/room { draw_room }
 import ../paint/tools { knob_of }
 import ../preview
 import ../rules/future { horizon }
 import ../rules/point { Point }
+import ./air { FallingCutting, Weather }
 import ./ghost_layer { GhostLayer }
+import ./scene { Scene }
 import ./surface { surface }
 import ./wire_drag { wire_drag }
 
@@ -22,15 +20,6 @@ pub view Stage() {
   live scene = surface()
   live drag = wire_drag()
   live camera = Camera(@room_needed, @scene.size.x, @scene.size.y)
-
-  task paint {
-    run while @scene.canvas is some(canvas)
-    restart on bench.today, @camera
-
-    pen = fresh_pen(canvas, @camera) else return
-    draw_room(pen, @camera.view(), bench.today.season, bench.today.sun)
-    draw_bonsai(pen, bench.today, @camera.view())
-  }
 
   fn point_of(event: PointerEvent) -> Point { @camera.to_world(Point { x: event.x, y: event.y }) }
 
@@ -68,19 +57,20 @@ pub view Stage() {
     role="application"
     aria-label="Your bonsai. Use the arrow keys to choose a branch."
     tabindex="0"
-    on.keydown={if @keys.press(event, commands.on_the_tree) is some(action) { commands.run(action) }}
+    on.keydown={
+      if @keys.press(event, commands.on_the_tree) is some(action) { commands.run(action) }
+    }
     on.pointerdown={press(event)}
     on.pointermove={move(event)}
     on.pointerup={release(event)}
     on.pointercancel={@drag.cancel(event.id)}
     on.pointerleave={bench.hover(none)}
   >
-    <canvas
-      class="scene"
-      role="img"
-      aria-label="Your bonsai"
-      on.mount={@scene.attach(element)}
-    ></canvas>
+    <Scene picture={@scene} camera={@camera} is_dimmed={bench.plan is not none}/>
+    <Weather class="weather" camera={@camera}/>
+    if bench.cutting is some(cutting) {
+      <FallingCutting class="cutting" cutting={cutting} camera={@camera}/>
+    }
     <GhostLayer class="ghosts" camera={@camera}/>
   </div>
 }
