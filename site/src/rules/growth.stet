@@ -1,4 +1,7 @@
 // One season in a tree's life.
+import ./aging {
+  has_new_side_shoot, has_only_shed, has_opened, has_same_shoots, is_older, keeps_shoots,
+}
 import ./buds
 import ./calendar { season_of }
 import ./care { Care, Feed }
@@ -17,21 +20,41 @@ const lengthening_line = 60
 
 // The tree one season later. The light and the holds that count are those that it has now.
 pub fn grown(tree: Tree, care: Care) -> Tree {
+  spec season = season_of(tree.season + 1)
+  spec due = buds.waking(tree, Light(tree, Layout(tree), care.sun))
+  claim result.season == tree.season + 1
+
+  // In spring and summer, side shoots come from just those buds that are due to wake.
+  claim if season.is_growing() {
+    every id: Int { has_new_side_shoot(tree, result, id) == due.has(id) }
+  }
+
+  claim if not season.is_growing() {
+    every id, _ in result.shoots { tree.shoots.has(id) }
+  }
+
+  // Nothing falls before winter, and wood that stays never thins, moves or loses a scar.
+  claim every id, was in tree.shoots {
+    if result.shoots.get(id) is some(shoot) { is_older(shoot, was) } else { season == :winter }
+  }
+
   layout = Layout(tree)
   light = Light(tree, layout, care.sun)
   var next = copy tree
   next.season += 1
   feel_light(edit next, light)
   match season_of(next.season) {
-    :spring | :summer => {
-      lengthen_tips(edit next, light, layout, care)
-      open_buds(edit next, buds.waking(tree, light), layout, care)
-    }
+    :spring | :summer => put_out_shoots(edit next, buds.waking(tree, light), light, layout, care)
     :autumn => thicken(edit next, care.feed)
     :winter => shed_dead_twigs(edit next)
   }
 
+  spec wired = next
   unwind_set_wires(edit next)
+  prove every id: Int {
+    has_new_side_shoot(tree, next, id) == has_new_side_shoot(tree, wired, id)
+  }
+
   next
 }
 
@@ -43,14 +66,32 @@ fn vigor_after(vigor: Percent, light: Percent) -> Percent {
 }
 
 fn feel_light(edit tree: Tree, light: Light) {
-  for id in tree.ids() {
-    shoot = tree.shoot(id)
-    tree.put(id, Shoot { ..shoot, vigor: vigor_after(shoot.vigor, light.at(id)) })
+  claim has_same_shoots(old tree, tree)
+  claim every id, was in old tree.shoots {
+    tree.shoot(id).vigor == vigor_after(was.vigor, light.at(id))
   }
+
+  tree.revise((id, shoot) => Shoot { ..shoot, vigor: vigor_after(shoot.vigor, light.at(id)) })
+}
+
+fn put_out_shoots(edit tree: Tree, waking: [Int], light: Light, layout: Layout, care: Care) {
+  claim keeps_shoots(old tree, tree)
+  claim every id: Int { has_new_side_shoot(old tree, tree, id) == waking.has(id) }
+
+  lengthen_tips(edit tree, light, layout, care)
+  spec first = tree.next_id
+  open_buds(edit tree, waking, layout, care)
+  prove every id, shoot in tree.shoots { id < first or shoot.parent == waking[id - first] }
 }
 
 fn lengthen_tips(edit tree: Tree, light: Light, layout: Layout, care: Care) {
+  claim keeps_shoots(old tree, tree)
+  claim every id, shoot in tree.shoots { id < old tree.next_id or not shoot.is_side }
+
   for id in tree.ids() {
+    invariant keeps_shoots(old tree, tree)
+    invariant every other, it in tree.shoots { other < old tree.next_id or not it.is_side }
+
     shoot = copy tree.shoot(id)
     if shoot.has_tip and light.at(id) >= lengthening_line and has_room(tree, layout.pose(id)) {
       tree.attach(sprout(tree, id, layout.pose(id), care, false))
@@ -60,7 +101,11 @@ fn lengthen_tips(edit tree: Tree, light: Light, layout: Layout, care: Care) {
 }
 
 fn open_buds(edit tree: Tree, waking: [Int], layout: Layout, care: Care) {
-  for id in waking {
+  claim has_opened(old tree, tree, waking)
+
+  for i, id in waking {
+    invariant has_opened(old tree, tree, waking[..i])
+
     tree.attach(sprout(tree, id, layout.pose(id), care, true))
     tree.put(id, Shoot { ..tree.shoot(id), has_bud: false })
   }
@@ -73,20 +118,37 @@ fn wood_gained(wood: Wood, leaves: Size, feed: Feed) -> Wood {
   2 * feed.growth * leaves * leaves / (leaves + 24 + wood / 500)
 }
 
-fn thicken(edit tree: Tree, feed: Feed) {
-  leafy = tree.shoots.keys().filter(id => tree.is_leafy(tree.shoot(id)))
-  leaves = Flow(tree, leafy, [1])
-  for id in tree.ids() {
-    shoot = tree.shoot(id)
-    tree.put(id, Shoot { ..shoot, wood: shoot.wood + wood_gained(shoot.wood, leaves.at(id), feed) })
+fn leafy_shoots(tree: Tree) -> List<Int> {
+  tree.shoots.keys().filter(id => tree.is_leafy(tree.shoot(id)))
+}
+
+// How many leafy shoots each length of wood feeds.
+fn leaves_fed(tree: Tree) -> Flow {
+  claim every id: Int {
+    result.at(id) == leafy_shoots(tree).count(leafy => descends(tree, leafy, id))
   }
+
+  Flow(tree, leafy_shoots(tree), [1])
+}
+
+fn thicken(edit tree: Tree, feed: Feed) {
+  claim has_same_shoots(old tree, tree)
+
+  leaves = leaves_fed(tree)
+  tree.revise((id, shoot) => {
+    Shoot { ..shoot, wood: shoot.wood + wood_gained(shoot.wood, leaves.at(id), feed) }
+  })
 }
 
 // A spent shoot drops off, unless it still bears one that's alive.
 fn shed_dead_twigs(edit tree: Tree) {
+  claim has_only_shed(old tree, tree)
+
   var is_bearing = Set<Int>()
   ids = tree.ids()
   for id in reverse ids {
+    invariant has_only_shed(old tree, tree)
+
     shoot = tree.shoot(id)
     if id == base or shoot.vigor > 0 or is_bearing.has(id) {
       is_bearing.add(shoot.parent)

@@ -15,6 +15,7 @@ pub spec fn arriving(tree: Tree, from: Int, to: Int, falloff: Falloff, steps: In
 
   // A signal only reaches the wood that's behind its sender.
   claim if not descends(tree, from, to) { result == 0 }
+  claim if falloff.size == 1 and descends(tree, from, to) { result == falloff[0] }
 
   shoot = tree.shoots.get(from) else return 0
   if from == to { return Int(falloff[min(steps, falloff.size - 1)]) }

@@ -101,6 +101,17 @@ pub fn Tree.put(edit self, id: Int, take shoot: Shoot) {
   @shoots[id] = shoot
 }
 
+// Changes every shoot. Each stays on the same parent, whatever `change` says.
+pub fn Tree.revise(edit self, change: pure fn(Int, Shoot) -> Shoot) {
+  claim @next_id == old @next_id and @season == old @season
+  claim every id: Int { @shoots.has(id) == (old @shoots).has(id) }
+  claim every id, was in old @shoots {
+    @shoots.get(id) == Shoot { ..change(id, was), parent: was.parent }
+  }
+
+  for id, edit shoot in @shoots { shoot = Shoot { ..change(id, shoot), parent: shoot.parent } }
+}
+
 // Whether `id` is `branch` itself, or its child, or its child's child, and so on.
 pub spec fn descends(tree: Tree, id: Int, branch: Int) -> Bool {
   decreases max(id, 0)

@@ -1,4 +1,5 @@
 // Wire bends a branch, and holds it for a year while the wood sets.
+import ./aging { has_same_shoots }
 import ./calendar { seasons_a_year }
 import ./layout { radius }
 import ./tree { Shoot, Tree, Wire }
@@ -50,11 +51,17 @@ pub fn bend(edit tree: Tree, branch: Int, degrees: Int) {
 
 // Takes off each wire that has been on for a year. The bend stays.
 pub fn unwind_set_wires(edit tree: Tree) {
-  for id in tree.ids() {
-    shoot = tree.shoot(id)
-    wire = shoot.wire else continue
-    if tree.season - wire.since < seasons_a_year { continue }
-    has_bitten = radius(shoot.wood) - radius(wire.wood) >= biting_growth
-    tree.put(id, Shoot { ..shoot, wire: none, has_wire_marks: shoot.has_wire_marks or has_bitten })
+  claim has_same_shoots(old tree, tree)
+
+  now = tree.season
+  tree.revise((_, shoot) => unwound_if_set(shoot, now))
+}
+
+fn unwound_if_set(take shoot: Shoot, now: Size) -> Shoot {
+  if shoot.wire is some(wire) and now - wire.since >= seasons_a_year {
+    if radius(shoot.wood) - radius(wire.wood) >= biting_growth { shoot.has_wire_marks = true }
+    shoot.wire = none
   }
+
+  shoot
 }

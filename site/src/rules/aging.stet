@@ -1,0 +1,51 @@
+// Words for the claims about growth, each of which compares a tree before and after some change.
+import ./tree { Shoot, Tree }
+
+pub spec fn is_older(shoot: Shoot, was: Shoot) -> Bool {
+  shoot.wood >= was.wood
+    and shoot.parent == was.parent
+    and shoot.is_side == was.is_side
+    and shoot.turn == was.turn
+    and shoot.length == was.length
+    and shoot.scars == was.scars
+}
+
+// Every shoot that was there still is, and any others have new ids.
+pub spec fn keeps_shoots(before: Tree, after: Tree) -> Bool {
+  after.season == before.season
+    and after.next_id >= before.next_id
+    and (every id, was in before.shoots {
+      after.shoots.get(id) is some(shoot) and is_older(shoot, was)
+    })
+    and (every id, _ in after.shoots { before.shoots.has(id) or id >= before.next_id })
+}
+
+pub spec fn has_same_shoots(before: Tree, after: Tree) -> Bool {
+  keeps_shoots(before, after) and after.next_id == before.next_id
+}
+
+pub spec fn has_new_side_shoot(before: Tree, after: Tree, joint: Int) -> Bool {
+  any id, shoot in after.shoots {
+    id >= before.next_id and shoot.is_side and shoot.parent == joint
+  }
+}
+
+// The new shoots are one side shoot from each of `joints`, in order.
+pub spec fn has_opened(before: Tree, after: Tree, joints: [Int]) -> Bool {
+  keeps_shoots(before, after)
+    and after.next_id == before.next_id + joints.size
+    and (every i in 0..joints.size {
+      after.shoots.get(before.next_id + i) is some(shoot)
+        and shoot.is_side
+        and shoot.parent == joints[i]
+    })
+}
+
+// There are no new shoots, and only those with no vigor have gone.
+pub spec fn has_only_shed(before: Tree, after: Tree) -> Bool {
+  after.season == before.season
+    and (every id, shoot in after.shoots {
+      before.shoots.get(id) is some(was) and is_older(shoot, was) and shoot.vigor == was.vigor
+    })
+    and (every id, was in before.shoots { after.shoots.has(id) or was.vigor == 0 })
+}
