@@ -1,4 +1,5 @@
-// The large picture of the tree, where the tools are held to it.
+// The large picture of the tree, where the tools are held to it. The tree lives in storage, so the
+// claims here say that nothing the pointer does to the picture can change it.
 import widgets/shortcuts
 import ../bench
 import ../commands
@@ -32,6 +33,8 @@ pub view Stage() {
   // The wire takes hold at once, since it's dragged. The shears wait for the release, so that a
   // finger can still scroll the page.
   fn press(event: PointerEvent) {
+    claim never uses Storage
+
     if bench.tool != :wire or event.button != 0 or @drag.is_active { return }
     is_on_knob = bench.chosen is not none
       and bench.held_piece is some(piece)
@@ -41,11 +44,15 @@ pub view Stage() {
   }
 
   fn release(event: PointerEvent) {
+    claim never uses Storage
+
     if bench.tool == :shears and event.button == 0 { bench.choose(branch_under(event)) }
     @drag.finish(event.id)
   }
 
   fn move(event: PointerEvent) {
+    claim never uses Storage
+
     @drag.follow(event.id, point_of(event))
     if not event.touch { bench.hover(branch_under(event)) }
   }
