@@ -41,11 +41,11 @@ pub spec fn has_opened(before: Tree, after: Tree, joints: [Int]) -> Bool {
     })
 }
 
-// There are no new shoots, and only those with no vigor have gone.
+// There are no new shoots, and only those with no vigor and no scars have gone.
 pub spec fn has_only_shed(before: Tree, after: Tree) -> Bool {
   after.season == before.season
     and (every id, shoot in after.shoots {
       before.shoots.get(id) is some(was) and is_older(shoot, was) and shoot.vigor == was.vigor
     })
-    and (every id, was in before.shoots { after.shoots.has(id) or was.vigor == 0 })
+    and (every id, was in before.shoots { after.shoots.has(id) or (was.vigor == 0 and was.scars.is_empty()) })
 }

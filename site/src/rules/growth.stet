@@ -33,9 +33,13 @@ pub fn grown(tree: Tree, care: Care) -> Tree {
     every id, _ in result.shoots { tree.shoots.has(id) }
   }
 
-  // Nothing falls before winter, and wood that stays never thins, moves or loses a scar.
+  // Only unscarred wood falls, and only in winter. What stays never thins, moves or loses a scar.
   claim every id, was in tree.shoots {
-    if result.shoots.get(id) is some(shoot) { is_older(shoot, was) } else { season == :winter }
+    if result.shoots.get(id) is some(shoot) {
+      is_older(shoot, was)
+    } else {
+      season == :winter and was.scars.is_empty()
+    }
   }
 
   layout = Layout(tree)
@@ -140,7 +144,8 @@ fn thicken(edit tree: Tree, feed: Feed) {
   })
 }
 
-// A spent shoot drops off, unless it still bears one that's alive.
+// A spent shoot drops off, unless it bears one that stays. A stub that the shears left stays too,
+// so that an old tree keeps its scars.
 fn shed_dead_twigs(edit tree: Tree) {
   claim has_only_shed(old tree, tree)
 
@@ -150,7 +155,7 @@ fn shed_dead_twigs(edit tree: Tree) {
     invariant has_only_shed(old tree, tree)
 
     shoot = tree.shoot(id)
-    if id == base or shoot.vigor > 0 or is_bearing.has(id) {
+    if id == base or shoot.vigor > 0 or not shoot.scars.is_empty() or is_bearing.has(id) {
       is_bearing.add(shoot.parent)
     } else {
       tree.drop_twig(id)

@@ -70,3 +70,20 @@ test "a tree that's left for a century stays small enough to draw and to save" {
   tree = after_years(young, 100, Care { sun: each(Sun.all), feed: each(Feed.all) })
   expect 100 < tree.shoots.size < 1200
 }
+
+test "a stub that's shaded out keeps its scar" {
+  var tree = young_tree(2)
+  tree.cut(18)
+  tree = after_years(tree, 3, Care {})
+  tree.cut(11)
+  tree = after_years(tree, 25, Care {})
+  expect tree.shoot(10).vigor == 0
+  expect tree.shoots.values().sum(shoot => shoot.scars.size) == 2
+}
+
+test "every tree from the nursery is leafy, unscarred and of a size to work on" {
+  tree = young_tree(u32(each(0..20)) * 50_021, species: each(Species.all))
+  expect 80 < tree.shoots.size < 400
+  expect tree.shoots.count((_, shoot) => shoot.has_tip) > 15
+  expect tree.shoots.all((_, shoot) => shoot.scars.is_empty())
+}
