@@ -35,8 +35,13 @@
 .toasts { --toasts-inset: 1rem auto auto 1rem }
 
 h1 {
+  margin: 0;
   font-size: 1.45rem;
   font-weight: 500;
+}
+
+@media (min-width: 1700px) and (min-height: 950px) {
+  :root { font-size: 120% }
 }
 
 @media (max-width: 820px) {

@@ -42,6 +42,7 @@ test "a save that can't be read gives a fresh tree" {
   tab.store(:local, "garden", `{"tree":{"shoots":{},"next_id":0}}`)
   tab.reload()
   expect tab.texts(css(".date")) == ["Autumn, year 7"]
+  expect tab.is_visible("Your saved tree couldn’t be read, so this is a new one.")
 }
 
 test "seasons pass while the tab is hidden, and the chosen branch is let go" {
@@ -71,11 +72,19 @@ test "after months away, two tabs that open find the three years that were previ
 
 test "a cut leaves a pale scar on the trunk, which is counted" {
   tab = open_tab("/")
-  expect tab.has_text(css(".facts"), "0 scars ·")
+  expect tab.has_text(css(".facts"), "· 0 scars")
   click_on(tab, low_branch)
   tab.click("Cut it")
-  expect tab.has_text(css(".facts"), "1 scar ·")
+  expect tab.has_text(css(".facts"), "· 1 scar")
   stump = Figure(saved_garden(tab).tree, :overhead).pieces[2]
   face = color_on(tab, ".scene", scar_center(stump, stump.shoot.scars[0]) + Point { y: 2.5 })
   expect face.r > 220 and face.g > 200
+}
+
+test "clicking and typing at random never breaks the page" {
+  set_time_limit(180s)
+  tab = open_tab("/")
+  tab.set_frame_rate(4)
+  tab.run_random_steps(60)
+  expect saved_garden(tab).tree.season >= 24
 }

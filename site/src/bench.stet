@@ -130,6 +130,10 @@ task welcome_back {
 }
 
 fn catch_up() {
+  if @saved.is_unreadable {
+    toasts.show("Your saved tree couldn’t be read, so this is a new one.", kind: :warning)
+  }
+
   now = Clock.now()
   seasons = @saved.change(it => it.come_back(now))
   if seasons == 0 { return }

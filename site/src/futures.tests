@@ -19,6 +19,8 @@ test "the figures for a cut on a plain stem are those worked out by hand" {
   expect tab.texts(css(".summary"))
     == ["This cut takes off 1 shoot, and by then it wakes 1 bud that would have slept."]
   expect tab.texts(css(".change")) == ["95 → 100", "62 → 0"]
+  bars = tab.bounding_boxes(css(".light-gauge span")).map(bar => bar.width)
+  expect (bars[0] / bars[1]).is_near(0.95, 0.015)
   expect tab.has_text(css(".fate"), "The one at the cut wakes in summer, year 1.")
 
   tab.type("Seasons ahead", "0")

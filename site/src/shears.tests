@@ -115,6 +115,8 @@ test "on a phone, a tap chooses a branch, and a swipe only scrolls" {
   spot = pixel_of(tab, spot_on(first_garden().tree, low_branch + 1))
   tab.finger_down(css(".stage"), spot.x, spot.y)
   tab.finger_up()
+  button = tab.bounding_box("Cut it")
+  expect button.y + button.height < 800.0
   tab.tap("Cut it")
   expect saved_garden(tab).tree == first_garden().preview(:cut(low_branch + 1))[0]
 

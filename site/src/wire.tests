@@ -1,9 +1,10 @@
 import test_tabs { BrowserTab, css, open_tab }
 import ./driving {
-  click_on, color_on, first_garden, hover_over, low_branch, open_with, pixel_of, point_to,
-  saved_garden, second_branch, spot_on,
+  click_on, first_garden, hover_over, low_branch, open_with, pixel_of, point_to, saved_garden,
+  second_branch, spot_on,
 }
 import ./rules/garden { Garden }
+import ./rules/layout { Layout }
 import ./rules/point { Point }
 import ./rules/samples { tree_of }
 
@@ -79,4 +80,26 @@ test "changing back to the shears cuts the chosen branch, and doesn't wire it" {
   tab.click("Shears")
   tab.click("Cut it")
   expect saved_garden(tab).tree.ids() == [0, 1]
+}
+
+// Whether there's any bright copper along a shoot.
+fn shows_wire(tab: BrowserTab, id: Int) -> Bool {
+  pose = Layout(saved_garden(tab).tree).pose(id)
+  (from, to) = (pixel_of(tab, pose.from), pixel_of(tab, pose.to))
+  List.filled_by(20, i => from.part_way(to, F64(i) / 20.0)).any(pixel => {
+    color = tab.color_at(css(".scene"), pixel.x, pixel.y)
+    color.r > 200 and color.g > 120
+  })
+}
+
+test "a wire is drawn on its branch until it comes off" {
+  tab = open_tab("/")
+  expect not shows_wire(tab, low_branch + 1)
+  tab.click("Wire")
+  click_on(tab, low_branch)
+  tab.type("Bend", "-10")
+  tab.click("Wire it")
+  expect shows_wire(tab, low_branch + 1)
+  for _ in 0..4 { tab.click(css(".almanac button")) }
+  expect not shows_wire(tab, low_branch + 1)
 }

@@ -12,21 +12,21 @@ import ./wood { draw_wood }
 pub fn draw_bonsai(pen: Pen, figure: Figure, view: Bounds) {
   draw_bench(pen, view)
   draw_foliage(pen, figure, [:behind])
+  if figure.season == :winter { draw_snow(pen, figure.pieces) }
   draw_wood(pen, roots_of(figure.pieces[0]) + figure.pieces, figure.sun)
   draw_marks(pen, figure)
   draw_moss(pen, figure.season)
   draw_pot(pen)
-  if figure.season == :winter { draw_snow(pen, figure.pieces) }
   draw_foliage(pen, figure, [:middle, :front])
 }
 
-// Snow settles on wood that's nearly level and open to the sky.
+// Snow settles on wood that's nearly level and open to the sky. The wood is drawn over half of it.
 fn draw_snow(pen: Pen, pieces: [Piece]) {
   pen.stroke_style = "#eef3fa"
   for piece in pieces {
     if toward(piece.heading).y.abs() > 0.5 or piece.light < 0.45 { continue }
-    depth = min(0.7 + piece.to_radius * 0.5, 3.5)
-    tops = [0.1, 0.5, 0.9].map(along => piece.at(along) + Point { y: piece.radius_at(along) + 0.3 })
+    depth = min(1.6 + piece.to_radius * 0.8, 6.0)
+    tops = [0.0, 0.5, 1.0].map(along => piece.at(along) + Point { y: piece.radius_at(along) + 0.3 })
     line(pen, tops[0], tops[1], depth)
     line(pen, tops[1], tops[2], depth)
   }

@@ -23,6 +23,8 @@ pub data Piece {
   // From 0 to 1.
   light: F64,
   is_leafy: Bool,
+  // In seasons.
+  age: Int,
 }
 
 // The control points of its Bézier curve.
@@ -110,10 +112,11 @@ fn piece_of(tree: Tree, id: Int, layout: Layout, heirs: Map<Int, Int>, light: F6
     heading: pose.heading,
     from_heading: pose.heading - F64(shoot.turn) * if is_heir { 0.5 } else { 0.2 },
     to_heading: pose.heading + F64(onward_turn) * 0.5,
-    from_radius: min(collar, own_radius * 1.5 + 0.3),
+    from_radius: min(collar, own_radius + min(0.5 * own_radius + 0.3, 3.0)),
     to_radius: own_radius,
-    buried: if is_heir { 0.0 } else { min(collar / F64(max(shoot.length, 1)), 1.0) },
+    buried: if is_heir or id == base { 0.0 } else { min(collar / F64(max(shoot.length, 1)), 1.0) },
     light,
     is_leafy: tree.is_leafy(shoot),
+    age: tree.season - shoot.born,
   }
 }

@@ -31,7 +31,10 @@ pub fn draw_foliage(pen: Pen, figure: Figure, layers: [Layer]) {
 pub fn draw_tuft(pen: Pen, shapes: [Path2D], piece: Piece, layer: Layer) {
   gene = mixed(piece.shoot.gene, Int(layer))
   vigor = F64(piece.shoot.vigor) / 100.0
-  size = layer.size * (0.5 + 0.5 * vigor) * if piece.shoot.has_tip { 1.25 } else { 0.95 }
+
+  // A tip that has stayed in one place for years has a fuller tuft.
+  fullness = if piece.shoot.has_tip { 1.2 + 0.02 * F64(min(piece.age, 16)) } else { 0.95 }
+  size = layer.size * (0.5 + 0.5 * vigor) * fullness
   pen.save()
   pen.translate(piece.to.x + 5.0 * quirk(gene, 0), piece.to.y + layer.lift + 2.0 * quirk(gene, 1))
   pen.scale(size.copysign(quirk(gene, 2)), size)

@@ -19,7 +19,7 @@ pub fn draw_bench(pen: Pen, view: Bounds) {
   pen.fill_style = fade(pen, Point { y: back }, Point { y: edge }, ["#2b1f19", "#4a3426"])
   pen.fill_rect(view.left, edge, width, back - edge)
   pen.fill_style = fade(pen, Point { y: edge }, Point { y: edge - 40.0 }, ["#221712", "#080605"])
-  pen.fill_rect(view.left, view.bottom, width, edge - view.bottom)
+  pen.fill_rect(view.left, edge, width, 2.0 * (view.bottom - edge))
   pen.stroke_style = "rgb(255 220 170 / 0.16)"
   line(pen, Point { x: view.left, y: edge }, Point { x: view.right, y: edge }, 0.8)
   pen.fill_style = "rgb(0 0 0 / 0.14)"

@@ -65,6 +65,7 @@ fn draw_furrows(pen: Pen, limbs: [Piece], color: Str, salt: Int) {
     gene = limb.shoot.gene
     for i in 0..(limb.to_radius * 0.9 - 2.0).to_int_clamped(0, 40) {
       start = 0.7 * share(gene, salt + 3 * i)
+      if start < limb.buried { continue }
       across = 0.88 * quirk(gene, salt + 3 * i + 1)
       drift = 0.06 * quirk(gene, salt + 3 * i + 2)
       middle = on_face(limb, start + 0.2, across + drift)

@@ -47,5 +47,7 @@ pub spec fn has_only_shed(before: Tree, after: Tree) -> Bool {
     and (every id, shoot in after.shoots {
       before.shoots.get(id) is some(was) and is_older(shoot, was) and shoot.vigor == was.vigor
     })
-    and (every id, was in before.shoots { after.shoots.has(id) or (was.vigor == 0 and was.scars.is_empty()) })
+    and (every id, was in before.shoots {
+      after.shoots.has(id) or (was.vigor == 0 and was.scars.is_empty())
+    })
 }

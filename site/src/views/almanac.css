@@ -8,6 +8,7 @@
 }
 
 .date {
+  margin: 0;
   font: 1.45rem var(--font-heading);
 }
 
@@ -15,6 +16,8 @@
   margin: 0.1rem 0 0;
   font-size: 0.8rem;
 }
+
+.pace::before { content: " · " }
 
 button {
   flex: none;
@@ -24,5 +27,7 @@ button {
 @media (max-width: 820px) {
   .almanac { padding: 0 1rem 0.75rem }
   .date { font-size: 1.15rem }
+  .pace { display: block }
+  .pace::before { content: none }
   button { min-width: 0 }
 }

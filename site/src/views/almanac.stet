@@ -12,7 +12,8 @@ pub view Almanac() {
     <div>
       <p class="date" role="status">{date_of(@tree.season)}</p>
       <p class="facts muted">
-        "{@tree.species.label} · {@scars.with_noun("scar", "scars")} · Seasons pass as you return, one for every six hours"
+        "{@tree.species.label} · {@scars.with_noun("scar", "scars")}"
+        <span class="pace">"A season passes every six hours"</span>
       </p>
     </div>
     <button on.click={bench.wait_a_season()}>

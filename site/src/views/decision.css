@@ -3,3 +3,14 @@
   grid-template-columns: 1fr 1fr;
   gap: 0.75rem;
 }
+
+/* On a phone, these stay in reach while the tree is in view. */
+@media (max-width: 820px) {
+  .pending {
+    position: sticky;
+    bottom: 0;
+    margin-block: -0.6rem;
+    padding-block: 0.6rem;
+    background: var(--background);
+  }
+}

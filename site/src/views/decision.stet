@@ -3,7 +3,7 @@ import ../bench
 import ./toolbox { ToolIcon }
 
 pub view Decision() {
-  <div class="decision">
+  <div class="decision" class.pending={bench.chosen is not none}>
     <button disabled={bench.chosen is none} on.click={bench.leave_it()}>"Leave it"</button>
     <button class="primary" disabled={not bench.is_ready_to_decide} on.click={bench.carry_out()}>
       <ToolIcon tool={bench.tool}/>{if bench.tool == :shears { "Cut it" } else { "Wire it" }}

@@ -7,7 +7,10 @@
   outline: none;
 }
 
+.gallery > p { margin: 0 }
+
 h2 {
+  margin: 0;
   font: 500 1.45rem var(--font-heading);
 }
 

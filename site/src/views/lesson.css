@@ -25,7 +25,22 @@ b {
   color: var(--foreground);
 }
 
-strong { color: var(--planned) }
+/* The dot is the mark that these buds have on the tree. */
+strong {
+  white-space: nowrap;
+  color: var(--planned);
+
+  &::before {
+    content: "";
+    display: inline-block;
+    width: 0.5em;
+    height: 0.5em;
+    margin: 0 0.45em 0.1em 0.2em;
+    border-radius: 50%;
+    background: #fff;
+    box-shadow: 0 0 0 2px currentColor, 0 0 8px currentColor;
+  }
+}
 
 p, dd { margin: 0 }
 

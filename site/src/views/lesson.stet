@@ -70,12 +70,7 @@ view BudAtCut(stump: Stump) {
       before={stump.before.light}
       after={stump.after.light}
     />
-    <Gauge
-      class="hold-gauge"
-      label="Hold of the tips"
-      before={stump.before.hold}
-      after={stump.after.hold}
-    />
+    <Gauge label="Hold of the tips" before={stump.before.hold} after={stump.after.hold}/>
   </dl>
   <p class="fate muted">
     "A bud needs {waking_margin} more light than hold. "
