@@ -88,3 +88,12 @@ test "clicking and typing at random never breaks the page" {
   tab.run_random_steps(60)
   expect saved_garden(tab).tree.season >= 24
 }
+
+test "when the browser has no room to save, the tree can still be tended, and the page says so" {
+  tab = open_tab("/")
+  tab.set_storage_full(true)
+  tab.click("Wait for winter")
+  tab.click("Wait for spring")
+  expect tab.texts(css(".date")) == ["Spring, year 8"]
+  expect tab.is_visible("Your changes couldn't be saved on this device.")
+}

@@ -76,7 +76,6 @@ pub fn carry_out() {
   if not @is_ready_to_decide { return }
   planned = copy @plan else return
   seen = copy @garden
-  figure = copy @today
   let_go()
 
   // Another tab may have changed the tree since it was previewed here.
@@ -86,17 +85,12 @@ pub fn carry_out() {
     is_as_seen
   })
 
-  if is_done {
-    gallery.record(seen, planned, :wait)
-    if planned is :cut(id) {
-      @cutting = Figure {
-        ..figure,
-        pieces: figure.pieces.filter(it => seen.tree.is_within(it.id, id)),
-      }
-    }
-  } else {
-    toasts.show("The tree has changed in another tab, so nothing was done.", kind: :warning)
+  if not is_done {
+    return toasts.show("The tree has changed in another tab, so nothing was done.", kind: :warning)
   }
+
+  gallery.record(seen, planned, :wait)
+  if planned is :cut(id) { @cutting = Figure.of_branch(seen.tree, id, seen.care.sun) }
 }
 
 // Decides against the plan, if there is one.

@@ -1,8 +1,11 @@
 import test_tabs { css, open_tab, role, wait }
-import ./driving { click_on, first_garden, hover_over, open_with, saved_garden, second_branch }
+import ./driving {
+  click_on, color_on, first_garden, hover_over, open_with, saved_garden, second_branch, spot_on,
+}
 import ./rules/garden { Garden }
 import ./rules/layout { radius }
 import ./rules/samples { tree_of }
+import ./rules/tree { Shoot, Tree }
 
 with test_tabs
 
@@ -76,4 +79,28 @@ test "the page says what care its previews assume" {
   tab.click("Rich")
   expect tab.is_visible("Previews assume sun from the left, rich feeding and no further work.")
   expect tab.texts(css(".untouched dd"))[2] > lean_trunk
+}
+
+test "the light at a cut is that of the chosen sun" {
+  // A twig ends one cell up and one to the left of the joint that it grows from.
+  var tree = Tree(Shoot { parent: 0, gene: 0, length: 28 })
+  twig = tree.attach(Shoot { parent: 0, gene: 1, length: 20, turn: -45, has_tip: true })
+  tab = open_with(Garden(tree))
+  click_on(tab, twig)
+  tab.click("Left")
+  expect tab.texts(css(".light-gauge .change")) == ["94 → 100"]
+  tab.click("Right")
+  expect tab.texts(css(".light-gauge .change")) == ["98 → 100"]
+}
+
+test "the slider winds the ghosts back" {
+  tab = open_with(Garden(tree_of([0, 1])))
+  click_on(tab, 2)
+  wait(1s)
+
+  // If it's left, the tip grows on above today's top.
+  later = Garden(tree_of([0, 1])).preview(:wait)[1]
+  expect color_on(tab, ".ghosts", spot_on(later, 3)).a > 0
+  tab.type("Seasons ahead", "0")
+  expect color_on(tab, ".ghosts", spot_on(later, 3)).a == 0
 }

@@ -67,6 +67,8 @@ test "a shape opens beside today's tree, and can be taken down" {
   tab = open_tab("/")
   click_on(tab, 3)
   tab.click("Cut it")
+  tab.click("Gallery (1)")
+  expect has_crown(tab, "A bonsai")
   tab.click(css(".frame"))
   expect tab.texts(css("figcaption"))
     == ["Passed up: autumn, year 10", "Your tree today: autumn, year 7"]

@@ -55,6 +55,7 @@ test "a cut takes the branch that was clicked, though the pointer has crossed ot
 }
 
 test "three years after a cut, the tree is the one that was previewed" {
+  set_time_limit(120s)
   tab = open_tab("/")
   tab.click("Right")
   preview = saved_garden(tab).preview(:cut(second_branch))

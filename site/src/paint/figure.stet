@@ -74,6 +74,12 @@ pub fn Figure.new(tree: Tree, sun: Sun) -> Figure {
   }
 }
 
+pub fn Figure.of_branch(tree: Tree, branch: Int, sun: Sun) -> Figure {
+  var figure = Figure(tree, sun)
+  figure.pieces.retain(piece => tree.is_within(piece.id, branch))
+  figure
+}
+
 // The branch whose wood is nearest to a point, if that's within `slack` of it.
 pub fn Figure.branch_near(self, point: Point, slack: F64) -> Int? {
   var nearest: Int? = none, least_gap = slack
