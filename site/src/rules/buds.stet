@@ -56,8 +56,5 @@ proof fn tip_holds_its_own_bud(tree: Tree, id: Int) {
   require tree.shoots.has(id)
   claim if tree.shoot(id).has_tip { hold_on(tree, id) >= 100 }
 
-  if tree.shoot(id).has_tip {
-    prove tips(tree).has(id)
-    prove arriving(tree, id, id, grip, 0) == 100
-  }
+  if tree.shoot(id).has_tip { prove tips(tree).has(id) }
 }

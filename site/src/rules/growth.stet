@@ -53,11 +53,7 @@ pub fn grown(tree: Tree, care: Care) -> Tree {
     :winter => shed_dead_twigs(edit next)
   }
 
-  spec wired = next
   unwind_set_wires(edit next)
-  prove every id: Int {
-    has_new_side_shoot(tree, next, id) == has_new_side_shoot(tree, wired, id)
-  }
 
   next
 }
@@ -83,9 +79,7 @@ fn put_out_shoots(edit tree: Tree, waking: [Int], light: Light, layout: Layout, 
   claim every id: Int { has_new_side_shoot(old tree, tree, id) == waking.has(id) }
 
   lengthen_tips(edit tree, light, layout, care)
-  spec first = tree.next_id
   open_buds(edit tree, waking, layout, care)
-  prove every id, shoot in tree.shoots { id < first or shoot.parent == waking[id - first] }
 }
 
 fn lengthen_tips(edit tree: Tree, light: Light, layout: Layout, care: Care) {

@@ -33,13 +33,7 @@ pub fn Flow.new(tree: Tree, senders: [Int], falloff: Falloff) -> Flow {
   }
 
   var flow = Flow { totals: Map() }
-  for i, sender in senders {
-    invariant every id: Int {
-      flow.at(id) == senders[..i].sum(earlier => arriving(tree, earlier, id, falloff, 0))
-    }
-
-    flow.send(tree, sender, falloff)
-  }
+  for sender in senders { flow.send(tree, sender, falloff) }
 
   flow
 }

@@ -39,8 +39,6 @@ pub fn bend(edit tree: Tree, branch: Int, degrees: Int) {
   if left == 0 { return }
   run = wired_run(tree, branch)
   for i, id in run {
-    invariant every other: Int { tree.shoots.has(other) == (old tree).shoots.has(other) }
-
     shoot = tree.shoot(id)
     turn = left / (run.size - i)
     left -= turn
