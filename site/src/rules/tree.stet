@@ -115,6 +115,7 @@ pub fn Tree.revise(edit self, change: pure fn(Int, Shoot) -> Shoot) {
 // Whether `id` is `branch` itself, or its child, or its child's child, and so on.
 pub spec fn descends(tree: Tree, id: Int, branch: Int) -> Bool {
   decreases max(id, 0)
+  claim if result { id >= branch }
 
   shoot = tree.shoots.get(id) else return false
   id == branch or (id != base and descends(tree, shoot.parent, branch))
@@ -151,21 +152,24 @@ pub fn Tree.cut(edit self, branch: Int) {
     }
   }
 
-  // What's left is untouched, apart from the shoot that bore the branch, which gains a scar and a
-  // bud.
+  // What's left is untouched, apart from the shoot that bore the branch. That keeps its old scars,
+  // and gains a bud and one scar, which has today's date and the branch's angle and thickness.
   claim if is_cut {
     every id, shoot in @shoots {
-      was = before.shoot(id)
-      if id == before.shoot(branch).parent {
+      (was, taken) = (before.shoot(id), before.shoot(branch))
+      if id == taken.parent {
         shoot == Shoot { ..was, scars: shoot.scars, has_bud: true }
-          and shoot.scars.size == was.scars.size + 1
+          and shoot.scars
+            == was.scars + [Scar { season: before.season, turn: taken.turn, wood: taken.wood }]
       } else {
         shoot == was
       }
     }
   }
 
-  claim @season == before.season and @next_id == before.next_id
+  // The stump is always left to bear that scar.
+  claim if is_cut { @shoots.has(before.shoot(branch).parent) }
+  claim @season == before.season and @next_id == before.next_id and @species == before.species
 
   if not @is_branch(branch) { return }
   gone = copy @shoot(branch)

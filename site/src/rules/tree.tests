@@ -9,6 +9,16 @@ test "a cut takes the branch and what grows from it, and leaves a scar and a bud
   expect tree.shoot(1).has_bud
 }
 
+test "a second cut at one joint adds its own scar, and leaves the first as it was" {
+  var tree = forked()
+  tree.put(2, Shoot { ..tree.shoot(2), wood: 700 })
+  tree.cut(4)
+  tree.season = 5
+  tree.cut(2)
+  expect tree.shoot(1).scars
+    == [Scar { season: 0, turn: 60, wood: 100 }, Scar { season: 5, turn: 0, wood: 700 }]
+}
+
 test "cutting the trunk above a fork spares the side branch" {
   var tree = forked()
   tree.cut(2)
