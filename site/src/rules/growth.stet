@@ -1,6 +1,7 @@
 // One season in a tree's life.
 import ./aging {
-  has_new_side_shoot, has_only_shed, has_opened, has_same_shoots, is_older, keeps_shoots,
+  has_new_side_shoot, has_only_shed, has_opened, has_same_shoots, is_dead_twig, is_older,
+  keeps_shoots, keeps_vigor,
 }
 import ./buds
 import ./calendar { season_of }
@@ -21,7 +22,8 @@ const lengthening_line = 60
 // The tree one season later. The light and the holds that count are those that it has now.
 pub fn grown(tree: Tree, care: Care) -> Tree {
   spec season = season_of(tree.season + 1)
-  spec due = buds.waking(tree, Light(tree, Layout(tree), care.sun))
+  spec daylight = Light(tree, Layout(tree), care.sun)
+  spec due = buds.waking(tree, daylight)
   claim result.season == tree.season + 1
 
   // In spring and summer, side shoots come from just those buds that are due to wake.
@@ -33,13 +35,33 @@ pub fn grown(tree: Tree, care: Care) -> Tree {
     every id, _ in result.shoots { tree.shoots.has(id) }
   }
 
-  // Only unscarred wood falls, and only in winter. What stays never thins, moves or loses a scar.
+  // What stays never thins, moves or loses a scar.
+  claim every id, was in tree.shoots {
+    if result.shoots.get(id) is some(shoot) { is_older(shoot, was) }
+  }
+
+  // In every season, shade weakens a shoot and light restores it.
   claim every id, was in tree.shoots {
     if result.shoots.get(id) is some(shoot) {
-      is_older(shoot, was)
-    } else {
-      season == :winter and was.scars.is_empty()
+      shoot.vigor == vigor_after(was.vigor, daylight.at(id))
+        and has_felt(was.vigor, shoot.vigor, daylight.at(id))
     }
+  }
+
+  // Only spent, unscarred wood falls, and only in winter, which leaves no dead twig on the tree.
+  claim every id, was in tree.shoots {
+    if not result.shoots.has(id) {
+      season == :winter and vigor_after(was.vigor, daylight.at(id)) == 0 and was.scars.is_empty()
+    }
+  }
+
+  claim if season == :winter {
+    every id, _ in result.shoots { not is_dead_twig(result, id) }
+  }
+
+  // A keeper never loses a shoot that has enough light, or one that was in good health.
+  claim every id, was in tree.shoots {
+    if daylight.at(id) >= 44 or was.vigor > 52 { result.shoots.has(id) }
   }
 
   layout = Layout(tree)
@@ -58,9 +80,13 @@ pub fn grown(tree: Tree, care: Care) -> Tree {
   next
 }
 
+// Under 44% of full light always weakens a shoot, and any more always strengthens it.
+spec fn has_felt(before: Int, after: Int, light: Int) -> Bool {
+  if light < 44 { after < before or after == 0 } else { after > before or after == 100 }
+}
+
 fn vigor_after(vigor: Percent, light: Percent) -> Percent {
-  // Shade always weakens a shoot, and nothing else does.
-  claim if light < shade_line { result < vigor or result == 0 } else { result >= vigor }
+  claim has_felt(vigor, result, light)
 
   if light < shade_line { max(vigor - 8 - (shade_line - light), 0) } else { min(vigor + 10, 100) }
 }
@@ -75,7 +101,7 @@ fn feel_light(edit tree: Tree, light: Light) {
 }
 
 fn put_out_shoots(edit tree: Tree, waking: [Int], light: Light, layout: Layout, care: Care) {
-  claim keeps_shoots(old tree, tree)
+  claim keeps_shoots(old tree, tree) and keeps_vigor(old tree, tree)
   claim every id: Int { has_new_side_shoot(old tree, tree, id) == waking.has(id) }
 
   lengthen_tips(edit tree, light, layout, care)
@@ -83,11 +109,11 @@ fn put_out_shoots(edit tree: Tree, waking: [Int], light: Light, layout: Layout, 
 }
 
 fn lengthen_tips(edit tree: Tree, light: Light, layout: Layout, care: Care) {
-  claim keeps_shoots(old tree, tree)
+  claim keeps_shoots(old tree, tree) and keeps_vigor(old tree, tree)
   claim every id, shoot in tree.shoots { id < old tree.next_id or not shoot.is_side }
 
   for id in tree.ids() {
-    invariant keeps_shoots(old tree, tree)
+    invariant keeps_shoots(old tree, tree) and keeps_vigor(old tree, tree)
     invariant every other, it in tree.shoots { other < old tree.next_id or not it.is_side }
 
     shoot = copy tree.shoot(id)
@@ -130,7 +156,7 @@ fn leaves_fed(tree: Tree) -> Flow {
 }
 
 fn thicken(edit tree: Tree, feed: Feed) {
-  claim has_same_shoots(old tree, tree)
+  claim has_same_shoots(old tree, tree) and keeps_vigor(old tree, tree)
 
   leaves = leaves_fed(tree)
   tree.revise((id, shoot) => {
@@ -138,18 +164,35 @@ fn thicken(edit tree: Tree, feed: Feed) {
   })
 }
 
+spec fn bears_one_of(tree: Tree, joint: Int, ids: [Int]) -> Bool {
+  any id in ids {
+    id != base and tree.shoots.get(id) is some(shoot) and shoot.parent == joint
+  }
+}
+
 // A spent shoot drops off, unless it bears one that stays. A stub that the shears left stays too,
 // so that an old tree keeps its scars.
 fn shed_dead_twigs(edit tree: Tree) {
   claim has_only_shed(old tree, tree)
+  claim every id, _ in tree.shoots { not is_dead_twig(tree, id) }
 
   var is_bearing = Set<Int>()
   ids = tree.ids()
-  for id in reverse ids {
+  for i, id in reverse ids {
     invariant has_only_shed(old tree, tree)
+    invariant every joint in is_bearing { bears_one_of(tree, joint, ids[i..]) }
+    invariant every done in ids[i..] {
+      if done != base
+          and tree.shoots.get(done) is some(it)
+          and it.vigor == 0
+          and it.scars.is_empty() {
+        is_bearing.has(done)
+      }
+    }
 
+    if id == base { continue }
     shoot = tree.shoot(id)
-    if id == base or shoot.vigor > 0 or not shoot.scars.is_empty() or is_bearing.has(id) {
+    if shoot.vigor > 0 or not shoot.scars.is_empty() or is_bearing.has(id) {
       is_bearing.add(shoot.parent)
     } else {
       tree.drop_twig(id)

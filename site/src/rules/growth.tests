@@ -36,17 +36,52 @@ test "in autumn wood thickens by the leaves that it feeds, and bare wood doesn't
   expect grown(tree, Care {}).shoot(4).wood == 100
 }
 
-test "a twig in the shade weakens, and falls in winter once it's spent" {
+// A tree and its twig, which ends just under a fan of leafy shoots.
+fn shaded_twig(vigor: Percent) -> (Tree, Int) {
   var tree = Tree(Shoot { parent: 0, gene: 0, length: 28, has_bud: false })
-  twig = tree.attach(Shoot { parent: 0, gene: 1, length: 28, vigor: 20, is_side: true })
+  twig = tree.attach(Shoot { parent: 0, gene: 1, length: 28, vigor, is_side: true })
   for turn in -40..=40 by 2 {
     tree.attach(Shoot { parent: 0, gene: 2, length: 46, turn, has_tip: true })
   }
 
+  (tree, twig)
+}
+
+test "a twig in the shade weakens, and falls in winter once it's spent" {
+  (tree, twig) = shaded_twig(20)
   expect grown(in_season(tree, 1), Care {}).shoot(twig).vigor < 20
   next = grown(in_season(tree, 2), Care {})
   expect not next.shoots.has(twig)
   expect next.shoot(0).has_bud and next.shoot(0).scars.is_empty()
+}
+
+test vigor_after {
+  100, 43 => 91
+  100, 0  => 48
+  5, 43   => 0
+  0, 44   => 10
+  95, 100 => 100
+}
+
+test "a shaded twig weakens in every season, while a lit one recovers" {
+  var (tree, twig) = shaded_twig(60)
+  tree.put(twig + 1, Shoot { ..tree.shoot(twig + 1), vigor: 60 })
+  next = grown(in_season(tree, each(0..4)), Care {})
+  expect next.shoot(twig).vigor < 60 and next.shoot(twig + 1).vigor == 70
+}
+
+test "a spent branch falls whole in one winter, and not before" {
+  var (tree, twig) = shaded_twig(0)
+  end = tree.attach(Shoot { parent: twig, gene: 3, length: 1, vigor: 0 })
+  season = each(0..4)
+  next = grown(in_season(tree, season), Care {})
+  expect [twig, end].count(id => next.shoots.has(id)) == if season == 2 { 0 } else { 2 }
+}
+
+test "a spent shoot stays for as long as it bears a live one" {
+  var (tree, twig) = shaded_twig(0)
+  tree.attach(Shoot { parent: twig, gene: 3, length: 100 })
+  expect grown(in_season(tree, 2), Care {}).shoot(twig).vigor == 0
 }
 
 test "a tree cut down to its base grows back" {
