@@ -25,9 +25,9 @@ pub spec fn has_same_shoots(before: Tree, after: Tree) -> Bool {
   keeps_shoots(before, after) and after.next_id == before.next_id
 }
 
-pub spec fn keeps_vigor(before: Tree, after: Tree) -> Bool {
+pub spec fn keeps_strength(before: Tree, after: Tree) -> Bool {
   every id, was in before.shoots {
-    if after.shoots.get(id) is some(shoot) { shoot.vigor == was.vigor }
+    if after.shoots.get(id) is some(shoot) { shoot.vigor == was.vigor and shoot.wood == was.wood }
   }
 }
 
@@ -40,7 +40,7 @@ pub spec fn has_new_side_shoot(before: Tree, after: Tree, joint: Int) -> Bool {
 // The new shoots are one side shoot from each of `joints`, in order.
 pub spec fn has_opened(before: Tree, after: Tree, joints: [Int]) -> Bool {
   keeps_shoots(before, after)
-    and keeps_vigor(before, after)
+    and keeps_strength(before, after)
     and after.next_id == before.next_id + joints.size
     and (every i in 0..joints.size {
       after.shoots.get(before.next_id + i) is some(shoot)

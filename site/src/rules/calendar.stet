@@ -9,7 +9,12 @@ pub table Season | label: Str {
   winter         | "Winter"
 }
 
-pub fn season_of(count: Size) -> Season { Season.all[count % seasons_a_year] }
+pub fn season_of(count: Size) -> Season {
+  claim (result == :spring) == (count % 4 == 0) and (result == :summer) == (count % 4 == 1)
+  claim (result == :autumn) == (count % 4 == 2) and (result == :winter) == (count % 4 == 3)
+
+  Season.all[count % seasons_a_year]
+}
 
 pub fn Season.is_growing(self) -> Bool { self is :spring | :summer }
 

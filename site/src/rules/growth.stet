@@ -1,7 +1,7 @@
 // One season in a tree's life.
 import ./aging {
   has_new_side_shoot, has_only_shed, has_opened, has_same_shoots, is_dead_twig, is_older,
-  keeps_shoots, keeps_vigor,
+  keeps_shoots, keeps_strength,
 }
 import ./buds
 import ./calendar { season_of }
@@ -19,7 +19,7 @@ pub const shade_line = 44
 // A tip with less light than this keeps its leaves, but doesn't lengthen.
 const lengthening_line = 60
 
-// The tree one season later. The light and the holds that count are those that it has now.
+// The tree one season later. The light, the holds and the leaves that count are those it has now.
 pub fn grown(tree: Tree, care: Care) -> Tree {
   spec season = season_of(tree.season + 1)
   spec daylight = Light(tree, Layout(tree), care.sun)
@@ -38,6 +38,20 @@ pub fn grown(tree: Tree, care: Care) -> Tree {
   // What stays never thins, moves or loses a scar.
   claim every id, was in tree.shoots {
     if result.shoots.get(id) is some(shoot) { is_older(shoot, was) }
+  }
+
+  // In autumn, wood thickens according to the number of leafy shoots that it feeds.
+  claim if season == :autumn {
+    every id, was in tree.shoots {
+      result.shoot(id).wood == was.wood + wood_gained(was.wood, leaves_fed(tree).at(id), care.feed)
+    }
+  }
+
+  // All the wood behind a leaf thickens then, and no other wood ever does.
+  claim every id, was in tree.shoots {
+    if result.shoots.get(id) is some(shoot) {
+      (shoot.wood > was.wood) == (season == :autumn and feeds_leaves(tree, id))
+    }
   }
 
   // In every season, shade weakens a shoot and light restores it.
@@ -69,13 +83,46 @@ pub fn grown(tree: Tree, care: Care) -> Tree {
   var next = copy tree
   next.season += 1
   feel_light(edit next, light)
+  spec felt = next
+  prove every id, was in tree.shoots {
+    felt.shoots.get(id) is some(shoot)
+      and is_older(shoot, was)
+      and shoot.wood == was.wood
+      and shoot.vigor == vigor_after(was.vigor, daylight.at(id))
+  }
+
   match season_of(next.season) {
     :spring | :summer => put_out_shoots(edit next, buds.waking(tree, light), light, layout, care)
-    :autumn => thicken(edit next, care.feed)
+    :autumn => {
+      thicken(edit next, leaves_fed(tree), care.feed)
+      prove every id, _ in tree.shoots { (leaves_fed(tree).at(id) > 0) == feeds_leaves(tree, id) }
+    }
     :winter => shed_dead_twigs(edit next)
   }
 
+  spec worked = next
+  prove every id, was in tree.shoots {
+    if worked.shoots.get(id) is some(shoot) {
+      is_older(shoot, was)
+        and shoot.vigor == felt.shoot(id).vigor
+        and shoot.wood
+          == was.wood
+            + if season == :autumn {
+              wood_gained(was.wood, leaves_fed(tree).at(id), care.feed)
+            } else {
+              0
+            }
+    } else {
+      season == :winter and felt.shoot(id).vigor == 0 and was.scars.is_empty()
+    }
+  }
+
   unwind_set_wires(edit next)
+  prove every id: Int { next.shoots.has(id) == worked.shoots.has(id) }
+  prove every id, shoot in next.shoots {
+    was = worked.shoot(id)
+    is_older(shoot, was) and shoot.vigor == was.vigor and shoot.wood == was.wood
+  }
 
   next
 }
@@ -94,14 +141,14 @@ fn vigor_after(vigor: Percent, light: Percent) -> Percent {
 fn feel_light(edit tree: Tree, light: Light) {
   claim has_same_shoots(old tree, tree)
   claim every id, was in old tree.shoots {
-    tree.shoot(id).vigor == vigor_after(was.vigor, light.at(id))
+    tree.shoot(id) == Shoot { ..was, vigor: vigor_after(was.vigor, light.at(id)) }
   }
 
   tree.revise((id, shoot) => Shoot { ..shoot, vigor: vigor_after(shoot.vigor, light.at(id)) })
 }
 
 fn put_out_shoots(edit tree: Tree, waking: [Int], light: Light, layout: Layout, care: Care) {
-  claim keeps_shoots(old tree, tree) and keeps_vigor(old tree, tree)
+  claim keeps_shoots(old tree, tree) and keeps_strength(old tree, tree)
   claim every id: Int { has_new_side_shoot(old tree, tree, id) == waking.has(id) }
 
   lengthen_tips(edit tree, light, layout, care)
@@ -109,11 +156,11 @@ fn put_out_shoots(edit tree: Tree, waking: [Int], light: Light, layout: Layout, 
 }
 
 fn lengthen_tips(edit tree: Tree, light: Light, layout: Layout, care: Care) {
-  claim keeps_shoots(old tree, tree) and keeps_vigor(old tree, tree)
+  claim keeps_shoots(old tree, tree) and keeps_strength(old tree, tree)
   claim every id, shoot in tree.shoots { id < old tree.next_id or not shoot.is_side }
 
   for id in tree.ids() {
-    invariant keeps_shoots(old tree, tree) and keeps_vigor(old tree, tree)
+    invariant keeps_shoots(old tree, tree) and keeps_strength(old tree, tree)
     invariant every other, it in tree.shoots { other < old tree.next_id or not it.is_side }
 
     shoot = copy tree.shoot(id)
@@ -137,13 +184,25 @@ fn open_buds(edit tree: Tree, waking: [Int], layout: Layout, care: Care) {
 
 // The wood that a year's leaves add. The gain slows once there's plenty of wood for each leaf.
 fn wood_gained(wood: Wood, leaves: Size, feed: Feed) -> Wood {
-  claim if leaves == 0 { result == 0 }
+  claim (result > 0) == (leaves > 0)
 
-  2 * feed.growth * leaves * leaves / (leaves + 24 + wood / 500)
+  if leaves == 0 { return 0 }
+
+  // On a thick trunk, the gain from a lone shoot would round down to nothing.
+  max(2 * feed.growth * leaves * leaves / (leaves + 24 + wood / 500), 1)
 }
 
 fn leafy_shoots(tree: Tree) -> List<Int> {
   tree.shoots.keys().filter(id => tree.is_leafy(tree.shoot(id)))
+}
+
+// Whether a shoot, or any that descends from it, has a tip or is under two years old.
+spec fn feeds_leaves(tree: Tree, id: Int) -> Bool {
+  opaque
+
+  any end, shoot in tree.shoots {
+    descends(tree, end, id) and (shoot.has_tip or tree.season - shoot.born < 8)
+  }
 }
 
 // How many leafy shoots each length of wood feeds.
@@ -152,13 +211,17 @@ fn leaves_fed(tree: Tree) -> Flow {
     result.at(id) == leafy_shoots(tree).count(leafy => descends(tree, leafy, id))
   }
 
+  claim every id, _ in tree.shoots { (result.at(id) > 0) == feeds_leaves(tree, id) }
+
   Flow(tree, leafy_shoots(tree), [1])
 }
 
-fn thicken(edit tree: Tree, feed: Feed) {
-  claim has_same_shoots(old tree, tree) and keeps_vigor(old tree, tree)
+fn thicken(edit tree: Tree, leaves: Flow, feed: Feed) {
+  claim has_same_shoots(old tree, tree)
+  claim every id, was in old tree.shoots {
+    tree.shoot(id) == Shoot { ..was, wood: was.wood + wood_gained(was.wood, leaves.at(id), feed) }
+  }
 
-  leaves = leaves_fed(tree)
   tree.revise((id, shoot) => {
     Shoot { ..shoot, wood: shoot.wood + wood_gained(shoot.wood, leaves.at(id), feed) }
   })

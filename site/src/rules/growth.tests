@@ -36,6 +36,35 @@ test "in autumn wood thickens by the leaves that it feeds, and bare wood doesn't
   expect grown(tree, Care {}).shoot(4).wood == 100
 }
 
+test "a lone leafy shoot still thickens a thick trunk" {
+  var tree = after_years(young_tree(2, species: :cherry), 1, Care {})
+  tree.cut(1)
+  summer = grown(tree, Care {})
+  expect summer.shoots.size == 2
+  expect grown(summer, Care {}).shoot(base).wood == summer.shoot(base).wood + 1
+}
+
+test "young wood has leaves for two years, and thickens for that long without a tip" {
+  stem = Tree(Shoot { parent: 0, gene: 0, length: 30, born: 0 })
+  expect [1, 5, 9].map(summer => grown(in_season(stem, summer), Care {}).shoot(0).wood)
+    == [108, 108, 100]
+}
+
+test "more leaves, richer feed and thinner wood never add less" (wood: u32, leaves: u16) {
+  gain = wood_gained(wood, leaves, :lean)
+  expect wood_gained(wood, Int(leaves) + 1, :lean) >= gain
+  expect wood_gained(wood, leaves, :rich) >= gain
+  expect wood_gained(Int(wood) + 500, leaves, :lean) <= gain
+}
+
+test wood_gained {
+  0, 1, :lean        => 8
+  38_000, 100, :lean => 10_000
+  38_000, 100, :rich => 14_000
+  176_400, 1, :lean  => 1
+  176_400, 0, :rich  => 0
+}
+
 // A tree and its twig, which ends just under a fan of leafy shoots.
 fn shaded_twig(vigor: Percent) -> (Tree, Int) {
   var tree = Tree(Shoot { parent: 0, gene: 0, length: 28, has_bud: false })

@@ -25,6 +25,8 @@ pub fn Bounds.joined(take self, other: Bounds) -> Bounds {
 pub type Layout { poses: Map<Int, Pose>, pub readonly bounds: Bounds }
 
 pub fn Layout.new(tree: Tree) -> Layout {
+  claim every id: Int { result.poses.has(id) == tree.shoots.has(id) }
+
   var layout = Layout { poses: Map(), bounds: Bounds {} }
   for id in tree.ids() {
     shoot = tree.shoot(id)

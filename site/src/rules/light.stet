@@ -45,6 +45,8 @@ fn Grid.cell_at(self, point: Point) -> Int {
 pub type Light { levels: Map<Int, Percent> }
 
 pub fn Light.new(tree: Tree, layout: Layout, sun: Sun) -> Light {
+  claim every id: Int { result.levels.has(id) == tree.shoots.has(id) }
+
   grid = Grid(layout.bounds)
   var clarity = List.filled(grid.columns * grid.rows, 1.0)
   for id, shoot in tree.shoots {

@@ -1,5 +1,5 @@
 // Wire bends a branch, and holds it for a year while the wood sets.
-import ./aging { has_same_shoots, keeps_vigor }
+import ./aging { has_same_shoots, keeps_strength }
 import ./calendar { seasons_a_year }
 import ./layout { radius }
 import ./tree { Shoot, Tree, Wire, base, descends }
@@ -94,7 +94,7 @@ pub fn bend(edit tree: Tree, branch: Int, degrees: Int) {
 
 // Takes off each wire that has been on for a year. The bend stays.
 pub fn unwind_set_wires(edit tree: Tree) {
-  claim has_same_shoots(old tree, tree) and keeps_vigor(old tree, tree)
+  claim has_same_shoots(old tree, tree) and keeps_strength(old tree, tree)
 
   now = tree.season
   tree.revise((_, shoot) => unwound_if_set(shoot, now))
