@@ -5,15 +5,19 @@ import ./tree { Shoot, Tree, base }
 pub spec fn is_older(shoot: Shoot, was: Shoot) -> Bool {
   shoot.wood >= was.wood
     and shoot.parent == was.parent
+    and shoot.gene == was.gene
+    and shoot.born == was.born
     and shoot.is_side == was.is_side
     and shoot.turn == was.turn
     and shoot.length == was.length
     and shoot.scars == was.scars
+    and (shoot.has_wire_marks or not was.has_wire_marks)
 }
 
 // Every shoot that was there still is, and any others have new ids.
 pub spec fn keeps_shoots(before: Tree, after: Tree) -> Bool {
   after.season == before.season
+    and after.species == before.species
     and after.next_id >= before.next_id
     and (every id, was in before.shoots {
       after.shoots.get(id) is some(shoot) and is_older(shoot, was)
@@ -25,28 +29,75 @@ pub spec fn has_same_shoots(before: Tree, after: Tree) -> Bool {
   keeps_shoots(before, after) and after.next_id == before.next_id
 }
 
-pub spec fn keeps_strength(before: Tree, after: Tree) -> Bool {
-  every id, was in before.shoots {
-    if after.shoots.get(id) is some(shoot) { shoot.vigor == was.vigor and shoot.wood == was.wood }
-  }
-}
-
 pub spec fn has_new_side_shoot(before: Tree, after: Tree, joint: Int) -> Bool {
   any id, shoot in after.shoots {
     id >= before.next_id and shoot.is_side and shoot.parent == joint
   }
 }
 
-// The new shoots are one side shoot from each of `joints`, in order.
-pub spec fn has_opened(before: Tree, after: Tree, joints: [Int]) -> Bool {
+pub spec fn has_new_leader(before: Tree, after: Tree, joint: Int) -> Bool {
+  any id, shoot in after.shoots {
+    id >= before.next_id and not shoot.is_side and shoot.parent == joint
+  }
+}
+
+// The new shoots are one from each of `joints`, in order, and each has a tip.
+spec fn has_sprouted(before: Tree, after: Tree, joints: [Int], is_side: Bool) -> Bool {
   keeps_shoots(before, after)
-    and keeps_strength(before, after)
     and after.next_id == before.next_id + joints.size
-    and (every i in 0..joints.size {
-      after.shoots.get(before.next_id + i) is some(shoot)
-        and shoot.is_side
-        and shoot.parent == joints[i]
+    and (every id in before.next_id..after.next_id { after.shoots.has(id) })
+    and (every id, shoot in after.shoots {
+      if id >= before.next_id {
+        shoot.has_tip and shoot.is_side == is_side and shoot.parent == joints[id - before.next_id]
+      }
     })
+}
+
+// The tips at `joints` have moved on to new shoots, and nothing else has changed.
+pub spec fn has_lengthened(before: Tree, after: Tree, joints: [Int]) -> Bool {
+  has_sprouted(before, after, joints, false)
+    and (every id, was in before.shoots {
+      after.shoot(id) == Shoot { ..was, has_tip: was.has_tip and not joints.has(id) }
+    })
+}
+
+// The buds at `joints` have become side shoots, and nothing else has changed.
+pub spec fn has_opened(before: Tree, after: Tree, joints: [Int]) -> Bool {
+  has_sprouted(before, after, joints, true)
+    and (every id, was in before.shoots {
+      after.shoot(id) == Shoot { ..was, has_bud: was.has_bud and not joints.has(id) }
+    })
+}
+
+// Opening buds doesn't disturb the shoots that tips have just put out.
+pub proof fn both_have_sprouted(
+  before: Tree,
+  between: Tree,
+  after: Tree,
+  tips: [Int],
+  buds: [Int],
+) {
+  require has_lengthened(before, between, tips) and has_opened(between, after, buds)
+  claim every id, shoot in after.shoots { id < before.next_id or shoot.has_tip }
+  claim every id: Int { has_new_leader(before, after, id) == tips.has(id) }
+  claim every id: Int { has_new_side_shoot(before, after, id) == buds.has(id) }
+
+  prove every id in before.next_id..between.next_id {
+    after.shoots.get(id) is some(shoot)
+      and shoot.has_tip
+      and not shoot.is_side
+      and shoot.parent == tips[id - before.next_id]
+  } by {
+    prove between.shoots.has(id)
+  }
+
+  prove every i in 0..tips.size { has_new_leader(before, after, tips[i]) } by {
+    prove after.shoots.has(before.next_id + i)
+  }
+
+  prove every i in 0..buds.size { has_new_side_shoot(before, after, buds[i]) } by {
+    prove after.shoots.has(between.next_id + i)
+  }
 }
 
 pub spec fn bears_a_shoot(tree: Tree, joint: Int) -> Bool {
@@ -56,8 +107,11 @@ pub spec fn bears_a_shoot(tree: Tree, joint: Int) -> Bool {
 // There are no new shoots, and only those with no vigor and no scars have gone.
 pub spec fn has_only_shed(before: Tree, after: Tree) -> Bool {
   after.season == before.season
+    and after.species == before.species
+    and after.next_id == before.next_id
     and (every id, shoot in after.shoots {
-      before.shoots.get(id) is some(was) and shoot == Shoot { ..was, has_bud: shoot.has_bud }
+      before.shoots.get(id) is some(was)
+        and shoot == Shoot { ..was, has_bud: was.has_bud or shoot.has_bud }
     })
     and (every id, was in before.shoots {
       after.shoots.has(id) or (was.vigor == 0 and was.scars.is_empty())

@@ -1,7 +1,7 @@
 // One season in a tree's life.
 import ./aging {
-  has_new_side_shoot, has_only_shed, has_opened, has_same_shoots, is_dead_twig, is_older,
-  keeps_shoots, keeps_strength,
+  both_have_sprouted, has_lengthened, has_new_leader, has_new_side_shoot, has_only_shed, has_opened,
+  has_same_shoots, is_dead_twig, is_older, keeps_shoots,
 }
 import ./buds
 import ./calendar { season_of }
@@ -11,7 +11,7 @@ import ./light { Light }
 import ./sap { Flow }
 import ./sprout { has_room, sprout }
 import ./tree { Percent, Shoot, Tree, Wood, base, descends }
-import ./wiring { unwind_set_wires }
+import ./wiring { has_aged_wire, unwind_set_wires }
 
 // A shoot with less light than this is in the shade.
 pub const shade_line = 44
@@ -24,11 +24,37 @@ pub fn grown(tree: Tree, care: Care) -> Tree {
   spec season = season_of(tree.season + 1)
   spec daylight = Light(tree, Layout(tree), care.sun)
   spec due = buds.waking(tree, daylight)
-  claim result.season == tree.season + 1
+  claim result.season == tree.season + 1 and result.species == tree.species
 
   // In spring and summer, side shoots come from just those buds that are due to wake.
   claim if season.is_growing() {
     every id: Int { has_new_side_shoot(tree, result, id) == due.has(id) }
+  }
+
+  // A bud is used up when it wakes, and is lost in no other way. Only winter can bring one back.
+  claim every id, was in tree.shoots {
+    if (was.has_bud or season != :winter) and result.shoots.get(id) is some(shoot) {
+      shoot.has_bud == (was.has_bud and not (season.is_growing() and due.has(id)))
+    }
+  }
+
+  // In spring and summer, the tips that have 60% light and room to grow move on to new shoots. Any
+  // other stays where it is, and goes on holding back the buds behind it.
+  claim if season.is_growing() {
+    every id, was in tree.shoots {
+      moves_on = was.has_tip and daylight.at(id) >= 60 and has_room(result, Layout(tree).pose(id))
+      has_new_leader(tree, result, id) == moves_on
+        and result.shoot(id).has_tip == (was.has_tip and not moves_on)
+    }
+  }
+
+  // Each new shoot has a tip, and in autumn and winter nothing sprouts and no tip moves.
+  claim every id, shoot in result.shoots {
+    if tree.shoots.get(id) is some(was) {
+      season.is_growing() or shoot.has_tip == was.has_tip
+    } else {
+      shoot.has_tip and id >= tree.next_id
+    }
   }
 
   claim if not season.is_growing() {
@@ -73,6 +99,11 @@ pub fn grown(tree: Tree, care: Care) -> Tree {
     every id, _ in result.shoots { not is_dead_twig(result, id) }
   }
 
+  // A wire stays on for exactly a year, and wood is only marked as one comes off.
+  claim every id, was in tree.shoots {
+    if result.shoots.get(id) is some(shoot) { has_aged_wire(was, shoot, result.season) }
+  }
+
   // A keeper never loses a shoot that has enough light, or one that was in good health.
   claim every id, was in tree.shoots {
     if daylight.at(id) >= 44 or was.vigor > 52 { result.shoots.has(id) }
@@ -85,18 +116,12 @@ pub fn grown(tree: Tree, care: Care) -> Tree {
   feel_light(edit next, light)
   spec felt = next
   prove every id, was in tree.shoots {
-    felt.shoots.get(id) is some(shoot)
-      and is_older(shoot, was)
-      and shoot.wood == was.wood
-      and shoot.vigor == vigor_after(was.vigor, daylight.at(id))
+    felt.shoots.get(id) == Shoot { ..was, vigor: vigor_after(was.vigor, daylight.at(id)) }
   }
 
   match season_of(next.season) {
     :spring | :summer => put_out_shoots(edit next, buds.waking(tree, light), light, layout, care)
-    :autumn => {
-      thicken(edit next, leaves_fed(tree), care.feed)
-      prove every id, _ in tree.shoots { (leaves_fed(tree).at(id) > 0) == feeds_leaves(tree, id) }
-    }
+    :autumn => thicken(edit next, leaves_fed(tree), care.feed)
     :winter => shed_dead_twigs(edit next)
   }
 
@@ -105,15 +130,24 @@ pub fn grown(tree: Tree, care: Care) -> Tree {
     if worked.shoots.get(id) is some(shoot) {
       is_older(shoot, was)
         and shoot.vigor == felt.shoot(id).vigor
-        and shoot.wood
-          == was.wood
-            + if season == :autumn {
-              wood_gained(was.wood, leaves_fed(tree).at(id), care.feed)
-            } else {
-              0
-            }
+        and shoot.wire == was.wire
+        and shoot.has_wire_marks == was.has_wire_marks
     } else {
       season == :winter and felt.shoot(id).vigor == 0 and was.scars.is_empty()
+    }
+  } by {
+    prove felt.shoots.has(id)
+    cases season
+  }
+
+  prove every id, was in tree.shoots {
+    if worked.shoots.get(id) is some(shoot) {
+      if season == :autumn {
+        shoot.wood == was.wood + wood_gained(was.wood, leaves_fed(tree).at(id), care.feed)
+          and (shoot.wood > was.wood) == feeds_leaves(tree, id)
+      } else {
+        shoot.wood == was.wood
+      }
     }
   }
 
@@ -121,7 +155,9 @@ pub fn grown(tree: Tree, care: Care) -> Tree {
   prove every id: Int { next.shoots.has(id) == worked.shoots.has(id) }
   prove every id, shoot in next.shoots {
     was = worked.shoot(id)
-    is_older(shoot, was) and shoot.vigor == was.vigor and shoot.wood == was.wood
+    shoot == Shoot { ..was, wire: shoot.wire, has_wire_marks: shoot.has_wire_marks }
+      and is_older(shoot, was)
+      and has_aged_wire(was, shoot, next.season)
   }
 
   next
@@ -148,26 +184,47 @@ fn feel_light(edit tree: Tree, light: Light) {
 }
 
 fn put_out_shoots(edit tree: Tree, waking: [Int], light: Light, layout: Layout, care: Care) {
-  claim keeps_shoots(old tree, tree) and keeps_strength(old tree, tree)
-  claim every id: Int { has_new_side_shoot(old tree, tree, id) == waking.has(id) }
+  spec before = old tree
+  claim keeps_shoots(before, tree)
+  claim every id: Int { has_new_side_shoot(before, tree, id) == waking.has(id) }
+  claim every id, was in before.shoots {
+    has_new_leader(before, tree, id) == (was.has_tip and can_lengthen(before, id, light, layout))
+  }
 
-  lengthen_tips(edit tree, light, layout, care)
+  claim every id, was in before.shoots {
+    tree.shoot(id) == Shoot {
+      ..was,
+      has_tip: was.has_tip and not can_lengthen(before, id, light, layout),
+      has_bud: was.has_bud and not waking.has(id),
+    }
+  }
+
+  claim every id, shoot in tree.shoots { before.shoots.has(id) or shoot.has_tip }
+
+  tips = tree.ids().filter(id => tree.shoot(id).has_tip and can_lengthen(tree, id, light, layout))
+  prove every id, was in before.shoots {
+    tips.has(id) == (was.has_tip and can_lengthen(before, id, light, layout))
+  }
+
+  lengthen_tips(edit tree, tips, layout, care)
+  spec lengthened = tree
   open_buds(edit tree, waking, layout, care)
+  proof both_have_sprouted(before, lengthened, tree, tips, waking)
 }
 
-fn lengthen_tips(edit tree: Tree, light: Light, layout: Layout, care: Care) {
-  claim keeps_shoots(old tree, tree) and keeps_strength(old tree, tree)
-  claim every id, shoot in tree.shoots { id < old tree.next_id or not shoot.is_side }
+fn can_lengthen(tree: Tree, tip: Int, light: Light, layout: Layout) -> Bool {
+  light.at(tip) >= lengthening_line and has_room(tree, layout.pose(tip))
+}
 
-  for id in tree.ids() {
-    invariant keeps_shoots(old tree, tree) and keeps_strength(old tree, tree)
-    invariant every other, it in tree.shoots { other < old tree.next_id or not it.is_side }
+fn lengthen_tips(edit tree: Tree, tips: [Int], layout: Layout, care: Care) {
+  proved require every id in tips { tree.shoots.has(id) }
+  claim has_lengthened(old tree, tree, tips)
 
-    shoot = copy tree.shoot(id)
-    if shoot.has_tip and light.at(id) >= lengthening_line and has_room(tree, layout.pose(id)) {
-      tree.attach(sprout(tree, id, layout.pose(id), care, false))
-      tree.put(id, Shoot { ..shoot, has_tip: false })
-    }
+  for i, id in tips {
+    invariant has_lengthened(old tree, tree, tips[..i])
+
+    tree.attach(sprout(tree, id, layout.pose(id), care, false))
+    tree.put(id, Shoot { ..tree.shoot(id), has_tip: false })
   }
 }
 

@@ -22,6 +22,23 @@ test "in a growing season each tip lengthens, and each bud that wakes becomes a 
   expect next.ids().filter(id => not next.shoot(id).has_bud) == [0]
 }
 
+test "a tip that's too far from the roots, or down at the soil, stays where it is" {
+  // The roots can push a tip 380 mm at first and 382 a year later, if it's over 25 mm up.
+  (length, turn, season, does_lengthen) = each(
+    (179, 0, 0, true),
+    (180, 0, 0, false),
+    (180, 0, 4, true),
+    (174, 180, 0, true),
+    (176, 180, 0, false),
+  )
+
+  var tree = Tree(Shoot { parent: 0, gene: 0, length: 200, has_bud: false })
+  tip = tree.attach(Shoot { parent: 0, gene: 2, length, turn, has_tip: true })
+  next = grown(in_season(tree, season), Care {})
+  expect next.children(tip).size == if does_lengthen { 1 } else { 0 }
+  expect next.shoot(tip).has_tip == not does_lengthen
+}
+
 test "nothing sprouts in autumn or winter" {
   expect grown(in_season(forked(), each(1, 2)), Care {}).ids() == forked().ids()
 }
@@ -105,6 +122,14 @@ test "a spent branch falls whole in one winter, and not before" {
   season = each(0..4)
   next = grown(in_season(tree, season), Care {})
   expect [twig, end].count(id => next.shoots.has(id)) == if season == 2 { 0 } else { 2 }
+}
+
+test "a joint gets its bud back when a side shoot falls, but not when its leader does" {
+  var (tree, twig) = shaded_twig(0)
+  is_side = each(false, true)
+  tree.put(twig, Shoot { ..tree.shoot(twig), is_side })
+  next = grown(in_season(tree, 2), Care {})
+  expect not next.shoots.has(twig) and next.shoot(base).has_bud == is_side
 }
 
 test "a spent shoot stays for as long as it bears a live one" {

@@ -1,5 +1,5 @@
 // Wire bends a branch, and holds it for a year while the wood sets.
-import ./aging { has_same_shoots, keeps_strength }
+import ./aging { has_same_shoots }
 import ./calendar { seasons_a_year }
 import ./layout { radius }
 import ./tree { Shoot, Tree, Wire, base, descends }
@@ -92,9 +92,23 @@ pub fn bend(edit tree: Tree, branch: Int, degrees: Int) {
   }
 }
 
+// A wire that's four seasons old is gone. Otherwise the wire and the marks are as they were.
+pub spec fn has_aged_wire(was: Shoot, shoot: Shoot, now: Int) -> Bool {
+  if was.wire is some(wire) and now - wire.since >= 4 {
+    shoot.wire is none
+  } else {
+    shoot.wire == was.wire and shoot.has_wire_marks == was.has_wire_marks
+  }
+}
+
 // Takes off each wire that has been on for a year. The bend stays.
 pub fn unwind_set_wires(edit tree: Tree) {
-  claim has_same_shoots(old tree, tree) and keeps_strength(old tree, tree)
+  claim has_same_shoots(old tree, tree)
+  claim every id, was in old tree.shoots {
+    shoot = tree.shoot(id)
+    shoot == Shoot { ..was, wire: shoot.wire, has_wire_marks: shoot.has_wire_marks }
+      and has_aged_wire(was, shoot, tree.season)
+  }
 
   now = tree.season
   tree.revise((_, shoot) => unwound_if_set(shoot, now))

@@ -69,6 +69,21 @@ test "wood bends four degrees less for each millimeter of its radius" {
   expect limits == [70, 50, 30, 10]
 }
 
+test "a wire marks wood whose radius has grown by half a millimeter, and the marks stay" {
+  // These have radii of 10, 10.49 and 10.51 mm.
+  var tree = forked()
+  tree.put(4, Shoot { ..tree.shoot(4), wood: 31416 })
+  bend(edit tree, 4, 20)
+  (wood, is_marked) = each((34570, false), (34702, true))
+  tree.put(4, Shoot { ..tree.shoot(4), wood })
+  for degrees in [20, 0] {
+    tree.season += 4
+    unwind_set_wires(edit tree)
+    expect tree.shoot(4).wire is none and tree.shoot(4).has_wire_marks == is_marked
+    bend(edit tree, 4, degrees)
+  }
+}
+
 test "a wire comes off after a year, and marks only wood that swelled under it" {
   var tree = young_tree(2)
   limb = tree.children(2)[1]
