@@ -3,8 +3,8 @@ import json { Json }
 import ./calendar { seasons_a_year }
 import ./care { Care }
 import ./growth { grown }
-import ./tree { Tree }
-import ./wiring { bend }
+import ./tree { Tree, base, descends }
+import ./wiring { bend, is_wired_from }
 
 // How many seasons a preview looks ahead.
 pub const horizon = 3 * seasons_a_year
@@ -14,6 +14,22 @@ pub Plan is Json
 
 // The tree just after a plan is carried out.
 pub fn worked(take tree: Tree, plan: Plan) -> Tree {
+  spec before = old tree
+  claim match plan {
+    :wait => identical(result, before)
+    :cut(branch) => every id: Int {
+      result.shoots.has(id)
+        == (before.shoots.has(id) and (branch == base or not descends(before, id, branch)))
+    }
+    :wire(branch, _) => is_wired_from(before, result, branch)
+  }
+
+  // No work makes time pass, or disturbs a scar on the wood that it leaves.
+  claim result.season == before.season
+  claim every id, shoot in result.shoots {
+    before.shoots.get(id) is some(was) and shoot.scars.starts_with(was.scars)
+  }
+
   match plan {
     :wait => {}
     :cut(branch) => tree.cut(branch)

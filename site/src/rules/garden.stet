@@ -10,18 +10,31 @@ pub const season_length = 6h
 
 // `counted_until` is how much of that time has been turned into seasons.
 pub type Garden { pub readonly tree: Tree, pub care: Care, counted_until: Moment? = none }
+  // However many seasons pass, wood that has scars stays on the tree, and so do they.
+  claim every method except [replant, carry_out] { keeps_scarred_wood(old @tree, @tree) }
+
 pub Garden is Json
+
+spec fn keeps_scarred_wood(before: Tree, after: Tree) -> Bool {
+  every id, was in before.shoots {
+    was.scars.is_empty() or after.shoots.get(id)?.scars == was.scars
+  }
+}
 
 pub fn Garden.new(take tree: Tree) -> Garden { Garden { tree, care: Care {} } }
 
-pub fn Garden.replant(edit self, take tree: Tree) { @tree = tree }
+pub fn Garden.replant(edit self, take tree: Tree) {
+  claim identical(self, Garden { ..old self, tree: old tree })
+
+  @tree = tree
+}
 
 // The claims on the next three functions add up to a promise: carry out a plan and let n seasons
 // pass, and the tree is the one at n in the plan's preview.
 
 // This only reads the garden, so it can't change the tree.
 pub fn Garden.preview(self, plan: Plan) -> List<Tree> {
-  claim result.size == horizon + 1
+  claim result.size == 1 + 3 * 4  // Today, and each season of three years.
   claim every n in 0..=horizon { identical(result[n], aged(worked(@tree, plan), @care, n)) }
 
   forecast(@tree, plan, @care)
@@ -38,6 +51,7 @@ pub fn Garden.pass_seasons(edit self, count: Size) {
 
   for season in 0..count {
     invariant identical(self, Garden { ..old self, tree: aged(old @tree, old @care, season) })
+    invariant keeps_scarred_wood(old @tree, @tree)
 
     @tree = grown(@tree, @care)
   }
@@ -47,8 +61,11 @@ pub fn Garden.pass_seasons(edit self, count: Size) {
 pub fn Garden.come_back(edit self, now: Moment) -> Size {
   claim identical(@tree, aged(old @tree, old @care, result)) and @care == old @care
 
+  // Each whole six hours brings a season, and the hours that are left over count toward the next.
   claim if old @counted_until is some(since) and since.ms() <= now.ms() {
-    result == min((now.ms() - since.ms()) / season_length.ms(), horizon)
+    result == min((now.ms() - since.ms()) / 6h.ms(), 12)
+      and @counted_until is some(until)
+      and now.ms() - until.ms() == (now.ms() - since.ms()) % 6h.ms()
   }
 
   // However long the keeper is away, the tree grows no further than a preview could show.

@@ -60,6 +60,18 @@ pub type Tree {
   }
   claim every id, _ in @shoots { base <= id < @next_id }
 
+  // Only the shears can add a scar, or take one away with its branch. Other modules can only change
+  // the shoots through these methods, so this binds any tool or season that's added later.
+  claim every method except [cut] {
+    every id, was in old @shoots {
+      if @shoots.get(id) is some(shoot) { shoot.scars == was.scars } else { was.scars.is_empty() }
+    }
+  }
+
+  claim every method {
+    every id, shoot in @shoots { (old @shoots).has(id) or shoot.scars.is_empty() }
+  }
+
 pub Tree is Json
 
 // A tree of just one shoot.
@@ -88,15 +100,17 @@ pub fn Tree.is_leafy(self, shoot: Shoot) -> Bool { shoot.has_tip or @season - sh
 // Joins a shoot to its parent, and returns its id.
 pub fn Tree.attach(edit self, take shoot: Shoot) -> ignorable Int {
   require @shoots.has(shoot.parent)
+  proved require shoot.scars.is_empty()
 
   @shoots[@next_id] = shoot
   @next_id += 1
   @next_id - 1
 }
 
-// Changes a shoot, which has to stay on the same parent.
+// Changes a shoot, which has to stay on the same parent and keep its scars.
 pub fn Tree.put(edit self, id: Int, take shoot: Shoot) {
   require @shoots.has(id) and @shoot(id).parent == shoot.parent
+  proved require @shoots.get(id)?.scars == shoot.scars
 
   @shoots[id] = shoot
 }
@@ -115,7 +129,7 @@ pub fn Tree.revise(edit self, change: pure fn(Int, Shoot) -> Shoot) {
 // Whether `id` is `branch` itself, or its child, or its child's child, and so on.
 pub spec fn descends(tree: Tree, id: Int, branch: Int) -> Bool {
   decreases max(id, 0)
-  claim if result { id >= branch }
+  claim if result { id >= branch and tree.shoots.has(branch) }
 
   shoot = tree.shoots.get(id) else return false
   id == branch or (id != base and descends(tree, shoot.parent, branch))
@@ -181,10 +195,12 @@ pub fn Tree.cut(edit self, branch: Int) {
   }
 }
 
-// Lets a dead twig fall, which leaves no scar. Nothing may be growing from it.
+// Lets a dead twig fall, which leaves no scar. Nothing may be growing from it, and it can have
+// no scar of its own.
 pub fn Tree.drop_twig(edit self, twig: Int) {
   require @is_branch(twig)
   require @shoots.all((id, shoot) => id == base or shoot.parent != twig)
+  proved require @shoots.get(twig) is some(shoot) and shoot.scars.is_empty()
 
   gone = @shoots.swap_remove(twig) else return
   if edit @shoots.get(gone.parent) is some(stump) and gone.is_side { stump.has_bud = true }
