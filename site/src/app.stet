@@ -1,24 +1,48 @@
-import widgets/shortcuts
 import widgets/toasts
+import ./bench
 import ./commands
-import ./views/almanac { Almanac }
+import ./rules/garden { Garden }
+import ./views/almanac { Almanac, WaitButton }
 import ./views/care_panel { CarePanel }
-import ./views/decision { Decision }
+import ./views/decision { CarryOutButton, Decision }
 import ./views/desk_footer { DeskFooter }
 import ./views/futures { Futures }
 import ./views/gallery_wall { GalleryWall }
 import ./views/lesson { Lesson }
 import ./views/nudges { Nudges }
+import ./views/nursery_dialog { PlantButton }
 import ./views/stage { Stage }
 import ./views/toolbox { Toolbox }
 
-view Page() {
-  var keys = shortcuts.Listener()
+// Previewing never changes the tree. These claims cover every handler and task, on any part of the
+// page. The garden is kept as text, and only six functions may write any. The gallery uses files.
+claim never uses Storage.set except [
+  bench.carry_out,
+  bench.wait_a_season,
+  bench.plant,
+  bench.catch_up,
+  bench.move_sun,
+  bench.change_feed,
+  Storage.set_file,
+]
 
-  <div
-    class="dark"
-    on.keydown={if @keys.press(event, commands.anywhere) is some(action) { commands.run(action) }}
-  >
+// Each of those is only reached from its own button, from a key, or by coming back to the page.
+claim never uses bench.carry_out except [CarryOutButton, commands.run]
+claim never uses bench.wait_a_season except [WaitButton, commands.run]
+claim never uses bench.plant except [PlantButton]
+claim never uses bench.catch_up except [bench.welcome_back]
+claim never uses bench.move_sun except [CarePanel]
+claim never uses bench.change_feed except [CarePanel]
+claim never uses commands.run except [commands.press_anywhere, commands.press_on_the_tree]
+
+// Each of them keeps to its own job, so trying other care doesn't cut, age or replace the tree.
+claim never uses Garden.carry_out except [bench.carry_out]
+claim never uses Garden.pass_seasons except [bench.wait_a_season, Garden.come_back]
+claim never uses Garden.replant except [bench.plant]
+claim never uses Garden.come_back except [bench.catch_up]
+
+view Page() {
+  <div class="dark" on.keydown={commands.press_anywhere(event)}>
     <main class="workshop">
       <div class="alcove">
         <Stage/>

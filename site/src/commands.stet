@@ -1,5 +1,5 @@
 // What the keys do.
-import widgets/shortcuts { Command }
+import widgets/shortcuts { Command, Listener }
 import ./bench { Tool }
 import ./rules/climbing { Step }
 
@@ -24,7 +24,23 @@ pub const anywhere: List<Command<Action>> = [
   Command { id: :wait, label: "Wait for the next season", keys: "n" },
 ]
 
-pub fn run(action: Action) {
+// Only Enter on the tree, and N, are keys that change it.
+expect (on_the_tree + anywhere).filter(it => it.id is :carry_out | :wait).map(it => it.keys)
+  == ["enter", "n"]
+
+var tree_keys = Listener()
+var page_keys = Listener()
+
+// These two take a key's event, so that no other kind of handler can run a command.
+pub fn press_on_the_tree(event: KeyEvent) {
+  if @tree_keys.press(event, on_the_tree) is some(action) { run(action) }
+}
+
+pub fn press_anywhere(event: KeyEvent) {
+  if @page_keys.press(event, anywhere) is some(action) { run(action) }
+}
+
+fn run(action: Action) {
   match action {
     :climb(step) => bench.take_step(step)
     :pick_up(tool) => bench.pick_up(tool)

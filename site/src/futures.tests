@@ -2,9 +2,10 @@ import test_tabs { css, open_tab, role, wait }
 import ./driving {
   click_on, color_on, first_garden, hover_over, open_with, saved_garden, second_branch, spot_on,
 }
+import ./rules/calendar { date_of }
 import ./rules/garden { Garden }
 import ./rules/layout { radius }
-import ./rules/samples { tree_of }
+import ./rules/samples { forked, tree_of }
 import ./rules/tree { Shoot, Tree }
 
 with test_tabs
@@ -91,6 +92,19 @@ test "the light at a cut is that of the chosen sun" {
   expect tab.texts(css(".light-gauge .change")) == ["94 → 100"]
   tab.click("Right")
   expect tab.texts(css(".light-gauge .change")) == ["98 → 100"]
+}
+
+test "wherever the slider is, it shows that season, and leaves what's saved alone" {
+  tab = open_with(Garden(forked()))
+  saved = tab.stored(:local, "garden")
+  click_on(tab, 4)
+  for seasons in 0..=12 {
+    tab.type("Seasons ahead", "{seasons}")
+    expect tab.texts(css(".futures header span")) == [date_of(seasons)]
+    expect tab.stored(:local, "garden") == saved
+  }
+
+  expect tab.is_enabled("Cut it") and tab.is_visible("Gallery (0)")
 }
 
 test "the slider winds the ghosts back" {

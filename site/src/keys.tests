@@ -24,6 +24,16 @@ test "a branch can be wired with the keys, and Escape passes nothing up" {
   expect saved_garden(tab).tree.shoot(3).turn == -10
 }
 
+test "no other key changes the tree, and L passes up the cut" {
+  tab = open_with(Garden(forked()))
+  for key in ["tab", "up", "up", "right", "left", "down", "w", ".", ",", "s", "escape", "up", "l"] {
+    tab.press(key)
+    expect saved_garden(tab).tree == forked()
+  }
+
+  expect tab.texts(css(".frame b")) == ["Had you cut it"] and tab.is_disabled("Cut it")
+}
+
 test "Enter on a button, and the arrows on the slider, leave the tree alone" {
   tab = open_with(Garden(forked()))
   click_on(tab, 5)

@@ -6,7 +6,6 @@ import ../rules/calendar { date_of, season_of }
 pub view Almanac() {
   live tree = bench.garden.tree
   live scars = @tree.shoots.values().sum(shoot => shoot.scars.size)
-  live next = season_of(@tree.season + 1)
 
   <div class="almanac">
     <div>
@@ -16,8 +15,15 @@ pub view Almanac() {
         <span class="pace">"A season passes every six hours"</span>
       </p>
     </div>
-    <button on.click={bench.wait_a_season()}>
-      <Icon name={icons.hourglass}/>"Wait for {@next.name}"
-    </button>
+    <WaitButton/>
   </div>
+}
+
+// The claims in app.stet let this change the tree, so it holds nothing but its button.
+pub view WaitButton() {
+  live next = season_of(bench.garden.tree.season + 1)
+
+  <button on.click={bench.wait_a_season()}>
+    <Icon name={icons.hourglass}/>"Wait for {@next.name}"
+  </button>
 }

@@ -2,7 +2,6 @@
 import icons { Icon }
 import widgets/dialog
 import widgets/shortcuts
-import ../bench
 import ../commands
 import ../gallery
 import ./nursery_dialog { NurseryDialog }
@@ -29,15 +28,7 @@ pub view DeskFooter() {
     </button>
   </footer>
   if @shows_keys { <KeysDialog on.close={@shows_keys = false}/> }
-  if @is_at_nursery {
-    <NurseryDialog
-      on.close={@is_at_nursery = false}
-      on.plant={
-        bench.plant(value)
-        @is_at_nursery = false
-      }
-    />
-  }
+  if @is_at_nursery { <NurseryDialog on.close={@is_at_nursery = false}/> }
 }
 
 view KeysDialog(on.close) {

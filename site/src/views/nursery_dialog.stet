@@ -1,6 +1,7 @@
 // Choosing a young tree to start again with.
 import icons { Icon }
 import widgets/dialog
+import ../bench
 import ../paint/figure { Figure }
 import ../rules/nursery { young_tree }
 import ../rules/species { Species }
@@ -11,7 +12,7 @@ fn fresh_stock() -> List<Tree> {
   Species.all.map(species => young_tree(u32(Random.below(1_000_000)), species: species))
 }
 
-pub view NurseryDialog(on.plant: Tree, on.close) {
+pub view NurseryDialog(on.close) {
   var stock = fresh_stock()
   var picked: Int? = none
 
@@ -43,13 +44,17 @@ pub view NurseryDialog(on.plant: Tree, on.close) {
     <footer>
       <button class="ghost" on.click={restock()}><Icon name={icons.shuffle}/>"Show others"</button>
       <button class="end" autofocus on.click={on.close()}>"Keep my tree"</button>
-      <button
-        class="primary"
-        disabled={@picked is none}
-        on.click={if @picked is some(i) { on.plant(@stock[i]) }}
-      >
-        "Plant it"
-      </button>
+      <PlantButton tree={@picked.map(i => @stock[i])} on.planted={on.close()}/>
     </footer>
   </dialog.Dialog>
+}
+
+// The claims in app.stet let this change the tree, so it holds nothing but its button.
+pub view PlantButton(tree: Tree?, on.planted) {
+  fn plant() {
+    bench.plant(tree else return)
+    on.planted()
+  }
+
+  <button class="primary" disabled={tree is none} on.click={plant()}>"Plant it"</button>
 }

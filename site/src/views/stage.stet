@@ -1,6 +1,5 @@
 // The large picture of the tree, where the tools are held to it. The tree lives in storage, so the
 // claims here say that nothing the pointer does to the picture can change it.
-import widgets/shortcuts
 import ../bench
 import ../commands
 import ../paint/camera { Camera, stage_bounds }
@@ -17,7 +16,6 @@ import ./wire_drag { wire_drag }
 live room_needed = stage_bounds(bench.garden.tree, preview.untouched_forecast[horizon])
 
 pub view Stage() {
-  var keys = shortcuts.Listener()
   live scene = surface()
   live drag = wire_drag()
   live camera = Camera(@room_needed, @scene.size.x, @scene.size.y)
@@ -64,9 +62,7 @@ pub view Stage() {
     role="application"
     aria-label="Your bonsai. Use the arrow keys to choose a branch."
     tabindex="0"
-    on.keydown={
-      if @keys.press(event, commands.on_the_tree) is some(action) { commands.run(action) }
-    }
+    on.keydown={commands.press_on_the_tree(event)}
     on.pointerdown={press(event)}
     on.pointermove={move(event)}
     on.pointerup={release(event)}
