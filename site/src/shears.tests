@@ -97,6 +97,17 @@ test "a cut isn't made on a tree that changed behind this tab's back" {
   expect tab.is_visible("Gallery (0)")
 }
 
+test "nor is it made under care that changed behind this tab's back" {
+  tab = open_tab("/")
+  click_on(tab, low_branch)
+  var moved = first_garden()
+  moved.care.sun = :left
+  tab.store(:local, "garden", json.encode(moved), is_heard: false)
+  tab.click("Cut it")
+  expect saved_garden(tab).tree == moved.tree
+  expect tab.is_visible("The tree has changed in another tab, so nothing was done.")
+}
+
 test "changing the care lets go of a branch that another tab has cut off unheard" {
   tab = open_tab("/")
   click_on(tab, low_branch + 2)

@@ -1,7 +1,7 @@
 // A shape that the tree might have had, as it's kept in the gallery.
 import json { Json }
 import ./care { Sun }
-import ./future { Plan, horizon }
+import ./future { Plan, aged, horizon, worked }
 import ./garden { Garden }
 import ./genes { mixed }
 import ./tree { Tree }
@@ -23,6 +23,10 @@ pub Keepsake is Json
 
 // The future that's given up by doing `taken` in place of `passed_up`.
 pub fn Keepsake.new(garden: Garden, taken: Plan, passed_up: Plan, number: Size) -> Keepsake {
+  // It's the tree that would really have grown in three years, had that plan been carried out.
+  claim identical(result.tree, aged(worked(garden.tree, passed_up), garden.care, 12))
+  claim result.decided_in == garden.tree.season and result.sun == garden.care.sun
+
   Keepsake {
     tree: garden.preview(passed_up)[horizon],
     sun: garden.care.sun,

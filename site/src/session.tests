@@ -1,0 +1,199 @@
+// Whole sessions at the page, compared after each step with a plain model of the keeper's bench.
+import json
+import random
+import test_tabs { BrowserTab, css, wait }
+import ./driving { open_with, saved_garden }
+import ./rules/calendar { date_of }
+import ./rules/care { Care, Feed, Sun }
+import ./rules/climbing { Step, climb }
+import ./rules/future { Plan, worked }
+import ./rules/garden { Garden }
+import ./rules/growth { grown }
+import ./rules/keepsake { Keepsake, key_of }
+import ./rules/layout { radius }
+import ./rules/samples { forked }
+import ./rules/tree { Tree }
+import ./rules/wiring { most_bend }
+
+with test_tabs
+
+// Every hold of a tool comes with a way to end it, so that a short session makes many decisions.
+type Ending = carry_out | leave_it | let_go | wait | go_on
+
+type Move =
+  | hold(step: Step, is_wire: Bool, ending: Ending)
+  | slide(seasons: Int)
+  | care(Sun, Feed)
+  | stay_away(hours: Int)
+  | reload
+
+data Model {
+  tree: Tree,
+  care: Care = Care {},
+  chosen: Int? = none,
+  is_wire: Bool = false,
+  bend: Int = 0,
+  ahead: Int = 12,
+  hours_owed: Int = 0,
+}
+
+fn Model.plan(self) -> Plan? {
+  branch = try @chosen
+  if not @is_wire { return Plan.cut(branch) }
+  if @bend == 0 { none } else { Plan.wire(branch, @bend) }
+}
+
+fn Model.let_go(edit self) { (@chosen, @bend) = (none, 0) }
+
+fn Model.pass(edit self, seasons: Int) {
+  for _ in 0..seasons { @tree = grown(@tree, @care) }
+  if seasons > 0 { @let_go() }
+}
+
+// The tree that a plan leads to, and how many shoots fall on the way.
+fn Model.future(self, plan: Plan, seasons: Int) -> (Tree, Int) {
+  var tree = worked(@tree, plan), fallen = 0
+  for _ in 0..seasons {
+    next = grown(tree, @care)
+    fallen += tree.ids().count(id => not next.shoots.has(id))
+    tree = next
+  }
+
+  (tree, fallen)
+}
+
+fn Model.figures(self, plan: Plan) -> List<Text> {
+  (tree, fallen) = @future(plan, @ahead)
+  tips = tree.ids().count(id => tree.shoot(id).has_tip)
+  ["{tips}", "{fallen}", "{(2.0 * radius(tree.shoot(0).wood)).to_fixed(1)} mm"]
+}
+
+fn expect_agreement(tab: BrowserTab, model: Model) {
+  garden = saved_garden(tab)
+  expect garden.tree == model.tree and garden.care == model.care
+  expect tab.texts(css(".date")) == [date_of(model.tree.season)]
+  expect tab.texts(css(".untouched dd")) == model.figures(:wait)
+  expect tab.texts(css(".planned dd")) == (model.plan().map(plan => model.figures(plan)) else [])
+}
+
+// The gallery has the whole three years of a plan, wherever the slider was.
+fn expect_keepsake(tab: BrowserTab, model: Model, passed_up: Plan) {
+  file = tab.stored_file("gallery/{key_of(model.tree, passed_up)}")
+  keepsake = json.try_decode<Keepsake>(file?.text() else "")
+  expect keepsake?.tree == model.future(passed_up, 12).0
+  expect keepsake?.sun == model.care.sun and keepsake?.decided_in == model.tree.season
+}
+
+table key_for(step: Step) -> Str {
+  :outward  => "up"
+  :inward   => "down"
+  :next     => "right"
+  :previous => "left"
+}
+
+fn hold(tab: BrowserTab, edit model: Model, step: Step, is_wire: Bool) {
+  tab.focus(css(".stage"))
+  for key in [if is_wire { "w" } else { "s" }, "up", key_for(step), "."] { tab.press(key) }
+  for it in [Step.outward, step] {
+    next = climb(model.tree, model.chosen, it)
+    if next != model.chosen { (model.chosen, model.bend) = (next, 0) }
+  }
+
+  model.is_wire = is_wire
+  if is_wire and model.bend + 5 <= most_bend(model.tree, model.chosen else 0) { model.bend += 5 }
+}
+
+fn end(tab: BrowserTab, edit model: Model, ending: Ending) {
+  plan = model.plan()
+  match ending {
+    :carry_out => {
+      tab.press("enter")
+      planned = plan else return
+      expect_keepsake(tab, model, :wait)
+      model.tree = worked(model.tree, planned)
+    }
+    :leave_it | :wait => {
+      tab.press(if ending == :wait { "n" } else { "l" })
+      if plan is some(planned) { expect_keepsake(tab, model, planned) }
+      if ending == :wait { model.pass(1) }
+    }
+    :let_go => tab.press("escape")
+    :go_on => return
+  }
+
+  model.let_go()
+}
+
+fn play(moves: [Move]) {
+  tab = open_with(Garden(forked()))
+  tab.set_reduced_motion(true)
+  var model = Model { tree: forked() }
+  for move in moves {
+    match move {
+      :hold(step, is_wire, ending) => {
+        hold(tab, edit model, step, is_wire)
+        expect_agreement(tab, model)
+        end(tab, edit model, ending)
+      }
+      :slide(ahead) => {
+        tab.type("Seasons ahead", "{ahead}")
+        model.ahead = ahead
+      }
+      :care(sun, feed) => {
+        tab.click(sun.label)
+        tab.click(feed.label)
+        model.care = Care { sun, feed }
+      }
+      :stay_away(hours) => {
+        tab.hide()
+        wait(1h * hours)
+        tab.show()
+        model.pass((model.hours_owed + hours) / 6)
+        model.hours_owed = (model.hours_owed + hours) % 6
+      }
+      :reload => {
+        tab.reload()
+        model = Model { tree: model.tree, care: model.care, hours_owed: model.hours_owed }
+      }
+    }
+
+    expect_agreement(tab, model)
+  }
+}
+
+test "a session with every kind of move shows, saves and passes up what the model does" {
+  set_time_limit(120s)
+  play([
+    :slide(7),
+    :hold(:next, false, :leave_it),
+    :hold(:outward, true, :go_on),
+    :care(:left, :rich),
+    :stay_away(4),
+    :hold(:outward, true, :carry_out),
+    :hold(:outward, false, :go_on),
+    :stay_away(9),
+    :hold(:inward, false, :wait),
+    :hold(:outward, false, :carry_out),
+    :reload,
+    :hold(:previous, true, :let_go),
+    :stay_away(5),
+  ])
+}
+
+fn any_move(edit dice: random.Rng) -> Move {
+  match dice.below(10) {
+    0 => :slide(dice.below(13))
+    1 => :care(Sun.all[dice.below(3)], Feed.all[dice.below(2)])
+    2 | 3 => :stay_away(dice.below(15))
+    4 => :reload
+    else => :hold(Step.all[dice.below(4)], dice.below(2) == 0, Ending.all[dice.below(5)])
+  }
+}
+
+// Each session runs in Chromium, so these are a few long ones, and not hundreds of generated ones.
+test "so do sessions of random moves" {
+  set_time_limit(180s)
+  var dice = random.new(each(0..6)), moves = List<Move>()
+  for _ in 0..20 { moves.push(any_move(edit dice)) }
+  play(moves)
+}
