@@ -9,7 +9,13 @@ pub const waking_margin = 40
 // How hard one tip holds back the bud at its own joint, the bud behind that, and so on.
 const grip: Falloff = [100, 62, 40, 26, 18, 14, 11, 9, 8]
 
-fn tips(tree: Tree) -> List<Int> { tree.shoots.keys().filter(id => tree.shoot(id).has_tip) }
+fn tips(tree: Tree) -> List<Int> {
+  claim every id: Int {
+    result.has(id) == (tree.shoots.get(id) is some(shoot) and shoot.has_tip)
+  }
+
+  tree.shoots.keys().filter(id => tree.shoot(id).has_tip)
+}
 
 spec fn hold_on(tree: Tree, bud: Int) -> Int {
   tips(tree).sum(tip => arriving(tree, tip, bud, grip, 0))
@@ -30,7 +36,7 @@ pub fn waking(tree: Tree, light: Light) -> List<Int> {
     result.has(id)
       == (tree.shoots.get(id) is some(shoot)
         and shoot.has_bud
-        and light.at(id) - hold_on(tree, id) >= waking_margin)
+        and light.at(id) - hold_on(tree, id) >= 40)
   }
 
   // Nothing wakes in the dark, or right under a growing tip.

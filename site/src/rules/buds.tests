@@ -13,6 +13,11 @@ test "a tip's hold fades along the wood behind it, and the holds of two tips add
   expect [1, 0].map(id => hold.at(id)) == [40 + 40, 26 + 26]
 }
 
+test "a tip's hold fades to 8, and no further" {
+  hold = holds(tree_of(List.filled_by(10, i => i)))
+  expect List.filled_by(11, back => hold.at(10 - back)) == [100, 62, 40, 26, 18, 14, 11, 9, 8, 8, 8]
+}
+
 test "cutting off a tip wakes the buds that it held" {
   var tree = tree_of([0, 1])
   expect waking_in(tree) == [0]

@@ -18,6 +18,8 @@ pub fn season_of(count: Size) -> Season {
 
 pub fn Season.is_growing(self) -> Bool { self is :spring | :summer }
 
+expect Season.all.filter(it => it.is_growing()) == [:spring, :summer]
+
 // Such as "Summer, year 7".
 pub fn date_of(count: Size) -> Text {
   "{season_of(count).label}, year {count / seasons_a_year + 1}"

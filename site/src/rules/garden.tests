@@ -1,6 +1,8 @@
 import json
 import ./care { Feed, Sun }
 import ./nursery { young_tree }
+import ./samples { Chore, maple, tended }
+import ./species { Species }
 
 fn reloaded(garden: Garden) -> Garden {
   json.try_decode<Garden>(json.encode(garden)) else panic("a saved garden didn't read back")
@@ -17,6 +19,22 @@ test "a preview comes true, even if the tree is saved and loaded every season" {
     garden = reloaded(garden)
     garden.pass_seasons(1)
   }
+}
+
+test "saving and loading change nothing, not even the order in which buds wake" (
+  chores: List<Chore>,
+  care: Care,
+) {
+  var garden = Garden(tended(maple, chores))
+  garden.care = care
+  _ = garden.come_back(Clock.now())
+  loaded = reloaded(garden)
+  expect loaded == garden and loaded.tree.shoots.keys() == garden.tree.shoots.keys()
+}
+
+test "a tree of each species reads back as itself" {
+  garden = Garden(young_tree(7, species: each(Species.all)))
+  expect reloaded(garden) == garden
 }
 
 test "other care brings another future" {

@@ -1,6 +1,8 @@
+import ./buds { waking }
+import ./calendar { season_of }
 import ./care { Care }
 import ./future { forecast }
-import ./samples { forked, tree_of }
+import ./samples { Chore, forked, maple, tended, tree_of }
 
 test "an outlook has only the buds on today's wood, from the season when each wakes" {
   // The tip holds every bud but the lowest, until it's cut off.
@@ -15,6 +17,25 @@ test "an outlook has only the buds on today's wood, from the season when each wa
 
 test "a side branch that's already there isn't counted as waking" {
   expect not Outlook(forecast(forked(), :wait, Care {}), 12).woken.has(1)
+}
+
+test "the buds that an outlook lights are those of today's that then wake, each when it first does" (
+  chores: List<Chore>,
+  care: Care,
+  ahead: u8,
+) {
+  today = tended(maple, chores)
+  (trees, seasons) = (forecast(today, :wait, care), Int(ahead) % 13)
+  var expected = Map<Int, Size>()
+  for tree in trees[..seasons] {
+    if not season_of(tree.season + 1).is_growing() { continue }
+    for id in waking(tree, Light(tree, Layout(tree), care.sun)) {
+      if today.shoots.has(id) and not expected.has(id) { expected[id] = tree.season + 1 }
+    }
+  }
+
+  outlook = Outlook(trees, seasons)
+  expect outlook.woken == expected and outlook.tree == trees[seasons]
 }
 
 test "losses add up from season to season" {

@@ -1,5 +1,9 @@
 // Trees for the tests to work on.
+import ./care { Care }
+import ./growth { grown }
+import ./nursery { young_tree }
 import ./tree { Shoot, Tree }
+import ./wiring { bend }
 
 // Shoot i + 1 grows from `parents[i]`, and every end has a tip.
 pub fn tree_of(parents: [Int]) -> Tree {
@@ -22,3 +26,23 @@ pub fn forked() -> Tree { tree_of([0, 1, 2, 1, 4]) }
 pub fn any_tree(picks: [u8]) -> Tree {
   tree_of(List.filled_by(picks.size, i => Int(picks[i]) % (i + 1)))
 }
+
+// Something that a keeper does. `pick` chooses among the shoots that the tree has by then.
+pub type Chore = cut(pick: u8) | wire(pick: u8, degrees: i8) | wait(Care)
+
+// A tree that has really been tended, so that it may have scars, wires, old wood and shade.
+pub fn tended(take tree: Tree, chores: [Chore]) -> Tree {
+  for chore in chores {
+    ids = tree.ids()
+    match chore {
+      :cut(pick) => tree.cut(ids[ids.size - 1 - Int(pick) % ids.size])
+      :wire(pick, degrees) => bend(edit tree, ids[Int(pick) % ids.size], degrees)
+      :wait(care) => tree = grown(tree, care)
+    }
+  }
+
+  tree
+}
+
+// The first tree, which is large enough to shade itself.
+pub const maple = young_tree(2)
