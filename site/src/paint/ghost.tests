@@ -29,3 +29,16 @@ test "a wired branch is in both ghosts, since it's in two places" {
   ghosts = ghosts_of(:wire(4, 60), 0)
   expect ghosts.planned.map(it => it.id) == [4, 5] and ghosts.untouched.map(it => it.id) == [4, 5]
 }
+
+test "a shoot that a wire moves by more than 6 mm is in both ghosts" {
+  // Shoot 5 is 30 mm long, so its end moves 5.2 mm for 10 degrees, and 7.8 mm for 15.
+  expect ghosts_of(:wire(5, 10), 0).planned.is_empty()
+  expect ghosts_of(:wire(5, 15), 0).planned.map(it => it.id) == [5]
+}
+
+test "a bud is lit where it would be once its branch is wired" {
+  bud = ghosts_of(:wire(1, 60), 0).buds[0]
+
+  // Three shoots share the bend, so the one that bears this bud leans by 20 degrees.
+  expect bud.x.is_near(10.26, 0.01) and bud.y.is_near(58.19, 0.01)
+}

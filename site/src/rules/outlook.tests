@@ -54,3 +54,20 @@ test "a stump tells how the cut changes its light and its hold" {
   expect stump.after == Reading { light: 100, hold: 0 }
   expect stump.shoots_removed == 1 and stump.wakes_in == 1
 }
+
+test "a stump tells how many shoots go, and the season when its bud then really wakes, if it does" {
+  tree = tended(maple, [:cut(40), :cut(90), :cut(120)])
+  var waits = Set<Int?>()
+  for branch in tree.ids()[1..] {
+    joint = tree.shoot(branch).parent
+    trees = forecast(tree, :cut(branch), Care {})
+    first = trees.first_where(it => it.children(joint).any(id => id >= tree.next_id))
+    stump = Stump(tree, branch, trees, :overhead)
+    expect stump.wakes_in == first?.season
+    expect stump.shoots_removed == tree.ids().count(id => tree.is_within(id, branch))
+    waits.add(first.map(it => it.season - tree.season))
+  }
+
+  // Some wake in the first spring, some only in a later year, and some never.
+  expect waits.has(2) and waits.has(none) and waits.any(it => (it else 0) > 4)
+}

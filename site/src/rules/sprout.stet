@@ -20,6 +20,11 @@ pub fn sprout(tree: Tree, parent: Int, pose: Pose, care: Care, is_side: Bool) ->
   require tree.shoots.has(parent)
   claim result.parent == parent and result.is_side == is_side and result.has_tip
 
+  // It has a bud of its own and leaves for two years, and it's only as strong as its parent, so a
+  // weak twig can't escape the shade's toll by sprouting.
+  claim result.has_bud and result.born == tree.season and result.vigor == tree.shoot(parent).vigor
+  claim result.scars.is_empty() and result.wire is none and not result.has_wire_marks
+
   from = tree.shoot(parent)
 
   // The season counts, so that a branch that's cut off doesn't just grow back as it was.
