@@ -1,10 +1,12 @@
 import test_tabs { css, open_tab, wait }
-import ./driving { click_on, color_on, first_garden, low_branch, saved_garden }
+import ./driving { click_on, color_on, first_garden, low_branch, open_with, saved_garden }
 import ./paint/figure { Figure }
 import ./paint/marks { scar_center }
 import ./rules/care { Care }
+import ./rules/garden { Garden }
 import ./rules/growth { grown }
 import ./rules/point { Point }
+import ./rules/tree { Shoot, Tree }
 
 with test_tabs
 
@@ -79,6 +81,42 @@ test "a cut leaves a pale scar on the trunk, which is counted" {
   stump = Figure(saved_garden(tab).tree, :overhead).pieces[2]
   face = color_on(tab, ".scene", scar_center(stump, stump.shoot.scars[0]) + Point { y: 2.5 })
   expect face.r > 220 and face.g > 200
+}
+
+// A bare trunk of two lengths, 40 mm thick, with two branches at the joint between them.
+fn stout_trunk() -> Tree {
+  var tree = Tree(Shoot { parent: 0, gene: 0, length: 60, wood: 125_000 })
+  tree.attach(Shoot { parent: 0, gene: 1, length: 60, wood: 125_000 })
+  for turn in [-90, 90] {
+    tree.attach(Shoot { parent: 0, gene: 2, length: 60, turn, wood: 8000 })
+  }
+
+  tree.season = 40
+  tree
+}
+
+test "two scars at one joint are both counted, and both still show after fifty years" {
+  var tree = stout_trunk()
+  for branch in [2, 3] { tree.cut(branch) }
+  tree.season += 200
+  tab = open_with(Garden(tree))
+  expect tab.has_text(css(".facts"), "· 2 scars")
+  stump = Figure(tree, :overhead).pieces[0]
+  for scar in stump.shoot.scars {
+    // Weathered wood is gray, and far paler than any bark.
+    expect color_on(tab, ".scene", scar_center(stump, scar) + Point { y: 2.7 }).b > 140
+  }
+}
+
+test "a wire's marks show as dark lines on the bark" {
+  brightness = [false, true].map(has_wire_marks => {
+    var tree = stout_trunk()
+    tree.put(1, Shoot { ..tree.shoot(1), has_wire_marks })
+    tab = open_with(Garden(tree))
+    List.filled_by(20, i => color_on(tab, ".scene", Point { y: 80.0 + F64(i) }).r).sum()
+  })
+
+  expect brightness[1] < brightness[0] - 30
 }
 
 test "clicking and typing at random never breaks the page" {

@@ -3,6 +3,7 @@ import json
 import test_tabs { BrowserTab, TestColor, css, open_blank_tab }
 import ./paint/camera { Camera, stage_bounds }
 import ./rules/garden { Garden }
+import ./rules/keepsake { Keepsake }
 import ./rules/layout { Layout }
 import ./rules/nursery { young_tree }
 import ./rules/point { Point }
@@ -13,6 +14,11 @@ pub fn first_garden() -> Garden { Garden(young_tree(2)) }
 pub fn saved_garden(tab: BrowserTab) -> Garden {
   text = tab.stored(:local, "garden") else return first_garden()
   json.try_decode<Garden>(text) else panic("the saved garden can't be read")
+}
+
+pub fn saved_keepsake(tab: BrowserTab, key: Str) -> Keepsake? {
+  file = try tab.stored_file("gallery/{key}")
+  json.try_decode<Keepsake>(file.text())
 }
 
 // Where a point of the tree's world is on the stage.

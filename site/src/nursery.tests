@@ -1,5 +1,8 @@
 import test_tabs { css, open_tab }
-import ./driving { click_on, first_garden, low_branch, saved_garden }
+import ./driving { click_on, first_garden, low_branch, open_with, saved_garden, saved_keepsake }
+import ./rules/garden { Garden }
+import ./rules/keepsake { key_of }
+import ./rules/samples { forked }
 import ./rules/species { Species }
 
 with test_tabs
@@ -18,6 +21,16 @@ test "a new tree takes the pot, and the old one goes to the gallery" {
   expect tab.has_text(css(".facts"), "Black pine") and tab.is_disabled("Cut it")
   expect tab.texts(css(".date")) == ["Summer, year 8"]
   expect tab.texts(css(".frame")) == ["The tree you gave up Japanese maple · Autumn, year 7"]
+}
+
+test "the tree that's picked is planted, and the one that's given up hangs as it was" {
+  var old_garden = Garden(forked())
+  old_garden.carry_out(:cut(4))
+  tab = open_with(old_garden)
+  species = each(Species.all)
+  for target in ["New tree", species.label, "Plant it"] { tab.click(target) }
+  expect saved_garden(tab).tree.species == species and not tab.is_visible("The nursery")
+  expect saved_keepsake(tab, "given up {key_of(old_garden.tree, :wait)}")?.tree == old_garden.tree
 }
 
 test "looking round the nursery changes nothing" {

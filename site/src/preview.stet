@@ -32,3 +32,11 @@ pub live stump = match (bench.plan, @planned_forecast) {
 pub live woken = @planned.map(outlook => outlook.woken_only_here(@untouched)) else []
 
 pub live ghosts = @planned_figure.map(it => Ghosts(bench.today, it, @untouched_figure, @woken))
+
+// Every picture is of the tree that its forecast has for the season on the slider.
+tested claim @untouched_figure.is_of(@untouched_forecast[@seasons_ahead])
+
+tested claim match (@planned_figure, @planned_forecast) {
+  (some(figure), some(forecast)) => figure.is_of(forecast[@seasons_ahead])
+  (figure, forecast) => figure is none and forecast is none
+}

@@ -1,15 +1,14 @@
 // Whole sessions at the page, compared after each step with a plain model of the keeper's bench.
-import json
 import random
 import test_tabs { BrowserTab, css, wait }
-import ./driving { open_with, saved_garden }
+import ./driving { open_with, saved_garden, saved_keepsake }
 import ./rules/calendar { date_of }
 import ./rules/care { Care, Feed, Sun }
 import ./rules/climbing { Step, climb }
 import ./rules/future { Plan, worked }
 import ./rules/garden { Garden }
 import ./rules/growth { grown }
-import ./rules/keepsake { Keepsake, key_of }
+import ./rules/keepsake { key_of }
 import ./rules/layout { radius }
 import ./rules/samples { forked }
 import ./rules/tree { Tree }
@@ -78,8 +77,7 @@ fn expect_agreement(tab: BrowserTab, model: Model) {
 
 // The gallery has the whole three years of a plan, wherever the slider was.
 fn expect_keepsake(tab: BrowserTab, model: Model, passed_up: Plan) {
-  file = tab.stored_file("gallery/{key_of(model.tree, passed_up)}")
-  keepsake = json.try_decode<Keepsake>(file?.text() else "")
+  keepsake = saved_keepsake(tab, key_of(model.tree, passed_up))
   expect keepsake?.tree == model.future(passed_up, 12).0
   expect keepsake?.sun == model.care.sun and keepsake?.decided_in == model.tree.season
 }

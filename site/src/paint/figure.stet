@@ -80,6 +80,12 @@ pub fn Figure.of_branch(tree: Tree, branch: Int, sun: Sun) -> Figure {
   figure
 }
 
+pub fn Figure.is_of(self, tree: Tree) -> Bool {
+  @now == tree.season
+    and @pieces.size == tree.shoots.size
+    and @pieces.all(piece => tree.shoots.get(piece.id) == piece.shoot)
+}
+
 // The branch whose wood is nearest to a point, if that's within `slack` of it.
 pub fn Figure.branch_near(self, point: Point, slack: F64) -> Int? {
   var nearest: Int? = none, least_gap = slack
