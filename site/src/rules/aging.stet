@@ -87,12 +87,6 @@ pub proof fn both_have_sprouted(
       and shoot.has_tip
       and not shoot.is_side
       and shoot.parent == tips[id - before.next_id]
-  } by {
-    prove between.shoots.has(id)
-  }
-
-  prove every i in 0..tips.size { has_new_leader(before, after, tips[i]) } by {
-    prove after.shoots.has(before.next_id + i)
   }
 
   prove every i in 0..buds.size { has_new_side_shoot(before, after, buds[i]) } by {

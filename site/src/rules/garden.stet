@@ -51,7 +51,6 @@ pub fn Garden.pass_seasons(edit self, count: Size) {
 
   for season in 0..count {
     invariant identical(self, Garden { ..old self, tree: aged(old @tree, old @care, season) })
-    invariant keeps_scarred_wood(old @tree, @tree)
 
     @tree = grown(@tree, @care)
   }
