@@ -22,26 +22,62 @@ The tree and the gallery are saved in your browser, and nowhere else.
 
 It's a flat, simplified tree, with numbers that were tuned by eye. It shows the ideas, and isn't advice for a real one.
 
-- In spring and summer, well lit tips lengthen until they're too far from the roots. A bud wakes if its light is at least 40 more than the hold of the tips beyond it. A tip's hold is 100 at its own joint, and fades to 8 further back.
-- In autumn, each length of wood thickens according to the leafy shoots that it feeds.
-- A shoot with less than 44% of full light weakens. Once it's spent it falls in winter, unless it has a scar or bears a shoot that stays.
+- In spring and summer, tips with at least 60% of full light lengthen, until they're too far from the roots or down at the soil. A bud wakes if its light is at least 40 more than the hold of the tips beyond it. A tip's hold is 100 at its own joint, and fades to 8 further back.
+- In autumn, each length of wood thickens according to the leafy shoots that it feeds, and even one adds a little. A shoot is leafy if it has a tip or is under two years old.
+- A shoot with less than 44% of full light weakens, and one with more recovers. Once it's spent it falls in winter, unless it has a scar or bears a shoot that stays.
 - A cut leaves a scar and a new bud. The lowest length of the trunk can't be cut or bent.
 - Thick wood bends less. A wire comes off by itself after a year, the bend stays, and wood that swelled under it is marked.
 - A season passes for every six hours of real time. They're counted when you return to the page, and one return brings three years at most.
 
 ## The rules that it keeps
 
-What's proved is about calls that return. It isn't proved that the code never panics.
+What's proved is about calls that return. It isn't proved that the code never panics. The proofs take the light on each shoot as given. Working that out is only tested, against a plain model that looks up at the sky from each shoot.
 
-**A preview matches what will grow, given the care that it assumes.** It's proved that if you carry out a plan and let up to twelve seasons pass with that care, the tree is identical to that season's preview. That holds whether they pass one at a time, or while you're away. It's only tested that the page carries out the plan that it showed, that the pictures and figures are of the right trees, and that saving and loading change nothing.
+**A preview matches what will grow, given the care that it assumes.**
 
-**Previewing never changes the tree.** A preview can only read the tree, and the compiler checks that pressing, moving and releasing the pointer on the picture never touch storage, where the tree is kept. The other controls are only tested.
+- Proved: if you carry out a plan and let up to twelve seasons pass with that care, the tree is identical to that season's preview. That holds whether they pass one at a time, or while you're away.
+- Only tested: that the page carries out the plan that it showed, and does nothing if another tab has changed the tree or its care. So is that the pictures, figures, ghosts and lit buds are of the right trees, and that saving and loading change nothing. session.tests plays whole sessions against a plain model.
 
-**A cut removes exactly that branch and its descendants.** That's proved, and so is that every other shoot is untouched, apart from the stump's new scar and bud. It's also proved that every shoot is always joined to the base. Finding the branch under the pointer is only tested.
+**Previewing never changes the tree.**
 
-**Buds wake according to their light and the tips still suppressing them.** It's proved that in spring and summer, side shoots come from just those buds that meet the rule above, and that nothing sprouts in autumn or winter. It's also proved that only tips beyond a bud hold it back, that none wakes under its own tip or in less than 40% light, and that one with that much light and no tip beyond it is always due to wake. Working out the light is only tested. So is that a cut never sends a waking bud back to sleep.
+- Checked by the compiler, for every handler and task on the page: the saved garden is only written by the buttons that cut or wire, wait and plant, by the sun and feed buttons, by the keys' commands, and by the task that welcomes you back. Sun and feed can't call what cuts, ages or replants the tree. So pointing, dragging, the sliders, the gallery and looking round the nursery can't change it. The claims are at the top of app.stet.
+- Only tested: that each of those controls does just its own job, and that Enter and N are the only keys that change the tree.
 
-**Seasons pass, and scars stay.** It's proved that a season never thins wood or takes away a scar, that wood only falls in winter, and that wiring neither adds nor removes a shoot. It's proved that a return brings one season for each whole six hours, up to twelve, and none because a clock was set back. How much wood thickens, which twigs fall, how far a wire bends and what the gallery keeps are only tested.
+**A cut removes exactly that branch and its descendants.**
+
+- Proved: just that, and that every other shoot is untouched, apart from the stump. It keeps its old scars, and gains a bud and one scar with the branch's angle and thickness. Every shoot is always joined to the base.
+- Checked at run time, which that last proof relies on: a new shoot has a parent, no shoot changes its parent, and a falling twig bears nothing. A saved tree with a floating branch is refused when it's loaded.
+- Only tested: finding the branch under the pointer.
+
+**Buds wake according to their light and the tips still suppressing them.**
+
+- Proved: in spring and summer, side shoots come from just those buds whose light is at least 40 more than the hold on them, and those buds are used up. No bud is lost otherwise, unless its shoot goes, and nothing sprouts in autumn or winter. Only tips beyond a bud hold it back, none wakes under its own tip or in less than 40% light, and one with that much light and no tip beyond it is always due to wake. A tip moves on to a new shoot just when it has 60% light and room, and otherwise stays for as long as its shoot does.
+- Only tested: how fast a hold fades, whether a tip has room, the length and direction of new shoots, that a fallen side shoot leaves a bud, and that a cut never sends a waking bud back to sleep.
+
+**Foliage thickens the wood that feeds it.**
+
+- Proved: each autumn, every length of wood that's leafy, or has a leafy shoot beyond it, gets thicker. The gain depends only on how many such shoots there are, its own thickness and the feed. No other wood thickens, none does in another season, and none ever thins.
+- Only tested: the size of the gain, and that more leaves or richer feed never add less.
+
+**Shaded twigs weaken.**
+
+- Proved: in every season, a shoot in less than 44% light loses vigor until it has none, and any other gains it until it's full. A new shoot starts with its parent's. Only a spent, unscarred shoot falls, and only in winter. After that, every spent shoot that's left is the base, has a scar or bears another shoot.
+- Only tested: how much vigor is lost or gained.
+
+**Scars stay.**
+
+- Proved: nothing but a cut can add a scar to a tree or take one away, and it only takes those on the branch that goes. That's claimed of every method that changes a tree, so it binds later ones too. However many seasons pass, scarred wood stays on the tree. A wire's marks outlast every season and later wire, for as long as their shoot does.
+- Only tested: that scars and marks are drawn, and how much wood has to swell to be marked.
+
+**A wire only bends.**
+
+- Proved: wiring changes nothing but the turns and wires of that branch's unwired shoots, and never the base. A branch with no wire always takes one. A wire comes off after exactly four seasons, and no season moves any wood.
+- Only tested: how far it bends, and which shoots share the bend.
+
+**Seasons pass as you return, and the gallery has what you passed up.**
+
+- Proved: a return brings one season for each whole six hours, up to twelve, and none because a clock was set back. The hours that are left over count toward the next. The keepsake of a plan is the tree that would have grown from it in three years.
+- Only tested: that opening or showing the page counts as a return, and which keepsakes are hung. Giving its window the focus counts too, and nothing checks that, since a page test has no step for it.
 
 ## The code
 
