@@ -61,7 +61,7 @@ What's proved is about calls that return. It isn't proved that the code never pa
 
 **Shaded twigs weaken.**
 
-- Proved: in every season, a shoot in less than 44% light loses vigor until it has none, and any other gains it until it's full. A new shoot starts with its parent's. Only a spent, unscarred shoot falls, and only in winter. After that, every spent shoot that's left is the base, has a scar or bears another shoot.
+- Proved: in every season, a shoot in less than 44% light loses vigor until it has none, and any other gains it until it's full. Only a spent, unscarred shoot falls, and only in winter. After that, every spent shoot that's left is the base, has a scar or bears another shoot.
 - Only tested: how much vigor is lost or gained.
 
 **Scars stay.**
