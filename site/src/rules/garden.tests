@@ -65,3 +65,7 @@ test "a long absence brings three years, and the rest isn't owed" {
 test "a clock that was far ahead doesn't stop the seasons once it's put right" {
   expect seasons_at([90000, 0, 6]) == [0, 0, 1]
 }
+
+test "a clock that was a week behind brings no seasons when it's put right" {
+  expect seasons_at([0, -168, 1, 6]) == [0, 0, 0, 1]
+}
