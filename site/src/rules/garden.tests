@@ -1,7 +1,7 @@
 import json
 import ./care { Feed, Sun }
 import ./nursery { young_tree }
-import ./samples { Chore, maple, tended }
+import ./samples { Chore, maple, tended, tree_of }
 import ./species { Species }
 
 fn reloaded(garden: Garden) -> Garden {
@@ -68,4 +68,24 @@ test "a clock that was far ahead doesn't stop the seasons once it's put right" {
 
 test "a clock that was a week behind brings no seasons when it's put right" {
   expect seasons_at([0, -168, 1, 6]) == [0, 0, 0, 1]
+}
+
+type Hours = Int where 0 <= it <= 40
+
+// A visit comes so many real hours after the last, and the device's clock may be slow at it.
+data Visit { after: Hours, is_slow: Bool }
+
+test "however often the clock is set back and put right, no hour is counted twice" (
+  visits: List<Visit>,
+  slow_by: u8,
+) {
+  start = Clock.now()
+  var garden = Garden(tree_of([])), real_hours = 0
+  _ = garden.come_back(start)
+  for visit in visits {
+    real_hours += visit.after
+    shown_hours = if visit.is_slow { real_hours - slow_by } else { real_hours }
+    _ = garden.come_back(start + 1h * shown_hours)
+    expect garden.tree.season <= real_hours / 6
+  }
 }
