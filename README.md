@@ -27,7 +27,7 @@ It's a flat, simplified tree, with numbers that were tuned by eye. It shows the 
 - A shoot with less than 44% of full light weakens, and one with more recovers. Once it's spent it falls in winter, unless it has a scar or bears a shoot that stays.
 - A cut leaves a scar and a new bud. The lowest length of the trunk can't be cut or bent.
 - Thick wood bends less. A wire comes off by itself after a year, the bend stays, and wood that swelled under it is marked.
-- A season passes for every six hours of real time. They're counted when you return to the page, and one return brings three years at most.
+- A season passes for every six hours of real time. They're counted when you return to the page, and one return brings three years at most. If the device's clock is set back, the seasons go on from its new time, and its next jump forward by as much is taken as its being put right.
 
 ## The rules that it keeps
 
@@ -76,7 +76,7 @@ What's proved is about calls that return. It isn't proved that the code never pa
 
 **Seasons pass as you return, and the gallery has what you passed up.**
 
-- Proved: a return brings one season for each whole six hours, up to twelve, and none because a clock was set back. The hours that are left over count toward the next. The keepsake of a plan is the tree that would have grown from it in three years.
+- Proved: a return brings one season for each whole six hours, up to twelve. The hours that are left over count toward the next. Setting the clock back brings none, and nor does putting it right in one step. The keepsake of a plan is the tree that would have grown from it in three years.
 - Only tested: that opening or showing the page counts as a return, and which keepsakes are hung. Giving its window the focus counts too, and nothing checks that, since a page test has no step for it.
 
 ## The code

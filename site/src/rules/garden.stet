@@ -8,8 +8,14 @@ import ./tree { Tree }
 // How much of the keeper's time makes one of the tree's seasons.
 pub const season_length = 6h
 
-// `counted_until` is how much of that time has been turned into seasons.
-pub type Garden { pub readonly tree: Tree, pub care: Care, counted_until: Moment? = none }
+pub type Garden {
+  pub readonly tree: Tree,
+  pub care: Care,
+  // How much of that time has been turned into seasons, by the clock as it last read.
+  counted_until: Moment? = none,
+  // How far that clock has been set back. If it's put right, this much wasn't time passing.
+  set_back_ms: Size = 0,
+}
   // However many seasons pass, wood that has scars stays on the tree, and so do they.
   claim every method except [replant, carry_out] { keeps_scarred_wood(old @tree, @tree) }
 
@@ -61,10 +67,16 @@ pub fn Garden.come_back(edit self, now: Moment) -> Size {
   claim identical(@tree, aged(old @tree, old @care, result)) and @care == old @care
 
   // Each whole six hours brings a season, and the hours that are left over count toward the next.
+  // Those that were counted before the clock was set back aren't counted again.
   claim if old @counted_until is some(since) and since.ms() <= now.ms() {
-    result == min((now.ms() - since.ms()) / 6h.ms(), 12)
+    is_put_right = now.ms() - since.ms() >= old @set_back_ms
+    passed_ms = now.ms() - since.ms() - if is_put_right { old @set_back_ms } else { 0 }
+    result == min(passed_ms / 6h.ms(), 12)
       and @counted_until is some(until)
-      and now.ms() - until.ms() == (now.ms() - since.ms()) % 6h.ms()
+      and now.ms() - until.ms() == passed_ms % 6h.ms()
+      and @set_back_ms == if is_put_right { 0 } else { old @set_back_ms }
+  } else {
+    result == 0 and @counted_until == now
   }
 
   // However long the keeper is away, the tree grows no further than a preview could show.
@@ -74,14 +86,33 @@ pub fn Garden.come_back(edit self, now: Moment) -> Size {
   claim result == 0
     or (old @counted_until is some(since) and now.ms() - since.ms() >= result * season_length.ms())
 
+  // Whatever the clock says, each season uses up six hours, and none is ever given back.
+  claim if old @counted_until is some(since) and @counted_until is some(until) {
+    until.ms() + @set_back_ms >= since.ms() + old @set_back_ms + result * 6h.ms()
+  }
+
   // Nothing is left owing, so coming back again at once changes nothing.
   claim @counted_until is some(until) and 0 <= now.ms() - until.ms() < season_length.ms()
 
-  away_ms = max(now.ms() - (@counted_until else now).ms(), 0)
+  away_ms = @count_up_to(now)
   count = min(away_ms / season_length.ms(), horizon)
   @pass_seasons(count)
 
   // Hours that don't make a whole season are kept, so that frequent visits don't stop the clock.
   @counted_until = now - Duration.from_ms(away_ms % season_length.ms())
   count
+}
+
+// Moves the count to `now`, and returns how many milliseconds have really passed. A clock that was
+// set back is taken to have been put right once it jumps forward by as much. Until then the seasons
+// go on, since it may be the earlier reading that was wrong.
+fn Garden.count_up_to(edit self, now: Moment) -> Int {
+  jump_ms = now.ms() - (@counted_until else now).ms()
+  @counted_until = now
+  if jump_ms < 0 {
+    @set_back_ms -= jump_ms
+    return 0
+  }
+
+  if jump_ms < @set_back_ms { jump_ms } else { jump_ms - replace(edit @set_back_ms, 0) }
 }

@@ -89,3 +89,7 @@ test "however often the clock is set back and put right, no hour is counted twic
     expect garden.tree.season <= real_hours / 6
   }
 }
+
+test "once a slow clock is put right, as many seasons have passed as with a good one" {
+  expect seasons_at([0, 4, 5 - 168, 12 - 168, 17, 18]) == [0, 0, 0, 1, 1, 1]
+}
