@@ -1,4 +1,4 @@
-import test_tabs { css, open_tab }
+import test_tabs { css, open_tab, wait }
 import ./driving { click_on, first_garden, low_branch, open_with, saved_garden, saved_keepsake }
 import ./rules/garden { Garden }
 import ./rules/keepsake { key_of }
@@ -42,4 +42,17 @@ test "looking round the nursery changes nothing" {
   tab.click("Fuji cherry")
   tab.click("Keep my tree")
   expect saved_garden(tab).tree == first_garden().tree and tab.is_visible("Gallery (0)")
+}
+
+test "a new tree doesn't grow for the days that the page was open before it was planted" {
+  tab = open_tab("/")
+  tab.set_reduced_motion(true)
+  wait(75h)
+  for target in ["New tree", "Black pine", "Plant it"] { tab.click(target) }
+  for (hours, date) in [(5, "Summer, year 8"), (1, "Autumn, year 8")] {
+    tab.hide()
+    wait(1h * hours)
+    tab.show()
+    expect tab.texts(css(".date")) == [date]
+  }
 }
