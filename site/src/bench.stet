@@ -106,10 +106,10 @@ pub fn wait_a_season() {
 
 pub fn plant(tree: Tree) {
   let_go()
-  young = copy tree
+  (young, now) = (copy tree, Clock.now())
   previous = @saved.change(it => {
     was = copy it
-    it.replant(young)
+    it.replant(young, now)
     was
   })
 

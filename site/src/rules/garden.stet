@@ -29,8 +29,14 @@ spec fn keeps_scarred_wood(before: Tree, after: Tree) -> Bool {
 
 pub fn Garden.new(take tree: Tree) -> Garden { Garden { tree, care: Care {} } }
 
-pub fn Garden.replant(edit self, take tree: Tree) {
-  claim identical(self, Garden { ..old self, tree: old tree })
+pub fn Garden.replant(edit self, take tree: Tree, now: Moment) {
+  claim identical(@tree, old tree) and @care == old @care
+
+  // A tree only grows for the time since it was planted, and a slow clock is still remembered.
+  claim @counted_until == now
+  claim if old @counted_until is some(since) {
+    now.ms() + @set_back_ms >= since.ms() + old @set_back_ms
+  }
 
   @tree = tree
 }
