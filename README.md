@@ -76,7 +76,7 @@ What's proved is about calls that return. It isn't proved that the code never pa
 
 **Seasons pass as you return, and the gallery has what you passed up.**
 
-- Proved: a return brings one season for each whole six hours, up to twelve. The hours that are left over count toward the next. Setting the clock back brings none, and nor does putting it right in one step. The keepsake of a plan is the tree that would have grown from it in three years.
+- Proved: a return brings one season for each whole six hours, up to twelve. The hours that are left over count toward the next. Setting the clock back brings none, and nor does putting it right in one step. A new tree's hours start when it's planted. The keepsake of a plan is the tree that would have grown from it in three years.
 - Only tested: that opening or showing the page counts as a return, and which keepsakes are hung. Giving its window the focus counts too, and nothing checks that, since a page test has no step for it.
 
 ## The code

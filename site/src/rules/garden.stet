@@ -39,6 +39,7 @@ pub fn Garden.replant(edit self, take tree: Tree, now: Moment) {
   }
 
   @tree = tree
+  _ = @count_up_to(now)
 }
 
 // The claims on the next three functions add up to a promise: carry out a plan and let n seasons
