@@ -54,6 +54,21 @@ test "a cut that's passed up twice hangs once, and comes down if it's made after
   expect titles(tab) == ["Had you not cut it"]
 }
 
+test "a cut that's passed up under two suns hangs twice, and both come down if it's made after all" {
+  tab = open_tab("/")
+  for sun in ["Left", "Right"] {
+    tab.click(sun)
+    click_on(tab, low_branch)
+    tab.click("Leave it")
+  }
+
+  expect titles(tab) == ["Had you cut it", "Had you cut it"]
+  tab.click("Rich")
+  click_on(tab, low_branch)
+  tab.click("Cut it")
+  expect titles(tab) == ["Had you not cut it"]
+}
+
 // Whether a picture has red leaves near its top.
 fn has_crown(tab: BrowserTab, label: Str) -> Bool {
   box = tab.bounding_box(role(:img, label))
