@@ -16,12 +16,12 @@ pub fn get(key: Str) -> Keepsake? { @kept.all.get(key) }
 // Records a choice between two plans. The one that's taken may have been passed up before, by
 // someone who has since changed their mind.
 pub fn record(garden: Garden, taken: Plan, passed_up: Plan) {
-  @kept.set(key_of(garden.tree, passed_up), Keepsake(garden, taken, passed_up, @next_number))
-  @kept.remove(key_of(garden.tree, taken))
+  @kept.set(key_of(garden, passed_up), Keepsake(garden, taken, passed_up, @next_number))
+  @kept.remove(key_of(garden, taken))
 }
 
 pub fn record_given_up(garden: Garden) {
-  @kept.set("given up {key_of(garden.tree, :wait)}", Keepsake {
+  @kept.set("given up {key_of(garden, :wait)}", Keepsake {
     tree: garden.tree,
     sun: garden.care.sun,
     road: :given_up,

@@ -30,7 +30,7 @@ test "the tree that's picked is planted, and the one that's given up hangs as it
   species = each(Species.all)
   for target in ["New tree", species.label, "Plant it"] { tab.click(target) }
   expect saved_garden(tab).tree.species == species and not tab.is_visible("The nursery")
-  expect saved_keepsake(tab, "given up {key_of(old_garden.tree, :wait)}")?.tree == old_garden.tree
+  expect saved_keepsake(tab, "given up {key_of(old_garden, :wait)}")?.tree == old_garden.tree
 }
 
 test "looking round the nursery changes nothing" {

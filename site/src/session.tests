@@ -26,6 +26,10 @@ type Move =
   | stay_away(hours: Int)
   | reload
 
+// A future in the gallery, as the tree and the plan that it would have grown from, and with what
+// care.
+data Shape { from: Tree, plan: Plan, care: Care }
+
 data Model {
   tree: Tree,
   care: Care = Care {},
@@ -34,6 +38,7 @@ data Model {
   bend: Int = 0,
   ahead: Int = 12,
   hours_owed: Int = 0,
+  gallery: List<Shape> = [],
 }
 
 fn Model.plan(self) -> Plan? {
@@ -43,6 +48,13 @@ fn Model.plan(self) -> Plan? {
 }
 
 fn Model.let_go(edit self) { (@chosen, @bend) = (none, 0) }
+
+// Each shape hangs once, and only comes down if its plan is carried out after all.
+fn Model.decide(edit self, taken: Plan, passed_up: Plan) {
+  (from, shape) = (copy @tree, Shape { from: @tree, plan: passed_up, care: @care })
+  @gallery.retain(it => it != shape and not (it.from == from and it.plan == taken))
+  @gallery.push(shape)
+}
 
 fn Model.pass(edit self, seasons: Int) {
   for _ in 0..seasons { @tree = grown(@tree, @care) }
@@ -73,13 +85,18 @@ fn expect_agreement(tab: BrowserTab, model: Model) {
   expect tab.texts(css(".date")) == [date_of(model.tree.season)]
   expect tab.texts(css(".untouched dd")) == model.figures(:wait)
   expect tab.texts(css(".planned dd")) == (model.plan().map(plan => model.figures(plan)) else [])
+  expect tab.is_visible("Gallery ({model.gallery.size})")
 }
 
-// The gallery has the whole three years of a plan, wherever the slider was.
-fn expect_keepsake(tab: BrowserTab, model: Model, passed_up: Plan) {
-  keepsake = saved_keepsake(tab, key_of(model.tree, passed_up))
-  expect keepsake?.tree == model.future(passed_up, 12).0
-  expect keepsake?.sun == model.care.sun and keepsake?.decided_in == model.tree.season
+// The gallery has the whole three years of each plan, wherever the slider was.
+fn expect_keepsakes(tab: BrowserTab, model: Model) {
+  for shape in model.gallery {
+    var garden = Garden(shape.from)
+    garden.care = shape.care
+    keepsake = saved_keepsake(tab, key_of(garden, shape.plan))
+    expect keepsake?.tree == Model { tree: shape.from, care: shape.care }.future(shape.plan, 12).0
+    expect keepsake?.sun == shape.care.sun and keepsake?.decided_in == shape.from.season
+  }
 }
 
 table key_for(step: Step) -> Str {
@@ -107,12 +124,12 @@ fn end(tab: BrowserTab, edit model: Model, ending: Ending) {
     :carry_out => {
       tab.press("enter")
       planned = plan else return
-      expect_keepsake(tab, model, :wait)
+      model.decide(planned, :wait)
       model.tree = worked(model.tree, planned)
     }
     :leave_it | :wait => {
       tab.press(if ending == :wait { "n" } else { "l" })
-      if plan is some(planned) { expect_keepsake(tab, model, planned) }
+      if plan is some(planned) { model.decide(:wait, planned) }
       if ending == :wait { model.pass(1) }
     }
     :let_go => tab.press("escape")
@@ -120,6 +137,7 @@ fn end(tab: BrowserTab, edit model: Model, ending: Ending) {
   }
 
   model.let_go()
+  expect_keepsakes(tab, model)
 }
 
 fn play(moves: [Move]) {
@@ -151,7 +169,7 @@ fn play(moves: [Move]) {
       }
       :reload => {
         tab.reload()
-        model = Model { tree: model.tree, care: model.care, hours_owed: model.hours_owed }
+        model = Model { ..model, chosen: none, is_wire: false, bend: 0, ahead: 12 }
       }
     }
 
@@ -163,6 +181,8 @@ test "a session with every kind of move shows, saves and passes up what the mode
   set_time_limit(120s)
   play([
     :slide(7),
+    :hold(:next, false, :leave_it),
+    :care(:overhead, :rich),
     :hold(:next, false, :leave_it),
     :hold(:outward, true, :go_on),
     :care(:left, :rich),

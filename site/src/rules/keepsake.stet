@@ -44,7 +44,8 @@ table road_not_taken(taken: Plan, passed_up: Plan) -> Road {
 }
 
 // The same plan for the same tree always has the same key, so it's never in the gallery twice.
-pub fn key_of(tree: Tree, plan: Plan) -> Text {
+pub fn key_of(garden: Garden, plan: Plan) -> Text {
+  tree = garden.tree
   var hash: u32 = 0
   for byte in json.encode(tree).bytes { hash = mixed(hash, byte) }
   "{tree.season} {hash} {json.encode(plan)}"
