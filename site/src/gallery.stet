@@ -2,7 +2,7 @@
 import storage
 import ./rules/future { Plan }
 import ./rules/garden { Garden }
-import ./rules/keepsake { Keepsake, key_of }
+import ./rules/keepsake { Keepsake, key_of, key_prefix }
 
 live kept = storage.records<Keepsake>("gallery")
 
@@ -17,7 +17,8 @@ pub fn get(key: Str) -> Keepsake? { @kept.all.get(key) }
 // someone who has since changed their mind.
 pub fn record(garden: Garden, taken: Plan, passed_up: Plan) {
   @kept.set(key_of(garden, passed_up), Keepsake(garden, taken, passed_up, @next_number))
-  @kept.remove(key_of(garden, taken))
+  prefix = key_prefix(garden.tree, taken)
+  for key in @keys.filter(it => it.starts_with(prefix)) { @kept.remove(key) }
 }
 
 pub fn record_given_up(garden: Garden) {

@@ -1,5 +1,7 @@
+import json
 import test_tabs { BrowserTab, css, open_tab, role }
-import ./driving { click_on, hover_over, low_branch, second_branch }
+import ./driving { click_on, first_garden, hover_over, low_branch, second_branch }
+import ./rules/keepsake { Keepsake, key_prefix }
 
 with test_tabs
 
@@ -67,6 +69,23 @@ test "a cut that's passed up under two suns hangs twice, and both come down if i
   click_on(tab, low_branch)
   tab.click("Cut it")
   expect titles(tab) == ["Had you not cut it"]
+}
+
+test "a shape whose key is from before keys had the care still hangs, and comes down as it did" {
+  tab = open_tab("/")
+  garden = first_garden()
+  for id in [1, low_branch] {
+    keepsake = json.encode(Keepsake(garden, :wait, :cut(id), id))
+    tab.store_file("gallery/{key_prefix(garden.tree, :cut(id))}", keepsake.bytes)
+  }
+
+  tab.reload()
+  expect titles(tab) == ["Had you cut it", "Had you cut it"]
+
+  // The number of this branch is how the other's starts.
+  click_on(tab, 1)
+  tab.click("Cut it")
+  expect titles(tab) == ["Had you not cut it", "Had you cut it"]
 }
 
 // Whether a picture has red leaves near its top.

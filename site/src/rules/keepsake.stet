@@ -43,9 +43,13 @@ table road_not_taken(taken: Plan, passed_up: Plan) -> Road {
   _           | :wait       => :uncut
 }
 
-// The same plan for the same tree always has the same key, so it's never in the gallery twice.
+// A key has all that decides a future, so each hangs once, and none takes another's place.
 pub fn key_of(garden: Garden, plan: Plan) -> Text {
-  tree = garden.tree
+  "{key_prefix(garden.tree, plan)} {garden.care.sun.name} {garden.care.feed.name}"
+}
+
+// How the keys of this plan for this tree start, whatever the care.
+pub fn key_prefix(tree: Tree, plan: Plan) -> Text {
   var hash: u32 = 0
   for byte in json.encode(tree).bytes { hash = mixed(hash, byte) }
   "{tree.season} {hash} {json.encode(plan)}"
