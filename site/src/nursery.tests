@@ -56,3 +56,20 @@ test "a new tree doesn't grow for the days that the page was open before it was 
     expect tab.texts(css(".date")) == [date]
   }
 }
+
+test "a tree stays in its pot if there's no room to hang it, and can be given up once there is" {
+  tab = open_tab("/")
+  tab.set_reduced_motion(true)
+  tab.set_storage_full(true)
+  for target in ["New tree", "Black pine", "Plant it"] { tab.click(target) }
+  wait(6s)
+  said = tab.screen()
+  tab.set_storage_full(false)
+  tab.click("Rich")
+  tab.reload()
+  expect saved_garden(tab).tree.species == :maple and tab.is_visible("Gallery (0)")
+  expect said.contains("Your tree couldn’t be saved in the gallery, so it’s still in its pot.")
+
+  for target in ["New tree", "Black pine", "Plant it"] { tab.click(target) }
+  expect saved_garden(tab).tree.species == :pine and tab.is_visible("Gallery (1)")
+}
