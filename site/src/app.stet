@@ -1,6 +1,7 @@
 import widgets/toasts
 import ./bench
 import ./commands
+import ./gallery
 import ./rules/garden { Garden }
 import ./views/almanac { Almanac, WaitButton }
 import ./views/care_panel { CarePanel }
@@ -38,8 +39,11 @@ claim never uses commands.run except [commands.press_anywhere, commands.press_on
 // Each of them keeps to its own job, so trying other care doesn't cut, age or replace the tree.
 claim never uses Garden.carry_out except [bench.carry_out]
 claim never uses Garden.pass_seasons except [bench.wait_a_season, Garden.come_back]
-claim never uses Garden.replant except [bench.plant]
+claim never uses Garden.replant except [bench.replace_tree]
 claim never uses Garden.come_back except [bench.catch_up]
+
+// The pot's tree is only replaced once the gallery has it.
+claim before bench.replace_tree(_) { gallery.record_given_up returned _ }
 
 view Page() {
   <div class="dark" on.keydown={commands.press_anywhere(event)}>

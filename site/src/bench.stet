@@ -104,16 +104,16 @@ pub fn wait_a_season() {
   @saved.change(it => it.pass_seasons(1))
 }
 
-pub fn plant(tree: Tree) {
+pub fn plant(tree: Tree) { gallery.record_given_up(replace_tree(tree)) }
+
+fn replace_tree(tree: Tree) -> Garden {
   let_go()
   (young, now) = (copy tree, Clock.now())
-  previous = @saved.change(it => {
+  @saved.change(it => {
     was = copy it
     it.replant(young, now)
     was
   })
-
-  gallery.record_given_up(previous)
 }
 
 task welcome_back {
