@@ -14,7 +14,7 @@ It's written in Stet, and needs Node 22.15 or later. Stet's pages are experiment
 - **Point at a branch** to see the next three years as ghosts. Amber is what you'd only have if you left it, teal is what you'd only have if you cut it, and gray grows either way. The bright dots are buds that only the cut would wake. The slider winds both futures back and forth.
 - **Click the branch,** and then cut it or leave it. Or pick up the wire, and drag the branch to bend it. There's no undo.
 - **Wait** for the next season, or come back later. Sun and feed stay as you set them, and previews assume that they will.
-- **The gallery** keeps the future that you didn't choose, once for each kind of care that you passed it up with. It comes down if you change your mind and do it after all. **New tree** offers a maple, a pine or a cherry, and **Keys** lists the keyboard's controls.
+- **The gallery** keeps the future that you didn't choose, once for each kind of care that you passed it up with. It comes down if you change your mind and do it after all. **New tree** offers a maple, a pine or a cherry. Your old tree goes to the gallery, and stays in its pot if it can't be saved there. **Keys** lists the keyboard's controls.
 
 The tree and the gallery are saved in your browser, and nowhere else.
 
@@ -77,7 +77,8 @@ What's proved is about calls that return. It isn't proved that the code never pa
 **Seasons pass as you return, and the gallery has what you passed up.**
 
 - Proved: a return brings one season for each whole six hours, up to twelve. The hours that are left over count toward the next. Setting the clock back brings none, and nor does putting it right in one step. A new tree's hours start when it's planted. The keepsake of a plan is the tree that would have grown from it in three years.
-- Only tested: that opening or showing the page counts as a return, which keepsakes are hung, and that none replaces another. Giving its window the focus counts too, and nothing checks that, since a page test has no step for it.
+- Proved of every handler: a tree is only replaced after the gallery has reported that it's saved.
+- Only tested: that this report is true, that it's of the tree that's still in the pot, that opening or showing the page counts as a return, which keepsakes are hung, and that none replaces another. Giving its window the focus counts too, and nothing checks that, since a page test has no step for it.
 
 ## The code
 

@@ -42,8 +42,8 @@ claim never uses Garden.pass_seasons except [bench.wait_a_season, Garden.come_ba
 claim never uses Garden.replant except [bench.replace_tree]
 claim never uses Garden.come_back except [bench.catch_up]
 
-// The pot's tree is only replaced once the gallery has it.
-claim before bench.replace_tree(_) { gallery.record_given_up returned _ }
+// The pot's tree is only replaced once the gallery has it on disk.
+claim before bench.replace_tree(hung, _) { gallery.record_given_up(hung) returned true }
 
 view Page() {
   <div class="dark" on.keydown={commands.press_anywhere(event)}>

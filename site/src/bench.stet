@@ -104,15 +104,27 @@ pub fn wait_a_season() {
   @saved.change(it => it.pass_seasons(1))
 }
 
-pub fn plant(tree: Tree) { gallery.record_given_up(replace_tree(tree)) }
+pub action plant(take young: Tree) {
+  skip if running
 
-fn replace_tree(tree: Tree) -> Garden {
+  // If the tree changes while it's being hung, it's hung again as it now is.
+  loop {
+    seen = copy @garden
+    if not await gallery.record_given_up(seen) { break }
+    if replace_tree(seen, young) { return }
+  }
+
+  toasts.show("Your tree couldn’t be saved in the gallery, so it’s still in its pot.", kind: :warning)
+}
+
+// Returns false, and does nothing, unless the pot still has the tree that was hung.
+fn replace_tree(hung: Garden, young: Tree) -> Bool {
   let_go()
-  (young, now) = (copy tree, Clock.now())
+  now = Clock.now()
   @saved.change(it => {
-    was = copy it
-    it.replant(young, now)
-    was
+    is_hung = it.tree == hung.tree
+    if is_hung { it.replant(young, now) }
+    is_hung
   })
 }
 

@@ -4,6 +4,9 @@ import ./rules/future { Plan }
 import ./rules/garden { Garden }
 import ./rules/keepsake { Keepsake, key_of, key_prefix }
 
+// A save that takes longer than this is taken to have failed.
+const saving_time = 5s
+
 live kept = storage.records<Keepsake>("gallery")
 
 // The newest is first.
@@ -21,14 +24,23 @@ pub fn record(garden: Garden, taken: Plan, passed_up: Plan) {
   for key in @keys.filter(it => it.starts_with(prefix)) { @kept.remove(key) }
 }
 
-pub fn record_given_up(garden: Garden) {
-  @kept.set("given up {key_of(garden, :wait)}", Keepsake {
+// Hangs a tree that's about to be given up. Returns true once it's on disk, and false, with
+// nothing hung, if it can't be saved.
+pub fn record_given_up(garden: Garden) -> Bool {
+  key = "given up {key_of(garden, :wait)}"
+  @kept.set(key, Keepsake {
     tree: garden.tree,
     sun: garden.care.sun,
     road: :given_up,
     decided_in: garden.tree.season,
     number: @next_number,
   })
+
+  // `has_failed` won't do here, since it may be left over from an earlier save.
+  await race(() => await until @kept.is_saved, () => await sleep(saving_time))
+  if @kept.is_saved { return true }
+  @kept.remove(key)
+  false
 }
 
 pub fn forget(key: Str) { @kept.remove(key) }

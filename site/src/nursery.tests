@@ -1,3 +1,4 @@
+import json
 import test_tabs { css, open_tab, wait }
 import ./driving { click_on, first_garden, low_branch, open_with, saved_garden, saved_keepsake }
 import ./rules/garden { Garden }
@@ -72,4 +73,15 @@ test "a tree stays in its pot if there's no room to hang it, and can be given up
 
   for target in ["New tree", "Black pine", "Plant it"] { tab.click(target) }
   expect saved_garden(tab).tree.species == :pine and tab.is_visible("Gallery (1)")
+}
+
+test "a tree that another tab has changed unheard is hung as it now is" {
+  tab = open_tab("/")
+  var later = first_garden()
+  later.carry_out(:cut(low_branch))
+  for target in ["New tree", "Black pine"] { tab.click(target) }
+  tab.store(:local, "garden", json.encode(later), is_heard: false)
+  tab.click("Plant it")
+  expect saved_garden(tab).tree.species == :pine
+  expect saved_keepsake(tab, "given up {key_of(later, :wait)}")?.tree == later.tree
 }
