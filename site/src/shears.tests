@@ -75,6 +75,17 @@ test "a click on the wall lets the branch go" {
   expect tab.is_disabled("Cut it")
 }
 
+test "sliding off the Cut button, and letting go over the trunk, leaves the shears where they were" {
+  tab = open_tab("/")
+  click_on(tab, low_branch)
+  tab.hover("Cut it")
+  tab.pointer_down()
+  hover_over(tab, 3)
+  tab.pointer_up()
+  tab.click("Cut it")
+  expect saved_garden(tab).tree.ids() == first_garden().preview(:cut(low_branch))[0].ids()
+}
+
 test "when two tabs hold shears to one tree, the first cut makes the other let go" {
   (first, second) = (open_tab("/"), open_tab("/"))
   click_on(first, low_branch)
