@@ -1,11 +1,13 @@
 import json
 import test_tabs { css, open_blank_tab, open_tab, wait }
 import ./driving {
-  click_on, color_on, first_garden, hover_over, low_branch, spot_on, pixel_of, point_to,
+  click_on, color_on, first_garden, hover_over, low_branch, open_with, spot_on, pixel_of, point_to,
   saved_garden, second_branch,
 }
+import ./rules/garden { Garden }
 import ./rules/layout { Layout }
 import ./rules/point { Point }
+import ./rules/samples { forked }
 
 with test_tabs
 
@@ -84,6 +86,28 @@ test "sliding off the Cut button, and letting go over the trunk, leaves the shea
   tab.pointer_up()
   tab.click("Cut it")
   expect saved_garden(tab).tree.ids() == first_garden().preview(:cut(low_branch))[0].ids()
+}
+
+test "only a press that begins on the stage, with the shears, can move them or let the branch go" {
+  set_time_limit(120s)
+  tab = open_with(Garden(forked()))
+  tab.set_reduced_motion(true)
+  end = each(spot_on(forked(), 1), Point { x: 250.0, y: 20.0 })
+  click_on(tab, 4)
+  for start in ["Cut it", "Leave it", "Wait for summer", "Further out", "Rich", css("h1"), "Wire"] {
+    if start == "Wire" {
+      tab.click(start)
+      hover_over(tab, 4)
+    } else {
+      tab.hover(start)
+    }
+
+    tab.pointer_down()
+    point_to(tab, end)
+    tab.press("s")
+    tab.pointer_up()
+    expect tab.is_enabled("Cut it") and tab.has_text(css(".summary"), "takes off 2 shoots")
+  }
 }
 
 test "when two tabs hold shears to one tree, the first cut makes the other let go" {
