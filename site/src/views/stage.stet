@@ -20,6 +20,9 @@ pub view Stage() {
   live drag = wire_drag()
   live camera = Camera(@room_needed, @scene.size.x, @scene.size.y)
 
+  // The pointer that has pressed here with the shears. A press that began elsewhere isn't a click.
+  var shears_pointer: Int? = none
+
   fn point_of(event: PointerEvent) -> Point { @camera.to_world(Point { x: event.x, y: event.y }) }
 
   // A finger is given more slack than a mouse.
@@ -33,7 +36,9 @@ pub view Stage() {
   fn press(event: PointerEvent) {
     claim never uses Storage
 
-    if bench.tool != :wire or event.button != 0 or @drag.is_active { return }
+    if event.button != 0 { return }
+    if bench.tool == :shears { @shears_pointer = event.id }
+    if bench.tool != :wire or @drag.is_active { return }
     is_on_knob = bench.chosen is not none
       and bench.held_piece is some(piece)
       and (point_of(event) - knob_of(piece, bench.bend)).length() * @camera.scale < 20.0
@@ -44,7 +49,11 @@ pub view Stage() {
   fn release(event: PointerEvent) {
     claim never uses Storage
 
-    if bench.tool == :shears and event.button == 0 { bench.choose(branch_under(event)) }
+    if @shears_pointer == event.id {
+      @shears_pointer = none
+      bench.choose(branch_under(event))
+    }
+
     @drag.finish(event.id)
   }
 
@@ -66,7 +75,10 @@ pub view Stage() {
     on.pointerdown={press(event)}
     on.pointermove={move(event)}
     on.pointerup={release(event)}
-    on.pointercancel={@drag.cancel(event.id)}
+    on.pointercancel={
+      @shears_pointer = none
+      @drag.cancel(event.id)
+    }
     on.pointerleave={bench.hover(none)}
   >
     <Scene picture={@scene} camera={@camera} is_dimmed={bench.plan is not none}/>
