@@ -1,12 +1,15 @@
-import test_tabs { BrowserTab, css, open_tab }
+import test_tabs { BrowserTab, css, open_tab, wait }
 import ./driving {
-  click_on, first_garden, hover_over, low_branch, open_with, pixel_of, point_to, saved_garden,
-  second_branch, spot_on,
+  click_on, color_on, first_garden, hover_over, low_branch, open_with, pixel_of, point_to,
+  saved_garden, second_branch, spot_on,
 }
+import ./paint/figure { Figure }
+import ./paint/tools { knob_of }
 import ./rules/garden { Garden }
 import ./rules/layout { Layout }
 import ./rules/point { Point }
 import ./rules/samples { tree_of }
+import ./rules/tree { Shoot }
 
 with test_tabs
 
@@ -71,6 +74,20 @@ test "a touch that's interrupted leaves the bend as it was" {
   expect tab.value("Bend") == "45"
   tab.cancel_touch()
   expect tab.value("Bend") == "0"
+}
+
+test "the handle follows the bend of a twig that's too short to have a ghost" {
+  var tree = tree_of([0, 1])
+  tree.put(2, Shoot { ..tree.shoot(2), length: 13 })
+  tab = open_with(Garden(tree))
+  tab.click("Wire")
+  tab.type("Seasons ahead", "0")
+  click_on(tab, 2)
+  for bend in [5, 25] {
+    tab.type("Bend", "{bend}")
+    wait(1s)
+    expect color_on(tab, ".ghosts", knob_of(Figure(tree, :overhead).pieces[2], bend)).a == 255
+  }
 }
 
 test "changing back to the shears cuts the chosen branch, and doesn't wire it" {
