@@ -1,4 +1,5 @@
-import test_tabs { BrowserTab, css, open_tab, wait }
+import random
+import test_tabs { BrowserTab, TestColor, css, open_tab, wait }
 import ./driving {
   click_on, color_on, first_garden, hover_over, low_branch, open_with, pixel_of, point_to,
   saved_garden, second_branch, spot_on,
@@ -87,6 +88,33 @@ test "the handle follows the bend of a twig that's too short to have a ghost" {
     tab.type("Bend", "{bend}")
     wait(1s)
     expect color_on(tab, ".ghosts", knob_of(Figure(tree, :overhead).pieces[2], bend)).a == 255
+  }
+}
+
+// Something that changes where the handle should be, or what's drawn round it.
+fn fiddle(tab: BrowserTab, edit dice: random.Rng) {
+  match dice.below(8) {
+    0 => tab.type("Seasons ahead", ["0", "0", "1", "12"][dice.below(4)])
+    1 => tab.click(["Lean", "Rich"][dice.below(2)])
+    2 => tab.resize(1100 + 100 * dice.below(3), 800)
+    else => tab.type("Bend", "{5 * dice.below(17) - 40}")
+  }
+}
+
+test "whatever is changed, the handle is drawn at the bend that's on the slider" {
+  set_time_limit(120s)
+  var dice = random.new(each(0..3)), tree = tree_of([0])
+  tree.put(1, Shoot { ..tree.shoot(1), length: 5 + dice.below(12) })
+  tab = open_with(Garden(tree))
+  tab.set_reduced_motion(true)
+  tab.type("Seasons ahead", "0")
+  for key in ["w", "up"] { tab.press_in(css(".stage"), key) }
+  for _ in 0..12 {
+    fiddle(tab, edit dice)
+    wait(100ms)
+    bend = tab.value("Bend").to_int() else panic("the slider has no number")
+    knob = color_on(tab, ".ghosts", knob_of(Figure(tree, :overhead).pieces[1], bend))
+    expect knob == TestColor { r: 0xe8, g: 0x95, b: 0x5a, a: 255 }
   }
 }
 
