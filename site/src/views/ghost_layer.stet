@@ -16,7 +16,7 @@ pub view GhostLayer(camera: Camera, ...canvas) {
 
   task paint {
     run while @layer.canvas is some(element)
-    restart on camera, preview.ghosts, @season, bench.held_piece, bench.tool
+    restart on camera, preview.ghosts, @season, bench.held_piece, bench.tool, bench.bend
 
     pen = fresh_pen(element, camera) else return
     if preview.ghosts is some(ghosts) { draw_ghosts(pen, ghosts, @season) }
