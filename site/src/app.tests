@@ -1,11 +1,12 @@
-import test_tabs { css, open_tab, wait }
-import ./driving { click_on, color_on, first_garden, low_branch, open_with, saved_garden }
+import test_tabs { BrowserTab, css, open_tab, wait }
+import ./driving { click_on, color_on, first_garden, low_branch, open_with, pixel_of, saved_garden }
 import ./paint/figure { Figure }
 import ./paint/marks { scar_center }
 import ./rules/care { Care }
 import ./rules/garden { Garden }
 import ./rules/growth { grown }
 import ./rules/point { Point }
+import ./rules/samples { tree_of }
 import ./rules/tree { Shoot, Tree }
 
 with test_tabs
@@ -134,4 +135,26 @@ test "when the browser has no room to save, the tree can still be tended, and th
   tab.click("Wait for spring")
   expect tab.texts(css(".date")) == ["Spring, year 8"]
   expect tab.is_visible("Your changes couldn't be saved on this device.")
+}
+
+// Whether anything is adrift just beside a tree of one short shoot.
+fn has_weather(tab: BrowserTab) -> Bool {
+  (first, last) = (pixel_of(tab, Point { y: 20.0 }), pixel_of(tab, Point { x: 30.0, y: -40.0 }))
+  List.filled_by(400, i => i).any(i => {
+    x = first.x + (last.x - first.x) * F64(i % 10) / 10.0
+    y = first.y + (last.y - first.y) * F64(i / 10) / 40.0
+    tab.color_at(css(".weather"), x, y).a > 0
+  })
+}
+
+test "falling leaves don't hang in the air once motion is unwelcome" {
+  set_time_limit(120s)
+  var tree = tree_of([])
+  tree.season = 2
+  tab = open_with(Garden(tree))
+  wait(100ms)
+  expect has_weather(tab)
+  tab.set_reduced_motion(true)
+  wait(100ms)
+  expect not has_weather(tab)
 }
