@@ -21,6 +21,9 @@ pub view Weather(camera: Camera, ...canvas) {
       pen = fresh_pen(element, camera) else return
       draw_weather(pen, bench.today, camera.view(), now / 1000.0)
     }
+
+    // Otherwise the last frame would hang in the air.
+    _ = fresh_pen(element, camera)
   }
 
   <canvas aria-hidden="true" on.mount={@layer.attach(element)} ...></canvas>
