@@ -137,6 +137,17 @@ fn shows_wire(tab: BrowserTab, id: Int) -> Bool {
   })
 }
 
+test "a wire shows on a short twig at a fork" {
+  // It's winter, so no leaves are in the way, and the twig is too steep for snow.
+  var tree = tree_of([0, 1, 1])
+  tree.put(3, Shoot { ..tree.shoot(3), length: 10, turn: 50 })
+  tree.season = 3
+  var garden = Garden(tree)
+  expect not shows_wire(open_with(garden), 3)
+  garden.carry_out(:wire(3, -10))
+  expect shows_wire(open_with(garden), 3)
+}
+
 test "a wire is drawn on its branch until it comes off" {
   tab = open_tab("/")
   expect not shows_wire(tab, low_branch + 1)
