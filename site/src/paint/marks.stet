@@ -52,17 +52,21 @@ pub fn draw_wire(pen: Pen, piece: Piece) {
   draw_coil(pen, piece, overhang, copper, 1.4)
 }
 
+// Where each turn of a coil starts and ends, as shares of the piece's length.
+fn turns_on(piece: Piece) -> List<(F64, F64)> {
+  turns = (F64(piece.shoot.length) / (5.0 + piece.to_radius * 0.6)).to_int_clamped(1, 9)
+  List
+    .filled_by(turns, turn => (F64(turn) / F64(turns), (F64(turn) + 0.8) / F64(turns)))
+    .filter(((start, _)) => start >= piece.buried)
+}
+
 // The turns of a spiral that are on the near side of the wood.
 fn draw_coil(pen: Pen, piece: Piece, across: F64, color: Str, width: F64) {
-  turns = (F64(piece.shoot.length) / (5.0 + piece.to_radius * 0.6)).to_int_clamped(1, 9)
   pen.stroke_style = color
   pen.line_width = width
   pen.begin_path()
-  for turn in 0..turns {
-    (start, end) = (F64(turn) / F64(turns), (F64(turn) + 0.8) / F64(turns))
-    if start >= piece.buried {
-      trace_line(pen, on_face(piece, start, -across), on_face(piece, end, across))
-    }
+  for (start, end) in turns_on(piece) {
+    trace_line(pen, on_face(piece, start, -across), on_face(piece, end, across))
   }
 
   pen.stroke()
