@@ -52,12 +52,16 @@ pub fn draw_wire(pen: Pen, piece: Piece) {
   draw_coil(pen, piece, overhang, copper, 1.4)
 }
 
-// Where each turn of a coil starts and ends, as shares of the piece's length.
+// Where each turn of a coil starts and ends, as shares of the piece's length. They're spread over
+// the part that isn't buried.
 fn turns_on(piece: Piece) -> List<(F64, F64)> {
-  turns = (F64(piece.shoot.length) / (5.0 + piece.to_radius * 0.6)).to_int_clamped(1, 9)
-  List
-    .filled_by(turns, turn => (F64(turn) / F64(turns), (F64(turn) + 0.8) / F64(turns)))
-    .filter(((start, _)) => start >= piece.buried)
+  showing = 1.0 - piece.buried
+  if showing == 0.0 { return [] }
+  pitch = 5.0 + piece.to_radius * 0.6
+  turns = (showing * F64(piece.shoot.length) / pitch).to_int_clamped(1, 9)
+  step = showing / F64(turns)
+  starts = List.filled_by(turns, turn => piece.buried + step * F64(turn))
+  starts.map(start => (start, start + 0.8 * step))
 }
 
 // The turns of a spiral that are on the near side of the wood.
