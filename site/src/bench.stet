@@ -114,7 +114,10 @@ pub action plant(take young: Tree) {
     if replace_tree(seen, young) { return }
   }
 
-  toasts.show("Your tree couldn’t be saved in the gallery, so it’s still in its pot.", kind: :warning)
+  toasts.show(
+    "Your tree couldn’t be saved in the gallery, so it’s still in its pot.",
+    kind: :warning,
+  )
 }
 
 // Returns false, and does nothing, unless the pot still has the tree that was hung.
