@@ -45,7 +45,7 @@ What's proved is about calls that return. It isn't proved that the code never pa
 
 **A cut removes exactly that branch and its descendants.**
 
-- Proved: just that, and that every other shoot is untouched, apart from the stump. It keeps its old scars, and gains a bud and one scar with the branch's angle and thickness. Every shoot is always joined to the base.
+- Proved, of the plan that's previewed and carried out: just that, and that every other shoot is untouched, apart from the stump. It keeps its old scars, and gains a bud and one scar with the branch's angle and thickness. Every shoot is always joined to the base.
 - Checked at run time, which that last proof relies on: a new shoot has a parent, no shoot changes its parent, and a falling twig bears nothing. A saved tree with a floating branch is refused when it's loaded.
 - Only tested: finding the branch under the pointer.
 

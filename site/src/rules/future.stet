@@ -3,8 +3,8 @@ import json { Json }
 import ./calendar { seasons_a_year }
 import ./care { Care }
 import ./growth { grown }
-import ./tree { Tree, base, descends }
-import ./wiring { bend, is_wired_from }
+import ./tree { Tree, is_cut_from }
+import ./wiring { bend, is_bent_from }
 
 // How many seasons a preview looks ahead.
 pub const horizon = 3 * seasons_a_year
@@ -17,11 +17,8 @@ pub fn worked(take tree: Tree, plan: Plan) -> Tree {
   spec before = old tree
   claim match plan {
     :wait => identical(result, before)
-    :cut(branch) => every id: Int {
-      result.shoots.has(id)
-        == (before.shoots.has(id) and (branch == base or not descends(before, id, branch)))
-    }
-    :wire(branch, _) => is_wired_from(before, result, branch)
+    :cut(branch) => is_cut_from(before, result, branch)
+    :wire(branch, degrees) => is_bent_from(before, result, branch, degrees)
   }
 
   // No work makes time pass, or disturbs a scar on the wood that it leaves.

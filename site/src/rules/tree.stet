@@ -152,38 +152,40 @@ pub fn Tree.is_within(self, id: Int, branch: Int) -> Bool {
 // The base can't be cut or bent, so there's always a tree in the pot.
 pub fn Tree.is_branch(self, id: Int) -> Bool { id != base and @shoots.has(id) }
 
-// Takes off a branch, and leaves a scar where it was, with a new bud at its rim. If there's no such
-// branch, nothing happens.
-pub fn Tree.cut(edit self, branch: Int) {
-  spec before = old self
-  spec is_cut = branch != base and before.shoots.has(branch)
-  claim if not is_cut { identical(self, before) }
+// Whether `after` is `before` with this branch cut off, and no other change.
+pub spec fn is_cut_from(before: Tree, after: Tree, branch: Int) -> Bool {
+  if branch == base or not before.shoots.has(branch) { return identical(after, before) }
+  taken = before.shoot(branch)
 
-  // Exactly the branch and its descendants go.
-  claim if is_cut {
-    every id: Int {
-      @shoots.has(id) == (before.shoots.has(id) and not descends(before, id, branch))
-    }
+  // Exactly the branch and its descendants go, and the stump is always left.
+  is_branch_gone = after.shoots.has(taken.parent) and every id: Int {
+    after.shoots.has(id) == (before.shoots.has(id) and not descends(before, id, branch))
   }
 
   // What's left is untouched, apart from the shoot that bore the branch. That keeps its old scars,
   // and gains a bud and one scar, which has today's date and the branch's angle and thickness.
-  claim if is_cut {
-    every id, shoot in @shoots {
-      (was, taken) = (before.shoot(id), before.shoot(branch))
-      if id == taken.parent {
-        shoot == Shoot { ..was, scars: shoot.scars, has_bud: true }
-          and shoot.scars
-            == was.scars + [Scar { season: before.season, turn: taken.turn, wood: taken.wood }]
-      } else {
-        shoot == was
-      }
+  is_rest_kept = every id, shoot in after.shoots {
+    was = before.shoot(id)
+    if id == taken.parent {
+      shoot == Shoot { ..was, scars: shoot.scars, has_bud: true }
+        and shoot.scars
+          == was.scars + [Scar { season: before.season, turn: taken.turn, wood: taken.wood }]
+    } else {
+      shoot == was
     }
   }
 
-  // The stump is always left to bear that scar.
-  claim if is_cut { @shoots.has(before.shoot(branch).parent) }
-  claim @season == before.season and @next_id == before.next_id and @species == before.species
+  is_branch_gone
+    and is_rest_kept
+    and after.season == before.season
+    and after.next_id == before.next_id
+    and after.species == before.species
+}
+
+// Takes off a branch, and leaves a scar where it was, with a new bud at its rim. If there's no such
+// branch, nothing happens.
+pub fn Tree.cut(edit self, branch: Int) {
+  claim is_cut_from(old self, self, branch)
 
   if not @is_branch(branch) { return }
   gone = copy @shoot(branch)

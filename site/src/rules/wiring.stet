@@ -52,7 +52,7 @@ pub fn most_bend(tree: Tree, branch: Int) -> Size {
 
 // Wiring neither adds a shoot nor takes one away. It only touches the branch's own unwired shoots,
 // and changes just their turns and their wires, so they keep their scars, marks and buds.
-pub spec fn is_wired_from(before: Tree, after: Tree, branch: Int) -> Bool {
+spec fn is_wired_from(before: Tree, after: Tree, branch: Int) -> Bool {
   after.season == before.season
     and after.next_id == before.next_id
     and after.species == before.species
@@ -64,17 +64,20 @@ pub spec fn is_wired_from(before: Tree, after: Tree, branch: Int) -> Bool {
     })
 }
 
+// A branch takes a wire whenever it can, and otherwise nothing happens.
+pub spec fn is_bent_from(before: Tree, after: Tree, branch: Int, degrees: Int) -> Bool {
+  is_wired_from(before, after, branch)
+    and if degrees != 0 and can_take_wire(before, branch, branch) {
+      after.shoot(branch).wire is not none
+    } else {
+      identical(after, before)
+    }
+}
+
 // Bends a branch clockwise by `degrees`, or as far as it will go.
 pub fn bend(edit tree: Tree, branch: Int, degrees: Int) {
   spec before = old tree
-  claim is_wired_from(before, tree, branch)
-
-  // It takes a wire whenever it can, and otherwise nothing happens.
-  claim if degrees != 0 and can_take_wire(before, branch, branch) {
-    tree.shoot(branch).wire is not none
-  } else {
-    identical(tree, before)
-  }
+  claim is_bent_from(before, tree, branch, degrees)
 
   limit = most_bend(tree, branch)
   var left = degrees.clamp(-limit, limit)
