@@ -41,6 +41,7 @@ What's proved is about calls that return. It isn't proved that the code never pa
 **Previewing never changes the tree.**
 
 - Checked by the compiler, for every handler and task on the page: the saved garden is only written by the buttons that cut or wire, wait and plant, by the sun and feed buttons, by the keys' commands, and by the task that welcomes you back. Sun and feed can't call what cuts, ages or replants the tree. So pointing, dragging, the sliders, the gallery and looking round the nursery can't change it. The claims are at the top of app.stet.
+- Checked in the same way: only the stage hears the keys that climb and cut. Only a decision hangs a shape in the gallery, and only a decision or the shape's own button takes one down.
 - Only tested: that each of those controls does just its own job, and that Enter and N are the only keys that change the tree.
 
 **A cut removes exactly that branch and its descendants.**

@@ -8,7 +8,7 @@ import ./views/care_panel { CarePanel }
 import ./views/decision { CarryOutButton, Decision }
 import ./views/desk_footer { DeskFooter }
 import ./views/futures { Futures }
-import ./views/gallery_wall { GalleryWall }
+import ./views/gallery_wall { GalleryWall, TakeDownButton }
 import ./views/lesson { Lesson }
 import ./views/nudges { Nudges }
 import ./views/nursery_dialog { PlantButton }
@@ -36,6 +36,9 @@ claim never uses bench.move_sun except [CarePanel]
 claim never uses bench.change_feed except [CarePanel]
 claim never uses commands.run except [commands.press_anywhere, commands.press_on_the_tree]
 
+// Enter only cuts while the tree itself has the focus.
+claim never uses commands.press_on_the_tree except [Stage]
+
 // Each of them keeps to its own job, so trying other care doesn't cut, age or replace the tree.
 claim never uses Garden.carry_out except [bench.carry_out]
 claim never uses Garden.pass_seasons except [bench.wait_a_season, Garden.come_back]
@@ -44,6 +47,12 @@ claim never uses Garden.come_back except [bench.catch_up]
 
 // The pot's tree is only replaced once the gallery has it on disk.
 claim before bench.replace_tree(hung, _) { gallery.record_given_up(hung) returned true }
+
+// Only a decision, or a shape's own button, hangs it or takes it down.
+claim never uses gallery.record except [bench.carry_out, bench.leave_it]
+claim never uses bench.leave_it except [Decision, commands.run, bench.wait_a_season]
+claim never uses gallery.record_given_up except [bench.plant]
+claim never uses gallery.forget except [TakeDownButton]
 
 view Page() {
   <div class="dark" on.keydown={commands.press_anywhere(event)}>

@@ -32,14 +32,7 @@ pub view GalleryWall() {
       <button on.click={@shown += batch_size}>"Show older shapes"</button>
     }
     if @open_key is some(key) and gallery.get(key) is some(keepsake) {
-      <Comparison
-        keepsake={keepsake}
-        on.close={@open_key = none}
-        on.forget={
-          gallery.forget(key)
-          @open_key = none
-        }
-      />
+      <Comparison name={key} keepsake={keepsake} on.close={@open_key = none}/>
     }
   </section>
 }
@@ -54,7 +47,7 @@ view Frame(keepsake: Keepsake, on.open) {
   </button>
 }
 
-view Comparison(keepsake: Keepsake, on.close, on.forget) {
+view Comparison(name: Str, keepsake: Keepsake, on.close) {
   live figure = Figure(keepsake.tree, keepsake.sun)
   live bounds = @figure.bounds.joined(bench.today.bounds)
 
@@ -71,8 +64,18 @@ view Comparison(keepsake: Keepsake, on.close, on.forget) {
       </figure>
     </div>
     <footer>
-      <button class="ghost" on.click={on.forget()}><Icon name={icons.trash}/>"Take it down"</button>
+      <TakeDownButton name={name} on.taken_down={on.close()}/>
       <button autofocus on.click={on.close()}>"Close"</button>
     </footer>
   </dialog.Dialog>
+}
+
+// The claims in app.stet let this take a shape down, so it holds nothing but its button.
+pub view TakeDownButton(name: Str, on.taken_down) {
+  fn take_down() {
+    gallery.forget(name)
+    on.taken_down()
+  }
+
+  <button class="ghost" on.click={take_down()}><Icon name={icons.trash}/>"Take it down"</button>
 }
