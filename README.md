@@ -79,7 +79,7 @@ What's proved is about calls that return. It isn't proved that the code never pa
 
 - Proved: a return brings one season for each whole six hours, up to twelve. The hours that are left over count toward the next. Setting the clock back brings none, and nor does putting it right in one step. A new tree's hours start when it's planted. The keepsake of a plan is the tree that would have grown from it in three years.
 - Proved of every handler: a tree is only replaced after the gallery has reported that it's saved.
-- Only tested: that this report is true, that it's of the tree that's still in the pot, that opening or showing the page counts as a return, which keepsakes are hung, and that none replaces another. Giving its window the focus counts too, and nothing checks that, since a page test has no step for it.
+- Only tested: that this report is true, that it's of the tree that's still in the pot, that opening or showing the page counts as a return, which keepsakes are hung, and that none replaces another. Giving its window the focus counts too. A page test has no step for that, so it's only proved that the page listens for the one wherever it does for the other.
 
 ## The code
 

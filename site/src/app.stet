@@ -54,6 +54,9 @@ claim never uses bench.leave_it except [Decision, commands.run, bench.wait_a_sea
 claim never uses gallery.record_given_up except [bench.plant]
 claim never uses gallery.forget except [TakeDownButton]
 
+// A window that gets the focus is a return too. Page tests can show a tab, but can't do that.
+claim before Window.wait_for(events) { events.has("visibilitychange") == events.has("focus") }
+
 view Page() {
   <div class="dark" on.keydown={commands.press_anywhere(event)}>
     <main class="workshop">
