@@ -36,6 +36,7 @@ pub fn Garden.replant(edit self, take tree: Tree, now: Moment) {
   claim @counted_until == now
   claim if old @counted_until is some(since) {
     now.ms() + @set_back_ms >= since.ms() + old @set_back_ms
+      and @set_back_ms <= old @set_back_ms + max(since.ms() - now.ms(), 0)
   }
 
   @tree = tree
@@ -83,7 +84,9 @@ pub fn Garden.come_back(edit self, now: Moment) -> Size {
       and now.ms() - until.ms() == passed_ms % 6h.ms()
       and @set_back_ms == if is_put_right { 0 } else { old @set_back_ms }
   } else {
-    result == 0 and @counted_until == now
+    result == 0
+      and @counted_until == now
+      and @set_back_ms == old @set_back_ms + (old @counted_until else now).ms() - now.ms()
   }
 
   // However long the keeper is away, the tree grows no further than a preview could show.
