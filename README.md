@@ -9,6 +9,16 @@ A web page where you prune a miniature tree, and see what each cut would grow in
 
 It's written in Stet, and needs Node 22.15 or later. Stet's pages are experimental, and this one has only been tried in Chromium.
 
+## Open questions
+
+The spec doesn't settle these. Each says what the page does today, and then the alternative.
+
+- **Should holding N down run through the seasons?** It passes one for each repeat of the key, so years can go by in a second, with no undo. Repeats could be ignored.
+- **Should seasons pass while the page stays in front?** They wait until it's next shown or given the focus, and then come all at once, with the care that's set by then. A timer could bring them on time, but might take a branch from under the shears.
+- **Should a wrong clock be able to age the tree?** A clock that jumps ahead looks like an absence, and brings up to three years. So does a slow one that's put right in several steps, or after an earlier, larger setback that was never undone. Asking before a long absence is counted would stop that.
+- **Should the tree outlast a killed browser?** It's in local storage, which can then lose the last minute's work, and there's no way to export it. Moving it to Stet's `:unsent` area would keep that minute, but every saved tree would have to be carried over.
+- **Should the gallery have a limit?** Nothing is dropped, and each shape of an old tree takes about 130 KB. All are read as the page opens, and it looks empty until then, which takes about a second for a few hundred.
+
 ## How to use it
 
 - **Point at a branch** to see the next three years as ghosts. Amber is what you'd only have if you left it, teal is what you'd only have if you cut it, and gray grows either way. The bright dots are buds that only the cut would wake. The slider winds both futures back and forth.
@@ -77,9 +87,9 @@ What's proved is about calls that return. It isn't proved that the code never pa
 
 **Seasons pass as you return, and the gallery has what you passed up.**
 
-- Proved: a return brings one season for each whole six hours, up to twelve. The hours that are left over count toward the next. Setting the clock back brings none, and nor does putting it right in one step. A new tree's hours start when it's planted. The keepsake of a plan is the tree that would have grown from it in three years.
-- Proved of every handler: a tree is only replaced after the gallery has reported that it's saved.
-- Only tested: that this report is true, that it's of the tree that's still in the pot, that opening or showing the page counts as a return, which keepsakes are hung, and that none replaces another. Giving its window the focus counts too. A page test has no step for that, so it's only proved that the page listens for the one wherever it does for the other.
+- Proved: a return brings one season for each whole six hours, up to twelve. The hours that are left over count toward the next. Setting the clock back brings none, and a jump forward that makes up all of its setbacks only counts for what's over. A new tree's hours start when it's planted. The keepsake of a plan is the tree that would have grown from it in three years.
+- Proved of every handler: a tree is only replaced after the gallery has reported saving it.
+- Only tested: that this report is true, and is of the tree that's still in the pot. So is which keepsakes are hung, that none replaces another, and that opening or showing the page counts as a return. Giving its window the focus counts too. A page test has no step for that, so it's only proved that the page listens for the one wherever it does for the other.
 
 ## The code
 
