@@ -63,3 +63,10 @@ pub fn open_with(garden: Garden) -> BrowserTab {
   tab.visit("/")
   tab
 }
+
+// Presses a key, and holds it down until it has repeated so many times.
+pub fn hold_key(tab: BrowserTab, key: Str, repeats: Int) {
+  tab.key_down(key)
+  for _ in 0..repeats { tab.key_repeat(key) }
+  tab.key_up(key)
+}

@@ -1,5 +1,5 @@
 import test_tabs { css, open_tab, role }
-import ./driving { click_on, open_with, saved_garden }
+import ./driving { click_on, hold_key, open_with, saved_garden }
 import ./rules/garden { Garden }
 import ./rules/samples { forked }
 
@@ -60,4 +60,12 @@ test "the keys are listed, and do nothing behind the list" {
   tab.press("n")
   tab.click("Close")
   expect tab.texts(css(".date")) == ["Autumn, year 7"]
+}
+
+test "holding N brings one season, and quick presses each bring another" {
+  tab = open_tab("/")
+  hold_key(tab, "n", 30)
+  expect tab.texts(css(".date")) == ["Winter, year 7"]
+  for _ in 0..2 { tab.press("n") }
+  expect tab.texts(css(".date")) == ["Summer, year 8"]
 }
