@@ -1,5 +1,6 @@
 import test_tabs { css, open_tab, role }
-import ./driving { click_on, hold_key, open_with, saved_garden }
+import ./commands { anywhere, on_the_tree }
+import ./driving { click_on, hold_key, low_branch, open_with, saved_garden }
 import ./rules/garden { Garden }
 import ./rules/samples { forked }
 
@@ -68,4 +69,30 @@ test "holding N brings one season, and quick presses each bring another" {
   expect tab.texts(css(".date")) == ["Winter, year 7"]
   for _ in 0..2 { tab.press("n") }
   expect tab.texts(css(".date")) == ["Summer, year 8"]
+}
+
+test "whichever key is held, on the tree or the Wait button, it ages the tree as one press does" {
+  set_time_limit(120s)
+  (target, keys_that_wait) = each((".stage", "n"), (".almanac button", "n enter space"))
+  tab = open_with(Garden(forked()))
+  for key in (on_the_tree + anywhere).map(it => it.keys) + ["space"] {
+    before = saved_garden(tab).tree.season
+    tab.focus(css(target))
+    hold_key(tab, key, 3)
+    expect saved_garden(tab).tree.season
+      == before + if keys_that_wait.words().list().has(key) { 1 } else { 0 }
+  }
+}
+
+test "the keys that climb and bend repeat while they're held" {
+  tab = open_tab("/")
+  tab.click("Wire")
+  click_on(tab, low_branch)
+  hold_key(tab, ".", 3)
+  expect tab.value("Bend") == "20"
+
+  climber = open_with(Garden(forked()))
+  climber.focus(css(".stage"))
+  hold_key(climber, "up", 2)
+  expect climber.has_text(css(".summary"), "takes off 1 shoot,")
 }
