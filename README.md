@@ -13,11 +13,14 @@ It's written in Stet, and needs Node 22.15 or later. Stet's pages are experiment
 
 The spec doesn't settle these. Each says what the page does today, and then the alternative.
 
-- **Should holding N down run through the seasons?** It passes one for each repeat of the key, so years can go by in a second, with no undo. Repeats could be ignored.
 - **Should seasons pass while the page stays in front?** They wait until it's next shown or given the focus, and then come all at once, with the care that's set by then. A timer could bring them on time, but might take a branch from under the shears.
 - **Should a wrong clock be able to age the tree?** A clock that jumps ahead looks like an absence, and brings up to three years. So does a slow one that's put right in several steps, or after an earlier, larger setback that was never undone. Asking before a long absence is counted would stop that.
 - **Should the tree outlast a killed browser?** It's in local storage, which can then lose the last minute's work, and there's no way to export it. Moving it to Stet's `:unsent` area would keep that minute, but every saved tree would have to be carried over.
 - **Should the gallery have a limit?** Nothing is dropped, and each shape of an old tree takes about 130 KB. All are read as the page opens, and it looks empty until then, which takes about a second for a few hundred.
+
+## Time, saving and their limits
+
+- **One press brings one season,** however long N, or a key on the Wait button, is held. Quick presses each count, and the keys that climb and bend repeat.
 
 ## How to use it
 
@@ -52,7 +55,7 @@ What's proved is about calls that return. It isn't proved that the code never pa
 
 - Checked by the compiler, for every handler and task on the page: the saved garden is only written by the buttons that cut or wire, wait and plant, by the sun and feed buttons, by the keys' commands, and by the task that welcomes you back. Sun and feed can't call what cuts, ages or replants the tree. So pointing, dragging, the sliders, the gallery and looking round the nursery can't change it. The claims are at the top of app.stet.
 - Checked in the same way: only the stage hears the keys that climb and cut. Only a decision hangs a shape in the gallery, and only a decision or the shape's own button takes one down.
-- Only tested: that each of those controls does just its own job, and that Enter and N are the only keys that change the tree.
+- Only tested: that each of those controls does just its own job, that Enter and N are the only keys that change the tree, and that a held key brings no more seasons than one press.
 
 **A cut removes exactly that branch and its descendants.**
 

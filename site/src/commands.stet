@@ -33,14 +33,14 @@ var page_keys = Listener()
 
 // These two take a key's event, so that no other kind of handler can run a command.
 pub fn press_on_the_tree(event: KeyEvent) {
-  if @tree_keys.press(event, on_the_tree) is some(action) { run(action) }
+  if @tree_keys.press(event, on_the_tree) is some(action) { run(action, event) }
 }
 
 pub fn press_anywhere(event: KeyEvent) {
-  if @page_keys.press(event, anywhere) is some(action) { run(action) }
+  if @page_keys.press(event, anywhere) is some(action) { run(action, event) }
 }
 
-fn run(action: Action) {
+fn run(action: Action, event: KeyEvent) {
   match action {
     :climb(step) => bench.take_step(step)
     :pick_up(tool) => bench.pick_up(tool)
@@ -48,6 +48,6 @@ fn run(action: Action) {
     :carry_out => bench.carry_out()
     :leave_it => bench.leave_it()
     :let_go => bench.let_go()
-    :wait => bench.wait_a_season()
+    :wait => if not event.repeat { bench.wait_a_season() }
   }
 }
