@@ -13,7 +13,6 @@ It's written in Stet, and needs Node 22.15 or later. Stet's pages are experiment
 
 The spec doesn't settle these. Each says what the page does today, and then the alternative.
 
-- **Should seasons pass while the page stays in front?** They wait until it's next shown or given the focus, and then come all at once, with the care that's set by then. A timer could bring them on time, but might take a branch from under the shears.
 - **Should a wrong clock be able to age the tree?** A clock that jumps ahead looks like an absence, and brings up to three years. So does a slow one that's put right in several steps, or after an earlier, larger setback that was never undone. Asking before a long absence is counted would stop that.
 - **Should the tree outlast a killed browser?** It's in local storage, which can then lose the last minute's work, and there's no way to export it. Moving it to Stet's `:unsent` area would keep that minute, but every saved tree would have to be carried over.
 - **Should the gallery have a limit?** Nothing is dropped, and each shape of an old tree takes about 130 KB. All are read as the page opens, and it looks empty until then, which takes about a second for a few hundred.
@@ -21,6 +20,9 @@ The spec doesn't settle these. Each says what the page does today, and then the 
 ## Time, saving and their limits
 
 - **One press brings one season,** however long N, or a key on the Wait button, is held. Quick presses each count, and the keys that climb and bend repeat.
+- **Only time away brings seasons.** You're away while the page is closed or hidden, or its window lacks the focus. With several tabs open, you're away only while you're at none of them. Time at the page brings no season, then or later, and leaving doesn't change the tree or let go of the chosen branch.
+- **Each whole six hours away brings a season as you return,** twelve at most. Hours left over are kept through any time at the page, and count toward the next. A new tree starts with none. A garden that was saved before time at the page was left out counts all the hours up to its first return.
+- **The page goes by what the browser tells it.** It saves the time as you come, as you leave, and every five minutes in between. If it never learns that you left, as when the browser is killed, it counts from the last of those saves. So up to five minutes at the page can count as time away, or more if the browser lost that save or had no room for it. If you're back before the next save is ten seconds overdue, nothing is counted, since that looks like a change of tabs. If the device sleeps, and the page stays open and is never told, that's time at the page.
 
 ## How to use it
 
@@ -40,7 +42,7 @@ It's a flat, simplified tree, with numbers that were tuned by eye. It shows the 
 - A shoot with less than 44% of full light weakens, and one with more recovers. Once it's spent it falls in winter, unless it has a scar or bears a shoot that stays.
 - A cut leaves a scar and a new bud. The lowest length of the trunk can't be cut or bent.
 - Thick wood bends less. A wire comes off by itself after a year, the bend stays, and wood that swelled under it is marked.
-- A season passes for every six hours of real time. They're counted when you return to the page, and one return brings three years at most. If the device's clock is set back, the seasons go on from its new time, and its next jump forward by as much is taken as its being put right.
+- A season passes for every six hours away. If the device's clock is set back, the seasons go on from its new time, and its next jump forward by as much is taken as its being put right.
 
 ## The rules that it keeps
 
@@ -51,9 +53,10 @@ What's proved is about calls that return. It isn't proved that the code never pa
 - Proved: if you carry out a plan and let up to twelve seasons pass with that care, the tree is identical to that season's preview. That holds whether they pass one at a time, or while you're away.
 - Only tested: that the page carries out the plan that it showed, and does nothing if another tab has changed the tree or its care. So is that the pictures, figures, ghosts and lit buds are of the right trees, and that saving and loading change nothing. session.tests plays whole sessions against a plain model.
 
-**Previewing never changes the tree.**
+**Neither previewing nor leaving changes the tree.**
 
-- Checked by the compiler, for every handler and task on the page: the saved garden is only written by the buttons that cut or wire, wait and plant, by the sun and feed buttons, by the keys' commands, and by the task that welcomes you back. Sun and feed can't call what cuts, ages or replants the tree. So pointing, dragging, the sliders, the gallery and looking round the nursery can't change it. The claims are at the top of app.stet.
+- Checked by the compiler, for every handler and task on the page: the saved garden is only written by the buttons that cut or wire, wait and plant, by the sun and feed buttons, by the keys' commands, by the task that welcomes you back, and by those that save the time while you stay and as you leave. Sun, feed and saving the time can't call what cuts, ages or replants the tree. So pointing, dragging, the sliders, the gallery and looking round the nursery can't change it. The claims are at the top of app.stet.
+- Proved: saving the time leaves the tree and its care as they were.
 - Checked in the same way: only the stage hears the keys that climb and cut. Only a decision hangs a shape in the gallery, and only a decision or the shape's own button takes one down.
 - Only tested: that each of those controls does just its own job, that Enter and N are the only keys that change the tree, and that a held key brings no more seasons than one press.
 
@@ -90,9 +93,10 @@ What's proved is about calls that return. It isn't proved that the code never pa
 
 **Seasons pass as you return, and the gallery has what you passed up.**
 
-- Proved: a return brings one season for each whole six hours, up to twelve. The hours that are left over count toward the next. Setting the clock back brings none, and a jump forward that makes up all of its setbacks only counts for what's over. A new tree's hours start when it's planted. The keepsake of a plan is the tree that would have grown from it in three years.
+- Proved: a return brings one season for each whole six hours since the time was last saved, counting the hours that were left over, up to twelve. The exception is a return that looks like a change of tabs, which brings none. Saving the time keeps the hours left over and adds nothing to them, and whatever the clock does, a return counts no more than those and the time since that save. Setting the clock back brings no season, and a jump forward that makes up all of its setbacks only counts for what's over. A new tree starts with no hours. The keepsake of a plan is the tree that would have grown from it in three years.
 - Proved of every handler: a tree is only replaced after the gallery has reported saving it.
-- Only tested: that this report is true, and is of the tree that's still in the pot. So is which keepsakes are hung, that none replaces another, and that opening or showing the page counts as a return. Giving its window the focus counts too. A page test has no step for that, so it's only proved that the page listens for the one wherever it does for the other.
+- Only tested: that this report is true, and is of the tree that's still in the pot. So is which keepsakes are hung, and that none replaces another.
+- Only tested: that the page knows when you come and go, and saves the time then and while you stay. away.tests plays runs of stays and absences in two tabs, against a plain sum of the time away.
 
 ## The code
 

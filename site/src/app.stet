@@ -16,22 +16,24 @@ import ./views/stage { Stage }
 import ./views/toolbox { Toolbox }
 
 // Previewing never changes the tree. These claims cover every handler and task, on any part of the
-// page. The garden is kept as text, and only six functions may write any. The gallery uses files.
+// page. The garden is kept as text, and only seven functions may write any. The gallery uses files.
 claim never uses Storage.set except [
   bench.carry_out,
   bench.wait_a_season,
   bench.plant,
   bench.catch_up,
+  bench.check_in,
   bench.move_sun,
   bench.change_feed,
   Storage.set_file,
 ]
 
-// Each of those is only reached from its own button, from a key, or by coming back to the page.
+// Each of those is only reached from its own button, from a key, or by coming and going.
 claim never uses bench.carry_out except [CarryOutButton, commands.run]
 claim never uses bench.wait_a_season except [WaitButton, commands.run]
 claim never uses bench.plant except [PlantButton]
 claim never uses bench.catch_up except [bench.welcome_back]
+claim never uses bench.check_in except [bench.keep_checking_in, bench.leave]
 claim never uses bench.move_sun except [CarePanel]
 claim never uses bench.change_feed except [CarePanel]
 claim never uses commands.run except [commands.press_anywhere, commands.press_on_the_tree]
@@ -41,9 +43,10 @@ claim never uses commands.press_on_the_tree except [Stage]
 
 // Each of them keeps to its own job, so trying other care doesn't cut, age or replace the tree.
 claim never uses Garden.carry_out except [bench.carry_out]
-claim never uses Garden.pass_seasons except [bench.wait_a_season, Garden.come_back]
+claim never uses Garden.pass_seasons except [bench.wait_a_season, Garden.arrive]
 claim never uses Garden.replant except [bench.replace_tree]
-claim never uses Garden.come_back except [bench.catch_up]
+claim never uses Garden.arrive except [bench.catch_up]
+claim never uses Garden.check_in except [bench.check_in, Garden.arrive]
 
 // The pot's tree is only replaced once the gallery has it on disk.
 claim before bench.replace_tree(hung, _) { gallery.record_given_up(hung) returned true }

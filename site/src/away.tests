@@ -1,7 +1,8 @@
 // Seasons come from time away, and never from time at the page.
+import json
 import random
-import test_tabs { BrowserTab, css, open_tab, wait }
-import ./driving { click_on, low_branch, open_with, saved_garden }
+import test_tabs { BrowserTab, css, open_blank_tab, open_tab, wait }
+import ./driving { click_on, first_garden, low_branch, open_with, saved_garden }
 import ./rules/garden { Garden }
 import ./rules/samples { forked }
 
@@ -16,21 +17,148 @@ fn open_still_tab() -> BrowserTab {
 
 fn date_on(tab: BrowserTab) -> Text { tab.texts(css(".date")).join("") }
 
+fn hide_for(tab: BrowserTab, time: Duration) {
+  tab.hide()
+  wait(time)
+  tab.show()
+}
+
 test "three days at the page bring no season at the next look away, or at a reload" {
   set_time_limit(120s)
   tab = open_still_tab()
   wait(72h)
   click_on(tab, low_branch)
   tab.click("Cut it")
-  if each(true, false) {
-    tab.hide()
-    wait(5s)
-    tab.show()
-  } else {
-    tab.reload()
+  if each(true, false) { hide_for(tab, 5s) } else { tab.reload() }
+  expect date_on(tab) == "Autumn, year 7" and not tab.has_text(css("body"), "Welcome back")
+}
+
+test "hours left over are kept through a long stay, whether the page was hidden or closed" {
+  set_time_limit(120s)
+  is_closed = each(true, false)
+  var tab = open_still_tab()
+  expect tab.is_visible("A season passes for every six hours away")
+  for (stay, away, date) in [(0h, 4h, "Autumn"), (20h, 1h, "Autumn"), (0h, 90m, "Winter")] {
+    wait(stay)
+    if is_closed {
+      tab.close()
+      wait(away)
+      tab = open_still_tab()
+    } else {
+      hide_for(tab, away)
+    }
+
+    expect date_on(tab) == "{date}, year 7"
+  }
+}
+
+test "a hidden tab doesn't count the time that's spent at another" {
+  set_time_limit(120s)
+  first = open_still_tab()
+  first.hide()
+  second = open_still_tab()
+  wait(30h)
+  second.hide()
+  first.show()
+  expect date_on(first) == "Autumn, year 7" and date_on(second) == "Autumn, year 7"
+}
+
+test "not even the minutes since a check-in count, whichever tab hears of a switch first" {
+  var front = open_still_tab()
+  hide_for(front, 6h - 30s)
+  front.hide()
+  var other = open_still_tab()
+  other.hide()
+  front.show()
+  for _ in 0..3 {
+    wait(4m)
+    other.show()
+    front.hide()
+    (front, other) = (other, front)
+    expect date_on(front) == "Autumn, year 7"
   }
 
-  expect date_on(tab) == "Autumn, year 7" and not tab.has_text(css("body"), "Welcome back")
+  hide_for(front, 30s)
+  expect date_on(front) == "Winter, year 7"
+}
+
+test "a stay and then months away bring the tree that the cut's preview showed" {
+  tab = open_still_tab()
+  click_on(tab, low_branch)
+  tab.click("Cut it")
+  wait(10h)
+  tab.close()
+  wait(2000h)
+  later = open_tab("/")
+  expect date_on(later) == "Autumn, year 10"
+  expect saved_garden(later).tree == first_garden().preview(:cut(low_branch))[12]
+}
+
+test "leaving keeps the tree and the chosen branch, even for a stay at another tab" {
+  first = open_still_tab()
+  click_on(first, low_branch)
+  first.hide()
+  second = open_still_tab()
+  wait(20m)
+  second.close()
+  first.show()
+  expect first.is_enabled("Cut it") and saved_garden(first).tree == first_garden().tree
+
+  // Nor does it matter that the care was changed here in between.
+  first.click("Rich")
+  first.hide()
+  third = open_still_tab()
+  expect first.is_enabled("Cut it")
+  third.click("Lean")
+  expect first.is_disabled("Cut it")
+}
+
+test "a browser that's killed counts from its last check-in, at most five minutes before" {
+  tab = open_still_tab()
+  wait(10h + 4m)
+  left_on_disk = tab.stored(:local, "garden")
+  tab.close()
+  (away, date) = each((6h - 5m, "Autumn, year 7"), (6h, "Winter, year 7"))
+  wait(away)
+  restarted = open_blank_tab()
+  restarted.store(:local, "garden", left_on_disk)
+  restarted.visit("/")
+  expect date_on(restarted) == date
+}
+
+test "a garden from before check-ins counts all the hours since it was last counted" {
+  // A test's clock starts just after nine, which is 13 hours later.
+  tree = json.encode(first_garden().tree)
+  tab = open_blank_tab()
+  tab.store(
+    :local,
+    "garden",
+    `{"tree":` + tree + `,"care":{},"counted_until":"2027-02-28T20:00:00Z"}`,
+  )
+  tab.visit("/")
+  expect date_on(tab) == "Spring, year 8"
+  expect saved_garden(tab).tree == first_garden().preview(:wait)[2]
+  hide_for(tab, 5h)
+  expect date_on(tab) == "Summer, year 8"
+}
+
+test "a new tree starts with no hours left over" {
+  tab = open_still_tab()
+  hide_for(tab, 5h)
+  for target in ["New tree", "Black pine", "Plant it"] { tab.click(target) }
+  wait(1h)
+  hide_for(tab, 5h + 59m)
+  expect date_on(tab) == "Summer, year 8"
+  hide_for(tab, 1m)
+  expect date_on(tab) == "Autumn, year 8"
+}
+
+test "a stay brings no season while there's no room to save the time" {
+  tab = open_still_tab()
+  tab.set_storage_full(true)
+  wait(7h)
+  hide_for(tab, 5s)
+  expect date_on(tab) == "Autumn, year 7"
 }
 
 // A browser may tell either of two tabs first that the keeper has gone from one to the other.
@@ -47,11 +175,7 @@ test "however the keeper comes and goes between two tabs, seasons come from just
     (move, minutes) = (Move.all[dice.below(Move.all.size)], dice.below(8 * 60))
     match move {
       :stay => wait(1m * minutes)
-      :hide => {
-        front.hide()
-        wait(1m * minutes)
-        front.show()
-      }
+      :hide => hide_for(front, 1m * minutes)
       :close => {
         front.close()
         wait(1m * minutes)

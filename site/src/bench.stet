@@ -1,4 +1,5 @@
 // The page's state: the saved garden, and what its keeper has in hand.
+import browser
 import storage
 import widgets/toasts
 import ./gallery
@@ -7,7 +8,7 @@ import ./rules/calendar { span_of }
 import ./rules/care { Feed, Sun }
 import ./rules/climbing { Step, climb }
 import ./rules/future { Plan }
-import ./rules/garden { Garden }
+import ./rules/garden { Garden, check_in_interval }
 import ./rules/nursery { young_tree }
 import ./rules/tree { Tree, base }
 import ./rules/wiring { most_bend }
@@ -35,9 +36,20 @@ pub var bend = 0
 // The last branch that was cut off, so that it can be seen to fall.
 pub var cutting: Figure? = none
 
-live saved = storage.slot("garden", Garden(young_tree(first_seed)), on.outside_change: let_go())
+// Whether this tab is showing and has the focus.
+var is_at_page = false
 
-pub live garden = @saved.value
+// Another tab's save only lets go of the branch if it changes the tree or its care from this.
+var last_shown: Garden? = none
+
+live saved = storage.slot(
+  "garden",
+  Garden(young_tree(first_seed)),
+  on.outside_change: if @garden != @last_shown { let_go() },
+)
+
+// This leaves out the time, so that saving it doesn't work out the previews again.
+pub live garden: Garden = Garden(@saved.value.tree, care: @saved.value.care)
 pub live today = Figure(@garden.tree, @garden.care.sun)
 
 pub live branch = if @chosen is none { @hovered } else { @chosen }
@@ -131,20 +143,56 @@ fn replace_tree(hung: Garden, young: Tree) -> Bool {
   })
 }
 
+task remember_garden {
+  restart on @garden
+
+  @last_shown = copy @garden
+}
+
 task welcome_back {
   loop {
-    if Window.is_visible() { catch_up() }
+    if Window.is_visible() and document.has_focus() { catch_up() } else { leave() }
     await Window.wait_for(["visibilitychange", "focus"])
   }
 }
 
+task see_off {
+  loop {
+    await Window.wait_for(["blur", "pagehide"])
+    leave()
+  }
+}
+
+// It starts over if the tab that the keeper came from is late to save that they've gone.
+task keep_checking_in {
+  run while @is_at_page
+  restart on @saved.value.is_attended
+
+  loop {
+    check_in()
+    await sleep(check_in_interval)
+  }
+}
+
+fn leave() {
+  if replace(edit @is_at_page, false) { check_in() }
+}
+
+fn check_in() {
+  // A save that can't be read is left for the next return, which says so.
+  if @saved.is_unreadable { return }
+  (now, is_staying) = (Clock.now(), copy @is_at_page)
+  @saved.change(it => it.check_in(now, is_staying))
+}
+
 fn catch_up() {
+  if replace(edit @is_at_page, true) { return }
   if @saved.is_unreadable {
     toasts.show("Your saved tree couldn’t be read, so this is a new one.", kind: :warning)
   }
 
   now = Clock.now()
-  seasons = @saved.change(it => it.come_back(now))
+  seasons = @saved.change(it => it.arrive(now))
   if seasons == 0 { return }
   let_go()
   toasts.show("Welcome back. Your tree has grown for {span_of(seasons)}.", duration: 8s)

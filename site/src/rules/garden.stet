@@ -5,16 +5,29 @@ import ./future { Plan, aged, forecast, horizon, worked }
 import ./growth { grown }
 import ./tree { Tree }
 
-// How much of the keeper's time makes one of the tree's seasons.
+// How much of the keeper's time away makes one of the tree's seasons.
 pub const season_length = 6h
+
+// How often the time is saved while the keeper is at the page, in case it never hears them leave.
+pub const check_in_interval = 5m
+
+// A keeper who's still there has checked in by now, even if the timer was late.
+const check_in_deadline = check_in_interval + 10s
+
+type PartSeasonMs = Int where 0 <= it < season_length.ms()
 
 pub type Garden {
   pub readonly tree: Tree,
   pub care: Care,
-  // How much of that time has been turned into seasons, by the clock as it last read.
+  // The time before this has been turned into seasons or spent at the page, by the clock as it last
+  // read. It's `left_over_ms` before that reading.
   counted_until: Moment? = none,
   // How far that clock has been set back. If it's put right, this much wasn't time passing.
   set_back_ms: Size = 0,
+  // The time away that didn't make a whole season.
+  left_over_ms: PartSeasonMs = 0,
+  // Whether the keeper was staying at the page when the clock was last read.
+  pub readonly is_attended: Bool = false,
 }
   // However many seasons pass, wood that has scars stays on the tree, and so do they.
   claim every method except [replant, carry_out] { keeps_scarred_wood(old @tree, @tree) }
@@ -27,19 +40,20 @@ spec fn keeps_scarred_wood(before: Tree, after: Tree) -> Bool {
   }
 }
 
-pub fn Garden.new(take tree: Tree) -> Garden { Garden { tree, care: Care {} } }
+pub fn Garden.new(take tree: Tree, care: Care = Care {}) -> Garden { Garden { tree, care } }
 
 pub fn Garden.replant(edit self, take tree: Tree, now: Moment) {
   claim identical(@tree, old tree) and @care == old @care
 
   // A tree only grows for the time since it was planted, and a slow clock is still remembered.
-  claim @counted_until == now
+  claim @counted_until == now and @left_over_ms == 0
   claim if old @counted_until is some(since) {
     now.ms() + @set_back_ms >= since.ms() + old @set_back_ms
       and @set_back_ms <= old @set_back_ms + max(since.ms() - now.ms(), 0)
   }
 
   @tree = tree
+  @left_over_ms = 0
   _ = @count_up_to(now)
 }
 
@@ -70,8 +84,60 @@ pub fn Garden.pass_seasons(edit self, count: Size) {
   }
 }
 
-// Lets the seasons pass that are due since the last visit, and returns how many there were.
-pub fn Garden.come_back(edit self, now: Moment) -> Size {
+// How long it is since the clock was last read, which is negative if it has been set back.
+fn Garden.ms_since_seen(self, now: Moment) -> Int? {
+  since = try @counted_until
+  now.ms() - since.ms() - @left_over_ms
+}
+
+// Sums on a Moment stop at the start of its range, in about 16,000 BC. No clock is that slow.
+spec fn is_in_range(now: Moment) -> Bool { now - season_length + season_length == now }
+
+// Notes that the keeper has been at the page until now, and whether they're staying.
+pub fn Garden.check_in(edit self, now: Moment, is_staying: Bool) {
+  claim identical(@tree, old @tree) and @care == old @care and @is_attended == is_staying
+
+  // However long they stayed, the hours left over are kept, and the next absence starts from now.
+  claim @left_over_ms == old @left_over_ms
+  claim if is_in_range(now) { @ms_since_seen(now) == 0 }
+
+  // A clock may be set back or put right while they're here.
+  spec jump_ms = (old self).ms_since_seen(now) else 0
+  claim if is_in_range(now) {
+    @set_back_ms == if jump_ms >= old @set_back_ms { 0 } else { old @set_back_ms - min(jump_ms, 0) }
+  }
+
+  _ = @count_up_to(now - Duration.from_ms(@left_over_ms))
+  @is_attended = is_staying
+}
+
+// The keeper has come to one of the page's tabs. Returns how many seasons that brings.
+pub fn Garden.arrive(edit self, now: Moment) -> Size {
+  claim identical(@tree, aged(old @tree, old @care, result)) and @care == old @care
+  claim @is_attended and if is_in_range(now) { @ms_since_seen(now) == 0 }
+
+  // They were away since the last check-in, unless they were staying and the next isn't overdue.
+  spec gap_ms = (old self).ms_since_seen(now) else 0
+  claim if gap_ms >= 0 and old @set_back_ms == 0 and old @counted_until is not none {
+    owed_ms = old @left_over_ms + if old @is_attended and gap_ms < 310s.ms() { 0 } else { gap_ms }
+    result == min(owed_ms / 6h.ms(), 12) and @left_over_ms == owed_ms % 6h.ms()
+  }
+
+  // Whatever the clock has done, no time from before that check-in is added to what was left over.
+  claim result * 6h.ms() + @left_over_ms <= old @left_over_ms + max(gap_ms, 0)
+
+  // One tab may hear that they've come before another has saved that they've gone.
+  if @is_attended and @ms_since_seen(now) is some(gap) and 0 <= gap < check_in_deadline.ms() {
+    @check_in(now, true)
+    return 0
+  }
+
+  @is_attended = true
+  @come_back(now)
+}
+
+// Lets the seasons pass that are due after an absence, and returns how many there were.
+fn Garden.come_back(edit self, now: Moment) -> Size {
   claim identical(@tree, aged(old @tree, old @care, result)) and @care == old @care
 
   // Each whole six hours brings a season, and the hours that are left over count toward the next.
@@ -103,13 +169,15 @@ pub fn Garden.come_back(edit self, now: Moment) -> Size {
 
   // Nothing is left owing, so coming back again at once changes nothing.
   claim @counted_until is some(until) and 0 <= now.ms() - until.ms() < season_length.ms()
+  claim @ms_since_seen(now) == 0 and @is_attended == old @is_attended
 
   away_ms = @count_up_to(now)
   count = min(away_ms / season_length.ms(), horizon)
   @pass_seasons(count)
 
   // Hours that don't make a whole season are kept, so that frequent visits don't stop the clock.
-  @counted_until = now - Duration.from_ms(away_ms % season_length.ms())
+  @left_over_ms = away_ms % season_length.ms()
+  @counted_until = now - Duration.from_ms(@left_over_ms)
   count
 }
 

@@ -27,7 +27,7 @@ test "saving and loading change nothing, not even the order in which buds wake" 
 ) {
   var garden = Garden(tended(maple, chores))
   garden.care = care
-  _ = garden.come_back(Clock.now())
+  for hours in [0, 1] { _ = garden.arrive(Clock.now() + 1h * hours) }
   loaded = reloaded(garden)
   expect loaded == garden and loaded.tree.shoots.keys() == garden.tree.shoots.keys()
 }
@@ -92,4 +92,44 @@ test "however often the clock is set back and put right, no hour is counted twic
 
 test "once a slow clock is put right, as many seasons have passed as with a good one" {
   expect seasons_at([0, 4, 5 - 168, 12 - 168, 17, 18]) == [0, 0, 0, 1, 1, 1]
+}
+
+test "a clock that's set back during a stay, and put right then or later, costs and brings nothing" {
+  start = Clock.now()
+  var garden = Garden(tree_of([]))
+  for hour in [0, 4] { _ = garden.arrive(start + 1h * hour) }
+  for hour in [30, 30 - 168] { garden.check_in(start + 1h * hour, true) }
+  garden.check_in(start + 1h * each(40, 40 - 168), false)
+  expect garden.arrive(start + 41h) == 0
+  garden.check_in(start + 50h, false)
+  expect garden.arrive(start + 51h) == 1
+}
+
+// The keeper is away for so many real hours and then stays for so many. The device's clock may be
+// slow when they come, and from the start or the end of their stay.
+data Stay { away: Hours, hours: Hours, is_slow: (Bool, Bool, Bool) }
+
+fn clock_at(now: Moment, is_slow: Bool, hours: Int) -> Moment {
+  if is_slow { now - 1h * hours } else { now }
+}
+
+test "with stays too, a clock that's set back and put right brings no more than the time away" (
+  stays: List<Stay>,
+  slow_by: u8,
+) {
+  var garden = Garden(tree_of([])), now = Clock.now(), hours_away = 0
+  _ = garden.arrive(now)
+  garden.check_in(now, false)
+  for stay in stays {
+    (now, hours_away) = (now + 1h * stay.away, hours_away + stay.away)
+    _ = garden.arrive(clock_at(now, stay.is_slow.0, slow_by))
+    garden.check_in(clock_at(now, stay.is_slow.1, slow_by), true)
+    for _ in 0..stay.hours * 1h.ms() / check_in_interval.ms() {
+      now += check_in_interval
+      garden.check_in(clock_at(now, stay.is_slow.1, slow_by), true)
+    }
+
+    garden.check_in(clock_at(now, stay.is_slow.2, slow_by), false)
+    expect garden.tree.season <= hours_away / 6
+  }
 }

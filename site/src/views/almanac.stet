@@ -12,7 +12,7 @@ pub view Almanac() {
       <p class="date" role="status">{date_of(@tree.season)}</p>
       <p class="facts muted">
         "{@tree.species.label} · {@scars.with_noun("scar", "scars")}"
-        <span class="pace">"A season passes every six hours"</span>
+        <span class="pace">"A season passes for every six hours away"</span>
       </p>
     </div>
     <WaitButton/>
