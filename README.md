@@ -3,7 +3,7 @@
 A web page where you prune a miniature tree, and see what each cut would grow into before you make it.
 
     stet run --watch    # serves it at http://127.0.0.1:8080
-    stet test           # runs the tests, some of them in Chromium
+    stet test           # runs the tests, some of them in Chromium, and with --scripts those in test/
     stet prove          # proves the claims
     stet release        # writes the site to site/dist
 
@@ -96,7 +96,7 @@ What's proved is about calls that return. It isn't proved that the code never pa
 - Proved: a return brings one season for each whole six hours since the time was last saved, counting the hours that were left over, up to twelve. The exception is a return that looks like a change of tabs, which brings none. Saving the time keeps the hours left over and adds nothing to them, and whatever the clock does, a return counts no more than those and the time since that save. Setting the clock back brings no season, and a jump forward that makes up all of its setbacks only counts for what's over. A new tree starts with no hours. The keepsake of a plan is the tree that would have grown from it in three years.
 - Proved of every handler: a tree is only replaced after the gallery has reported saving it.
 - Only tested: that this report is true, and is of the tree that's still in the pot. So is which keepsakes are hung, and that none replaces another.
-- Only tested: that the page knows when you come and go, and saves the time then and while you stay. away.tests plays runs of stays and absences in two tabs, against a plain sum of the time away.
+- Only tested: that the page knows when you come and go, and saves the time then and while you stay. away.tests plays runs of stays and absences in two tabs, against a plain sum of the time away. A page test has no step for losing just the focus, so test/window.mjs tries that on the built site.
 
 ## The code
 
