@@ -15,7 +15,6 @@ The spec doesn't settle these. Each says what the page does today, and then the 
 
 - **Should a wrong clock be able to age the tree?** A clock that jumps ahead looks like an absence, and brings up to three years. So does a slow one that's put right in several steps, or after an earlier, larger setback that was never undone. Asking before a long absence is counted would stop that.
 - **Should the tree outlast a killed browser?** It's in local storage, which can then lose the last minute's work, and there's no way to export it. Moving it to Stet's `:unsent` area would keep that minute, but every saved tree would have to be carried over.
-- **Should the gallery have a limit?** Nothing is dropped, and each shape of an old tree takes about 130 KB. All are read as the page opens, and it looks empty until then, which takes about a second for a few hundred.
 
 ## Time, saving and their limits
 
@@ -23,6 +22,7 @@ The spec doesn't settle these. Each says what the page does today, and then the 
 - **Only time away brings seasons.** You're away while the page is closed or hidden, or its window lacks the focus. With several tabs open, you're away only while you're at none of them. Time at the page brings no season, then or later, and leaving doesn't change the tree or let go of the chosen branch.
 - **Each whole six hours away brings a season as you return,** twelve at most. Hours left over are kept through any time at the page, and count toward the next. A new tree starts with none. A garden that was saved before time at the page was left out counts all the hours up to its first return.
 - **The page goes by what the browser tells it.** It saves the time as you come, as you leave, and every five minutes in between. If it never learns that you left, as when the browser is killed, it counts from the last of those saves. So up to five minutes at the page can count as time away, or more if the browser lost that save or had no room for it. If you're back before the next save is ten seconds overdue, nothing is counted, since that looks like a change of tabs. If the device sleeps, and the page stays open and is never told, that's time at the page.
+- **The gallery has no limit,** and never drops a shape to make room. Each shape of an old tree takes about 130 KB, and all are read as the page opens, which takes about a second for a few hundred. Until then it says that it's loading, and gives no count. If it can't be read, it says that instead, and if only some shapes can't, it says how many.
 
 ## How to use it
 
@@ -96,7 +96,7 @@ What's proved is about calls that return. It isn't proved that the code never pa
 - Proved: a return brings one season for each whole six hours since the time was last saved, counting the hours that were left over, up to twelve. The exception is a return that looks like a change of tabs, which brings none. Saving the time keeps the hours left over and adds nothing to them, and whatever the clock does, a return counts no more than those and the time since that save. Setting the clock back brings no season, and a jump forward that makes up all of its setbacks only counts for what's over. A new tree starts with no hours. The keepsake of a plan is the tree that would have grown from it in three years.
 - Proved of every handler: a tree is only replaced after the gallery has reported saving it.
 - Only tested: that this report is true, and is of the tree that's still in the pot. So is which keepsakes are hung, and that none replaces another.
-- Only tested: that the page knows when you come and go, and saves the time then and while you stay. away.tests plays runs of stays and absences in two tabs, against a plain sum of the time away. A page test has no step for losing just the focus, so test/window.mjs tries that on the built site.
+- Only tested: that the page knows when you come and go, and saves the time then and while you stay. away.tests plays runs of stays and absences in two tabs, against a plain sum of the time away. A page test has no step for losing just the focus, so test/window.mjs tries that on the built site. It also watches all that the gallery says as it's read.
 
 ## The code
 

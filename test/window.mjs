@@ -1,5 +1,5 @@
 #!/usr/bin/env node
-// Tries the built site in a real Chromium, for what a page test has no step for. The page is in a
+// Tries the built site in a real Chromium, for what a page test can't do or see. The page is in a
 // frame, so that it can lose the focus and stay in view.
 import assert from "node:assert/strict"
 import { spawn } from "node:child_process"
@@ -25,7 +25,7 @@ const profile = await mkdtemp(join(tmpdir(), "bonsai-"))
 const chromium = spawn(
   CHROME ?? CHROME_PATH ?? "chromium",
   ["--headless", "--no-sandbox", "--remote-debugging-pipe", `--user-data-dir=${profile}`],
-  { stdio: ["ignore", "ignore", "ignore", "pipe", "pipe"], timeout: 120_000 },
+  { stdio: ["ignore", "ignore", "ignore", "pipe", "pipe"], timeout: 240_000 },
 )
 
 // Chromium's protocol is JSON, with a zero byte after each message.
@@ -48,7 +48,8 @@ async function send(method, params = {}, sessionId) {
 }
 
 // Opens the page in a browser of its own, whose clock is ahead by the outer page's `hours`.
-async function open() {
+// `setup` runs before the page does.
+async function open(setup = "") {
   const { browserContextId } = await send("Target.createBrowserContext")
   const { targetId } = await send("Target.createTarget", { url: "about:blank", browserContextId })
   const { sessionId } = await send("Target.attachToTarget", { targetId, flatten: true })
@@ -59,7 +60,8 @@ async function open() {
   await call("Page.enable")
   await call("Emulation.setFocusEmulationEnabled", { enabled: true })
   await call("Page.addScriptToEvaluateOnNewDocument", {
-    source: `var hours = 0; { const now = Date.now; Date.now = () => now() + top.hours * 3600e3 }`,
+    source: `var hours = 0; { const now = Date.now; Date.now = () => now() + top.hours * 3600e3 }
+      ${setup}`,
   })
   await call("Page.navigate", { url: `${origin}/outside` })
 
@@ -69,12 +71,19 @@ async function open() {
     return found ?? sleep(50).then(() => text(selector))
   }
 
+  async function reload() {
+    await run("frames[0].document.body.remove(); frames[0].location.reload()")
+    await text(".date")
+  }
+
+  // The first time, `setup` may have run in the frame's blank document.
   await text(".date")
-  return { run, text }
+  await reload()
+  return { run, text, reload }
 }
 
 async function losingTheFocusIsBeingAway() {
-  const { run, text } = await open()
+  const { run, text, reload } = await open()
   for (const [stay, away, season] of [[0, 4, "Autumn"], [20, 1, "Autumn"], [0, 1.5, "Winter"]]) {
     await run("frames[0].focus()")
     await run(`hours += ${stay}`)
@@ -87,14 +96,72 @@ async function losingTheFocusIsBeingAway() {
 
   // Opening the page isn't a return until it has the focus.
   await run(`document.querySelector("button").focus()`)
-  await run("hours += 6; frames[0].document.body.remove(); frames[0].location.reload()")
+  await run("hours += 6")
+  await reload()
   assert.equal(await text(".date"), "Winter, year 7")
   await run("frames[0].focus()")
   assert.equal(await text(".date"), "Spring, year 8")
 }
 
+// Notes all that the gallery's button and wall say, however briefly.
+const watchGallery = `
+  var said = new Set()
+  new MutationObserver(() => {
+    const parts = [...document.querySelectorAll(".desk > footer > :first-child, .gallery > p")]
+    if (parts.length) said.add(parts.map(it => it.textContent).join(" | "))
+  }).observe(document, { subtree: true, childList: true, characterData: true })`
+
+const loading = "Gallery loading… | The gallery is loading…"
+
+async function saidOnceRead(run) {
+  const said = await run("[...frames[0].said]")
+  return said.at(-1) == loading ? sleep(50).then(() => saidOnceRead(run)) : said
+}
+
+// Passes up five cuts under each of six kinds of care, and waits for the next season.
+const passUpThirty = `{
+  const find = selector => frames[0].document.querySelectorAll(selector)
+  const press = key =>
+    find(".stage")[0].dispatchEvent(new frames[0].KeyboardEvent("keydown", { key, bubbles: true }))
+  for (const sun of find("[aria-labelledby=sun] button"))
+    for (const feed of find("[aria-labelledby=feed] button"))
+      for (let steps = 1; steps <= 5; steps++) {
+        sun.click()
+        feed.click()
+        for (const key of [...Array(steps).fill("ArrowUp"), "l"]) press(key)
+      }
+  press("n")
+}`
+
+// The page objects to being left for as long as it has shapes to save.
+const isSaved = `frames[0].dispatchEvent(new Event("beforeunload", { cancelable: true }))`
+
+async function theGalleryIsLoadingUntilItsRead() {
+  const { run, reload } = await open(watchGallery)
+  assert.deepEqual(await saidOnceRead(run), [
+    loading,
+    "Gallery (0) | Each time you cut, wire or leave a branch, the future that you didn’t choose will hang here.",
+  ])
+
+  for (let season = 0; season < 10; season++) await run(passUpThirty)
+  while (!await run(isSaved)) await sleep(50)
+  await reload()
+  assert.deepEqual(await saidOnceRead(run), [loading, "Gallery (300)"])
+}
+
+async function aGalleryThatCantBeReadSaysSo() {
+  const { run } = await open(`${watchGallery}
+    indexedDB.open = () => { throw new DOMException("Refused", "SecurityError") }`)
+  assert.deepEqual(await saidOnceRead(run), [
+    loading,
+    "Gallery unreadable | The gallery couldn’t be read.",
+  ])
+}
+
 try {
   await losingTheFocusIsBeingAway()
+  await theGalleryIsLoadingUntilItsRead()
+  await aGalleryThatCantBeReadSaysSo()
 } finally {
   const exit = once(chromium, "exit")
   await send("Browser.close")

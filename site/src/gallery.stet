@@ -9,6 +9,22 @@ const saving_time = 5s
 
 live kept = storage.records<Keepsake>("gallery")
 
+// Until it's `:ready`, nobody knows how many shapes there are.
+pub type Status = loading | unreadable | ready
+
+pub live status: Status = if @kept.is_unavailable {
+  :unreadable
+} else if @kept.is_loading {
+  :loading
+} else if @kept.all.is_empty() and @damaged_count > 0 {
+  :unreadable
+} else {
+  :ready
+}
+
+// How many shapes are saved, but can't be read. They're left where they are.
+pub live damaged_count = @kept.unreadable.size
+
 // The newest is first.
 pub live keys = @kept.all.map((key, it) => (-it.number, copy key)).sorted().map(it => it.1)
 

@@ -128,3 +128,15 @@ test "a long gallery is shown a dozen at a time" {
   tab.click("Show older shapes")
   expect tab.texts(css(".frame small"))[12] == "Japanese maple · Autumn, year 7"
 }
+
+test "shapes that can't be read are reported, and kept" {
+  tab = open_tab("/")
+  tab.store_file("gallery/torn", `{"tree":`.bytes)
+  tab.reload()
+  expect tab.texts(css(".gallery > p")) == ["The gallery couldn’t be read."]
+  expect tab.is_visible("Gallery unreadable")
+  click_on(tab, low_branch)
+  tab.click("Leave it")
+  expect tab.texts(css(".gallery > p")) == ["1 more shape couldn’t be read."]
+  expect tab.is_visible("Gallery (1)") and tab.stored_file("gallery/torn") is not none
+}

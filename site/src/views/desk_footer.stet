@@ -18,7 +18,12 @@ pub view DeskFooter() {
         Window.scroll_to("gallery")
       }
     >
-      <Icon name={icons.images}/>"Gallery ({gallery.keys.size})"
+      <Icon name={icons.images}/>
+      match gallery.status {
+        :loading => "Gallery loading…"
+        :unreadable => "Gallery unreadable"
+        :ready => "Gallery ({gallery.keys.size})"
+      }
     </button>
     <button class="ghost small" on.click={@is_at_nursery = true}>
       <Icon name={icons.sprout}/>"New tree"

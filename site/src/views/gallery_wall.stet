@@ -11,17 +11,25 @@ import ./portrait { Portrait }
 // Each picture takes a moment to paint, so they're shown this many at a time.
 const batch_size = 12
 
+fn remark() -> Text? {
+  match gallery.status {
+    :loading => "The gallery is loading…"
+    :unreadable => "The gallery couldn’t be read."
+    :ready if gallery.damaged_count > 0 =>
+      "{gallery.damaged_count.with_noun("more shape", "more shapes")} couldn’t be read."
+    :ready if gallery.keys.is_empty() =>
+      "Each time you cut, wire or leave a branch, the future that you didn’t choose will hang here."
+    :ready => none
+  }
+}
+
 pub view GalleryWall() {
   var shown = batch_size
   var open_key: Text? = none
 
   <section class="gallery" id="gallery" aria-labelledby="gallery-title" tabindex="-1">
     <h2 id="gallery-title">"Shapes you passed up"</h2>
-    if gallery.keys.is_empty() {
-      <p class="muted">
-        "Each time you cut, wire or leave a branch, the future that you didn’t choose will hang here."
-      </p>
-    }
+    if remark() is some(text) { <p class="muted">{text}</p> }
     <ul>
       for key in gallery.keys[..min(@shown, gallery.keys.size)] {
         keepsake = gallery.get(key) else continue
