@@ -9,19 +9,14 @@ A web page where you prune a miniature tree, and see what each cut would grow in
 
 It's written in Stet, and needs Node 22.15 or later. Stet's pages are experimental, and this one has only been tried in Chromium.
 
-## Open questions
-
-The spec doesn't settle these. Each says what the page does today, and then the alternative.
-
-- **Should a wrong clock be able to age the tree?** A clock that jumps ahead looks like an absence, and brings up to three years. So does a slow one that's put right in several steps, or after an earlier, larger setback that was never undone. Asking before a long absence is counted would stop that.
-- **Should the tree outlast a killed browser?** It's in local storage, which can then lose the last minute's work, and there's no way to export it. Moving it to Stet's `:unsent` area would keep that minute, but every saved tree would have to be carried over.
-
 ## Time, saving and their limits
 
 - **One press brings one season,** however long N, or a key on the Wait button, is held. Quick presses each count, and the keys that climb and bend repeat.
 - **Only time away brings seasons.** You're away while the page is closed or hidden, or its window lacks the focus. With several tabs open, you're away only while you're at none of them. Time at the page brings no season, then or later, and leaving doesn't change the tree or let go of the chosen branch.
 - **Each whole six hours away brings a season as you return,** twelve at most. Hours left over are kept through any time at the page, and count toward the next. A new tree starts with none. A garden that was saved before time at the page was left out counts all the hours up to its first return.
 - **The page goes by what the browser tells it.** It saves the time as you come, as you leave, and every five minutes in between. If it never learns that you left, as when the browser is killed, it counts from the last of those saves. So up to five minutes at the page can count as time away, or more if the browser lost that save or had no room for it. If you're back before the next save is ten seconds overdue, nothing is counted, since that looks like a change of tabs. If the device sleeps, and the page stays open and is never told, that's time at the page.
+- **A clock that jumps ahead while you're away looks like an absence,** and brings up to three years. The page doesn't guess, and doesn't ask. The same goes for a slow clock that's put right in several steps, or after an earlier, larger setback that was never undone. If the clock is set back, the seasons go on from its new time, and its next jump forward by as much is taken as its being put right.
+- **A killed browser can lose the last minute's work.** The tree is in the browser's local storage, and there's no export.
 - **The gallery has no limit,** and never drops a shape to make room. Each shape of an old tree takes about 130 KB, and all are read as the page opens, which takes about a second for a few hundred. Until then it says that it's loading, and gives no count. If it can't be read, it says that instead, and if only some shapes can't, it says how many.
 
 ## How to use it
@@ -42,7 +37,6 @@ It's a flat, simplified tree, with numbers that were tuned by eye. It shows the 
 - A shoot with less than 44% of full light weakens, and one with more recovers. Once it's spent it falls in winter, unless it has a scar or bears a shoot that stays.
 - A cut leaves a scar and a new bud. The lowest length of the trunk can't be cut or bent.
 - Thick wood bends less. A wire comes off by itself after a year, the bend stays, and wood that swelled under it is marked.
-- A season passes for every six hours away. If the device's clock is set back, the seasons go on from its new time, and its next jump forward by as much is taken as its being put right.
 
 ## The rules that it keeps
 
