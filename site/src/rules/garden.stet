@@ -118,9 +118,19 @@ pub fn Garden.arrive(edit self, now: Moment) -> Size {
 
   // They were away since the last check-in, unless they were staying and the next isn't overdue.
   spec gap_ms = (old self).ms_since_seen(now) else 0
-  claim if gap_ms >= 0 and old @set_back_ms == 0 and old @counted_until is not none {
-    owed_ms = old @left_over_ms + if old @is_attended and gap_ms < 310s.ms() { 0 } else { gap_ms }
+  claim if old @is_attended and 0 <= gap_ms < 310s.ms() {
+    result == 0 and (@left_over_ms == old @left_over_ms or old @counted_until is none)
+  } else if gap_ms >= 0 and old @counted_until is not none {
+    all_ms = old @left_over_ms + gap_ms
+    owed_ms = all_ms - if all_ms >= old @set_back_ms { old @set_back_ms } else { 0 }
     result == min(owed_ms / 6h.ms(), 12) and @left_over_ms == owed_ms % 6h.ms()
+  } else {
+    result == 0
+  }
+
+  // A clock that has been set back isn't forgotten, so those hours can't be counted again.
+  claim if old @counted_until is some(since) and @counted_until is some(until) {
+    until.ms() + @set_back_ms >= since.ms() + old @set_back_ms + result * 6h.ms()
   }
 
   // Whatever the clock has done, no time from before that check-in is added to what was left over.
