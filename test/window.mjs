@@ -10,8 +10,7 @@ import { tmpdir } from "node:os"
 import { join } from "node:path"
 import { setTimeout as sleep } from "node:timers/promises"
 
-const { SITE, PORT, CHROME, CHROME_PATH } = process.env
-const origin = `http://127.0.0.1:${PORT}`
+const { SITE, CHROME, CHROME_PATH } = process.env
 
 const server = createServer(async (request, reply) => {
   const body = request.url == "/outside"
@@ -19,7 +18,10 @@ const server = createServer(async (request, reply) => {
     : await readFile(join(SITE, request.url)).catch(() => "")
   reply.setHeader("content-type", request.url.endsWith(".js") ? "text/javascript" : "text/html")
   reply.end(body)
-}).listen(PORT, "127.0.0.1")
+}).listen(0, "127.0.0.1")
+
+await once(server, "listening")
+const origin = `http://127.0.0.1:${server.address().port}`
 
 const profile = await mkdtemp(join(tmpdir(), "bonsai-"))
 const chromium = spawn(
