@@ -21,12 +21,22 @@ It's written in Stet, and needs Node 22.15 or later. Stet's pages are experiment
 
 ## How to use it
 
-- **Point at a branch** to see the next three years as ghosts. Amber is what you'd only have if you left it, teal is what you'd only have if you cut it, and gray grows either way. The bright dots are buds that only the cut would wake. The slider winds both futures back and forth.
+- **Point at a branch** to see the next three years as ghosts. Amber is what you'd only have if you left it, teal is what you'd only have if you cut it, and gray grows either way. The bright dots are buds that only the cut would wake. The slider winds both futures back and forth, and **Enlarge** opens them side by side.
 - **Click the branch,** and then cut it or leave it. Or pick up the wire, and drag the branch to bend it. There's no undo.
 - **Wait** for the next season, or come back later. Sun and feed stay as you set them, and previews assume that they will.
 - **The gallery** keeps the future that you didn't choose, once for each kind of care that you passed it up with. It comes down if you change your mind and do it after all. **New tree** offers a maple, a pine or a cherry. Your old tree goes to the gallery, and stays in its pot if it can't be saved there. **Keys** lists the keyboard's controls.
 
 The tree and the gallery are saved in your browser, and nowhere else.
+
+## Planning a pruning
+
+- **Mark it** (M) adds the chosen cut or bend to your plan, and lets go. A branch has one mark, which a new one replaces, and any number of branches can be marked. Marks are numbered on the tree and in a list, where you can find each or unmark it. Unmarking hangs nothing.
+- **While there are marks,** Cut it and Wire it aren't offered, Enter on the tree marks, and Leave it and Wait only let go of the chosen branch.
+- **The order of marking never matters.** Cuts come first. Wires go on what's left, outermost first, so an inner wire stops short of an outer one. A mark on wood that another mark cuts off is idle. It does nothing and isn't counted, until that cut is unmarked.
+- **The futures** compare the tree left alone with the whole plan. With a cut or bend in hand, which includes holding the shears over a branch, they compare the plan as marked with the plan as Mark it would make it.
+- **Carry out the plan** does it all, and hangs the tree left alone. **Pass it up** hangs the plan's future. Both need marks and no chosen branch, and both clear the marks. If another tab has changed the tree, its care or the marks since your preview, they do nothing and say so.
+- **A plan's shape** goes by the work that it does, so idle marks make no difference to it. A plan of one is that cut or wire, with the same caption. Opening a shape also shows the tree as it stood with those branches marked, unless the shape was hung before there were plans.
+- **Marks wait for you.** They're saved with the tree, and kept through care and seasons. A twig that falls loses its mark, and a bend shrinks to what the Bend slider now allows. The tab where those seasons pass tells you. A new tree has no marks. A change to the marks in another tab lets go of your branch, as a change to the tree does.
 
 ## How the tree grows
 
