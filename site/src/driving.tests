@@ -38,6 +38,15 @@ pub fn color_on(tab: BrowserTab, canvas: Str, point: Point) -> TestColor {
 pub const low_branch = 14
 pub const second_branch = 18
 
+// The keys that reach the lowest branch, from nothing chosen.
+pub const to_low = "up up up right"
+
+// Presses each of these keys in turn, on the tree.
+pub fn press_keys(tab: BrowserTab, keys: Str) {
+  tab.focus(css(".stage"))
+  for key in keys.words() { tab.press(key) }
+}
+
 // A point on a shoot that's well clear of the wood that it forks from.
 pub fn spot_on(tree: Tree, id: Int) -> Point {
   pose = Layout(tree).pose(id)

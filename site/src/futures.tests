@@ -1,6 +1,7 @@
 import test_tabs { css, open_tab, role, wait }
 import ./driving {
-  click_on, color_on, first_garden, hover_over, open_with, saved_garden, second_branch, spot_on,
+  click_on, color_on, first_garden, hover_over, open_with, press_keys, saved_garden, second_branch,
+  spot_on, to_low,
 }
 import ./rules/calendar { date_of }
 import ./rules/garden { Garden }
@@ -21,16 +22,29 @@ test "the figures for a cut on a plain stem are those worked out by hand" {
   expect tab.texts(css(".untouched dd")) == ["2", "0", "1.1 mm"]
   expect tab.texts(css(".planned dd")) == ["2", "0", "1.1 mm"]
   expect tab.texts(css(".summary"))
-    == ["This cut takes off 1 shoot, and by then it wakes 1 bud that would have slept."]
+    == ["This cut takes off 1 shoot, and by summer, year 1, it wakes 1 bud that would have slept."]
   expect tab.texts(css(".change")) == ["95 → 100", "62 → 0"]
   bars = tab.bounding_boxes(css(".light-gauge span")).map(bar => bar.width)
   expect (bars[0] / bars[1]).is_near(0.95, 0.015)
-  expect tab.has_text(css(".fate"), "The one at the cut wakes in summer, year 1.")
+  expect tab.has_text(
+    css(".fate"),
+    "The one at the cut wakes in summer, year 1, with light 100 and hold 0.",
+  )
 
   tab.type("Seasons ahead", "0")
   expect tab.texts(css(".futures h2")) == ["Today"]
   expect tab.texts(css(".untouched dd"))[0] == "1" and tab.texts(css(".planned dd"))[0] == "0"
-  expect tab.has_text(css(".summary"), "no extra buds")
+  expect tab.has_text(css(".summary"), "by spring, year 1, it wakes no extra buds")
+}
+
+test "a bud that's short of waking on the gauges is given the light and hold that wake it later" {
+  tab = open_tab("/")
+  press_keys(tab, "{to_low} up up up up up")
+  expect tab.texts(css(".summary")) == [
+    "This cut takes off 10 shoots, and by autumn, year 10, it wakes 2 buds that would have slept.",
+  ]
+  expect tab.texts(css(".change")) == ["50 → 56", "73 → 18"]
+  expect tab.has_text(css(".fate"), "wakes in summer, year 8, with light 56 and hold 14.")
 }
 
 test "each future's figures are those of the tree that then grows" {

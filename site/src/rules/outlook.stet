@@ -45,16 +45,22 @@ fn reading(tree: Tree, joint: Int, sun: Sun) -> Reading {
   Reading { light: Light(tree, Layout(tree), sun).at(joint), hold: holds(tree).at(joint) }
 }
 
+// When a bud wakes, and the reading that wakes it, which is that of the season before.
+pub data Waking { season: Size, reading: Reading }
+
 // What a cut does at the joint where it's made.
-pub data Stump { shoots_removed: Int, before: Reading, after: Reading, wakes_in: Size? }
+pub data Stump { shoots_removed: Int, before: Reading, after: Reading, waking: Waking? }
 
 pub fn Stump.new(tree: Tree, branch: Int, forecast: [Tree], sun: Sun) -> Stump {
   joint = tree.shoot(branch).parent
+  wakes_in = Outlook(forecast, forecast.size - 1).woken.get(joint)
   Stump {
     shoots_removed: tree.shoots.size - forecast[0].shoots.size,
     before: reading(tree, joint, sun),
     after: reading(forecast[0], joint, sun),
-    wakes_in: Outlook(forecast, forecast.size - 1).woken.get(joint),
+    waking: wakes_in.map(season => {
+      Waking { season, reading: reading(forecast[season - 1 - tree.season], joint, sun) }
+    }),
   }
 }
 

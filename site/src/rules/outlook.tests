@@ -52,7 +52,7 @@ test "a stump tells how the cut changes its light and its hold" {
   stump = Stump(tree, 2, forecast(tree, :cut(2), Care {}), :overhead)
   expect stump.before == Reading { light: 95, hold: 62 }
   expect stump.after == Reading { light: 100, hold: 0 }
-  expect stump.shoots_removed == 1 and stump.wakes_in == 1
+  expect stump.shoots_removed == 1 and stump.waking == Waking { season: 1, reading: stump.after }
 }
 
 test "a stump tells how many shoots go, and the season when its bud then really wakes, if it does" {
@@ -63,7 +63,8 @@ test "a stump tells how many shoots go, and the season when its bud then really 
     trees = forecast(tree, :cut(branch), Care {})
     first = trees.first_where(it => it.children(joint).any(id => id >= tree.next_id))
     stump = Stump(tree, branch, trees, :overhead)
-    expect stump.wakes_in == first?.season
+    expect stump.waking?.season == first?.season
+    if stump.waking is some(it) { expect it.reading.light >= it.reading.hold + 40 }
     expect stump.shoots_removed == tree.ids().count(id => tree.is_within(id, branch))
     waits.add(first.map(it => it.season - tree.season))
   }

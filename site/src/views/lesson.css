@@ -3,7 +3,7 @@
   display: grid;
   align-content: start;
   gap: 0.45rem;
-  min-height: 9.6rem;
+  min-height: 10.8rem;
   padding: 0.7rem 0.85rem;
   border-radius: var(--radius);
   background: color-mix(in srgb, var(--foreground) 5%, transparent);

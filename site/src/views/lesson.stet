@@ -53,10 +53,10 @@ view Bending() {
 }
 
 view Wakening() {
+  "by {date_of(preview.untouched.tree.season).lower_ascii()}, it wakes "
   if preview.woken.is_empty() {
-    "by then it wakes no extra buds."
+    "no extra buds."
   } else {
-    "by then it wakes "
     <strong>{preview.woken.size.with_noun("bud", "buds")}</strong>
     " that would have slept."
   }
@@ -74,8 +74,9 @@ view BudAtCut(stump: Stump) {
   </dl>
   <p class="fate muted">
     "A bud needs {waking_margin} more light than hold. "
-    if stump.wakes_in is some(season) {
-      "The one at the cut wakes in {date_of(season).lower_ascii()}."
+    if stump.waking is some(waking) {
+      "The one at the cut wakes in {date_of(waking.season).lower_ascii()}, "
+      "with light {waking.reading.light} and hold {waking.reading.hold}."
     } else {
       "The one at the cut sleeps through all three years."
     }
