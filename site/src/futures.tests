@@ -132,3 +132,24 @@ test "the slider winds the ghosts back" {
   tab.type("Seasons ahead", "0")
   expect color_on(tab, ".ghosts", spot_on(later, 3)).a == 0
 }
+
+test "the futures open side by side, large enough to compare, and follow the slider there" {
+  tab = open_tab("/")
+  tab.resize(1280, 800)
+  press_keys(tab, to_low)
+  tab.click("Enlarge")
+  [left, right] = tab.bounding_boxes(css("dialog canvas")) else panic("there aren't two pictures")
+  expect left.width >= 450.0 and right.width >= 450.0
+  expect left.y == right.y and left.x + left.width < right.x
+  expect tab.bounding_boxes(css("dialog dl")).all(box => box.y + box.height < 800.0)
+  expect tab.texts(css("dialog dd")) == ["99", "1", "51.8 mm", "69", "0", "50.4 mm"]
+
+  tab.type(css("dialog input"), "4")
+  expect tab.texts(css("dialog header")) == ["In 1 year Autumn, year 8"]
+  enlarged = tab.texts(css("dialog dd"))
+
+  // Escape closes them, and doesn't let go of the branch.
+  tab.press("escape")
+  expect tab.count(role(:dialog)) == 0 and tab.is_enabled("Cut it")
+  expect tab.texts(css(".futures dd")) == enlarged and tab.value("Seasons ahead") == "4"
+}

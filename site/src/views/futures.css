@@ -9,9 +9,25 @@ h2 {
   font-weight: 500;
 }
 
+.controls {
+  display: flex;
+  align-items: center;
+  gap: 0.75rem;
+  margin: 0.1rem 0 0.25rem;
+}
+
 input {
-  width: 100%;
-  margin: 0.2rem 0 0.4rem;
+  flex: 1;
+  min-width: 0;
+  margin: 0;
+}
+
+.enlarged {
+  width: min(72rem, 94vw);
+  max-width: none;
+
+  .controls { margin-block: 0.5rem }
+  .pair { gap: min(2vw, 1.5rem) }
 }
 
 .pair {

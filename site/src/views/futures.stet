@@ -1,4 +1,6 @@
 // The two futures side by side, with a slider to choose how far ahead they are.
+import icons { Icon }
+import widgets/dialog
 import ../bench
 import ../paint/figure { Figure }
 import ../preview
@@ -10,6 +12,22 @@ import ./portrait { Portrait }
 import ./toolbox { ToolIcon }
 
 pub view Futures() {
+  var is_enlarged = false
+
+  <SideBySide class="futures" aria-label="Futures">
+    <button class="ghost small" on.click={@is_enlarged = true}>
+      <Icon name={icons.maximize_2}/>"Enlarge"
+    </button>
+  </SideBySide>
+  if @is_enlarged {
+    <dialog.Dialog class="enlarged" aria-label="The futures" on.close={@is_enlarged = false}>
+      <SideBySide><button on.click={@is_enlarged = false}>"Close"</button></SideBySide>
+    </dialog.Dialog>
+  }
+}
+
+// `children` is a button, which goes beside the slider.
+view SideBySide(children: view(), ...section) {
   live date = date_of(preview.untouched.tree.season)
   live when = if preview.seasons_ahead == 0 {
     "Today"
@@ -17,20 +35,23 @@ pub view Futures() {
     "In {span_of(preview.seasons_ahead)}"
   }
 
-  <section class="futures" aria-label="Futures">
+  <section ...>
     <header>
       <h2>{@when}</h2>
       <span class="muted">{@date}</span>
     </header>
-    <input
-      type="range"
-      aria-label="Seasons ahead"
-      aria-valuetext={@date}
-      min="0"
-      max={horizon}
-      value={preview.seasons_ahead}
-      on.input={preview.look_ahead(value)}
-    />
+    <div class="controls">
+      <input
+        type="range"
+        aria-label="Seasons ahead"
+        aria-valuetext={@date}
+        min="0"
+        max={horizon}
+        value={preview.seasons_ahead}
+        on.input={preview.look_ahead(value)}
+      />
+      children()
+    </div>
     <div class="pair">
       <Future
         class="untouched"
