@@ -57,4 +57,6 @@ h1 {
     border-left: 0;
     overflow-y: visible;
   }
+
+  h1 { order: -1 }
 }

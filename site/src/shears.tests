@@ -2,7 +2,7 @@ import json
 import test_tabs { css, open_blank_tab, open_tab, wait }
 import ./driving {
   click_on, color_on, first_garden, hover_over, low_branch, open_with, spot_on, pixel_of, point_to,
-  saved_garden, second_branch,
+  press_keys, saved_garden, second_branch, to_low,
 }
 import ./rules/garden { Garden }
 import ./rules/layout { Layout }
@@ -172,6 +172,21 @@ test "on a phone, a tap chooses a branch, and a swipe only scrolls" {
   tab.finger_move(css(".stage"), trunk.x, trunk.y - 80.0)
   tab.finger_up()
   expect tab.is_disabled("Cut it")
+}
+
+test "on a phone, the buttons are in reach, and cover no future wherever the page is scrolled" {
+  tab = open_tab("/")
+  height = each(560, 667, 800)
+  tab.resize(390, height)
+  tab.set_reduced_motion(true)
+  press_keys(tab, to_low)
+  expect tab.bounding_box("Cut it").y + tab.bounding_box("Cut it").height < F64(height)
+  for _ in 0..12 {
+    expect not tab.bounding_box(css(".decision")).overlaps(tab.bounding_box(css(".futures")))
+    tab.scroll_by(css("html"), 0.0, 40.0)
+  }
+
+  expect tab.bounding_box(css(".stage")).y < -400.0
 }
 
 test "a branch that's cut off falls and is gone, and doesn't fall at all if motion is unwelcome" {

@@ -4,8 +4,11 @@
   gap: 0.75rem;
 }
 
-/* On a phone, these stay in reach while the tree is in view. */
+/* On a phone, these stay in reach while the tree is in view. They're only pinned over what comes
+   before them, so there they come before the futures. */
 @media (max-width: 820px) {
+  .decision { order: -1 }
+
   .pending {
     position: sticky;
     bottom: 0;

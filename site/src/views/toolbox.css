@@ -5,6 +5,10 @@
   min-height: 2.6rem;
 }
 
+@media (max-width: 820px) {
+  .toolbox { order: -1 }
+}
+
 .segmented { flex: none }
 
 .hint {
