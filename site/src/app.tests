@@ -5,6 +5,7 @@ import ./paint/marks { scar_center }
 import ./rules/care { Care }
 import ./rules/garden { Garden }
 import ./rules/growth { grown }
+import ./rules/plan { Plan }
 import ./rules/point { Point }
 import ./rules/samples { tree_of }
 import ./rules/tree { Shoot, Tree }
@@ -69,7 +70,7 @@ test "after months away, two tabs that open find the three years that were previ
   tab.close()
   wait(2000h)
   (first, second) = (open_tab("/"), open_tab("/"))
-  expect saved_garden(first).tree == first_garden().preview(:cut(low_branch))[12]
+  expect saved_garden(first).tree == first_garden().preview(Plan.cut(low_branch))[12]
   expect second.texts(css(".date")) == ["Autumn, year 10"]
 }
 

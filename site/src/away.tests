@@ -4,6 +4,7 @@ import random
 import test_tabs { BrowserTab, css, open_blank_tab, open_tab, wait }
 import ./driving { click_on, first_garden, low_branch, open_with, saved_garden }
 import ./rules/garden { Garden }
+import ./rules/plan { Plan }
 import ./rules/samples { forked }
 
 with test_tabs
@@ -91,7 +92,7 @@ test "a stay and then months away bring the tree that the cut's preview showed" 
   wait(2000h)
   later = open_tab("/")
   expect date_on(later) == "Autumn, year 10"
-  expect saved_garden(later).tree == first_garden().preview(:cut(low_branch))[12]
+  expect saved_garden(later).tree == first_garden().preview(Plan.cut(low_branch))[12]
 }
 
 test "leaving keeps the tree and the chosen branch, even for a stay at another tab" {
@@ -137,7 +138,7 @@ test "a garden from before check-ins counts all the hours since it was last coun
   )
   tab.visit("/")
   expect date_on(tab) == "Spring, year 8"
-  expect saved_garden(tab).tree == first_garden().preview(:wait)[2]
+  expect saved_garden(tab).tree == first_garden().preview(Plan {})[2]
   hide_for(tab, 5h)
   expect date_on(tab) == "Summer, year 8"
 }

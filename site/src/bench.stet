@@ -7,9 +7,9 @@ import ./paint/figure { Figure }
 import ./rules/calendar { span_of }
 import ./rules/care { Feed, Sun }
 import ./rules/climbing { Step, climb }
-import ./rules/future { Plan }
 import ./rules/garden { Garden, check_in_interval }
 import ./rules/nursery { young_tree }
+import ./rules/plan { Plan }
 import ./rules/tree { Tree, base }
 import ./rules/wiring { most_bend }
 
@@ -101,13 +101,13 @@ pub fn carry_out() {
     return toasts.show("The tree has changed in another tab, so nothing was done.", kind: :warning)
   }
 
-  gallery.record(seen, planned, :wait)
-  if planned is :cut(id) { @cutting = Figure.of_branch(seen.tree, id, seen.care.sun) }
+  gallery.record(seen, planned, Plan {})
+  if planned.cuts(seen.tree) is [id] { @cutting = Figure.of_branch(seen.tree, id, seen.care.sun) }
 }
 
 // Decides against the plan, if there is one.
 pub fn leave_it() {
-  if @is_ready_to_decide and @plan is some(planned) { gallery.record(@garden, :wait, planned) }
+  if @is_ready_to_decide and @plan is some(planned) { gallery.record(@garden, Plan {}, planned) }
   let_go()
 }
 

@@ -6,6 +6,7 @@ import ./rules/garden { Garden }
 import ./rules/keepsake { Keepsake }
 import ./rules/layout { Layout }
 import ./rules/nursery { young_tree }
+import ./rules/plan { Plan }
 import ./rules/point { Point }
 import ./rules/tree { Tree }
 
@@ -25,7 +26,7 @@ pub fn saved_keepsake(tab: BrowserTab, key: Str) -> Keepsake? {
 pub fn pixel_of(tab: BrowserTab, point: Point) -> Point {
   box = tab.bounding_box(css(".scene"))
   garden = saved_garden(tab)
-  bounds = stage_bounds(garden.tree, garden.preview(:wait)[12])
+  bounds = stage_bounds(garden.tree, garden.preview(Plan {})[12])
   Camera(bounds, box.width, box.height).to_pixel(point)
 }
 

@@ -6,6 +6,7 @@ import ./driving {
 import ./rules/calendar { date_of }
 import ./rules/garden { Garden }
 import ./rules/layout { radius }
+import ./rules/plan { Plan }
 import ./rules/samples { forked, tree_of }
 import ./rules/tree { Shoot, Tree }
 
@@ -127,7 +128,7 @@ test "the slider winds the ghosts back" {
   wait(1s)
 
   // If it's left, the tip grows on above today's top.
-  later = Garden(tree_of([0, 1])).preview(:wait)[1]
+  later = Garden(tree_of([0, 1])).preview(Plan {})[1]
   expect color_on(tab, ".ghosts", spot_on(later, 3)).a > 0
   tab.type("Seasons ahead", "0")
   expect color_on(tab, ".ghosts", spot_on(later, 3)).a == 0

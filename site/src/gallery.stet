@@ -1,8 +1,8 @@
 // The shapes that have been passed up, which are kept in the browser.
 import storage
-import ./rules/future { Plan }
 import ./rules/garden { Garden }
 import ./rules/keepsake { Keepsake, key_of, key_prefix }
+import ./rules/plan { Plan }
 
 // A save that takes longer than this is taken to have failed.
 const saving_time = 5s
@@ -43,7 +43,7 @@ pub fn record(garden: Garden, taken: Plan, passed_up: Plan) {
 // Hangs a tree that's about to be given up. Returns true once it's on disk, and false, with
 // nothing hung, if it can't be saved.
 pub fn record_given_up(garden: Garden) -> Bool {
-  key = "given up {key_of(garden, :wait)}"
+  key = "given up {key_of(garden, Plan {})}"
   @kept.set(key, Keepsake {
     tree: garden.tree,
     sun: garden.care.sun,

@@ -2,6 +2,7 @@ import json
 import test_tabs { BrowserTab, css, open_tab, role }
 import ./driving { click_on, first_garden, hover_over, low_branch, second_branch }
 import ./rules/keepsake { Keepsake, key_prefix }
+import ./rules/plan { Plan }
 
 with test_tabs
 
@@ -75,8 +76,8 @@ test "a shape whose key is from before keys had the care still hangs, and comes 
   tab = open_tab("/")
   garden = first_garden()
   for id in [1, low_branch] {
-    keepsake = json.encode(Keepsake(garden, :wait, :cut(id), id))
-    tab.store_file("gallery/{key_prefix(garden.tree, :cut(id))}", keepsake.bytes)
+    keepsake = json.encode(Keepsake(garden, Plan {}, Plan.cut(id), id))
+    tab.store_file("gallery/{key_prefix(garden.tree, Plan.cut(id))}", keepsake.bytes)
   }
 
   tab.reload()

@@ -3,6 +3,7 @@ import test_tabs { css, open_tab, wait }
 import ./driving { click_on, first_garden, low_branch, open_with, saved_garden, saved_keepsake }
 import ./rules/garden { Garden }
 import ./rules/keepsake { key_of }
+import ./rules/plan { Plan }
 import ./rules/samples { forked }
 import ./rules/species { Species }
 
@@ -26,12 +27,12 @@ test "a new tree takes the pot, and the old one goes to the gallery" {
 
 test "the tree that's picked is planted, and the one that's given up hangs as it was" {
   var old_garden = Garden(forked())
-  old_garden.carry_out(:cut(4))
+  old_garden.carry_out(Plan.cut(4))
   tab = open_with(old_garden)
   species = each(Species.all)
   for target in ["New tree", species.label, "Plant it"] { tab.click(target) }
   expect saved_garden(tab).tree.species == species and not tab.is_visible("The nursery")
-  expect saved_keepsake(tab, "given up {key_of(old_garden, :wait)}")?.tree == old_garden.tree
+  expect saved_keepsake(tab, "given up {key_of(old_garden, Plan {})}")?.tree == old_garden.tree
 }
 
 test "looking round the nursery changes nothing" {
@@ -78,10 +79,10 @@ test "a tree stays in its pot if there's no room to hang it, and can be given up
 test "a tree that another tab has changed unheard is hung as it now is" {
   tab = open_tab("/")
   var later = first_garden()
-  later.carry_out(:cut(low_branch))
+  later.carry_out(Plan.cut(low_branch))
   for target in ["New tree", "Black pine"] { tab.click(target) }
   tab.store(:local, "garden", json.encode(later), is_heard: false)
   tab.click("Plant it")
   expect saved_garden(tab).tree.species == :pine
-  expect saved_keepsake(tab, "given up {key_of(later, :wait)}")?.tree == later.tree
+  expect saved_keepsake(tab, "given up {key_of(later, Plan {})}")?.tree == later.tree
 }

@@ -4,12 +4,13 @@ import ./paint/figure { Figure }
 import ./paint/ghost { Ghosts }
 import ./rules/future { horizon }
 import ./rules/outlook { Outlook, Stump }
+import ./rules/plan { Plan }
 
 pub var seasons_ahead: Size = horizon
 
 pub fn look_ahead(seasons: Size) { @seasons_ahead = min(seasons, horizon) }
 
-pub live untouched_forecast = bench.garden.preview(:wait)
+pub live untouched_forecast = bench.garden.preview(Plan {})
 pub live planned_forecast = bench.plan.map(plan => bench.garden.preview(plan))
 
 pub live untouched = Outlook(@untouched_forecast, @seasons_ahead)
@@ -22,8 +23,8 @@ pub live planned_figure = @planned.map(outlook => Figure(outlook.tree, bench.gar
 pub live shared_bounds =
   @untouched_figure.bounds.joined(@planned_figure?.bounds else bench.today.bounds)
 
-pub live stump = match (bench.plan, @planned_forecast) {
-  (some(:cut(branch)), some(forecast)) =>
+pub live stump = match (bench.tool, bench.branch, @planned_forecast) {
+  (:shears, some(branch), some(forecast)) =>
     some(Stump(bench.garden.tree, branch, forecast, bench.garden.care.sun))
   else => none
 }

@@ -5,11 +5,12 @@ import ./driving { open_with, saved_garden, saved_keepsake }
 import ./rules/calendar { date_of }
 import ./rules/care { Care, Feed, Sun }
 import ./rules/climbing { Step, climb }
-import ./rules/future { Plan, worked }
+import ./rules/future { worked }
 import ./rules/garden { Garden }
 import ./rules/growth { grown }
 import ./rules/keepsake { key_of }
 import ./rules/layout { radius }
+import ./rules/plan { Plan }
 import ./rules/samples { forked }
 import ./rules/tree { Tree }
 import ./rules/wiring { most_bend }
@@ -83,7 +84,7 @@ fn expect_agreement(tab: BrowserTab, model: Model) {
   garden = saved_garden(tab)
   expect garden.tree == model.tree and garden.care == model.care
   expect tab.texts(css(".date")) == [date_of(model.tree.season)]
-  expect tab.texts(css(".untouched dd")) == model.figures(:wait)
+  expect tab.texts(css(".untouched dd")) == model.figures(Plan {})
   expect tab.texts(css(".planned dd")) == (model.plan().map(plan => model.figures(plan)) else [])
   expect tab.is_visible("Gallery ({model.gallery.size})")
 }
@@ -124,12 +125,12 @@ fn end(tab: BrowserTab, edit model: Model, ending: Ending) {
     :carry_out => {
       tab.press("enter")
       planned = plan else return
-      model.decide(planned, :wait)
+      model.decide(planned, Plan {})
       model.tree = worked(model.tree, planned)
     }
     :leave_it | :wait => {
       tab.press(if ending == :wait { "n" } else { "l" })
-      if plan is some(planned) { model.decide(:wait, planned) }
+      if plan is some(planned) { model.decide(Plan {}, planned) }
       if ending == :wait { model.pass(1) }
     }
     :let_go => tab.press("escape")

@@ -6,6 +6,7 @@ import ./driving {
 }
 import ./rules/garden { Garden }
 import ./rules/layout { Layout }
+import ./rules/plan { Plan }
 import ./rules/point { Point }
 import ./rules/samples { forked }
 
@@ -52,7 +53,7 @@ test "a cut takes the branch that was clicked, though the pointer has crossed ot
   hover_over(tab, second_branch)
   tab.double_click("Cut it")
   tree = saved_garden(tab).tree
-  expect tree == first_garden().preview(:cut(low_branch))[0]
+  expect tree == first_garden().preview(Plan.cut(low_branch))[0]
   expect not tree.shoots.has(low_branch + 3) and tree.shoots.has(second_branch)
 }
 
@@ -60,7 +61,7 @@ test "three years after a cut, the tree is the one that was previewed" {
   set_time_limit(120s)
   tab = open_tab("/")
   tab.click("Right")
-  preview = saved_garden(tab).preview(:cut(second_branch))
+  preview = saved_garden(tab).preview(Plan.cut(second_branch))
   click_on(tab, second_branch)
   tab.click("Cut it")
   for _ in 0..12 { tab.click(css(".almanac button")) }
@@ -85,7 +86,7 @@ test "sliding off the Cut button, and letting go over the trunk, leaves the shea
   hover_over(tab, 3)
   tab.pointer_up()
   tab.click("Cut it")
-  expect saved_garden(tab).tree.ids() == first_garden().preview(:cut(low_branch))[0].ids()
+  expect saved_garden(tab).tree.ids() == first_garden().preview(Plan.cut(low_branch))[0].ids()
 }
 
 test "only a press that begins on the stage, with the shears, can move them or let the branch go" {
@@ -116,7 +117,7 @@ test "when two tabs hold shears to one tree, the first cut makes the other let g
   click_on(second, second_branch)
   first.click("Cut it")
   expect second.is_disabled("Cut it")
-  expect saved_garden(second).tree == first_garden().preview(:cut(low_branch))[0]
+  expect saved_garden(second).tree == first_garden().preview(Plan.cut(low_branch))[0]
 }
 
 test "a cut isn't made on a tree that changed behind this tab's back" {
@@ -147,7 +148,7 @@ test "changing the care lets go of a branch that another tab has cut off unheard
   tab = open_tab("/")
   click_on(tab, low_branch + 2)
   var pruned = first_garden()
-  pruned.carry_out(:cut(low_branch))
+  pruned.carry_out(Plan.cut(low_branch))
   tab.store(:local, "garden", json.encode(pruned), is_heard: false)
   tab.click("Rich")
   expect tab.is_disabled("Cut it") and tab.has_text(css(".facts"), "1 scar")
@@ -165,7 +166,7 @@ test "on a phone, a tap chooses a branch, and a swipe only scrolls" {
   button = tab.bounding_box("Cut it")
   expect button.y + button.height < 800.0
   tab.tap("Cut it")
-  expect saved_garden(tab).tree == first_garden().preview(:cut(low_branch + 1))[0]
+  expect saved_garden(tab).tree == first_garden().preview(Plan.cut(low_branch + 1))[0]
 
   trunk = pixel_of(tab, spot_on(first_garden().tree, 2))
   tab.finger_down(css(".stage"), trunk.x, trunk.y)

@@ -8,6 +8,7 @@ import ./paint/figure { Figure }
 import ./paint/tools { knob_of }
 import ./rules/garden { Garden }
 import ./rules/layout { Layout }
+import ./rules/plan { Plan }
 import ./rules/point { Point }
 import ./rules/samples { tree_of }
 import ./rules/tree { Shoot }
@@ -64,7 +65,7 @@ test "a wired branch takes no second wire, and grows as it was previewed" {
   expect tab.is_visible("This branch is already wired, until autumn, year 8.")
   expect tab.is_disabled("Wire it")
   for _ in 0..5 { tab.click(css(".almanac button")) }
-  expect saved_garden(tab).tree == first_garden().preview(:wire(second_branch, 25))[5]
+  expect saved_garden(tab).tree == first_garden().preview(Plan.wire(second_branch, 25))[5]
 }
 
 test "a touch that's interrupted leaves the bend as it was" {
@@ -144,7 +145,7 @@ test "a wire shows on a short twig at a fork" {
   tree.season = 3
   var garden = Garden(tree)
   expect not shows_wire(open_with(garden), 3)
-  garden.carry_out(:wire(3, -10))
+  garden.carry_out(Plan.wire(3, -10))
   expect shows_wire(open_with(garden), 3)
 }
 

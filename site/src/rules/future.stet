@@ -1,25 +1,18 @@
 // What a tree would become.
-import json { Json }
 import ./calendar { seasons_a_year }
 import ./care { Care }
 import ./growth { grown }
-import ./tree { Tree, is_cut_from }
-import ./wiring { bend, is_bent_from }
+import ./plan { Plan }
+import ./tree { Tree }
+import ./wiring { bend }
 
 // How many seasons a preview looks ahead.
 pub const horizon = 3 * seasons_a_year
 
-pub type Plan = wait | cut(branch: Int) | wire(branch: Int, degrees: Int)
-pub Plan is Json
-
-// The tree just after a plan is carried out.
+// The tree just after a plan is carried out. Cuts come first. Wires go on what's left, outermost
+// first, so that an inner one stops short of an outer one.
 pub fn worked(take tree: Tree, plan: Plan) -> Tree {
   spec before = old tree
-  claim match plan {
-    :wait => identical(result, before)
-    :cut(branch) => is_cut_from(before, result, branch)
-    :wire(branch, degrees) => is_bent_from(before, result, branch, degrees)
-  }
 
   // No work makes time pass, or disturbs a scar on the wood that it leaves.
   claim result.season == before.season
@@ -27,11 +20,9 @@ pub fn worked(take tree: Tree, plan: Plan) -> Tree {
     before.shoots.get(id) is some(was) and shoot.scars.starts_with(was.scars)
   }
 
-  match plan {
-    :wait => {}
-    :cut(branch) => tree.cut(branch)
-    :wire(branch, degrees) => bend(edit tree, branch, degrees)
-  }
+  (cuts, wires) = (plan.cuts(tree), plan.wires(tree))
+  for branch in cuts { tree.cut(branch) }
+  for (branch, degrees) in reverse wires { bend(edit tree, branch, degrees) }
 
   tree
 }

@@ -1,8 +1,9 @@
 // The real tree, and all that can happen to it.
 import json { Json }
 import ./care { Care }
-import ./future { Plan, aged, forecast, horizon, worked }
+import ./future { aged, forecast, horizon, worked }
 import ./growth { grown }
+import ./plan { Plan }
 import ./tree { Tree }
 
 // How much of the keeper's time away makes one of the tree's seasons.

@@ -11,7 +11,13 @@ fn reloaded(garden: Garden) -> Garden {
 test "a preview comes true, even if the tree is saved and loaded every season" {
   var garden = Garden(young_tree(2))
   garden.care = Care { sun: each(Sun.all), feed: each(Feed.all) }
-  plan = each(Plan.wait, Plan.cut(1), Plan.cut(16), Plan.wire(14, -30))
+  plan = each(
+    Plan {},
+    Plan.cut(1),
+    Plan.cut(16),
+    Plan.wire(14, -30),
+    Plan.cut(16).marked(14, :wire(-30)),
+  )
   preview = garden.preview(plan)
   garden.carry_out(plan)
   for tree in preview {
@@ -39,7 +45,7 @@ test "a tree of each species reads back as itself" {
 
 test "other care brings another future" {
   var garden = Garden(young_tree(2))
-  preview = garden.preview(:wait)
+  preview = garden.preview(Plan {})
   garden.care = each(Care { sun: :left }, Care { feed: :rich })
   garden.pass_seasons(horizon)
   expect garden.tree != preview[horizon]

@@ -1,9 +1,10 @@
 // A shape that the tree might have had, as it's kept in the gallery.
 import json { Json }
 import ./care { Sun }
-import ./future { Plan, aged, horizon, worked }
+import ./future { aged, horizon, worked }
 import ./garden { Garden }
 import ./genes { mixed }
+import ./plan { Plan }
 import ./tree { Tree }
 
 // What would have had to be different.
@@ -13,6 +14,8 @@ pub table Road | title: Str {
   cut          | "Had you cut it"
   wired        | "Had you wired it"
   given_up     | "The tree you gave up"
+  unplanned    | "Had you not carried out the plan"
+  planned      | "Had you carried out the plan"
 }
 
 Road is Json
@@ -30,17 +33,38 @@ pub fn Keepsake.new(garden: Garden, taken: Plan, passed_up: Plan, number: Size) 
   Keepsake {
     tree: garden.preview(passed_up)[horizon],
     sun: garden.care.sun,
-    road: road_not_taken(taken, passed_up),
+    road: road_not_taken(Work(garden.tree, taken), Work(garden.tree, passed_up)),
     decided_in: garden.tree.season,
     number,
   }
 }
 
-table road_not_taken(taken: Plan, passed_up: Plan) -> Road {
-  _           | :cut(_)     => :cut
-  _           | :wire(_, _) => :wired
-  :wire(_, _) | :wait       => :unwired
-  _           | :wait       => :uncut
+// What a plan does to a tree. Keys are made from its JSON, so that mustn't change.
+type Work =
+  | wait
+  | cut(branch: Int)
+  | wire(branch: Int, degrees: Int)
+  | several(List<Int>, List<(Int, Int)>)
+
+Work is Json
+
+fn Work.new(tree: Tree, plan: Plan) -> Work {
+  (cuts, wires) = (plan.cuts(tree), plan.wires(tree))
+  match (cuts[..], wires[..]) {
+    ([], []) => :wait
+    ([branch], []) => :cut(branch)
+    ([], [(branch, degrees)]) => :wire(branch, degrees)
+    else => :several(cuts, wires)
+  }
+}
+
+table road_not_taken(taken: Work, passed_up: Work) -> Road {
+  _              | :cut(_)        => :cut
+  _              | :wire(_, _)    => :wired
+  _              | :several(_, _) => :planned
+  :several(_, _) | :wait          => :unplanned
+  :wire(_, _)    | :wait          => :unwired
+  _              | :wait          => :uncut
 }
 
 // A key has all that decides a future, so each hangs once, and none takes another's place.
@@ -52,5 +76,5 @@ pub fn key_of(garden: Garden, plan: Plan) -> Text {
 pub fn key_prefix(tree: Tree, plan: Plan) -> Text {
   var hash: u32 = 0
   for byte in json.encode(tree).bytes { hash = mixed(hash, byte) }
-  "{tree.season} {hash} {json.encode(plan)}"
+  "{tree.season} {hash} {json.encode(Work(tree, plan))}"
 }

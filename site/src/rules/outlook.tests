@@ -2,12 +2,13 @@ import ./buds { waking }
 import ./calendar { season_of }
 import ./care { Care }
 import ./future { forecast }
+import ./plan { Plan }
 import ./samples { Chore, forked, maple, tended, tree_of }
 
 test "an outlook has only the buds on today's wood, from the season when each wakes" {
   // The tip holds every bud but the lowest, until it's cut off.
-  left = forecast(tree_of([0, 1]), :wait, Care {})
-  cut = forecast(tree_of([0, 1]), :cut(2), Care {})
+  left = forecast(tree_of([0, 1]), Plan {}, Care {})
+  cut = forecast(tree_of([0, 1]), Plan.cut(2), Care {})
   expect Outlook(cut, 0).woken.is_empty()
   expect Outlook(left, 1).woken.keys() == [0]
   expect Outlook(cut, 12).woken.map((id, season) => (id, season)) == [(0, 1), (1, 1)]
@@ -16,7 +17,7 @@ test "an outlook has only the buds on today's wood, from the season when each wa
 }
 
 test "a side branch that's already there isn't counted as waking" {
-  expect not Outlook(forecast(forked(), :wait, Care {}), 12).woken.has(1)
+  expect not Outlook(forecast(forked(), Plan {}, Care {}), 12).woken.has(1)
 }
 
 test "the buds that an outlook lights are those of today's that then wake, each when it first does" (
@@ -25,7 +26,7 @@ test "the buds that an outlook lights are those of today's that then wake, each 
   ahead: u8,
 ) {
   today = tended(maple, chores)
-  (trees, seasons) = (forecast(today, :wait, care), Int(ahead) % 13)
+  (trees, seasons) = (forecast(today, Plan {}, care), Int(ahead) % 13)
   var expected = Map<Int, Size>()
   for tree in trees[..seasons] {
     if not season_of(tree.season + 1).is_growing() { continue }
@@ -49,7 +50,7 @@ test "losses add up from season to season" {
 
 test "a stump tells how the cut changes its light and its hold" {
   tree = tree_of([0, 1])
-  stump = Stump(tree, 2, forecast(tree, :cut(2), Care {}), :overhead)
+  stump = Stump(tree, 2, forecast(tree, Plan.cut(2), Care {}), :overhead)
   expect stump.before == Reading { light: 95, hold: 62 }
   expect stump.after == Reading { light: 100, hold: 0 }
   expect stump.shoots_removed == 1 and stump.waking == Waking { season: 1, reading: stump.after }
@@ -60,7 +61,7 @@ test "a stump tells how many shoots go, and the season when its bud then really 
   var waits = Set<Int?>()
   for branch in tree.ids()[1..] {
     joint = tree.shoot(branch).parent
-    trees = forecast(tree, :cut(branch), Care {})
+    trees = forecast(tree, Plan.cut(branch), Care {})
     first = trees.first_where(it => it.children(joint).any(id => id >= tree.next_id))
     stump = Stump(tree, branch, trees, :overhead)
     expect stump.waking?.season == first?.season

@@ -2,6 +2,7 @@
 import ./care { Care }
 import ./growth { grown }
 import ./nursery { young_tree }
+import ./plan { Plan }
 import ./tree { Shoot, Tree }
 import ./wiring { bend }
 
@@ -42,6 +43,17 @@ pub fn tended(take tree: Tree, chores: [Chore]) -> Tree {
   }
 
   tree
+}
+
+// Each pick chooses a shoot, and has a bend if it's for a wire.
+pub fn any_plan(tree: Tree, picks: [(u8, i8?)]) -> Plan {
+  var plan = Plan {}
+  for (pick, bend_by) in picks {
+    id = tree.ids()[Int(pick) % tree.shoots.size]
+    plan = plan.marked(id, if bend_by is some(degrees) { :wire(degrees) } else { :cut })
+  }
+
+  plan
 }
 
 // The first tree, which is large enough to shade itself.

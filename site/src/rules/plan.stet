@@ -1,0 +1,64 @@
+// The cuts and wires that are marked on a tree, and which of them count.
+import json { Json }
+import ./tree { Tree, base, descends }
+
+// A bend is in degrees clockwise.
+pub type Mark = cut | wire(degrees: Int)
+pub Mark is Json
+
+// Each marked branch has one mark. A plan with none leaves the tree alone.
+pub data Plan { marks: Map<Int, Mark> = Map() }
+pub Plan is Json
+
+pub fn Plan.cut(branch: Int) -> Plan { Plan {}.marked(branch, :cut) }
+pub fn Plan.wire(branch: Int, degrees: Int) -> Plan { Plan {}.marked(branch, :wire(degrees)) }
+
+pub fn Plan.marked(take self, branch: Int, mark: Mark) -> Plan {
+  claim result.marks.get(branch) == mark
+  claim every id: Int { id == branch or result.marks.get(id) == (old @marks).get(id) }
+
+  @marks[branch] = mark
+  self
+}
+
+// Whether a shoot is marked for cutting, or descends from a branch that is.
+pub spec fn is_cut_off(tree: Tree, plan: Plan, id: Int) -> Bool {
+  any branch, mark in plan.marks {
+    mark == :cut and branch != base and descends(tree, id, branch)
+  }
+}
+
+pub fn Plan.cuts_off(self, tree: Tree, id: Int) -> Bool {
+  claim result == is_cut_off(tree, self, id)
+
+  var at = id
+  loop {
+    invariant is_cut_off(tree, self, at) == is_cut_off(tree, self, id)
+
+    shoot = tree.shoots.get(at) else return false
+    if at == base { return false }
+    if @marks.get(at) == :cut { return true }
+    at = shoot.parent
+  }
+}
+
+// A mark is idle if it's on wood that another mark cuts off.
+pub fn Plan.is_idle(self, tree: Tree, id: Int) -> Bool {
+  not tree.is_branch(id) or @cuts_off(tree, tree.shoot(id).parent)
+}
+
+// The branches whose cuts count, each before any that's younger.
+pub fn Plan.cuts(self, tree: Tree) -> List<Int> {
+  tree.ids().filter(id => @marks.get(id) == :cut and not @is_idle(tree, id))
+}
+
+// The branches whose wires count, in the same order, with their bends.
+pub fn Plan.wires(self, tree: Tree) -> List<(Int, Int)> {
+  tree.ids().filter_map(id => {
+    if @marks.get(id) is some(:wire(degrees)) and not @is_idle(tree, id) {
+      (id, degrees)
+    } else {
+      none
+    }
+  })
+}
