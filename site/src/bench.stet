@@ -11,13 +11,10 @@ import ./rules/garden { Garden, check_in_interval }
 import ./rules/nursery { young_tree }
 import ./rules/plan { Plan }
 import ./rules/tree { Tree, base }
-import ./rules/wiring { most_bend }
+import ./rules/wiring { most_stepped_bend }
 
 // Everyone starts with the same tree, which was chosen for its looks.
 const first_seed = 2
-
-// A bend is a multiple of this many degrees.
-pub const bend_step = 5
 
 pub table Tool | label: Str | verb: Str {
   shears       | "Shears"   | "cut"
@@ -54,7 +51,7 @@ pub live today = Figure(@garden.tree, @garden.care.sun)
 
 pub live branch = if @chosen is none { @hovered } else { @chosen }
 pub live held_piece = @today.pieces.first_where(piece => piece.id == @branch)
-pub live bend_limit = most_bend(@garden.tree, @chosen else base) / bend_step * bend_step
+pub live bend_limit = most_stepped_bend(@garden.tree, @chosen else base)
 
 // What would be done to that branch. It's only ever previewed, until `carry_out` is called.
 pub live plan: Plan? = match (@tool, @branch) {

@@ -2,6 +2,7 @@
 import widgets/shortcuts { Command, Listener }
 import ./bench { Tool }
 import ./rules/climbing { Step }
+import ./rules/wiring { bend_step }
 
 pub type Action = climb(Step) | pick_up(Tool) | bend(Int) | carry_out | leave_it | let_go | wait
 
@@ -17,8 +18,8 @@ pub const on_the_tree: List<Command<Action>> = [
 pub const anywhere: List<Command<Action>> = [
   Command { id: :pick_up(:shears), label: "Pick up the shears", keys: "s" },
   Command { id: :pick_up(:wire), label: "Pick up the wire", keys: "w" },
-  Command { id: :bend(-bench.bend_step), label: "Bend counterclockwise", keys: "," },
-  Command { id: :bend(bench.bend_step), label: "Bend clockwise", keys: "." },
+  Command { id: :bend(-bend_step), label: "Bend counterclockwise", keys: "," },
+  Command { id: :bend(bend_step), label: "Bend clockwise", keys: "." },
   Command { id: :leave_it, label: "Leave it", keys: "l" },
   Command { id: :let_go, label: "Let go without deciding", keys: "escape" },
   Command { id: :wait, label: "Wait for the next season", keys: "n" },

@@ -3,7 +3,7 @@ import json { Json }
 import ./care { Care }
 import ./future { aged, forecast, horizon, worked }
 import ./growth { grown }
-import ./plan { Plan }
+import ./plan { Mark, Plan, is_fitted_from }
 import ./tree { Tree }
 
 // How much of the keeper's time away makes one of the tree's seasons.
@@ -20,6 +20,8 @@ type PartSeasonMs = Int where 0 <= it < season_length.ms()
 pub type Garden {
   pub readonly tree: Tree,
   pub care: Care,
+  // The work that's marked, and waiting to be carried out.
+  pub readonly plan: Plan = Plan {},
   // The time before this has been turned into seasons or spent at the page, by the clock as it last
   // read. It's `left_over_ms` before that reading.
   counted_until: Moment? = none,
@@ -33,6 +35,9 @@ pub type Garden {
   // However many seasons pass, wood that has scars stays on the tree, and so do they.
   claim every method except [replant, carry_out] { keeps_scarred_wood(old @tree, @tree) }
 
+  // No mark outlasts its branch.
+  claim every id, _ in @plan.marks { @tree.is_branch(id) }
+
 pub Garden is Json
 
 spec fn keeps_scarred_wood(before: Tree, after: Tree) -> Bool {
@@ -43,8 +48,36 @@ spec fn keeps_scarred_wood(before: Tree, after: Tree) -> Bool {
 
 pub fn Garden.new(take tree: Tree, care: Care = Care {}) -> Garden { Garden { tree, care } }
 
+// All that a preview depends on.
+pub fn Garden.without_time(self) -> Garden { Garden { tree: @tree, care: @care, plan: @plan } }
+
+pub fn Garden.mark(edit self, branch: Int, mark: Mark) {
+  require @tree.is_branch(branch)
+  claim identical(self, Garden { ..old self, plan: @plan })
+  claim every id: Int {
+    @plan.marks.get(id) == if id == branch { some(mark) } else { (old @plan).marks.get(id) }
+  }
+
+  @plan = @plan.marked(branch, mark)
+}
+
+pub fn Garden.unmark(edit self, branch: Int) {
+  claim identical(self, Garden { ..old self, plan: @plan })
+  claim every id: Int {
+    @plan.marks.get(id) == if id == branch { none } else { (old @plan).marks.get(id) }
+  }
+
+  @plan.marks.swap_remove(branch)
+}
+
+pub fn Garden.clear_marks(edit self) {
+  claim identical(self, Garden { ..old self, plan: @plan }) and @plan.marks.is_empty()
+
+  @plan = Plan {}
+}
+
 pub fn Garden.replant(edit self, take tree: Tree, now: Moment) {
-  claim identical(@tree, old tree) and @care == old @care
+  claim identical(@tree, old tree) and @care == old @care and @plan.marks.is_empty()
 
   // A tree only grows for the time since it was planted, and a slow clock is still remembered.
   claim @counted_until == now and @left_over_ms == 0
@@ -53,6 +86,7 @@ pub fn Garden.replant(edit self, take tree: Tree, now: Moment) {
       and @set_back_ms <= old @set_back_ms + max(since.ms() - now.ms(), 0)
   }
 
+  @clear_marks()
   @tree = tree
   @left_over_ms = 0
   _ = @count_up_to(now)
@@ -70,19 +104,26 @@ pub fn Garden.preview(self, plan: Plan) -> List<Tree> {
 }
 
 pub fn Garden.carry_out(edit self, plan: Plan) {
-  claim identical(self, Garden { ..old self, tree: worked(old @tree, plan) })
+  claim identical(self, Garden { ..old self, tree: worked(old @tree, plan), plan: @plan })
+  claim @plan.marks.is_empty()
 
+  @clear_marks()
   @tree = worked(@tree, plan)
 }
 
 pub fn Garden.pass_seasons(edit self, count: Size) {
-  claim identical(self, Garden { ..old self, tree: aged(old @tree, old @care, count) })
+  claim identical(self, Garden { ..old self, tree: aged(old @tree, old @care, count), plan: @plan })
+  claim is_fitted_from(old @plan, @plan, @tree)
 
+  var tree = copy @tree
   for season in 0..count {
-    invariant identical(self, Garden { ..old self, tree: aged(old @tree, old @care, season) })
+    invariant identical(tree, aged(@tree, @care, season))
 
-    @tree = grown(@tree, @care)
+    tree = grown(tree, @care)
   }
+
+  @plan = @plan.fitted_to(tree)
+  @tree = tree
 }
 
 // How long it is since the clock was last read, which is negative if it has been set back.
@@ -97,6 +138,7 @@ spec fn is_in_range(now: Moment) -> Bool { now - season_length + season_length =
 // Notes that the keeper has been at the page until now, and whether they're staying.
 pub fn Garden.check_in(edit self, now: Moment, is_staying: Bool) {
   claim identical(@tree, old @tree) and @care == old @care and @is_attended == is_staying
+  claim identical(@plan, old @plan)
 
   // However long they stayed, the hours left over are kept, and the next absence starts from now.
   claim @left_over_ms == old @left_over_ms
@@ -115,6 +157,7 @@ pub fn Garden.check_in(edit self, now: Moment, is_staying: Bool) {
 // The keeper has come to one of the page's tabs. Returns how many seasons that brings.
 pub fn Garden.arrive(edit self, now: Moment) -> Size {
   claim identical(@tree, aged(old @tree, old @care, result)) and @care == old @care
+  claim is_fitted_from(old @plan, @plan, @tree) or (result == 0 and identical(@plan, old @plan))
   claim @is_attended and if is_in_range(now) { @ms_since_seen(now) == 0 }
 
   // They were away since the last check-in, unless they were staying and the next isn't overdue.
@@ -150,6 +193,7 @@ pub fn Garden.arrive(edit self, now: Moment) -> Size {
 // Lets the seasons pass that are due after an absence, and returns how many there were.
 fn Garden.come_back(edit self, now: Moment) -> Size {
   claim identical(@tree, aged(old @tree, old @care, result)) and @care == old @care
+  claim is_fitted_from(old @plan, @plan, @tree)
 
   // Each whole six hours brings a season, and the hours that are left over count toward the next.
   // Those that were counted before the clock was set back aren't counted again.

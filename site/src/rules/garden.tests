@@ -1,8 +1,9 @@
 import json
 import ./care { Feed, Sun }
 import ./nursery { young_tree }
-import ./samples { Chore, maple, tended, tree_of }
+import ./samples { Chore, any_plan, maple, tended, tree_of }
 import ./species { Species }
+import ./wiring { most_bend }
 
 fn reloaded(garden: Garden) -> Garden {
   json.try_decode<Garden>(json.encode(garden)) else panic("a saved garden didn't read back")
@@ -36,6 +37,33 @@ test "saving and loading change nothing, not even the order in which buds wake" 
   for hours in [0, 1] { _ = garden.arrive(Clock.now() + 1h * hours) }
   loaded = reloaded(garden)
   expect loaded == garden and loaded.tree.shoots.keys() == garden.tree.shoots.keys()
+}
+
+test "marks wait through seasons and saves, as far as their wood can still take them" (
+  picks: List<(u8, i8?)>,
+  care: Care,
+  seasons: u8,
+) {
+  var garden = Garden(maple, care: care), unmarked = Garden(maple, care: care)
+  plan = any_plan(maple, picks)
+  for id, mark in plan.marks {
+    if id != 0 { garden.mark(id, mark) }
+  }
+
+  garden = reloaded(garden)
+  garden.pass_seasons(Int(seasons) % 13)
+  unmarked.pass_seasons(Int(seasons) % 13)
+  expect garden.tree == unmarked.tree and reloaded(garden) == garden
+  left = plan.marks.keys().filter(id => id != 0 and garden.tree.shoots.has(id))
+  expect garden.plan.marks.keys().sorted() == left.sorted()
+  for id in left {
+    var expected = copy plan.marks[id]
+    while expected is :wire(degrees) and degrees.abs() > most_bend(garden.tree, id) / 5 * 5 {
+      expected = :wire(if degrees > 0 { degrees - 1 } else { degrees + 1 })
+    }
+
+    expect garden.plan.marks[id] == expected
+  }
 }
 
 test "a tree of each species reads back as itself" {

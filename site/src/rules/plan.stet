@@ -1,6 +1,7 @@
 // The cuts and wires that are marked on a tree, and which of them count.
 import json { Json }
 import ./tree { Tree, base, descends }
+import ./wiring { most_stepped_bend }
 
 // A bend is in degrees clockwise.
 pub type Mark = cut | wire(degrees: Int)
@@ -61,4 +62,32 @@ pub fn Plan.wires(self, tree: Tree) -> List<(Int, Int)> {
       none
     }
   })
+}
+
+// Whether `after` has the marks of `before`, as far as this tree can still take them.
+pub spec fn is_fitted_from(before: Plan, after: Plan, tree: Tree) -> Bool {
+  every id: Int {
+    limit = most_stepped_bend(tree, id)
+    match before.marks.get(id) {
+      some(:cut) if tree.is_branch(id) => after.marks.get(id) == :cut
+      some(:wire(was)) if tree.is_branch(id) =>
+        after.marks.get(id) is some(:wire(degrees)) and degrees == max(-limit, min(was, limit))
+      else => not after.marks.has(id)
+    }
+  }
+}
+
+// A twig that has fallen loses its mark, and a bend shrinks to what its wood now allows.
+pub fn Plan.fitted_to(take self, tree: Tree) -> Plan {
+  claim is_fitted_from(old self, result, tree)
+
+  @marks.retain((id, _) => tree.is_branch(id))
+  for id, edit mark in @marks {
+    if mark is :wire(degrees) {
+      limit = most_stepped_bend(tree, id)
+      mark = :wire(degrees.clamp(-limit, limit))
+    }
+  }
+
+  self
 }

@@ -7,6 +7,9 @@ import ./tree { Shoot, Tree, Wire, base, descends }
 // One wire covers this many shoots, and they share the bend.
 const wire_span = 4
 
+// The keeper chooses a bend that's a multiple of this many degrees.
+pub const bend_step = 5
+
 // A wire leaves its mark on wood whose radius grows by this many millimeters under it.
 const biting_growth = 0.5
 
@@ -48,6 +51,13 @@ pub fn most_bend(tree: Tree, branch: Int) -> Size {
 
   if not tree.is_branch(branch) or tree.shoot(branch).wire is not none { return 0 }
   (90.0 - 4.0 * radius(tree.shoot(branch).wood)).to_int_clamped(10, 80)
+}
+
+// The end of the Bend slider.
+pub fn most_stepped_bend(tree: Tree, branch: Int) -> Size {
+  claim result % 5 == 0 and 0 <= most_bend(tree, branch) - result < 5
+
+  most_bend(tree, branch) / bend_step * bend_step
 }
 
 // Wiring neither adds a shoot nor takes one away. It only touches the branch's own unwired shoots,

@@ -4,6 +4,7 @@ import ../preview
 import ../rules/buds { waking_margin }
 import ../rules/calendar { date_of, seasons_a_year }
 import ../rules/outlook { Stump }
+import ../rules/wiring { bend_step }
 
 pub view Lesson() {
   <section class="lesson" aria-label="What it would do" aria-live="polite">
@@ -36,7 +37,7 @@ view Bending() {
       aria-label="Bend"
       min={-bench.bend_limit}
       max={bench.bend_limit}
-      step={bench.bend_step}
+      step={bend_step}
       value={bench.bend}
       on.input={bench.set_bend(value)}
     />

@@ -1,5 +1,6 @@
 import ../bench
 import ../rules/point { Point, normalized }
+import ../rules/wiring { bend_step }
 
 // `from` is where the press began, and `bend` is what the bend was then.
 data Drag { pointer: Int, from: Point, bend: Int, has_moved: Bool = false }
@@ -23,7 +24,7 @@ pub helper wire_drag() {
     if not held.has_moved and (point - held.from).length() < slack { return }
     @drag = Drag { ..held, has_moved: true }
     degrees = normalized((point - piece.from).heading() - piece.heading)
-    bench.set_bend(bench.bend_step * (degrees / F64(bench.bend_step)).round().to_int_clamped())
+    bench.set_bend(bend_step * (degrees / F64(bend_step)).round().to_int_clamped())
   }
 
   pub fn finish(pointer: Int) {
