@@ -5,18 +5,19 @@ import ./gallery
 import ./rules/garden { Garden }
 import ./views/almanac { Almanac, WaitButton }
 import ./views/care_panel { CarePanel }
-import ./views/decision { CarryOutButton, Decision }
+import ./views/decision { CarryOutButton, Decision, MarkButton }
 import ./views/desk_footer { DeskFooter }
 import ./views/futures { Futures }
 import ./views/gallery_wall { GalleryWall, TakeDownButton }
 import ./views/lesson { Lesson }
 import ./views/nudges { Nudges }
 import ./views/nursery_dialog { PlantButton }
+import ./views/plan_panel { PlanPanel, UnmarkButton }
 import ./views/stage { Stage }
 import ./views/toolbox { Toolbox }
 
 // Previewing never changes the tree. These claims cover every handler and task, on any part of the
-// page. The garden is kept as text, and only seven functions may write any. The gallery uses files.
+// page. The garden is kept as text, and only these functions may write any. The gallery uses files.
 claim never uses Storage.set except [
   bench.carry_out,
   bench.wait_a_season,
@@ -25,6 +26,8 @@ claim never uses Storage.set except [
   bench.check_in,
   bench.move_sun,
   bench.change_feed,
+  bench.mark,
+  bench.unmark,
   Storage.set_file,
 ]
 
@@ -36,17 +39,21 @@ claim never uses bench.catch_up except [bench.welcome_back]
 claim never uses bench.check_in except [bench.keep_checking_in, bench.leave]
 claim never uses bench.move_sun except [CarePanel]
 claim never uses bench.change_feed except [CarePanel]
+claim never uses bench.mark except [MarkButton, commands.run]
+claim never uses bench.unmark except [UnmarkButton]
 claim never uses commands.run except [commands.press_anywhere, commands.press_on_the_tree]
 
 // Enter only cuts while the tree itself has the focus.
 claim never uses commands.press_on_the_tree except [Stage]
 
-// Each of them keeps to its own job, so trying other care doesn't cut, age or replace the tree.
+// Each of them keeps to its own job, so marking or trying other care doesn't cut, age or replace the tree.
 claim never uses Garden.carry_out except [bench.carry_out]
 claim never uses Garden.pass_seasons except [bench.wait_a_season, Garden.arrive]
 claim never uses Garden.replant except [bench.replace_tree]
 claim never uses Garden.arrive except [bench.catch_up]
 claim never uses Garden.check_in except [bench.check_in, Garden.arrive]
+claim never uses Garden.mark except [bench.mark]
+claim never uses Garden.unmark except [bench.unmark]
 
 // The pot's tree is only replaced once the gallery has it on disk.
 claim before bench.replace_tree(hung, _) { gallery.record_given_up(hung) returned true }
@@ -74,6 +81,7 @@ view Page() {
         <Futures/>
         <Decision/>
         <Lesson/>
+        if bench.has_marks { <PlanPanel/> }
         <CarePanel/>
         <DeskFooter/>
       </aside>

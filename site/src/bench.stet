@@ -9,7 +9,7 @@ import ./rules/care { Feed, Sun }
 import ./rules/climbing { Step, climb }
 import ./rules/garden { Garden, check_in_interval }
 import ./rules/nursery { young_tree }
-import ./rules/plan { Plan }
+import ./rules/plan { Mark, Plan }
 import ./rules/tree { Tree, base }
 import ./rules/wiring { most_stepped_bend }
 
@@ -36,7 +36,7 @@ pub var cutting: Figure? = none
 // Whether this tab is showing and has the focus.
 var is_at_page = false
 
-// Another tab's save only lets go of the branch if it changes the tree or its care from this.
+// Another tab's save only lets go of the branch if it changes the tree, care or marks from these.
 var last_shown: Garden? = none
 
 live saved = storage.slot(
@@ -46,21 +46,29 @@ live saved = storage.slot(
 )
 
 // This leaves out the time, so that saving it doesn't work out the previews again.
-pub live garden: Garden = Garden(@saved.value.tree, care: @saved.value.care)
+pub live garden: Garden = @saved.value.without_time()
+pub live has_marks = not @garden.plan.marks.is_empty()
+pub live tags = @garden.plan.tags(@garden.tree)
 pub live today = Figure(@garden.tree, @garden.care.sun)
 
 pub live branch = if @chosen is none { @hovered } else { @chosen }
 pub live held_piece = @today.pieces.first_where(piece => piece.id == @branch)
 pub live bend_limit = most_stepped_bend(@garden.tree, @chosen else base)
 
-// What would be done to that branch. It's only ever previewed, until `carry_out` is called.
-pub live plan: Plan? = match (@tool, @branch) {
-  (:shears, some(id)) => some(Plan.cut(id))
-  (:wire, some(id)) if @bend != 0 => some(Plan.wire(id, @bend))
+// What the tool would do to that branch.
+pub live in_hand: Mark? = match @tool {
+  :shears if @branch is not none => some(:cut)
+  :wire if @branch is not none and @bend != 0 => some(:wire(@bend))
   else => none
 }
 
-pub live is_ready_to_decide = @chosen is not none and @plan is not none
+// The plan as Mark it would make it. With no marks, that's what Cut it or Wire it would do.
+pub live proposal: Plan? = match (@branch, @in_hand) {
+  (some(id), some(mark)) => some(@garden.plan.marked(id, mark))
+  else => none
+}
+
+pub live is_ready_to_decide = @chosen is not none and @in_hand is not none
 
 // The chosen branch stays chosen, so that it's easy to compare wiring it with cutting it.
 pub fn pick_up(new_tool: Tool) { @tool = new_tool }
@@ -81,30 +89,51 @@ pub fn let_go() {
   choose(none)
 }
 
-pub fn carry_out() {
-  if not @is_ready_to_decide { return }
-  planned = copy @plan else return
-  seen = copy @garden
-  let_go()
-
-  // Another tab may have changed the tree since it was previewed here.
+// Another tab may have changed the garden since it was shown here. Then this returns false.
+fn change_if(is_as_seen: pure fn(Garden) -> Bool, change: pure fn(edit Garden)) -> ignorable Bool {
   is_done = @saved.change(it => {
-    is_as_seen = it.tree == seen.tree and it.care == seen.care
-    if is_as_seen { it.carry_out(planned) }
-    is_as_seen
+    if not is_as_seen(it) { return false }
+    change(edit it)
+    true
   })
 
   if not is_done {
-    return toasts.show("The tree has changed in another tab, so nothing was done.", kind: :warning)
+    toasts.show("The tree has changed in another tab, so nothing was done.", kind: :warning)
   }
 
+  is_done
+}
+
+pub fn mark() {
+  id = copy @chosen else return
+  new_mark = copy @in_hand else return
+  seen = copy @garden.tree
+  let_go()
+  change_if(it => it.tree == seen, it => it.mark(id, new_mark))
+}
+
+pub fn unmark(id: Int) {
+  seen = copy @garden.tree
+  change_if(it => it.tree == seen, it => it.unmark(id))
+}
+
+// Cuts or wires the chosen branch at once, which is only done while there are no marks.
+pub fn carry_out() {
+  if @has_marks or not @is_ready_to_decide { return }
+  planned = copy @proposal else return
+  seen = copy @garden
+  let_go()
+  if not change_if(it => it.without_time() == seen, it => it.carry_out(planned)) { return }
   gallery.record(seen, planned, Plan {})
   if planned.cuts(seen.tree) is [id] { @cutting = Figure.of_branch(seen.tree, id, seen.care.sun) }
 }
 
-// Decides against the plan, if there is one.
+// Decides against what's in hand. While there are marks, that passes nothing up.
 pub fn leave_it() {
-  if @is_ready_to_decide and @plan is some(planned) { gallery.record(@garden, Plan {}, planned) }
+  if @is_ready_to_decide and not @has_marks and @proposal is some(planned) {
+    gallery.record(@garden, Plan {}, planned)
+  }
+
   let_go()
 }
 

@@ -4,7 +4,7 @@ import ./bench { Tool }
 import ./rules/climbing { Step }
 import ./rules/wiring { bend_step }
 
-pub type Action = climb(Step) | pick_up(Tool) | bend(Int) | carry_out | leave_it | let_go | wait
+pub type Action = climb(Step) | pick_up(Tool) | bend(Int) | mark | carry_out | leave_it | let_go | wait
 
 // These only work while the tree has the focus, since other controls need the same keys.
 pub const on_the_tree: List<Command<Action>> = [
@@ -12,7 +12,7 @@ pub const on_the_tree: List<Command<Action>> = [
   Command { id: :climb(:inward), label: "Move toward the trunk", keys: "down" },
   Command { id: :climb(:next), label: "Move to the next branch of a fork", keys: "right" },
   Command { id: :climb(:previous), label: "Move to the previous one", keys: "left" },
-  Command { id: :carry_out, label: "Cut it, or wire it", keys: "enter" },
+  Command { id: :carry_out, label: "Cut it or wire it, or mark it if there are marks", keys: "enter" },
 ]
 
 pub const anywhere: List<Command<Action>> = [
@@ -20,6 +20,7 @@ pub const anywhere: List<Command<Action>> = [
   Command { id: :pick_up(:wire), label: "Pick up the wire", keys: "w" },
   Command { id: :bend(-bend_step), label: "Bend counterclockwise", keys: "," },
   Command { id: :bend(bend_step), label: "Bend clockwise", keys: "." },
+  Command { id: :mark, label: "Mark it", keys: "m" },
   Command { id: :leave_it, label: "Leave it", keys: "l" },
   Command { id: :let_go, label: "Let go without deciding", keys: "escape" },
   Command { id: :wait, label: "Wait for the next season", keys: "n" },
@@ -46,7 +47,8 @@ fn run(action: Action, event: KeyEvent) {
     :climb(step) => bench.take_step(step)
     :pick_up(tool) => bench.pick_up(tool)
     :bend(degrees) => if bench.tool == :wire { bench.set_bend(bench.bend + degrees) }
-    :carry_out => bench.carry_out()
+    :mark => bench.mark()
+    :carry_out => if bench.has_marks { bench.mark() } else { bench.carry_out() }
     :leave_it => bench.leave_it()
     :let_go => bench.let_go()
     :wait => if not event.repeat { bench.wait_a_season() }

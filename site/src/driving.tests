@@ -39,14 +39,27 @@ pub fn color_on(tab: BrowserTab, canvas: Str, point: Point) -> TestColor {
 pub const low_branch = 14
 pub const second_branch = 18
 
-// The keys that reach the lowest branch, from nothing chosen.
+// The keys that reach some of the first tree's branches, from nothing chosen.
 pub const to_low = "up up up right"
+pub const to_lows_end = "{to_low} up up"
+pub const to_second = "up up up up up up up right"
+pub const to_third = "up up up up up up up up up up right"
 
 // Presses each of these keys in turn, on the tree.
 pub fn press_keys(tab: BrowserTab, keys: Str) {
   tab.focus(css(".stage"))
   for key in keys.words() { tab.press(key) }
 }
+
+pub fn mark_cut(tab: BrowserTab, way: Str) { press_keys(tab, "s {way} m") }
+
+pub fn mark_wire(tab: BrowserTab, way: Str, degrees: Int) {
+  press_keys(tab, "w {way}")
+  tab.type("Bend", "{degrees}")
+  tab.click("Mark it")
+}
+
+pub fn listed(tab: BrowserTab) -> List<Text> { tab.texts(css(".plan .work")) }
 
 // A point on a shoot that's well clear of the wood that it forks from.
 pub fn spot_on(tree: Tree, id: Int) -> Point {

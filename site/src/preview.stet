@@ -11,7 +11,7 @@ pub var seasons_ahead: Size = horizon
 pub fn look_ahead(seasons: Size) { @seasons_ahead = min(seasons, horizon) }
 
 pub live untouched_forecast = bench.garden.preview(Plan {})
-pub live planned_forecast = bench.plan.map(plan => bench.garden.preview(plan))
+pub live planned_forecast = bench.proposal.map(plan => bench.garden.preview(plan))
 
 pub live untouched = Outlook(@untouched_forecast, @seasons_ahead)
 pub live planned = @planned_forecast.map(forecast => Outlook(forecast, @seasons_ahead))

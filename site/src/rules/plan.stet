@@ -1,5 +1,6 @@
 // The cuts and wires that are marked on a tree, and which of them count.
 import json { Json }
+import ./sap { Flow }
 import ./tree { Tree, base, descends }
 import ./wiring { most_stepped_bend }
 
@@ -62,6 +63,28 @@ pub fn Plan.wires(self, tree: Tree) -> List<(Int, Int)> {
       none
     }
   })
+}
+
+// Such as "2 cuts and 1 wire".
+pub fn Plan.tally(self, tree: Tree) -> Text {
+  counts = [(@cuts(tree).size, "cut"), (@wires(tree).size, "wire")].filter(it => it.0 > 0)
+  counts.map(((count, noun)) => count.with_noun(noun, "{noun}s")).join(" and ")
+}
+
+// A mark as it's listed and drawn. `shoots` counts its branch and all that grows from that.
+pub data Tag { key branch: Int, number: Int, mark: Mark, is_idle: Bool, shoots: Int }
+
+// They're numbered from the oldest wood, so the order of marking doesn't show.
+pub fn Plan.tags(self, tree: Tree) -> List<Tag> {
+  sizes = Flow(tree, tree.ids(), [1])
+  var tags = List<Tag>()
+  for branch in tree.ids() {
+    mark = @marks.get(branch) else continue
+    is_idle = @is_idle(tree, branch)
+    tags.push(Tag { branch, number: tags.size + 1, mark, is_idle, shoots: sizes.at(branch) })
+  }
+
+  tags
 }
 
 // Whether `after` has the marks of `before`, as far as this tree can still take them.

@@ -60,6 +60,11 @@ pub fn most_stepped_bend(tree: Tree, branch: Int) -> Size {
   most_bend(tree, branch) / bend_step * bend_step
 }
 
+// Such as "30° counterclockwise".
+pub fn bend_in_words(degrees: Int) -> Text {
+  "{degrees.abs()}° {if degrees < 0 { "counter" } else { "" }}clockwise"
+}
+
 // Wiring neither adds a shoot nor takes one away. It only touches the branch's own unwired shoots,
 // and changes just their turns and their wires, so they keep their scars, marks and buds.
 spec fn is_wired_from(before: Tree, after: Tree, branch: Int) -> Bool {

@@ -1,7 +1,8 @@
 .decision {
   display: grid;
-  grid-template-columns: 1fr 1fr;
-  gap: 0.75rem;
+  grid-auto-columns: 1fr;
+  grid-auto-flow: column;
+  gap: 0.5rem;
 }
 
 /* On a phone, these stay in reach while the tree is in view. They're only pinned over what comes

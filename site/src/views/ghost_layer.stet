@@ -11,7 +11,7 @@ import ./surface { surface }
 
 pub view GhostLayer(camera: Camera, ...canvas) {
   live layer = surface()
-  live creep = progress((bench.branch, bench.plan is none), 650.0)
+  live creep = progress((bench.branch, bench.proposal is none), 650.0)
   live season = F64(bench.today.now) + F64(preview.seasons_ahead) * @creep.share
 
   task paint {

@@ -4,7 +4,7 @@ import ../preview
 import ../rules/buds { waking_margin }
 import ../rules/calendar { date_of, seasons_a_year }
 import ../rules/outlook { Stump }
-import ../rules/wiring { bend_step }
+import ../rules/wiring { bend_in_words, bend_step }
 
 pub view Lesson() {
   <section class="lesson" aria-label="What it would do" aria-live="polite">
@@ -45,7 +45,7 @@ view Bending() {
       if bench.bend == 0 {
         "Wood this thick bends up to {bench.bend_limit}° either way."
       } else {
-        "This wire turns it {bench.bend.abs()}° {if bench.bend < 0 { "counter" } else { "" }}clockwise, and "
+        "This wire turns it {bend_in_words(bench.bend)}, and "
         <Wakening/>
       }
     </p>

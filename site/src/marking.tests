@@ -1,0 +1,97 @@
+// Making marks, and taking them back.
+import json
+import test_tabs { css, open_tab }
+import ./driving {
+  click_on, first_garden, hover_over, listed, low_branch, mark_cut, mark_wire, open_with,
+  press_keys, saved_garden, second_branch, to_low, to_lows_end, to_second,
+}
+import ./rules/garden { Garden }
+import ./rules/plan { Plan }
+import ./rules/samples { forked }
+
+with test_tabs
+
+test "a mark lets go, is listed and saved, and takes the place of the branch's last" {
+  tab = open_tab("/")
+  hover_over(tab, low_branch)
+  tab.press("m")
+  expect tab.is_disabled("Mark it") and tab.count(css(".plan")) == 0
+  click_on(tab, low_branch)
+  tab.click("Mark it")
+  expect listed(tab) == ["Cut 52 shoots"] and tab.is_disabled("Leave it")
+  mark_wire(tab, to_second, 30)
+  expect tab.is_visible("Your plan: 1 cut and 1 wire")
+  mark_wire(tab, to_low, -20)
+  tab.reload()
+  expect listed(tab) == ["Wire 20° counterclockwise", "Wire 30° clockwise"]
+  expect tab.is_visible("Your plan: 2 wires") and tab.is_visible("Gallery (0)")
+  expect saved_garden(tab).tree == first_garden().tree
+}
+
+test "a wire with no bend can't be marked" {
+  tab = open_tab("/")
+  press_keys(tab, "w {to_low} m")
+  expect tab.is_disabled("Mark it") and tab.is_enabled("Leave it") and listed(tab) == []
+}
+
+test "while there are marks, Enter marks, and Leave it and Wait pass nothing up" {
+  tab = open_with(Garden(forked()))
+  press_keys(tab, "up up right m up up up")
+  expect not tab.is_visible("Cut it")
+  press_keys(tab, "w .")
+  expect not tab.is_visible("Wire it")
+  press_keys(tab, "enter enter up . l s up")
+  expect saved_garden(tab).tree == forked()
+  tab.click("Wait for summer")
+  expect saved_garden(tab).plan == Plan.cut(4).marked(3, :wire(5))
+  expect tab.is_visible("Gallery (0)") and tab.is_disabled("Leave it")
+}
+
+test "a mark is idle until the cut that takes its wood is unmarked, which hangs nothing" {
+  tab = open_tab("/")
+  for way in [to_lows_end, to_low] { mark_cut(tab, way) }
+  expect listed(tab) == ["Cut 52 shoots", "Cut 28 shoots (idle)"]
+  expect tab.is_visible("Your plan: 1 cut")
+  tab.click("Unmark 1")
+  expect listed(tab) == ["Cut 28 shoots"]
+  tab.press_in("Unmark 1", "enter")
+  expect listed(tab) == [] and tab.is_visible("Cut it") and tab.is_visible("Gallery (0)")
+}
+
+test "marks are shared between tabs and kept through care, and a new tree has none" {
+  (first, second) = (open_tab("/"), open_tab("/"))
+  mark_cut(first, to_lows_end)
+  mark_wire(second, to_second, 60)
+  first.click("Rich")
+  expect [first, second].all(tab => listed(tab) == ["Cut 28 shoots", "Wire 60° clockwise"])
+  for target in ["New tree", "Black pine", "Plant it"] { second.click(target) }
+  expect listed(first) == [] and listed(second) == []
+}
+
+test "Enter doesn't cut a branch that was chosen for marking, once another tab has unmarked all" {
+  (first, second) = (open_tab("/"), open_tab("/"))
+  mark_cut(first, to_low)
+  press_keys(first, to_second)
+  second.click("Unmark 1")
+  first.press("enter")
+  expect saved_garden(first).tree == first_garden().tree
+}
+
+test "a mark joins one that another tab made unheard, but a cut isn't made past it" {
+  tab = open_tab("/")
+  click_on(tab, second_branch)
+  var marked = first_garden()
+  marked.mark(low_branch, :cut)
+  tab.store(:local, "garden", json.encode(marked), is_heard: false)
+  (button, count) = each(("Mark it", 2), ("Cut it", 1))
+  tab.click(button)
+  expect listed(tab).size == count and saved_garden(tab).tree == marked.tree
+}
+
+test "no mark is made on a tree that another tab planted unheard" {
+  tab = open_tab("/")
+  click_on(tab, 3)
+  tab.store(:local, "garden", json.encode(Garden(forked())), is_heard: false)
+  tab.click("Mark it")
+  expect listed(tab) == [] and tab.has_text(css(".toasts"), "so nothing was done")
+}

@@ -1,0 +1,41 @@
+// The marks that are waiting to be carried out.
+import icons { Icon }
+import ../bench
+import ../rules/plan { Tag }
+import ../rules/wiring { bend_in_words }
+
+pub view PlanPanel() {
+  <section class="plan" aria-labelledby="plan-title">
+    <h2 id="plan-title" aria-live="polite">
+      "Your plan: {bench.garden.plan.tally(bench.garden.tree)}"
+    </h2>
+    <ol tabindex="-1">
+      for tag in bench.tags { <Row tag={tag}/> }
+    </ol>
+  </section>
+}
+
+view Row(tag: Tag) {
+  <li class.idle={tag.is_idle} class.wire={tag.mark != :cut}>
+    <span class="tag">{tag.number}</span>
+    <span class="work">
+      match tag.mark {
+        :cut => "Cut {tag.shoots.with_noun("shoot", "shoots")}"
+        :wire(degrees) => "Wire {bend_in_words(degrees)}"
+      }
+      if tag.is_idle { <small title="Another mark cuts this wood off">" (idle)"</small> }
+    </span>
+    <UnmarkButton tag={tag}/>
+  </li>
+}
+
+pub view UnmarkButton(tag: Tag) {
+  <button
+    class="ghost small icon"
+    aria-label="Unmark {tag.number}"
+    title="Unmark"
+    on.click={bench.unmark(tag.branch)}
+  >
+    <Icon name={icons.x}/>
+  </button>
+}
