@@ -16,9 +16,9 @@ import ./rules/wiring { most_stepped_bend }
 // Everyone starts with the same tree, which was chosen for its looks.
 const first_seed = 2
 
-pub table Tool | label: Str | verb: Str {
-  shears       | "Shears"   | "cut"
-  wire         | "Wire"     | "wire"
+pub table Tool | label: Str {
+  shears       | "Shears"
+  wire         | "Wire"
 }
 
 pub var tool = Tool.shears

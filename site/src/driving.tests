@@ -59,6 +59,18 @@ pub fn mark_wire(tab: BrowserTab, way: Str, degrees: Int) {
   tab.click("Mark it")
 }
 
+// Two cuts and a wire, in any order.
+pub fn mark_three(tab: BrowserTab, order: [Int] = [0, 1, 2]) {
+  for i in order {
+    if i == 2 { mark_wire(tab, to_second, 30) } else { mark_cut(tab, [to_lows_end, to_third][i]) }
+  }
+}
+
+// Each future's title and figures.
+pub fn futures_on(tab: BrowserTab) -> List<Text> {
+  [".untouched", ".planned"].map(it => tab.texts(css("{it} h3, {it} dd")).join(", "))
+}
+
 pub fn listed(tab: BrowserTab) -> List<Text> { tab.texts(css(".plan .work")) }
 
 // A point on a shoot that's well clear of the wood that it forks from.

@@ -1,5 +1,5 @@
 // The futures that are on show. They're all worked out from the bench, and never stored.
-import ./bench
+import ./bench { Tool }
 import ./paint/figure { Figure }
 import ./paint/ghost { Ghosts }
 import ./rules/future { horizon }
@@ -10,32 +10,60 @@ pub var seasons_ahead: Size = horizon
 
 pub fn look_ahead(seasons: Size) { @seasons_ahead = min(seasons, horizon) }
 
-pub live untouched_forecast = bench.garden.preview(Plan {})
-pub live planned_forecast = bench.proposal.map(plan => bench.garden.preview(plan))
+// What's being compared, with a title for each of its futures.
+pub table Comparison | baseline_title: Str | planned_title: Str {
+  cut | "If you leave it" | "If you cut it"
+  wire | "If you leave it" | "If you wire it"
+  whole_plan | "Left alone" | "With the plan"
+  another_cut | "Plan as marked" | "Plan with this cut"
+  another_wire | "Plan as marked" | "Plan with this wire"
+}
 
-pub live untouched = Outlook(@untouched_forecast, @seasons_ahead)
+table comparison_for(has_marks: Bool, is_in_hand: Bool, tool: Tool) -> Comparison {
+  false | _ | :shears => :cut
+  false | _ | :wire => :wire
+  true | false | _ => :whole_plan
+  true | true | :shears => :another_cut
+  true | true | :wire => :another_wire
+}
+
+pub live comparison = comparison_for(bench.has_marks, bench.in_hand is not none, bench.tool)
+
+pub live left_alone = bench.garden.preview(Plan {})
+live as_marked = if bench.has_marks { some(bench.garden.preview(bench.garden.plan)) } else { none }
+live as_proposed = bench.proposal.map(plan => bench.garden.preview(plan))
+
+// What's in hand is compared with the plan as marked, and otherwise that's compared with no work.
+live baseline_forecast = if bench.in_hand is none { @left_alone } else { @as_marked else @left_alone }
+live planned_forecast = if bench.in_hand is none { @as_marked } else { @as_proposed }
+
+pub live baseline = Outlook(@baseline_forecast, @seasons_ahead)
 pub live planned = @planned_forecast.map(forecast => Outlook(forecast, @seasons_ahead))
 
-pub live untouched_figure = Figure(@untouched.tree, bench.garden.care.sun)
+pub live baseline_figure = Figure(@baseline.tree, bench.garden.care.sun)
 pub live planned_figure = @planned.map(outlook => Figure(outlook.tree, bench.garden.care.sun))
 
 // The two futures are pictured at one scale.
 pub live shared_bounds =
-  @untouched_figure.bounds.joined(@planned_figure?.bounds else bench.today.bounds)
+  @baseline_figure.bounds.joined(@planned_figure?.bounds else bench.today.bounds)
 
-pub live stump = match (bench.tool, bench.branch, @planned_forecast) {
-  (:shears, some(branch), some(forecast)) =>
-    some(Stump(bench.garden.tree, branch, forecast, bench.garden.care.sun))
+// How many shoots the whole plan takes off.
+pub live shoots_removed = bench.garden.tree.shoots.size - (@as_marked else @left_alone)[0].shoots.size
+
+// A cut does nothing to a branch that the plan already takes off.
+pub live stump = match (bench.in_hand, bench.branch, @as_proposed) {
+  (some(:cut), some(branch), some(forecast)) if @baseline_forecast[0].shoots.has(branch) =>
+    some(Stump(@baseline_forecast[0], branch, forecast, bench.garden.care.sun))
   else => none
 }
 
-// The buds that wake only if the plan is carried out.
-pub live woken = @planned.map(outlook => outlook.woken_only_here(@untouched)) else []
+// The buds that wake only in the planned future.
+pub live woken = @planned.map(outlook => outlook.woken_only_here(@baseline)) else []
 
-pub live ghosts = @planned_figure.map(it => Ghosts(bench.today, it, @untouched_figure, @woken))
+pub live ghosts = @planned_figure.map(it => Ghosts(bench.today, it, @baseline_figure, @woken))
 
 // Every picture is of the tree that its forecast has for the season on the slider.
-tested claim @untouched_figure.is_of(@untouched_forecast[@seasons_ahead])
+tested claim @baseline_figure.is_of(@baseline_forecast[@seasons_ahead])
 
 tested claim match (@planned_figure, @planned_forecast) {
   (some(figure), some(forecast)) => figure.is_of(forecast[@seasons_ahead])

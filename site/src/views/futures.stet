@@ -28,7 +28,7 @@ pub view Futures() {
 
 // `children` is a button, which goes beside the slider.
 view SideBySide(children: view(), ...section) {
-  live date = date_of(preview.untouched.tree.season)
+  live date = date_of(preview.baseline.tree.season)
   live when = if preview.seasons_ahead == 0 {
     "Today"
   } else {
@@ -55,15 +55,15 @@ view SideBySide(children: view(), ...section) {
     <div class="pair">
       <Future
         class="untouched"
-        title="If you leave it"
-        outlook={preview.untouched}
-        figure={preview.untouched_figure}
+        title={preview.comparison.baseline_title}
+        outlook={preview.baseline}
+        figure={preview.baseline_figure}
         bounds={preview.shared_bounds}
       />
       if preview.planned is some(outlook) and preview.planned_figure is some(figure) {
         <Future
           class="planned"
-          title="If you {bench.tool.verb} it"
+          title={preview.comparison.planned_title}
           outlook={outlook}
           figure={figure}
           bounds={preview.shared_bounds}

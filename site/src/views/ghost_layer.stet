@@ -1,4 +1,4 @@
-// What's laid over the tree while a tool is held to it.
+// What's laid over the tree while it has marks, or a tool is held to it.
 import browser
 import ../bench
 import ../paint/brush { fresh_pen }
@@ -11,7 +11,7 @@ import ./surface { surface }
 
 pub view GhostLayer(camera: Camera, ...canvas) {
   live layer = surface()
-  live creep = progress((bench.branch, bench.proposal is none), 650.0)
+  live creep = progress((if bench.in_hand is none { none } else { bench.branch }, bench.has_marks), 650.0)
   live season = F64(bench.today.now) + F64(preview.seasons_ahead) * @creep.share
 
   task paint {

@@ -6,6 +6,16 @@ import ../rules/calendar { date_of, seasons_a_year }
 import ../rules/outlook { Stump }
 import ../rules/wiring { bend_in_words, bend_step }
 
+// Why marking what's in hand would leave the plan's work as it is.
+fn why_no_difference() -> Text? {
+  (branch, mark) = (try bench.branch, try bench.in_hand)
+  if bench.garden.plan.is_idle(bench.garden.tree, branch) {
+    return "Your plan already cuts this wood off, so a mark here would be idle."
+  }
+
+  if bench.garden.plan.marks.get(branch) == mark { "This is already in your plan." } else { none }
+}
+
 pub view Lesson() {
   <section class="lesson" aria-label="What it would do" aria-live="polite">
     if preview.stump is some(stump) {
@@ -16,6 +26,16 @@ pub view Lesson() {
       <BudAtCut stump={stump}/>
     } else if bench.tool == :wire and bench.chosen is not none {
       <Bending/>
+    } else if why_no_difference() is some(reason) {
+      <p class="summary">{reason}</p>
+    } else if bench.has_marks {
+      <p class="summary">
+        "The plan takes off {preview.shoots_removed.with_noun("shoot", "shoots")}, and "
+        <Wakening/>
+      </p>
+      <p class="muted">
+        "Cuts come first. Wires then go on what’s left, outermost first. A mark on wood that’s cut off is idle."
+      </p>
     } else {
       <ul>
         <li><b>"Tips hold back buds."</b>" Cut some off, and buds behind them wake."</li>
@@ -44,6 +64,8 @@ view Bending() {
     <p class="summary">
       if bench.bend == 0 {
         "Wood this thick bends up to {bench.bend_limit}° either way."
+      } else if why_no_difference() is some(reason) {
+        {reason}
       } else {
         "This wire turns it {bend_in_words(bench.bend)}, and "
         <Wakening/>
@@ -54,7 +76,7 @@ view Bending() {
 }
 
 view Wakening() {
-  "by {date_of(preview.untouched.tree.season).lower_ascii()}, it wakes "
+  "by {date_of(preview.baseline.tree.season).lower_ascii()}, it wakes "
   if preview.woken.is_empty() {
     "no extra buds."
   } else {

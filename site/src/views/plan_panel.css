@@ -9,6 +9,8 @@ h2 {
   font-weight: 500;
 }
 
+h2 small { font: 0.8rem var(--font-sans) }
+
 ol {
   max-height: 11.5rem;
   margin: 0;

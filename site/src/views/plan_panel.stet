@@ -1,13 +1,15 @@
 // The marks that are waiting to be carried out.
 import icons { Icon }
 import ../bench
+import ../preview
 import ../rules/plan { Tag }
 import ../rules/wiring { bend_in_words }
 
 pub view PlanPanel() {
   <section class="plan" aria-labelledby="plan-title">
     <h2 id="plan-title" aria-live="polite">
-      "Your plan: {bench.garden.plan.tally(bench.garden.tree)}"
+      <span>"Your plan: {bench.garden.plan.tally(bench.garden.tree)}"</span>
+      <small class="muted">" · {preview.shoots_removed.with_noun("shoot comes", "shoots come")} off"</small>
     </h2>
     <ol tabindex="-1">
       for tag in bench.tags { <Row tag={tag}/> }

@@ -13,7 +13,7 @@ import ./scene { Scene }
 import ./surface { surface }
 import ./wire_drag { wire_drag }
 
-live room_needed = stage_bounds(bench.garden.tree, preview.untouched_forecast[horizon])
+live room_needed = stage_bounds(bench.garden.tree, preview.left_alone[horizon])
 
 pub view Stage() {
   live scene = surface()
@@ -66,7 +66,7 @@ pub view Stage() {
 
   <div
     class="stage {bench.tool.name}"
-    class.previewing={bench.proposal is not none}
+    class.previewing={preview.planned is not none}
     class.over-branch={bench.branch is not none}
     role="application"
     aria-label="Your bonsai. Use the arrow keys to choose a branch."
@@ -81,7 +81,7 @@ pub view Stage() {
     }
     on.pointerleave={bench.hover(none)}
   >
-    <Scene picture={@scene} camera={@camera} is_dimmed={bench.proposal is not none}/>
+    <Scene picture={@scene} camera={@camera} is_dimmed={preview.planned is not none}/>
     <Weather class="weather" camera={@camera}/>
     if bench.cutting is some(cutting) {
       <FallingCutting class="cutting" cutting={cutting} camera={@camera}/>
