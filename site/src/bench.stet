@@ -27,6 +27,9 @@ pub var tool = Tool.shears
 var hovered: Int? = none
 pub var chosen: Int? = none
 
+// The marked branch that's been picked out from the list.
+pub var found: Int? = none
+
 // How far the chosen branch would be wired, in degrees clockwise.
 pub var bend = 0
 
@@ -75,7 +78,10 @@ pub fn pick_up(new_tool: Tool) { @tool = new_tool }
 
 pub fn hover(id: Int?) { @hovered = id }
 
+pub fn find(id: Int?) { @found = id }
+
 pub fn choose(id: Int?) {
+  @found = none
   if id != @chosen { @bend = 0 }
   @chosen = id
 }

@@ -22,13 +22,15 @@ pub fn saved_keepsake(tab: BrowserTab, key: Str) -> Keepsake? {
   json.try_decode<Keepsake>(file.text())
 }
 
-// Where a point of the tree's world is on the stage.
-pub fn pixel_of(tab: BrowserTab, point: Point) -> Point {
+pub fn camera_of(tab: BrowserTab) -> Camera {
   box = tab.bounding_box(css(".scene"))
   garden = saved_garden(tab)
   bounds = stage_bounds(garden.tree, garden.preview(Plan {})[12])
-  Camera(bounds, box.width, box.height).to_pixel(point)
+  Camera(bounds, box.width, box.height)
 }
+
+// Where a point of the tree's world is on the stage.
+pub fn pixel_of(tab: BrowserTab, point: Point) -> Point { camera_of(tab).to_pixel(point) }
 
 pub fn color_on(tab: BrowserTab, canvas: Str, point: Point) -> TestColor {
   pixel = pixel_of(tab, point)

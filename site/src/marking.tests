@@ -1,12 +1,15 @@
 // Making marks, and taking them back.
 import json
-import test_tabs { css, open_tab }
+import test_tabs { BrowserTab, TestColor, css, open_tab, wait }
 import ./driving {
-  click_on, first_garden, hover_over, listed, low_branch, mark_cut, mark_wire, open_with,
-  press_keys, saved_garden, second_branch, to_low, to_lows_end, to_second,
+  camera_of, click_on, color_on, first_garden, hover_over, listed, low_branch, mark_cut, mark_wire,
+  open_with, press_keys, saved_garden, second_branch, to_low, to_lows_end, to_second,
 }
+import ./paint/figure { Figure }
+import ./paint/tags { tag_center }
 import ./rules/garden { Garden }
 import ./rules/plan { Plan }
+import ./rules/point { Point }
 import ./rules/samples { forked }
 
 with test_tabs
@@ -56,6 +59,41 @@ test "a mark is idle until the cut that takes its wood is unmarked, which hangs 
   expect listed(tab) == ["Cut 28 shoots"]
   tab.press_in("Unmark 1", "enter")
   expect listed(tab) == [] and tab.is_visible("Cut it") and tab.is_visible("Gallery (0)")
+}
+
+// The color of a branch's tag, beside its number.
+fn tag_on(tab: BrowserTab, id: Int) -> TestColor {
+  pixel = 1.0 / camera_of(tab).scale
+  center = tag_center(Figure(saved_garden(tab).tree, :overhead).pieces[id], pixel)
+  color_on(tab, ".tags", center + Point { x: 6.5 * pixel })
+}
+
+test "each mark has a tag on the tree, red for a cut, gold for a wire and gray if it's idle" {
+  tab = open_tab("/")
+  for way in [to_lows_end, to_low] { mark_cut(tab, way) }
+  mark_wire(tab, to_second, 30)
+  expect [low_branch, second_branch, low_branch + 2].map(id => tag_on(tab, id).g)
+    == [0x6a, 0xc5, 0x8a]
+  tab.click("Unmark 1")
+  expect tag_on(tab, low_branch).a == 0 and tag_on(tab, low_branch + 2).g == 0x6a
+}
+
+test "a mark that's found from the list is picked out on the tree, which comes into view" {
+  tab = open_tab("/")
+  tab.resize(390, 700)
+  tab.set_reduced_motion(true)
+  for way in [to_low, to_second] { mark_cut(tab, way) }
+  ends = [low_branch, second_branch].map(id => Figure(first_garden().tree, :overhead).pieces[id].to)
+  for (button, lit) in [
+    ("Find 1", [true, false]),
+    ("Find 2", [false, true]),
+    ("Find 2", [false, false]),
+  ] {
+    if lit[0] { tab.click(button) } else { tab.press_in(button, "enter") }
+    wait(100ms)
+    expect ends.map(end => color_on(tab, ".tags", end).b > 200) == lit
+    expect not lit.has(true) or tab.bounding_box(css(".stage")).y >= 0.0
+  }
 }
 
 test "marks are shared between tabs and kept through care, and a new tree has none" {

@@ -5,9 +5,12 @@ import ./brush { Pen, line, oval }
 import ./figure { Piece }
 import ./marks { copper, draw_wire }
 
+// Where a branch is cut, just clear of the wood that it forks from.
+pub fn bite_of(piece: Piece) -> Point { piece.at(piece.buried + 0.25 * (1.0 - piece.buried)) }
+
 // Open shears, with the place where the cut would be between their blades.
 pub fn draw_shears(pen: Pen, piece: Piece) {
-  bite = piece.at(piece.buried + 0.25 * (1.0 - piece.buried))
+  bite = bite_of(piece)
   gap = piece.from_radius + 3.0
   pen.save()
   pen.translate(bite.x, bite.y)

@@ -28,7 +28,7 @@ li {
   margin: 0;
 }
 
-/* These have the colors of the tags on the tree. */
+/* These have the colors of the tags on the tree, as in src/paint/tags.stet. */
 .tag {
   min-width: 1.35rem;
   padding-inline: 0.25rem;

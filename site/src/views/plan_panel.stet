@@ -18,6 +18,15 @@ pub view PlanPanel() {
 }
 
 view Row(tag: Tag) {
+  live is_found = bench.found == tag.branch
+
+  // On a phone, the tree is a long way up the page.
+  fn find() {
+    if @is_found { return bench.find(none) }
+    bench.find(tag.branch)
+    Window.scroll_into_view("stage")
+  }
+
   <li class.idle={tag.is_idle} class.wire={tag.mark != :cut}>
     <span class="tag">{tag.number}</span>
     <span class="work">
@@ -27,6 +36,9 @@ view Row(tag: Tag) {
       }
       if tag.is_idle { <small title="Another mark cuts this wood off">" (idle)"</small> }
     </span>
+    <button class="ghost small" aria-label="Find {tag.number}" aria-pressed={@is_found} on.click={find()}>
+      <Icon name={icons.locate}/>"Find"
+    </button>
     <UnmarkButton tag={tag}/>
   </li>
 }

@@ -11,6 +11,7 @@ import ./air { FallingCutting, Weather }
 import ./ghost_layer { GhostLayer }
 import ./scene { Scene }
 import ./surface { surface }
+import ./tag_layer { TagLayer }
 import ./wire_drag { wire_drag }
 
 live room_needed = stage_bounds(bench.garden.tree, preview.left_alone[horizon])
@@ -65,6 +66,7 @@ pub view Stage() {
   }
 
   <div
+    id="stage"
     class="stage {bench.tool.name}"
     class.previewing={preview.planned is not none}
     class.over-branch={bench.branch is not none}
@@ -87,5 +89,6 @@ pub view Stage() {
       <FallingCutting class="cutting" cutting={cutting} camera={@camera}/>
     }
     <GhostLayer class="ghosts" camera={@camera}/>
+    if bench.has_marks { <TagLayer class="tags" camera={@camera}/> }
   </div>
 }
