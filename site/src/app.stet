@@ -5,7 +5,7 @@ import ./gallery
 import ./rules/garden { Garden }
 import ./views/almanac { Almanac, WaitButton }
 import ./views/care_panel { CarePanel }
-import ./views/decision { CarryOutButton, Decision, MarkButton }
+import ./views/decision { CarryOutButton, CarryOutPlanButton, Decision, MarkButton, PassUpButton, PlanDecision }
 import ./views/desk_footer { DeskFooter }
 import ./views/futures { Futures }
 import ./views/gallery_wall { GalleryWall, TakeDownButton }
@@ -20,6 +20,8 @@ import ./views/toolbox { Toolbox }
 // page. The garden is kept as text, and only these functions may write any. The gallery uses files.
 claim never uses Storage.set except [
   bench.carry_out,
+  bench.carry_out_plan,
+  bench.pass_up_plan,
   bench.wait_a_season,
   bench.plant,
   bench.catch_up,
@@ -33,6 +35,8 @@ claim never uses Storage.set except [
 
 // Each of those is only reached from its own button, from a key, or by coming and going.
 claim never uses bench.carry_out except [CarryOutButton, commands.run]
+claim never uses bench.carry_out_plan except [CarryOutPlanButton]
+claim never uses bench.pass_up_plan except [PassUpButton]
 claim never uses bench.wait_a_season except [WaitButton, commands.run]
 claim never uses bench.plant except [PlantButton]
 claim never uses bench.catch_up except [bench.welcome_back]
@@ -47,19 +51,20 @@ claim never uses commands.run except [commands.press_anywhere, commands.press_on
 claim never uses commands.press_on_the_tree except [Stage]
 
 // Each of them keeps to its own job, so marking or trying other care doesn't cut, age or replace the tree.
-claim never uses Garden.carry_out except [bench.carry_out]
+claim never uses Garden.carry_out except [bench.carry_out, bench.carry_out_plan]
 claim never uses Garden.pass_seasons except [bench.wait_a_season, Garden.arrive]
 claim never uses Garden.replant except [bench.replace_tree]
 claim never uses Garden.arrive except [bench.catch_up]
 claim never uses Garden.check_in except [bench.check_in, Garden.arrive]
 claim never uses Garden.mark except [bench.mark]
 claim never uses Garden.unmark except [bench.unmark]
+claim never uses Garden.clear_marks except [bench.pass_up_plan, Garden.carry_out, Garden.replant]
 
 // The pot's tree is only replaced once the gallery has it on disk.
 claim before bench.replace_tree(hung, _) { gallery.record_given_up(hung) returned true }
 
 // Only a decision, or a shape's own button, hangs it or takes it down.
-claim never uses gallery.record except [bench.carry_out, bench.leave_it]
+claim never uses gallery.record except [bench.carry_out, bench.carry_out_plan, bench.leave_it, bench.pass_up_plan]
 claim never uses bench.leave_it except [Decision, commands.run, bench.wait_a_season]
 claim never uses gallery.record_given_up except [bench.plant]
 claim never uses gallery.forget except [TakeDownButton]
@@ -80,6 +85,7 @@ view Page() {
         <Toolbox/>
         <Futures/>
         <Decision/>
+        if bench.has_marks { <PlanDecision/> }
         <Lesson/>
         if bench.has_marks { <PlanPanel/> }
         <CarePanel/>

@@ -2,19 +2,12 @@
 import json
 import random
 import test_tabs { BrowserTab, css, open_blank_tab, open_tab, wait }
-import ./driving { click_on, first_garden, low_branch, open_with, saved_garden }
+import ./driving { click_on, first_garden, low_branch, open_still_tab, open_with, saved_garden }
 import ./rules/garden { Garden }
 import ./rules/plan { Plan }
 import ./rules/samples { forked }
 
 with test_tabs
-
-// Without the weather, a long wait has no frames to draw.
-fn open_still_tab() -> BrowserTab {
-  tab = open_tab("/")
-  tab.set_reduced_motion(true)
-  tab
-}
 
 fn date_on(tab: BrowserTab) -> Text { tab.texts(css(".date")).join("") }
 

@@ -33,8 +33,8 @@ pub var found: Int? = none
 // How far the chosen branch would be wired, in degrees clockwise.
 pub var bend = 0
 
-// The last branch that was cut off, so that it can be seen to fall.
-pub var cutting: Figure? = none
+// The last branches that were cut off, so that they can be seen to fall.
+pub var cuttings: List<Figure> = []
 
 // Whether this tab is showing and has the focus.
 var is_at_page = false
@@ -72,6 +72,7 @@ pub live proposal: Plan? = match (@branch, @in_hand) {
 }
 
 pub live is_ready_to_decide = @chosen is not none and @in_hand is not none
+pub live is_plan_ready = @has_marks and @chosen is none
 
 // The chosen branch stays chosen, so that it's easy to compare wiring it with cutting it.
 pub fn pick_up(new_tool: Tool) { @tool = new_tool }
@@ -97,6 +98,7 @@ pub fn let_go() {
 
 // Another tab may have changed the garden since it was shown here. Then this returns false.
 fn change_if(is_as_seen: pure fn(Garden) -> Bool, change: pure fn(edit Garden)) -> ignorable Bool {
+  plan_seen = copy @garden.plan
   is_done = @saved.change(it => {
     if not is_as_seen(it) { return false }
     change(edit it)
@@ -104,7 +106,8 @@ fn change_if(is_as_seen: pure fn(Garden) -> Bool, change: pure fn(edit Garden)) 
   })
 
   if not is_done {
-    toasts.show("The tree has changed in another tab, so nothing was done.", kind: :warning)
+    what = if @garden.plan == plan_seen { "tree has" } else { "marks have" }
+    toasts.show("The {what} changed in another tab, so nothing was done.", kind: :warning)
   }
 
   is_done
@@ -125,13 +128,28 @@ pub fn unmark(id: Int) {
 
 // Cuts or wires the chosen branch at once, which is only done while there are no marks.
 pub fn carry_out() {
-  if @has_marks or not @is_ready_to_decide { return }
-  planned = copy @proposal else return
+  if @is_ready_to_decide and not @has_marks { do_work(copy @proposal else return) }
+}
+
+pub fn carry_out_plan() {
+  if @is_plan_ready { do_work(copy @garden.plan) }
+}
+
+fn do_work(planned: Plan) {
   seen = copy @garden
   let_go()
   if not change_if(it => it.without_time() == seen, it => it.carry_out(planned)) { return }
   gallery.record(seen, planned, Plan {})
-  if planned.cuts(seen.tree) is [id] { @cutting = Figure.of_branch(seen.tree, id, seen.care.sun) }
+  cuts = planned.cuts(seen.tree)
+  if not cuts.is_empty() { @cuttings = Figure(seen.tree, seen.care.sun).branches(seen.tree, cuts) }
+}
+
+pub fn pass_up_plan() {
+  if not @is_plan_ready { return }
+  seen = copy @garden
+  let_go()
+  if not change_if(it => it.without_time() == seen, it => it.clear_marks()) { return }
+  gallery.record(seen, Plan {}, seen.plan)
 }
 
 // Decides against what's in hand. While there are marks, that passes nothing up.

@@ -1,6 +1,6 @@
 // Helpers for the page's tests.
 import json
-import test_tabs { BrowserTab, TestColor, css, open_blank_tab }
+import test_tabs { BrowserTab, TestColor, css, open_blank_tab, open_tab }
 import ./paint/camera { Camera, stage_bounds }
 import ./rules/garden { Garden }
 import ./rules/keepsake { Keepsake }
@@ -73,6 +73,9 @@ pub fn futures_on(tab: BrowserTab) -> List<Text> {
   [".untouched", ".planned"].map(it => tab.texts(css("{it} h3, {it} dd")).join(", "))
 }
 
+// Those of the shapes in the gallery.
+pub fn titles(tab: BrowserTab) -> List<Text> { tab.texts(css(".frame b")) }
+
 pub fn listed(tab: BrowserTab) -> List<Text> { tab.texts(css(".plan .work")) }
 
 // A point on a shoot that's well clear of the wood that it forks from.
@@ -92,6 +95,13 @@ pub fn click_on(tab: BrowserTab, id: Int) {
   hover_over(tab, id)
   tab.pointer_down()
   tab.pointer_up()
+}
+
+// Without the weather, a long wait has no frames to draw.
+pub fn open_still_tab() -> BrowserTab {
+  tab = open_tab("/")
+  tab.set_reduced_motion(true)
+  tab
 }
 
 pub fn open_with(garden: Garden) -> BrowserTab {

@@ -1,12 +1,10 @@
 import json
 import test_tabs { BrowserTab, css, open_tab, role }
-import ./driving { click_on, first_garden, hover_over, low_branch, second_branch }
+import ./driving { click_on, first_garden, hover_over, low_branch, second_branch, titles }
 import ./rules/keepsake { Keepsake, key_prefix }
 import ./rules/plan { Plan }
 
 with test_tabs
-
-fn titles(tab: BrowserTab) -> List<Text> { tab.texts(css(".frame b")) }
 
 test "every kind of choice hangs the other future in the gallery, with the newest first" {
   set_time_limit(120s)

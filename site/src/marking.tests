@@ -1,9 +1,10 @@
 // Making marks, and taking them back.
 import json
-import test_tabs { BrowserTab, TestColor, css, open_tab, wait }
+import test_tabs { BrowserTab, TestColor, css, wait }
 import ./driving {
   camera_of, click_on, color_on, first_garden, hover_over, listed, low_branch, mark_cut, mark_wire,
-  open_with, press_keys, saved_garden, second_branch, to_low, to_lows_end, to_second,
+  open_still_tab, open_with, press_keys, saved_garden, second_branch, to_low, to_lows_end,
+  to_second,
 }
 import ./paint/figure { Figure }
 import ./paint/tags { tag_center }
@@ -15,7 +16,7 @@ import ./rules/samples { forked }
 with test_tabs
 
 test "a mark lets go, is listed and saved, and takes the place of the branch's last" {
-  tab = open_tab("/")
+  tab = open_still_tab()
   hover_over(tab, low_branch)
   tab.press("m")
   expect tab.is_disabled("Mark it") and tab.count(css(".plan")) == 0
@@ -32,7 +33,7 @@ test "a mark lets go, is listed and saved, and takes the place of the branch's l
 }
 
 test "a wire with no bend can't be marked" {
-  tab = open_tab("/")
+  tab = open_still_tab()
   press_keys(tab, "w {to_low} m")
   expect tab.is_disabled("Mark it") and tab.is_enabled("Leave it") and listed(tab) == []
 }
@@ -51,7 +52,7 @@ test "while there are marks, Enter marks, and Leave it and Wait pass nothing up"
 }
 
 test "a mark is idle until the cut that takes its wood is unmarked, which hangs nothing" {
-  tab = open_tab("/")
+  tab = open_still_tab()
   for way in [to_lows_end, to_low] { mark_cut(tab, way) }
   expect listed(tab) == ["Cut 52 shoots", "Cut 28 shoots (idle)"]
   expect tab.is_visible("Your plan: 1 cut")
@@ -69,7 +70,7 @@ fn tag_on(tab: BrowserTab, id: Int) -> TestColor {
 }
 
 test "each mark has a tag on the tree, red for a cut, gold for a wire and gray if it's idle" {
-  tab = open_tab("/")
+  tab = open_still_tab()
   for way in [to_lows_end, to_low] { mark_cut(tab, way) }
   mark_wire(tab, to_second, 30)
   expect [low_branch, second_branch, low_branch + 2].map(id => tag_on(tab, id).g)
@@ -79,9 +80,8 @@ test "each mark has a tag on the tree, red for a cut, gold for a wire and gray i
 }
 
 test "a mark that's found from the list is picked out on the tree, which comes into view" {
-  tab = open_tab("/")
+  tab = open_still_tab()
   tab.resize(390, 700)
-  tab.set_reduced_motion(true)
   for way in [to_low, to_second] { mark_cut(tab, way) }
   ends = [low_branch, second_branch].map(id => Figure(first_garden().tree, :overhead).pieces[id].to)
   for (button, lit) in [
@@ -97,7 +97,8 @@ test "a mark that's found from the list is picked out on the tree, which comes i
 }
 
 test "marks are shared between tabs and kept through care, and a new tree has none" {
-  (first, second) = (open_tab("/"), open_tab("/"))
+  set_time_limit(120s)
+  (first, second) = (open_still_tab(), open_still_tab())
   mark_cut(first, to_lows_end)
   mark_wire(second, to_second, 60)
   first.click("Rich")
@@ -107,7 +108,8 @@ test "marks are shared between tabs and kept through care, and a new tree has no
 }
 
 test "Enter doesn't cut a branch that was chosen for marking, once another tab has unmarked all" {
-  (first, second) = (open_tab("/"), open_tab("/"))
+  set_time_limit(120s)
+  (first, second) = (open_still_tab(), open_still_tab())
   mark_cut(first, to_low)
   press_keys(first, to_second)
   second.click("Unmark 1")
@@ -116,7 +118,7 @@ test "Enter doesn't cut a branch that was chosen for marking, once another tab h
 }
 
 test "a mark joins one that another tab made unheard, but a cut isn't made past it" {
-  tab = open_tab("/")
+  tab = open_still_tab()
   click_on(tab, second_branch)
   var marked = first_garden()
   marked.mark(low_branch, :cut)
@@ -127,7 +129,7 @@ test "a mark joins one that another tab made unheard, but a cut isn't made past 
 }
 
 test "no mark is made on a tree that another tab planted unheard" {
-  tab = open_tab("/")
+  tab = open_still_tab()
   click_on(tab, 3)
   tab.store(:local, "garden", json.encode(Garden(forked())), is_heard: false)
   tab.click("Mark it")

@@ -1,8 +1,8 @@
 // What the page foresees while there are marks.
-import test_tabs { BrowserTab, css, open_tab, wait }
+import test_tabs { BrowserTab, css, wait }
 import ./driving {
   color_on, first_garden, futures_on, hover_over, low_branch, mark_cut, mark_three, mark_wire,
-  press_keys, saved_garden, second_branch, spot_on, to_low, to_lows_end, to_third,
+  open_still_tab, press_keys, saved_garden, second_branch, spot_on, to_low, to_lows_end, to_third,
 }
 
 with test_tabs
@@ -12,7 +12,7 @@ const left_alone = "Left alone, 99, 1, 51.8 mm"
 fn summary_on(tab: BrowserTab) -> Text { tab.texts(css(".summary")).join("") }
 
 test "with no branch in hand, the whole plan is compared with the tree left alone" {
-  tab = open_tab("/")
+  tab = open_still_tab()
   mark_three(tab)
   expect tab.texts(css(".plan h2")) == ["Your plan: 2 cuts and 1 wire · 56 shoots come off"]
   expect summary_on(tab)
@@ -26,7 +26,7 @@ test "with no branch in hand, the whole plan is compared with the tree left alon
 }
 
 test "an idle cut makes no difference, until the cut that takes its wood is unmarked" {
-  tab = open_tab("/")
+  tab = open_still_tab()
   for way in [to_lows_end, to_low] { mark_cut(tab, way) }
   expect tab.texts(css(".plan h2")) == ["Your plan: 1 cut · 52 shoots come off"]
   expect futures_on(tab) == [left_alone, "With the plan, 69, 0, 50.4 mm"]
@@ -36,7 +36,7 @@ test "an idle cut makes no difference, until the cut that takes its wood is unma
 }
 
 test "a cut in hand is compared with the plan as marked, and Enter adds it" {
-  tab = open_tab("/")
+  tab = open_still_tab()
   mark_cut(tab, to_lows_end)
   press_keys(tab, to_third)
   expect futures_on(tab) == ["Plan as marked, 83, 0, 51.0 mm", "Plan with this cut, 74, 0, 51.0 mm"]
@@ -49,7 +49,7 @@ test "a cut in hand is compared with the plan as marked, and Enter adds it" {
 }
 
 test "a bend in hand on a branch that's marked for cutting is previewed in that cut's place" {
-  tab = open_tab("/")
+  tab = open_still_tab()
   mark_wire(tab, to_lows_end, 40)
   mark_cut(tab, to_low)
   press_keys(tab, "w {to_low} , , , ,")
@@ -58,7 +58,7 @@ test "a bend in hand on a branch that's marked for cutting is previewed in that 
 }
 
 test "the page says when what's in hand is already marked, or would be idle" {
-  tab = open_tab("/")
+  tab = open_still_tab()
   mark_cut(tab, to_low)
   hover_over(tab, low_branch)
   expect summary_on(tab) == "This is already in your plan."
@@ -70,7 +70,7 @@ test "the page says when what's in hand is already marked, or would be idle" {
 }
 
 test "the ghosts are of the whole plan, and then of just what the cut in hand would change" {
-  tab = open_tab("/")
+  tab = open_still_tab()
   mark_cut(tab, to_low)
   spots = [low_branch + 1, second_branch + 1].map(id => spot_on(first_garden().tree, id))
   for shown in [[true, false], [false, true]] {

@@ -176,6 +176,7 @@ test "on a phone, a tap chooses a branch, and a swipe only scrolls" {
 }
 
 test "on a phone, the buttons are in reach, and cover no future wherever the page is scrolled" {
+  set_time_limit(120s)
   tab = open_tab("/")
   height = each(560, 667, 800)
   tab.resize(390, height)

@@ -74,10 +74,9 @@ pub fn Figure.new(tree: Tree, sun: Sun) -> Figure {
   }
 }
 
-pub fn Figure.of_branch(tree: Tree, branch: Int, sun: Sun) -> Figure {
-  var figure = Figure(tree, sun)
-  figure.pieces.retain(piece => tree.is_within(piece.id, branch))
-  figure
+// A figure for each of these branches of its tree.
+pub fn Figure.branches(self, tree: Tree, ids: [Int]) -> List<Figure> {
+  ids.map(id => Figure { ..self, pieces: @pieces.filter(piece => tree.is_within(piece.id, id)) })
 }
 
 pub fn Figure.is_of(self, tree: Tree) -> Bool {

@@ -26,6 +26,7 @@ test "a figure has every shoot, and pointing at any finds a branch whose wood is
   }
 }
 
-test "what's seen to fall is just the branch that was cut" {
-  expect Figure.of_branch(forked(), 4, :overhead).pieces.map(it => it.id) == [4, 5]
+test "what's seen to fall is just the branches that were cut" {
+  cuttings = Figure(forked(), :overhead).branches(forked(), [3, 4])
+  expect cuttings.map(figure => figure.pieces.map(it => it.id)) == [[3], [4, 5]]
 }

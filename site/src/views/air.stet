@@ -29,16 +29,17 @@ pub view Weather(camera: Camera, ...canvas) {
   <canvas aria-hidden="true" on.mount={@layer.attach(element)} ...></canvas>
 }
 
-pub view FallingCutting(cutting: Figure, camera: Camera, ...canvas) {
+pub view FallingCuttings(cuttings: List<Figure>, camera: Camera, ...canvas) {
   live layer = surface()
-  live fall = progress(cutting, 800.0)
+  live fall = progress(cuttings, 800.0)
 
   task paint {
     run while @layer.canvas is some(element)
-    restart on cutting, @fall.share
+    restart on cuttings, @fall.share
 
     pen = fresh_pen(element, camera) else return
-    if @fall.share < 1.0 { draw_cutting(pen, cutting, @fall.share) }
+    if @fall.share >= 1.0 { return }
+    for cutting in cuttings { draw_cutting(pen, cutting, @fall.share) }
   }
 
   <canvas

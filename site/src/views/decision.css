@@ -1,4 +1,4 @@
-.decision {
+.decision, .plan-decision {
   display: grid;
   grid-auto-columns: 1fr;
   grid-auto-flow: column;

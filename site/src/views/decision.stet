@@ -1,4 +1,4 @@
-// The buttons that settle what becomes of the chosen branch.
+// The buttons that settle what becomes of the chosen branch, and of the plan.
 import icons { Icon }
 import ../bench
 import ./toolbox { ToolIcon }
@@ -21,5 +21,21 @@ pub view MarkButton() {
 pub view CarryOutButton() {
   <button class="primary" disabled={not bench.is_ready_to_decide} on.click={bench.carry_out()}>
     <ToolIcon tool={bench.tool}/>{if bench.tool == :shears { "Cut it" } else { "Wire it" }}
+  </button>
+}
+
+// These have a row of their own, which no other button ever moves into or out of. So a double click
+// on Mark it can't carry out the plan, and one on these can't change the care.
+pub view PlanDecision() {
+  <div class="plan-decision"><PassUpButton/><CarryOutPlanButton/></div>
+}
+
+pub view PassUpButton() {
+  <button disabled={not bench.is_plan_ready} on.click={bench.pass_up_plan()}>"Pass it up"</button>
+}
+
+pub view CarryOutPlanButton() {
+  <button class="primary" disabled={not bench.is_plan_ready} on.click={bench.carry_out_plan()}>
+    "Carry out the plan"
   </button>
 }

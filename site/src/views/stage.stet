@@ -7,7 +7,7 @@ import ../paint/tools { knob_of }
 import ../preview
 import ../rules/future { horizon }
 import ../rules/point { Point }
-import ./air { FallingCutting, Weather }
+import ./air { FallingCuttings, Weather }
 import ./ghost_layer { GhostLayer }
 import ./scene { Scene }
 import ./surface { surface }
@@ -85,8 +85,8 @@ pub view Stage() {
   >
     <Scene picture={@scene} camera={@camera} is_dimmed={preview.planned is not none}/>
     <Weather class="weather" camera={@camera}/>
-    if bench.cutting is some(cutting) {
-      <FallingCutting class="cutting" cutting={cutting} camera={@camera}/>
+    if not bench.cuttings.is_empty() {
+      <FallingCuttings class="cutting" cuttings={bench.cuttings} camera={@camera}/>
     }
     <GhostLayer class="ghosts" camera={@camera}/>
     if bench.has_marks { <TagLayer class="tags" camera={@camera}/> }
