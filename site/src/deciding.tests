@@ -3,14 +3,12 @@ import json
 import test_tabs { BrowserTab, css, open_tab, wait }
 import ./driving {
   color_on, first_garden, futures_on, hover_over, listed, low_branch, mark_cut, mark_three,
-  mark_wire, open_still_tab, press_keys, saved_garden, second_branch, spot_on, titles, to_low,
-  to_lows_end, to_second, to_third,
+  mark_wire, open_still_tab, press_keys, saved_garden, second_branch, spot_on, three_marks, titles,
+  to_low, to_lows_end, to_second, to_third,
 }
 import ./rules/plan { Plan }
 
 with test_tabs
-
-const three_marks = Plan.cut(low_branch + 2).marked(22, :cut).marked(second_branch, :wire(30))
 
 test "a plan that's carried out leaves its scars, hangs the tree left alone, and grows as previewed" {
   set_time_limit(120s)
@@ -18,7 +16,7 @@ test "a plan that's carried out leaves its scars, hangs the tree left alone, and
   mark_three(tab)
   tab.click("Carry out the plan")
   expect tab.has_text(css(".facts"), "· 2 scars") and listed(tab) == []
-  expect titles(tab) == ["Had you not carried out the plan"]
+  expect titles(tab) == ["Had you not carried out a plan of 2 cuts and 1 wire"]
   for _ in 0..12 { tab.click(css(".almanac button")) }
   expect saved_garden(tab).tree == first_garden().preview(three_marks)[12]
   tab.type("Seasons ahead", "0")
@@ -32,7 +30,7 @@ test "a plan that's passed up hangs once in any order, and comes down if it's ca
     mark_three(tab, order: order)
     tab.click("Pass it up")
     expect saved_garden(tab).tree == first_garden().tree and listed(tab) == []
-    expect titles(tab) == ["Had you carried out the plan"]
+    expect titles(tab) == ["Had you carried out a plan of 2 cuts and 1 wire"]
   }
 
   tab.click("Rich")
@@ -45,7 +43,7 @@ test "a plan that's passed up hangs once in any order, and comes down if it's ca
   mark_cut(tab, "{to_third} up")
   tab.click("Carry out the plan")
   expect saved_garden(tab).tree == first_garden().preview(three_marks)[0]
-  expect titles(tab) == ["Had you not carried out the plan"]
+  expect titles(tab) == ["Had you not carried out a plan of 2 cuts and 1 wire"]
 }
 
 test "a plan of one is the same as that cut, and an idle cut leaves no scar" {

@@ -61,7 +61,9 @@ pub fn mark_wire(tab: BrowserTab, way: Str, degrees: Int) {
   tab.click("Mark it")
 }
 
-// Two cuts and a wire, in any order.
+pub const three_marks = Plan.cut(low_branch + 2).marked(22, :cut).marked(second_branch, :wire(30))
+
+// Makes those marks, in any order.
 pub fn mark_three(tab: BrowserTab, order: [Int] = [0, 1, 2]) {
   for i in order {
     if i == 2 { mark_wire(tab, to_second, 30) } else { mark_cut(tab, [to_lows_end, to_third][i]) }

@@ -1,7 +1,13 @@
 import json
 import test_tabs { BrowserTab, css, open_tab, role }
-import ./driving { click_on, first_garden, hover_over, low_branch, second_branch, titles }
-import ./rules/keepsake { Keepsake, key_prefix }
+import ./driving {
+  click_on, first_garden, hover_over, low_branch, mark_cut, mark_three, open_still_tab,
+  saved_garden, saved_keepsake, second_branch, three_marks, titles, to_low, to_third,
+}
+import ./paint/camera { Camera }
+import ./paint/figure { Figure }
+import ./paint/tags { tag_center }
+import ./rules/keepsake { Keepsake, Origin, key_of, key_prefix }
 import ./rules/plan { Plan }
 
 with test_tabs
@@ -103,15 +109,69 @@ test "a shape opens beside today's tree, and can be taken down" {
   tab.click("Gallery (1)")
   expect has_crown(tab, "A bonsai")
   tab.click(css(".frame"))
-  expect tab.texts(css("figcaption"))
-    == ["Passed up: autumn, year 10", "Your tree today: autumn, year 7"]
+  expect tab.texts(css("figcaption")) == [
+    "As it stood, marked for 1 cut",
+    "Passed up: autumn, year 10",
+    "Your tree today: autumn, year 7",
+  ]
   expect has_crown(tab, "The shape you passed up") and not has_crown(tab, "Your tree today")
+  expect has_crown(tab, "The tree as it stood")
   tab.click("Close")
   expect titles(tab).size == 1
   tab.click(css(".frame"))
   tab.click("Take it down")
   tab.reload()
   expect titles(tab) == []
+}
+
+test "a plan's shape opens with the tree as it stood, and a tag on each branch that counted" {
+  set_time_limit(120s)
+  tab = open_still_tab()
+  mark_three(tab)
+  mark_cut(tab, "{to_third} up")
+  tab.click(each("Carry out the plan", "Pass it up"))
+  tab.reload()
+  tab.click(css(".frame"))
+  expect tab.texts(css("figcaption"))[0] == "As it stood, marked for 2 cuts and 1 wire"
+
+  (picture, stood) = (role(:img, "The tree as it stood"), Figure(first_garden().tree, :overhead))
+  box = tab.bounding_box(picture)
+  key = key_of(first_garden(), if titles(tab)[0].contains(" not ") { Plan {} } else { three_marks })
+  shape = saved_keepsake(tab, key) else panic("the shape isn't saved")
+  expect shape.origin == Origin { tree: first_garden().tree, plan: three_marks }
+  camera = Camera(
+    stood.bounds
+      .joined(Figure(shape.tree, :overhead).bounds)
+      .joined(Figure(saved_garden(tab).tree, :overhead).bounds),
+    box.width,
+    box.height,
+  )
+  greens = three_marks.marks.keys().map(id => {
+    center = camera.to_pixel(tag_center(stood.pieces[id], 1.0 / camera.scale))
+    tab.color_at(picture, center.x + 6.5, center.y).g
+  })
+
+  expect greens == [0x6a, 0x6a, 0xc5]
+}
+
+test "a shape from before there were plans opens as it did, and comes down for a plan of that cut" {
+  tab = open_still_tab()
+  tree = json.encode(first_garden().preview(Plan.cut(low_branch))[12])
+  tab.store_file(
+    "gallery/{key_of(first_garden(), Plan.cut(low_branch))}",
+    (`{"tree":` + tree + `,"sun":"overhead","road":"cut","decided_in":26,"number":1}`).bytes,
+  )
+  tab.reload()
+  tab.click(css(".frame"))
+  expect tab.texts(css("dialog h2, figcaption")) == [
+    "Had you cut it in autumn, year 7",
+    "Passed up: autumn, year 10",
+    "Your tree today: autumn, year 7",
+  ]
+  tab.click("Close")
+  mark_cut(tab, to_low)
+  tab.click("Carry out the plan")
+  expect titles(tab) == ["Had you not cut it"]
 }
 
 test "a long gallery is shown a dozen at a time" {

@@ -6,6 +6,8 @@ import ./brush { Pen, line, oval, trace_circle }
 import ./figure { Figure, Piece }
 import ./tools { bite_of }
 
+const ink = "#1a0d08"
+
 // The same colors are in views/plan_panel.css.
 fn color_of(tag: Tag) -> Str {
   if tag.is_idle { "#8f8a84" } else if tag.mark == :cut { "#ff6a55" } else { "#e8c55a" }
@@ -26,7 +28,6 @@ pub fn tag_center(piece: Piece, pixel: F64) -> Point {
 fn draw_tag(pen: Pen, piece: Piece, tag: Tag, pixel: F64) {
   (bite, center) = (bite_of(piece), tag_center(piece, pixel))
   pen.stroke_style = color_of(tag)
-  pen.fill_style = color_of(tag)
   match tag.mark {
     :cut => line(pen, center, bite.part_way(center, -0.5), 2.5 * pixel)
     :wire(degrees) => {
@@ -38,11 +39,16 @@ fn draw_tag(pen: Pen, piece: Piece, tag: Tag, pixel: F64) {
     }
   }
 
-  oval(pen, center, 19.0 * pixel, 19.0 * pixel)
+  // A dark rim sets it off from autumn leaves.
+  for (color, width) in [(ink, 23.0), (color_of(tag), 19.0)] {
+    pen.fill_style = color
+    oval(pen, center, width * pixel, width * pixel)
+  }
+
   pen.save()
   pen.translate(center.x, center.y)
   pen.scale(pixel, -pixel)
-  pen.fill_style = "#1a0d08"
+  pen.fill_style = ink
   pen.font = "bold 12px sans-serif"
   pen.text_align = :center
   pen.fill_text("{tag.number}", 0, 4.3, max_width: 16)

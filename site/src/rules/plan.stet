@@ -49,6 +49,10 @@ pub fn Plan.is_idle(self, tree: Tree, id: Int) -> Bool {
   not tree.is_branch(id) or @cuts_off(tree, tree.shoot(id).parent)
 }
 
+pub fn Plan.without_idle(self, tree: Tree) -> Plan {
+  Plan { marks: @marks.filter((id, _) => not @is_idle(tree, id)) }
+}
+
 // The branches whose cuts count, each before any that's younger.
 pub fn Plan.cuts(self, tree: Tree) -> List<Int> {
   tree.ids().filter(id => @marks.get(id) == :cut and not @is_idle(tree, id))

@@ -45,6 +45,8 @@ li { margin: 0 }
 .comparison {
   width: min(70rem, 94vw);
   max-width: none;
+
+  &:has(figure:nth-child(3)) { width: min(100rem, 94vw) }
 }
 
 .pair {

@@ -50,18 +50,25 @@ view Frame(keepsake: Keepsake, on.open) {
 
   <button class="plain frame" on.click={on.open()}>
     <Portrait figure={@figure} bounds={@figure.bounds} label="A bonsai"/>
-    <b>{keepsake.road.title}</b>
+    <b>{keepsake.title()}</b>
     <small class="muted">"{keepsake.tree.species.label} · {date_of(keepsake.decided_in)}"</small>
   </button>
 }
 
 view Comparison(name: Str, keepsake: Keepsake, on.close) {
   live figure = Figure(keepsake.tree, keepsake.sun)
-  live bounds = @figure.bounds.joined(bench.today.bounds)
+  live stood = keepsake.origin.map(it => Figure(it.tree, keepsake.sun))
+  live bounds = @figure.bounds.joined(bench.today.bounds).joined(@stood?.bounds else @figure.bounds)
 
-  <dialog.Dialog class="comparison" aria-label={keepsake.road.title} on.close={on.close()}>
-    <h2>"{keepsake.road.title} in {date_of(keepsake.decided_in).lower_ascii()}"</h2>
+  <dialog.Dialog class="comparison" aria-label={keepsake.title()} on.close={on.close()}>
+    <h2>"{keepsake.title()} in {date_of(keepsake.decided_in).lower_ascii()}"</h2>
     <div class="pair">
+      if keepsake.origin is some(origin) and @stood is some(stood) {
+        <figure>
+          <Portrait figure={stood} bounds={@bounds} label="The tree as it stood" tags={origin.plan.tags(origin.tree)}/>
+          <figcaption>"As it stood, marked for {origin.plan.tally(origin.tree)}"</figcaption>
+        </figure>
+      }
       <figure>
         <Portrait figure={@figure} bounds={@bounds} label="The shape you passed up"/>
         <figcaption>"Passed up: {date_of(keepsake.tree.season).lower_ascii()}"</figcaption>
