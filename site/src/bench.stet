@@ -163,7 +163,17 @@ pub fn leave_it() {
 
 pub fn wait_a_season() {
   leave_it()
-  @saved.change(it => it.pass_seasons(1))
+  notices = @saved.change(it => {
+    was = copy it.plan
+    it.pass_seasons(1)
+    it.plan.news_since(was)
+  })
+
+  tell(notices)
+}
+
+fn tell(notices: [Text]) {
+  for notice in notices { toasts.show(notice, kind: :warning, duration: 15s) }
 }
 
 pub action plant(take young: Tree) {
@@ -242,10 +252,16 @@ fn catch_up() {
   }
 
   now = Clock.now()
-  seasons = @saved.change(it => it.arrive(now))
+  (seasons, notices) = @saved.change(it => {
+    was = copy it.plan
+    count = it.arrive(now)
+    (count, it.plan.news_since(was))
+  })
+
   if seasons == 0 { return }
   let_go()
   toasts.show("Welcome back. Your tree has grown for {span_of(seasons)}.", duration: 8s)
+  tell(notices)
 }
 
 pub fn move_sun(sun: Sun) { @saved.change(it => it.care.sun = sun) }

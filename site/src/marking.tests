@@ -2,9 +2,9 @@
 import json
 import test_tabs { BrowserTab, TestColor, css, wait }
 import ./driving {
-  camera_of, click_on, color_on, first_garden, hover_over, listed, low_branch, mark_cut, mark_wire,
-  open_still_tab, open_with, press_keys, saved_garden, second_branch, to_low, to_lows_end,
-  to_second,
+  camera_of, click_on, futures_on, color_on, first_garden, hover_over, listed, low_branch, mark_cut,
+  mark_wire, open_still_tab, open_with, press_keys, saved_garden, second_branch, to_low,
+  to_lows_end, to_second,
 }
 import ./paint/figure { Figure }
 import ./paint/tags { tag_center }
@@ -94,6 +94,34 @@ test "a mark that's found from the list is picked out on the tree, which comes i
     expect ends.map(end => color_on(tab, ".tags", end).b > 200) == lit
     expect not lit.has(true) or tab.bounding_box(css(".stage")).y >= 0.0
   }
+}
+
+test "marks wait through three years away, and the page says that a bend has shrunk" {
+  set_time_limit(120s)
+  before = open_still_tab()
+  mark_cut(before, to_lows_end)
+  mark_wire(before, to_second, 60)
+  before.close()
+  wait(72h)
+  tab = open_still_tab()
+  expect tab.is_visible("The wood has thickened, so a marked bend shrank from 60° to 50°.")
+  expect tab.is_visible("Autumn, year 10") and tab.has_text(css(".facts"), "· 0 scars")
+  expect tab.is_visible("Gallery (0)")
+  expect futures_on(tab) == ["Left alone, 121, 11, 54.7 mm", "With the plan, 112, 9, 54.4 mm"]
+  expect saved_garden(tab).plan == Plan.cut(low_branch + 2).marked(second_branch, :wire(50))
+  expect listed(tab)[1] == "Wire 50° clockwise" and listed(open_still_tab()) == listed(tab)
+}
+
+test "a twig that falls loses its mark, and the page says so" {
+  set_time_limit(120s)
+  tab = open_still_tab()
+  press_keys(tab, "n n n n n n n n")
+  mark_cut(tab, "{to_low} up right up right up up right")
+  [twig] = saved_garden(tab).plan.marks.keys() else panic("there isn't one mark")
+  tab.click("Wait for winter")
+  expect tab.is_visible("A marked twig has fallen, and its mark went with it.")
+  expect not saved_garden(tab).tree.shoots.has(twig) and listed(tab) == []
+  expect tab.has_text(css(".facts"), "· 0 scars") and tab.is_visible("Gallery (0)")
 }
 
 test "marks are shared between tabs and kept through care, and a new tree has none" {

@@ -118,3 +118,31 @@ pub fn Plan.fitted_to(take self, tree: Tree) -> Plan {
 
   self
 }
+
+// What the keeper should be told, once seasons have made this plan from the one that was marked.
+pub fn Plan.news_since(self, was: Plan) -> List<Text> {
+  fallen = was.marks.count((id, _) => not @marks.has(id))
+  shrunk = was.marks.filter_map((id, mark) => match (mark, @marks.get(id)) {
+    (:wire(from), some(:wire(to))) if from != to => some((from.abs(), to.abs()))
+    else => none
+  })
+
+  var news = List<Text>()
+  if fallen == 1 {
+    news.push("A marked twig has fallen, and its mark went with it.")
+  }
+
+  if fallen > 1 {
+    news.push("{fallen} marked twigs have fallen, and their marks went with them.")
+  }
+
+  if shrunk is [(from, to)] {
+    news.push("The wood has thickened, so a marked bend shrank from {from}° to {to}°.")
+  }
+
+  if shrunk.size > 1 {
+    news.push("The wood has thickened, so {shrunk.size} marked bends shrank.")
+  }
+
+  news
+}

@@ -25,6 +25,16 @@ test "a wire follows the branch that a cut leaves" {
   expect tree.ids().map(id => (id, tree.shoot(id).turn)) == [(0, 0), (1, 10), (4, 70), (5, 10)]
 }
 
+test "the keeper is told of every mark that went or shrank, and of no other" {
+  plan = Plan.cut(1).marked(2, :wire(80)).marked(3, :wire(-85)).marked(4, :wire(90))
+  expect plan.news_since(plan) == []
+  was = plan.marked(8, :cut).marked(9, :wire(5))
+  expect was.fitted_to(forked()).news_since(was) == [
+    "2 marked twigs have fallen, and their marks went with them.",
+    "The wood has thickened, so 2 marked bends shrank.",
+  ]
+}
+
 fn depth_of(tree: Tree, id: Int) -> Int { tree.ids().count(branch => tree.is_within(id, branch)) }
 
 // This goes by depth, and finds a mark idle by its wood's being gone when its turn comes.
