@@ -1,7 +1,7 @@
 // Whole sessions at the page, compared after each step with a plain model of the keeper's bench.
 import random
 import test_tabs { BrowserTab, css, wait }
-import ./driving { open_with, saved_garden, saved_keepsake }
+import ./driving { listed, open_with, saved_garden, saved_keepsake }
 import ./rules/calendar { date_of }
 import ./rules/care { Care, Feed, Sun }
 import ./rules/climbing { Step, climb }
@@ -10,7 +10,7 @@ import ./rules/garden { Garden }
 import ./rules/growth { grown }
 import ./rules/keepsake { key_of }
 import ./rules/layout { radius }
-import ./rules/plan { Plan }
+import ./rules/plan { Mark, Plan }
 import ./rules/samples { forked }
 import ./rules/tree { Tree }
 import ./rules/wiring { most_bend }
@@ -18,7 +18,7 @@ import ./rules/wiring { most_bend }
 with test_tabs
 
 // Every hold of a tool comes with a way to end it, so that a short session makes many decisions.
-type Ending = carry_out | leave_it | let_go | wait | go_on
+type Ending = carry_out | leave_it | let_go | wait | go_on | mark
 
 type Move =
   | hold(step: Step, is_wire: Bool, ending: Ending)
@@ -26,6 +26,8 @@ type Move =
   | care(Sun, Feed)
   | stay_away(hours: Int)
   | reload
+  | unmark(pick: Int)
+  | decide_plan(is_carried_out: Bool)
 
 // A future in the gallery, as the tree and the plan that it would have grown from, and with what
 // care.
@@ -34,6 +36,7 @@ data Shape { from: Tree, plan: Plan, care: Care }
 data Model {
   tree: Tree,
   care: Care = Care {},
+  marks: Map<Int, Mark> = Map(),
   chosen: Int? = none,
   is_wire: Bool = false,
   bend: Int = 0,
@@ -42,10 +45,17 @@ data Model {
   gallery: List<Shape> = [],
 }
 
+// The marks, with the cut or bend that's in hand.
 fn Model.plan(self) -> Plan? {
   branch = try @chosen
-  if not @is_wire { return Plan.cut(branch) }
-  if @bend == 0 { none } else { Plan.wire(branch, @bend) }
+  if @is_wire and @bend == 0 { return none }
+  var marks = copy @marks
+  marks[branch] = if @is_wire { :wire(@bend) } else { :cut }
+  Plan { marks }
+}
+
+fn Model.is_idle(self, id: Int) -> Bool {
+  @marks.any((other, mark) => other != id and mark == :cut and @tree.is_within(id, other))
 }
 
 fn Model.let_go(edit self) { (@chosen, @bend) = (none, 0) }
@@ -60,6 +70,12 @@ fn Model.decide(edit self, taken: Plan, passed_up: Plan) {
 fn Model.pass(edit self, seasons: Int) {
   for _ in 0..seasons { @tree = grown(@tree, @care) }
   if seasons > 0 { @let_go() }
+  tree = copy @tree
+  @marks.retain((id, _) => tree.shoots.has(id))
+  for id, edit mark in @marks {
+    limit = most_bend(tree, id) / 5 * 5
+    if mark is :wire(degrees) and degrees > limit { mark = :wire(limit) }
+  }
 }
 
 // The tree that a plan leads to, and how many shoots fall on the way.
@@ -84,8 +100,17 @@ fn expect_agreement(tab: BrowserTab, model: Model) {
   garden = saved_garden(tab)
   expect garden.tree == model.tree and garden.care == model.care
   expect tab.texts(css(".date")) == [date_of(model.tree.season)]
-  expect tab.texts(css(".untouched dd")) == model.figures(Plan {})
-  expect tab.texts(css(".planned dd")) == (model.plan().map(plan => model.figures(plan)) else [])
+  expect garden.plan.marks == model.marks
+  expect listed(tab).map(it => it.ends_with("(idle)"))
+    == model.marks.keys().sorted().map(id => model.is_idle(id))
+  marked = Plan { marks: model.marks }
+  shown = match model.plan() {
+    some(plan) => (model.figures(marked), model.figures(plan))
+    none if model.marks.is_empty() => (model.figures(Plan {}), List<Text>())
+    none => (model.figures(Plan {}), model.figures(marked))
+  }
+
+  expect (tab.texts(css(".untouched dd")), tab.texts(css(".planned dd"))) == shown
   expect tab.is_visible("Gallery ({model.gallery.size})")
 }
 
@@ -122,7 +147,11 @@ fn hold(tab: BrowserTab, edit model: Model, step: Step, is_wire: Bool) {
 fn end(tab: BrowserTab, edit model: Model, ending: Ending) {
   plan = model.plan()
   match ending {
-    :carry_out => {
+    :mark | :carry_out if ending == :mark or not model.marks.is_empty() => {
+      tab.press(if ending == :mark { "m" } else { "enter" })
+      model.marks = (plan else return).marks
+    }
+    :mark | :carry_out => {
       tab.press("enter")
       planned = plan else return
       model.decide(planned, Plan {})
@@ -130,7 +159,7 @@ fn end(tab: BrowserTab, edit model: Model, ending: Ending) {
     }
     :leave_it | :wait => {
       tab.press(if ending == :wait { "n" } else { "l" })
-      if plan is some(planned) { model.decide(Plan {}, planned) }
+      if plan is some(planned) and model.marks.is_empty() { model.decide(Plan {}, planned) }
       if ending == :wait { model.pass(1) }
     }
     :let_go => tab.press("escape")
@@ -138,6 +167,24 @@ fn end(tab: BrowserTab, edit model: Model, ending: Ending) {
   }
 
   model.let_go()
+  expect_keepsakes(tab, model)
+}
+
+fn decide_plan(tab: BrowserTab, edit model: Model, is_carried_out: Bool) {
+  if model.marks.is_empty() { return }
+  button = if is_carried_out { "Carry out the plan" } else { "Pass it up" }
+  expect tab.is_disabled(button) == (model.chosen is not none)
+  if model.chosen is not none { return }
+  tab.click(button)
+  work = Plan { marks: model.marks.filter((id, _) => not model.is_idle(id)) }
+  if is_carried_out {
+    model.decide(work, Plan {})
+    model.tree = worked(model.tree, work)
+  } else {
+    model.decide(Plan {}, work)
+  }
+
+  model.marks.clear()
   expect_keepsakes(tab, model)
 }
 
@@ -172,6 +219,13 @@ fn play(moves: [Move]) {
         tab.reload()
         model = Model { ..model, chosen: none, is_wire: false, bend: 0, ahead: 12 }
       }
+      :unmark(pick) => {
+        if model.marks.is_empty() { continue }
+        place = pick % model.marks.size
+        tab.click("Unmark {place + 1}")
+        model.marks.swap_remove(model.marks.keys().sorted()[place])
+      }
+      :decide_plan(is_carried_out) => decide_plan(tab, edit model, is_carried_out)
     }
 
     expect_agreement(tab, model)
@@ -196,6 +250,18 @@ test "a session with every kind of move shows, saves and passes up what the mode
     :reload,
     :hold(:previous, true, :let_go),
     :stay_away(5),
+    :hold(:next, false, :mark),
+    :hold(:outward, true, :carry_out),
+    :hold(:outward, false, :go_on),
+    :decide_plan(true),
+    :hold(:outward, false, :mark),
+    :unmark(0),
+    :hold(:outward, false, :wait),
+    :decide_plan(false),
+    :hold(:outward, true, :mark),
+    :hold(:inward, true, :mark),
+    :reload,
+    :decide_plan(true),
   ])
 }
 
@@ -214,5 +280,22 @@ test "so do sessions of random moves" {
   set_time_limit(180s)
   var dice = random.new(each(0..6)), moves = List<Move>()
   for _ in 0..20 { moves.push(any_move(edit dice)) }
+  play(moves)
+}
+
+test "and so do those of a keeper who plans" {
+  set_time_limit(180s)
+  var dice = random.new(each(0..4)), moves = List<Move>()
+  for _ in 0..24 {
+    // A hold that goes on reaches further out with the next.
+    moves.push(match dice.below(10) {
+      0..=3 => :hold(Step.all[dice.below(4)], dice.below(3) > 0, :mark)
+      4 => :hold(Step.all[dice.below(4)], false, :go_on)
+      5 => :unmark(dice.below(9))
+      6 | 7 => :decide_plan(dice.below(2) == 0)
+      else => any_move(edit dice)
+    })
+  }
+
   play(moves)
 }
