@@ -160,10 +160,43 @@ async function aGalleryThatCantBeReadSaysSo() {
   ])
 }
 
+// Marks every branch of the saved tree, and gives the counts. Its ends are cut, and the rest wired.
+const markEverything = `{
+  const key = Object.keys(localStorage).find(it => it.endsWith("garden"))
+  const garden = JSON.parse(localStorage[key])
+  const parents = new Set(garden.tree.shoots.map(([, shoot]) => shoot.parent))
+  const branches = garden.tree.shoots.map(([id]) => id).filter(id => id != 0)
+  garden.plan = { marks: branches.map(id => [id, parents.has(id) ? { wire: 5 } : "cut"]) }
+  localStorage[key] = JSON.stringify(garden)
+  const wires = branches.filter(id => parents.has(id)).length;
+  [branches.length - wires, wires]
+}`
+
+async function everyBranchOfAnOldTreeCanBeInOnePlan() {
+  const { run, text, reload } = await open(watchGallery)
+  const press = key => run(`frames[0].document.querySelector(".stage")
+    .dispatchEvent(new frames[0].KeyboardEvent("keydown", { key: "${key}", bubbles: true }))`)
+
+  await run(`frames[0].document.querySelector("[aria-labelledby=feed] :last-child").click()`)
+  for (let season = 0; season < 176; season++) await press("n")
+  const [cuts, wires] = await run(markEverything)
+  assert.ok(cuts + wires > 500)
+  await reload()
+  assert.equal(await text(".plan h2 span"), `Your plan: ${cuts} cuts and ${wires} wires`)
+  for (const key of ["ArrowUp", "w", ".", "ArrowUp", ",", "m"]) await press(key)
+  await run(`frames[0].document.querySelector(".plan-decision .primary").click()`)
+  assert.match(await text(".facts"), new RegExp(`· ${cuts} scars`))
+  while (!await run(isSaved)) await sleep(50)
+  await reload()
+  assert.equal((await saidOnceRead(run)).at(-1), "Gallery (1)")
+  assert.match(await text(".frame b"), new RegExp(`${cuts} cuts and ${wires} wires`))
+}
+
 try {
   await losingTheFocusIsBeingAway()
   await theGalleryIsLoadingUntilItsRead()
   await aGalleryThatCantBeReadSaysSo()
+  await everyBranchOfAnOldTreeCanBeInOnePlan()
 } finally {
   const exit = once(chromium, "exit")
   await send("Browser.close")
