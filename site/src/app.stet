@@ -5,7 +5,9 @@ import ./gallery
 import ./rules/garden { Garden }
 import ./views/almanac { Almanac, WaitButton }
 import ./views/care_panel { CarePanel }
-import ./views/decision { CarryOutButton, CarryOutPlanButton, Decision, MarkButton, PassUpButton, PlanDecision }
+import ./views/decision {
+  CarryOutButton, CarryOutPlanButton, Decision, MarkButton, PassUpButton, PlanDecision,
+}
 import ./views/desk_footer { DeskFooter }
 import ./views/futures { Futures }
 import ./views/gallery_wall { GalleryWall, TakeDownButton }
@@ -50,7 +52,8 @@ claim never uses commands.run except [commands.press_anywhere, commands.press_on
 // Enter only cuts while the tree itself has the focus.
 claim never uses commands.press_on_the_tree except [Stage]
 
-// Each of them keeps to its own job, so marking or trying other care doesn't cut, age or replace the tree.
+// Each of them keeps to its own job, so marking or trying other care doesn't cut, age or replace
+// the tree.
 claim never uses Garden.carry_out except [bench.carry_out, bench.carry_out_plan]
 claim never uses Garden.pass_seasons except [bench.wait_a_season, Garden.arrive]
 claim never uses Garden.replant except [bench.replace_tree]
@@ -64,7 +67,13 @@ claim never uses Garden.clear_marks except [bench.pass_up_plan, Garden.carry_out
 claim before bench.replace_tree(hung, _) { gallery.record_given_up(hung) returned true }
 
 // Only a decision, or a shape's own button, hangs it or takes it down.
-claim never uses gallery.record except [bench.carry_out, bench.carry_out_plan, bench.leave_it, bench.pass_up_plan]
+claim never uses gallery.record except [
+  bench.carry_out,
+  bench.carry_out_plan,
+  bench.leave_it,
+  bench.pass_up_plan,
+]
+
 claim never uses bench.leave_it except [Decision, commands.run, bench.wait_a_season]
 claim never uses gallery.record_given_up except [bench.plant]
 claim never uses gallery.forget except [TakeDownButton]

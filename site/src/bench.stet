@@ -141,7 +141,9 @@ fn do_work(planned: Plan) {
   if not change_if(it => it.without_time() == seen, it => it.carry_out(planned)) { return }
   gallery.record(seen, planned, Plan {})
   cuts = planned.cuts(seen.tree)
-  if not cuts.is_empty() { @cuttings = Figure(seen.tree, seen.care.sun).branches(seen.tree, cuts) }
+  if not cuts.is_empty() {
+    @cuttings = Figure(seen.tree, seen.care.sun).branches(seen.tree, cuts)
+  }
 }
 
 pub fn pass_up_plan() {

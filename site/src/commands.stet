@@ -4,7 +4,15 @@ import ./bench { Tool }
 import ./rules/climbing { Step }
 import ./rules/wiring { bend_step }
 
-pub type Action = climb(Step) | pick_up(Tool) | bend(Int) | mark | carry_out | leave_it | let_go | wait
+pub type Action =
+  | climb(Step)
+  | pick_up(Tool)
+  | bend(Int)
+  | mark
+  | carry_out
+  | leave_it
+  | let_go
+  | wait
 
 // These only work while the tree has the focus, since other controls need the same keys.
 pub const on_the_tree: List<Command<Action>> = [
@@ -12,7 +20,11 @@ pub const on_the_tree: List<Command<Action>> = [
   Command { id: :climb(:inward), label: "Move toward the trunk", keys: "down" },
   Command { id: :climb(:next), label: "Move to the next branch of a fork", keys: "right" },
   Command { id: :climb(:previous), label: "Move to the previous one", keys: "left" },
-  Command { id: :carry_out, label: "Cut it or wire it, or mark it if there are marks", keys: "enter" },
+  Command {
+    id: :carry_out,
+    label: "Cut it or wire it, or mark it if there are marks",
+    keys: "enter",
+  },
 ]
 
 pub const anywhere: List<Command<Action>> = [

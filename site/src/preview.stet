@@ -12,30 +12,38 @@ pub fn look_ahead(seasons: Size) { @seasons_ahead = min(seasons, horizon) }
 
 // What's being compared, with a title for each of its futures.
 pub table Comparison | baseline_title: Str | planned_title: Str {
-  cut | "If you leave it" | "If you cut it"
-  wire | "If you leave it" | "If you wire it"
-  whole_plan | "Left alone" | "With the plan"
-  another_cut | "Plan as marked" | "Plan with this cut"
-  another_wire | "Plan as marked" | "Plan with this wire"
+  cut                | "If you leave it"   | "If you cut it"
+  wire               | "If you leave it"   | "If you wire it"
+  whole_plan         | "Left alone"        | "With the plan"
+  another_cut        | "Plan as marked"    | "Plan with this cut"
+  another_wire       | "Plan as marked"    | "Plan with this wire"
 }
 
 table comparison_for(has_marks: Bool, is_in_hand: Bool, tool: Tool) -> Comparison {
-  false | _ | :shears => :cut
-  false | _ | :wire => :wire
-  true | false | _ => :whole_plan
-  true | true | :shears => :another_cut
-  true | true | :wire => :another_wire
+  false | _     | :shears => :cut
+  false | _     | :wire   => :wire
+  true  | false | _       => :whole_plan
+  true  | true  | :shears => :another_cut
+  true  | true  | :wire   => :another_wire
 }
 
 pub live comparison = comparison_for(bench.has_marks, bench.in_hand is not none, bench.tool)
 
 pub live left_alone = bench.garden.preview(Plan {})
 live as_marked = if bench.has_marks { some(bench.garden.preview(bench.garden.plan)) } else { none }
-live as_proposed = bench.proposal.map(plan => bench.garden.preview(plan))
 
 // What's in hand is compared with the plan as marked, and otherwise that's compared with no work.
-live baseline_forecast = if bench.in_hand is none { @left_alone } else { @as_marked else @left_alone }
-live planned_forecast = if bench.in_hand is none { @as_marked } else { @as_proposed }
+live baseline_forecast = if bench.in_hand is none {
+  @left_alone
+} else {
+  @as_marked else @left_alone
+}
+
+live planned_forecast = if bench.proposal is some(plan) {
+  some(bench.garden.preview(plan))
+} else {
+  @as_marked
+}
 
 pub live baseline = Outlook(@baseline_forecast, @seasons_ahead)
 pub live planned = @planned_forecast.map(forecast => Outlook(forecast, @seasons_ahead))
@@ -48,10 +56,11 @@ pub live shared_bounds =
   @baseline_figure.bounds.joined(@planned_figure?.bounds else bench.today.bounds)
 
 // How many shoots the whole plan takes off.
-pub live shoots_removed = bench.garden.tree.shoots.size - (@as_marked else @left_alone)[0].shoots.size
+pub live shoots_removed =
+  bench.garden.tree.shoots.size - (@as_marked else @left_alone)[0].shoots.size
 
 // A cut does nothing to a branch that the plan already takes off.
-pub live stump = match (bench.in_hand, bench.branch, @as_proposed) {
+pub live stump = match (bench.in_hand, bench.branch, @planned_forecast) {
   (some(:cut), some(branch), some(forecast)) if @baseline_forecast[0].shoots.has(branch) =>
     some(Stump(@baseline_forecast[0], branch, forecast, bench.garden.care.sun))
   else => none

@@ -16,13 +16,16 @@ fn color_of(tag: Tag) -> Str {
 // A tag is as large on any screen, so it's measured in pixels, which are `pixel` millimeters wide.
 pub fn draw_tags(pen: Pen, figure: Figure, tags: [Tag], pixel: F64) {
   for piece in figure.pieces {
-    if tags.first_where(it => it.branch == piece.id) is some(tag) { draw_tag(pen, piece, tag, pixel) }
+    if tags.first_where(it => it.branch == piece.id) is some(tag) {
+      draw_tag(pen, piece, tag, pixel)
+    }
   }
 }
 
 // A tag stands on the upper side of its branch.
 pub fn tag_center(piece: Piece, pixel: F64) -> Point {
-  bite_of(piece) + toward(piece.heading - 90.0.copysign(piece.heading)) * (piece.from_radius + 17.0 * pixel)
+  bite_of(piece)
+    + toward(piece.heading - 90.0.copysign(piece.heading)) * (piece.from_radius + 17.0 * pixel)
 }
 
 fn draw_tag(pen: Pen, piece: Piece, tag: Tag, pixel: F64) {

@@ -12,7 +12,11 @@ pub view Decision() {
 }
 
 pub view MarkButton() {
-  <button class.primary={bench.has_marks} disabled={not bench.is_ready_to_decide} on.click={bench.mark()}>
+  <button
+    class.primary={bench.has_marks}
+    disabled={not bench.is_ready_to_decide}
+    on.click={bench.mark()}
+  >
     <Icon name={icons.tag}/>"Mark it"
   </button>
 }

@@ -65,7 +65,12 @@ view Comparison(name: Str, keepsake: Keepsake, on.close) {
     <div class="pair">
       if keepsake.origin is some(origin) and @stood is some(stood) {
         <figure>
-          <Portrait figure={stood} bounds={@bounds} label="The tree as it stood" tags={origin.plan.tags(origin.tree)}/>
+          <Portrait
+            figure={stood}
+            bounds={@bounds}
+            label="The tree as it stood"
+            tags={origin.plan.tags(origin.tree)}
+          />
           <figcaption>"As it stood, marked for {origin.plan.tally(origin.tree)}"</figcaption>
         </figure>
       }

@@ -11,7 +11,8 @@ import ./surface { surface }
 
 pub view GhostLayer(camera: Camera, ...canvas) {
   live layer = surface()
-  live creep = progress((if bench.in_hand is none { none } else { bench.branch }, bench.has_marks), 650.0)
+  live creep =
+    progress((if bench.in_hand is none { none } else { bench.branch }, bench.has_marks), 650.0)
   live season = F64(bench.today.now) + F64(preview.seasons_ahead) * @creep.share
 
   task paint {

@@ -9,7 +9,9 @@ pub view PlanPanel() {
   <section class="plan" aria-labelledby="plan-title">
     <h2 id="plan-title" aria-live="polite">
       <span>"Your plan: {bench.garden.plan.tally(bench.garden.tree)}"</span>
-      <small class="muted">" · {preview.shoots_removed.with_noun("shoot comes", "shoots come")} off"</small>
+      <small class="muted">
+        " · {preview.shoots_removed.with_noun("shoot comes", "shoots come")} off"
+      </small>
     </h2>
     <ol tabindex="-1">
       for tag in bench.tags { <Row tag={tag}/> }
@@ -34,9 +36,16 @@ view Row(tag: Tag) {
         :cut => "Cut {tag.shoots.with_noun("shoot", "shoots")}"
         :wire(degrees) => "Wire {bend_in_words(degrees)}"
       }
-      if tag.is_idle { <small title="Another mark cuts this wood off">" (idle)"</small> }
+      if tag.is_idle {
+        <small title="Another mark cuts this wood off">" (idle)"</small>
+      }
     </span>
-    <button class="ghost small" aria-label="Find {tag.number}" aria-pressed={@is_found} on.click={find()}>
+    <button
+      class="ghost small"
+      aria-label="Find {tag.number}"
+      aria-pressed={@is_found}
+      on.click={find()}
+    >
       <Icon name={icons.locate}/>"Find"
     </button>
     <UnmarkButton tag={tag}/>

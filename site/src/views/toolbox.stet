@@ -3,12 +3,12 @@ import icons { Icon }
 import ../bench { Tool }
 
 table hint(tool: Tool, is_chosen: Bool, has_marks: Bool) -> Str {
-  :shears | false | _ => "Point at a branch, and click to choose it."
+  :shears | false | _     => "Point at a branch, and click to choose it."
   :shears | true  | false => "Compare the futures, then cut, mark or leave it."
-  :shears | true  | true => "Compare the futures, then mark it or leave it."
-  :wire   | false | _ => "Take hold of a branch, and drag to bend it."
+  :shears | true  | true  => "Compare the futures, then mark it or leave it."
+  :wire   | false | _     => "Take hold of a branch, and drag to bend it."
   :wire   | true  | false => "Adjust the bend, then wire, mark or leave it."
-  :wire   | true  | true => "Adjust the bend, then mark it or leave it."
+  :wire   | true  | true  => "Adjust the bend, then mark it or leave it."
 }
 
 pub view ToolIcon(tool: Tool) {
