@@ -5,7 +5,6 @@ import ./driving { listed, open_with, saved_garden, saved_keepsake }
 import ./rules/calendar { date_of }
 import ./rules/care { Care, Feed, Sun }
 import ./rules/climbing { Step, climb }
-import ./rules/future { worked }
 import ./rules/garden { Garden }
 import ./rules/growth { grown }
 import ./rules/keepsake { key_of }
@@ -14,6 +13,7 @@ import ./rules/plan { Mark, Plan }
 import ./rules/samples { forked }
 import ./rules/tree { Tree }
 import ./rules/wiring { most_bend }
+import ./rules/work { worked }
 
 with test_tabs
 

@@ -4,28 +4,10 @@ import ./care { Care }
 import ./growth { grown }
 import ./plan { Plan }
 import ./tree { Tree }
-import ./wiring { bend }
+import ./work { worked }
 
 // How many seasons a preview looks ahead.
 pub const horizon = 3 * seasons_a_year
-
-// The tree just after a plan is carried out. Cuts come first. Wires go on what's left, outermost
-// first, so that an inner one stops short of an outer one.
-pub fn worked(take tree: Tree, plan: Plan) -> Tree {
-  spec before = old tree
-
-  // No work makes time pass, or disturbs a scar on the wood that it leaves.
-  claim result.season == before.season
-  claim every id, shoot in result.shoots {
-    before.shoots.get(id) is some(was) and shoot.scars.starts_with(was.scars)
-  }
-
-  (cuts, wires) = (plan.cuts(tree), plan.wires(tree))
-  for branch in cuts { tree.cut(branch) }
-  for (branch, degrees) in reverse wires { bend(edit tree, branch, degrees) }
-
-  tree
-}
 
 // The tree after so many seasons of the same care.
 pub spec fn aged(tree: Tree, care: Care, seasons: Int) -> Tree {

@@ -1,10 +1,11 @@
 // The real tree, and all that can happen to it.
 import json { Json }
 import ./care { Care }
-import ./future { aged, forecast, horizon, worked }
+import ./future { aged, forecast, horizon }
 import ./growth { grown }
 import ./plan { Mark, Plan, is_fitted_from }
 import ./tree { Tree }
+import ./work { worked }
 
 // How much of the keeper's time away makes one of the tree's seasons.
 pub const season_length = 6h

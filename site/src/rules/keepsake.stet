@@ -1,11 +1,12 @@
 // A shape that the tree might have had, as it's kept in the gallery.
 import json { Json }
 import ./care { Sun }
-import ./future { aged, horizon, worked }
+import ./future { aged, horizon }
 import ./garden { Garden }
 import ./genes { mixed }
 import ./plan { Plan }
 import ./tree { Tree }
+import ./work { worked }
 
 // What would have had to be different.
 pub table Road | title: Str {
@@ -74,7 +75,7 @@ type Work =
 Work is Json
 
 fn Work.new(tree: Tree, plan: Plan) -> Work {
-  (cuts, wires) = (plan.cuts(tree), plan.wires(tree))
+  (cuts, wires) = (plan.cuts(tree), plan.bends(tree))
   match (cuts[..], wires[..]) {
     ([], []) => :wait
     ([branch], []) => :cut(branch)

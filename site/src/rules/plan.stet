@@ -46,6 +46,12 @@ pub fn Plan.cuts_off(self, tree: Tree, id: Int) -> Bool {
 
 // A mark is idle if it's on wood that another mark cuts off.
 pub fn Plan.is_idle(self, tree: Tree, id: Int) -> Bool {
+  claim if tree.is_branch(id) {
+    result == any other, mark in @marks {
+      other != id and other != base and mark == :cut and descends(tree, id, other)
+    }
+  }
+
   not tree.is_branch(id) or @cuts_off(tree, tree.shoot(id).parent)
 }
 
@@ -55,18 +61,38 @@ pub fn Plan.without_idle(self, tree: Tree) -> Plan {
 
 // The branches whose cuts count, each before any that's younger.
 pub fn Plan.cuts(self, tree: Tree) -> List<Int> {
+  claim every id: Int {
+    result.has(id) == (@marks.get(id) == :cut and not @is_idle(tree, id))
+  }
+
+  claim every later in 0..result.size {
+    every earlier in 0..later { result[earlier] < result[later] }
+  }
+
   tree.ids().filter(id => @marks.get(id) == :cut and not @is_idle(tree, id))
 }
 
-// The branches whose wires count, in the same order, with their bends.
-pub fn Plan.wires(self, tree: Tree) -> List<(Int, Int)> {
-  tree.ids().filter_map(id => {
-    if @marks.get(id) is some(:wire(degrees)) and not @is_idle(tree, id) {
-      (id, degrees)
-    } else {
-      none
-    }
-  })
+// The branches whose wires count, in the same order.
+pub fn Plan.wires(self, tree: Tree) -> List<Int> {
+  claim every id: Int {
+    result.has(id) == (@marks.get(id) is some(:wire(_)) and not @is_idle(tree, id))
+  }
+
+  claim every later in 0..result.size {
+    every earlier in 0..later { result[earlier] < result[later] }
+  }
+
+  tree.ids().filter(id => @marks.get(id) is some(:wire(_)) and not @is_idle(tree, id))
+}
+
+// Each of those branches, with its bend.
+pub fn Plan.bends(self, tree: Tree) -> List<(Int, Int)> {
+  @wires(tree).map(id => (id, @bend_of(id)))
+}
+
+// A branch that isn't marked for a wire has no bend.
+pub fn Plan.bend_of(self, id: Int) -> Int {
+  if @marks.get(id) is some(:wire(degrees)) { degrees } else { 0 }
 }
 
 // Such as "2 cuts and 1 wire".

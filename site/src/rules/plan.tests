@@ -1,6 +1,6 @@
-import ./future { worked }
 import ./samples { Chore, any_plan, any_tree, forked, maple, tended, tree_of }
 import ./wiring { bend }
+import ./work { worked }
 
 test "a mark on wood that another cuts off is idle, and leaves no scar" {
   plan = Plan.cut(5).marked(4, :cut).marked(3, :wire(10)).marked(2, :cut)

@@ -19,7 +19,7 @@ spec fn can_take_wire(tree: Tree, id: Int, branch: Int) -> Bool {
 }
 
 // Whether a shoot has been turned and given a new wire, and is otherwise as it was.
-spec fn is_newly_wired(shoot: Shoot, was: Shoot, now: Int) -> Bool {
+pub spec fn is_newly_wired(shoot: Shoot, was: Shoot, now: Int) -> Bool {
   shoot == Shoot { ..was, turn: shoot.turn, wire: shoot.wire }
     and shoot.wire is some(wire)
     and wire.since == now
