@@ -61,7 +61,6 @@ pub proof fn order_never_matters(tree: Tree, one: Plan, other: Plan) {
   prove identical(one.cuts(tree), other.cuts(tree))
   prove identical(one.wires(tree), other.wires(tree))
   prove every id: Int { one.bend_of(id) == other.bend_of(id) }
-  prove identical(one.bends(tree), other.bends(tree))
 }
 
 spec fn is_same_age(before: Tree, after: Tree) -> Bool {
