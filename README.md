@@ -34,7 +34,7 @@ The tree and the gallery are saved in your browser, and nowhere else.
 - **While there are marks,** Cut it and Wire it aren't offered, Enter on the tree marks, and Leave it and Wait only let go of the chosen branch.
 - **The order of marking never matters.** Cuts come first. Wires go on what's left, outermost first, so an inner wire stops short of an outer one. A mark on wood that another mark cuts off is idle. It does nothing and isn't counted, until that cut is unmarked.
 - **The futures** compare the tree left alone with the whole plan. With a cut or bend in hand, which includes holding the shears over a branch, they compare the plan as marked with the plan as Mark it would make it.
-- **Carry out the plan** does it all, and hangs the tree left alone. **Pass it up** hangs the plan's future. Both need marks and no chosen branch, and both clear the marks. If another tab has changed the tree, its care or the marks since your preview, they do nothing and say so.
+- **Carry out the plan** does it all, and hangs the tree left alone. **Pass it up** hangs the plan's future. Both need marks and no chosen branch, and both clear the marks. If another tab has changed the tree, its care or the marks since your preview, they do nothing and say so. They also wait for a second after seasons pass in a window that was in view, so that the click that brings you back can't decide a plan whose preview has just changed.
 - **A plan's shape** goes by the work that it does, so idle marks make no difference to it. A plan of one is that cut or wire, with the same caption. Opening a shape also shows the tree as it stood with those branches marked, unless the shape was hung before there were plans.
 - **Marks wait for you.** They're saved with the tree, and kept through care and seasons. A twig that falls loses its mark, and a bend shrinks to what the Bend slider now allows. The tab where those seasons pass tells you. A new tree has no marks. A change to the marks in another tab lets go of your branch, as a change to the tree does.
 

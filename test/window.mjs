@@ -84,6 +84,9 @@ async function open(setup = "") {
   return { run, text, reload }
 }
 
+const pressOnTree = (run, key) => run(`frames[0].document.querySelector(".stage")
+  .dispatchEvent(new frames[0].KeyboardEvent("keydown", { key: "${key}", bubbles: true }))`)
+
 async function losingTheFocusIsBeingAway() {
   const { run, text, reload } = await open()
   for (const [stay, away, season] of [[0, 4, "Autumn"], [20, 1, "Autumn"], [0, 1.5, "Winter"]]) {
@@ -103,6 +106,22 @@ async function losingTheFocusIsBeingAway() {
   assert.equal(await text(".date"), "Winter, year 7")
   await run("frames[0].focus()")
   assert.equal(await text(".date"), "Spring, year 8")
+}
+
+async function theClickThatBringsSeasonsDoesntCarryOutThePlan() {
+  const { run, text } = await open()
+  const carryOut = `frames[0].document.querySelector(".plan-decision .primary")`
+  await run("frames[0].focus()")
+  for (const key of ["ArrowUp", "m"]) await pressOnTree(run, key)
+  await run(`document.querySelector("button").focus()`)
+  await run("hours += 6")
+  await run(`frames[0].focus(); setTimeout(() => { ${carryOut}.click(); window.hasClicked = true })`)
+  while (!await run("window.hasClicked")) await sleep(50)
+  assert.equal(await text(".date"), "Winter, year 7")
+  assert.match(await text(".facts"), /· 0 scars/)
+  while (await run(`${carryOut}.disabled`)) await sleep(50)
+  await run(`${carryOut}.click()`)
+  assert.match(await text(".facts"), /· 1 scar/)
 }
 
 // Notes all that the gallery's button and wall say, however briefly.
@@ -174,16 +193,13 @@ const markEverything = `{
 
 async function everyBranchOfAnOldTreeCanBeInOnePlan() {
   const { run, text, reload } = await open(watchGallery)
-  const press = key => run(`frames[0].document.querySelector(".stage")
-    .dispatchEvent(new frames[0].KeyboardEvent("keydown", { key: "${key}", bubbles: true }))`)
-
   await run(`frames[0].document.querySelector("[aria-labelledby=feed] :last-child").click()`)
-  for (let season = 0; season < 176; season++) await press("n")
+  for (let season = 0; season < 176; season++) await pressOnTree(run, "n")
   const [cuts, wires] = await run(markEverything)
   assert.ok(cuts + wires > 500)
   await reload()
   assert.equal(await text(".plan h2 span"), `Your plan: ${cuts} cuts and ${wires} wires`)
-  for (const key of ["ArrowUp", "w", ".", "ArrowUp", ",", "m"]) await press(key)
+  for (const key of ["ArrowUp", "w", ".", "ArrowUp", ",", "m"]) await pressOnTree(run, key)
   await run(`frames[0].document.querySelector(".plan-decision .primary").click()`)
   assert.match(await text(".facts"), new RegExp(`· ${cuts} scars`))
   while (!await run(isSaved)) await sleep(50)
@@ -194,6 +210,7 @@ async function everyBranchOfAnOldTreeCanBeInOnePlan() {
 
 try {
   await losingTheFocusIsBeingAway()
+  await theClickThatBringsSeasonsDoesntCarryOutThePlan()
   await theGalleryIsLoadingUntilItsRead()
   await aGalleryThatCantBeReadSaysSo()
   await everyBranchOfAnOldTreeCanBeInOnePlan()

@@ -72,7 +72,7 @@ pub live proposal: Plan? = match (@branch, @in_hand) {
 }
 
 pub live is_ready_to_decide = @chosen is not none and @in_hand is not none
-pub live is_plan_ready = @has_marks and @chosen is none
+pub live is_plan_ready = @has_marks and @chosen is none and not let_preview_be_seen.running
 
 // The chosen branch stays chosen, so that it's easy to compare wiring it with cutting it.
 pub fn pick_up(new_tool: Tool) { @tool = new_tool }
@@ -212,8 +212,10 @@ task remember_garden {
 }
 
 task welcome_back {
+  var was_in_view = false
   loop {
-    if Window.is_visible() and document.has_focus() { catch_up() } else { leave() }
+    if Window.is_visible() and document.has_focus() { catch_up(was_in_view) } else { leave() }
+    was_in_view = Window.is_visible()
     await Window.wait_for(["visibilitychange", "focus"])
   }
 }
@@ -247,7 +249,7 @@ fn check_in() {
   @saved.change(it => it.check_in(now, is_staying))
 }
 
-fn catch_up() {
+fn catch_up(was_in_view: Bool) {
   if replace(edit @is_at_page, true) { return }
   if @saved.is_unreadable {
     toasts.show("Your saved tree couldn’t be read, so this is a new one.", kind: :warning)
@@ -264,6 +266,15 @@ fn catch_up() {
   let_go()
   toasts.show("Welcome back. Your tree has grown for {span_of(seasons)}.", duration: 8s)
   tell(notices)
+  if was_in_view { let_preview_be_seen() }
+}
+
+// The click that gives the window the focus may bring seasons. It mustn't also decide the plan,
+// since it was aimed at the preview from before them.
+action let_preview_be_seen() {
+  restart if running
+
+  await sleep(1s)
 }
 
 pub fn move_sun(sun: Sun) { @saved.change(it => it.care.sun = sun) }
