@@ -17,12 +17,12 @@ It's written in Stet, and needs Node 22.15 or later. Stet's pages are experiment
 - **The page goes by what the browser tells it.** It saves the time as you come, as you leave, and every five minutes in between. If it never learns that you left, as when the browser is killed, it counts from the last of those saves. So up to five minutes at the page can count as time away, or more if the browser lost that save or had no room for it. If you're back before the next save is ten seconds overdue, nothing is counted, since that looks like a change of tabs. If the device sleeps, and the page stays open and is never told, that's time at the page.
 - **A clock that jumps ahead while you're away looks like an absence,** and brings up to three years. The page doesn't guess, and doesn't ask. The same goes for a slow clock that's put right in several steps, or after an earlier, larger setback that was never undone. If the clock is set back, the seasons go on from its new time, and its next jump forward by as much is taken as its being put right.
 - **A killed browser can lose the last minute's work.** The tree is in the browser's local storage, and there's no export.
-- **The gallery has no limit,** and never drops a shape to make room. Each shape of an old tree takes about 130 KB, and all are read as the page opens, which takes about a second for a few hundred. Until then it says that it's loading, and gives no count. If it can't be read, it says that instead, and if only some shapes can't, it says how many.
+- **The gallery has no limit,** and never drops a shape to make room. Each shape of an old tree takes about 250 KB, half of which is the tree as it stood. All are read as the page opens, which takes a second or two for a few hundred. Until then it says that it's loading, and gives no count. If it can't be read, it says that instead, and if only some shapes can't, it says how many.
 
 ## How to use it
 
 - **Point at a branch** to see the next three years as ghosts. Amber is what you'd only have if you left it, teal is what you'd only have if you cut it, and gray grows either way. The bright dots are buds that only the cut would wake. The slider winds both futures back and forth, and **Enlarge** opens them side by side.
-- **Click the branch,** and then cut it or leave it. Or pick up the wire, and drag the branch to bend it. There's no undo.
+- **Click the branch,** and then cut it, mark it or leave it. Or pick up the wire, and drag the branch to bend it. There's no undo.
 - **Wait** for the next season, or come back later. Sun and feed stay as you set them, and previews assume that they will.
 - **The gallery** keeps the future that you didn't choose, once for each kind of care that you passed it up with. It comes down if you change your mind and do it after all. **New tree** offers a maple, a pine or a cherry. Your old tree goes to the gallery, and stays in its pot if it can't be saved there. **Keys** lists the keyboard's controls.
 
@@ -30,7 +30,7 @@ The tree and the gallery are saved in your browser, and nowhere else.
 
 ## Planning a pruning
 
-- **Mark it** (M) adds the chosen cut or bend to your plan, and lets go. A branch has one mark, which a new one replaces, and any number of branches can be marked. Marks are numbered on the tree and in a list, where you can find each or unmark it. Unmarking hangs nothing.
+- **Mark it** (M) adds the chosen cut or bend to your plan, and lets go. A branch has one mark, which a new one replaces, and any number of branches can be marked. With all 700 of an old tree's marked, a preview takes up to half a second. Marks are numbered on the tree and in a list, where you can find each or unmark it. Unmarking hangs nothing.
 - **While there are marks,** Cut it and Wire it aren't offered, Enter on the tree marks, and Leave it and Wait only let go of the chosen branch.
 - **The order of marking never matters.** Cuts come first. Wires go on what's left, outermost first, so an inner wire stops short of an outer one. A mark on wood that another mark cuts off is idle. It does nothing and isn't counted, until that cut is unmarked.
 - **The futures** compare the tree left alone with the whole plan. With a cut or bend in hand, which includes holding the shears over a branch, they compare the plan as marked with the plan as Mark it would make it.
@@ -54,21 +54,27 @@ What's proved is about calls that return. It isn't proved that the code never pa
 
 **A preview matches what will grow, given the care that it assumes.**
 
-- Proved: if you carry out a plan and let up to twelve seasons pass with that care, the tree is identical to that season's preview. That holds whether they pass one at a time, or while you're away.
-- Only tested: that the page carries out the plan that it showed, and does nothing if another tab has changed the tree or its care. So is that the pictures, figures, ghosts and lit buds are of the right trees, and that saving and loading change nothing. session.tests plays whole sessions against a plain model.
+- Proved: if you carry out a plan and let up to twelve seasons pass with that care, the tree is identical to that season's preview. That holds whether they pass one at a time, or while you're away. Two plans with the same marks give the identical tree, in whatever order they were marked.
+- Only tested: that the page carries out the plan that it showed, and does nothing if another tab has changed the tree, its care or the marks. So is that the pictures, figures, ghosts and lit buds are of the right trees, and that saving and loading change nothing. session.tests plays whole sessions against a plain model.
 
-**Neither previewing nor leaving changes the tree.**
+**Marking, previewing and leaving never change the tree, and only your asking carries out a plan.**
 
-- Checked by the compiler, for every handler and task on the page: the saved garden is only written by the buttons that cut or wire, wait and plant, by the sun and feed buttons, by the keys' commands, by the task that welcomes you back, and by those that save the time while you stay and as you leave. Sun, feed and saving the time can't call what cuts, ages or replants the tree. So pointing, dragging, the sliders, the gallery and looking round the nursery can't change it. The claims are at the top of app.stet.
-- Proved: saving the time leaves the tree and its care as they were.
-- Checked in the same way: only the stage hears the keys that climb and cut. Only a decision hangs a shape in the gallery, and only a decision or the shape's own button takes one down.
-- Only tested: that each of those controls does just its own job, that Enter and N are the only keys that change the tree, and that a held key brings no more seasons than one press.
+- Checked by the compiler, for every handler and task on the page: the saved garden is only written by the buttons that cut or wire, mark and unmark, decide the plan, wait and plant, by the sun and feed buttons, by the keys' commands, by the task that welcomes you back, and by those that save the time while you stay and as you leave. Marking, unmarking, passing up, sun, feed and saving the time can't call what cuts, ages or replants the tree. So pointing, dragging, the sliders, the gallery and looking round the nursery can't change it. The claims are at the top of app.stet.
+- Proved: saving the time leaves the tree, its care and the marks as they were. Marking or unmarking changes just that branch's mark, and clearing the marks changes nothing else.
+- Checked in the same way: only the stage hears the keys that climb and cut, and only its own button reaches Carry out the plan. Only a decision hangs a shape in the gallery, and only a decision or the shape's own button takes one down.
+- Only tested: that each of those controls does just its own job, that Cut it, Wire it and Enter do no work while there are marks, that Enter and N are the only keys that change the tree, and that a held key brings no more seasons than one press.
 
-**A cut removes exactly that branch and its descendants.**
+**A plan removes exactly the branches that are marked for cutting, and their descendants.**
 
-- Proved, of the plan that's previewed and carried out: just that, and that every other shoot is untouched, apart from the stump. It keeps its old scars, and gains a bud and one scar with the branch's angle and thickness. Every shoot is always joined to the base.
+- Proved, of the plan that's previewed and carried out, which may be a single cut: just that. A mark is idle just when another cuts off its wood. Each cut that isn't idle leaves a stump, which keeps its old scars, and gains a bud and one scar with the branch's angle and thickness. Every other shoot is untouched, unless it takes one of the plan's wires. Every shoot is always joined to the base.
 - Checked at run time, which that last proof relies on: a new shoot has a parent, no shoot changes its parent, and a falling twig bears nothing. A saved tree with a floating branch is refused when it's loaded.
-- Only tested: finding the branch under the pointer.
+- Only tested: finding the branch under the pointer, and the counts that the page gives.
+
+**Marks wait for you.**
+
+- Proved: however many seasons pass, a mark stays for just as long as its branch does. A bend is kept, or shrinks to the end of the Bend slider if it's past that. Carrying out a plan or planting a tree leaves no marks.
+- Checked when it's loaded: a saved garden with a mark on a branch that it doesn't have is refused.
+- Only tested: that marks are saved, shared, drawn and listed, and that the page tells you when one goes or shrinks.
 
 **Buds wake according to their light and the tips still suppressing them.**
 
@@ -92,21 +98,21 @@ What's proved is about calls that return. It isn't proved that the code never pa
 
 **A wire only bends.**
 
-- Proved: wiring changes nothing but the turns and wires of that branch's unwired shoots, and never the base. A branch with no wire always takes one. A wire comes off after exactly four seasons, and no season moves any wood.
-- Only tested: how far it bends, and which shoots share the bend.
+- Proved: wiring changes nothing but the turns and wires of that branch's unwired shoots, and never the base. A branch with no wire always takes one, and so does each in a plan whose mark isn't idle. A wire comes off after exactly four seasons, and no season moves any wood.
+- Only tested: how far it bends, which shoots share the bend, and that a plan's wires go on outermost first.
 
 **Seasons pass as you return, and the gallery has what you passed up.**
 
-- Proved: a return brings one season for each whole six hours since the time was last saved, counting the hours that were left over, up to twelve. The exception is a return that looks like a change of tabs, which brings none. Saving the time keeps the hours left over and adds nothing to them, and whatever the clock does, a return counts no more than those and the time since that save. Setting the clock back brings no season, and a jump forward that makes up all of its setbacks only counts for what's over. A new tree starts with no hours. The keepsake of a plan is the tree that would have grown from it in three years.
+- Proved: a return brings one season for each whole six hours since the time was last saved, counting the hours that were left over, up to twelve. The exception is a return that looks like a change of tabs, which brings none. Saving the time keeps the hours left over and adds nothing to them, and whatever the clock does, a return counts no more than those and the time since that save. Setting the clock back brings no season, and a jump forward that makes up all of its setbacks only counts for what's over. A new tree starts with no hours. The keepsake of a plan is the tree that would have grown from it in three years, and it keeps the tree as it stood.
 - Proved of every handler: a tree is only replaced after the gallery has reported saving it.
-- Only tested: that this report is true, and is of the tree that's still in the pot. So is which keepsakes are hung, and that none replaces another.
-- Only tested: that the page knows when you come and go, and saves the time then and while you stay. away.tests plays runs of stays and absences in two tabs, against a plain sum of the time away. A page test has no step for losing just the focus, so test/window.mjs tries that on the built site. It also watches all that the gallery says as it's read.
+- Only tested: that this report is true, and is of the tree that's still in the pot. So is which keepsakes are hung, which branches each shows marked, and that none replaces another.
+- Only tested: that the page knows when you come and go, and saves the time then and while you stay. away.tests plays runs of stays and absences in two tabs, against a plain sum of the time away. A page test has no step for losing just the focus, so test/window.mjs tries that on the built site. It also watches all that the gallery says as it's read, and carries out a plan that marks every branch of an old tree.
 
 ## The code
 
 It's all in site/src.
 
-- rules/ has the tree, its growth and its futures, with all of the proofs and no page. Start with tree.stet, growth.stet and garden.stet.
+- rules/ has the tree, its growth and its futures, with all of the proofs and no page. Start with tree.stet, growth.stet, plan.stet and garden.stet.
 - paint/ draws on a canvas.
 - bench.stet, preview.stet and gallery.stet have the page's state, and views/ shows it.
 
@@ -114,5 +120,6 @@ It uses Stet's look, icons, dialogs, toasts and shortcuts. These parts might hav
 
 - extra/zoomable and extra/gestures pan the picture on a drag, and here a drag bends a branch. Two buttons step along a branch instead, for twigs that are too small to hit.
 - extra/tree_view would list hundreds of shoots that have no names. The arrow keys climb the picture itself.
+- extra/data_table has columns to sort and filter. The marks are a plain list, whose order is that of their numbers on the tree.
 - widgets/tabs switches between panels, and the two tools share one.
 - extra/undo isn't used because a cut is meant to be final.
