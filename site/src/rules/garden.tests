@@ -66,6 +66,13 @@ test "marks wait through seasons and saves, as far as their wood can still take 
   }
 }
 
+test "a saved garden is refused if it has a mark on a branch that it doesn't have" {
+  var garden = Garden(tree_of([0]))
+  garden.mark(1, :cut)
+  expect reloaded(garden) == garden
+  expect json.try_decode<Garden>(json.encode(garden).replace(`[1,"cut"]`, `[2,"cut"]`)) is none
+}
+
 test "a tree of each species reads back as itself" {
   garden = Garden(young_tree(7, species: each(Species.all)))
   expect reloaded(garden) == garden
