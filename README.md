@@ -38,6 +38,14 @@ The tree and the gallery are saved in your browser, and nowhere else.
 - **A plan's shape** goes by the work that it does, so idle marks make no difference to it. A plan of one is that cut or wire, with the same caption. Opening a shape also shows the tree as it stood with those branches marked, unless the shape was hung before there were plans.
 - **Marks wait for you.** They're saved with the tree, and kept through care and seasons. A twig that falls loses its mark, and a bend shrinks to what the Bend slider now allows. The tab where those seasons pass tells you. A new tree has no marks. A change to the marks in another tab lets go of your branch, as a change to the tree does.
 
+## Marking a shape again
+
+- **Mark it again,** in an opened shape of a cut, wire or plan that you passed up, marks that work on your tree, in that season or a later one. Your other marks stay, and where a branch has one, the shape's replaces it. Twice is the same as once. Marks that were idle aren't part of a shape, so they don't come back.
+- **The shape closes,** and the tree comes into view with the focus and no branch chosen. The tree, its care, the slider and the gallery stay as they are. The marks are like any others, so the shape comes down if you do just that work on the tree as it stood.
+- **It only makes marks that you could make by hand.** A branch that has been cut off or has fallen is left out, and so is a bend for a branch that has a wire on now, which keeps any mark that it has. A bend shrinks to what the Bend slider now allows. The opened shape says so, and so does a notice afterward. If nothing can be marked, the button is disabled.
+- **It isn't offered** for work that you carried out, a tree that you gave up, or a shape that was hung before there were plans. Nor is it for a shape of an earlier tree, even of the same species, and the opened shape says why.
+- **If another tab has just changed the tree,** and this one hasn't heard, it marks nothing and says so.
+
 ## How the tree grows
 
 It's a flat, simplified tree, with numbers that were tuned by eye. It shows the ideas, and isn't advice for a real one.
