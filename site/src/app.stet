@@ -59,7 +59,7 @@ claim never uses Garden.pass_seasons except [bench.wait_a_season, Garden.arrive]
 claim never uses Garden.replant except [bench.replace_tree]
 claim never uses Garden.arrive except [bench.catch_up]
 claim never uses Garden.check_in except [bench.check_in, Garden.arrive]
-claim never uses Garden.mark except [bench.mark]
+claim never uses Garden.mark except [bench.mark, Garden.mark_again]
 claim never uses Garden.unmark except [bench.unmark]
 claim never uses Garden.clear_marks except [bench.pass_up_plan, Garden.carry_out, Garden.replant]
 

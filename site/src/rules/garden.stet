@@ -3,6 +3,7 @@ import json { Json }
 import ./care { Care }
 import ./future { aged, forecast, horizon }
 import ./growth { grown }
+import ./keepsake { Keepsake }
 import ./plan { Mark, Plan, is_fitted_from }
 import ./tree { Tree }
 import ./work { worked }
@@ -60,6 +61,12 @@ pub fn Garden.mark(edit self, branch: Int, mark: Mark) {
   }
 
   @plan = @plan.marked(branch, mark)
+}
+
+// Marks the work that a shape passed up, a branch at a time, as its keeper would.
+pub fn Garden.mark_again(edit self, shape: Keepsake) {
+  again = shape.marks_for(@tree)
+  for branch, mark in again.marks { @mark(branch, mark) }
 }
 
 pub fn Garden.unmark(edit self, branch: Int) {

@@ -65,6 +65,22 @@ pub fn Keepsake.title(self) -> Text {
   @road.title
 }
 
+// The work that was passed up, unless this is another kind of shape, or too old to have kept it.
+pub fn Keepsake.work_passed_up(self) -> read Origin? {
+  if @road is :cut | :wired | :planned and @origin is some(origin) { origin } else { none }
+}
+
+// The marks of that work, as far as they could be made by hand on this tree.
+pub fn Keepsake.marks_for(self, tree: Tree) -> Plan {
+  work = @work_passed_up() else return Plan {}
+  if not tree.has_grown_from(work.tree) { return Plan {} }
+
+  // A branch that has a wire on allows no bend, so it can't be marked for one.
+  var plan = work.plan.fitted_to(tree)
+  plan.marks.retain((_, mark) => mark != :wire(0))
+  plan
+}
+
 // What a plan does to a tree. Keys are made from its JSON, so that mustn't change.
 type Work =
   | wait

@@ -152,6 +152,17 @@ pub fn Tree.is_within(self, id: Int, branch: Int) -> Bool {
 // The base can't be cut or bent, so there's always a tree in the pot.
 pub fn Tree.is_branch(self, id: Int) -> Bool { id != base and @shoots.has(id) }
 
+// Whether this is `earlier`, as it was or at a later date. Every tree numbers its shoots in the same
+// way, so it takes their genes to tell that an id means the same wood in both.
+pub fn Tree.has_grown_from(self, earlier: Tree) -> Bool {
+  @species == earlier.species
+    and @season >= earlier.season
+    and @next_id >= earlier.next_id
+    and @shoots.all((id, shoot) => {
+      id >= earlier.next_id or earlier.shoots.get(id)?.gene == shoot.gene
+    })
+}
+
 // Whether `after` is `before` with this branch cut off, and no other change.
 pub spec fn is_cut_from(before: Tree, after: Tree, branch: Int) -> Bool {
   if branch == base or not before.shoots.has(branch) { return identical(after, before) }
