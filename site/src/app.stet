@@ -10,7 +10,7 @@ import ./views/decision {
 }
 import ./views/desk_footer { DeskFooter }
 import ./views/futures { Futures }
-import ./views/gallery_wall { GalleryWall, TakeDownButton }
+import ./views/gallery_wall { GalleryWall, MarkAgainButton, TakeDownButton }
 import ./views/lesson { Lesson }
 import ./views/nudges { Nudges }
 import ./views/nursery_dialog { PlantButton }
@@ -31,6 +31,7 @@ claim never uses Storage.set except [
   bench.move_sun,
   bench.change_feed,
   bench.mark,
+  bench.mark_again,
   bench.unmark,
   Storage.set_file,
 ]
@@ -46,6 +47,7 @@ claim never uses bench.check_in except [bench.keep_checking_in, bench.leave]
 claim never uses bench.move_sun except [CarePanel]
 claim never uses bench.change_feed except [CarePanel]
 claim never uses bench.mark except [MarkButton, commands.run]
+claim never uses bench.mark_again except [MarkAgainButton]
 claim never uses bench.unmark except [UnmarkButton]
 claim never uses commands.run except [commands.press_anywhere, commands.press_on_the_tree]
 
@@ -60,6 +62,7 @@ claim never uses Garden.replant except [bench.replace_tree]
 claim never uses Garden.arrive except [bench.catch_up]
 claim never uses Garden.check_in except [bench.check_in, Garden.arrive]
 claim never uses Garden.mark except [bench.mark, Garden.mark_again]
+claim never uses Garden.mark_again except [bench.mark_again]
 claim never uses Garden.unmark except [bench.unmark]
 claim never uses Garden.clear_marks except [bench.pass_up_plan, Garden.carry_out, Garden.replant]
 

@@ -8,6 +8,7 @@ import ./rules/calendar { span_of }
 import ./rules/care { Feed, Sun }
 import ./rules/climbing { Step, climb }
 import ./rules/garden { Garden, check_in_interval }
+import ./rules/keepsake { Keepsake }
 import ./rules/nursery { young_tree }
 import ./rules/plan { Mark, Plan }
 import ./rules/tree { Tree, base }
@@ -119,6 +120,12 @@ pub fn mark() {
   seen = copy @garden.tree
   let_go()
   change_if(it => it.tree == seen, it => it.mark(id, new_mark))
+}
+
+pub fn mark_again(shape: Keepsake) {
+  seen = copy @garden.tree
+  let_go()
+  change_if(it => it.tree == seen, it => it.mark_again(shape))
 }
 
 pub fn unmark(id: Int) {

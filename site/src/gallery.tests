@@ -168,6 +168,7 @@ test "a shape from before there were plans opens as it did, and comes down for a
     "Passed up: autumn, year 10",
     "Your tree today: autumn, year 7",
   ]
+  expect not tab.is_visible("Mark it again")
   tab.click("Close")
   mark_cut(tab, to_low)
   tab.click("Carry out the plan")

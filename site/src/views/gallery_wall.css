@@ -65,5 +65,9 @@ figcaption {
 
 footer {
   display: flex;
-  justify-content: space-between;
+  flex-wrap: wrap;
+  justify-content: end;
+  gap: 0.5rem;
+
+  > :first-child { margin-inline-end: auto }
 }

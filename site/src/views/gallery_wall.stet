@@ -27,6 +27,12 @@ pub view GalleryWall() {
   var shown = batch_size
   var open_key: Text? = none
 
+  fn go_to_the_tree() {
+    @open_key = none
+    Window.focus("stage")
+    Window.scroll_into_view("stage")
+  }
+
   <section class="gallery" id="gallery" aria-labelledby="gallery-title" tabindex="-1">
     <h2 id="gallery-title">"Shapes you passed up"</h2>
     if remark() is some(text) { <p class="muted">{text}</p> }
@@ -40,7 +46,12 @@ pub view GalleryWall() {
       <button on.click={@shown += batch_size}>"Show older shapes"</button>
     }
     if @open_key is some(key) and gallery.get(key) is some(keepsake) {
-      <Comparison name={key} keepsake={keepsake} on.close={@open_key = none}/>
+      <Comparison
+        name={key}
+        keepsake={keepsake}
+        on.close={@open_key = none}
+        on.marked={go_to_the_tree()}
+      />
     }
   </section>
 }
@@ -55,7 +66,7 @@ view Frame(keepsake: Keepsake, on.open) {
   </button>
 }
 
-view Comparison(name: Str, keepsake: Keepsake, on.close) {
+view Comparison(name: Str, keepsake: Keepsake, on.close, on.marked) {
   live figure = Figure(keepsake.tree, keepsake.sun)
   live stood = keepsake.origin.map(it => Figure(it.tree, keepsake.sun))
   live bounds = @figure.bounds.joined(bench.today.bounds).joined(@stood?.bounds else @figure.bounds)
@@ -85,9 +96,28 @@ view Comparison(name: Str, keepsake: Keepsake, on.close) {
     </div>
     <footer>
       <TakeDownButton name={name} on.taken_down={on.close()}/>
+      if keepsake.work_passed_up() is some(work) and bench.garden.tree.has_grown_from(work.tree) {
+        <MarkAgainButton keepsake={keepsake} on.marked={on.marked()}/>
+      }
       <button autofocus on.click={on.close()}>"Close"</button>
     </footer>
   </dialog.Dialog>
+}
+
+// The claims in app.stet let this change the marks, so it holds nothing but its button.
+pub view MarkAgainButton(keepsake: Keepsake, on.marked) {
+  fn mark_again() {
+    bench.mark_again(keepsake)
+    on.marked()
+  }
+
+  <button
+    class="primary"
+    disabled={keepsake.marks_for(bench.garden.tree).marks.is_empty()}
+    on.click={mark_again()}
+  >
+    <Icon name={icons.tag}/>"Mark it again"
+  </button>
 }
 
 // The claims in app.stet let this take a shape down, so it holds nothing but its button.

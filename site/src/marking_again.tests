@@ -1,0 +1,167 @@
+// Putting the marks of a shape that was passed up back on the tree.
+import json
+import test_tabs { BrowserTab, css, wait }
+import ./driving {
+  first_garden, futures_on, listed, low_branch, mark_cut, mark_three, mark_wire, open_still_tab,
+  press_keys, saved_garden, saved_keepsake, second_branch, three_marks, titles, to_low, to_lows_end,
+  to_second,
+}
+import ./rules/care { Care }
+import ./rules/garden { Garden }
+import ./rules/keepsake { key_of }
+import ./rules/nursery { young_tree }
+
+with test_tabs
+
+const left_alone = "Left alone, 99, 1, 51.8 mm"
+const three_title = "Had you carried out a plan of 2 cuts and 1 wire"
+
+fn with_three_passed_up() -> BrowserTab {
+  tab = open_still_tab()
+  mark_three(tab)
+  tab.click("Pass it up")
+  tab
+}
+
+fn open_shape(tab: BrowserTab, title: Str) { tab.click(css(".frame", showing: title)) }
+
+fn mark_again(tab: BrowserTab, title: Str) {
+  open_shape(tab, title)
+  tab.click("Mark it again")
+}
+
+fn heading(tab: BrowserTab) -> Text { tab.texts(css(".plan h2")).join("") }
+
+test "a plan that's marked again is the same plan, however often, in every tab and after a reload" {
+  set_time_limit(180s)
+  tab = with_three_passed_up()
+  key = key_of(first_garden(), three_marks)
+  shape = saved_keepsake(tab, key) else panic("the shape isn't saved")
+  for _ in 0..2 {
+    mark_again(tab, three_title)
+    expect tab.count(css("dialog")) == 0 and saved_garden(tab).tree == first_garden().tree
+    expect saved_garden(tab).plan == three_marks
+    expect heading(tab) == "Your plan: 2 cuts and 1 wire · 56 shoots come off"
+    expect futures_on(tab) == [left_alone, "With the plan, 78, 0, 51.3 mm"]
+    expect titles(tab) == [three_title] and saved_keepsake(tab, key) == shape
+  }
+
+  marks: List<Text> = ["Cut 28 shoots", "Wire 30° clockwise", "Cut 28 shoots"]
+  expect listed(open_still_tab()) == marks
+  tab.reload()
+  expect listed(tab) == marks
+}
+
+test "the tree comes into view with the focus, on a desk and on a phone" {
+  set_time_limit(120s)
+  tab = with_three_passed_up()
+  tab.resize(each(1280, 390), 700)
+  tab.click("Gallery (1)")
+  open_shape(tab, three_title)
+  expect tab.bounding_box(css(".stage")).y < -100.0
+  expect not tab.overflows_horizontally(css("dialog"))
+  tab.click("Mark it again")
+  wait(100ms)
+  box = tab.bounding_box(css(".stage"))
+  expect box.y >= 0.0 and box.y + box.height <= 700.0 and tab.is_focused(css(".stage"))
+}
+
+test "its shape comes down if it's carried out, and neither that work nor a tree given up is offered" {
+  set_time_limit(180s)
+  tab = with_three_passed_up()
+  mark_again(tab, three_title)
+  tab.click("Carry out the plan")
+  expect tab.has_text(css(".facts"), "· 2 scars")
+  expect titles(tab) == ["Had you not carried out a plan of 2 cuts and 1 wire"]
+  tab.click(css(".frame"))
+  expect not tab.is_visible("Mark it again")
+  for target in ["Close", "New tree", "Black pine", "Plant it"] { tab.click(target) }
+  open_shape(tab, "The tree you gave up")
+  expect tab.is_visible("Take it down") and not tab.is_visible("Mark it again")
+}
+
+test "a wire and a cut that were left are marked again by keyboard, and make one plan" {
+  set_time_limit(180s)
+  tab = open_still_tab()
+  press_keys(tab, "w {to_second} . . . . . . l s {to_lows_end} l")
+  tab.focus(css(".frame", showing: "Had you wired it"))
+  for key in ["enter", "shift+tab"] { tab.press(key) }
+  expect tab.is_focused("Mark it again")
+  tab.press(each("enter", "space"))
+  expect tab.is_visible("Your plan: 1 wire") and tab.is_focused(css(".stage"))
+  expect futures_on(tab) == [left_alone, "With the plan, 101, 0, 51.9 mm"]
+  mark_again(tab, "Had you cut it")
+  expect heading(tab) == "Your plan: 1 cut and 1 wire · 28 shoots come off"
+  expect futures_on(tab) == [left_alone, "With the plan, 85, 0, 51.1 mm"]
+  tab.click("Carry out the plan")
+  expect titles(tab)
+    == ["Had you not carried out a plan of 1 cut and 1 wire", "Had you cut it", "Had you wired it"]
+}
+
+test "the marks that are there stay, unless the shape has one for the same branch" {
+  set_time_limit(120s)
+  tab = with_three_passed_up()
+  mark_wire(tab, to_second, -20)
+  mark_cut(tab, to_low)
+  mark_again(tab, three_title)
+  expect listed(tab)
+    == ["Cut 52 shoots", "Cut 28 shoots (idle)", "Wire 30° clockwise", "Cut 28 shoots"]
+  expect heading(tab) == "Your plan: 2 cuts and 1 wire · 80 shoots come off"
+  expect futures_on(tab) == [left_alone, "With the plan, 56, 0, 50.0 mm"]
+}
+
+test "the chosen branch is let go, which hangs nothing, and the care and the slider stay" {
+  set_time_limit(120s)
+  tab = with_three_passed_up()
+  for care in ["Left", "Rich"] { tab.click(care) }
+  press_keys(tab, "s {to_low}")
+  mark_again(tab, three_title)
+  expect tab.is_disabled("Leave it") and titles(tab) == [three_title]
+  expect saved_garden(tab).care == Care { sun: :left, feed: :rich }
+  expect futures_on(tab) == ["Left alone, 100, 4, 53.3 mm", "With the plan, 83, 0, 52.1 mm"]
+  tab.type("Seasons ahead", "5")
+  mark_again(tab, three_title)
+  expect tab.value("Seasons ahead") == "5"
+}
+
+test "a year later it marks the same branches, and its shape stays when they're worked" {
+  set_time_limit(120s)
+  tab = with_three_passed_up()
+  press_keys(tab, "n n n n")
+  mark_again(tab, three_title)
+  expect tab.is_visible("Autumn, year 8") and saved_garden(tab).plan == three_marks
+  expect heading(tab) == "Your plan: 2 cuts and 1 wire · 79 shoots come off"
+  expect futures_on(tab) == ["Left alone, 111, 2, 52.9 mm", "With the plan, 84, 2, 52.4 mm"]
+  tab.click("Carry out the plan")
+  expect titles(tab) == ["Had you not carried out a plan of 2 cuts and 1 wire", three_title]
+}
+
+test "it joins a mark that another tab made unheard, but marks nothing on a tree that one changed" {
+  set_time_limit(120s)
+  tab = with_three_passed_up()
+  var changed = first_garden()
+  what = each("marks", "season", "tree")
+  match what {
+    "marks" => changed.mark(low_branch, :cut)
+    "season" => changed.pass_seasons(1)
+    else => changed = Garden(young_tree(4))
+  }
+
+  open_shape(tab, three_title)
+  tab.store(:local, "garden", json.encode(changed), is_heard: false)
+  tab.click("Mark it again")
+  expect listed(tab).size == if what == "marks" { 4 } else { 0 }
+  expect tab.has_text(css("body"), "so nothing was done") == (what != "marks")
+  expect saved_garden(tab).tree == changed.tree
+}
+
+test "two tabs that have shapes open mark both, and each shows the whole plan" {
+  set_time_limit(120s)
+  (first, second) = (with_three_passed_up(), open_still_tab())
+  press_keys(second, "{to_low} l")
+  open_shape(first, three_title)
+  open_shape(second, "Had you cut it")
+  for tab in [first, second] { tab.click("Mark it again") }
+  expect saved_garden(first).plan == three_marks.marked(low_branch, :cut)
+  expect listed(first).size == 4 and listed(second) == listed(first)
+}
