@@ -125,7 +125,7 @@ pub fn mark() {
 pub fn mark_again(shape: Keepsake) {
   seen = copy @garden.tree
   let_go()
-  change_if(it => it.tree == seen, it => it.mark_again(shape))
+  if change_if(it => it.tree == seen, it => it.mark_again(shape)) { tell(shape.shortfall_on(seen)) }
 }
 
 pub fn unmark(id: Int) {

@@ -10,6 +10,7 @@ import ./rules/care { Care }
 import ./rules/garden { Garden }
 import ./rules/keepsake { key_of }
 import ./rules/nursery { young_tree }
+import ./rules/plan { Plan }
 
 with test_tabs
 
@@ -164,4 +165,58 @@ test "two tabs that have shapes open mark both, and each shows the whole plan" {
   for tab in [first, second] { tab.click("Mark it again") }
   expect saved_garden(first).plan == three_marks.marked(low_branch, :cut)
   expect listed(first).size == 4 and listed(second) == listed(first)
+}
+
+fn shortfall(tab: BrowserTab) -> List<Text> { tab.texts(css(".shortfall")) }
+
+test "a branch that has gone or has a wire on is left out, and the page says so before and after" {
+  set_time_limit(120s)
+  tab = with_three_passed_up()
+  press_keys(tab, "s {to_low} enter w {to_second} , enter")
+  mark_cut(tab, to_second)
+  open_shape(tab, three_title)
+  expect shortfall(tab) == [
+    "1 branch is no longer on your tree, and can’t be marked.",
+    "1 branch has a wire on, and can’t be bent until it comes off.",
+  ]
+
+  notices = shortfall(tab)
+  tab.click("Mark it again")
+  expect notices.all(it => tab.has_text(css(".toasts"), it))
+  expect saved_garden(tab).plan == Plan.cut(second_branch).marked(22, :cut)
+}
+
+test "a bend shrinks to what the slider now allows, and the page says so" {
+  set_time_limit(120s)
+  tab = open_still_tab()
+  mark_wire(tab, to_second, 60)
+  tab.click("Pass it up")
+  open_shape(tab, "Had you wired it")
+  expect shortfall(tab) == []
+  tab.hide()
+  wait(72h)
+  tab.show()
+  tab.click("Mark it again")
+  expect tab.is_visible("The wood has thickened, so a marked bend shrank from 60° to 50°.")
+  expect listed(tab) == ["Wire 50° clockwise"]
+}
+
+test "a shape can't be marked once its twig has fallen" {
+  set_time_limit(120s)
+  tab = open_still_tab()
+  press_keys(tab, "n n n n n n n n {to_low} up right up right up up right n")
+  open_shape(tab, "Had you cut it")
+  expect shortfall(tab) == ["1 branch is no longer on your tree, and can’t be marked."]
+  expect tab.is_disabled("Mark it again")
+}
+
+test "an earlier tree's shape isn't offered, even if it was open as another tab planted" {
+  set_time_limit(120s)
+  (first, second) = (with_three_passed_up(), open_still_tab())
+  open_shape(first, three_title)
+  expect first.is_enabled("Mark it again")
+  for target in ["New tree", "Japanese maple", "Plant it"] { second.click(target) }
+  expect three_marks.marks.keys().all(id => saved_garden(first).tree.is_branch(id))
+  expect shortfall(first) == ["This shape is of an earlier tree, so it can’t be marked on yours."]
+  expect not first.is_visible("Mark it again")
 }

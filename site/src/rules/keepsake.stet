@@ -81,6 +81,30 @@ pub fn Keepsake.marks_for(self, tree: Tree) -> Plan {
   plan
 }
 
+// What the keeper should be told, if those marks aren't all of that work.
+pub fn Keepsake.shortfall_on(self, tree: Tree) -> List<Text> {
+  work = @work_passed_up() else return []
+  if not tree.has_grown_from(work.tree) {
+    return ["This shape is of an earlier tree, so it can’t be marked on yours."]
+  }
+
+  plan = @marks_for(tree)
+  gone = work.plan.marks.count((id, _) => not tree.is_branch(id))
+  wired = work.plan.marks.size - plan.marks.size - gone
+  var news = List<Text>()
+  if gone > 0 {
+    subject = gone.with_noun("branch is", "branches are")
+    news.push("{subject} no longer on your tree, and can’t be marked.")
+  }
+
+  if wired > 0 {
+    subject = wired.with_noun("branch has", "branches have")
+    news.push("{subject} a wire on, and can’t be bent until it comes off.")
+  }
+
+  news + plan.news_since(Plan { marks: work.plan.marks.filter((id, _) => plan.marks.has(id)) })
+}
+
 // What a plan does to a tree. Keys are made from its JSON, so that mustn't change.
 type Work =
   | wait

@@ -130,3 +130,16 @@ test "whatever has happened to the tree since, marking again is marking by hand,
     expect garden == by_hand
   }
 }
+
+test "the keeper is told of each kind of mark that can't be made as it was" {
+  plan = Plan.cut(16).marked(22, :wire(10)).marked(18, :wire(30)).marked(14, :wire(30))
+  shape = shape_of(maple, plan.marked(2, :wire(-80)))
+  expect shape_of(maple, plan).shortfall_on(maple) == []
+  var garden = Garden(maple)
+  garden.carry_out(Plan.cut(16).marked(22, :cut).marked(18, :wire(5)).marked(14, :wire(5)))
+  expect shape.shortfall_on(garden.tree) == [
+    "2 branches are no longer on your tree, and can’t be marked.",
+    "2 branches have a wire on, and can’t be bent until it comes off.",
+    "The wood has thickened, so a marked bend shrank from 80° to 10°.",
+  ]
+}

@@ -63,6 +63,8 @@ figcaption {
   color: var(--muted-foreground);
 }
 
+.shortfall { margin-block: 0 0.75rem }
+
 footer {
   display: flex;
   flex-wrap: wrap;

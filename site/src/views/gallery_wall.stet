@@ -94,6 +94,7 @@ view Comparison(name: Str, keepsake: Keepsake, on.close, on.marked) {
         <figcaption>"Your tree today: {date_of(bench.today.now).lower_ascii()}"</figcaption>
       </figure>
     </div>
+    for line in keepsake.shortfall_on(bench.garden.tree) { <p class="shortfall">{line}</p> }
     <footer>
       <TakeDownButton name={name} on.taken_down={on.close()}/>
       if keepsake.work_passed_up() is some(work) and bench.garden.tree.has_grown_from(work.tree) {
