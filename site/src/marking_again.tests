@@ -220,3 +220,27 @@ test "an earlier tree's shape isn't offered, even if it was open as another tab 
   expect shortfall(first) == ["This shape is of an earlier tree, so it can’t be marked on yours."]
   expect not first.is_visible("Mark it again")
 }
+
+// In windows of these sizes, that's the slider and Carry out the plan.
+test "the second half of a double click doesn't work the control that has come under it" {
+  set_time_limit(180s)
+  tab = open_still_tab()
+  press_keys(tab, "{to_low} l")
+  (width, height) = each((390, 740), (1280, 540))
+  tab.resize(width, height)
+  open_shape(tab, "Had you cut it")
+  wait(1s)
+  button = tab.bounding_box("Mark it again")
+  tab.point_at(
+    "Mark it again",
+    button.width * if width < 820 { 0.1 } else { 0.9 },
+    button.height / 2.0,
+  )
+  tab.double_click("Mark it again")
+  under = tab.bounding_box(if width < 820 { "Seasons ahead" } else { "Carry out the plan" })
+  expect under.y < button.y + button.height / 2.0 < under.y + under.height
+  expect listed(tab) == ["Cut 52 shoots"] and tab.value("Seasons ahead") == "12"
+  wait(1s)
+  tab.click("Seasons ahead")
+  expect tab.value("Seasons ahead") == "6"
+}

@@ -10,6 +10,15 @@ pub var seasons_ahead: Size = horizon
 
 pub fn look_ahead(seasons: Size) { @seasons_ahead = min(seasons, horizon) }
 
+// When the page jumps back to the tree, the slider may come under the second half of a double
+// click. Stet drops that for a button, but a slider has moved by then.
+pub action shield_slider() {
+  restart if running
+
+  await next_draw()
+  await sleep(500ms)
+}
+
 // What's being compared, with a title for each of its futures.
 pub table Comparison | baseline_title: Str | planned_title: Str {
   cut                | "If you leave it"   | "If you cut it"

@@ -22,6 +22,8 @@ input {
   margin: 0;
 }
 
+.shielded { pointer-events: none }
+
 .enlarged {
   width: min(72rem, 94vw);
   max-width: none;

@@ -43,6 +43,7 @@ view SideBySide(children: view(), ...section) {
     <div class="controls">
       <input
         type="range"
+        class.shielded={preview.shield_slider.running}
         aria-label="Seasons ahead"
         aria-valuetext={@date}
         min="0"

@@ -4,6 +4,7 @@ import widgets/dialog
 import ../bench
 import ../gallery
 import ../paint/figure { Figure }
+import ../preview
 import ../rules/calendar { date_of }
 import ../rules/keepsake { Keepsake }
 import ./portrait { Portrait }
@@ -29,6 +30,7 @@ pub view GalleryWall() {
 
   fn go_to_the_tree() {
     @open_key = none
+    preview.shield_slider()
     Window.focus("stage")
     Window.scroll_into_view("stage")
   }
