@@ -200,6 +200,15 @@ async function everyBranchOfAnOldTreeCanBeInOnePlan() {
   await reload()
   assert.equal(await text(".plan h2 span"), `Your plan: ${cuts} cuts and ${wires} wires`)
   for (const key of ["ArrowUp", "w", ".", "ArrowUp", ",", "m"]) await pressOnTree(run, key)
+
+  // It's passed up and marked again first, which has to give the same plan.
+  const plan = await text(".plan")
+  for (const button of [".plan-decision button", ".frame", "dialog .primary"]) {
+    await text(button)
+    await run(`frames[0].document.querySelector("${button}").click()`)
+  }
+  assert.equal(await text(".plan"), plan)
+
   await run(`frames[0].document.querySelector(".plan-decision .primary").click()`)
   assert.match(await text(".facts"), new RegExp(`· ${cuts} scars`))
   while (!await run(isSaved)) await sleep(50)

@@ -28,6 +28,7 @@ type Move =
   | reload
   | unmark(pick: Int)
   | decide_plan(is_carried_out: Bool)
+  | mark_again(pick: Int)
 
 // A future in the gallery, as the tree and the plan that it would have grown from, and with what
 // care.
@@ -188,6 +189,31 @@ fn decide_plan(tab: BrowserTab, edit model: Model, is_carried_out: Bool) {
   expect_keepsakes(tab, model)
 }
 
+// It picks among the dozen shapes that are shown, counting from the newest.
+fn mark_again(tab: BrowserTab, edit model: Model, pick: Int) {
+  if model.gallery.is_empty() { return }
+  place = pick % min(model.gallery.size, 12)
+  passed_up = copy model.gallery[model.gallery.size - 1 - place].plan.marks
+  var is_any_marked = false
+  for id, mark in passed_up {
+    shoot = model.tree.shoots.get(id) else continue
+    if mark != :cut and shoot.wire is not none { continue }
+    model.marks[id] = match mark {
+      :cut => :cut
+      :wire(degrees) => :wire(min(degrees, most_bend(model.tree, id) / 5 * 5))
+    }
+
+    is_any_marked = true
+  }
+
+  tab.click(css("li:nth-child({place + 1}) > .frame"))
+  expect tab.is_visible("Mark it again") == not passed_up.is_empty()
+  expect passed_up.is_empty() or tab.is_enabled("Mark it again") == is_any_marked
+  tab.click(if is_any_marked { "Mark it again" } else { "Close" })
+  if is_any_marked { model.let_go() }
+  expect_keepsakes(tab, model)
+}
+
 fn play(moves: [Move]) {
   tab = open_with(Garden(forked()))
   tab.set_reduced_motion(true)
@@ -226,6 +252,7 @@ fn play(moves: [Move]) {
         model.marks.swap_remove(model.marks.keys().sorted()[place])
       }
       :decide_plan(is_carried_out) => decide_plan(tab, edit model, is_carried_out)
+      :mark_again(pick) => mark_again(tab, edit model, pick)
     }
 
     expect_agreement(tab, model)
@@ -262,6 +289,8 @@ test "a session with every kind of move shows, saves and passes up what the mode
     :hold(:inward, true, :mark),
     :reload,
     :decide_plan(true),
+    :mark_again(0),
+    :mark_again(1),
   ])
 }
 
@@ -293,6 +322,22 @@ test "and so do those of a keeper who plans" {
       4 => :hold(Step.all[dice.below(4)], false, :go_on)
       5 => :unmark(dice.below(9))
       6 | 7 => :decide_plan(dice.below(2) == 0)
+      else => any_move(edit dice)
+    })
+  }
+
+  play(moves)
+}
+
+test "and of one who goes back to what they passed up" {
+  set_time_limit(180s)
+  var dice = random.new(each(0..4)), moves = List<Move>()
+  for _ in 0..24 {
+    moves.push(match dice.below(10) {
+      0 | 1 => :hold(Step.all[dice.below(4)], dice.below(2) == 0, :leave_it)
+      2 => :hold(Step.all[dice.below(4)], dice.below(2) == 0, :mark)
+      3 | 4 => :decide_plan(dice.below(2) == 0)
+      5..=7 => :mark_again(dice.below(12))
       else => any_move(edit dice)
     })
   }
