@@ -37,6 +37,9 @@ pub type Garden {
   // However many seasons pass, wood that has scars stays on the tree, and so do they.
   claim every method except [replant, carry_out] { keeps_scarred_wood(old @tree, @tree) }
 
+  // Until it's replanted, it's known for the same tree, so its shapes can be marked again.
+  claim every method except [replant] { @tree.has_grown_from(old @tree) }
+
   // No mark outlasts its branch.
   claim every id, _ in @plan.marks { @tree.is_branch(id) }
 
@@ -63,8 +66,15 @@ pub fn Garden.mark(edit self, branch: Int, mark: Mark) {
   @plan = @plan.marked(branch, mark)
 }
 
-// Marks the work that a shape passed up, a branch at a time, as its keeper would.
+// Marks the work that a shape passed up, a branch at a time, as its keeper would. What's put back
+// depends only on the tree, which this leaves alone, so a second call changes nothing.
 pub fn Garden.mark_again(edit self, shape: Keepsake) {
+  claim identical(self, Garden { ..old self, plan: @plan })
+  claim every id: Int {
+    put_back = shape.marks_for(@tree).marks.get(id)
+    @plan.marks.get(id) == if put_back is none { (old @plan).marks.get(id) } else { put_back }
+  }
+
   again = shape.marks_for(@tree)
   for branch, mark in again.marks { @mark(branch, mark) }
 }

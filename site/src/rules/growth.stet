@@ -25,6 +25,7 @@ pub fn grown(tree: Tree, care: Care) -> Tree {
   spec daylight = Light(tree, Layout(tree), care.sun)
   spec due = buds.waking(tree, daylight)
   claim result.season == tree.season + 1 and result.species == tree.species
+  claim result.has_grown_from(tree)
 
   // In spring and summer, side shoots come from just those buds that are due to wake.
   claim if season.is_growing() {

@@ -4,8 +4,9 @@ import ./care { Sun }
 import ./future { aged, horizon }
 import ./garden { Garden }
 import ./genes { mixed }
-import ./plan { Plan }
+import ./plan { Mark, Plan }
 import ./tree { Tree }
+import ./wiring { most_stepped_bend }
 import ./work { worked }
 
 // What would have had to be different.
@@ -70,8 +71,38 @@ pub fn Keepsake.work_passed_up(self) -> read Origin? {
   if @road is :cut | :wired | :planned and @origin is some(origin) { origin } else { none }
 }
 
+// A cut needs its branch. A bend needs one with no wire on, and stops at the end of the slider.
+spec fn is_put_back(was: Mark?, now: Mark?, tree: Tree, id: Int) -> Bool {
+  limit = most_stepped_bend(tree, id)
+  match was {
+    some(:cut) if tree.is_branch(id) => now == :cut
+    some(:wire(bend)) if bend != 0 and tree.is_branch(id) and tree.shoot(id).wire is none =>
+      now is some(:wire(degrees)) and degrees == max(-limit, min(bend, limit))
+    else => now is none
+  }
+}
+
 // The marks of that work, as far as they could be made by hand on this tree.
 pub fn Keepsake.marks_for(self, tree: Tree) -> Plan {
+  claim if @road is :cut | :wired | :planned
+      and @origin is some(origin)
+      and tree.has_grown_from(origin.tree) {
+    every id: Int {
+      is_put_back(origin.plan.marks.get(id), result.marks.get(id), tree, id)
+    }
+  } else {
+    result.marks.is_empty()
+  }
+
+  // It never marks other wood that happens to have the same id, or a bend that would do nothing.
+  claim every id, mark in result.marks {
+    tree.is_branch(id)
+      and (mark == :cut or (mark != :wire(0) and tree.shoot(id).wire is none))
+      and @origin is some(origin)
+      and origin.plan.marks.has(id)
+      and if origin.tree.shoots.get(id) is some(was) { tree.shoot(id).gene == was.gene }
+  }
+
   work = @work_passed_up() else return Plan {}
   if not tree.has_grown_from(work.tree) { return Plan {} }
 

@@ -1,6 +1,5 @@
 import ./care { Care }
 import ./nursery { young_tree }
-import ./plan { Mark }
 import ./samples { Chore, any_plan, forked, maple, tended }
 import ./species { Species }
 import ./wiring { most_bend }

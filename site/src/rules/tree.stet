@@ -152,8 +152,8 @@ pub fn Tree.is_within(self, id: Int, branch: Int) -> Bool {
 // The base can't be cut or bent, so there's always a tree in the pot.
 pub fn Tree.is_branch(self, id: Int) -> Bool { id != base and @shoots.has(id) }
 
-// Whether this is `earlier`, as it was or at a later date. Every tree numbers its shoots in the same
-// way, so it takes their genes to tell that an id means the same wood in both.
+// Whether this is `earlier`, as it was or at a later date. Every tree numbers its shoots in the
+// same way, so it takes their genes to tell that an id means the same wood in both.
 pub fn Tree.has_grown_from(self, earlier: Tree) -> Bool {
   @species == earlier.species
     and @season >= earlier.season
@@ -161,6 +161,12 @@ pub fn Tree.has_grown_from(self, earlier: Tree) -> Bool {
     and @shoots.all((id, shoot) => {
       id >= earlier.next_id or earlier.shoots.get(id)?.gene == shoot.gene
     })
+}
+
+// However many changes lie between them, a tree is still known by any of its earlier selves.
+pub proof fn growth_adds_up(first: Tree, second: Tree, third: Tree) {
+  require second.has_grown_from(first) and third.has_grown_from(second)
+  claim third.has_grown_from(first)
 }
 
 // Whether `after` is `before` with this branch cut off, and no other change.
