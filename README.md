@@ -24,7 +24,7 @@ It's written in Stet, and needs Node 22.15 or later. Stet's pages are experiment
 - **Point at a branch** to see the next three years as ghosts. Amber is what you'd only have if you left it, teal is what you'd only have if you cut it, and gray grows either way. The bright dots are buds that only the cut would wake. The slider winds both futures back and forth, and **Enlarge** opens them side by side.
 - **Click the branch,** and then cut it, mark it or leave it. Or pick up the wire, and drag the branch to bend it. There's no undo.
 - **Wait** for the next season, or come back later. Sun and feed stay as you set them, and previews assume that they will.
-- **The gallery** keeps the future that you didn't choose, once for each kind of care that you passed it up with. It comes down if you change your mind and do it after all. **New tree** offers a maple, a pine or a cherry. Your old tree goes to the gallery, and stays in its pot if it can't be saved there. **Keys** lists the keyboard's controls.
+- **The gallery** keeps the future that you didn't choose, once for each kind of care that you passed it up with. Open a shape to mark its work again. It comes down if you change your mind and do it after all. **New tree** offers a maple, a pine or a cherry. Your old tree goes to the gallery, and stays in its pot if it can't be saved there. **Keys** lists the keyboard's controls.
 
 The tree and the gallery are saved in your browser, and nowhere else.
 
@@ -40,7 +40,7 @@ The tree and the gallery are saved in your browser, and nowhere else.
 
 ## Marking a shape again
 
-- **Mark it again,** in an opened shape of a cut, wire or plan that you passed up, marks that work on your tree, in that season or a later one. Your other marks stay, and where a branch has one, the shape's replaces it. Twice is the same as once. Marks that were idle aren't part of a shape, so they don't come back.
+- **Mark it again,** in an opened shape of a cut, wire or plan that you passed up, marks that work on your tree, in that season or a later one. Your other marks stay, and where a branch has one, the shape's replaces it. Twice is the same as once, and the second half of a double click doesn't work the button or slider that comes under it. Marks that were idle aren't part of a shape, so they don't come back.
 - **The shape closes,** and the tree comes into view with the focus and no branch chosen. The tree, its care, the slider and the gallery stay as they are. The marks are like any others, so the shape comes down if you do just that work on the tree as it stood.
 - **It only makes marks that you could make by hand.** A branch that has been cut off or has fallen is left out, and so is a bend for a branch that has a wire on now, which keeps any mark that it has. A bend shrinks to what the Bend slider now allows. The opened shape says so, and so does a notice afterward. If nothing can be marked, the button is disabled.
 - **It isn't offered** for work that you carried out, a tree that you gave up, or a shape that was hung before there were plans. Nor is it for a shape of an earlier tree, even of the same species, and the opened shape says why.
@@ -67,7 +67,7 @@ What's proved is about calls that return. It isn't proved that the code never pa
 
 **Marking, previewing and leaving never change the tree, and only your asking carries out a plan.**
 
-- Checked by the compiler, for every handler and task on the page: the saved garden is only written by the buttons that cut or wire, mark and unmark, decide the plan, wait and plant, by the sun and feed buttons, by the keys' commands, by the task that welcomes you back, and by those that save the time while you stay and as you leave. Marking, unmarking, passing up, sun, feed and saving the time can't call what cuts, ages or replants the tree. So pointing, dragging, the sliders, the gallery and looking round the nursery can't change it. The claims are at the top of app.stet.
+- Checked by the compiler, for every handler and task on the page: the saved garden is only written by the buttons that cut or wire, mark, mark again and unmark, decide the plan, wait and plant, by the sun and feed buttons, by the keys' commands, by the task that welcomes you back, and by those that save the time while you stay and as you leave. Marking, marking again, unmarking, passing up, sun, feed and saving the time can't call what cuts, ages or replants the tree. So pointing, dragging, the sliders and looking round the nursery can't change it, and nor can anything in the gallery but Mark it again. The claims are at the top of app.stet.
 - Proved: saving the time leaves the tree, its care and the marks as they were. Marking or unmarking changes just that branch's mark, and clearing the marks changes nothing else.
 - Checked in the same way: only the stage hears the keys that climb and cut, and only its own button reaches Carry out the plan. Only a decision hangs a shape in the gallery, and only a decision or the shape's own button takes one down.
 - Only tested: that each of those controls does just its own job, that Cut it, Wire it and Enter do no work while there are marks, that Enter and N are the only keys that change the tree, and that a held key brings no more seasons than one press.
@@ -83,6 +83,13 @@ What's proved is about calls that return. It isn't proved that the code never pa
 - Proved: however many seasons pass, a mark stays for just as long as its branch does. A bend is kept, or shrinks to the end of the Bend slider if it's past that. Carrying out a plan or planting a tree leaves no marks.
 - Checked when it's loaded: a saved garden with a mark on a branch that it doesn't have is refused.
 - Only tested: that marks are saved, shared, drawn and listed, and that the page tells you when one goes or shrinks.
+
+**Mark it again changes only your marks, and gives the plan that you'd get by hand.**
+
+- Proved: it leaves the tree, its care and the time as they were. If the shape is of work that was passed up on this tree, each of its cuts is marked if the branch is still there, and each of its bends if the branch also has no wire on, as far as the Bend slider allows. Those replace the marks on their branches, and every other mark stays. Any other shape marks nothing. So twice is the same as once.
+- Proved: a tree is known for the same one through any seasons, cuts and wires, until it's replanted. A mark never goes on a shoot whose gene differs from that of the shoot that was marked.
+- Checked by the compiler: only its own button reaches it, and it can't hang a shape or take one down.
+- Only tested: that a tree from another seed or of another species is told apart, and that a shape keeps the marks that you passed up. So is all that the page does: when it offers the button, what it says was left out, letting go, keeping the slider and bringing the tree into view.
 
 **Buds wake according to their light and the tips still suppressing them.**
 
@@ -114,7 +121,7 @@ What's proved is about calls that return. It isn't proved that the code never pa
 - Proved: a return brings one season for each whole six hours since the time was last saved, counting the hours that were left over, up to twelve. The exception is a return that looks like a change of tabs, which brings none. Saving the time keeps the hours left over and adds nothing to them, and whatever the clock does, a return counts no more than those and the time since that save. Setting the clock back brings no season, and a jump forward that makes up all of its setbacks only counts for what's over. A new tree starts with no hours. The keepsake of a plan is the tree that would have grown from it in three years, and it keeps the tree as it stood.
 - Proved of every handler: a tree is only replaced after the gallery has reported saving it.
 - Only tested: that this report is true, and is of the tree that's still in the pot. So is which keepsakes are hung, which branches each shows marked, and that none replaces another.
-- Only tested: that the page knows when you come and go, and saves the time then and while you stay. away.tests plays runs of stays and absences in two tabs, against a plain sum of the time away. A page test has no step for losing just the focus, so test/window.mjs tries that on the built site. It also watches all that the gallery says as it's read, and carries out a plan that marks every branch of an old tree.
+- Only tested: that the page knows when you come and go, and saves the time then and while you stay. away.tests plays runs of stays and absences in two tabs, against a plain sum of the time away. A page test has no step for losing just the focus, so test/window.mjs tries that on the built site. It also watches all that the gallery says as it's read, and passes up, marks again and carries out a plan that marks every branch of an old tree.
 
 ## The code
 
