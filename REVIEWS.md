@@ -22,7 +22,7 @@ Slow devices were Chromium's CPU throttling, and touches were emulated. Low and 
 - Input: open the page in tabs A and B, and press N 52 times, to Autumn, year 20. In B, mark the three. Go to A, and sweep the mouse across the crown (8 moves, 30 px and 16 ms apart). Straight away bring B to the front and click Carry out the plan, holding the button for 100 ms. That's a person with two windows side by side, who crosses one's tree to click in the other. A is only pointed at.
 - Right: 2 scars and no marks, in both tabs. README.md says that pointing and leaving never change the tree, and that there's no undo.
 - Seen: the tree is left with 0 scars and its three marks, with no notice, and a reload doesn't bring the cuts back. The gallery has "Had you not carried out a plan of 2 cuts and 1 wire" all the same.
-- How often: 1 try in 5 at full speed, and 5 in 5 with A's CPU slowed four times. When slowed, Cut it on Low was lost 5 times in 5, and Wait 12 times in 12, where I saw the new season saved and then taken back. Neither was lost at full speed. I used `Page.bringToFront` and `Input.dispatchMouseEvent`, with no focus emulation, and didn't wait for A to answer.
+- How often: 1 try in 5 at full speed, and 5 in 5 with A's CPU slowed four times. When slowed, Cut it on Low was lost 5 times in 5, and Wait 12 times in 12 with clicks of 80 and 150 ms (but never with 300 ms), where I saw the new season saved and then taken back. Neither was lost at full speed. I used `Page.bringToFront` and `Input.dispatchMouseEvent`, with no focus emulation, and didn't wait for A to answer.
 
 **2. Work that's done while the gallery is loading leaves it wrong for good.**
 
