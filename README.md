@@ -58,42 +58,47 @@ It's a flat, simplified tree, with numbers that were tuned by eye. It shows the 
 
 ## The rules that it keeps
 
-What's proved is about calls that return. It isn't proved that the code never panics. The proofs take the light on each shoot as given. Working that out is only tested, against a plain model that looks up at the sky from each shoot.
+Three limits apply to all of the proofs below:
+
+- **The proofs are about one tab's copy of the tree.** Saving it, loading it and sharing it between tabs are only tested. A tab that's busy as you leave it can undo what you've just done in another (REVIEWS.md, bug 1).
+- **They take the light on each shoot as given.** Working that out is only tested, against a plain model that looks up at the sky from each shoot.
+- **They don't rule out a crash.** They say what's true of each step that finishes.
+
+A saved tree is checked as it's loaded. If it can't be read, or has a floating branch or a mark on a missing one, the page says so and starts you over with the first tree. The old one doesn't go to the gallery.
 
 **A preview matches what will grow, given the care that it assumes.**
 
 - Proved: if you carry out a plan and let up to twelve seasons pass with that care, the tree is identical to that season's preview. That holds whether they pass one at a time, or while you're away. Two plans with the same marks give the identical tree, in whatever order they were marked.
-- Only tested: that the page carries out the plan that it showed, and does nothing if another tab has changed the tree, its care or the marks. So is that the pictures, figures, ghosts and lit buds are of the right trees, and that saving and loading change nothing. session.tests plays whole sessions against a plain model.
+- Only tested: that the page carries out the plan that it showed, and does nothing if another tab has changed the tree, its care or the marks. So is that the pictures, figures, ghosts and lit buds are of the right trees. session.tests plays whole sessions against a plain model.
 
 **Marking, previewing and leaving never change the tree, and only your asking carries out a plan.**
 
-- Checked by the compiler, for every handler and task on the page: the saved garden is only written by the buttons that cut or wire, mark, mark again and unmark, decide the plan, wait and plant, by the sun and feed buttons, by the keys' commands, by the task that welcomes you back, and by those that save the time while you stay and as you leave. Marking, marking again, unmarking, passing up, sun, feed and saving the time can't call what cuts, ages or replants the tree. So pointing, dragging, the sliders and looking round the nursery can't change it, and nor can anything in the gallery but Mark it again. The claims are at the top of app.stet.
+- Checked by the compiler, for the whole page: the tree, its care and its marks are only saved by the buttons and keys that work on them, and as you come, stay and leave. Pointing, dragging, the sliders and looking round the nursery save nothing. In the gallery, only Mark it again saves them. The claims are at the top of app.stet.
+- Checked in the same way: marking, unmarking, passing up, sun, feed and saving the time can't call the code that cuts, ages or replants the tree. Only its own button reaches Carry out the plan. Only a decision hangs a shape, and only a decision or the shape's own button takes one down.
 - Proved: saving the time leaves the tree, its care and the marks as they were. Marking or unmarking changes just that branch's mark, and clearing the marks changes nothing else.
-- Checked in the same way: only the stage hears the keys that climb and cut, and only its own button reaches Carry out the plan. Only a decision hangs a shape in the gallery, and only a decision or the shape's own button takes one down.
-- Only tested: that each of those controls does just its own job, that Cut it, Wire it and Enter do no work while there are marks, that Enter and N are the only keys that change the tree, and that a held key brings no more seasons than one press.
+- Only tested: that each of those controls does just its own job, that Cut it, Wire it and Enter do no work while there are marks, that Enter and N are the only keys that change the tree, that Enter only cuts while the tree has the focus, and that a held key brings no more seasons than one press.
 
 **A plan removes exactly the branches that are marked for cutting, and their descendants.**
 
-- Proved, of the plan that's previewed and carried out, which may be a single cut: just that. A mark is idle just when another cuts off its wood. Each cut that isn't idle leaves a stump, which keeps its old scars, and gains a bud and one scar with the branch's angle and thickness. Every other shoot is untouched, unless it takes one of the plan's wires. Every shoot is always joined to the base.
-- Checked at run time, which that last proof relies on: a new shoot has a parent, no shoot changes its parent, and a falling twig bears nothing. A saved tree with a floating branch is refused when it's loaded.
+- Proved: those shoots go, and no others, both in the preview and on your tree. A single cut counts as a plan. A mark is idle just when another cuts off its wood. Each cut that isn't idle leaves a stump, which keeps its old scars, and gains a bud and one scar with the branch's angle and thickness. Every other shoot is untouched, unless it takes one of the plan's wires. Every shoot is always joined to the base.
+- Checked at run time, to keep every shoot joined: a new shoot has a parent, no shoot changes its parent, and a falling twig bears nothing.
 - Only tested: finding the branch under the pointer, and the counts that the page gives.
 
 **Marks wait for you.**
 
 - Proved: however many seasons pass, a mark stays for just as long as its branch does. A bend is kept, or shrinks to the end of the Bend slider if it's past that. Carrying out a plan or planting a tree leaves no marks.
-- Checked when it's loaded: a saved garden with a mark on a branch that it doesn't have is refused.
-- Only tested: that marks are saved, shared, drawn and listed, and that the page tells you when one goes or shrinks.
+- Only tested: that marks are drawn and listed, and that the page tells you when one goes or shrinks.
 
 **Mark it again changes only your marks, and gives the plan that you'd get by hand.**
 
-- Proved: it leaves the tree, its care and the time as they were. If the shape is of work that was passed up on this tree, each of its cuts is marked if the branch is still there, and each of its bends if the branch also has no wire on, as far as the Bend slider allows. Those replace the marks on their branches, and every other mark stays. Any other shape marks nothing. So twice is the same as once.
-- Proved: a tree is known for the same one through any seasons, cuts and wires, until it's replanted. A mark never goes on a shoot whose gene differs from that of the shoot that was marked.
+- Proved: it leaves the tree, its care and the time as they were. For a shape of your tree, it marks each cut whose branch is still there. It marks each bend whose branch is there and has no wire on, as far as the Bend slider allows. Those replace the marks on their branches, every other mark stays, and twice is the same as once.
+- Proved: a shape of work that you passed up is recognized as your tree's through any seasons, cuts and wires, until you plant another. A shape that isn't recognized marks nothing, and nor does one of work that you carried out or a tree that you gave up.
 - Checked by the compiler: only its own button reaches it, and it can't hang a shape or take one down.
-- Only tested: that a tree from another seed or of another species is told apart, and that a shape keeps the marks that you passed up. So is all that the page does: when it offers the button, what it says was left out, letting go, keeping the slider and bringing the tree into view.
+- Only tested: that an earlier tree's shape isn't mistaken for this one's, and that a shape keeps the marks that you passed up. So is all that the page does: when it offers the button, what it says was left out, letting go, keeping the slider and bringing the tree into view.
 
 **Buds wake according to their light and the tips still suppressing them.**
 
-- Proved: in spring and summer, side shoots come from just those buds whose light is at least 40 more than the hold on them, and those buds are used up. No bud is lost otherwise, unless its shoot goes, and nothing sprouts in autumn or winter. Only tips beyond a bud hold it back, none wakes under its own tip or in less than 40% light, and one with that much light and no tip beyond it is always due to wake. A tip moves on to a new shoot just when it has 60% light and room, and otherwise stays for as long as its shoot does.
+- Proved: in spring and summer, side shoots come from just those buds whose light is at least 40 more than the hold on them, and those buds are used up. No bud is lost otherwise, unless its shoot goes, and nothing sprouts in autumn or winter. Only tips beyond a bud hold it back, none wakes under its own tip or in less than 40% light, and one with that much light and no tip beyond it is always due to wake. In spring and summer, a tip moves on to a new shoot just when it has 60% light and room, and otherwise stays for as long as its shoot does.
 - Only tested: how fast a hold fades, whether a tip has room, the length and direction of new shoots, that a fallen side shoot leaves a bud, and that a cut never sends a waking bud back to sleep.
 
 **Foliage thickens the wood that feeds it.**
@@ -114,13 +119,15 @@ What's proved is about calls that return. It isn't proved that the code never pa
 **A wire only bends.**
 
 - Proved: wiring changes nothing but the turns and wires of that branch's unwired shoots, and never the base. A branch with no wire always takes one, and so does each in a plan whose mark isn't idle. A wire comes off after exactly four seasons, and no season moves any wood.
-- Only tested: how far it bends, which shoots share the bend, and that a plan's wires go on outermost first.
+- Only tested: which way and how far it bends, which shoots share the bend, and that a plan's wires go on outermost first.
 
 **Seasons pass as you return, and the gallery has what you passed up.**
 
-- Proved: a return brings one season for each whole six hours since the time was last saved, counting the hours that were left over, up to twelve. The exception is a return that looks like a change of tabs, which brings none. Saving the time keeps the hours left over and adds nothing to them, and whatever the clock does, a return counts no more than those and the time since that save. Setting the clock back brings no season, and a jump forward that makes up all of its setbacks only counts for what's over. A new tree starts with no hours. The keepsake of a plan is the tree that would have grown from it in three years, and it keeps the tree as it stood.
-- Proved of every handler: a tree is only replaced after the gallery has reported saving it.
-- Only tested: that this report is true, and is of the tree that's still in the pot. So is which keepsakes are hung, which branches each shows marked, and that none replaces another.
+- Proved: a return brings one season for each whole six hours since the time was last saved, counting the hours that were left over, up to twelve. It never brings more. Saving the time while you stay keeps the hours left over and adds nothing to them, and a new tree starts with none.
+- Proved: it brings fewer in just two cases. A return that looks like a change of tabs brings no season. Setting the clock back brings none either, and that much is taken off the clock's next jump forward by as much or more, which may be a real absence.
+- Proved: a plan's shape is the tree that would have grown from it in three years, and it keeps the tree as it stood.
+- Proved: planting a new tree only replaces yours after the gallery has reported saving it.
+- Only tested: that this report is true, and is of the tree that's still in the pot. So is which shapes are hung and taken down, their order, which branches each shows marked, and that none replaces another. Their order, and taking them down, go wrong for work that's done while the gallery is loading (REVIEWS.md, bug 2).
 - Only tested: that the page knows when you come and go, and saves the time then and while you stay. away.tests plays runs of stays and absences in two tabs, against a plain sum of the time away. A page test has no step for losing just the focus, so test/window.mjs tries that on the built site. It also watches all that the gallery says as it's read, and passes up, marks again and carries out a plan that marks every branch of an old tree.
 
 ## The code
