@@ -46,3 +46,48 @@ README.md names each of these, so I don't count them as bugs. I tried them, and 
 - **A clock that's set back and left there swallows a real absence.** After it went back 24 hours, 24 hours away brought no season instead of four.
 - **A device that sleeps without telling the page brings no seasons.** Twelve hours brought none, then or later. Someone who only ever shuts the lid may never see the tree grow by itself.
 - **If the gallery can't be opened, no new tree can be planted,** and Pass it up clears the marks though their shape can't be saved. The page does say that it couldn't save.
+
+## 2027-01-09, a second review, of 240bd40
+
+The code is the same as above. Four more bugs, numbered on from those. None loses the tree or makes a preview wrong, and the last is only in how it looks.
+
+### What I tried
+
+I looked where the first review didn't, on the built site in headless Chromium. Touches were emulated.
+
+- About 3,000 random keys, clicks, taps, drags and turns of the screen at four sizes, with keys pressed and second fingers put down during drags. Nothing panicked, and the tree only changed at Enter, N or a button that should change it.
+- Taps near the foot of the stage on five sizes of phone, upright and on their sides.
+- The first tree up to year 365 on each feed, galleries of up to 3,000 shapes, and 400 previews in a row with an eye on memory.
+- A full gallery, local storage that's refused, a tab that's frozen while another cuts its chosen branch, and a restart of the browser's graphics process.
+- Enter three times on each button that decides or unmarks, Escape in three dialogs with a bend in hand, quick clicks on Wait and Further out, and N as a capital and with Ctrl.
+
+### Bugs, worst first
+
+**4. One tap on a low twig also presses Toward the trunk, so the cut takes more than was tapped.**
+
+- Input: on a touch screen of 667 × 375, wire Low 60° counterclockwise, so that it hangs beside the pot. Pick up the shears. With nothing chosen, tap the twig at (264, 190), and then Cut it.
+- Right: that twig is chosen, and 4 shoots go, as they do with a mouse at that point. The button wasn't there when the finger came down.
+- Seen: the button appears under the finger, and the same tap presses it. The twig's parent is chosen, and 6 shoots go. The preview is of that larger cut, so a careful user can catch it, but nothing says that the shears moved, and there's no undo.
+- How often: every time, with taps of 40, 120 and 250 ms. On an upright phone of 390 × 760, a tap at (80, 308) goes from 1 shoot to 2. The button is also pressed with the wire in hand.
+
+**5. The tree and the gallery's pictures vanish when the browser restarts its graphics.**
+
+- Input: choose Low and leave it, so that a shape hangs. Then have the browser lose and restore its canvases, as it may after a sleep, a driver's reset or a phone's running short of memory. I used `Browser.crashGpuProcess`, with `--enable-gpu --ignore-gpu-blocklist --enable-gpu-rasterization --use-gl=angle --use-angle=swiftshader --enable-unsafe-swiftshader`.
+- Right: the pictures come back once the browser has restored the canvases, which it did. This is a page that people leave open for days.
+- Seen, in both tries: the stage is black but for the falling leaves, and "If you leave it" has no picture. They and the gallery's frame were still blank after 30 s. Pointing draws the shears and ghosts on a tree that can't be seen. The next season brings back the tree and its future, but not the frame. A reload mends it all.
+
+**6. Once the gallery is full, shapes that are taken down come back.**
+
+- Input: hang 24 shapes, and leave the site no more room. I set `Storage.overrideQuotaForOrigin` to its usage, waited 35 s and reloaded. Leave one more cut, and the page rightly says that it couldn't save. To make room, take down ten of the older shapes. Wait 40 s, try to plant a new tree, which is refused, and reload.
+- Right: the ten stay down. The gallery never drops a shape by itself, so that's the page's only way to make room. The browser allows it: after the reload, with no more room than before, ten that I took down stayed down.
+- Seen: the count falls to 15, but after the reload all 24 are back, and the new shape is gone. The earlier notice stays up and the browser asks before reloading, but nothing says that Take it down has stopped working, or that a reload would mend it.
+
+**7. An old tree's roots hang in the air outside its pot.**
+
+- Input: leave the first tree with sun from above and lean feed until year 200. That's 772 presses of N, or six or seven months of daily visits.
+- Right: the roots meet the soil, as a young tree's do. The spec's tree is meant to grow old.
+- Seen: they reach past the rim at both ends, with nothing under them. By year 365 they stick out by about a seventh of the pot's width on the left. On rich feed they reach the rim by year 100.
+
+### For the owner to decide
+
+- **A gallery with no limit takes memory with none.** README.md gives its size on disk and its time to load. With shapes of a tree in year 30, the page also held 150 MB for 300, and 1.3 GB for 3,000, which took 7 s to load. It went on working here, but a phone may close such a tab, and the tree is on the same page. With all of 300 on show, resizing the window once froze the page for over 6 s. I made these galleries by copying one saved shape.
