@@ -6,6 +6,7 @@ import { mkdtemp, readFile, rm } from "node:fs/promises"
 import { createServer } from "node:http"
 import { tmpdir } from "node:os"
 import { join } from "node:path"
+import { setTimeout as sleep } from "node:timers/promises"
 
 const { SITE, CHROME, CHROME_PATH } = process.env
 
@@ -70,4 +71,63 @@ export async function runTests(...tests) {
     await exit
     await rm(profile, { recursive: true, force: true, maxRetries: 5 })
   }
+}
+
+// Waits for `condition` to give something, and returns that.
+export async function until(condition) {
+  for (const deadline = Date.now() + 90_000; Date.now() < deadline; await sleep(25)) {
+    const answer = await condition()
+    if (answer) return answer
+  }
+  assert.fail(`This never came true: ${condition}`)
+}
+
+// The keys that reach some of the first tree's branches, from nothing chosen.
+export const toLow = "Up Up Up Right"
+export const toSecond = `Up Up Up Up ${toLow}`
+export const toThird = `Up Up Up ${toSecond}`
+export const markTheThree = `s ${toLow} Up Up m ${toThird} m w ${toSecond} . . . . . . m s`
+
+// Opens the page in a tab of that browser. `setup` runs before the page does, at every load.
+export async function openPage(browser, setup = "") {
+  const { call, run } = await newTab(browser)
+  await call("Emulation.setDeviceMetricsOverride", {
+    width: 1280, height: 800, deviceScaleFactor: 1, mobile: false,
+  })
+  await call("Emulation.setEmulatedMedia", {
+    features: [{ name: "prefers-reduced-motion", value: "reduce" }],
+  })
+  await call("Page.addScriptToEvaluateOnNewDocument", { source: setup })
+
+  const all = selector => `[...document.querySelectorAll("${selector}")]`
+  const texts = selector => run(`${all(selector)}.map(it => it.textContent)`)
+  const button = label => `${all("button")}.find(it => it.textContent.startsWith("${label}"))`
+
+  async function load() {
+    await run("document.body.remove()")
+    await call("Page.navigate", { url: `${origin}/index.html` })
+    await until(async () => (await texts(".date"))?.length)
+  }
+
+  async function click(label) {
+    await until(() => run(`${button(label)}?.disabled === false`))
+    await run(`${button(label)}.click()`)
+  }
+
+  // Presses each of these keys in turn, on the tree.
+  const press = keys => run(`for (const key of "${keys}".split(" ")) {
+    const event = { key: key.length > 1 && key != "Enter" ? "Arrow" + key : key, bubbles: true }
+    document.querySelector(".stage").dispatchEvent(new KeyboardEvent("keydown", event))
+  }`)
+
+  // The page objects to being left for as long as it has shapes to save.
+  const saved = () =>
+    until(() => run(`dispatchEvent(new Event("beforeunload", { cancelable: true }))`))
+
+  // The gallery's count, once it has been read.
+  const shapeCount = async () =>
+    Number(await until(async () => (await texts("footer")).join().match(/Gallery \((\d+)/)?.[1]))
+
+  await load()
+  return { call, run, texts, button, click, press, saved, shapeCount, reload: load }
 }
