@@ -2,7 +2,7 @@
 import json
 import random
 import test_tabs { BrowserTab, css, open_blank_tab, open_tab, wait }
-import ./driving { click_on, first_garden, low_branch, open_still_tab, open_with, saved_garden }
+import ./driving { click_on, first_garden, hide_for, low_branch, open_still_tab, open_with, saved_garden }
 import ./rules/garden { Garden }
 import ./rules/plan { Plan }
 import ./rules/samples { forked }
@@ -10,12 +10,6 @@ import ./rules/samples { forked }
 with test_tabs
 
 fn date_on(tab: BrowserTab) -> Text { tab.texts(css(".date")).join("") }
-
-fn hide_for(tab: BrowserTab, time: Duration) {
-  tab.hide()
-  wait(time)
-  tab.show()
-}
 
 test "three days at the page bring no season at the next look away, or at a reload" {
   set_time_limit(120s)

@@ -1,6 +1,6 @@
 // Helpers for the page's tests.
 import json
-import test_tabs { BrowserTab, TestColor, css, open_blank_tab, open_tab }
+import test_tabs { BrowserTab, TestColor, css, open_blank_tab, open_tab, wait }
 import ./paint/camera { Camera, stage_bounds }
 import ./rules/garden { Garden }
 import ./rules/keepsake { Keepsake }
@@ -111,6 +111,12 @@ pub fn open_with(garden: Garden) -> BrowserTab {
   tab.store(:local, "garden", json.encode(garden))
   tab.visit("/")
   tab
+}
+
+pub fn hide_for(tab: BrowserTab, time: Duration) {
+  tab.hide()
+  wait(time)
+  tab.show()
 }
 
 // Presses a key, and holds it down until it has repeated so many times.

@@ -1,0 +1,110 @@
+// A tab that's so busy that it hasn't heard of another's work. To have it read old saves, it's put
+// in a browser of its own, and what it writes there is passed on afterward.
+import json
+import test_tabs { BrowserTab, css, open_blank_tab, wait }
+import ./driving { futures_on, hide_for, hover_over, listed, press_keys, saved_garden }
+import ./rules/calendar { date_of }
+import ./rules/garden { Garden }
+import ./rules/samples { forked }
+
+with test_tabs
+
+type Saved = Map<Text, Text>
+
+fn saved_by(tab: BrowserTab) -> Saved {
+  Map.of(tab.stored_keys(:local), key => (key, tab.stored(:local, key) else panic("it's listed")))
+}
+
+fn open_on(saved: Saved, browser: Str) -> BrowserTab {
+  tab = open_blank_tab(browser: browser)
+  tab.set_reduced_motion(true)
+  for key, text in saved { tab.store(:local, key, text) }
+  tab.visit("/")
+  tab
+}
+
+fn shown_on(tab: BrowserTab) -> List<Text> {
+  tab.texts(css(".date, .facts, .assumption")) + listed(tab) + futures_on(tab)
+}
+
+type Work = cut | wire | mark | season | care | new_tree
+
+fn do_work(tab: BrowserTab, work: Work) {
+  match work {
+    :cut => press_keys(tab, "up up enter")
+    :wire => press_keys(tab, "w up . enter")
+    :mark => press_keys(tab, "up up m")
+    :season => press_keys(tab, "n")
+    :care => tab.click("Rich")
+    :new_tree => for target in ["New tree", "Black pine", "Plant it"] { tab.click(target) }
+  }
+}
+
+// All that a keeper can do at a tab without working on the tree.
+type Visit = come | point | stay | leave | reload
+
+fn make_visit(tab: BrowserTab, visit: Visit) {
+  match visit {
+    :come => tab.show()
+    :point => hover_over(tab, 4)
+    :stay => wait(5m)
+    :leave => tab.hide()
+    :reload => tab.reload()
+  }
+}
+
+// Makes each visit in the late tab, and expects that the other goes on showing the same garden.
+fn expect_no_change(tab: BrowserTab, late: BrowserTab, visits: [Visit]) {
+  shown = shown_on(tab)
+  for visit in visits {
+    was = saved_by(late)
+    make_visit(late, visit)
+    for key, text in saved_by(late) {
+      if was.get(key) != text { tab.store(:local, key, text) }
+    }
+
+    expect shown_on(tab) == shown
+  }
+
+  tab.reload()
+  expect shown_on(tab) == shown
+}
+
+fn open_late_tab() -> BrowserTab {
+  open_on(Map.of([Garden(forked())], it => ("garden", json.encode(it))), "late")
+}
+
+test "no visit to a late tab takes back any work, or changes the hours left over" {
+  set_time_limit(240s)
+  late = open_late_tab()
+  late.hide()
+
+  // After 17 hours, both tabs bring two seasons. Either way, five hours are left over.
+  wait(each(5h, 17h))
+  work = each(Work.all)
+  tab = open_on(saved_by(late), "prompt")
+  do_work(tab, work)
+  var garden = saved_garden(tab).without_time()
+  expect_no_change(tab, late, [:come, :point, :stay, :leave, :come, :reload, :leave])
+
+  hide_for(tab, 1h)
+  expect tab.is_visible(date_of(garden.tree.season + if work == :new_tree { 0 } else { 1 }))
+  hide_for(tab, 5h)
+  garden.pass_seasons(1)
+  expect saved_garden(tab).without_time() == garden
+}
+
+test "nor does leaving it take back the seasons that a return has brought in another" {
+  set_time_limit(120s)
+
+  // The device sleeps, so the late tab saves nothing, and isn't told that the keeper has gone.
+  late = open_late_tab()
+  asleep = saved_by(late)
+  wait(13h)
+  for key, text in asleep { late.store(:local, key, text, is_heard: false) }
+  tab = open_on(asleep, "prompt")
+  expect tab.is_visible("Autumn, year 1")
+  expect_no_change(tab, late, [:leave])
+  hide_for(tab, 5h)
+  expect tab.is_visible("Winter, year 1")
+}
