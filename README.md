@@ -16,6 +16,7 @@ It's written in Stet, and needs Node 22.15 or later. Stet's pages are experiment
 - **Each whole six hours away brings a season as you return,** twelve at most. Hours left over are kept through any time at the page, and count toward the next. A new tree starts with none. A garden that was saved before time at the page was left out counts all the hours up to its first return.
 - **The page goes by what the browser tells it.** It saves the time as you come, as you leave, and every five minutes in between. If it never learns that you left, as when the browser is killed, it counts from the last of those saves. So up to five minutes at the page can count as time away, or more if the browser lost that save or had no room for it. If you're back before the next save is ten seconds overdue, nothing is counted, since that looks like a change of tabs. If the device sleeps, and the page stays open and is never told, that's time at the page.
 - **A clock that jumps ahead while you're away looks like an absence,** and brings up to three years. The page doesn't guess, and doesn't ask. The same goes for a slow clock that's put right in several steps, or after an earlier, larger setback that was never undone. If the clock is set back, the seasons go on from its new time, and its next jump forward by as much is taken as its being put right.
+- **If two tabs both do work before either hears of the other's, the later may win.** Work is a cut, wire, mark, season, change of care or new tree. However busy a tab is, coming to it, pointing at it, staying and leaving take none back.
 - **A killed browser can lose the last minute's work.** The tree is in the browser's local storage, and there's no export.
 - **The gallery has no limit,** and never drops a shape to make room. Each shape of an old tree takes about 250 KB, half of which is the tree as it stood. All are read as the page opens, which takes a second or two for a few hundred. Until then it says that it's loading, and gives no count. If it can't be read, it says that instead, and if only some shapes can't, it says how many.
 
@@ -60,7 +61,7 @@ It's a flat, simplified tree, with numbers that were tuned by eye. It shows the 
 
 Three limits apply to all of the proofs below:
 
-- **The proofs are about one tab's copy of the tree.** Saving it, loading it and sharing it between tabs are only tested. A tab that's busy as you leave it can undo what you've just done in another (REVIEWS.md, bug 1).
+- **The proofs are about one tab's copy of the tree.** Saving it, loading it and sharing it between tabs are only tested.
 - **They take the light on each shoot as given.** Working that out is only tested, against a plain model that looks up at the sky from each shoot.
 - **They don't rule out a crash.** They say what's true of each step that finishes.
 

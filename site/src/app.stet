@@ -21,19 +21,27 @@ import ./views/toolbox { Toolbox }
 // Previewing never changes the tree. These claims cover every handler and task, on any part of the
 // page. The garden is kept as text, and only these functions may write any. The gallery uses files.
 claim never uses Storage.set except [
+  bench.save_work,
+  bench.save_seasons,
+  bench.save_time,
+  Storage.set_file,
+]
+
+// Coming, staying and leaving never save work, and of those only coming can save the tree.
+claim never uses bench.save_time except [bench.catch_up, bench.check_in]
+claim never uses bench.save_seasons except [bench.catch_up]
+
+claim never uses bench.save_work except [
   bench.carry_out,
   bench.carry_out_plan,
   bench.pass_up_plan,
   bench.wait_a_season,
   bench.plant,
-  bench.catch_up,
-  bench.check_in,
   bench.move_sun,
   bench.change_feed,
   bench.mark,
   bench.mark_again,
   bench.unmark,
-  Storage.set_file,
 ]
 
 // Each of those is only reached from its own button, from a key, or by coming and going.

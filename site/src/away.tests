@@ -2,7 +2,10 @@
 import json
 import random
 import test_tabs { BrowserTab, css, open_blank_tab, open_tab, wait }
-import ./driving { click_on, first_garden, hide_for, low_branch, open_still_tab, open_with, saved_garden }
+import ./driving {
+  click_on, first_garden, hide_for, low_branch, open_on, open_still_tab, open_with, saved_by,
+  saved_garden, three_marks,
+}
 import ./rules/garden { Garden }
 import ./rules/plan { Plan }
 import ./rules/samples { forked }
@@ -104,14 +107,11 @@ test "leaving keeps the tree and the chosen branch, even for a stay at another t
 test "a browser that's killed counts from its last check-in, at most five minutes before" {
   tab = open_still_tab()
   wait(10h + 4m)
-  left_on_disk = tab.stored(:local, "garden")
+  left_on_disk = saved_by(tab)
   tab.close()
   (away, date) = each((6h - 5m, "Autumn, year 7"), (6h, "Winter, year 7"))
   wait(away)
-  restarted = open_blank_tab()
-  restarted.store(:local, "garden", left_on_disk)
-  restarted.visit("/")
-  expect date_on(restarted) == date
+  expect date_on(open_on(left_on_disk, "restarted")) == date
 }
 
 test "a garden from before check-ins counts all the hours since it was last counted" {
@@ -128,6 +128,27 @@ test "a garden from before check-ins counts all the hours since it was last coun
   expect saved_garden(tab).tree == first_garden().preview(Plan {})[2]
   hide_for(tab, 5h)
   expect date_on(tab) == "Summer, year 8"
+}
+
+test "a garden whose time was only saved with it keeps its marks, and counts just the time away" {
+  set_time_limit(120s)
+  (tree, plan) = (json.encode(first_garden().tree), json.encode(three_marks))
+  time = `"counted_until":"2027-02-28T20:00:00Z","set_back_ms":0,"left_over_ms":0`
+  text = `{"tree":` + tree + `,"care":{},"plan":` + plan + `,` + time + `,"is_attended":false}`
+  var front = open_on(Map.of([text], it => ("garden", it)), "tab")
+  expect date_on(front) == "Spring, year 8" and saved_garden(front).plan == three_marks
+  front.hide()
+  var other = open_still_tab()
+  for _ in 0..4 {
+    wait(5h)
+    other.hide()
+    front.show()
+    (front, other) = (other, front)
+    expect date_on(other) == "Spring, year 8"
+  }
+
+  hide_for(other, 5h)
+  expect date_on(other) == "Summer, year 8"
 }
 
 test "a new tree starts with no hours left over" {

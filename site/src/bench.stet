@@ -11,6 +11,7 @@ import ./rules/garden { Garden, check_in_interval }
 import ./rules/keepsake { Keepsake }
 import ./rules/nursery { young_tree }
 import ./rules/plan { Mark, Plan }
+import ./rules/saves { CheckIn, Saves }
 import ./rules/tree { Tree, base }
 import ./rules/wiring { most_stepped_bend }
 
@@ -43,14 +44,29 @@ var is_at_page = false
 // Another tab's save only lets go of the branch if it changes the tree, care or marks from these.
 var last_shown: Garden? = none
 
-live saved = storage.slot(
-  "garden",
-  Garden(young_tree(first_seed)),
-  on.outside_change: if @garden != @last_shown { let_go() },
+live saved =
+  storage.slot("garden", Garden(young_tree(first_seed)), on.outside_change: let_go_if_changed())
+
+// This is only a spare copy, so the work is still saved if there's no room for it.
+live last_work = storage.slot<Garden?>(
+  "last work",
+  none,
+  shows_notice: false,
+  on.outside_change: let_go_if_changed(),
 )
 
+live last_check_in = storage.slot<CheckIn?>("check-in", none)
+
+live saves = Saves {
+  garden: @saved.value,
+  last_work: @last_work.value,
+  check_in: @last_check_in.value,
+}
+
+live current = @saves.current()
+
 // This leaves out the time, so that saving it doesn't work out the previews again.
-pub live garden: Garden = @saved.value.without_time()
+pub live garden: Garden = @current.without_time()
 pub live has_marks = not @garden.plan.marks.is_empty()
 pub live tags = @garden.plan.tags(@garden.tree)
 pub live today = Figure(@garden.tree, @garden.care.sun)
@@ -97,16 +113,40 @@ pub fn let_go() {
   choose(none)
 }
 
+fn let_go_if_changed() {
+  if @garden != @last_shown { let_go() }
+}
+
+// The garden as the browser has it now, even if this tab has yet to be told of a save.
+fn read_garden() -> Garden {
+  @saved.read_again()
+  @last_work.read_again()
+  @last_check_in.read_again()
+  @current
+}
+
+fn save_work(worked: Garden) {
+  numbered = @saves.numbered(worked)
+  @saved.set(numbered)
+  @last_work.set(numbered)
+}
+
+fn save_seasons(aged: Garden) { @saved.set(aged) }
+fn save_time(timed: Garden) { @last_check_in.set(@saves.check_in_for(timed)) }
+
+fn work_on(change: pure fn(edit Garden)) {
+  var worked = read_garden()
+  change(edit worked)
+  save_work(worked)
+}
+
 // Another tab may have changed the garden since it was shown here. Then this returns false.
 fn change_if(is_as_seen: pure fn(Garden) -> Bool, change: pure fn(edit Garden)) -> ignorable Bool {
   plan_seen = copy @garden.plan
-  is_done = @saved.change(it => {
-    if not is_as_seen(it) { return false }
-    change(edit it)
-    true
-  })
-
-  if not is_done {
+  is_done = is_as_seen(read_garden())
+  if is_done {
+    work_on(change)
+  } else {
     what = if @garden.plan == plan_seen { "tree has" } else { "marks have" }
     toasts.show("The {what} changed in another tab, so nothing was done.", kind: :warning)
   }
@@ -172,13 +212,9 @@ pub fn leave_it() {
 
 pub fn wait_a_season() {
   leave_it()
-  notices = @saved.change(it => {
-    was = copy it.plan
-    it.pass_seasons(1)
-    it.plan.news_since(was)
-  })
-
-  tell(notices)
+  was = read_garden().plan
+  work_on(it => it.pass_seasons(1))
+  tell(@garden.plan.news_since(was))
 }
 
 fn tell(notices: [Text]) {
@@ -205,11 +241,9 @@ pub action plant(take young: Tree) {
 fn replace_tree(hung: Garden, young: Tree) -> Bool {
   let_go()
   now = Clock.now()
-  @saved.change(it => {
-    is_hung = it.tree == hung.tree
-    if is_hung { it.replant(young, now) }
-    is_hung
-  })
+  is_hung = read_garden().tree == hung.tree
+  if is_hung { work_on(it => it.replant(young, now)) }
+  is_hung
 }
 
 task remember_garden {
@@ -237,7 +271,7 @@ task see_off {
 // It starts over if the tab that the keeper came from is late to save that they've gone.
 task keep_checking_in {
   run while @is_at_page
-  restart on @saved.value.is_attended
+  restart on @current.is_attended
 
   loop {
     check_in()
@@ -250,29 +284,25 @@ fn leave() {
 }
 
 fn check_in() {
-  // A save that can't be read is left for the next return, which says so.
-  if @saved.is_unreadable { return }
-  (now, is_staying) = (Clock.now(), copy @is_at_page)
-  @saved.change(it => it.check_in(now, is_staying))
+  var timed = read_garden()
+  timed.check_in(Clock.now(), @is_at_page)
+  save_time(timed)
 }
 
 fn catch_up(was_in_view: Bool) {
   if replace(edit @is_at_page, true) { return }
+  var aged = read_garden()
   if @saved.is_unreadable {
     toasts.show("Your saved tree couldn’t be read, so this is a new one.", kind: :warning)
   }
 
-  now = Clock.now()
-  (seasons, notices) = @saved.change(it => {
-    was = copy it.plan
-    count = it.arrive(now)
-    (count, it.plan.news_since(was))
-  })
-
+  was = copy aged.plan
+  seasons = aged.arrive(Clock.now())
+  if seasons > 0 or @saved.is_unreadable { save_seasons(aged) } else { save_time(aged) }
   if seasons == 0 { return }
   let_go()
   toasts.show("Welcome back. Your tree has grown for {span_of(seasons)}.", duration: 8s)
-  tell(notices)
+  tell(aged.plan.news_since(was))
   if was_in_view { let_preview_be_seen() }
 }
 
@@ -284,5 +314,5 @@ action let_preview_be_seen() {
   await sleep(1s)
 }
 
-pub fn move_sun(sun: Sun) { @saved.change(it => it.care.sun = sun) }
-pub fn change_feed(feed: Feed) { @saved.change(it => it.care.feed = feed) }
+pub fn move_sun(sun: Sun) { work_on(it => it.care.sun = sun) }
+pub fn change_feed(feed: Feed) { work_on(it => it.care.feed = feed) }

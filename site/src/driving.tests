@@ -113,6 +113,20 @@ pub fn open_with(garden: Garden) -> BrowserTab {
   tab
 }
 
+// All the text that a tab's browser has saved, by its key.
+pub fn saved_by(tab: BrowserTab) -> Map<Text, Text> {
+  Map.of(tab.stored_keys(:local), key => (key, tab.stored(:local, key) else panic("it's listed")))
+}
+
+// Opens a still tab in a browser that has saved that text.
+pub fn open_on(saved: Map<Text, Text>, browser: Str) -> BrowserTab {
+  tab = open_blank_tab(browser: browser)
+  tab.set_reduced_motion(true)
+  for key, text in saved { tab.store(:local, key, text) }
+  tab.visit("/")
+  tab
+}
+
 pub fn hide_for(tab: BrowserTab, time: Duration) {
   tab.hide()
   wait(time)

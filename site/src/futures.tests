@@ -1,7 +1,7 @@
 import test_tabs { css, open_tab, role, wait }
 import ./driving {
-  click_on, color_on, first_garden, hover_over, open_with, press_keys, saved_garden, second_branch,
-  spot_on, to_low,
+  click_on, color_on, first_garden, hover_over, open_with, press_keys, saved_by, saved_garden,
+  second_branch, spot_on, to_low,
 }
 import ./rules/calendar { date_of }
 import ./rules/garden { Garden }
@@ -111,12 +111,12 @@ test "the light at a cut is that of the chosen sun" {
 
 test "wherever the slider is, it shows that season, and leaves what's saved alone" {
   tab = open_with(Garden(forked()))
-  saved = tab.stored(:local, "garden")
+  saved = saved_by(tab)
   click_on(tab, 4)
   for seasons in 0..=12 {
     tab.type("Seasons ahead", "{seasons}")
     expect tab.texts(css(".futures header span")) == [date_of(seasons)]
-    expect tab.stored(:local, "garden") == saved
+    expect saved_by(tab) == saved
   }
 
   expect tab.is_enabled("Cut it") and tab.is_visible("Gallery (0)")

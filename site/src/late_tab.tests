@@ -1,27 +1,15 @@
 // A tab that's so busy that it hasn't heard of another's work. To have it read old saves, it's put
 // in a browser of its own, and what it writes there is passed on afterward.
 import json
-import test_tabs { BrowserTab, css, open_blank_tab, wait }
-import ./driving { futures_on, hide_for, hover_over, listed, press_keys, saved_garden }
+import test_tabs { BrowserTab, css, wait }
+import ./driving {
+  futures_on, hide_for, hover_over, listed, open_on, press_keys, saved_by, saved_garden,
+}
 import ./rules/calendar { date_of }
 import ./rules/garden { Garden }
 import ./rules/samples { forked }
 
 with test_tabs
-
-type Saved = Map<Text, Text>
-
-fn saved_by(tab: BrowserTab) -> Saved {
-  Map.of(tab.stored_keys(:local), key => (key, tab.stored(:local, key) else panic("it's listed")))
-}
-
-fn open_on(saved: Saved, browser: Str) -> BrowserTab {
-  tab = open_blank_tab(browser: browser)
-  tab.set_reduced_motion(true)
-  for key, text in saved { tab.store(:local, key, text) }
-  tab.visit("/")
-  tab
-}
 
 fn shown_on(tab: BrowserTab) -> List<Text> {
   tab.texts(css(".date, .facts, .assumption")) + listed(tab) + futures_on(tab)

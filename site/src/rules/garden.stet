@@ -33,6 +33,8 @@ pub type Garden {
   left_over_ms: PartSeasonMs = 0,
   // Whether the keeper was staying at the page when the clock was last read.
   pub readonly is_attended: Bool = false,
+  // The number of the last piece of work that it includes, which saves.stet gives it.
+  pub work_number: Size? = none,
 }
   // However many seasons pass, wood that has scars stays on the tree, and so do they.
   claim every method except [replant, carry_out] { keeps_scarred_wood(old @tree, @tree) }
@@ -55,6 +57,32 @@ pub fn Garden.new(take tree: Tree, care: Care = Care {}) -> Garden { Garden { tr
 
 // All that a preview depends on.
 pub fn Garden.without_time(self) -> Garden { Garden { tree: @tree, care: @care, plan: @plan } }
+
+// A garden's time, so that it can be saved without the tree.
+pub type Time {
+  counted_until: Moment?,
+  set_back_ms: Size,
+  left_over_ms: PartSeasonMs,
+  is_attended: Bool,
+}
+
+pub Time is Json
+
+pub fn Garden.time(self) -> Time {
+  Time {
+    counted_until: @counted_until,
+    set_back_ms: @set_back_ms,
+    left_over_ms: @left_over_ms,
+    is_attended: @is_attended,
+  }
+}
+
+pub fn Garden.set_time(edit self, time: Time) {
+  @counted_until = time.counted_until
+  @set_back_ms = time.set_back_ms
+  @left_over_ms = time.left_over_ms
+  @is_attended = time.is_attended
+}
 
 pub fn Garden.mark(edit self, branch: Int, mark: Mark) {
   require @tree.is_branch(branch)

@@ -1,0 +1,49 @@
+// A busy tab may save before it has heard of another's save, and a browser can't stop that. So the
+// garden is saved in three parts, and nothing but work writes over the last work.
+import json { Json }
+import ./garden { Garden, Time }
+
+// How the time has moved on since the garden was saved with `from`.
+pub data CheckIn { from: Time, to: Time }
+pub CheckIn is Json
+
+pub data Saves {
+  // Saved by work, and by a return that brings seasons.
+  garden: Garden,
+  // Saved only by work.
+  last_work: Garden?,
+  // Saved by every other return, and by staying and leaving.
+  check_in: CheckIn?,
+}
+
+// A garden that has no number was saved by an older page, or stands in for one that can't be read.
+fn Saves.newest(self) -> read Garden {
+  if @last_work is some(work) and @garden.work_number is some(known) {
+    if work.work_number is some(number) and number > known { return work }
+  }
+
+  @garden
+}
+
+fn Saves.work_number(self) -> Size {
+  max(@garden.work_number else 0, @last_work?.work_number else 0)
+}
+
+// The garden that the parts add up to.
+pub fn Saves.current(self) -> Garden {
+  var garden = copy @newest()
+  garden.work_number = @work_number()
+  if @check_in is some(check_in) and check_in.from == garden.time() { garden.set_time(check_in.to) }
+  garden
+}
+
+// What to save once the time has moved on to this garden's.
+pub fn Saves.check_in_for(self, garden: Garden) -> CheckIn {
+  CheckIn { from: @newest().time(), to: garden.time() }
+}
+
+// What to save once work has made this garden.
+pub fn Saves.numbered(self, take garden: Garden) -> Garden {
+  garden.work_number = @work_number() + 1
+  garden
+}
