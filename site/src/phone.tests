@@ -1,9 +1,11 @@
 // The page on a small touch screen.
 import json
 import test_tabs { BrowserTab, css, open_blank_tab, wait }
-import ./driving { first_garden, low_branch, saved_garden }
+import ./driving { camera_of, first_garden, low_branch, saved_garden }
+import ./paint/figure { Figure }
 import ./rules/garden { Garden }
 import ./rules/plan { Plan }
+import ./rules/point { Point }
 
 with test_tabs
 
@@ -42,4 +44,30 @@ test "a tap on a low twig cuts just that twig, unless Toward the trunk is tapped
   for _ in 0..steps { tab.tap("Toward the trunk") }
   tab.tap("Cut it")
   expect first_garden().tree.shoots.size - saved_garden(tab).tree.shoots.size == shoots
+}
+
+test "with either tool, a tap anywhere down the stage only chooses the branch under it" {
+  set_time_limit(240s)
+  (width, height) = each((667, 375), (390, 760), (320, 480))
+  tool = each("s", "w")
+  garden = drooping_garden()
+  tab = open_phone(width, height, garden: garden)
+  (camera, figure) = (camera_of(tab), Figure(garden.tree, :overhead))
+  for across in [0.2, 0.4, 0.55] {
+    for up in [12.0, 30.0, 60.0, 120.0] {
+      pixel = Point { x: camera.width * across, y: camera.height - up }
+      for key in ["escape", tool] { tab.press_in("Keys", key) }
+      tap_stage(tab, pixel.x, pixel.y)
+      expect tab.is_focused(css(".stage"))
+      tab.press("s")
+      under = figure.branch_near(camera.to_world(pixel), 28.0 / camera.scale)
+      expect tab.is_enabled("Cut it") == (under is not none)
+      if under is some(branch) {
+        shoots = garden.tree.ids().count(id => garden.tree.is_within(id, branch))
+        expect tab.has_text(css(".summary"), "takes off {shoots.with_noun("shoot", "shoots")},")
+      }
+    }
+  }
+
+  expect saved_garden(tab).without_time() == garden and tab.is_visible("Gallery (0)")
 }
