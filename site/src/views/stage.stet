@@ -1,5 +1,6 @@
 // The large picture of the tree, where the tools are held to it. The tree lives in storage, so the
 // claims here say that nothing the pointer does to the picture can change it.
+import browser
 import ../bench
 import ../commands
 import ../paint/camera { Camera, stage_bounds }
@@ -15,6 +16,16 @@ import ./tag_layer { TagLayer }
 import ./wire_drag { wire_drag }
 
 live room_needed = stage_bounds(bench.garden.tree, preview.left_alone[horizon])
+
+// A tap ends in a click on whatever is under the finger by then, such as a button that the tap has
+// brought up. This stops that click, and takes the focus as it would have. A scroll has no click.
+fn keep_taps(stage: HTMLElement) {
+  stage.on_touchend(event => {
+    if not event.cancelable { return }
+    event.prevent_default()
+    stage.focus(focus_visible: false, prevent_scroll: true)
+  })
+}
 
 pub view Stage() {
   live scene = surface()
@@ -73,6 +84,7 @@ pub view Stage() {
     role="application"
     aria-label="Your bonsai. Use the arrow keys to choose a branch."
     tabindex="0"
+    on.mount={keep_taps(element)}
     on.keydown={commands.press_on_the_tree(event)}
     on.pointerdown={press(event)}
     on.pointermove={move(event)}
