@@ -116,7 +116,7 @@ export async function openPage(browser, setup = "") {
 
   // Presses each of these keys in turn, on the tree.
   const press = keys => run(`for (const key of "${keys}".split(" ")) {
-    const event = { key: key.length > 1 && key != "Enter" ? "Arrow" + key : key, bubbles: true }
+    const event = { key: key.replace(/Up|Right/, "Arrow$&"), bubbles: true }
     document.querySelector(".stage").dispatchEvent(new KeyboardEvent("keydown", event))
   }`)
 

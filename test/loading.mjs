@@ -1,7 +1,8 @@
 #!/usr/bin/env node
 // Work that's done while the gallery is loading, which a page test is too slow to do.
 import assert from "node:assert/strict"
-import { newBrowser, openPage, runTests, toLow, toSecond } from "./chromium.mjs"
+import { setTimeout as sleep } from "node:timers/promises"
+import { newBrowser, openPage, runTests, toLow, toSecond, toThird, until } from "./chromium.mjs"
 
 // While `sessionStorage.held` is set, this keeps the page's database busy, so it can't be read.
 const holdDatabase = `{
@@ -78,4 +79,67 @@ async function decisionsGoInFrontOfALongGallery() {
   await expectShapes(tab, [caption("Had you not cut it"), ...others])
 }
 
-await runTests(decisionsGoInFrontOfALongGallery)
+const slowClock = `{
+  const now = Date.now
+  Date.now = () => now() - (sessionStorage.hoursSlow ?? 0) * 3600e3
+}`
+
+// Each of these ends a cut or bend that's in hand. Most pass it up, so that it's often done later.
+const endings = [
+  tab => tab.press("l"),
+  tab => tab.press("l").then(() => tab.click("Rich")),
+  tab => tab.press("l").then(() => tab.click("Left")),
+  tab => tab.press(`m Escape s ${toThird} Up m`).then(() => tab.click("Pass it up")),
+  tab => tab.press(`m Escape s ${toThird} Up m`).then(() => tab.click("Carry out the plan")),
+  tab => tab.press("Enter"),
+  tab => tab.press("n"),
+]
+
+async function plant(tab) {
+  for (const step of ["New tree", "Black pine", "Plant it"]) await tab.click(step)
+}
+
+const planted = tab => until(async () => (await tab.texts(".facts"))[0].startsWith("Black pine"))
+
+// Two keepers make the same decisions, a few at each visit, and only one waits for the gallery.
+async function hurryingMakesNoDifference(seed) {
+  const pick = list => list[(seed = seed * 48271 % 2147483647) % list.length]
+  const open = async () => openPage(await newBrowser(), holdDatabase + slowClock)
+  const [patient, hurried] = [await open(), await open()]
+  for (let visit = 1; visit <= 5; visit++) {
+    const holds = [`Escape s ${toLow} Up`, `Escape w ${toSecond} .`]
+    const moves = [1, 2, 3].map(() => [pick(holds), pick(endings)])
+    const decide = async tab => {
+      for (const [hold, end] of moves) await tab.press(hold).then(() => end(tab))
+      if (visit == 5) await plant(tab)
+    }
+
+    await hurried.run(`sessionStorage.hoursSlow = ${pick([0, 1])}`)
+    await whileLoading(hurried, () => decide(hurried))
+    await patient.shapeCount()
+    await decide(patient)
+    if (visit == 5) for (const tab of [patient, hurried]) await planted(tab)
+    assert.deepEqual(await shapes(hurried), await shapes(patient))
+  }
+
+  await expectShapes(hurried, await shapes(patient))
+}
+
+// This gallery takes longer to read than a save is allowed to, and the tree is cut meanwhile.
+async function plantingWaitsForASlowGallery() {
+  const tab = await openPage(await newBrowser(), holdDatabase)
+  await whileLoading(tab, async () => {
+    await plant(tab)
+    await tab.press(`${toLow} Enter`)
+    await sleep(6000)
+  })
+
+  await planted(tab)
+  await expectShapes(tab, ["The tree you gave up", "Had you not cut it"].map(caption))
+}
+
+await runTests(
+  decisionsGoInFrontOfALongGallery,
+  ...[1, 2, 3].map(seed => () => hurryingMakesNoDifference(seed)),
+  plantingWaitsForASlowGallery,
+)
