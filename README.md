@@ -18,7 +18,7 @@ It's written in Stet, and needs Node 22.15 or later. Stet's pages are experiment
 - **A clock that jumps ahead while you're away looks like an absence,** and brings up to three years. The page doesn't guess, and doesn't ask. The same goes for a slow clock that's put right in several steps, or after an earlier, larger setback that was never undone. If the clock is set back, the seasons go on from its new time, and its next jump forward by as much is taken as its being put right.
 - **If two tabs both do work before either hears of the other's, the later may win.** Work is a cut, wire, mark, season, change of care or new tree. However busy a tab is, coming to it, pointing at it, staying and leaving take none back.
 - **A killed browser can lose the last minute's work.** The tree is in the browser's local storage, and there's no export.
-- **The gallery has no limit,** and never drops a shape to make room. Each shape of an old tree takes about 250 KB, half of which is the tree as it stood. All are read as the page opens, which takes a second or two for a few hundred. Until then it says that it's loading, and gives no count. If it can't be read, it says that instead, and if only some shapes can't, it says how many.
+- **The gallery has no limit,** and never drops a shape to make room. Each shape of an old tree takes about 250 KB, half of which is the tree as it stood. All are read as the page opens, which takes a second or two for a few hundred. Until then it says that it's loading, and gives no count. You can prune meanwhile, and it ends up as if you had waited, but a new tree only takes the pot once the gallery has been read and has saved the old one. If it can't be read, it says that instead, and if only some shapes can't, it says how many.
 
 ## How to use it
 
@@ -128,7 +128,7 @@ A saved tree is checked as it's loaded. If it can't be read, or has a floating b
 - Proved: it brings fewer in just two cases. A return that looks like a change of tabs brings no season. Setting the clock back brings none either, and that much is taken off the clock's next jump forward by as much or more, which may be a real absence.
 - Proved: a plan's shape is the tree that would have grown from it in three years, and it keeps the tree as it stood.
 - Proved: planting a new tree only replaces yours after the gallery has reported saving it.
-- Only tested: that this report is true, and is of the tree that's still in the pot. So is which shapes are hung and taken down, their order, which branches each shows marked, and that none replaces another. Their order, and taking them down, go wrong for work that's done while the gallery is loading (REVIEWS.md, bug 2).
+- Only tested: that this report is true, and is of the tree that's still in the pot. So is which shapes are hung and taken down, their order, which branches each shows marked, and that none replaces another. test/loading.mjs compares a keeper who decides and plants while the gallery is loading with one who waits.
 - Only tested: that the page knows when you come and go, and saves the time then and while you stay. away.tests plays runs of stays and absences in two tabs, against a plain sum of the time away. A page test has no step for losing just the focus, so test/window.mjs tries that on the built site. It also watches all that the gallery says as it's read, and passes up, marks again and carries out a plan that marks every branch of an old tree.
 
 ## The code

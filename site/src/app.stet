@@ -19,11 +19,13 @@ import ./views/stage { Stage }
 import ./views/toolbox { Toolbox }
 
 // Previewing never changes the tree. These claims cover every handler and task, on any part of the
-// page. The garden is kept as text, and only these functions may write any. The gallery uses files.
+// page. The garden is kept as text, and only these functions may write any. The gallery uses
+// files, apart from one number.
 claim never uses Storage.set except [
   bench.save_work,
   bench.save_seasons,
   bench.save_time,
+  gallery.take_number,
   Storage.set_file,
 ]
 
@@ -87,6 +89,7 @@ claim never uses gallery.record except [
 
 claim never uses bench.leave_it except [Decision, commands.run, bench.wait_a_season]
 claim never uses gallery.record_given_up except [bench.plant]
+claim never uses gallery.forget_given_up except [bench.plant]
 claim never uses gallery.forget except [TakeDownButton]
 
 // A window that gets the focus is a return too. Page tests can show a tab, but can't do that.

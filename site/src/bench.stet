@@ -224,11 +224,12 @@ fn tell(notices: [Text]) {
 pub action plant(take young: Tree) {
   skip if running
 
-  // If the tree changes while it's being hung, it's hung again as it now is.
+  // If the tree changes while it's being hung, it's hung as it now is instead.
   loop {
     seen = copy @garden
     if not await gallery.record_given_up(seen) { break }
     if replace_tree(seen, young) { return }
+    if @garden.tree.has_grown_from(seen.tree) { gallery.forget_given_up(seen) }
   }
 
   toasts.show(

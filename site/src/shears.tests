@@ -2,7 +2,7 @@ import json
 import test_tabs { css, open_blank_tab, open_tab, wait }
 import ./driving {
   click_on, color_on, first_garden, hover_over, low_branch, open_with, spot_on, pixel_of, point_to,
-  press_keys, saved_by, saved_garden, second_branch, to_low,
+  press_keys, saved_garden, second_branch, to_low,
 }
 import ./rules/garden { Garden }
 import ./rules/layout { Layout }
@@ -15,12 +15,12 @@ with test_tabs
 test "holding the shears to branches, and leaving them, never changes the tree" {
   tab = open_tab("/")
   tab.click("Wait for winter")
-  before = saved_by(tab)
+  before = tab.stored(:local, "garden")
   for id in [1, 7, low_branch, second_branch] { hover_over(tab, id) }
   click_on(tab, low_branch)
   wait(1s)
   tab.click("Leave it")
-  expect saved_by(tab) == before
+  expect tab.stored(:local, "garden") == before
   expect tab.is_disabled("Cut it")
 }
 

@@ -1,6 +1,6 @@
 // A shape that the tree might have had, as it's kept in the gallery.
 import json { Json }
-import ./care { Sun }
+import ./care { Care, Feed, Sun }
 import ./future { aged, horizon }
 import ./garden { Garden }
 import ./genes { mixed }
@@ -166,8 +166,17 @@ table road_not_taken(taken: Work, passed_up: Work) -> Road {
 
 // A key has all that decides a future, so each hangs once, and none takes another's place.
 pub fn key_of(garden: Garden, plan: Plan) -> Text {
-  "{key_prefix(garden.tree, plan)} {garden.care.sun.name} {garden.care.feed.name}"
+  with_care(key_prefix(garden.tree, plan), garden.care)
 }
+
+// Every key that this plan for this tree can hang under. The oldest shapes' keys have no care.
+pub fn all_keys_of(tree: Tree, plan: Plan) -> List<Text> {
+  prefix = key_prefix(tree, plan)
+  cares = Sun.all.flat_map(sun => Feed.all.map(feed => Care { sun, feed }))
+  cares.map(care => with_care(prefix, care)) + [prefix]
+}
+
+fn with_care(prefix: Str, care: Care) -> Text { "{prefix} {care.sun.name} {care.feed.name}" }
 
 // How the keys of this plan for this tree start, whatever the care.
 pub fn key_prefix(tree: Tree, plan: Plan) -> Text {
