@@ -21,22 +21,17 @@ const server = createServer(async (request, reply) => {
 await once(server, "listening")
 export const origin = `http://127.0.0.1:${server.address().port}`
 
-const profile = await mkdtemp(join(tmpdir(), "bonsai-"))
-const chromium = spawn(
-  CHROME ?? CHROME_PATH ?? "chromium",
-  ["--headless", "--no-sandbox", "--remote-debugging-pipe", `--user-data-dir=${profile}`],
-  { stdio: ["ignore", "ignore", "ignore", "pipe", "pipe"], timeout: 240_000 },
-)
+let chromium
 
 // Chromium's protocol is JSON, with a zero byte after each message.
 const answers = []
 let unread = ""
-chromium.stdio[4].setEncoding("utf8").on("data", text => {
+
+function hear(text) {
   const messages = (unread + text).split("\0")
   unread = messages.pop()
   for (const message of messages.map(it => JSON.parse(it))) answers[message.id]?.(message)
-})
-chromium.on("exit", () => server.close())
+}
 
 export async function send(method, params = {}, sessionId) {
   const answer = await new Promise(resolve => {
@@ -62,7 +57,17 @@ export async function newTab(browserContextId) {
   return { call, run }
 }
 
-export async function runTests(...tests) {
+// Runs the tests in turn, in a Chromium that's started with these flags too.
+export async function runTests(tests, flags = []) {
+  const profile = await mkdtemp(join(tmpdir(), "bonsai-"))
+  chromium = spawn(
+    CHROME ?? CHROME_PATH ?? "chromium",
+    ["--headless", "--no-sandbox", "--remote-debugging-pipe", `--user-data-dir=${profile}`, ...flags],
+    { stdio: ["ignore", "ignore", "ignore", "pipe", "pipe"], timeout: 240_000 },
+  )
+  chromium.stdio[4].setEncoding("utf8").on("data", hear)
+  chromium.on("exit", () => server.close())
+
   try {
     for (const test of tests) await test()
   } finally {

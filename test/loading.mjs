@@ -138,8 +138,8 @@ async function plantingWaitsForASlowGallery() {
   await expectShapes(tab, ["The tree you gave up", "Had you not cut it"].map(caption))
 }
 
-await runTests(
+await runTests([
   decisionsGoInFrontOfALongGallery,
   ...[1, 2, 3].map(seed => () => hurryingMakesNoDifference(seed)),
   plantingWaitsForASlowGallery,
-)
+])

@@ -47,7 +47,7 @@ async function leavingABusyTabKeeps(marks, label, state, shapes) {
   assert.deepEqual([await stateOf(other), await other.shapeCount()], [state, shapes])
 }
 
-await runTests(
+await runTests([
   () => leavingABusyTabKeeps(markTheThree, "Carry out", ["Autumn, year 20", "2 scars", 0], 1),
   () => leavingABusyTabKeeps("", "Wait for", ["Winter, year 20", "0 scars", 0], 0),
-)
+])

@@ -166,10 +166,10 @@ async function everyBranchOfAnOldTreeCanBeInOnePlan() {
   assert.match(await text(".frame b"), new RegExp(`${cuts} cuts and ${wires} wires`))
 }
 
-await runTests(
+await runTests([
   losingTheFocusIsBeingAway,
   theClickThatBringsSeasonsDoesntCarryOutThePlan,
   theGalleryIsLoadingUntilItsRead,
   aGalleryThatCantBeReadSaysSo,
   everyBranchOfAnOldTreeCanBeInOnePlan,
-)
+])

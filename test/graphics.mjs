@@ -1,0 +1,52 @@
+#!/usr/bin/env node
+// Restarts Chromium's graphics under the page, which wipes every canvas.
+import assert from "node:assert/strict"
+import { setTimeout as sleep } from "node:timers/promises"
+import { isDeepStrictEqual } from "node:util"
+import { newBrowser, openPage, runTests, send, toLow, toSecond, toThird, until } from "./chromium.mjs"
+
+const countRestorations = `var restored = 0
+  addEventListener("contextrestored", () => restored++, { capture: true })`
+
+// A hash of each canvas that can be seen. It's of a copy, since Chromium takes a canvas off the GPU
+// if it's often read.
+const pictures = `[...document.querySelectorAll("canvas")]
+  .filter(canvas => canvas.checkVisibility({ opacityProperty: true }))
+  .map(canvas => {
+    const pen = new OffscreenCanvas(canvas.width, canvas.height).getContext("2d")
+    pen.drawImage(canvas, 0, 0)
+    const { data } = pen.getImageData(0, 0, canvas.width, canvas.height)
+    const hash = data.reduce((hash, byte) => Math.imul(hash, 31) + byte | 0, 0)
+    return (canvas.ariaLabel ?? canvas.className) + " " + hash
+  })`
+
+// Everything on show, once it has stopped changing.
+async function settled(tab) {
+  const look = () => tab.run(`[${pictures}, document.body.innerText]`)
+  return until(async () => {
+    const seen = await look()
+    await sleep(500)
+    return isDeepStrictEqual(await look(), seen) && seen
+  })
+}
+
+async function expectAllBackAfterRestart(tab) {
+  const before = await settled(tab)
+  await tab.run("restored = 0")
+  await send("Browser.crashGpuProcess")
+  await until(async () => await tab.run("restored") >= before[0].length - 1)
+  assert.deepEqual(await settled(tab), before)
+}
+
+async function theTreeAndItsShapesComeBack() {
+  const tab = await openPage(await newBrowser(), countRestorations)
+  await tab.press(`${toLow} l ${toThird} m ${toSecond}`)
+  await expectAllBackAfterRestart(tab)
+  await tab.click("Had you cut it")
+  await expectAllBackAfterRestart(tab)
+}
+
+await runTests([theTreeAndItsShapesComeBack], [
+  "--enable-gpu", "--ignore-gpu-blocklist", "--enable-gpu-rasterization", "--use-gl=angle",
+  "--use-angle=swiftshader", "--enable-unsafe-swiftshader", "--disable-gpu-process-crash-limit",
+])
