@@ -34,7 +34,7 @@ async function expectAllBackAfterRestart(tab) {
   const before = await settled(tab)
   await tab.run("restored = 0")
   await send("Browser.crashGpuProcess")
-  await until(async () => await tab.run("restored") >= before[0].length - 1)
+  await until(() => tab.run("restored > 0"))
   assert.deepEqual(await settled(tab), before)
 }
 
@@ -46,7 +46,25 @@ async function theTreeAndItsShapesComeBack() {
   await expectAllBackAfterRestart(tab)
 }
 
-await runTests([theTreeAndItsShapesComeBack], [
+// With a bend in hand and the slider moved, which have to stay as they are.
+async function soDoesEveryCanvasOfEveryDialog() {
+  const tab = await openPage(await newBrowser(), countRestorations)
+  await tab.press(`${toLow} Enter w ${toSecond} . . .`)
+  await tab.run(`{
+    const slider = document.querySelector(".futures input")
+    slider.value = 5
+    slider.dispatchEvent(new Event("input", { bubbles: true }))
+  }`)
+  for (const [open, close] of [["Enlarge", "Close"], ["New tree", "Keep"], ["Had you", "Close"]]) {
+    await tab.click(open)
+    await expectAllBackAfterRestart(tab)
+    await tab.click(close)
+  }
+
+  assert.deepEqual(await tab.texts(".futures h2"), ["In 1 year and 1 season"])
+}
+
+await runTests([theTreeAndItsShapesComeBack, soDoesEveryCanvasOfEveryDialog], [
   "--enable-gpu", "--ignore-gpu-blocklist", "--enable-gpu-rasterization", "--use-gl=angle",
   "--use-angle=swiftshader", "--enable-unsafe-swiftshader", "--disable-gpu-process-crash-limit",
 ])
