@@ -1,7 +1,6 @@
 #!/usr/bin/env node
 // Restarts Chromium's graphics under the page, which wipes every canvas.
 import assert from "node:assert/strict"
-import { setTimeout as sleep } from "node:timers/promises"
 import { isDeepStrictEqual } from "node:util"
 import { newBrowser, openPage, runTests, send, toLow, toSecond, toThird, until } from "./chromium.mjs"
 
@@ -20,22 +19,22 @@ const pictures = `[...document.querySelectorAll("canvas")]
     return (canvas.ariaLabel ?? canvas.className) + " " + hash
   })`
 
-// Everything on show, once it has stopped changing.
-async function settled(tab) {
-  const look = () => tab.run(`[${pictures}, document.body.innerText]`)
-  return until(async () => {
-    const seen = await look()
-    await sleep(500)
-    return isDeepStrictEqual(await look(), seen) && seen
-  })
-}
-
 async function expectAllBackAfterRestart(tab) {
-  const before = await settled(tab)
+  const look = () => tab.run(`[${pictures}, document.body.innerText]`)
+  for (let frame = 0; frame < 5; frame++) {
+    await tab.call("Runtime.evaluate", {
+      expression: "new Promise(requestAnimationFrame)", awaitPromise: true,
+    })
+  }
+
+  const before = await look()
   await tab.run("restored = 0")
   await send("Browser.crashGpuProcess")
   await until(() => tab.run("restored > 0"))
-  assert.deepEqual(await settled(tab), before)
+
+  // The canvases aren't all given back at once.
+  await until(async () => isDeepStrictEqual(await look(), before))
+    .catch(async () => assert.deepEqual(await look(), before))
 }
 
 async function theTreeAndItsShapesComeBack() {

@@ -6,14 +6,19 @@ import ./camera { Camera }
 
 pub type Pen = CanvasRenderingContext2D
 
+// A browser that restarts its graphics gives each canvas back blank. It then counts as another, so
+// a task that paints it starts over.
+pub data Canvas { element: HTMLCanvasElement, restorations: Int = 0 }
+
 // Wipes a canvas, and returns a pen that draws on it in the tree's world, as `camera` sees that.
-pub fn fresh_pen(canvas: HTMLCanvasElement, camera: Camera) -> Pen? {
+pub fn fresh_pen(canvas: Canvas, camera: Camera) -> Pen? {
   density = min(window.device_pixel_ratio, 2.0)
   width = (camera.width * density).round().to_int_clamped(1, 8192)
   height = (camera.height * density).round().to_int_clamped(1, 8192)
-  if canvas.width != width { canvas.width = width }
-  if canvas.height != height { canvas.height = height }
-  pen = try canvas.get_context("2d")
+  element = canvas.element
+  if element.width != width { element.width = width }
+  if element.height != height { element.height = height }
+  pen = try element.get_context("2d")
   pen.reset_transform()
   pen.clear_rect(0, 0, width, height)
   scale = camera.scale * density

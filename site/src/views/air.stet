@@ -13,17 +13,17 @@ pub view Weather(camera: Camera, ...canvas) {
   live layer = surface()
 
   task drift {
-    run while @layer.canvas is some(element)
+    run while @layer.canvas is some(canvas)
     restart on camera
 
     while is_motion_welcome() {
       now = await Window.next_frame()
-      pen = fresh_pen(element, camera) else return
+      pen = fresh_pen(canvas, camera) else return
       draw_weather(pen, bench.today, camera.view(), now / 1000.0)
     }
 
     // Otherwise the last frame would hang in the air.
-    _ = fresh_pen(element, camera)
+    _ = fresh_pen(canvas, camera)
   }
 
   <canvas aria-hidden="true" on.mount={@layer.attach(element)} ...></canvas>
@@ -34,10 +34,10 @@ pub view FallingCuttings(cuttings: List<Figure>, camera: Camera, ...canvas) {
   live fall = progress(cuttings, 800.0)
 
   task paint {
-    run while @layer.canvas is some(element)
+    run while @layer.canvas is some(canvas)
     restart on cuttings, @fall.share
 
-    pen = fresh_pen(element, camera) else return
+    pen = fresh_pen(canvas, camera) else return
     if @fall.share >= 1.0 { return }
     for cutting in cuttings { draw_cutting(pen, cutting, @fall.share) }
   }

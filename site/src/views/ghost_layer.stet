@@ -16,10 +16,10 @@ pub view GhostLayer(camera: Camera, ...canvas) {
   live season = F64(bench.today.now) + F64(preview.seasons_ahead) * @creep.share
 
   task paint {
-    run while @layer.canvas is some(element)
+    run while @layer.canvas is some(canvas)
     restart on camera, preview.ghosts, @season, bench.held_piece, bench.tool, bench.bend
 
-    pen = fresh_pen(element, camera) else return
+    pen = fresh_pen(canvas, camera) else return
     if preview.ghosts is some(ghosts) { draw_ghosts(pen, ghosts, @season) }
     piece = bench.held_piece else return
     match bench.tool {

@@ -16,7 +16,7 @@ pub view Scene(picture: surface, camera: Camera, is_dimmed: Bool) {
     run while picture.canvas is some(canvas)
     restart on bench.today, camera
 
-    if @afterimage.canvas is some(previous) { copy_picture(canvas, previous) }
+    if @afterimage.canvas is some(previous) { copy_picture(canvas.element, previous.element) }
     pen = fresh_pen(canvas, camera) else return
     draw_room(pen, camera.view(), bench.today.season, bench.today.sun)
     draw_bonsai(pen, bench.today, camera.view())

@@ -10,10 +10,10 @@ pub view TagLayer(camera: Camera, ...canvas) {
   live layer = surface()
 
   task paint {
-    run while @layer.canvas is some(element)
+    run while @layer.canvas is some(canvas)
     restart on camera, bench.today, bench.tags, bench.found
 
-    pen = fresh_pen(element, camera) else return
+    pen = fresh_pen(canvas, camera) else return
     draw_tags(pen, bench.today, bench.tags, 1.0 / camera.scale)
     tag = bench.tags.first_where(it => it.branch == bench.found) else return
     draw_found(pen, bench.today, tag, 1.0 / camera.scale)
