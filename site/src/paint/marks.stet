@@ -5,7 +5,7 @@ import ../rules/point { Point, toward }
 import ../rules/tree { Scar }
 import ./brush { Pen, oval, trace_line }
 import ./color { rgb }
-import ./figure { Figure, Piece }
+import ./figure { Piece }
 import ./wood { on_face }
 
 pub const copper = "#e8955a"
@@ -13,9 +13,9 @@ pub const copper = "#e8955a"
 // A fresh cut is pale. It weathers over this many seasons, while the bark rolls in round it.
 const healing_seasons = 20.0
 
-pub fn draw_marks(pen: Pen, figure: Figure) {
-  for piece in figure.pieces {
-    for scar in piece.shoot.scars { draw_scar(pen, piece, scar, figure.now) }
+pub fn draw_marks(pen: Pen, pieces: [Piece], now: Int) {
+  for piece in pieces {
+    for scar in piece.shoot.scars { draw_scar(pen, piece, scar, now) }
     if piece.shoot.has_wire_marks { draw_coil(pen, piece, 0.92, "rgb(18 10 6 / 0.75)", 1.0) }
     if piece.shoot.wire is not none { draw_wire(pen, piece) }
   }

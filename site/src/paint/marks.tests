@@ -1,3 +1,4 @@
+import ./figure { Figure }
 import ../rules/samples { Chore, maple, tended }
 
 test "a coil shows on any wood that shows, and never on the wood that hides it" (

@@ -13,6 +13,9 @@ import ./figure { Piece }
 const half_width = 128.0
 const rim_level = -12.0
 
+// None of the pot or its moss is higher than this.
+pub const moss_level = 5.0
+
 pub fn draw_bench(pen: Pen, view: Bounds) {
   (back, edge) = (bench_level + 20.0, bench_level - 16.0)
   width = view.right - view.left
