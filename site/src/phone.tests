@@ -1,7 +1,7 @@
 // The page on a small touch screen.
 import json
-import test_tabs { BrowserTab, css, open_blank_tab, wait }
-import ./driving { camera_of, first_garden, low_branch, saved_garden }
+import test_tabs { BrowserTab, css, open_blank_tab, role, wait }
+import ./driving { camera_of, first_garden, listed, low_branch, mark_three, saved_garden, titles }
 import ./paint/figure { Figure }
 import ./rules/garden { Garden }
 import ./rules/plan { Plan }
@@ -70,4 +70,26 @@ test "with either tool, a tap anywhere down the stage only chooses the branch un
   }
 
   expect saved_garden(tab).without_time() == garden and tab.is_visible("Gallery (0)")
+}
+
+fn is_in_view(tab: BrowserTab, target: Str) -> Bool {
+  (box, dialog) = (tab.bounding_box(target), tab.bounding_box(css("dialog")))
+  dialog.y <= box.y and box.y + box.height <= dialog.y + dialog.height
+}
+
+test "a shape opens at its top, and Enter straight away neither takes it down nor marks it" {
+  set_time_limit(120s)
+  tab = open_phone(390, 740)
+  mark_three(tab)
+  for target in ["Pass it up", css(".frame")] { tab.tap(target) }
+  expect is_in_view(tab, css("dialog h2")) and is_in_view(tab, role(:img, "The tree as it stood"))
+  expect not is_in_view(tab, "Close")
+  tab.scroll_by(css("dialog"), 0.0, 2000.0)
+  expect ["Take it down", "Mark it again", "Close"].all(it => is_in_view(tab, it))
+  tab.tap("Close")
+
+  tab.press_in(css(".frame"), "enter")
+  expect is_in_view(tab, css("dialog h2"))
+  tab.press("enter")
+  expect titles(tab).size == 1 and listed(tab) == []
 }
