@@ -1,7 +1,9 @@
 // The page on a small touch screen.
 import json
 import test_tabs { BrowserTab, css, open_blank_tab, role, wait }
-import ./driving { camera_of, first_garden, listed, low_branch, mark_three, saved_garden, titles }
+import ./driving {
+  camera_of, first_garden, listed, low_branch, mark_three, press_keys, saved_garden, titles, to_low,
+}
 import ./paint/figure { Figure }
 import ./rules/garden { Garden }
 import ./rules/plan { Plan }
@@ -92,4 +94,18 @@ test "a shape opens at its top, and Enter straight away neither takes it down no
   expect is_in_view(tab, css("dialog h2"))
   tab.press("enter")
   expect titles(tab).size == 1 and listed(tab) == []
+}
+
+test "every dialog opens at its top, however short the screen, and Enter then changes nothing" {
+  set_time_limit(180s)
+  (width, height) = each((320, 480), (667, 300))
+  tab = open_phone(width, height)
+  press_keys(tab, "{to_low} l")
+  for opener in ["New tree", "Keys", "Enlarge", css(".frame")] {
+    tab.tap(opener)
+    expect is_in_view(tab, css("dialog > h2:first-child, dialog header"))
+    for key in ["enter", "escape"] { tab.press(key) }
+  }
+
+  expect saved_garden(tab).without_time() == first_garden() and titles(tab).size == 1
 }
