@@ -1,3 +1,4 @@
+import widgets/dialog
 import widgets/toasts
 import ./bench
 import ./commands
@@ -12,6 +13,7 @@ import ./views/desk_footer { DeskFooter }
 import ./views/futures { Futures }
 import ./views/gallery_wall { GalleryWall, MarkAgainButton, TakeDownButton }
 import ./views/lesson { Lesson }
+import ./views/modal { Modal }
 import ./views/nudges { Nudges }
 import ./views/nursery_dialog { PlantButton }
 import ./views/plan_panel { PlanPanel, UnmarkButton }
@@ -91,6 +93,9 @@ claim never uses bench.leave_it except [Decision, commands.run, bench.wait_a_sea
 claim never uses gallery.record_given_up except [bench.plant]
 claim never uses gallery.forget_given_up except [bench.plant]
 claim never uses gallery.forget except [TakeDownButton]
+
+// Every dialog opens at its top.
+claim never uses dialog.Dialog except [Modal]
 
 // A window that gets the focus is a return too. Page tests can show a tab, but can't do that.
 claim before Window.wait_for(events) { events.has("visibilitychange") == events.has("focus") }

@@ -1,9 +1,9 @@
 // The ways to what isn't on the desk itself.
 import icons { Icon }
-import widgets/dialog
 import widgets/shortcuts
 import ../commands
 import ../gallery
+import ./modal { Modal }
 import ./nursery_dialog { NurseryDialog }
 
 pub view DeskFooter() {
@@ -37,11 +37,11 @@ pub view DeskFooter() {
 }
 
 view KeysDialog(on.close) {
-  <dialog.Dialog aria-label="Keys" on.close={on.close()}>
+  <Modal aria-label="Keys" on.close={on.close()}>
     <h2>"While the tree has the focus"</h2>
     <shortcuts.Sheet commands={commands.on_the_tree}/>
     <h2>"Anywhere"</h2>
     <shortcuts.Sheet commands={commands.anywhere}/>
     <button on.click={on.close()}>"Close"</button>
-  </dialog.Dialog>
+  </Modal>
 }

@@ -1,6 +1,5 @@
 // The two futures side by side, with a slider to choose how far ahead they are.
 import icons { Icon }
-import widgets/dialog
 import ../bench
 import ../paint/figure { Figure }
 import ../preview
@@ -8,6 +7,7 @@ import ../rules/calendar { date_of, span_of }
 import ../rules/future { horizon }
 import ../rules/layout { Bounds }
 import ../rules/outlook { Outlook, trunk_width }
+import ./modal { Modal }
 import ./portrait { Portrait }
 import ./toolbox { ToolIcon }
 
@@ -20,9 +20,9 @@ pub view Futures() {
     </button>
   </SideBySide>
   if @is_enlarged {
-    <dialog.Dialog class="enlarged" aria-label="The futures" on.close={@is_enlarged = false}>
+    <Modal class="enlarged" aria-label="The futures" on.close={@is_enlarged = false}>
       <SideBySide><button on.click={@is_enlarged = false}>"Close"</button></SideBySide>
-    </dialog.Dialog>
+    </Modal>
   }
 }
 

@@ -1,12 +1,12 @@
 // The gallery of shapes that were passed up.
 import icons { Icon }
-import widgets/dialog
 import ../bench
 import ../gallery
 import ../paint/figure { Figure }
 import ../preview
 import ../rules/calendar { date_of }
 import ../rules/keepsake { Keepsake }
+import ./modal { Modal }
 import ./portrait { Portrait }
 
 // Each picture takes a moment to paint, so they're shown this many at a time.
@@ -73,7 +73,7 @@ view Comparison(name: Str, keepsake: Keepsake, on.close, on.marked) {
   live stood = keepsake.origin.map(it => Figure(it.tree, keepsake.sun))
   live bounds = @figure.bounds.joined(bench.today.bounds).joined(@stood?.bounds else @figure.bounds)
 
-  <dialog.Dialog class="comparison" aria-label={keepsake.title()} on.close={on.close()}>
+  <Modal class="comparison" aria-label={keepsake.title()} on.close={on.close()}>
     <h2>"{keepsake.title()} in {date_of(keepsake.decided_in).lower_ascii()}"</h2>
     <div class="pair">
       if keepsake.origin is some(origin) and @stood is some(stood) {
@@ -104,7 +104,7 @@ view Comparison(name: Str, keepsake: Keepsake, on.close, on.marked) {
       }
       <button autofocus on.click={on.close()}>"Close"</button>
     </footer>
-  </dialog.Dialog>
+  </Modal>
 }
 
 // The claims in app.stet let this change the marks, so it holds nothing but its button.

@@ -1,11 +1,11 @@
 // Choosing a young tree to start again with.
 import icons { Icon }
-import widgets/dialog
 import ../bench
 import ../paint/figure { Figure }
 import ../rules/nursery { young_tree }
 import ../rules/species { Species }
 import ../rules/tree { Tree }
+import ./modal { Modal }
 import ./portrait { Portrait }
 
 fn fresh_stock() -> List<Tree> {
@@ -21,7 +21,7 @@ pub view NurseryDialog(on.close) {
     @picked = none
   }
 
-  <dialog.Dialog class="nursery" aria-label="The nursery" on.close={on.close()}>
+  <Modal class="nursery" aria-label="The nursery" on.close={on.close()}>
     <h2>"The nursery"</h2>
     <p class="muted">
       "There’s one pot. If you plant a new tree, your old one becomes a picture in the gallery, and you can’t tend it again."
@@ -46,7 +46,7 @@ pub view NurseryDialog(on.close) {
       <button class="end" autofocus on.click={on.close()}>"Keep my tree"</button>
       <PlantButton tree={@picked.map(i => @stock[i])} on.planted={on.close()}/>
     </footer>
-  </dialog.Dialog>
+  </Modal>
 }
 
 // The claims in app.stet let this change the tree, so it holds nothing but its button.
