@@ -22,8 +22,8 @@ pub fn draw_bonsai(pen: Pen, figure: Figure, view: Bounds) {
   draw_foliage(pen, figure, [:middle, :front])
 }
 
-// The wood that may come down past the soil. Wood that has only risen since the base isn't among it,
-// however far its thickness reaches, so the trunk goes into the soil.
+// The wood that may come down past the soil. Wood that has only risen since the base isn't among
+// it, however far its thickness reaches, so the trunk goes into the soil.
 fn hanging_pieces(figure: Figure) -> List<Piece> {
   var risen = Set.of([base]), hanging = List<Piece>()
   for piece in figure.pieces[1..] {
@@ -38,7 +38,8 @@ fn hanging_pieces(figure: Figure) -> List<Piece> {
   hanging
 }
 
-// Draws that wood again, over the pot. Only what's below the moss is drawn, so no joint shows a seam.
+// Draws that wood again, over the pot. Only what's below the moss is drawn, so no joint shows a
+// seam.
 fn draw_hanging_wood(pen: Pen, figure: Figure, view: Bounds) {
   pieces = hanging_pieces(figure)
   pen.save()

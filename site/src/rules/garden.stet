@@ -78,6 +78,9 @@ pub fn Garden.time(self) -> Time {
 }
 
 pub fn Garden.set_time(edit self, time: Time) {
+  claim identical(@tree, old @tree) and @care == old @care and identical(@plan, old @plan)
+  claim @time() == time and @work_number == old @work_number
+
   @counted_until = time.counted_until
   @set_back_ms = time.set_back_ms
   @left_over_ms = time.left_over_ms
@@ -205,6 +208,7 @@ pub fn Garden.arrive(edit self, now: Moment) -> Size {
   claim identical(@tree, aged(old @tree, old @care, result)) and @care == old @care
   claim is_fitted_from(old @plan, @plan, @tree) or (result == 0 and identical(@plan, old @plan))
   claim @is_attended and if is_in_range(now) { @ms_since_seen(now) == 0 }
+  claim @work_number == old @work_number
 
   // They were away since the last check-in, unless they were staying and the next isn't overdue.
   spec gap_ms = (old self).ms_since_seen(now) else 0

@@ -47,3 +47,41 @@ pub fn Saves.numbered(self, take garden: Garden) -> Garden {
   garden.work_number = @work_number() + 1
   garden
 }
+
+spec fn Saves.shows(self, garden: Garden) -> Bool {
+  shown = @current()
+  identical(shown.tree, garden.tree)
+    and shown.care == garden.care
+    and identical(shown.plan, garden.plan)
+}
+
+// Whether a return may have made this garden from those saves, as far as its number tells.
+spec fn is_returned_from(saves: Saves, garden: Garden) -> Bool {
+  garden.work_number == saves.current().work_number
+}
+
+// One tab saves work. Another hasn't heard of it, and saves any check-in, and perhaps a return.
+pub proof fn a_late_visit_undoes_no_work(
+  heard: Saves,
+  worked: Garden,
+  late: Garden,
+  check_in: CheckIn?,
+) {
+  require is_returned_from(heard, late)
+  require Size.of(heard.work_number() + 1) is not none  // Otherwise numbering the work panics.
+
+  spec work = heard.numbered(worked)
+  claim Saves { garden: work, last_work: work, check_in }.shows(worked)
+  claim Saves { garden: late, last_work: work, check_in }.shows(worked)
+}
+
+// No check-in undoes a return's seasons, and nor does the work that came before it.
+pub proof fn a_return_is_kept(saves: Saves, aged: Garden, check_in: CheckIn?) {
+  require is_returned_from(saves, aged)
+  claim Saves { ..saves, garden: aged, check_in }.shows(aged)
+}
+
+// A check-in that's made from the latest saves gives the garden its time.
+pub proof fn a_check_in_is_kept(saves: Saves, timed: Garden) {
+  claim Saves { ..saves, check_in: saves.check_in_for(timed) }.current().time() == timed.time()
+}
