@@ -16,9 +16,12 @@ It's written in Stet, and needs Node 22.15 or later. Stet's pages are experiment
 - **Each whole six hours away brings a season as you return,** twelve at most. Hours left over are kept through any time at the page, and count toward the next. A new tree starts with none. A garden that was saved before time at the page was left out counts all the hours up to its first return.
 - **The page goes by what the browser tells it.** It saves the time as you come, as you leave, and every five minutes in between. If it never learns that you left, as when the browser is killed, it counts from the last of those saves. So up to five minutes at the page can count as time away, or more if the browser lost that save or had no room for it. If you're back before the next save is ten seconds overdue, nothing is counted, since that looks like a change of tabs. If the device sleeps, and the page stays open and is never told, that's time at the page.
 - **A clock that jumps ahead while you're away looks like an absence,** and brings up to three years. The page doesn't guess, and doesn't ask. The same goes for a slow clock that's put right in several steps, or after an earlier, larger setback that was never undone. If the clock is set back, the seasons go on from its new time, and its next jump forward by as much is taken as its being put right.
-- **If two tabs both do work before either hears of the other's, the later may win.** Work is a cut, wire, mark, season, change of care or new tree. However busy a tab is, coming to it, pointing at it, staying and leaving take none back.
+- **If two tabs both do work before either hears of the other's, the later may win.** Work is a cut, wire, mark, season, change of care or new tree. However busy a tab is, coming to it, pointing at it, staying and leaving take none back. Two tabs that both bring the seasons of one absence keep the later one's count.
 - **A killed browser can lose the last minute's work.** The tree is in the browser's local storage, and there's no export.
-- **The gallery has no limit,** and never drops a shape to make room. Each shape of an old tree takes about 250 KB, half of which is the tree as it stood. All are read as the page opens, which takes a second or two for a few hundred. Until then it says that it's loading, and gives no count. You can prune meanwhile, and it ends up as if you had waited, but a new tree only takes the pot once the gallery has been read and has saved the old one. If it can't be read, it says that instead, and if only some shapes can't, it says how many.
+- **The gallery has no limit,** and never drops a shape to make room. Each shape of an old tree takes about 250 KB, half of which is the tree as it stood. All are read as the page opens, which takes a second or two for a few hundred. Until then it says that it's loading, and gives no count. You can prune meanwhile, and it ends up as if you had waited, but a new tree only takes the pot once the gallery has been read and has saved the old one. Shapes aren't saved until then either, so the browser asks before you close the page. If it can't be read, it says that instead, and if only some shapes can't, it says how many.
+- **A large gallery takes much memory,** since every shape is held there: about 150 MB for 300 of an old tree, and 1.3 GB for 3,000. A phone may close such a tab.
+- **Once a full gallery has failed to save, reload before taking shapes down.** Otherwise they come back.
+- **A very old tree's roots outgrow its pot,** by about year 200 on lean feed. That's only how it looks.
 
 ## How to use it
 
@@ -55,13 +58,14 @@ It's a flat, simplified tree, with numbers that were tuned by eye. It shows the 
 - In autumn, each length of wood thickens according to the leafy shoots that it feeds, and even one adds a little. A shoot is leafy if it has a tip or is under two years old.
 - A shoot with less than 44% of full light weakens, and one with more recovers. Once it's spent it falls in winter, unless it has a scar or bears a shoot that stays.
 - A cut leaves a scar and a new bud. The lowest length of the trunk can't be cut or bent.
+- A branch that's wired down past the soil hangs in front of the pot and the bench, where its twigs are drawn paler.
 - Thick wood bends less. A wire comes off by itself after a year, the bend stays, and wood that swelled under it is marked.
 
 ## The rules that it keeps
 
 Three limits apply to all of the proofs below:
 
-- **The proofs are about one tab's copy of the tree.** Saving it, loading it and sharing it between tabs are only tested.
+- **The proofs are about values, and not the browser's storage.** Saving the tree, loading it and hearing of another tab's save are only tested.
 - **They take the light on each shoot as given.** Working that out is only tested, against a plain model that looks up at the sky from each shoot.
 - **They don't rule out a crash.** They say what's true of each step that finishes.
 
@@ -74,16 +78,22 @@ A saved tree is checked as it's loaded. If it can't be read, or has a floating b
 
 **Marking, previewing and leaving never change the tree, and only your asking carries out a plan.**
 
-- Checked by the compiler, for the whole page: the tree, its care and its marks are only saved by the buttons and keys that work on them, and as you come, stay and leave. Pointing, dragging, the sliders and looking round the nursery save nothing. In the gallery, only Mark it again saves them. The claims are at the top of app.stet.
+- Checked by the compiler, for the whole page: the tree, its care and its marks are only saved by the buttons and keys that work on them, and as you come. Pointing, dragging, the sliders and looking round the nursery save nothing. In the gallery, only Mark it again saves them. The claims are at the top of app.stet.
 - Checked in the same way: marking, unmarking, passing up, sun, feed and saving the time can't call the code that cuts, ages or replants the tree. Only its own button reaches Carry out the plan. Only a decision hangs a shape, and only a decision or the shape's own button takes one down.
 - Proved: saving the time leaves the tree, its care and the marks as they were. Marking or unmarking changes just that branch's mark, and clearing the marks changes nothing else.
 - Only tested: that each of those controls does just its own job, that Cut it, Wire it and Enter do no work while there are marks, that Enter and N are the only keys that change the tree, that Enter only cuts while the tree has the focus, and that a held key brings no more seasons than one press.
+
+**Looking at your tree or leaving it, in any tab, never undoes your work.**
+
+- Checked by the compiler: staying and leaving can only call the code that saves the time. Coming can also save the seasons that it brings, but can't call the code that saves work.
+- Proved: once work is saved, it's what the saves add up to, even if a tab that hasn't heard of it then saves any time, or the seasons of a return. No saved time takes back a return's seasons either.
+- Only tested: that each of those is saved under its own key, and that a late tab doesn't upset the hours left over. late_tab.tests tries each kind of work against each kind of visit, and test/tabs.mjs leaves a busy tab in a real browser.
 
 **A plan removes exactly the branches that are marked for cutting, and their descendants.**
 
 - Proved: those shoots go, and no others, both in the preview and on your tree. A single cut counts as a plan. A mark is idle just when another cuts off its wood. Each cut that isn't idle leaves a stump, which keeps its old scars, and gains a bud and one scar with the branch's angle and thickness. Every other shoot is untouched, unless it takes one of the plan's wires. Every shoot is always joined to the base.
 - Checked at run time, to keep every shoot joined: a new shoot has a parent, no shoot changes its parent, and a falling twig bears nothing.
-- Only tested: finding the branch under the pointer, and the counts that the page gives.
+- Only tested: finding the branch under the pointer, that a tap on the tree works no button, and the counts that the page gives.
 
 **Marks wait for you.**
 
@@ -131,11 +141,15 @@ A saved tree is checked as it's loaded. If it can't be read, or has a floating b
 - Only tested: that this report is true, and is of the tree that's still in the pot. So is which shapes are hung and taken down, their order, which branches each shows marked, and that none replaces another. test/loading.mjs compares a keeper who decides and plants while the gallery is loading with one who waits.
 - Only tested: that the page knows when you come and go, and saves the time then and while you stay. away.tests plays runs of stays and absences in two tabs, against a plain sum of the time away. A page test has no step for losing just the focus, so test/window.mjs tries that on the built site. It also watches all that the gallery says as it's read, and passes up, marks again and carries out a plan that marks every branch of an old tree.
 
+**The pictures show the tree that you have.**
+
+- Only tested: that wood below the soil can be seen, that every dialog opens at its top, and that every picture comes back after the browser restarts its graphics, which test/graphics.mjs makes Chromium do.
+
 ## The code
 
 It's all in site/src.
 
-- rules/ has the tree, its growth and its futures, with all of the proofs and no page. Start with tree.stet, growth.stet, plan.stet and garden.stet.
+- rules/ has the tree, its growth and its futures, with all of the proofs and no page. Start with tree.stet, growth.stet, plan.stet and garden.stet. saves.stet says how the garden is saved.
 - paint/ draws on a canvas.
 - bench.stet, preview.stet and gallery.stet have the page's state, and views/ shows it.
 

@@ -1,5 +1,7 @@
 # Reviews
 
+Bugs 1, 2, 4 and 5 below have been fixed. The owner accepts the other bugs and the gaps as they are.
+
 ## 2027-01-09, of fc428b7
 
 Three bugs, all about timing or a second tab. I found none in growth, cutting, previews or Mark it again.
