@@ -229,6 +229,7 @@ test "the second half of a double click doesn't work the control that has come u
   (width, height) = each((390, 740), (1280, 540))
   tab.resize(width, height)
   open_shape(tab, "Had you cut it")
+  tab.scroll_by(css("dialog"), 0.0, 2000.0)
   wait(1s)
   button = tab.bounding_box("Mark it again")
   tab.point_at(
