@@ -2,9 +2,9 @@
 import json
 import test_tabs { BrowserTab, css, open_tab, wait }
 import ./driving {
-  color_on, first_garden, futures_on, hover_over, listed, low_branch, mark_cut, mark_three,
-  mark_wire, open_still_tab, press_keys, saved_garden, second_branch, spot_on, three_marks, titles,
-  to_low, to_lows_end, to_second, to_third,
+  color_on, first_garden, futures_on, hide_for, hover_over, listed, low_branch, mark_cut,
+  mark_three, mark_wire, open_still_tab, press_keys, saved_garden, second_branch, spot_on,
+  three_marks, titles, to_low, to_lows_end, to_second, to_third,
 }
 import ./rules/plan { Plan }
 
@@ -21,6 +21,23 @@ test "a plan that's carried out leaves its scars, hangs the tree left alone, and
   expect saved_garden(tab).tree == first_garden().preview(three_marks)[12]
   tab.type("Seasons ahead", "0")
   expect futures_on(tab)[0] == "If you leave it, 78, 0, 51.3 mm"
+}
+
+test "a plan grows as previewed under other care, through absences, a wait and a long stay" {
+  set_time_limit(120s)
+  tab = open_still_tab()
+  for care in ["Right", "Rich"] { tab.click(care) }
+  mark_three(tab)
+  tab.type("Seasons ahead", "5")
+  expect futures_on(tab) == ["Left alone, 64, 0, 50.0 mm", "With the plan, 60, 0, 49.9 mm"]
+  tab.click("Carry out the plan")
+  hide_for(tab, 16h)
+  press_keys(tab, "n")
+  wait(20h)
+  hide_for(tab, 8h)
+  expect tab.texts(css(".date")) == ["Winter, year 8"] and tab.has_text(css(".facts"), "· 2 scars")
+  tab.type("Seasons ahead", "0")
+  expect futures_on(tab)[0] == "If you leave it, 60, 0, 49.9 mm"
 }
 
 test "a plan that's passed up hangs once in any order, and comes down if it's carried out after all" {

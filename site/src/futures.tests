@@ -1,7 +1,7 @@
 import test_tabs { css, open_tab, role, wait }
 import ./driving {
-  click_on, color_on, first_garden, hover_over, open_with, press_keys, saved_by, saved_garden,
-  second_branch, spot_on, to_low,
+  click_on, color_on, first_garden, futures_on, hover_over, open_with, press_keys, saved_by,
+  saved_garden, second_branch, spot_on, to_low, to_third,
 }
 import ./rules/calendar { date_of }
 import ./rules/garden { Garden }
@@ -46,6 +46,17 @@ test "a bud that's short of waking on the gauges is given the light and hold tha
   ]
   expect tab.texts(css(".change")) == ["50 → 56", "73 → 18"]
   expect tab.has_text(css(".fate"), "wakes in summer, year 8, with light 56 and hold 14.")
+}
+
+test "a bud that other tips still hold back after the cut is said to sleep on" {
+  tab = open_tab("/")
+  press_keys(tab, to_third)
+  expect tab.texts(css(".summary")) == [
+    "This cut takes off 28 shoots, and by autumn, year 10, it wakes 8 buds that would have slept.",
+  ]
+  expect tab.texts(css(".change")) == ["70 → 79", "173 → 92"]
+  expect tab.has_text(css(".fate"), "The one at the cut sleeps through all three years.")
+  expect futures_on(tab) == ["If you leave it, 99, 1, 51.8 mm", "If you cut it, 83, 0, 51.7 mm"]
 }
 
 test "each future's figures are those of the tree that then grows" {

@@ -1,8 +1,8 @@
 import json
 import test_tabs { BrowserTab, css, open_tab, role }
 import ./driving {
-  click_on, first_garden, hover_over, low_branch, mark_cut, mark_three, open_still_tab,
-  saved_garden, saved_keepsake, second_branch, three_marks, titles, to_low, to_third,
+  click_on, first_garden, hide_for, hover_over, low_branch, mark_cut, mark_three, open_still_tab,
+  press_keys, saved_garden, saved_keepsake, second_branch, three_marks, titles, to_low, to_third,
 }
 import ./paint/camera { Camera }
 import ./paint/figure { Figure }
@@ -122,6 +122,19 @@ test "a shape opens beside today's tree, and can be taken down" {
   tab.click("Take it down")
   tab.reload()
   expect titles(tab) == []
+}
+
+test "a shape stays open through an absence, beside the tree as it has grown" {
+  tab = open_still_tab()
+  press_keys(tab, "{to_low} l")
+  tab.click(css(".frame"))
+  hide_for(tab, 12h)
+  expect tab.texts(css("dialog h2, figcaption")) == [
+    "Had you cut it in autumn, year 7",
+    "As it stood, marked for 1 cut",
+    "Passed up: autumn, year 10",
+    "Your tree today: spring, year 8",
+  ]
 }
 
 test "a plan's shape opens with the tree as it stood, and a tag on each branch that counted" {

@@ -2,8 +2,8 @@
 import json
 import test_tabs { BrowserTab, TestColor, css, wait }
 import ./driving {
-  camera_of, click_on, futures_on, color_on, first_garden, hover_over, listed, low_branch, mark_cut,
-  mark_wire, open_still_tab, open_with, press_keys, saved_garden, second_branch, to_low,
+  camera_of, click_on, color_on, first_garden, futures_on, hover_over, listed, low_branch, mark_cut,
+  mark_three, mark_wire, open_still_tab, open_with, press_keys, saved_garden, second_branch, to_low,
   to_lows_end, to_second,
 }
 import ./paint/figure { Figure }
@@ -162,4 +162,15 @@ test "no mark is made on a tree that another tab planted unheard" {
   tab.store(:local, "garden", json.encode(Garden(forked())), is_heard: false)
   tab.click("Mark it")
   expect listed(tab) == [] and tab.has_text(css(".toasts"), "so nothing was done")
+}
+
+test "no mark is taken off a tree that another tab has aged unheard" {
+  tab = open_still_tab()
+  mark_three(tab)
+  var later = saved_garden(tab)
+  later.pass_seasons(1)
+  tab.store(:local, "garden", json.encode(later), is_heard: false)
+  tab.click("Unmark 1")
+  expect tab.is_visible("The tree has changed in another tab, so nothing was done.")
+  expect tab.texts(css(".date")) == ["Winter, year 7"] and listed(tab).size == 3
 }

@@ -1,8 +1,8 @@
 import json
 import test_tabs { css, open_blank_tab, open_tab, wait }
 import ./driving {
-  click_on, color_on, first_garden, hover_over, low_branch, open_with, spot_on, pixel_of, point_to,
-  press_keys, saved_garden, second_branch, to_low,
+  click_on, color_on, first_garden, hover_over, low_branch, open_still_tab, open_with, pixel_of,
+  point_to, press_keys, saved_garden, second_branch, spot_on, to_low, to_third,
 }
 import ./rules/garden { Garden }
 import ./rules/layout { Layout }
@@ -76,6 +76,17 @@ test "a click on the wall lets the branch go" {
   tab.pointer_down()
   tab.pointer_up()
   expect tab.is_disabled("Cut it")
+}
+
+test "a right click chooses nothing, and the hint says what can be done with the chosen branch" {
+  tab = open_still_tab()
+  press_keys(tab, to_low)
+  hover_over(tab, second_branch)
+  tab.right_click(css(".stage"))
+  expect tab.has_text(css(".summary"), "takes off 52 shoots,")
+  expect tab.texts(css(".hint")) == ["Compare the futures, then cut, mark or leave it."]
+  press_keys(tab, "escape {to_third} m {to_low} w")
+  expect tab.texts(css(".hint")) == ["Adjust the bend, then mark it or leave it."]
 }
 
 test "sliding off the Cut button, and letting go over the trunk, leaves the shears where they were" {

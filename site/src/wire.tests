@@ -1,8 +1,8 @@
 import random
 import test_tabs { BrowserTab, TestColor, css, open_tab, wait }
 import ./driving {
-  click_on, color_on, first_garden, hover_over, low_branch, open_with, pixel_of, point_to,
-  saved_garden, second_branch, spot_on,
+  click_on, color_on, first_garden, futures_on, hover_over, low_branch, open_still_tab, open_with,
+  pixel_of, point_to, press_keys, saved_garden, second_branch, spot_on, to_second,
 }
 import ./paint/figure { Figure }
 import ./paint/tools { knob_of }
@@ -33,6 +33,19 @@ test "a branch that's dragged turns toward the pointer, but only once it's wired
   expect tab.is_visible("If you wire it") and saved_garden(tab).tree == tree_of([0, 1])
   tab.click("Wire it")
   expect saved_garden(tab).tree.shoot(2).turn == -45
+}
+
+test "the knob of the handle keeps its bend when it's pressed, and can be dragged round to another" {
+  tab = open_still_tab()
+  press_keys(tab, "w {to_second} . . . . . .")
+  piece = Figure(first_garden().tree, :overhead).pieces[second_branch]
+  point_to(tab, knob_of(piece, 30))
+  tab.pointer_down()
+  expect tab.value("Bend") == "30"
+  point_to(tab, knob_of(piece, -20))
+  tab.pointer_up()
+  expect tab.value("Bend") == "-20" and futures_on(tab)[1] == "If you wire it, 95, 0, 51.6 mm"
+  expect saved_garden(tab).tree == first_garden().tree and tab.is_visible("Gallery (0)")
 }
 
 test "a click alone doesn't bend a branch, and the slider stops at the wood's limit" {
