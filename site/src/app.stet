@@ -4,6 +4,7 @@ import ./bench
 import ./commands
 import ./gallery
 import ./rules/garden { Garden }
+import ./rules/time { Time }
 import ./views/almanac { Almanac, WaitButton }
 import ./views/care_panel { CarePanel }
 import ./views/decision {
@@ -72,11 +73,12 @@ claim never uses Garden.carry_out except [bench.carry_out, bench.carry_out_plan]
 claim never uses Garden.pass_seasons except [bench.wait_a_season, Garden.arrive]
 claim never uses Garden.replant except [bench.replace_tree]
 claim never uses Garden.arrive except [bench.catch_up]
-claim never uses Garden.check_in except [bench.check_in, Garden.arrive]
 claim never uses Garden.mark except [bench.mark, Garden.mark_again]
 claim never uses Garden.mark_again except [bench.mark_again]
 claim never uses Garden.unmark except [bench.unmark]
 claim never uses Garden.clear_marks except [bench.pass_up_plan, Garden.carry_out, Garden.replant]
+claim never uses Time.checked_in except [bench.check_in, Garden.arrive]
+claim never uses Time.restarted except [Garden.replant]
 
 // The pot's tree is only replaced once the gallery has it on disk.
 claim before bench.replace_tree(hung, _) { gallery.record_given_up(hung) returned true }

@@ -7,11 +7,12 @@ import ./paint/figure { Figure }
 import ./rules/calendar { span_of }
 import ./rules/care { Feed, Sun }
 import ./rules/climbing { Step, climb }
-import ./rules/garden { Garden, check_in_interval }
+import ./rules/garden { Garden }
 import ./rules/keepsake { Keepsake }
 import ./rules/nursery { young_tree }
 import ./rules/plan { Mark, Plan }
 import ./rules/saves { CheckIn, Saves }
+import ./rules/time { Time, check_in_interval }
 import ./rules/tree { Tree, base }
 import ./rules/wiring { most_stepped_bend }
 
@@ -132,7 +133,7 @@ fn save_work(worked: Garden) {
 }
 
 fn save_seasons(aged: Garden) { @saved.set(aged) }
-fn save_time(timed: Garden) { @last_check_in.set(@saves.check_in_for(timed)) }
+fn save_time(time: Time) { @last_check_in.set(@saves.check_in_for(time)) }
 
 fn work_on(change: pure fn(edit Garden)) {
   var worked = read_garden()
@@ -272,7 +273,7 @@ task see_off {
 // It starts over if the tab that the keeper came from is late to save that they've gone.
 task keep_checking_in {
   run while @is_at_page
-  restart on @current.is_attended
+  restart on @current.time.value.is_attended
 
   loop {
     check_in()
@@ -285,9 +286,7 @@ fn leave() {
 }
 
 fn check_in() {
-  var timed = read_garden()
-  timed.check_in(Clock.now(), @is_at_page)
-  save_time(timed)
+  save_time(read_garden().time.value.checked_in(Clock.now(), @is_at_page))
 }
 
 fn catch_up(was_in_view: Bool) {
@@ -299,7 +298,7 @@ fn catch_up(was_in_view: Bool) {
 
   was = copy aged.plan
   seasons = aged.arrive(Clock.now())
-  if seasons > 0 or @saved.is_unreadable { save_seasons(aged) } else { save_time(aged) }
+  if seasons > 0 or @saved.is_unreadable { save_seasons(aged) } else { save_time(aged.time.value) }
   if seasons == 0 { return }
   let_go()
   toasts.show("Welcome back. Your tree has grown for {span_of(seasons)}.", duration: 8s)

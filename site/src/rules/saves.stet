@@ -1,7 +1,8 @@
 // A busy tab may save before it has heard of another's save, and a browser can't stop that. So the
 // garden is saved in three parts, and nothing but work writes over the last work.
 import json { Json }
-import ./garden { Garden, Time }
+import ./garden { Garden }
+import ./time { Time }
 
 // How the time has moved on since the garden was saved with `from`.
 pub data CheckIn { from: Time, to: Time }
@@ -33,13 +34,16 @@ fn Saves.work_number(self) -> Size {
 pub fn Saves.current(self) -> Garden {
   var garden = copy @newest()
   garden.work_number = @work_number()
-  if @check_in is some(check_in) and check_in.from == garden.time() { garden.set_time(check_in.to) }
+  if @check_in is some(check_in) and check_in.from == garden.time.value {
+    garden.time.value = check_in.to
+  }
+
   garden
 }
 
-// What to save once the time has moved on to this garden's.
-pub fn Saves.check_in_for(self, garden: Garden) -> CheckIn {
-  CheckIn { from: @newest().time(), to: garden.time() }
+// What to save once the time has moved on to this.
+pub fn Saves.check_in_for(self, time: Time) -> CheckIn {
+  CheckIn { from: @newest().time.value, to: time }
 }
 
 // What to save once work has made this garden.
@@ -81,7 +85,8 @@ pub proof fn a_return_is_kept(saves: Saves, aged: Garden, check_in: CheckIn?) {
   claim Saves { ..saves, garden: aged, check_in }.shows(aged)
 }
 
-// A check-in that's made from the latest saves gives the garden its time.
-pub proof fn a_check_in_is_kept(saves: Saves, timed: Garden) {
-  claim Saves { ..saves, check_in: saves.check_in_for(timed) }.current().time() == timed.time()
+// A check-in that's made from the latest saves gives the garden its time, and changes nothing else.
+pub proof fn a_check_in_is_kept(saves: Saves, time: Time) {
+  spec after = Saves { ..saves, check_in: saves.check_in_for(time) }
+  claim after.current().time.value == time and after.shows(saves.current())
 }
