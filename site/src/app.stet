@@ -5,6 +5,7 @@ import ./commands
 import ./gallery
 import ./rules/garden { Garden }
 import ./rules/time { Time }
+import ./saving
 import ./views/almanac { Almanac, WaitButton }
 import ./views/care_panel { CarePanel }
 import ./views/decision {
@@ -25,18 +26,18 @@ import ./views/toolbox { Toolbox }
 // page. The garden is kept as text, and only these functions may write any. The gallery uses
 // files, apart from one number.
 claim never uses Storage.set except [
-  bench.save_work,
-  bench.save_seasons,
-  bench.save_time,
+  saving.save_change,
+  saving.save_seasons,
+  saving.save_time,
   gallery.take_number,
   Storage.set_file,
 ]
 
-// Coming, staying and leaving never save work, and of those only coming can save the tree.
-claim never uses bench.save_time except [bench.catch_up, bench.check_in]
-claim never uses bench.save_seasons except [bench.catch_up]
+// Coming, staying and leaving never save a change, and of those only coming can save the tree.
+claim never uses saving.save_time except [bench.catch_up, bench.check_in]
+claim never uses saving.save_seasons except [bench.catch_up]
 
-claim never uses bench.save_work except [
+claim never uses saving.save_change except [
   bench.carry_out,
   bench.carry_out_plan,
   bench.pass_up_plan,

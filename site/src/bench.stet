@@ -1,6 +1,5 @@
-// The page's state: the saved garden, and what its keeper has in hand.
+// What the keeper has in hand, and all that they can do with it.
 import browser
-import storage
 import widgets/toasts
 import ./gallery
 import ./paint/figure { Figure }
@@ -9,15 +8,11 @@ import ./rules/care { Feed, Sun }
 import ./rules/climbing { Step, climb }
 import ./rules/garden { Garden }
 import ./rules/keepsake { Keepsake }
-import ./rules/nursery { young_tree }
 import ./rules/plan { Mark, Plan }
-import ./rules/saves { CheckIn, Saves }
-import ./rules/time { Time, check_in_interval }
+import ./rules/time { check_in_interval }
 import ./rules/tree { Tree, base }
 import ./rules/wiring { most_stepped_bend }
-
-// Everyone starts with the same tree, which was chosen for its looks.
-const first_seed = 2
+import ./saving
 
 pub table Tool | label: Str {
   shears       | "Shears"
@@ -45,29 +40,8 @@ var is_at_page = false
 // Another tab's save only lets go of the branch if it changes the tree, care or marks from these.
 var last_shown: Garden? = none
 
-live saved =
-  storage.slot("garden", Garden(young_tree(first_seed)), on.outside_change: let_go_if_changed())
-
-// This is only a spare copy, so the work is still saved if there's no room for it.
-live last_work = storage.slot<Garden?>(
-  "last work",
-  none,
-  shows_notice: false,
-  on.outside_change: let_go_if_changed(),
-)
-
-live last_check_in = storage.slot<CheckIn?>("check-in", none)
-
-live saves = Saves {
-  garden: @saved.value,
-  last_work: @last_work.value,
-  check_in: @last_check_in.value,
-}
-
-live current = @saves.current()
-
 // This leaves out the time, so that saving it doesn't work out the previews again.
-pub live garden: Garden = @current.without_time()
+pub live garden: Garden = saving.last_heard.without_time()
 pub live has_marks = not @garden.plan.marks.is_empty()
 pub live tags = @garden.plan.tags(@garden.tree)
 pub live today = Figure(@garden.tree, @garden.care.sun)
@@ -114,45 +88,29 @@ pub fn let_go() {
   choose(none)
 }
 
-fn let_go_if_changed() {
+pub fn let_go_if_changed() {
   if @garden != @last_shown { let_go() }
 }
 
-// The garden as the browser has it now, even if this tab has yet to be told of a save.
-fn read_garden() -> Garden {
-  @saved.read_again()
-  @last_work.read_again()
-  @last_check_in.read_again()
-  @current
-}
-
-fn save_work(worked: Garden) {
-  numbered = @saves.numbered(worked)
-  @saved.set(numbered)
-  @last_work.set(numbered)
-}
-
-fn save_seasons(aged: Garden) { @saved.set(aged) }
-fn save_time(time: Time) { @last_check_in.set(@saves.check_in_for(time)) }
-
-fn work_on(change: pure fn(edit Garden)) {
-  var worked = read_garden()
-  change(edit worked)
-  save_work(worked)
+fn change_garden(change: pure fn(edit Garden)) {
+  var latest = saving.read_afresh()
+  change(edit latest)
+  saving.save_change(latest)
 }
 
 // Another tab may have changed the garden since it was shown here. Then this returns false.
 fn change_if(is_as_seen: pure fn(Garden) -> Bool, change: pure fn(edit Garden)) -> ignorable Bool {
   plan_seen = copy @garden.plan
-  is_done = is_as_seen(read_garden())
-  if is_done {
-    work_on(change)
-  } else {
-    what = if @garden.plan == plan_seen { "tree has" } else { "marks have" }
+  var latest = saving.read_afresh()
+  if not is_as_seen(latest) {
+    what = if latest.plan == plan_seen { "tree has" } else { "marks have" }
     toasts.show("The {what} changed in another tab, so nothing was done.", kind: :warning)
+    return false
   }
 
-  is_done
+  change(edit latest)
+  saving.save_change(latest)
+  true
 }
 
 pub fn mark() {
@@ -213,9 +171,11 @@ pub fn leave_it() {
 
 pub fn wait_a_season() {
   leave_it()
-  was = read_garden().plan
-  work_on(it => it.pass_seasons(1))
-  tell(@garden.plan.news_since(was))
+  var latest = saving.read_afresh()
+  was = copy latest.plan
+  latest.pass_seasons(1)
+  saving.save_change(latest)
+  tell(latest.plan.news_since(was))
 }
 
 fn tell(notices: [Text]) {
@@ -242,10 +202,11 @@ pub action plant(take young: Tree) {
 // Returns false, and does nothing, unless the pot still has the tree that was hung.
 fn replace_tree(hung: Garden, young: Tree) -> Bool {
   let_go()
-  now = Clock.now()
-  is_hung = read_garden().tree == hung.tree
-  if is_hung { work_on(it => it.replant(young, now)) }
-  is_hung
+  var latest = saving.read_afresh()
+  if latest.tree != hung.tree { return false }
+  latest.replant(young, Clock.now())
+  saving.save_change(latest)
+  true
 }
 
 task remember_garden {
@@ -273,7 +234,7 @@ task see_off {
 // It starts over if the tab that the keeper came from is late to save that they've gone.
 task keep_checking_in {
   run while @is_at_page
-  restart on @current.time.value.is_attended
+  restart on saving.last_heard.time.value.is_attended
 
   loop {
     check_in()
@@ -286,19 +247,24 @@ fn leave() {
 }
 
 fn check_in() {
-  save_time(read_garden().time.value.checked_in(Clock.now(), @is_at_page))
+  saving.save_time(saving.read_afresh().time.value.checked_in(Clock.now(), @is_at_page))
 }
 
 fn catch_up(was_in_view: Bool) {
   if replace(edit @is_at_page, true) { return }
-  var aged = read_garden()
-  if @saved.is_unreadable {
+  var aged = saving.read_afresh()
+  if saving.is_unreadable {
     toasts.show("Your saved tree couldn’t be read, so this is a new one.", kind: :warning)
   }
 
   was = copy aged.plan
   seasons = aged.arrive(Clock.now())
-  if seasons > 0 or @saved.is_unreadable { save_seasons(aged) } else { save_time(aged.time.value) }
+  if seasons > 0 or saving.is_unreadable {
+    saving.save_seasons(aged)
+  } else {
+    saving.save_time(aged.time.value)
+  }
+
   if seasons == 0 { return }
   let_go()
   toasts.show("Welcome back. Your tree has grown for {span_of(seasons)}.", duration: 8s)
@@ -314,5 +280,5 @@ action let_preview_be_seen() {
   await sleep(1s)
 }
 
-pub fn move_sun(sun: Sun) { work_on(it => it.care.sun = sun) }
-pub fn change_feed(feed: Feed) { work_on(it => it.care.feed = feed) }
+pub fn move_sun(sun: Sun) { change_garden(it => it.care.sun = sun) }
+pub fn change_feed(feed: Feed) { change_garden(it => it.care.feed = feed) }

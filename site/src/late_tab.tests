@@ -1,5 +1,5 @@
-// A tab that's so busy that it hasn't heard of another's work. To have it read old saves, it's put
-// in a browser of its own, and what it writes there is passed on afterward.
+// A tab that's so busy that it hasn't heard of another's change. To have it read old saves, it's
+// put in a browser of its own, and what it writes there is passed on afterward.
 import json
 import test_tabs { BrowserTab, css, wait }
 import ./driving {
@@ -15,10 +15,10 @@ fn shown_on(tab: BrowserTab) -> List<Text> {
   tab.texts(css(".date, .facts, .assumption")) + listed(tab) + futures_on(tab)
 }
 
-type Work = cut | wire | mark | season | care | new_tree
+type Change = cut | wire | mark | season | care | new_tree
 
-fn do_work(tab: BrowserTab, work: Work) {
-  match work {
+fn make_change(tab: BrowserTab, change: Change) {
+  match change {
     :cut => press_keys(tab, "up up enter")
     :wire => press_keys(tab, "w up . enter")
     :mark => press_keys(tab, "up up m")
@@ -28,7 +28,7 @@ fn do_work(tab: BrowserTab, work: Work) {
   }
 }
 
-// All that a keeper can do at a tab without working on the tree.
+// All that a keeper can do at a tab without asking for a change.
 type Visit = come | point | stay | leave | reload
 
 fn make_visit(tab: BrowserTab, visit: Visit) {
@@ -62,21 +62,21 @@ fn open_late_tab() -> BrowserTab {
   open_on(Map.of([Garden(forked())], it => ("garden", json.encode(it))), "late")
 }
 
-test "no visit to a late tab takes back any work, or changes the hours left over" {
+test "no visit to a late tab takes back any change, or upsets the hours left over" {
   set_time_limit(240s)
   late = open_late_tab()
   late.hide()
 
   // After 17 hours, both tabs bring two seasons. Either way, five hours are left over.
   wait(each(5h, 17h))
-  work = each(Work.all)
+  change = each(Change.all)
   tab = open_on(saved_by(late), "prompt")
-  do_work(tab, work)
+  make_change(tab, change)
   var garden = saved_garden(tab).without_time()
   expect_no_change(tab, late, [:come, :point, :stay, :leave, :come, :reload, :leave])
 
   hide_for(tab, 1h)
-  expect tab.is_visible(date_of(garden.tree.season + if work == :new_tree { 0 } else { 1 }))
+  expect tab.is_visible(date_of(garden.tree.season + if change == :new_tree { 0 } else { 1 }))
   hide_for(tab, 5h)
   garden.pass_seasons(1)
   expect saved_garden(tab).without_time() == garden

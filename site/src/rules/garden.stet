@@ -17,8 +17,8 @@ pub type Garden {
   pub readonly plan: Plan = Plan {},
   // It's flat, so its fields are saved among the garden's own.
   pub time: Flat<Time> = Flat(Time()),
-  // The number of the last piece of work that it includes, which saves.stet gives it.
-  pub work_number: Size? = none,
+  // The number of the keeper's last change that it includes, which saves.stet gives it.
+  pub change_number: Size? = none,
 }
   // However many seasons pass, wood that has scars stays on the tree, and so do they.
   claim every method except [replant, carry_out] { keeps_scarred_wood(old @tree, @tree) }
@@ -29,7 +29,7 @@ pub type Garden {
   // No mark outlasts its branch.
   claim every id, _ in @plan.marks { @tree.is_branch(id) }
 
-pub Garden is Json
+pub Garden is Json { change_number as "work_number" }
 
 spec fn keeps_scarred_wood(before: Tree, after: Tree) -> Bool {
   every id, was in before.shoots {
@@ -133,7 +133,7 @@ pub fn Garden.arrive(edit self, now: Moment) -> Size {
     is_fitted_from(old @plan, @plan, @tree)
   }
 
-  claim @work_number == old @work_number
+  claim @change_number == old @change_number
 
   arrival = @time.value.arrival(now)
   @time.value = arrival.time

@@ -1,5 +1,6 @@
 // A busy tab may save before it has heard of another's save, and a browser can't stop that. So the
-// garden is saved in three parts, and nothing but work writes over the last work.
+// garden is saved in three parts, and nothing but a change writes over the last change. A change is
+// whatever the keeper asks for: a cut, wire or mark, a season, other care or a new tree.
 import json { Json }
 import ./garden { Garden }
 import ./time { Time }
@@ -9,31 +10,31 @@ pub data CheckIn { from: Time, to: Time }
 pub CheckIn is Json
 
 pub data Saves {
-  // Saved by work, and by a return that brings seasons.
+  // Saved by a change, and by a return that brings seasons.
   garden: Garden,
-  // Saved only by work.
-  last_work: Garden?,
+  // Saved only by a change.
+  last_change: Garden?,
   // Saved by every other return, and by staying and leaving.
   check_in: CheckIn?,
 }
 
 // A garden that has no number was saved by an older page, or stands in for one that can't be read.
 fn Saves.newest(self) -> read Garden {
-  if @last_work is some(work) and @garden.work_number is some(known) {
-    if work.work_number is some(number) and number > known { return work }
+  if @last_change is some(changed) and @garden.change_number is some(known) {
+    if changed.change_number is some(number) and number > known { return changed }
   }
 
   @garden
 }
 
-fn Saves.work_number(self) -> Size {
-  max(@garden.work_number else 0, @last_work?.work_number else 0)
+fn Saves.change_number(self) -> Size {
+  max(@garden.change_number else 0, @last_change?.change_number else 0)
 }
 
 // The garden that the parts add up to.
-pub fn Saves.current(self) -> Garden {
+pub fn Saves.added_up(self) -> Garden {
   var garden = copy @newest()
-  garden.work_number = @work_number()
+  garden.change_number = @change_number()
   if @check_in is some(check_in) and check_in.from == garden.time.value {
     garden.time.value = check_in.to
   }
@@ -46,14 +47,14 @@ pub fn Saves.check_in_for(self, time: Time) -> CheckIn {
   CheckIn { from: @newest().time.value, to: time }
 }
 
-// What to save once work has made this garden.
+// What to save once a change has made this garden.
 pub fn Saves.numbered(self, take garden: Garden) -> Garden {
-  garden.work_number = @work_number() + 1
+  garden.change_number = @change_number() + 1
   garden
 }
 
 spec fn Saves.shows(self, garden: Garden) -> Bool {
-  shown = @current()
+  shown = @added_up()
   identical(shown.tree, garden.tree)
     and shown.care == garden.care
     and identical(shown.plan, garden.plan)
@@ -61,25 +62,25 @@ spec fn Saves.shows(self, garden: Garden) -> Bool {
 
 // Whether a return may have made this garden from those saves, as far as its number tells.
 spec fn is_returned_from(saves: Saves, garden: Garden) -> Bool {
-  garden.work_number == saves.current().work_number
+  garden.change_number == saves.added_up().change_number
 }
 
-// One tab saves work. Another hasn't heard of it, and saves any check-in, and perhaps a return.
-pub proof fn a_late_visit_undoes_no_work(
+// One tab saves a change. Another hasn't heard of it, and saves any check-in, and perhaps a return.
+pub proof fn a_late_visit_undoes_no_change(
   heard: Saves,
-  worked: Garden,
+  changed: Garden,
   late: Garden,
   check_in: CheckIn?,
 ) {
   require is_returned_from(heard, late)
-  require Size.of(heard.work_number() + 1) is not none  // Otherwise numbering the work panics.
+  require Size.of(heard.change_number() + 1) is not none  // Otherwise numbering the change panics.
 
-  spec work = heard.numbered(worked)
-  claim Saves { garden: work, last_work: work, check_in }.shows(worked)
-  claim Saves { garden: late, last_work: work, check_in }.shows(worked)
+  spec saved = heard.numbered(changed)
+  claim Saves { garden: saved, last_change: saved, check_in }.shows(changed)
+  claim Saves { garden: late, last_change: saved, check_in }.shows(changed)
 }
 
-// No check-in undoes a return's seasons, and nor does the work that came before it.
+// No check-in undoes a return's seasons, and nor does the change that came before it.
 pub proof fn a_return_is_kept(saves: Saves, aged: Garden, check_in: CheckIn?) {
   require is_returned_from(saves, aged)
   claim Saves { ..saves, garden: aged, check_in }.shows(aged)
@@ -88,5 +89,5 @@ pub proof fn a_return_is_kept(saves: Saves, aged: Garden, check_in: CheckIn?) {
 // A check-in that's made from the latest saves gives the garden its time, and changes nothing else.
 pub proof fn a_check_in_is_kept(saves: Saves, time: Time) {
   spec after = Saves { ..saves, check_in: saves.check_in_for(time) }
-  claim after.current().time.value == time and after.shows(saves.current())
+  claim after.added_up().time.value == time and after.shows(saves.added_up())
 }
