@@ -2,7 +2,9 @@ import widgets/dialog
 import widgets/toasts
 import ./bench
 import ./commands
+import ./decisions
 import ./gallery
+import ./planting
 import ./rules/garden { Garden }
 import ./rules/time { Time }
 import ./saving
@@ -21,6 +23,7 @@ import ./views/nursery_dialog { PlantButton }
 import ./views/plan_panel { PlanPanel, UnmarkButton }
 import ./views/stage { Stage }
 import ./views/toolbox { Toolbox }
+import ./visits
 
 // Previewing never changes the tree. These claims cover every handler and task, on any part of the
 // page. The garden is kept as text, and only these functions may write any. The gallery uses
@@ -34,35 +37,35 @@ claim never uses Storage.set except [
 ]
 
 // Coming, staying and leaving never save a change, and of those only coming can save the tree.
-claim never uses saving.save_time except [bench.catch_up, bench.check_in]
-claim never uses saving.save_seasons except [bench.catch_up]
+claim never uses saving.save_time except [visits.catch_up, visits.check_in]
+claim never uses saving.save_seasons except [visits.catch_up]
 
 claim never uses saving.save_change except [
-  bench.carry_out,
-  bench.carry_out_plan,
-  bench.pass_up_plan,
-  bench.wait_a_season,
-  bench.plant,
-  bench.move_sun,
-  bench.change_feed,
-  bench.mark,
-  bench.mark_again,
-  bench.unmark,
+  decisions.carry_out,
+  decisions.carry_out_plan,
+  decisions.pass_up_plan,
+  decisions.wait_a_season,
+  planting.plant,
+  decisions.move_sun,
+  decisions.change_feed,
+  decisions.mark,
+  decisions.mark_again,
+  decisions.unmark,
 ]
 
 // Each of those is only reached from its own button, from a key, or by coming and going.
-claim never uses bench.carry_out except [CarryOutButton, commands.run]
-claim never uses bench.carry_out_plan except [CarryOutPlanButton]
-claim never uses bench.pass_up_plan except [PassUpButton]
-claim never uses bench.wait_a_season except [WaitButton, commands.run]
-claim never uses bench.plant except [PlantButton]
-claim never uses bench.catch_up except [bench.welcome_back]
-claim never uses bench.check_in except [bench.keep_checking_in, bench.leave]
-claim never uses bench.move_sun except [CarePanel]
-claim never uses bench.change_feed except [CarePanel]
-claim never uses bench.mark except [MarkButton, commands.run]
-claim never uses bench.mark_again except [MarkAgainButton]
-claim never uses bench.unmark except [UnmarkButton]
+claim never uses decisions.carry_out except [CarryOutButton, commands.run]
+claim never uses decisions.carry_out_plan except [CarryOutPlanButton]
+claim never uses decisions.pass_up_plan except [PassUpButton]
+claim never uses decisions.wait_a_season except [WaitButton, commands.run]
+claim never uses planting.plant except [PlantButton]
+claim never uses visits.catch_up except [visits.welcome_back]
+claim never uses visits.check_in except [visits.keep_checking_in, visits.leave]
+claim never uses decisions.move_sun except [CarePanel]
+claim never uses decisions.change_feed except [CarePanel]
+claim never uses decisions.mark except [MarkButton, commands.run]
+claim never uses decisions.mark_again except [MarkAgainButton]
+claim never uses decisions.unmark except [UnmarkButton]
 claim never uses commands.run except [commands.press_anywhere, commands.press_on_the_tree]
 
 // Enter only cuts while the tree itself has the focus.
@@ -70,31 +73,37 @@ claim never uses commands.press_on_the_tree except [Stage]
 
 // Each of them keeps to its own job, so marking or trying other care doesn't cut, age or replace
 // the tree.
-claim never uses Garden.carry_out except [bench.carry_out, bench.carry_out_plan]
-claim never uses Garden.pass_seasons except [bench.wait_a_season, Garden.arrive]
-claim never uses Garden.replant except [bench.replace_tree]
-claim never uses Garden.arrive except [bench.catch_up]
-claim never uses Garden.mark except [bench.mark, Garden.mark_again]
-claim never uses Garden.mark_again except [bench.mark_again]
-claim never uses Garden.unmark except [bench.unmark]
-claim never uses Garden.clear_marks except [bench.pass_up_plan, Garden.carry_out, Garden.replant]
-claim never uses Time.checked_in except [bench.check_in, Garden.arrive]
+claim never uses Garden.carry_out except [decisions.carry_out, decisions.carry_out_plan]
+claim never uses Garden.pass_seasons except [decisions.wait_a_season, Garden.arrive]
+claim never uses Garden.replant except [planting.replace_tree]
+claim never uses Garden.arrive except [visits.catch_up]
+claim never uses Garden.mark except [decisions.mark, Garden.mark_again]
+claim never uses Garden.mark_again except [decisions.mark_again]
+claim never uses Garden.unmark except [decisions.unmark]
+
+claim never uses Garden.clear_marks except [
+  decisions.pass_up_plan,
+  Garden.carry_out,
+  Garden.replant,
+]
+
+claim never uses Time.checked_in except [visits.check_in, Garden.arrive]
 claim never uses Time.restarted except [Garden.replant]
 
 // The pot's tree is only replaced once the gallery has it on disk.
-claim before bench.replace_tree(hung, _) { gallery.record_given_up(hung) returned true }
+claim before planting.replace_tree(hung, _) { gallery.record_given_up(hung) returned true }
 
 // Only a decision, or a shape's own button, hangs it or takes it down.
 claim never uses gallery.record except [
-  bench.carry_out,
-  bench.carry_out_plan,
-  bench.leave_it,
-  bench.pass_up_plan,
+  decisions.carry_out,
+  decisions.carry_out_plan,
+  decisions.leave_it,
+  decisions.pass_up_plan,
 ]
 
-claim never uses bench.leave_it except [Decision, commands.run, bench.wait_a_season]
-claim never uses gallery.record_given_up except [bench.plant]
-claim never uses gallery.forget_given_up except [bench.plant]
+claim never uses decisions.leave_it except [Decision, commands.run, decisions.wait_a_season]
+claim never uses gallery.record_given_up except [planting.plant]
+claim never uses gallery.forget_given_up except [planting.plant]
 claim never uses gallery.forget except [TakeDownButton]
 
 // Every dialog opens at its top.

@@ -1,6 +1,7 @@
 // What the keys do.
 import widgets/shortcuts { Command, Listener }
 import ./bench { Tool }
+import ./decisions
 import ./rules/climbing { Step }
 import ./rules/wiring { bend_step }
 
@@ -59,10 +60,10 @@ fn run(action: Action, event: KeyEvent) {
     :climb(step) => bench.take_step(step)
     :pick_up(tool) => bench.pick_up(tool)
     :bend(degrees) => if bench.tool == :wire { bench.set_bend(bench.bend + degrees) }
-    :mark => bench.mark()
-    :carry_out => if bench.has_marks { bench.mark() } else { bench.carry_out() }
-    :leave_it => bench.leave_it()
+    :mark => decisions.mark()
+    :carry_out => if bench.has_marks { decisions.mark() } else { decisions.carry_out() }
+    :leave_it => decisions.leave_it()
     :let_go => bench.let_go()
-    :wait => if not event.repeat { bench.wait_a_season() }
+    :wait => if not event.repeat { decisions.wait_a_season() }
   }
 }

@@ -1,6 +1,7 @@
 // The date, which lies along the front of the bench, and the button that moves it on.
 import icons { Icon }
 import ../bench
+import ../decisions
 import ../rules/calendar { date_of, season_of }
 
 pub view Almanac() {
@@ -23,7 +24,7 @@ pub view Almanac() {
 pub view WaitButton() {
   live next = season_of(bench.garden.tree.season + 1)
 
-  <button on.click={bench.wait_a_season()}>
+  <button on.click={decisions.wait_a_season()}>
     <Icon name={icons.hourglass}/>"Wait for {@next.name}"
   </button>
 }

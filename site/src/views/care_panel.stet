@@ -1,5 +1,6 @@
 // The care that the tree gets every season, until it's changed.
 import ../bench
+import ../decisions
 import ../rules/care { Feed, Sun }
 
 pub view CarePanel() {
@@ -8,7 +9,7 @@ pub view CarePanel() {
       <h3 id="sun">"Sun"</h3>
       <div class="segmented" role="group" aria-labelledby="sun">
         for sun in Sun.all {
-          <button aria-pressed={bench.garden.care.sun == sun} on.click={bench.move_sun(sun)}>
+          <button aria-pressed={bench.garden.care.sun == sun} on.click={decisions.move_sun(sun)}>
             {sun.label}
           </button>
         }
@@ -18,7 +19,10 @@ pub view CarePanel() {
       <h3 id="feed">"Feed"</h3>
       <div class="segmented" role="group" aria-labelledby="feed">
         for feed in Feed.all {
-          <button aria-pressed={bench.garden.care.feed == feed} on.click={bench.change_feed(feed)}>
+          <button
+            aria-pressed={bench.garden.care.feed == feed}
+            on.click={decisions.change_feed(feed)}
+          >
             {feed.label}
           </button>
         }

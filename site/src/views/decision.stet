@@ -1,11 +1,12 @@
 // The buttons that settle what becomes of the chosen branch, and of the plan.
 import icons { Icon }
 import ../bench
+import ../decisions
 import ./toolbox { ToolIcon }
 
 pub view Decision() {
   <div class="decision" class.pending={bench.chosen is not none}>
-    <button disabled={bench.chosen is none} on.click={bench.leave_it()}>"Leave it"</button>
+    <button disabled={bench.chosen is none} on.click={decisions.leave_it()}>"Leave it"</button>
     <MarkButton/>
     if not bench.has_marks { <CarryOutButton/> }
   </div>
@@ -15,7 +16,7 @@ pub view MarkButton() {
   <button
     class.primary={bench.has_marks}
     disabled={not bench.is_ready_to_decide}
-    on.click={bench.mark()}
+    on.click={decisions.mark()}
   >
     <Icon name={icons.tag}/>"Mark it"
   </button>
@@ -23,7 +24,7 @@ pub view MarkButton() {
 
 // The claims in app.stet let this change the tree, so it holds nothing but its button.
 pub view CarryOutButton() {
-  <button class="primary" disabled={not bench.is_ready_to_decide} on.click={bench.carry_out()}>
+  <button class="primary" disabled={not bench.is_ready_to_decide} on.click={decisions.carry_out()}>
     <ToolIcon tool={bench.tool}/>{if bench.tool == :shears { "Cut it" } else { "Wire it" }}
   </button>
 }
@@ -35,11 +36,17 @@ pub view PlanDecision() {
 }
 
 pub view PassUpButton() {
-  <button disabled={not bench.is_plan_ready} on.click={bench.pass_up_plan()}>"Pass it up"</button>
+  <button disabled={not decisions.is_plan_ready} on.click={decisions.pass_up_plan()}>
+    "Pass it up"
+  </button>
 }
 
 pub view CarryOutPlanButton() {
-  <button class="primary" disabled={not bench.is_plan_ready} on.click={bench.carry_out_plan()}>
+  <button
+    class="primary"
+    disabled={not decisions.is_plan_ready}
+    on.click={decisions.carry_out_plan()}
+  >
     "Carry out the plan"
   </button>
 }

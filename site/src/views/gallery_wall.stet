@@ -1,6 +1,7 @@
 // The gallery of shapes that were passed up.
 import icons { Icon }
 import ../bench
+import ../decisions
 import ../gallery
 import ../paint/figure { Figure }
 import ../preview
@@ -110,7 +111,7 @@ view Comparison(name: Str, keepsake: Keepsake, on.close, on.marked) {
 // The claims in app.stet let this change the marks, so it holds nothing but its button.
 pub view MarkAgainButton(keepsake: Keepsake, on.marked) {
   fn mark_again() {
-    bench.mark_again(keepsake)
+    decisions.mark_again(keepsake)
     on.marked()
   }
 

@@ -1,7 +1,7 @@
 // Choosing a young tree to start again with.
 import icons { Icon }
-import ../bench
 import ../paint/figure { Figure }
+import ../planting
 import ../rules/nursery { young_tree }
 import ../rules/species { Species }
 import ../rules/tree { Tree }
@@ -52,7 +52,7 @@ pub view NurseryDialog(on.close) {
 // The claims in app.stet let this change the tree, so it holds nothing but its button.
 pub view PlantButton(tree: Tree?, on.planted) {
   fn plant() {
-    bench.plant(tree else return)
+    planting.plant(tree else return)
     on.planted()
   }
 

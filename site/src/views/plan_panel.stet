@@ -1,6 +1,7 @@
 // The marks that are waiting to be carried out.
 import icons { Icon }
 import ../bench
+import ../decisions
 import ../preview
 import ../rules/plan { Tag }
 import ../rules/wiring { bend_in_words }
@@ -57,7 +58,7 @@ pub view UnmarkButton(tag: Tag) {
     class="ghost small icon"
     aria-label="Unmark {tag.number}"
     title="Unmark"
-    on.click={bench.unmark(tag.branch)}
+    on.click={decisions.unmark(tag.branch)}
   >
     <Icon name={icons.x}/>
   </button>

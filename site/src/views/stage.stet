@@ -3,6 +3,7 @@
 import browser
 import ../bench
 import ../commands
+import ../decisions
 import ../paint/camera { Camera, stage_bounds }
 import ../paint/tools { knob_of }
 import ../preview
@@ -97,8 +98,8 @@ pub view Stage() {
   >
     <Scene picture={@scene} camera={@camera} is_dimmed={preview.planned is not none}/>
     <Weather class="weather" camera={@camera}/>
-    if not bench.cuttings.is_empty() {
-      <FallingCuttings class="cutting" cuttings={bench.cuttings} camera={@camera}/>
+    if not decisions.cuttings.is_empty() {
+      <FallingCuttings class="cutting" cuttings={decisions.cuttings} camera={@camera}/>
     }
     <GhostLayer class="ghosts" camera={@camera}/>
     if bench.has_marks { <TagLayer class="tags" camera={@camera}/> }
