@@ -1,5 +1,7 @@
 import test_tabs { BrowserTab, css, open_tab, wait }
-import ./driving { click_on, color_on, first_garden, low_branch, open_with, pixel_of, saved_garden }
+import ./driving {
+  click_on, color_on, first_garden, garden_slot, hide_for, low_branch, open_with, pixel_of,
+}
 import ./paint/figure { Figure }
 import ./paint/marks { scar_center }
 import ./rules/care { Care }
@@ -38,7 +40,7 @@ test "the tree grows with the care that's chosen" {
   tab.click("Wait for winter")
   tab.click("Wait for spring")
   care = Care { sun: :left, feed: :rich }
-  expect saved_garden(tab).tree == grown(grown(first_garden().tree, care), care)
+  expect garden_slot(tab).tree == grown(grown(first_garden().tree, care), care)
 }
 
 test "a save that can't be read gives a fresh tree" {
@@ -52,13 +54,9 @@ test "a save that can't be read gives a fresh tree" {
 test "seasons pass while the tab is hidden, and the chosen branch is let go" {
   tab = open_tab("/")
   click_on(tab, low_branch)
-  tab.hide()
-  wait(5h)
-  tab.show()
+  hide_for(tab, 5h)
   expect tab.texts(css(".date")) == ["Autumn, year 7"] and tab.is_enabled("Cut it")
-  tab.hide()
-  wait(26h)
-  tab.show()
+  hide_for(tab, 26h)
   expect tab.is_visible("Welcome back. Your tree has grown for 1 year and 1 season.")
   expect tab.texts(css(".date")) == ["Winter, year 8"] and tab.is_disabled("Cut it")
 }
@@ -70,7 +68,7 @@ test "after months away, two tabs that open find the three years that were previ
   tab.close()
   wait(2000h)
   (first, second) = (open_tab("/"), open_tab("/"))
-  expect saved_garden(first).tree == first_garden().preview(Plan.cut(low_branch))[12]
+  expect garden_slot(first).tree == first_garden().preview(Plan.cut(low_branch))[12]
   expect second.texts(css(".date")) == ["Autumn, year 10"]
 }
 
@@ -80,7 +78,7 @@ test "a cut leaves a pale scar on the trunk, which is counted" {
   click_on(tab, low_branch)
   tab.click("Cut it")
   expect tab.has_text(css(".facts"), "· 1 scar")
-  stump = Figure(saved_garden(tab).tree, :overhead).pieces[2]
+  stump = Figure(garden_slot(tab).tree, :overhead).pieces[2]
   face = color_on(tab, ".scene", scar_center(stump, stump.shoot.scars[0]) + Point { y: 2.5 })
   expect face.r > 220 and face.g > 200
 }
@@ -126,7 +124,7 @@ test "clicking and typing at random never breaks the page" {
   tab = open_tab("/")
   tab.set_frame_rate(4)
   tab.run_random_steps(60)
-  expect saved_garden(tab).tree.season >= 24
+  expect garden_slot(tab).tree.season >= 24
 }
 
 test "when the browser has no room to save, the tree can still be tended, and the page says so" {

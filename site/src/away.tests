@@ -1,10 +1,10 @@
 // Seasons come from time away, and never from time at the page.
 import json
 import random
-import test_tabs { BrowserTab, css, open_blank_tab, open_tab, wait }
+import test_tabs { BrowserTab, css, open_tab, wait }
 import ./driving {
-  click_on, first_garden, hide_for, low_branch, open_on, open_still_tab, open_with, saved_by,
-  saved_garden, three_marks,
+  click_on, first_garden, garden_slot, hide_for, low_branch, only_garden, open_on, open_still_tab,
+  open_with, plant, saved_by, three_marks,
 }
 import ./rules/garden { Garden }
 import ./rules/plan { Plan }
@@ -82,7 +82,7 @@ test "a stay and then months away bring the tree that the cut's preview showed" 
   wait(2000h)
   later = open_tab("/")
   expect date_on(later) == "Autumn, year 10"
-  expect saved_garden(later).tree == first_garden().preview(Plan.cut(low_branch))[12]
+  expect garden_slot(later).tree == first_garden().preview(Plan.cut(low_branch))[12]
 }
 
 test "leaving keeps the tree and the chosen branch, even for a stay at another tab" {
@@ -93,7 +93,7 @@ test "leaving keeps the tree and the chosen branch, even for a stay at another t
   wait(20m)
   second.close()
   first.show()
-  expect first.is_enabled("Cut it") and saved_garden(first).tree == first_garden().tree
+  expect first.is_enabled("Cut it") and garden_slot(first).tree == first_garden().tree
 
   // Nor does it matter that the care was changed here in between.
   first.click("Rich")
@@ -111,21 +111,16 @@ test "a browser that's killed counts from its last check-in, at most five minute
   tab.close()
   (away, date) = each((6h - 5m, "Autumn, year 7"), (6h, "Winter, year 7"))
   wait(away)
-  expect date_on(open_on(left_on_disk, "restarted")) == date
+  expect date_on(open_on(left_on_disk, browser: "restarted")) == date
 }
 
 test "a garden from before check-ins counts all the hours since it was last counted" {
   // A test's clock starts just after nine, which is 13 hours later.
   tree = json.encode(first_garden().tree)
-  tab = open_blank_tab()
-  tab.store(
-    :local,
-    "garden",
-    `{"tree":` + tree + `,"care":{},"counted_until":"2027-02-28T20:00:00Z"}`,
-  )
-  tab.visit("/")
+  text = `{"tree":` + tree + `,"care":{},"counted_until":"2027-02-28T20:00:00Z"}`
+  tab = open_on(only_garden(text))
   expect date_on(tab) == "Spring, year 8"
-  expect saved_garden(tab).tree == first_garden().preview(Plan {})[2]
+  expect garden_slot(tab).tree == first_garden().preview(Plan {})[2]
   hide_for(tab, 5h)
   expect date_on(tab) == "Summer, year 8"
 }
@@ -135,8 +130,8 @@ test "a garden whose time was only saved with it keeps its marks, and counts jus
   (tree, plan) = (json.encode(first_garden().tree), json.encode(three_marks))
   time = `"counted_until":"2027-02-28T20:00:00Z","set_back_ms":0,"left_over_ms":0`
   text = `{"tree":` + tree + `,"care":{},"plan":` + plan + `,` + time + `,"is_attended":false}`
-  var front = open_on(Map.of([text], it => ("garden", it)), "tab")
-  expect date_on(front) == "Spring, year 8" and saved_garden(front).plan == three_marks
+  var front = open_on(only_garden(text))
+  expect date_on(front) == "Spring, year 8" and garden_slot(front).plan == three_marks
   front.hide()
   var other = open_still_tab()
   for _ in 0..4 {
@@ -154,7 +149,7 @@ test "a garden whose time was only saved with it keeps its marks, and counts jus
 test "a new tree starts with no hours left over" {
   tab = open_still_tab()
   hide_for(tab, 5h)
-  for target in ["New tree", "Black pine", "Plant it"] { tab.click(target) }
+  plant(tab, :pine)
   wait(1h)
   hide_for(tab, 5h + 59m)
   expect date_on(tab) == "Summer, year 8"
@@ -176,8 +171,7 @@ type Move = stay | hide | close | reload | leave_for_other | come_to_other_first
 test "however the keeper comes and goes between two tabs, seasons come from just the time away" {
   set_time_limit(180s)
   var dice = random.new(each(0..3)), minutes_away = 0
-  var other = open_with(Garden(forked()))
-  other.set_reduced_motion(true)
+  var other = open_with(Garden(forked()), screen: :still)
   other.hide()
   var front = open_still_tab()
   for _ in 0..30 {
@@ -212,7 +206,7 @@ test "however the keeper comes and goes between two tabs, seasons come from just
       (front, other) = (other, front)
     }
 
-    expect saved_garden(front).tree.season == minutes_away / (6 * 60)
+    expect garden_slot(front).tree.season == minutes_away / (6 * 60)
     expect date_on(front) == date_on(other)
   }
 }

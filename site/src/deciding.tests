@@ -1,9 +1,8 @@
 // Carrying out a plan, and passing it up.
-import json
 import test_tabs { BrowserTab, css, open_tab, wait }
 import ./driving {
-  color_on, first_garden, futures_on, hide_for, hover_over, listed, low_branch, mark_cut,
-  mark_three, mark_wire, open_still_tab, press_keys, saved_garden, second_branch, spot_on,
+  color_on, first_garden, futures_on, garden_slot, hide_for, hover_over, listed, low_branch,
+  mark_cut, mark_three, mark_wire, open_still_tab, press_keys, save_unheard, second_branch, spot_on,
   three_marks, titles, to_low, to_lows_end, to_second, to_third,
 }
 import ./rules/plan { Plan }
@@ -18,7 +17,7 @@ test "a plan that's carried out leaves its scars, hangs the tree left alone, and
   expect tab.has_text(css(".facts"), "· 2 scars") and listed(tab) == []
   expect titles(tab) == ["Had you not carried out a plan of 2 cuts and 1 wire"]
   for _ in 0..12 { tab.click(css(".almanac button")) }
-  expect saved_garden(tab).tree == first_garden().preview(three_marks)[12]
+  expect garden_slot(tab).tree == first_garden().preview(three_marks)[12]
   tab.type("Seasons ahead", "0")
   expect futures_on(tab)[0] == "If you leave it, 78, 0, 51.3 mm"
 }
@@ -46,7 +45,7 @@ test "a plan that's passed up hangs once in any order, and comes down if it's ca
   for order in [[0, 1, 2], [2, 1, 0]] {
     mark_three(tab, order: order)
     tab.click("Pass it up")
-    expect saved_garden(tab).tree == first_garden().tree and listed(tab) == []
+    expect garden_slot(tab).tree == first_garden().tree and listed(tab) == []
     expect titles(tab) == ["Had you carried out a plan of 2 cuts and 1 wire"]
   }
 
@@ -59,7 +58,7 @@ test "a plan that's passed up hangs once in any order, and comes down if it's ca
   mark_three(tab, order: [1, 2, 0])
   mark_cut(tab, "{to_third} up")
   tab.click("Carry out the plan")
-  expect saved_garden(tab).tree == first_garden().preview(three_marks)[0]
+  expect garden_slot(tab).tree == first_garden().preview(three_marks)[0]
   expect titles(tab) == ["Had you not carried out a plan of 2 cuts and 1 wire"]
 }
 
@@ -80,7 +79,7 @@ test "a plan of one is the same as that cut, and an idle cut leaves no scar" {
 }
 
 fn wired_shoots(tab: BrowserTab) -> List<Int> {
-  tree = saved_garden(tab).tree
+  tree = garden_slot(tab).tree
   tree.ids().filter(id => tree.shoot(id).wire is not none)
 }
 
@@ -91,7 +90,7 @@ test "an inner wire stops short of an outer one, whichever was marked first" {
   for i in each([0, 1], [1, 0]) { mark_wire(tab, wires[i].0, wires[i].1) }
   expect tab.texts(css(".planned dd")) == ["93", "2", "51.8 mm"]
   tab.click("Carry out the plan")
-  (was, now) = (first_garden().tree, saved_garden(tab).tree)
+  (was, now) = (first_garden().tree, garden_slot(tab).tree)
   expect wired_shoots(tab).map(id => now.shoot(id).turn - was.shoot(id).turn)
     == [-10, -10, 10, 10, 10, 10]
 }
@@ -102,7 +101,7 @@ test "a wire follows the side branch that a cut leaves" {
   mark_cut(tab, "{to_low} up")
   expect tab.texts(css(".planned dd")) == ["82", "0", "51.1 mm"]
   tab.click("Carry out the plan")
-  expect wired_shoots(tab).size == 4 and not saved_garden(tab).tree.shoots.has(low_branch + 1)
+  expect wired_shoots(tab).size == 4 and not garden_slot(tab).tree.shoots.has(low_branch + 1)
 }
 
 test "a plan can't be decided while a branch is chosen, and what's only pointed at isn't part of it" {
@@ -117,14 +116,14 @@ test "a plan can't be decided while a branch is chosen, and what's only pointed 
   press_keys(tab, "escape s")
   hover_over(tab, second_branch)
   tab.press_in("Carry out the plan", "enter")
-  expect saved_garden(tab).tree == first_garden().preview(Plan.cut(low_branch))[0]
+  expect garden_slot(tab).tree == first_garden().preview(Plan.cut(low_branch))[0]
 }
 
 test "a plan isn't decided if another tab has changed the tree, care or marks unheard" {
   set_time_limit(180s)
   tab = open_still_tab()
   mark_cut(tab, to_low)
-  var changed = saved_garden(tab)
+  var changed = garden_slot(tab)
   what = each("tree", "care", "marks")
   for button in ["Carry out the plan", "Pass it up"] {
     match what {
@@ -133,9 +132,9 @@ test "a plan isn't decided if another tab has changed the tree, care or marks un
       else => changed.mark(second_branch + changed.plan.marks.size, :cut)
     }
 
-    tab.store(:local, "garden", json.encode(changed), is_heard: false)
+    save_unheard(tab, changed)
     tab.click(button)
-    expect saved_garden(tab).without_time() == changed.without_time() and titles(tab) == []
+    expect garden_slot(tab).without_time() == changed.without_time() and titles(tab) == []
     subject = if what == "marks" { "marks have" } else { "tree has" }
     expect tab.has_text(
       css(".toasts"),
@@ -172,9 +171,9 @@ test "a double click doesn't carry out a plan that it marked, or change the care
     press_twice(tab, "Mark it")
   }
 
-  expect listed(tab).size == 2 and saved_garden(tab).tree == first_garden().tree
+  expect listed(tab).size == 2 and garden_slot(tab).tree == first_garden().tree
   press_twice(tab, each("Carry out the plan", "Pass it up"))
-  expect titles(tab).size == 1 and saved_garden(tab).care == first_garden().care
+  expect titles(tab).size == 1 and garden_slot(tab).care == first_garden().care
 }
 
 test "every branch that a plan cuts is seen to fall" {

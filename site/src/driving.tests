@@ -1,6 +1,6 @@
 // Helpers for the page's tests.
 import json
-import test_tabs { BrowserTab, TestColor, css, open_blank_tab, open_tab, wait }
+import test_tabs { BrowserTab, TestColor, css, open_blank_tab, role, wait }
 import ./paint/camera { Camera, stage_bounds }
 import ./rules/garden { Garden }
 import ./rules/keepsake { Keepsake }
@@ -8,13 +8,56 @@ import ./rules/layout { Layout }
 import ./rules/nursery { young_tree }
 import ./rules/plan { Plan }
 import ./rules/point { Point }
+import ./rules/species { Species }
 import ./rules/tree { Tree }
 
 pub fn first_garden() -> Garden { Garden(young_tree(2)) }
 
-pub fn saved_garden(tab: BrowserTab) -> Garden {
+// A still screen has no weather, so a long wait has no frames to draw. A phone's is still too.
+pub type Screen = moving | still | phone(width: Int, height: Int)
+
+// Opens the page in a browser that has saved that text.
+pub fn open_on(
+  saved: Map<Text, Text>,
+  screen: Screen = :still,
+  browser: Str = "tab",
+) -> BrowserTab {
+  tab = open_blank_tab(browser: browser)
+  if screen is :phone(width, height) {
+    tab.add_touch_screen()
+    tab.resize(width, height)
+  }
+
+  if screen != :moving { tab.set_reduced_motion(true) }
+  for key, text in saved { tab.store(:local, key, text) }
+  tab.visit("/")
+  tab
+}
+
+// What a browser has saved, if that's only the text of a garden.
+pub fn only_garden(text: Str) -> Map<Text, Text> { Map.of([text], it => ("garden", it)) }
+
+pub fn open_with(garden: Garden, screen: Screen = :moving) -> BrowserTab {
+  open_on(only_garden(json.encode(garden)), screen: screen)
+}
+
+pub fn open_still_tab() -> BrowserTab { open_on(Map()) }
+
+// All the text that a tab's browser has saved, by its key.
+pub fn saved_by(tab: BrowserTab) -> Map<Text, Text> {
+  Map.of(tab.stored_keys(:local), key => (key, tab.stored(:local, key) else panic("it's listed")))
+}
+
+// Reads just the first of the three saves. It may lack the latest time, and if a late tab has
+// written over it, the latest change.
+pub fn garden_slot(tab: BrowserTab) -> Garden {
   text = tab.stored(:local, "garden") else return first_garden()
   json.try_decode<Garden>(text) else panic("the saved garden can't be read")
+}
+
+// Another tab saves this garden, and this one doesn't hear of it.
+pub fn save_unheard(tab: BrowserTab, garden: Garden) {
+  tab.store(:local, "garden", json.encode(garden), is_heard: false)
 }
 
 pub fn saved_keepsake(tab: BrowserTab, key: Str) -> Keepsake? {
@@ -24,7 +67,7 @@ pub fn saved_keepsake(tab: BrowserTab, key: Str) -> Keepsake? {
 
 pub fn camera_of(tab: BrowserTab) -> Camera {
   box = tab.bounding_box(css(".scene"))
-  garden = saved_garden(tab)
+  garden = garden_slot(tab)
   bounds = stage_bounds(garden.tree, garden.preview(Plan {})[12])
   Camera(bounds, box.width, box.height)
 }
@@ -37,11 +80,13 @@ pub fn color_on(tab: BrowserTab, canvas: Str, point: Point) -> TestColor {
   tab.color_at(css(canvas), pixel.x, pixel.y)
 }
 
-// In the first tree, the lowest branch starts with this shoot, and the one above it with the next.
+// The shoots that start the first tree's three lowest branches, and the outer part of the lowest.
 pub const low_branch = 14
+pub const lows_end = 16
 pub const second_branch = 18
+pub const third_branch = 22
 
-// The keys that reach some of the first tree's branches, from nothing chosen.
+// The keys that reach each of those, from nothing chosen.
 pub const to_low = "up up up right"
 pub const to_lows_end = "{to_low} up up"
 pub const to_second = "up up up up up up up right"
@@ -61,7 +106,8 @@ pub fn mark_wire(tab: BrowserTab, way: Str, degrees: Int) {
   tab.click("Mark it")
 }
 
-pub const three_marks = Plan.cut(low_branch + 2).marked(22, :cut).marked(second_branch, :wire(30))
+pub const three_marks =
+  Plan.cut(lows_end).marked(third_branch, :cut).marked(second_branch, :wire(30))
 
 // Makes those marks, in any order.
 pub fn mark_three(tab: BrowserTab, order: [Int] = [0, 1, 2]) {
@@ -73,6 +119,18 @@ pub fn mark_three(tab: BrowserTab, order: [Int] = [0, 1, 2]) {
 // Each future's title and figures.
 pub fn futures_on(tab: BrowserTab) -> List<Text> {
   [".untouched", ".planned"].map(it => tab.texts(css("{it} h3, {it} dd")).join(", "))
+}
+
+// The first tree's future, as that gives it while there are marks.
+pub const left_alone = "Left alone, 99, 1, 51.8 mm"
+
+// Whether a picture has red leaves near its top.
+pub fn has_crown(tab: BrowserTab, label: Str) -> Bool {
+  box = tab.bounding_box(role(:img, label))
+  [0.44, 0.47, 0.5, 0.53, 0.56].any(across => {
+    color = tab.color_at(role(:img, label), box.width * across, box.height * 0.2)
+    color.r > color.b + 30
+  })
 }
 
 // Those of the shapes in the gallery.
@@ -91,7 +149,7 @@ pub fn point_to(tab: BrowserTab, point: Point) {
   tab.point_at(css(".stage"), pixel.x, pixel.y)
 }
 
-pub fn hover_over(tab: BrowserTab, id: Int) { point_to(tab, spot_on(saved_garden(tab).tree, id)) }
+pub fn hover_over(tab: BrowserTab, id: Int) { point_to(tab, spot_on(garden_slot(tab).tree, id)) }
 
 pub fn click_on(tab: BrowserTab, id: Int) {
   hover_over(tab, id)
@@ -99,32 +157,8 @@ pub fn click_on(tab: BrowserTab, id: Int) {
   tab.pointer_up()
 }
 
-// Without the weather, a long wait has no frames to draw.
-pub fn open_still_tab() -> BrowserTab {
-  tab = open_tab("/")
-  tab.set_reduced_motion(true)
-  tab
-}
-
-pub fn open_with(garden: Garden) -> BrowserTab {
-  tab = open_blank_tab()
-  tab.store(:local, "garden", json.encode(garden))
-  tab.visit("/")
-  tab
-}
-
-// All the text that a tab's browser has saved, by its key.
-pub fn saved_by(tab: BrowserTab) -> Map<Text, Text> {
-  Map.of(tab.stored_keys(:local), key => (key, tab.stored(:local, key) else panic("it's listed")))
-}
-
-// Opens a still tab in a browser that has saved that text.
-pub fn open_on(saved: Map<Text, Text>, browser: Str) -> BrowserTab {
-  tab = open_blank_tab(browser: browser)
-  tab.set_reduced_motion(true)
-  for key, text in saved { tab.store(:local, key, text) }
-  tab.visit("/")
-  tab
+pub fn plant(tab: BrowserTab, species: Species) {
+  for target in ["New tree", species.label, "Plant it"] { tab.click(target) }
 }
 
 pub fn hide_for(tab: BrowserTab, time: Duration) {

@@ -1,7 +1,7 @@
 import test_tabs { css, open_tab, role, wait }
 import ./driving {
-  click_on, color_on, first_garden, futures_on, hover_over, open_with, press_keys, saved_by,
-  saved_garden, second_branch, spot_on, to_low, to_third,
+  click_on, color_on, first_garden, futures_on, garden_slot, has_crown, hover_over, open_with,
+  press_keys, saved_by, second_branch, spot_on, to_low, to_third,
 }
 import ./rules/calendar { date_of }
 import ./rules/garden { Garden }
@@ -68,10 +68,10 @@ test "each future's figures are those of the tree that then grows" {
   is_cut = each(false, true)
   promised = tab.texts(css(if is_cut { ".planned dd" } else { ".untouched dd" }))
   tab.click(if is_cut { "Cut it" } else { "Leave it" })
-  var tree = saved_garden(tab).tree, fallen = 0
+  var tree = garden_slot(tab).tree, fallen = 0
   for _ in 0..12 {
     tab.click(css(".almanac button"))
-    next = saved_garden(tab).tree
+    next = garden_slot(tab).tree
     fallen += tree.ids().count(id => not next.shoots.has(id))
     tree = next
   }
@@ -86,17 +86,9 @@ test "each future is pictured from its own tree" {
   expect tab.count(css(".planned")) == 0
   hover_over(tab, 3)
   wait(1s)
-  box = tab.bounding_box(role(:img, "If you cut it"))
 
-  // Cutting the trunk this low leaves no red crown at the top of the picture.
-  reds = ["If you leave it", "If you cut it"].map(label => {
-    [0.44, 0.47, 0.5, 0.53, 0.56].count(across => {
-      color = tab.color_at(role(:img, label), box.width * across, box.height * 0.2)
-      color.r > color.b + 30
-    })
-  })
-
-  expect reds[0] > 0 and reds[1] == 0
+  // Cutting the trunk this low leaves no crown.
+  expect has_crown(tab, "If you leave it") and not has_crown(tab, "If you cut it")
 }
 
 test "the page says what care its previews assume" {

@@ -1,8 +1,9 @@
 import json
-import test_tabs { BrowserTab, css, open_tab, role }
+import test_tabs { css, open_tab, role }
 import ./driving {
-  click_on, first_garden, hide_for, hover_over, low_branch, mark_cut, mark_three, open_still_tab,
-  press_keys, saved_garden, saved_keepsake, second_branch, three_marks, titles, to_low, to_third,
+  click_on, first_garden, garden_slot, has_crown, hide_for, hover_over, low_branch, mark_cut,
+  mark_three, open_still_tab, press_keys, saved_keepsake, second_branch, three_marks, titles,
+  to_low, to_third,
 }
 import ./paint/camera { Camera }
 import ./paint/figure { Figure }
@@ -93,15 +94,6 @@ test "a shape whose key is from before keys had the care still hangs, and comes 
   expect titles(tab) == ["Had you not cut it", "Had you cut it"]
 }
 
-// Whether a picture has red leaves near its top.
-fn has_crown(tab: BrowserTab, label: Str) -> Bool {
-  box = tab.bounding_box(role(:img, label))
-  [0.44, 0.47, 0.5, 0.53, 0.56].any(across => {
-    color = tab.color_at(role(:img, label), box.width * across, box.height * 0.2)
-    color.r > color.b + 30
-  })
-}
-
 test "a shape opens beside today's tree, and can be taken down" {
   tab = open_tab("/")
   click_on(tab, 3)
@@ -155,7 +147,7 @@ test "a plan's shape opens with the tree as it stood, and a tag on each branch t
   camera = Camera(
     stood.bounds
       .joined(Figure(shape.tree, :overhead).bounds)
-      .joined(Figure(saved_garden(tab).tree, :overhead).bounds),
+      .joined(Figure(garden_slot(tab).tree, :overhead).bounds),
     box.width,
     box.height,
   )

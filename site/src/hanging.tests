@@ -1,7 +1,7 @@
 // A branch that's wired down past the pot.
 import test_tabs { BrowserTab, TestColor, css }
 import ./driving {
-  camera_of, color_on, first_garden, low_branch, mark_wire, open_still_tab, open_with, saved_garden,
+  camera_of, color_on, first_garden, garden_slot, low_branch, mark_wire, open_still_tab, open_with,
   to_low, to_lows_end,
 }
 import ./paint/camera { Camera }
@@ -24,7 +24,7 @@ test "a branch that's wired down past the pot grows as it did, and its wood is i
 
   expect tab.texts(css(".planned dd")) == ["96", "0", "51.7 mm"]
   for target in ["Carry out the plan", "Wait for winter"] { tab.click(target) }
-  (camera, figure) = (camera_of(tab), Figure(saved_garden(tab).tree, :overhead))
+  (camera, figure) = (camera_of(tab), Figure(garden_slot(tab).tree, :overhead))
   limbs = figure.pieces.filter(it => it.to_radius > 1.5 and is_over_the_pot(it.at(0.5)))
   expect not limbs.is_empty()
   for limb in limbs {

@@ -1,6 +1,6 @@
 import test_tabs { css, open_tab, role }
 import ./commands { anywhere, on_the_tree }
-import ./driving { click_on, hold_key, low_branch, open_with, saved_garden }
+import ./driving { click_on, garden_slot, hold_key, low_branch, open_with }
 import ./rules/garden { Garden }
 import ./rules/samples { forked }
 
@@ -12,7 +12,7 @@ test "a branch can be found, cut and waited on with the keys alone" {
   for key in ["enter", "up", "up", "right"] { tab.press(key) }
   expect tab.has_text(css(".summary"), "takes off 2 shoots")
   for key in ["enter", "enter"] { tab.press(key) }
-  expect saved_garden(tab).tree.ids() == [0, 1, 2, 3]
+  expect garden_slot(tab).tree.ids() == [0, 1, 2, 3]
   tab.press("n")
   expect tab.texts(css(".date")) == ["Summer, year 1"]
 }
@@ -22,14 +22,14 @@ test "a branch can be wired with the keys, and Escape passes nothing up" {
   for key in ["tab", "up", "escape"] { tab.press(key) }
   expect tab.is_disabled("Cut it") and tab.is_visible("Gallery (0)")
   for key in ["w", ".", "up", "up", "up", ",", ",", ",", ".", "enter"] { tab.press(key) }
-  expect saved_garden(tab).tree.shoot(3).turn == -10
+  expect garden_slot(tab).tree.shoot(3).turn == -10
 }
 
 test "no other key changes the tree, and L passes up the cut" {
   tab = open_with(Garden(forked()))
   for key in ["tab", "up", "up", "right", "left", "down", "w", ".", ",", "s", "escape", "up", "l"] {
     tab.press(key)
-    expect saved_garden(tab).tree == forked()
+    expect garden_slot(tab).tree == forked()
   }
 
   expect tab.texts(css(".frame b")) == ["Had you cut it"] and tab.is_disabled("Cut it")
@@ -41,7 +41,7 @@ test "Enter on a button, and the arrows on the slider, leave the tree alone" {
   tab.press_in("Seasons ahead", "left")
   tab.press_in("Rich", "enter")
   expect tab.texts(css(".futures h2")) == ["In 2 years and 3 seasons"]
-  expect tab.has_text(css(".summary"), "takes off 1 shoot,") and saved_garden(tab).tree == forked()
+  expect tab.has_text(css(".summary"), "takes off 1 shoot,") and garden_slot(tab).tree == forked()
 }
 
 test "the buttons under the tree move the shears along the branch" {
@@ -76,10 +76,10 @@ test "whichever key is held, on the tree or the Wait button, it ages the tree as
   (target, keys_that_wait) = each((".stage", "n"), (".almanac button", "n enter space"))
   tab = open_with(Garden(forked()))
   for key in (on_the_tree + anywhere).map(it => it.keys) + ["space"] {
-    before = saved_garden(tab).tree.season
+    before = garden_slot(tab).tree.season
     tab.focus(css(target))
     hold_key(tab, key, 3)
-    expect saved_garden(tab).tree.season
+    expect garden_slot(tab).tree.season
       == before + if keys_that_wait.words().list().has(key) { 1 } else { 0 }
   }
 }

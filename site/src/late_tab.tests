@@ -3,7 +3,8 @@
 import json
 import test_tabs { BrowserTab, css, wait }
 import ./driving {
-  futures_on, hide_for, hover_over, listed, open_on, press_keys, saved_by, saved_garden,
+  futures_on, garden_slot, hide_for, hover_over, listed, only_garden, open_on, plant, press_keys,
+  saved_by,
 }
 import ./rules/calendar { date_of }
 import ./rules/garden { Garden }
@@ -24,7 +25,7 @@ fn make_change(tab: BrowserTab, change: Change) {
     :mark => press_keys(tab, "up up m")
     :season => press_keys(tab, "n")
     :care => tab.click("Rich")
-    :new_tree => for target in ["New tree", "Black pine", "Plant it"] { tab.click(target) }
+    :new_tree => plant(tab, :pine)
   }
 }
 
@@ -59,7 +60,7 @@ fn expect_no_change(tab: BrowserTab, late: BrowserTab, visits: [Visit]) {
 }
 
 fn open_late_tab() -> BrowserTab {
-  open_on(Map.of([Garden(forked())], it => ("garden", json.encode(it))), "late")
+  open_on(only_garden(json.encode(Garden(forked()))), browser: "late")
 }
 
 test "no visit to a late tab takes back any change, or upsets the hours left over" {
@@ -70,16 +71,16 @@ test "no visit to a late tab takes back any change, or upsets the hours left ove
   // After 17 hours, both tabs bring two seasons. Either way, five hours are left over.
   wait(each(5h, 17h))
   change = each(Change.all)
-  tab = open_on(saved_by(late), "prompt")
+  tab = open_on(saved_by(late), browser: "prompt")
   make_change(tab, change)
-  var garden = saved_garden(tab).without_time()
+  var garden = garden_slot(tab).without_time()
   expect_no_change(tab, late, [:come, :point, :stay, :leave, :come, :reload, :leave])
 
   hide_for(tab, 1h)
   expect tab.is_visible(date_of(garden.tree.season + if change == :new_tree { 0 } else { 1 }))
   hide_for(tab, 5h)
   garden.pass_seasons(1)
-  expect saved_garden(tab).without_time() == garden
+  expect garden_slot(tab).without_time() == garden
 }
 
 test "nor does leaving it take back the seasons that a return has brought in another" {
@@ -90,7 +91,7 @@ test "nor does leaving it take back the seasons that a return has brought in ano
   asleep = saved_by(late)
   wait(13h)
   for key, text in asleep { late.store(:local, key, text, is_heard: false) }
-  tab = open_on(asleep, "prompt")
+  tab = open_on(asleep, browser: "prompt")
   expect tab.is_visible("Autumn, year 1")
   expect_no_change(tab, late, [:leave])
   hide_for(tab, 5h)

@@ -1,10 +1,9 @@
 // Making marks, and taking them back.
-import json
 import test_tabs { BrowserTab, TestColor, css, wait }
 import ./driving {
-  camera_of, click_on, color_on, first_garden, futures_on, hover_over, listed, low_branch, mark_cut,
-  mark_three, mark_wire, open_still_tab, open_with, press_keys, saved_garden, second_branch, to_low,
-  to_lows_end, to_second,
+  camera_of, click_on, color_on, first_garden, futures_on, garden_slot, hover_over, listed,
+  low_branch, lows_end, mark_cut, mark_three, mark_wire, open_still_tab, open_with, plant,
+  press_keys, save_unheard, second_branch, to_low, to_lows_end, to_second,
 }
 import ./paint/figure { Figure }
 import ./paint/tags { tag_center }
@@ -29,7 +28,7 @@ test "a mark lets go, is listed and saved, and takes the place of the branch's l
   tab.reload()
   expect listed(tab) == ["Wire 20° counterclockwise", "Wire 30° clockwise"]
   expect tab.is_visible("Your plan: 2 wires") and tab.is_visible("Gallery (0)")
-  expect saved_garden(tab).tree == first_garden().tree
+  expect garden_slot(tab).tree == first_garden().tree
 }
 
 test "a wire with no bend can't be marked" {
@@ -45,9 +44,9 @@ test "while there are marks, Enter marks, and Leave it and Wait pass nothing up"
   press_keys(tab, "w .")
   expect not tab.is_visible("Wire it")
   press_keys(tab, "enter enter up . l s up")
-  expect saved_garden(tab).tree == forked()
+  expect garden_slot(tab).tree == forked()
   tab.click("Wait for summer")
-  expect saved_garden(tab).plan == Plan.cut(4).marked(3, :wire(5))
+  expect garden_slot(tab).plan == Plan.cut(4).marked(3, :wire(5))
   expect tab.is_visible("Gallery (0)") and tab.is_disabled("Leave it")
 }
 
@@ -65,7 +64,7 @@ test "a mark is idle until the cut that takes its wood is unmarked, which hangs 
 // The color of a branch's tag, beside its number.
 fn tag_on(tab: BrowserTab, id: Int) -> TestColor {
   pixel = 1.0 / camera_of(tab).scale
-  center = tag_center(Figure(saved_garden(tab).tree, :overhead).pieces[id], pixel)
+  center = tag_center(Figure(garden_slot(tab).tree, :overhead).pieces[id], pixel)
   color_on(tab, ".tags", center + Point { x: 6.5 * pixel })
 }
 
@@ -73,10 +72,9 @@ test "each mark has a tag on the tree, red for a cut, gold for a wire and gray i
   tab = open_still_tab()
   for way in [to_lows_end, to_low] { mark_cut(tab, way) }
   mark_wire(tab, to_second, 30)
-  expect [low_branch, second_branch, low_branch + 2].map(id => tag_on(tab, id).g)
-    == [0x6a, 0xc5, 0x8a]
+  expect [low_branch, second_branch, lows_end].map(id => tag_on(tab, id).g) == [0x6a, 0xc5, 0x8a]
   tab.click("Unmark 1")
-  expect tag_on(tab, low_branch).a == 0 and tag_on(tab, low_branch + 2).g == 0x6a
+  expect tag_on(tab, low_branch).a == 0 and tag_on(tab, lows_end).g == 0x6a
 }
 
 test "a mark that's found from the list is picked out on the tree, which comes into view" {
@@ -108,7 +106,7 @@ test "marks wait through three years away, and the page says that a bend has shr
   expect tab.is_visible("Autumn, year 10") and tab.has_text(css(".facts"), "· 0 scars")
   expect tab.is_visible("Gallery (0)")
   expect futures_on(tab) == ["Left alone, 121, 11, 54.7 mm", "With the plan, 112, 9, 54.4 mm"]
-  expect saved_garden(tab).plan == Plan.cut(low_branch + 2).marked(second_branch, :wire(50))
+  expect garden_slot(tab).plan == Plan.cut(lows_end).marked(second_branch, :wire(50))
   expect listed(tab)[1] == "Wire 50° clockwise" and listed(open_still_tab()) == listed(tab)
 }
 
@@ -117,10 +115,10 @@ test "a twig that falls loses its mark, and the page says so" {
   tab = open_still_tab()
   press_keys(tab, "n n n n n n n n")
   mark_cut(tab, "{to_low} up right up right up up right")
-  [twig] = saved_garden(tab).plan.marks.keys() else panic("there isn't one mark")
+  [twig] = garden_slot(tab).plan.marks.keys() else panic("there isn't one mark")
   tab.click("Wait for winter")
   expect tab.is_visible("A marked twig has fallen, and its mark went with it.")
-  expect not saved_garden(tab).tree.shoots.has(twig) and listed(tab) == []
+  expect not garden_slot(tab).tree.shoots.has(twig) and listed(tab) == []
   expect tab.has_text(css(".facts"), "· 0 scars") and tab.is_visible("Gallery (0)")
 }
 
@@ -131,7 +129,7 @@ test "marks are shared between tabs and kept through care, and a new tree has no
   mark_wire(second, to_second, 60)
   first.click("Rich")
   expect [first, second].all(tab => listed(tab) == ["Cut 28 shoots", "Wire 60° clockwise"])
-  for target in ["New tree", "Black pine", "Plant it"] { second.click(target) }
+  plant(second, :pine)
   expect listed(first) == [] and listed(second) == []
 }
 
@@ -142,7 +140,7 @@ test "Enter doesn't cut a branch that was chosen for marking, once another tab h
   press_keys(first, to_second)
   second.click("Unmark 1")
   first.press("enter")
-  expect saved_garden(first).tree == first_garden().tree
+  expect garden_slot(first).tree == first_garden().tree
 }
 
 test "a mark joins one that another tab made unheard, but a cut isn't made past it" {
@@ -150,16 +148,16 @@ test "a mark joins one that another tab made unheard, but a cut isn't made past 
   click_on(tab, second_branch)
   var marked = first_garden()
   marked.mark(low_branch, :cut)
-  tab.store(:local, "garden", json.encode(marked), is_heard: false)
+  save_unheard(tab, marked)
   (button, count) = each(("Mark it", 2), ("Cut it", 1))
   tab.click(button)
-  expect listed(tab).size == count and saved_garden(tab).tree == marked.tree
+  expect listed(tab).size == count and garden_slot(tab).tree == marked.tree
 }
 
 test "no mark is made on a tree that another tab planted unheard" {
   tab = open_still_tab()
   click_on(tab, 3)
-  tab.store(:local, "garden", json.encode(Garden(forked())), is_heard: false)
+  save_unheard(tab, Garden(forked()))
   tab.click("Mark it")
   expect listed(tab) == [] and tab.has_text(css(".toasts"), "so nothing was done")
 }
@@ -167,9 +165,9 @@ test "no mark is made on a tree that another tab planted unheard" {
 test "no mark is taken off a tree that another tab has aged unheard" {
   tab = open_still_tab()
   mark_three(tab)
-  var later = saved_garden(tab)
+  var later = garden_slot(tab)
   later.pass_seasons(1)
-  tab.store(:local, "garden", json.encode(later), is_heard: false)
+  save_unheard(tab, later)
   tab.click("Unmark 1")
   expect tab.is_visible("The tree has changed in another tab, so nothing was done.")
   expect tab.texts(css(".date")) == ["Winter, year 7"] and listed(tab).size == 3

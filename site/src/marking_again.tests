@@ -1,10 +1,9 @@
 // Putting the marks of a shape that was passed up back on the tree.
-import json
 import test_tabs { BrowserTab, css, wait }
 import ./driving {
-  first_garden, futures_on, listed, low_branch, mark_cut, mark_three, mark_wire, open_still_tab,
-  press_keys, saved_garden, saved_keepsake, second_branch, three_marks, titles, to_low, to_lows_end,
-  to_second,
+  first_garden, futures_on, garden_slot, hide_for, left_alone, listed, low_branch, mark_cut,
+  mark_three, mark_wire, open_still_tab, plant, press_keys, save_unheard, saved_keepsake,
+  second_branch, third_branch, three_marks, titles, to_low, to_lows_end, to_second,
 }
 import ./rules/care { Care }
 import ./rules/garden { Garden }
@@ -14,7 +13,6 @@ import ./rules/plan { Plan }
 
 with test_tabs
 
-const left_alone = "Left alone, 99, 1, 51.8 mm"
 const three_title = "Had you carried out a plan of 2 cuts and 1 wire"
 
 fn with_three_passed_up() -> BrowserTab {
@@ -40,8 +38,8 @@ test "a plan that's marked again is the same plan, however often, in every tab a
   shape = saved_keepsake(tab, key) else panic("the shape isn't saved")
   for _ in 0..2 {
     mark_again(tab, three_title)
-    expect tab.count(css("dialog")) == 0 and saved_garden(tab).tree == first_garden().tree
-    expect saved_garden(tab).plan == three_marks
+    expect tab.count(css("dialog")) == 0 and garden_slot(tab).tree == first_garden().tree
+    expect garden_slot(tab).plan == three_marks
     expect heading(tab) == "Your plan: 2 cuts and 1 wire · 56 shoots come off"
     expect futures_on(tab) == [left_alone, "With the plan, 78, 0, 51.3 mm"]
     expect titles(tab) == [three_title] and saved_keepsake(tab, key) == shape
@@ -76,7 +74,8 @@ test "its shape comes down if it's carried out, and neither that work nor a tree
   expect titles(tab) == ["Had you not carried out a plan of 2 cuts and 1 wire"]
   tab.click(css(".frame"))
   expect not tab.is_visible("Mark it again")
-  for target in ["Close", "New tree", "Black pine", "Plant it"] { tab.click(target) }
+  tab.click("Close")
+  plant(tab, :pine)
   open_shape(tab, "The tree you gave up")
   expect tab.is_visible("Take it down") and not tab.is_visible("Mark it again")
 }
@@ -118,7 +117,7 @@ test "the chosen branch is let go, which hangs nothing, and the care and the sli
   press_keys(tab, "s {to_low}")
   mark_again(tab, three_title)
   expect tab.is_disabled("Leave it") and titles(tab) == [three_title]
-  expect saved_garden(tab).care == Care { sun: :left, feed: :rich }
+  expect garden_slot(tab).care == Care { sun: :left, feed: :rich }
   expect futures_on(tab) == ["Left alone, 100, 4, 53.3 mm", "With the plan, 83, 0, 52.1 mm"]
   tab.type("Seasons ahead", "5")
   mark_again(tab, three_title)
@@ -130,7 +129,7 @@ test "a year later it marks the same branches, and its shape stays when they're 
   tab = with_three_passed_up()
   press_keys(tab, "n n n n")
   mark_again(tab, three_title)
-  expect tab.is_visible("Autumn, year 8") and saved_garden(tab).plan == three_marks
+  expect tab.is_visible("Autumn, year 8") and garden_slot(tab).plan == three_marks
   expect heading(tab) == "Your plan: 2 cuts and 1 wire · 79 shoots come off"
   expect futures_on(tab) == ["Left alone, 111, 2, 52.9 mm", "With the plan, 84, 2, 52.4 mm"]
   tab.click("Carry out the plan")
@@ -149,11 +148,11 @@ test "it joins a mark that another tab made unheard, but marks nothing on a tree
   }
 
   open_shape(tab, three_title)
-  tab.store(:local, "garden", json.encode(changed), is_heard: false)
+  save_unheard(tab, changed)
   tab.click("Mark it again")
   expect listed(tab).size == if what == "marks" { 4 } else { 0 }
   expect tab.has_text(css("body"), "so nothing was done") == (what != "marks")
-  expect saved_garden(tab).tree == changed.tree
+  expect garden_slot(tab).tree == changed.tree
 }
 
 test "two tabs that have shapes open mark both, and each shows the whole plan" {
@@ -163,7 +162,7 @@ test "two tabs that have shapes open mark both, and each shows the whole plan" {
   open_shape(first, three_title)
   open_shape(second, "Had you cut it")
   for tab in [first, second] { tab.click("Mark it again") }
-  expect saved_garden(first).plan == three_marks.marked(low_branch, :cut)
+  expect garden_slot(first).plan == three_marks.marked(low_branch, :cut)
   expect listed(first).size == 4 and listed(second) == listed(first)
 }
 
@@ -183,7 +182,7 @@ test "a branch that has gone or has a wire on is left out, and the page says so 
   notices = shortfall(tab)
   tab.click("Mark it again")
   expect notices.all(it => tab.has_text(css(".toasts"), it))
-  expect saved_garden(tab).plan == Plan.cut(second_branch).marked(22, :cut)
+  expect garden_slot(tab).plan == Plan.cut(second_branch).marked(third_branch, :cut)
 }
 
 test "a bend shrinks to what the slider now allows, and the page says so" {
@@ -193,9 +192,7 @@ test "a bend shrinks to what the slider now allows, and the page says so" {
   tab.click("Pass it up")
   open_shape(tab, "Had you wired it")
   expect shortfall(tab) == []
-  tab.hide()
-  wait(72h)
-  tab.show()
+  hide_for(tab, 72h)
   tab.click("Mark it again")
   expect tab.is_visible("The wood has thickened, so a marked bend shrank from 60° to 50°.")
   expect listed(tab) == ["Wire 50° clockwise"]
@@ -215,8 +212,8 @@ test "an earlier tree's shape isn't offered, even if it was open as another tab 
   (first, second) = (with_three_passed_up(), open_still_tab())
   open_shape(first, three_title)
   expect first.is_enabled("Mark it again")
-  for target in ["New tree", "Japanese maple", "Plant it"] { second.click(target) }
-  expect three_marks.marks.keys().all(id => saved_garden(first).tree.is_branch(id))
+  plant(second, :maple)
+  expect three_marks.marks.keys().all(id => garden_slot(first).tree.is_branch(id))
   expect shortfall(first) == ["This shape is of an earlier tree, so it can’t be marked on yours."]
   expect not first.is_visible("Mark it again")
 }

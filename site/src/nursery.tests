@@ -1,6 +1,8 @@
-import json
 import test_tabs { css, open_tab, wait }
-import ./driving { click_on, first_garden, low_branch, open_with, saved_garden, saved_keepsake }
+import ./driving {
+  click_on, first_garden, garden_slot, hide_for, low_branch, open_still_tab, open_with, plant,
+  save_unheard, saved_keepsake,
+}
 import ./rules/garden { Garden }
 import ./rules/keepsake { key_of }
 import ./rules/plan { Plan }
@@ -18,7 +20,7 @@ test "a new tree takes the pot, and the old one goes to the gallery" {
   tab.click("Black pine")
   tab.click("Plant it")
   tab.reload()
-  garden = saved_garden(tab)
+  garden = garden_slot(tab)
   expect garden.tree.species == Species.pine and garden.care.feed == :rich
   expect tab.has_text(css(".facts"), "Black pine") and tab.is_disabled("Cut it")
   expect tab.texts(css(".date")) == ["Summer, year 8"]
@@ -30,8 +32,8 @@ test "the tree that's picked is planted, and the one that's given up hangs as it
   old_garden.carry_out(Plan.cut(4))
   tab = open_with(old_garden)
   species = each(Species.all)
-  for target in ["New tree", species.label, "Plant it"] { tab.click(target) }
-  expect saved_garden(tab).tree.species == species and not tab.is_visible("The nursery")
+  plant(tab, species)
+  expect garden_slot(tab).tree.species == species and not tab.is_visible("The nursery")
   expect saved_keepsake(tab, "given up {key_of(old_garden, Plan {})}")?.tree == old_garden.tree
 }
 
@@ -43,37 +45,33 @@ test "looking round the nursery changes nothing" {
   expect tab.is_disabled("Plant it")
   tab.click("Fuji cherry")
   tab.click("Keep my tree")
-  expect saved_garden(tab).tree == first_garden().tree and tab.is_visible("Gallery (0)")
+  expect garden_slot(tab).tree == first_garden().tree and tab.is_visible("Gallery (0)")
 }
 
 test "a new tree doesn't grow for the days that the page was open before it was planted" {
-  tab = open_tab("/")
-  tab.set_reduced_motion(true)
+  tab = open_still_tab()
   wait(75h)
-  for target in ["New tree", "Black pine", "Plant it"] { tab.click(target) }
+  plant(tab, :pine)
   for (hours, date) in [(5, "Summer, year 8"), (1, "Autumn, year 8")] {
-    tab.hide()
-    wait(1h * hours)
-    tab.show()
+    hide_for(tab, 1h * hours)
     expect tab.texts(css(".date")) == [date]
   }
 }
 
 test "a tree stays in its pot if there's no room to hang it, and can be given up once there is" {
-  tab = open_tab("/")
-  tab.set_reduced_motion(true)
+  tab = open_still_tab()
   tab.set_storage_full(true)
-  for target in ["New tree", "Black pine", "Plant it"] { tab.click(target) }
+  plant(tab, :pine)
   wait(6s)
   said = tab.screen()
   tab.set_storage_full(false)
   tab.click("Rich")
   tab.reload()
-  expect saved_garden(tab).tree.species == :maple and tab.is_visible("Gallery (0)")
+  expect garden_slot(tab).tree.species == :maple and tab.is_visible("Gallery (0)")
   expect said.contains("Your tree couldn’t be saved in the gallery, so it’s still in its pot.")
 
-  for target in ["New tree", "Black pine", "Plant it"] { tab.click(target) }
-  expect saved_garden(tab).tree.species == :pine and tab.is_visible("Gallery (1)")
+  plant(tab, :pine)
+  expect garden_slot(tab).tree.species == :pine and tab.is_visible("Gallery (1)")
 }
 
 test "a tree that another tab has changed unheard is hung as it now is" {
@@ -81,8 +79,8 @@ test "a tree that another tab has changed unheard is hung as it now is" {
   var later = first_garden()
   later.carry_out(Plan.cut(low_branch))
   for target in ["New tree", "Black pine"] { tab.click(target) }
-  tab.store(:local, "garden", json.encode(later), is_heard: false)
+  save_unheard(tab, later)
   tab.click("Plant it")
-  expect saved_garden(tab).tree.species == :pine
+  expect garden_slot(tab).tree.species == :pine
   expect saved_keepsake(tab, "given up {key_of(later, Plan {})}")?.tree == later.tree
 }

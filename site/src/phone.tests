@@ -1,8 +1,8 @@
 // The page on a small touch screen.
-import json
-import test_tabs { BrowserTab, css, open_blank_tab, role, wait }
+import test_tabs { BrowserTab, css, role, wait }
 import ./driving {
-  camera_of, first_garden, listed, low_branch, mark_three, press_keys, saved_garden, titles, to_low,
+  camera_of, first_garden, garden_slot, listed, low_branch, mark_three, open_with, press_keys,
+  titles, to_low,
 }
 import ./paint/figure { Figure }
 import ./rules/garden { Garden }
@@ -10,16 +10,6 @@ import ./rules/plan { Plan }
 import ./rules/point { Point }
 
 with test_tabs
-
-fn open_phone(width: Int, height: Int, garden: Garden = first_garden()) -> BrowserTab {
-  tab = open_blank_tab()
-  tab.add_touch_screen()
-  tab.resize(width, height)
-  tab.set_reduced_motion(true)
-  tab.store(:local, "garden", json.encode(garden))
-  tab.visit("/")
-  tab
-}
 
 // The first tree, with its lowest branch wired down beside the pot.
 fn drooping_garden() -> Garden {
@@ -40,12 +30,12 @@ test "a tap on a low twig cuts just that twig, unless Toward the trunk is tapped
     (667, 375, 264.0, 190.0, 1, 6),
     (390, 760, 80.0, 308.0, 0, 1),
   )
-  tab = open_phone(width, height, garden: drooping_garden())
+  tab = open_with(drooping_garden(), screen: :phone(width, height))
   tap_stage(tab, x, y)
   wait(1s)
   for _ in 0..steps { tab.tap("Toward the trunk") }
   tab.tap("Cut it")
-  expect first_garden().tree.shoots.size - saved_garden(tab).tree.shoots.size == shoots
+  expect first_garden().tree.shoots.size - garden_slot(tab).tree.shoots.size == shoots
 }
 
 test "with either tool, a tap anywhere down the stage only chooses the branch under it" {
@@ -53,7 +43,7 @@ test "with either tool, a tap anywhere down the stage only chooses the branch un
   (width, height) = each((667, 375), (390, 760), (320, 480))
   tool = each("s", "w")
   garden = drooping_garden()
-  tab = open_phone(width, height, garden: garden)
+  tab = open_with(garden, screen: :phone(width, height))
   (camera, figure) = (camera_of(tab), Figure(garden.tree, :overhead))
   for across in [0.2, 0.4, 0.55] {
     for up in [12.0, 30.0, 60.0, 120.0] {
@@ -71,7 +61,7 @@ test "with either tool, a tap anywhere down the stage only chooses the branch un
     }
   }
 
-  expect saved_garden(tab).without_time() == garden and tab.is_visible("Gallery (0)")
+  expect garden_slot(tab).without_time() == garden and tab.is_visible("Gallery (0)")
 }
 
 fn is_in_view(tab: BrowserTab, target: Str) -> Bool {
@@ -81,7 +71,7 @@ fn is_in_view(tab: BrowserTab, target: Str) -> Bool {
 
 test "a shape opens at its top, and Enter straight away neither takes it down nor marks it" {
   set_time_limit(120s)
-  tab = open_phone(390, 740)
+  tab = open_with(first_garden(), screen: :phone(390, 740))
   mark_three(tab)
   for target in ["Pass it up", css(".frame")] { tab.tap(target) }
   expect is_in_view(tab, css("dialog h2")) and is_in_view(tab, role(:img, "The tree as it stood"))
@@ -99,7 +89,7 @@ test "a shape opens at its top, and Enter straight away neither takes it down no
 test "every dialog opens at its top, however short the screen, and Enter then changes nothing" {
   set_time_limit(180s)
   (width, height) = each((320, 480), (667, 300))
-  tab = open_phone(width, height)
+  tab = open_with(first_garden(), screen: :phone(width, height))
   press_keys(tab, "{to_low} l")
   for opener in ["New tree", "Keys", "Enlarge", css(".frame")] {
     tab.tap(opener)
@@ -107,5 +97,5 @@ test "every dialog opens at its top, however short the screen, and Enter then ch
     for key in ["enter", "escape"] { tab.press(key) }
   }
 
-  expect saved_garden(tab).without_time() == first_garden() and titles(tab).size == 1
+  expect garden_slot(tab).without_time() == first_garden() and titles(tab).size == 1
 }

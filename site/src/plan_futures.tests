@@ -1,13 +1,12 @@
 // What the page foresees while there are marks.
 import test_tabs { BrowserTab, css, wait }
 import ./driving {
-  color_on, first_garden, futures_on, hover_over, low_branch, mark_cut, mark_three, mark_wire,
-  open_still_tab, press_keys, saved_garden, second_branch, spot_on, to_low, to_lows_end, to_third,
+  color_on, first_garden, futures_on, garden_slot, hover_over, left_alone, low_branch, mark_cut,
+  mark_three, mark_wire, open_still_tab, press_keys, second_branch, spot_on, to_low, to_lows_end,
+  to_third,
 }
 
 with test_tabs
-
-const left_alone = "Left alone, 99, 1, 51.8 mm"
 
 fn summary_on(tab: BrowserTab) -> Text { tab.texts(css(".summary")).join("") }
 
@@ -18,7 +17,7 @@ test "with no branch in hand, the whole plan is compared with the tree left alon
   expect summary_on(tab)
     == "The plan takes off 56 shoots, and by autumn, year 10, it wakes 14 buds that would have slept."
   expect futures_on(tab) == [left_alone, "With the plan, 78, 0, 51.3 mm"]
-  expect saved_garden(tab).tree == first_garden().tree and tab.is_visible("Gallery (0)")
+  expect garden_slot(tab).tree == first_garden().tree and tab.is_visible("Gallery (0)")
 
   // A branch that's chosen with the wire isn't in hand until it's bent.
   press_keys(tab, "w {to_low}")
@@ -43,7 +42,7 @@ test "a cut in hand is compared with the plan as marked, and Enter adds it" {
   expect summary_on(tab).starts_with("This cut takes off 28 shoots,")
   expect tab.texts(css(".summary strong")) == ["6 buds"]
   tab.press("enter")
-  expect saved_garden(tab).tree == first_garden().tree and tab.is_visible("Your plan: 2 cuts")
+  expect garden_slot(tab).tree == first_garden().tree and tab.is_visible("Your plan: 2 cuts")
   expect tab.texts(css(".summary strong")) == ["7 buds"]
   expect futures_on(tab) == [left_alone, "With the plan, 74, 0, 51.0 mm"]
 }

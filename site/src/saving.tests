@@ -39,7 +39,7 @@ test "a cut, an absence and a stay are saved as just that text" {
 
 test "that text opens with its cut, and with the hours that were left over" {
   left_at = Clock.now() - (1h + 59m)
-  tab = open_on(saved_after_a_cut(left_at - 5h), "tab")
+  tab = open_on(saved_after_a_cut(left_at - 5h))
   expect tab.texts(css(".date")) == ["Autumn, year 7"] and tab.has_text(css(".facts"), "· 1 scar")
   hide_for(tab, 1m)
   expect tab.texts(css(".date")) == ["Winter, year 7"]
@@ -52,7 +52,7 @@ test "a spare copy that can't be read loses nothing, and brings no notice" {
   var saved = saved_by(earlier)
   earlier.close()
   saved["last work"] = `{"tree":`
-  tab = open_on(saved, "tab")
+  tab = open_on(saved)
   expect tab.has_text(css(".facts"), "· 1 scar") and listed(tab) == ["Cut 28 shoots"]
   expect tab.texts(css(".toasts")).all(it => it.is_blank())
   tab.click("Carry out the plan")

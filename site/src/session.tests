@@ -1,7 +1,7 @@
 // Whole sessions at the page, compared after each step with a plain model of the keeper's bench.
 import random
-import test_tabs { BrowserTab, css, wait }
-import ./driving { listed, open_with, saved_garden, saved_keepsake }
+import test_tabs { BrowserTab, css }
+import ./driving { garden_slot, hide_for, listed, open_with, saved_keepsake }
 import ./rules/calendar { date_of }
 import ./rules/care { Care, Feed, Sun }
 import ./rules/climbing { Step, climb }
@@ -98,7 +98,7 @@ fn Model.figures(self, plan: Plan) -> List<Text> {
 }
 
 fn expect_agreement(tab: BrowserTab, model: Model) {
-  garden = saved_garden(tab)
+  garden = garden_slot(tab)
   expect garden.tree == model.tree and garden.care == model.care
   expect tab.texts(css(".date")) == [date_of(model.tree.season)]
   expect garden.plan.marks == model.marks
@@ -215,8 +215,7 @@ fn mark_again(tab: BrowserTab, edit model: Model, pick: Int) {
 }
 
 fn play(moves: [Move]) {
-  tab = open_with(Garden(forked()))
-  tab.set_reduced_motion(true)
+  tab = open_with(Garden(forked()), screen: :still)
   var model = Model { tree: forked() }
   for move in moves {
     match move {
@@ -235,9 +234,7 @@ fn play(moves: [Move]) {
         model.care = Care { sun, feed }
       }
       :stay_away(hours) => {
-        tab.hide()
-        wait(1h * hours)
-        tab.show()
+        hide_for(tab, 1h * hours)
         model.pass((model.hours_owed + hours) / 6)
         model.hours_owed = (model.hours_owed + hours) % 6
       }

@@ -1,8 +1,8 @@
-import json
-import test_tabs { css, open_blank_tab, open_tab, wait }
+import test_tabs { css, open_tab, wait }
 import ./driving {
-  click_on, color_on, first_garden, hover_over, low_branch, open_still_tab, open_with, pixel_of,
-  point_to, press_keys, saved_garden, second_branch, spot_on, to_low, to_third,
+  click_on, color_on, first_garden, garden_slot, hover_over, low_branch, lows_end, open_on,
+  open_still_tab, open_with, pixel_of, point_to, press_keys, save_unheard, second_branch, spot_on,
+  to_low, to_third,
 }
 import ./rules/garden { Garden }
 import ./rules/layout { Layout }
@@ -52,7 +52,7 @@ test "a cut takes the branch that was clicked, though the pointer has crossed ot
   click_on(tab, low_branch)
   hover_over(tab, second_branch)
   tab.double_click("Cut it")
-  tree = saved_garden(tab).tree
+  tree = garden_slot(tab).tree
   expect tree == first_garden().preview(Plan.cut(low_branch))[0]
   expect not tree.shoots.has(low_branch + 3) and tree.shoots.has(second_branch)
 }
@@ -61,11 +61,11 @@ test "three years after a cut, the tree is the one that was previewed" {
   set_time_limit(120s)
   tab = open_tab("/")
   tab.click("Right")
-  preview = saved_garden(tab).preview(Plan.cut(second_branch))
+  preview = garden_slot(tab).preview(Plan.cut(second_branch))
   click_on(tab, second_branch)
   tab.click("Cut it")
   for _ in 0..12 { tab.click(css(".almanac button")) }
-  expect saved_garden(tab).tree == preview[12]
+  expect garden_slot(tab).tree == preview[12]
 }
 
 test "a click on the wall lets the branch go" {
@@ -97,13 +97,12 @@ test "sliding off the Cut button, and letting go over the trunk, leaves the shea
   hover_over(tab, 3)
   tab.pointer_up()
   tab.click("Cut it")
-  expect saved_garden(tab).tree.ids() == first_garden().preview(Plan.cut(low_branch))[0].ids()
+  expect garden_slot(tab).tree.ids() == first_garden().preview(Plan.cut(low_branch))[0].ids()
 }
 
 test "only a press that begins on the stage, with the shears, can move them or let the branch go" {
   set_time_limit(120s)
-  tab = open_with(Garden(forked()))
-  tab.set_reduced_motion(true)
+  tab = open_with(Garden(forked()), screen: :still)
   end = each(spot_on(forked(), 1), Point { x: 250.0, y: 20.0 })
   click_on(tab, 4)
   for start in ["Cut it", "Leave it", "Wait for summer", "Further out", "Rich", css("h1"), "Wire"] {
@@ -128,7 +127,7 @@ test "when two tabs hold shears to one tree, the first cut makes the other let g
   click_on(second, second_branch)
   first.click("Cut it")
   expect second.is_disabled("Cut it")
-  expect saved_garden(second).tree == first_garden().preview(Plan.cut(low_branch))[0]
+  expect garden_slot(second).tree == first_garden().preview(Plan.cut(low_branch))[0]
 }
 
 test "a cut isn't made on a tree that changed behind this tab's back" {
@@ -136,9 +135,9 @@ test "a cut isn't made on a tree that changed behind this tab's back" {
   click_on(tab, low_branch)
   var later = first_garden()
   later.pass_seasons(3)
-  tab.store(:local, "garden", json.encode(later), is_heard: false)
+  save_unheard(tab, later)
   tab.click("Cut it")
-  expect saved_garden(tab).tree == later.tree
+  expect garden_slot(tab).tree == later.tree
   expect tab.texts(css(".date")) == ["Summer, year 8"]
   expect tab.is_visible("The tree has changed in another tab, so nothing was done.")
   expect tab.is_visible("Gallery (0)")
@@ -149,27 +148,25 @@ test "nor is it made under care that changed behind this tab's back" {
   click_on(tab, low_branch)
   var moved = first_garden()
   moved.care.sun = :left
-  tab.store(:local, "garden", json.encode(moved), is_heard: false)
+  save_unheard(tab, moved)
   tab.click("Cut it")
-  expect saved_garden(tab).tree == moved.tree
+  expect garden_slot(tab).tree == moved.tree
   expect tab.is_visible("The tree has changed in another tab, so nothing was done.")
 }
 
 test "changing the care lets go of a branch that another tab has cut off unheard" {
   tab = open_tab("/")
-  click_on(tab, low_branch + 2)
+  click_on(tab, lows_end)
   var pruned = first_garden()
   pruned.carry_out(Plan.cut(low_branch))
-  tab.store(:local, "garden", json.encode(pruned), is_heard: false)
+  save_unheard(tab, pruned)
   tab.click("Rich")
   expect tab.is_disabled("Cut it") and tab.has_text(css(".facts"), "1 scar")
 }
 
 test "on a phone, a tap chooses a branch, and a swipe only scrolls" {
-  tab = open_blank_tab()
-  tab.add_touch_screen()
-  tab.resize(390, 800)
-  tab.visit("/")
+  tab = open_on(Map(), screen: :phone(390, 800))
+  tab.set_reduced_motion(false)
   expect not tab.overflows_horizontally(css("html"))
   spot = pixel_of(tab, spot_on(first_garden().tree, low_branch + 1))
   tab.finger_down(css(".stage"), spot.x, spot.y)
@@ -177,7 +174,7 @@ test "on a phone, a tap chooses a branch, and a swipe only scrolls" {
   button = tab.bounding_box("Cut it")
   expect button.y + button.height < 800.0
   tab.tap("Cut it")
-  expect saved_garden(tab).tree == first_garden().preview(Plan.cut(low_branch + 1))[0]
+  expect garden_slot(tab).tree == first_garden().preview(Plan.cut(low_branch + 1))[0]
 
   trunk = pixel_of(tab, spot_on(first_garden().tree, 2))
   tab.finger_down(css(".stage"), trunk.x, trunk.y)

@@ -1,8 +1,8 @@
 import random
 import test_tabs { BrowserTab, TestColor, css, open_tab, wait }
 import ./driving {
-  click_on, color_on, first_garden, futures_on, hover_over, low_branch, open_still_tab, open_with,
-  pixel_of, point_to, press_keys, saved_garden, second_branch, spot_on, to_second,
+  click_on, color_on, first_garden, futures_on, garden_slot, hover_over, low_branch, open_still_tab,
+  open_with, pixel_of, point_to, press_keys, second_branch, to_second,
 }
 import ./paint/figure { Figure }
 import ./paint/tools { knob_of }
@@ -30,9 +30,9 @@ test "a branch that's dragged turns toward the pointer, but only once it's wired
   tab.pointer_up()
   point_to(tab, Point { x: 80.0, y: 110.0 })
   expect tab.has_text(css(".summary"), "turns it 45° counterclockwise")
-  expect tab.is_visible("If you wire it") and saved_garden(tab).tree == tree_of([0, 1])
+  expect tab.is_visible("If you wire it") and garden_slot(tab).tree == tree_of([0, 1])
   tab.click("Wire it")
-  expect saved_garden(tab).tree.shoot(2).turn == -45
+  expect garden_slot(tab).tree.shoot(2).turn == -45
 }
 
 test "the knob of the handle keeps its bend when it's pressed, and can be dragged round to another" {
@@ -45,7 +45,7 @@ test "the knob of the handle keeps its bend when it's pressed, and can be dragge
   point_to(tab, knob_of(piece, -20))
   tab.pointer_up()
   expect tab.value("Bend") == "-20" and futures_on(tab)[1] == "If you wire it, 95, 0, 51.6 mm"
-  expect saved_garden(tab).tree == first_garden().tree and tab.is_visible("Gallery (0)")
+  expect garden_slot(tab).tree == first_garden().tree and tab.is_visible("Gallery (0)")
 }
 
 test "a click alone doesn't bend a branch, and the slider stops at the wood's limit" {
@@ -78,7 +78,7 @@ test "a wired branch takes no second wire, and grows as it was previewed" {
   expect tab.is_visible("This branch is already wired, until autumn, year 8.")
   expect tab.is_disabled("Wire it")
   for _ in 0..5 { tab.click(css(".almanac button")) }
-  expect saved_garden(tab).tree == first_garden().preview(Plan.wire(second_branch, 25))[5]
+  expect garden_slot(tab).tree == first_garden().preview(Plan.wire(second_branch, 25))[5]
 }
 
 test "a touch that's interrupted leaves the bend as it was" {
@@ -119,8 +119,7 @@ test "whatever is changed, the handle is drawn at the bend that's on the slider"
   set_time_limit(120s)
   var dice = random.new(each(0..3)), tree = tree_of([0])
   tree.put(1, Shoot { ..tree.shoot(1), length: 5 + dice.below(12) })
-  tab = open_with(Garden(tree))
-  tab.set_reduced_motion(true)
+  tab = open_with(Garden(tree), screen: :still)
   tab.type("Seasons ahead", "0")
   for key in ["w", "up"] { tab.press_in(css(".stage"), key) }
   for _ in 0..12 {
@@ -138,12 +137,12 @@ test "changing back to the shears cuts the chosen branch, and doesn't wire it" {
   tab.type("Bend", "30")
   tab.click("Shears")
   tab.click("Cut it")
-  expect saved_garden(tab).tree.ids() == [0, 1]
+  expect garden_slot(tab).tree.ids() == [0, 1]
 }
 
 // Whether there's any bright copper along a shoot.
 fn shows_wire(tab: BrowserTab, id: Int) -> Bool {
-  pose = Layout(saved_garden(tab).tree).pose(id)
+  pose = Layout(garden_slot(tab).tree).pose(id)
   (from, to) = (pixel_of(tab, pose.from), pixel_of(tab, pose.to))
   List.filled_by(20, i => from.part_way(to, F64(i) / 20.0)).any(pixel => {
     color = tab.color_at(css(".scene"), pixel.x, pixel.y)
