@@ -7,6 +7,7 @@ import ./driving {
   open_with, plant, saved_by, three_marks,
 }
 import ./rules/garden { Garden }
+import ./rules/growth { grown }
 import ./rules/plan { Plan }
 import ./rules/samples { forked }
 
@@ -208,5 +209,36 @@ test "however the keeper comes and goes between two tabs, seasons come from just
 
     expect garden_slot(front).tree.season == minutes_away / (6 * 60)
     expect date_on(front) == date_on(other)
+  }
+}
+
+test "seasons pass while the tab is hidden, and the chosen branch is let go" {
+  tab = open_tab("/")
+  click_on(tab, low_branch)
+  hide_for(tab, 5h)
+  expect tab.texts(css(".date")) == ["Autumn, year 7"] and tab.is_enabled("Cut it")
+  hide_for(tab, 26h)
+  expect tab.is_visible("Welcome back. Your tree has grown for 1 year and 1 season.")
+  expect tab.texts(css(".date")) == ["Winter, year 8"] and tab.is_disabled("Cut it")
+}
+
+test "after months away, two tabs that open find the three years that were previewed" {
+  tab = open_tab("/")
+  click_on(tab, low_branch)
+  tab.click("Cut it")
+  tab.close()
+  wait(2000h)
+  (first, second) = (open_tab("/"), open_tab("/"))
+  expect garden_slot(first).tree == first_garden().preview(Plan.cut(low_branch))[12]
+  expect second.texts(css(".date")) == ["Autumn, year 10"]
+}
+
+test "a new tree doesn't grow for the days that the page was open before it was planted" {
+  tab = open_still_tab()
+  wait(75h)
+  plant(tab, :pine)
+  for (hours, date) in [(5, "Summer, year 8"), (1, "Autumn, year 8")] {
+    hide_for(tab, 1h * hours)
+    expect tab.texts(css(".date")) == [date]
   }
 }

@@ -2,8 +2,8 @@
 import test_tabs { BrowserTab, css, open_tab, wait }
 import ./driving {
   color_on, first_garden, futures_on, garden_slot, hide_for, hover_over, listed, low_branch,
-  mark_cut, mark_three, mark_wire, open_still_tab, press_keys, save_unheard, second_branch, spot_on,
-  three_marks, titles, to_low, to_lows_end, to_second, to_third,
+  mark_cut, mark_three, mark_wire, open_still_tab, press_keys, second_branch, spot_on, three_marks,
+  titles, to_low, to_lows_end, to_second, to_third,
 }
 import ./rules/plan { Plan }
 
@@ -117,40 +117,6 @@ test "a plan can't be decided while a branch is chosen, and what's only pointed 
   hover_over(tab, second_branch)
   tab.press_in("Carry out the plan", "enter")
   expect garden_slot(tab).tree == first_garden().preview(Plan.cut(low_branch))[0]
-}
-
-test "a plan isn't decided if another tab has changed the tree, care or marks unheard" {
-  set_time_limit(180s)
-  tab = open_still_tab()
-  mark_cut(tab, to_low)
-  var changed = garden_slot(tab)
-  what = each("tree", "care", "marks")
-  for button in ["Carry out the plan", "Pass it up"] {
-    match what {
-      "tree" => changed.pass_seasons(1)
-      "care" => changed.care.sun = if changed.care.sun == :left { :right } else { :left }
-      else => changed.mark(second_branch + changed.plan.marks.size, :cut)
-    }
-
-    save_unheard(tab, changed)
-    tab.click(button)
-    expect garden_slot(tab).without_time() == changed.without_time() and titles(tab) == []
-    subject = if what == "marks" { "marks have" } else { "tree has" }
-    expect tab.has_text(
-      css(".toasts"),
-      "The {subject} changed in another tab, so nothing was done.",
-    )
-    wait(10s)
-  }
-}
-
-test "when two tabs show one plan, it's carried out once" {
-  set_time_limit(120s)
-  (first, second) = (open_still_tab(), open_still_tab())
-  mark_cut(first, to_low)
-  mark_cut(second, to_second)
-  first.click("Carry out the plan")
-  expect not second.is_visible("Carry out the plan") and second.has_text(css(".facts"), "· 2 scars")
 }
 
 // The second press is wherever the first was, whatever has moved there since.

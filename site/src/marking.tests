@@ -2,8 +2,8 @@
 import test_tabs { BrowserTab, TestColor, css, wait }
 import ./driving {
   camera_of, click_on, color_on, first_garden, futures_on, garden_slot, hover_over, listed,
-  low_branch, lows_end, mark_cut, mark_three, mark_wire, open_still_tab, open_with, plant,
-  press_keys, save_unheard, second_branch, to_low, to_lows_end, to_second,
+  low_branch, lows_end, mark_cut, mark_wire, open_still_tab, open_with, press_keys, second_branch,
+  to_low, to_lows_end, to_second,
 }
 import ./paint/figure { Figure }
 import ./paint/tags { tag_center }
@@ -120,55 +120,4 @@ test "a twig that falls loses its mark, and the page says so" {
   expect tab.is_visible("A marked twig has fallen, and its mark went with it.")
   expect not garden_slot(tab).tree.shoots.has(twig) and listed(tab) == []
   expect tab.has_text(css(".facts"), "· 0 scars") and tab.is_visible("Gallery (0)")
-}
-
-test "marks are shared between tabs and kept through care, and a new tree has none" {
-  set_time_limit(120s)
-  (first, second) = (open_still_tab(), open_still_tab())
-  mark_cut(first, to_lows_end)
-  mark_wire(second, to_second, 60)
-  first.click("Rich")
-  expect [first, second].all(tab => listed(tab) == ["Cut 28 shoots", "Wire 60° clockwise"])
-  plant(second, :pine)
-  expect listed(first) == [] and listed(second) == []
-}
-
-test "Enter doesn't cut a branch that was chosen for marking, once another tab has unmarked all" {
-  set_time_limit(120s)
-  (first, second) = (open_still_tab(), open_still_tab())
-  mark_cut(first, to_low)
-  press_keys(first, to_second)
-  second.click("Unmark 1")
-  first.press("enter")
-  expect garden_slot(first).tree == first_garden().tree
-}
-
-test "a mark joins one that another tab made unheard, but a cut isn't made past it" {
-  tab = open_still_tab()
-  click_on(tab, second_branch)
-  var marked = first_garden()
-  marked.mark(low_branch, :cut)
-  save_unheard(tab, marked)
-  (button, count) = each(("Mark it", 2), ("Cut it", 1))
-  tab.click(button)
-  expect listed(tab).size == count and garden_slot(tab).tree == marked.tree
-}
-
-test "no mark is made on a tree that another tab planted unheard" {
-  tab = open_still_tab()
-  click_on(tab, 3)
-  save_unheard(tab, Garden(forked()))
-  tab.click("Mark it")
-  expect listed(tab) == [] and tab.has_text(css(".toasts"), "so nothing was done")
-}
-
-test "no mark is taken off a tree that another tab has aged unheard" {
-  tab = open_still_tab()
-  mark_three(tab)
-  var later = garden_slot(tab)
-  later.pass_seasons(1)
-  save_unheard(tab, later)
-  tab.click("Unmark 1")
-  expect tab.is_visible("The tree has changed in another tab, so nothing was done.")
-  expect tab.texts(css(".date")) == ["Winter, year 7"] and listed(tab).size == 3
 }

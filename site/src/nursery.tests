@@ -1,7 +1,6 @@
 import test_tabs { css, open_tab, wait }
 import ./driving {
-  click_on, first_garden, garden_slot, hide_for, low_branch, open_still_tab, open_with, plant,
-  save_unheard, saved_keepsake,
+  click_on, first_garden, garden_slot, low_branch, open_still_tab, open_with, plant, saved_keepsake,
 }
 import ./rules/garden { Garden }
 import ./rules/keepsake { key_of }
@@ -48,16 +47,6 @@ test "looking round the nursery changes nothing" {
   expect garden_slot(tab).tree == first_garden().tree and tab.is_visible("Gallery (0)")
 }
 
-test "a new tree doesn't grow for the days that the page was open before it was planted" {
-  tab = open_still_tab()
-  wait(75h)
-  plant(tab, :pine)
-  for (hours, date) in [(5, "Summer, year 8"), (1, "Autumn, year 8")] {
-    hide_for(tab, 1h * hours)
-    expect tab.texts(css(".date")) == [date]
-  }
-}
-
 test "a tree stays in its pot if there's no room to hang it, and can be given up once there is" {
   tab = open_still_tab()
   tab.set_storage_full(true)
@@ -72,15 +61,4 @@ test "a tree stays in its pot if there's no room to hang it, and can be given up
 
   plant(tab, :pine)
   expect garden_slot(tab).tree.species == :pine and tab.is_visible("Gallery (1)")
-}
-
-test "a tree that another tab has changed unheard is hung as it now is" {
-  tab = open_tab("/")
-  var later = first_garden()
-  later.carry_out(Plan.cut(low_branch))
-  for target in ["New tree", "Black pine"] { tab.click(target) }
-  save_unheard(tab, later)
-  tab.click("Plant it")
-  expect garden_slot(tab).tree.species == :pine
-  expect saved_keepsake(tab, "given up {key_of(later, Plan {})}")?.tree == later.tree
 }

@@ -1,8 +1,8 @@
 // The page on a small touch screen.
-import test_tabs { BrowserTab, css, role, wait }
+import test_tabs { BrowserTab, css, open_tab, role, wait }
 import ./driving {
-  camera_of, first_garden, garden_slot, listed, low_branch, mark_three, open_with, press_keys,
-  titles, to_low,
+  camera_of, first_garden, garden_slot, listed, low_branch, mark_three, open_on, open_with,
+  pixel_of, press_keys, spot_on, titles, to_low,
 }
 import ./paint/figure { Figure }
 import ./rules/garden { Garden }
@@ -98,4 +98,39 @@ test "every dialog opens at its top, however short the screen, and Enter then ch
   }
 
   expect garden_slot(tab).without_time() == first_garden() and titles(tab).size == 1
+}
+
+test "on a phone, a tap chooses a branch, and a swipe only scrolls" {
+  tab = open_on(Map(), screen: :phone(390, 800))
+  tab.set_reduced_motion(false)
+  expect not tab.overflows_horizontally(css("html"))
+  spot = pixel_of(tab, spot_on(first_garden().tree, low_branch + 1))
+  tab.finger_down(css(".stage"), spot.x, spot.y)
+  tab.finger_up()
+  button = tab.bounding_box("Cut it")
+  expect button.y + button.height < 800.0
+  tab.tap("Cut it")
+  expect garden_slot(tab).tree == first_garden().preview(Plan.cut(low_branch + 1))[0]
+
+  trunk = pixel_of(tab, spot_on(first_garden().tree, 2))
+  tab.finger_down(css(".stage"), trunk.x, trunk.y)
+  tab.finger_move(css(".stage"), trunk.x, trunk.y - 80.0)
+  tab.finger_up()
+  expect tab.is_disabled("Cut it")
+}
+
+test "on a phone, the buttons are in reach, and cover no future wherever the page is scrolled" {
+  set_time_limit(120s)
+  tab = open_tab("/")
+  height = each(560, 667, 800)
+  tab.resize(390, height)
+  tab.set_reduced_motion(true)
+  press_keys(tab, to_low)
+  expect tab.bounding_box("Cut it").y + tab.bounding_box("Cut it").height < F64(height)
+  for _ in 0..12 {
+    expect not tab.bounding_box(css(".decision")).overlaps(tab.bounding_box(css(".futures")))
+    tab.scroll_by(css("html"), 0.0, 40.0)
+  }
+
+  expect tab.bounding_box(css(".stage")).y < -400.0
 }

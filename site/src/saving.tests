@@ -1,6 +1,6 @@
 // What the page keeps in the browser's storage.
 import json
-import test_tabs { css, wait }
+import test_tabs { css, open_tab, wait }
 import ./driving {
   first_garden, hide_for, listed, low_branch, mark_cut, open_on, open_still_tab, press_keys,
   saved_by, to_low, to_third,
@@ -58,4 +58,21 @@ test "a spare copy that can't be read loses nothing, and brings no notice" {
   tab.click("Carry out the plan")
   tab.reload()
   expect tab.has_text(css(".facts"), "· 2 scars")
+}
+
+test "a save that can't be read gives a fresh tree" {
+  tab = open_tab("/")
+  tab.store(:local, "garden", `{"tree":{"shoots":{},"next_id":0}}`)
+  tab.reload()
+  expect tab.texts(css(".date")) == ["Autumn, year 7"]
+  expect tab.is_visible("Your saved tree couldn’t be read, so this is a new one.")
+}
+
+test "when the browser has no room to save, the tree can still be tended, and the page says so" {
+  tab = open_tab("/")
+  tab.set_storage_full(true)
+  tab.click("Wait for winter")
+  tab.click("Wait for spring")
+  expect tab.texts(css(".date")) == ["Spring, year 8"]
+  expect tab.is_visible("Your changes couldn't be saved on this device.")
 }

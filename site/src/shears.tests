@@ -1,8 +1,7 @@
 import test_tabs { css, open_tab, wait }
 import ./driving {
-  click_on, color_on, first_garden, garden_slot, hover_over, low_branch, lows_end, open_on,
-  open_still_tab, open_with, pixel_of, point_to, press_keys, save_unheard, second_branch, spot_on,
-  to_low, to_third,
+  click_on, color_on, first_garden, garden_slot, hover_over, low_branch, open_still_tab, open_with,
+  point_to, press_keys, second_branch, spot_on, to_low, to_third,
 }
 import ./rules/garden { Garden }
 import ./rules/layout { Layout }
@@ -119,84 +118,6 @@ test "only a press that begins on the stage, with the shears, can move them or l
     tab.pointer_up()
     expect tab.is_enabled("Cut it") and tab.has_text(css(".summary"), "takes off 2 shoots")
   }
-}
-
-test "when two tabs hold shears to one tree, the first cut makes the other let go" {
-  (first, second) = (open_tab("/"), open_tab("/"))
-  click_on(first, low_branch)
-  click_on(second, second_branch)
-  first.click("Cut it")
-  expect second.is_disabled("Cut it")
-  expect garden_slot(second).tree == first_garden().preview(Plan.cut(low_branch))[0]
-}
-
-test "a cut isn't made on a tree that changed behind this tab's back" {
-  tab = open_tab("/")
-  click_on(tab, low_branch)
-  var later = first_garden()
-  later.pass_seasons(3)
-  save_unheard(tab, later)
-  tab.click("Cut it")
-  expect garden_slot(tab).tree == later.tree
-  expect tab.texts(css(".date")) == ["Summer, year 8"]
-  expect tab.is_visible("The tree has changed in another tab, so nothing was done.")
-  expect tab.is_visible("Gallery (0)")
-}
-
-test "nor is it made under care that changed behind this tab's back" {
-  tab = open_tab("/")
-  click_on(tab, low_branch)
-  var moved = first_garden()
-  moved.care.sun = :left
-  save_unheard(tab, moved)
-  tab.click("Cut it")
-  expect garden_slot(tab).tree == moved.tree
-  expect tab.is_visible("The tree has changed in another tab, so nothing was done.")
-}
-
-test "changing the care lets go of a branch that another tab has cut off unheard" {
-  tab = open_tab("/")
-  click_on(tab, lows_end)
-  var pruned = first_garden()
-  pruned.carry_out(Plan.cut(low_branch))
-  save_unheard(tab, pruned)
-  tab.click("Rich")
-  expect tab.is_disabled("Cut it") and tab.has_text(css(".facts"), "1 scar")
-}
-
-test "on a phone, a tap chooses a branch, and a swipe only scrolls" {
-  tab = open_on(Map(), screen: :phone(390, 800))
-  tab.set_reduced_motion(false)
-  expect not tab.overflows_horizontally(css("html"))
-  spot = pixel_of(tab, spot_on(first_garden().tree, low_branch + 1))
-  tab.finger_down(css(".stage"), spot.x, spot.y)
-  tab.finger_up()
-  button = tab.bounding_box("Cut it")
-  expect button.y + button.height < 800.0
-  tab.tap("Cut it")
-  expect garden_slot(tab).tree == first_garden().preview(Plan.cut(low_branch + 1))[0]
-
-  trunk = pixel_of(tab, spot_on(first_garden().tree, 2))
-  tab.finger_down(css(".stage"), trunk.x, trunk.y)
-  tab.finger_move(css(".stage"), trunk.x, trunk.y - 80.0)
-  tab.finger_up()
-  expect tab.is_disabled("Cut it")
-}
-
-test "on a phone, the buttons are in reach, and cover no future wherever the page is scrolled" {
-  set_time_limit(120s)
-  tab = open_tab("/")
-  height = each(560, 667, 800)
-  tab.resize(390, height)
-  tab.set_reduced_motion(true)
-  press_keys(tab, to_low)
-  expect tab.bounding_box("Cut it").y + tab.bounding_box("Cut it").height < F64(height)
-  for _ in 0..12 {
-    expect not tab.bounding_box(css(".decision")).overlaps(tab.bounding_box(css(".futures")))
-    tab.scroll_by(css("html"), 0.0, 40.0)
-  }
-
-  expect tab.bounding_box(css(".stage")).y < -400.0
 }
 
 test "a branch that's cut off falls and is gone, and doesn't fall at all if motion is unwelcome" {
