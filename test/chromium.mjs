@@ -1,4 +1,4 @@
-// What the scripts here share: a real Chromium, and a server for the built site.
+// What the scripts here share: a real Chromium, a server for the built site, and a driver for it.
 import assert from "node:assert/strict"
 import { spawn } from "node:child_process"
 import { once } from "node:events"
@@ -19,7 +19,7 @@ const server = createServer(async (request, reply) => {
 }).listen(0, "127.0.0.1")
 
 await once(server, "listening")
-export const origin = `http://127.0.0.1:${server.address().port}`
+const origin = `http://127.0.0.1:${server.address().port}`
 
 let chromium
 
@@ -46,7 +46,7 @@ export async function send(method, params = {}, sessionId) {
 export const newBrowser = async () => (await send("Target.createBrowserContext")).browserContextId
 
 // An empty tab. `call` sends it a command, and `run` gives the value of an expression in it.
-export async function newTab(browserContextId) {
+async function newTab(browserContextId) {
   const { targetId } = await send("Target.createTarget", { url: "about:blank", browserContextId })
   const { sessionId } = await send("Target.attachToTarget", { targetId, flatten: true })
   const call = (method, params) => send(method, params, sessionId)
@@ -93,8 +93,9 @@ export const toSecond = `Up Up Up Up ${toLow}`
 export const toThird = `Up Up Up ${toSecond}`
 export const markTheThree = `s ${toLow} Up Up m ${toThird} m w ${toSecond} . . . . . . m s`
 
-// Opens the page in a tab of that browser. `setup` runs before the page does, at every load.
-export async function openPage(browser, setup = "") {
+// Opens the page in a tab of that browser. `setup` runs before the page does, at every load. A page
+// that's framed can lose the focus and stay in view, and `run` is then in the page outside it.
+export async function openPage(browser, setup = "", { isFramed = false } = {}) {
   const { call, run } = await newTab(browser)
   await call("Emulation.setDeviceMetricsOverride", {
     width: 1280, height: 800, deviceScaleFactor: 1, mobile: false,
@@ -104,14 +105,18 @@ export async function openPage(browser, setup = "") {
   })
   await call("Page.addScriptToEvaluateOnNewDocument", { source: setup })
 
-  const all = selector => `[...document.querySelectorAll("${selector}")]`
+  const page = isFramed ? "frames[0]" : "window"
+  const all = selector => `[...${page}.document.querySelectorAll("${selector}")]`
   const texts = selector => run(`${all(selector)}.map(it => it.textContent)`)
   const button = label => `${all("button")}.find(it => it.textContent.startsWith("${label}"))`
 
+  const visit = path => call("Page.navigate", { url: origin + path })
+  const drawn = () => until(async () => (await texts(".date"))?.length)
+
   async function load() {
-    await run("document.body.remove()")
-    await call("Page.navigate", { url: `${origin}/index.html` })
-    await until(async () => (await texts(".date"))?.length)
+    await run(`${page}.document.body.remove()`)
+    await (isFramed ? run(`${page}.location.reload()`) : visit("/index.html"))
+    await drawn()
   }
 
   async function click(label) {
@@ -122,17 +127,37 @@ export async function openPage(browser, setup = "") {
   // Presses each of these keys in turn, on the tree.
   const press = keys => run(`for (const key of "${keys}".split(" ")) {
     const event = { key: key.replace(/Up|Right/, "Arrow$&"), bubbles: true }
-    document.querySelector(".stage").dispatchEvent(new KeyboardEvent("keydown", event))
+    ${page}.document.querySelector(".stage")
+      .dispatchEvent(new ${page}.KeyboardEvent("keydown", event))
   }`)
 
   // The page objects to being left for as long as it has shapes to save.
   const saved = () =>
-    until(() => run(`dispatchEvent(new Event("beforeunload", { cancelable: true }))`))
+    until(() => run(`${page}.dispatchEvent(new Event("beforeunload", { cancelable: true }))`))
 
   // The gallery's count, once it has been read.
   const shapeCount = async () =>
     Number(await until(async () => (await texts("footer")).join().match(/Gallery \((\d+)/)?.[1]))
 
+  // A frame is loaded twice, since `setup` may first have run in its blank document.
+  if (isFramed) {
+    await call("Emulation.setFocusEmulationEnabled", { enabled: true })
+    await visit("/outside").then(drawn)
+  }
+
   await load()
   return { call, run, texts, button, click, press, saved, shapeCount, reload: load }
+}
+
+// Passes up six cuts under five kinds of care, in each of the next ten seasons.
+export async function hang300Shapes(tab) {
+  for (let season = 0; season < 10; season++) {
+    await tab.press("n")
+    for (const care of ["Left", "Rich", "Right", "Lean", "Above"]) {
+      await tab.click(care)
+      await tab.press([1, 2, 3, 4, 5, 6].map(steps => `${"Up ".repeat(steps)}l`).join(" "))
+    }
+  }
+
+  await tab.saved()
 }

@@ -2,7 +2,9 @@
 // Work that's done while the gallery is loading, which a page test is too slow to do.
 import assert from "node:assert/strict"
 import { setTimeout as sleep } from "node:timers/promises"
-import { newBrowser, openPage, runTests, toLow, toSecond, toThird, until } from "./chromium.mjs"
+import {
+  hang300Shapes, newBrowser, openPage, runTests, toLow, toSecond, toThird, until,
+} from "./chromium.mjs"
 
 // While `sessionStorage.held` is set, this keeps the page's database busy, so it can't be read.
 const holdDatabase = `{
@@ -48,15 +50,7 @@ async function expectShapes(tab, expected) {
 async function openWith300Shapes() {
   const tab = await openPage(await newBrowser(), holdDatabase)
   await tab.shapeCount()
-  for (let season = 0; season < 10; season++) {
-    await tab.press("n")
-    for (const care of ["Left", "Rich", "Right", "Lean", "Above"]) {
-      await tab.click(care)
-      await tab.press([1, 2, 3, 4, 5, 6].map(steps => `${"Up ".repeat(steps)}l`).join(" "))
-    }
-  }
-
-  await tab.saved()
+  await hang300Shapes(tab)
   await tab.run("localStorage.clear()")
   await tab.reload()
   assert.equal(await tab.shapeCount(), 300)
