@@ -6,6 +6,7 @@ import ./paint/figure { Figure }
 import ./rules/care { Care, Feed, Sun }
 import ./rules/garden { Garden }
 import ./rules/keepsake { Keepsake }
+import ./rules/marking_again { shortfall_of }
 import ./rules/plan { Plan }
 import ./saving
 import ./visits
@@ -41,7 +42,9 @@ pub fn mark() {
 pub fn mark_again(shape: Keepsake) {
   seen = copy bench.garden.tree
   bench.let_go()
-  if change_if(it => it.tree == seen, it => it.mark_again(shape)) { tell(shape.shortfall_on(seen)) }
+  if change_if(it => it.tree == seen, it => it.mark_again(shape)) {
+    tell(shortfall_of(shape, seen))
+  }
 }
 
 pub fn unmark(id: Int) {

@@ -2,8 +2,9 @@
 // a decision hangs or takes down mustn't depend on their having been read.
 import storage
 import ./rules/garden { Garden }
-import ./rules/keepsake { Keepsake, all_keys_of, key_of }
+import ./rules/keepsake { Keepsake }
 import ./rules/plan { Plan }
+import ./rules/shape_keys { all_keys_of, given_up_key, key_of }
 
 // A save that takes longer than this is taken to have failed.
 const saving_time = 5s
@@ -47,18 +48,10 @@ pub fn record(garden: Garden, taken: Plan, passed_up: Plan) {
   for key in all_keys_of(garden.tree, taken) { @kept.remove(key) }
 }
 
-fn given_up_key(garden: Garden) -> Text { "given up {key_of(garden, Plan {})}" }
-
 // Hangs a tree that's about to be given up. Returns true once it's on disk, and false, with
 // nothing hung, if it can't be saved.
 pub fn record_given_up(garden: Garden) -> Bool {
-  @kept.set(given_up_key(garden), Keepsake {
-    tree: garden.tree,
-    sun: garden.care.sun,
-    road: :given_up,
-    decided_in: garden.tree.season,
-    number: take_number(),
-  })
+  @kept.set(given_up_key(garden), Keepsake.given_up(garden, take_number()))
 
   // Nothing is saved until the gallery has been read, so that time doesn't count.
   await until not @kept.is_loading

@@ -8,8 +8,9 @@ import ./driving {
 import ./paint/camera { Camera }
 import ./paint/figure { Figure }
 import ./paint/tags { tag_center }
-import ./rules/keepsake { Keepsake, Origin, key_of, key_prefix }
+import ./rules/keepsake { Keepsake, Origin }
 import ./rules/plan { Plan }
+import ./rules/shape_keys { key_of, key_prefix }
 
 with test_tabs
 

@@ -7,9 +7,9 @@ import ./driving {
 }
 import ./rules/care { Care }
 import ./rules/garden { Garden }
-import ./rules/keepsake { key_of }
 import ./rules/nursery { young_tree }
 import ./rules/plan { Plan }
+import ./rules/shape_keys { key_of }
 
 with test_tabs
 

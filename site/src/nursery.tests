@@ -3,9 +3,9 @@ import ./driving {
   click_on, first_garden, garden_slot, low_branch, open_still_tab, open_with, plant, saved_keepsake,
 }
 import ./rules/garden { Garden }
-import ./rules/keepsake { key_of }
 import ./rules/plan { Plan }
 import ./rules/samples { forked }
+import ./rules/shape_keys { key_of }
 import ./rules/species { Species }
 
 with test_tabs

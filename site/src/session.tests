@@ -7,10 +7,10 @@ import ./rules/care { Care, Feed, Sun }
 import ./rules/climbing { Step, climb }
 import ./rules/garden { Garden }
 import ./rules/growth { grown }
-import ./rules/keepsake { key_of }
 import ./rules/layout { radius }
 import ./rules/plan { Mark, Plan }
 import ./rules/samples { forked }
+import ./rules/shape_keys { key_of }
 import ./rules/tree { Tree }
 import ./rules/wiring { most_bend }
 import ./rules/work { worked }

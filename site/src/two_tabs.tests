@@ -7,9 +7,9 @@ import ./driving {
   to_low, to_lows_end, to_second,
 }
 import ./rules/garden { Garden }
-import ./rules/keepsake { key_of }
 import ./rules/plan { Plan }
 import ./rules/samples { forked }
+import ./rules/shape_keys { given_up_key }
 
 with test_tabs
 
@@ -149,5 +149,5 @@ test "a tree that another tab has changed unheard is hung as it now is" {
   save_unheard(tab, later)
   tab.click("Plant it")
   expect garden_slot(tab).tree.species == :pine
-  expect saved_keepsake(tab, "given up {key_of(later, Plan {})}")?.tree == later.tree
+  expect saved_keepsake(tab, given_up_key(later))?.tree == later.tree
 }

@@ -5,6 +5,7 @@ import ./care { Care }
 import ./future { aged, forecast, horizon }
 import ./growth { grown }
 import ./keepsake { Keepsake }
+import ./marking_again { marks_for }
 import ./plan { Mark, Plan, is_fitted_from }
 import ./time { Arrival, Time }
 import ./tree { Tree }
@@ -57,11 +58,11 @@ pub fn Garden.mark(edit self, branch: Int, mark: Mark) {
 pub fn Garden.mark_again(edit self, shape: Keepsake) {
   claim identical(self, Garden { ..old self, plan: @plan })
   claim every id: Int {
-    put_back = shape.marks_for(@tree).marks.get(id)
+    put_back = marks_for(shape, @tree).marks.get(id)
     @plan.marks.get(id) == if put_back is none { (old @plan).marks.get(id) } else { put_back }
   }
 
-  again = shape.marks_for(@tree)
+  again = marks_for(shape, @tree)
   for branch, mark in again.marks { @mark(branch, mark) }
 }
 

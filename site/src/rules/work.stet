@@ -1,7 +1,28 @@
 // What a plan does to a tree.
+import json { Json }
 import ./plan { Mark, Plan, is_cut_off }
 import ./tree { Scar, Shoot, Tree, Wire, base, descends }
 import ./wiring { bend, is_newly_wired }
+
+// The cuts and wires of a plan that count. The gallery's keys have its JSON, so that mustn't
+// change.
+pub type Work =
+  | wait
+  | cut(branch: Int)
+  | wire(branch: Int, degrees: Int)
+  | several(List<Int>, List<(Int, Int)>)
+
+pub Work is Json
+
+pub fn Work.new(tree: Tree, plan: Plan) -> Work {
+  (cuts, wires) = (plan.cuts(tree), plan.bends(tree))
+  match (cuts[..], wires[..]) {
+    ([], []) => :wait
+    ([branch], []) => :cut(branch)
+    ([], [(branch, degrees)]) => :wire(branch, degrees)
+    else => :several(cuts, wires)
+  }
+}
 
 // The tree just after a plan is carried out. Cuts come first. Wires go on what's left, outermost
 // first, so that an inner one stops short of an outer one.

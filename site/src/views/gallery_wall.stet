@@ -7,6 +7,7 @@ import ../paint/figure { Figure }
 import ../preview
 import ../rules/calendar { date_of }
 import ../rules/keepsake { Keepsake }
+import ../rules/marking_again { PassedUp, marks_for, shortfall_of }
 import ./modal { Modal }
 import ./portrait { Portrait }
 
@@ -40,17 +41,17 @@ pub view GalleryWall() {
     <h2 id="gallery-title">"Shapes you passed up"</h2>
     if remark() is some(text) { <p class="muted">{text}</p> }
     <ul>
-      for key in gallery.keys[..min(@shown, gallery.keys.size)] {
-        keepsake = gallery.get(key) else continue
-        <li><Frame keepsake={keepsake} on.open={@open_key = key}/></li>
+      for shape_key in gallery.keys[..min(@shown, gallery.keys.size)] {
+        keepsake = gallery.get(shape_key) else continue
+        <li><Frame keepsake={keepsake} on.open={@open_key = shape_key}/></li>
       }
     </ul>
     if gallery.keys.size > @shown {
       <button on.click={@shown += batch_size}>"Show older shapes"</button>
     }
-    if @open_key is some(key) and gallery.get(key) is some(keepsake) {
+    if @open_key is some(shape_key) and gallery.get(shape_key) is some(keepsake) {
       <Comparison
-        name={key}
+        shape_key={shape_key}
         keepsake={keepsake}
         on.close={@open_key = none}
         on.marked={go_to_the_tree()}
@@ -69,7 +70,7 @@ view Frame(keepsake: Keepsake, on.open) {
   </button>
 }
 
-view Comparison(name: Str, keepsake: Keepsake, on.close, on.marked) {
+view Comparison(shape_key: Str, keepsake: Keepsake, on.close, on.marked) {
   live figure = Figure(keepsake.tree, keepsake.sun)
   live stood = keepsake.origin.map(it => Figure(it.tree, keepsake.sun))
   live bounds = @figure.bounds.joined(bench.today.bounds).joined(@stood?.bounds else @figure.bounds)
@@ -97,10 +98,10 @@ view Comparison(name: Str, keepsake: Keepsake, on.close, on.marked) {
         <figcaption>"Your tree today: {date_of(bench.today.now).lower_ascii()}"</figcaption>
       </figure>
     </div>
-    for line in keepsake.shortfall_on(bench.garden.tree) { <p class="shortfall">{line}</p> }
+    for line in shortfall_of(keepsake, bench.garden.tree) { <p class="shortfall">{line}</p> }
     <footer>
-      <TakeDownButton name={name} on.taken_down={on.close()}/>
-      if keepsake.work_passed_up() is some(work) and bench.garden.tree.has_grown_from(work.tree) {
+      <TakeDownButton shape_key={shape_key} on.taken_down={on.close()}/>
+      if PassedUp(keepsake, bench.garden.tree) is :on_this_tree(_) {
         <MarkAgainButton keepsake={keepsake} on.marked={on.marked()}/>
       }
       <button autofocus on.click={on.close()}>"Close"</button>
@@ -117,7 +118,7 @@ pub view MarkAgainButton(keepsake: Keepsake, on.marked) {
 
   <button
     class="primary"
-    disabled={keepsake.marks_for(bench.garden.tree).marks.is_empty()}
+    disabled={marks_for(keepsake, bench.garden.tree).marks.is_empty()}
     on.click={mark_again()}
   >
     <Icon name={icons.tag}/>"Mark it again"
@@ -125,9 +126,9 @@ pub view MarkAgainButton(keepsake: Keepsake, on.marked) {
 }
 
 // The claims in app.stet let this take a shape down, so it holds nothing but its button.
-pub view TakeDownButton(name: Str, on.taken_down) {
+pub view TakeDownButton(shape_key: Str, on.taken_down) {
   fn take_down() {
-    gallery.forget(name)
+    gallery.forget(shape_key)
     on.taken_down()
   }
 

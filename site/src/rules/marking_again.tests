@@ -1,48 +1,9 @@
 import ./care { Care }
+import ./garden { Garden }
 import ./nursery { young_tree }
 import ./samples { Chore, any_plan, forked, maple, tended }
 import ./species { Species }
 import ./wiring { most_bend }
-
-// There are few of these, so that two choices often differ in just one thing.
-const plans: List<Plan> = [
-  Plan {},
-  Plan.cut(2),
-  Plan.cut(4),
-  Plan.wire(4, 20),
-  Plan.wire(4, -20),
-  Plan.cut(2).marked(4, :cut),
-  Plan.cut(2).marked(4, :wire(20)),
-  Plan.cut(2).marked(3, :cut),
-]
-
-data Choice { chore: Chore?, care: Care, plan: u8 }
-
-fn passed_up(choice: Choice) -> (Text, Tree) {
-  var garden =
-    Garden(if choice.chore is some(chore) { tended(forked(), [chore]) } else { forked() })
-  garden.care = choice.care
-  plan = plans[Int(choice.plan) % plans.size]
-  (key_of(garden, plan), Keepsake(garden, Plan {}, plan, 1).tree)
-}
-
-test "a shape never takes another's place in the gallery" (choices: List<Choice>) {
-  var hung = Map<Text, Tree>()
-  for choice in choices {
-    (key, shape) = passed_up(choice)
-    expect hung.get_or_insert(key, shape) == shape
-  }
-}
-
-test "a plan of one has the key that its cut or wire had before there were plans" {
-  keys = [Plan {}, Plan.cut(4), Plan.cut(5).marked(4, :cut), Plan.wire(4, -20)].map(plan => {
-    key_of(Garden(forked()), plan)
-  })
-
-  expect keys == [`"wait"`, `{"cut":4}`, `{"cut":4}`, `{"wire":[4,-20]}`].map(
-    it => "0 817225776 {it} overhead lean"
-  )
-}
 
 fn shape_of(tree: Tree, plan: Plan) -> Keepsake { Keepsake(Garden(tree), Plan {}, plan, 1) }
 
@@ -56,13 +17,13 @@ test "a shape's marks join the keeper's, and take the place of those on the same
 test "only work that was passed up is marked again" {
   plan = each(Plan.cut(4), Plan.wire(4, 20), Plan.cut(2).marked(4, :cut))
   shape = shape_of(forked(), plan)
-  expect shape.marks_for(forked()) == plan
+  expect marks_for(shape, forked()) == plan
   for other in [
     Keepsake(Garden(forked()), plan, Plan {}, 1),
     Keepsake { ..shape, road: :given_up },
     Keepsake { ..shape, origin: none },
   ] {
-    expect other.work_passed_up() is none and other.marks_for(forked()) == Plan {}
+    expect PassedUp(other, forked()) == :no_work and marks_for(other, forked()) == Plan {}
   }
 }
 
@@ -83,7 +44,7 @@ test "a shape marks nothing on another tree, though that has branches with the s
   var tree = young_tree(seed, species: species)
   tree.season = maple.season
   expect tree.is_branch(14)
-  expect shape.marks_for(tree).marks.is_empty() == (seed != 2 or species != :maple)
+  expect marks_for(shape, tree).marks.is_empty() == (seed != 2 or species != :maple)
 }
 
 // Everyone's first tree is the same, and it's planted again if the saved one can't be read.
@@ -95,7 +56,7 @@ test "nor on a twin that's younger, or has grown other shoots" {
   twin.cut(22)
   twin = tended(twin, List.filled(8, wait))
   expect twin.is_branch(maple.next_id + 5) and twin.next_id > tree.next_id
-  expect [maple, twin, tree].map(it => shape.marks_for(it).marks.size) == [0, 0, 2]
+  expect [maple, twin, tree].map(it => marks_for(shape, it).marks.size) == [0, 0, 2]
 }
 
 test "whatever has happened to the tree since, marking again is marking by hand, even twice" (
@@ -133,10 +94,10 @@ test "whatever has happened to the tree since, marking again is marking by hand,
 test "the keeper is told of each kind of mark that can't be made as it was" {
   plan = Plan.cut(16).marked(22, :wire(10)).marked(18, :wire(30)).marked(14, :wire(30))
   shape = shape_of(maple, plan.marked(2, :wire(-80)))
-  expect shape_of(maple, plan).shortfall_on(maple) == []
+  expect shortfall_of(shape_of(maple, plan), maple) == []
   var garden = Garden(maple)
   garden.carry_out(Plan.cut(16).marked(22, :cut).marked(18, :wire(5)).marked(14, :wire(5)))
-  expect shape.shortfall_on(garden.tree) == [
+  expect shortfall_of(shape, garden.tree) == [
     "2 branches are no longer on your tree, and can’t be marked.",
     "2 branches have a wire on, and can’t be bent until it comes off.",
     "The wood has thickened, so a marked bend shrank from 80° to 10°.",
