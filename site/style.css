@@ -8,7 +8,7 @@
 
   /* The colors of the two ghosts, as in src/paint/ghost.stet. */
   --planned: #6ff0dc;
-  --untouched: #ffb45e;
+  --baseline: #ffb45e;
 }
 
 .workshop {

@@ -118,7 +118,7 @@ pub fn mark_three(tab: BrowserTab, order: [Int] = [0, 1, 2]) {
 
 // Each future's title and figures.
 pub fn futures_on(tab: BrowserTab) -> List<Text> {
-  [".untouched", ".planned"].map(it => tab.texts(css("{it} h3, {it} dd")).join(", "))
+  [".baseline", ".planned"].map(it => tab.texts(css("{it} h3, {it} dd")).join(", "))
 }
 
 // The first tree's future, as that gives it while there are marks.

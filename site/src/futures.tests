@@ -20,7 +20,7 @@ test "the figures for a cut on a plain stem are those worked out by hand" {
   expect tab.texts(css(".futures header")) == ["In 1 season Summer, year 1"]
 
   // Left alone, the tip grows on and the lowest bud wakes. Once it's cut, both buds wake.
-  expect tab.texts(css(".untouched dd")) == ["2", "0", "1.1 mm"]
+  expect tab.texts(css(".baseline dd")) == ["2", "0", "1.1 mm"]
   expect tab.texts(css(".planned dd")) == ["2", "0", "1.1 mm"]
   expect tab.texts(css(".summary"))
     == ["This cut takes off 1 shoot, and by summer, year 1, it wakes 1 bud that would have slept."]
@@ -34,7 +34,7 @@ test "the figures for a cut on a plain stem are those worked out by hand" {
 
   tab.type("Seasons ahead", "0")
   expect tab.texts(css(".futures h2")) == ["Today"]
-  expect tab.texts(css(".untouched dd"))[0] == "1" and tab.texts(css(".planned dd"))[0] == "0"
+  expect tab.texts(css(".baseline dd"))[0] == "1" and tab.texts(css(".planned dd"))[0] == "0"
   expect tab.has_text(css(".summary"), "by spring, year 1, it wakes no extra buds")
 }
 
@@ -66,7 +66,7 @@ test "each future's figures are those of the tree that then grows" {
   tab = open_with(garden)
   click_on(tab, second_branch)
   is_cut = each(false, true)
-  promised = tab.texts(css(if is_cut { ".planned dd" } else { ".untouched dd" }))
+  promised = tab.texts(css(if is_cut { ".planned dd" } else { ".baseline dd" }))
   tab.click(if is_cut { "Cut it" } else { "Leave it" })
   var tree = garden_slot(tab).tree, fallen = 0
   for _ in 0..12 {
@@ -93,11 +93,11 @@ test "each future is pictured from its own tree" {
 
 test "the page says what care its previews assume" {
   tab = open_tab("/")
-  lean_trunk = tab.texts(css(".untouched dd"))[2]
+  lean_trunk = tab.texts(css(".baseline dd"))[2]
   tab.click("Left")
   tab.click("Rich")
   expect tab.is_visible("Previews assume sun from the left, rich feeding and no further work.")
-  expect tab.texts(css(".untouched dd"))[2] > lean_trunk
+  expect tab.texts(css(".baseline dd"))[2] > lean_trunk
 }
 
 test "the light at a cut is that of the chosen sun" {

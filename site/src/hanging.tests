@@ -6,7 +6,7 @@ import ./driving {
 }
 import ./paint/camera { Camera }
 import ./paint/figure { Figure }
-import ./paint/marks { scar_center }
+import ./paint/scars_and_wire { scar_center }
 import ./rules/garden { Garden }
 import ./rules/point { Point }
 import ./rules/tree { Shoot, Tree }

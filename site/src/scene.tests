@@ -2,7 +2,7 @@
 import test_tabs { BrowserTab, css, open_tab, wait }
 import ./driving { click_on, color_on, garden_slot, low_branch, open_with, pixel_of }
 import ./paint/figure { Figure }
-import ./paint/marks { scar_center }
+import ./paint/scars_and_wire { scar_center }
 import ./rules/garden { Garden }
 import ./rules/point { Point }
 import ./rules/samples { tree_of }

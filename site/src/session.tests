@@ -111,7 +111,7 @@ fn expect_agreement(tab: BrowserTab, model: Model) {
     none => (model.figures(Plan {}), model.figures(marked))
   }
 
-  expect (tab.texts(css(".untouched dd")), tab.texts(css(".planned dd"))) == shown
+  expect (tab.texts(css(".baseline dd")), tab.texts(css(".planned dd"))) == shown
   expect tab.is_visible("Gallery ({model.gallery.size})")
 }
 

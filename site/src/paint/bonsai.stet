@@ -6,16 +6,23 @@ import ../rules/tree { base }
 import ./brush { Pen, fade, line }
 import ./figure { Figure, Piece }
 import ./foliage { draw_foliage }
-import ./marks { draw_marks }
 import ./pot { draw_bench, draw_moss, draw_pot, moss_level, roots_of }
+import ./scars_and_wire { draw_scars_and_wire }
 import ./wood { draw_wood, stroke_piece }
+
+// Wood with a smaller radius than this gets little or none of the bark's palest coat, so it's
+// about as dark as the bench.
+const dark_twig_radius = 2.5
+
+// Such a twig gets a pale line of at most this radius, so a thicker one keeps its dark edges.
+const pale_line_radius = 0.7
 
 pub fn draw_bonsai(pen: Pen, figure: Figure, view: Bounds) {
   draw_bench(pen, view)
   draw_foliage(pen, figure, [:behind])
   if figure.season == :winter { draw_snow(pen, figure.pieces) }
   draw_wood(pen, roots_of(figure.pieces[0]) + figure.pieces, figure.sun)
-  draw_marks(pen, figure.pieces, figure.now)
+  draw_scars_and_wire(pen, figure.pieces, figure.now)
   draw_moss(pen, figure.season)
   draw_pot(pen)
   draw_hanging_wood(pen, figure, view)
@@ -27,15 +34,21 @@ pub fn draw_bonsai(pen: Pen, figure: Figure, view: Bounds) {
 fn hanging_pieces(figure: Figure) -> List<Piece> {
   var risen = Set.of([base]), hanging = List<Piece>()
   for piece in figure.pieces[1..] {
-    lowest = min(piece.from.y, piece.to.y) - F64(piece.shoot.length) / 3.0 - 2.0 * piece.from_radius
     if risen.has(piece.shoot.parent) and piece.to.y > piece.from.y {
       risen.add(piece.id)
-    } else if lowest < moss_level {
+    } else if lowest_reach(piece) < moss_level {
       hanging.push(piece)
     }
   }
 
   hanging
+}
+
+// A curve can't sag below its ends by more than the length of its handles. One radius more is for
+// its thickness, and another for the wire or scars that stand out from it. Erring low does no harm,
+// since what's above the moss is clipped.
+fn lowest_reach(piece: Piece) -> F64 {
+  min(piece.from.y, piece.to.y) - piece.handle_length() - 2.0 * piece.from_radius
 }
 
 // Draws that wood again, over the pot. Only what's below the moss is drawn, so no joint shows a
@@ -49,13 +62,13 @@ fn draw_hanging_wood(pen: Pen, figure: Figure, view: Bounds) {
   if figure.season == :winter { draw_snow(pen, pieces) }
   draw_wood(pen, pieces, figure.sun)
 
-  // Fine wood is as dark as the bench, so it grows paler on its way down there.
+  // A dark twig grows paler on its way down to the bench.
   pen.stroke_style = fade(pen, Point {}, Point { y: -20.0 }, ["rgb(156 126 94 / 0)", "#9c7e5e"])
-  for twig in pieces.filter(it => it.to_radius < 2.5) {
-    stroke_piece(pen, twig, min(0.7 / twig.to_radius, 1.0))
+  for twig in pieces.filter(it => it.to_radius < dark_twig_radius) {
+    stroke_piece(pen, twig, min(pale_line_radius / twig.to_radius, 1.0))
   }
 
-  draw_marks(pen, pieces, figure.now)
+  draw_scars_and_wire(pen, pieces, figure.now)
   pen.restore()
 }
 

@@ -27,9 +27,11 @@ pub data Piece {
   age: Int,
 }
 
-// The control points of its Bézier curve.
+// How far each control point of its Bézier curve is from its end.
+pub fn Piece.handle_length(self) -> F64 { F64(@shoot.length) / 3.0 }
+
 pub fn Piece.handles(self) -> (Point, Point) {
-  length = F64(@shoot.length) / 3.0
+  length = @handle_length()
   (@from + toward(@from_heading) * length, @to - toward(@to_heading) * length)
 }
 

@@ -7,14 +7,15 @@ import ./figure { Figure, Piece }
 import ./foliage { draw_tuft }
 import ./tufts { Leaf, leaf_of, tuft_shapes }
 
-// The same two colors are `--planned` and `--untouched` in style.css.
-pub const planned_color = rgb(0x6ff0dc)
-pub const untouched_color = rgb(0xffb45e)
+// The same two colors are `--planned` and `--baseline` in style.css.
+const planned_color = rgb(0x6ff0dc)
+const baseline_color = rgb(0xffb45e)
 
 pub data Ghosts {
-  // Wood that's only there if the plan is carried out, and wood that's only there if it isn't.
+  // Wood that's only in the planned future, and wood that's only in the baseline. That's the
+  // tree left alone, or the plan as marked.
   planned: List<Piece>,
-  untouched: List<Piece>,
+  baseline: List<Piece>,
   // New growth that comes either way.
   common: List<Piece>,
   // Where the buds are that only the plan wakes.
@@ -33,13 +34,13 @@ fn is_among(piece: Piece, ends: Map<u32, Point>) -> Bool {
   ends.get(piece.shoot.gene) is some(end) and (end - piece.to).length() <= same_place
 }
 
-pub fn Ghosts.new(today: Figure, planned: Figure, untouched: Figure, woken: [Int]) -> Ghosts {
+pub fn Ghosts.new(today: Figure, planned: Figure, baseline: Figure, woken: [Int]) -> Ghosts {
   (in_today, in_planned) = (ends_by_gene(today), ends_by_gene(planned))
-  in_untouched = ends_by_gene(untouched)
+  in_baseline = ends_by_gene(baseline)
   Ghosts {
-    planned: planned.pieces.filter(it => not is_among(it, in_untouched)),
-    untouched: untouched.pieces.filter(it => not is_among(it, in_planned)),
-    common: planned.pieces.filter(it => is_among(it, in_untouched) and not is_among(it, in_today)),
+    planned: planned.pieces.filter(it => not is_among(it, in_baseline)),
+    baseline: baseline.pieces.filter(it => not is_among(it, in_planned)),
+    common: planned.pieces.filter(it => is_among(it, in_baseline) and not is_among(it, in_today)),
     buds: planned.pieces.filter(it => woken.has(it.id)).map(it => it.to),
     leaf: leaf_of(planned.species, planned.season),
   }
@@ -50,7 +51,7 @@ pub fn draw_ghosts(pen: Pen, ghosts: Ghosts, season: F64) {
   shapes = tuft_shapes(ghosts.leaf)
   pen.line_cap = :butt
   draw_ghost(pen, shapes, ghosts.common, season, rgb(0xdfe6f0), 0.24)
-  draw_ghost(pen, shapes, ghosts.untouched, season, untouched_color, 0.8)
+  draw_ghost(pen, shapes, ghosts.baseline, season, baseline_color, 0.8)
   draw_ghost(pen, shapes, ghosts.planned, season, planned_color, 1.0)
   pen.line_cap = :round
   pen.begin_path()

@@ -5,8 +5,8 @@ import ../rules/samples { forked }
 
 fn ghosts_of(plan: Plan, seasons: Int) -> Ghosts {
   planned = Figure(forecast(forked(), plan, Care {})[seasons], :overhead)
-  untouched = Figure(forecast(forked(), Plan {}, Care {})[seasons], :overhead)
-  Ghosts(Figure(forked(), :overhead), planned, untouched, [1])
+  baseline = Figure(forecast(forked(), Plan {}, Care {})[seasons], :overhead)
+  Ghosts(Figure(forked(), :overhead), planned, baseline, [1])
 }
 
 // Where each piece grows from, which unlike its id is the same in both futures.
@@ -14,7 +14,7 @@ fn parents(pieces: [Piece]) -> List<Int> { pieces.map(it => it.shoot.parent).sor
 
 test "at first, the only ghost of a cut is the branch that it takes" {
   ghosts = ghosts_of(Plan.cut(4), 0)
-  expect ghosts.untouched.map(it => it.id) == [4, 5]
+  expect ghosts.baseline.map(it => it.id) == [4, 5]
   expect ghosts.planned.is_empty() and ghosts.common.is_empty()
   expect ghosts.buds == [Point { x: 0.0, y: 60.0 }]
 }
@@ -22,13 +22,13 @@ test "at first, the only ghost of a cut is the branch that it takes" {
 test "a season later, each new shoot is in the ghost of the future that has it" {
   ghosts = ghosts_of(Plan.cut(4), 1)
   expect parents(ghosts.planned) == [0, 1]
-  expect parents(ghosts.untouched) == [1, 4, 5]
+  expect parents(ghosts.baseline) == [1, 4, 5]
   expect parents(ghosts.common) == [3]
 }
 
 test "a wired branch is in both ghosts, since it's in two places" {
   ghosts = ghosts_of(Plan.wire(4, 60), 0)
-  expect ghosts.planned.map(it => it.id) == [4, 5] and ghosts.untouched.map(it => it.id) == [4, 5]
+  expect ghosts.planned.map(it => it.id) == [4, 5] and ghosts.baseline.map(it => it.id) == [4, 5]
 }
 
 test "a shoot that a wire moves by more than 6 mm is in both ghosts" {

@@ -3,7 +3,7 @@ import browser
 import ../rules/point { Point, toward }
 import ./brush { Pen, line, oval }
 import ./figure { Piece }
-import ./marks { copper, draw_wire }
+import ./scars_and_wire { copper, draw_wire }
 
 // Where a branch is cut, just clear of the wood that it forks from.
 pub fn bite_of(piece: Piece) -> Point { piece.at(piece.buried + 0.25 * (1.0 - piece.buried)) }

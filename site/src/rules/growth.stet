@@ -14,7 +14,7 @@ import ./tree { Percent, Shoot, Tree, Wood, base, descends }
 import ./wiring { has_aged_wire, unwind_set_wires }
 
 // A shoot with less light than this is in the shade.
-pub const shade_line = 44
+const shade_line = 44
 
 // A tip with less light than this keeps its leaves, but doesn't lengthen.
 const lengthening_line = 60

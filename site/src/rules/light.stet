@@ -5,7 +5,7 @@ import ./point { Point }
 import ./tree { Percent, Shoot, Tree }
 
 // Light is worked out on a grid of squares that are this many millimeters wide.
-pub const cell_width = 14.0
+const cell_width = 14.0
 
 // The share of the light that gets past one shoot's leaves, and past a bare one.
 const leaf_clarity = 0.8

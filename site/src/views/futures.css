@@ -38,7 +38,7 @@ input {
   gap: 0.75rem;
 }
 
-.untouched { --ghost: var(--untouched) }
+.baseline { --ghost: var(--baseline) }
 .planned { --ghost: var(--planned) }
 
 h3 {

@@ -55,7 +55,7 @@ view SideBySide(children: view(), ...section) {
     </div>
     <div class="pair">
       <Future
-        class="untouched"
+        class="baseline"
         title={preview.comparison.baseline_title}
         outlook={preview.baseline}
         figure={preview.baseline_figure}

@@ -42,7 +42,7 @@ li { margin: 0 }
   }
 }
 
-.comparison {
+.opened-shape {
   width: min(70rem, 94vw);
   max-width: none;
 

@@ -50,7 +50,7 @@ pub view GalleryWall() {
       <button on.click={@shown += batch_size}>"Show older shapes"</button>
     }
     if @open_key is some(shape_key) and gallery.get(shape_key) is some(keepsake) {
-      <Comparison
+      <OpenedShape
         shape_key={shape_key}
         keepsake={keepsake}
         on.close={@open_key = none}
@@ -70,12 +70,12 @@ view Frame(keepsake: Keepsake, on.open) {
   </button>
 }
 
-view Comparison(shape_key: Str, keepsake: Keepsake, on.close, on.marked) {
+view OpenedShape(shape_key: Str, keepsake: Keepsake, on.close, on.marked) {
   live figure = Figure(keepsake.tree, keepsake.sun)
   live stood = keepsake.origin.map(it => Figure(it.tree, keepsake.sun))
   live bounds = @figure.bounds.joined(bench.today.bounds).joined(@stood?.bounds else @figure.bounds)
 
-  <Modal class="comparison" aria-label={keepsake.title()} on.close={on.close()}>
+  <Modal class="opened-shape" aria-label={keepsake.title()} on.close={on.close()}>
     <h2>"{keepsake.title()} in {date_of(keepsake.decided_in).lower_ascii()}"</h2>
     <div class="pair">
       if keepsake.origin is some(origin) and @stood is some(stood) {

@@ -61,7 +61,7 @@ dl {
   height: 3px;
   margin-block: 2px;
   border-radius: 2px;
-  background: var(--untouched);
+  background: var(--baseline);
 
   &:last-child { background: var(--planned) }
 }

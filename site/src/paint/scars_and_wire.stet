@@ -13,7 +13,7 @@ pub const copper = "#e8955a"
 // A fresh cut is pale. It weathers over this many seasons, while the bark rolls in round it.
 const healing_seasons = 20.0
 
-pub fn draw_marks(pen: Pen, pieces: [Piece], now: Int) {
+pub fn draw_scars_and_wire(pen: Pen, pieces: [Piece], now: Int) {
   for piece in pieces {
     for scar in piece.shoot.scars { draw_scar(pen, piece, scar, now) }
     if piece.shoot.has_wire_marks { draw_coil(pen, piece, 0.92, "rgb(18 10 6 / 0.75)", 1.0) }
